@@ -1,0 +1,20 @@
+// Reads the user's CSV files, and words what's wrong with them.
+import csv
+
+// A mistake in a file. The message gives the line, if there is one.
+pub data Mistake { message: Text }
+
+// Passes each row to `handle`, with its line number. There has to be at least one. Every column is
+// required, even if its cells may be empty, so that a misspelled heading can't go unnoticed.
+pub fn each_row<T: csv.Csv + Owned>(text: Str, handle: fn(T, Int) fails Mistake) {
+  options = csv.RecordOptions { trim_cells: true }
+  var reader = csv.named_reader(text, ',') catch e { fail Mistake { message: "{e}" } }
+  var is_empty = true
+  while (reader.next() catch e { fail Mistake { message: "{e}" } }) {
+    row = reader.decode<T>(options) catch e { fail Mistake { message: "{e}" } }
+    handle(row, reader.line)
+    is_empty = false
+  }
+
+  if is_empty { fail Mistake { message: "there are no rows" } }
+}

@@ -1,0 +1,35 @@
+const header =
+  "name,acres,fuel_tons_per_acre,percent_burned,smoke_grams_per_kg,lit_after_minutes,burn_minutes\n"
+
+fn only_unit(row: Str) -> Unit { read(header + row)[0] }
+
+fn mistake_in(text: Str) -> Text {
+  _ = read(text) catch e { return e.message }
+  "no mistake"
+}
+
+test "smoke is worked out from the fuel, and rounded up" {
+  // 40 acres at 3 tons is 108,862.1688 kg, and 90% of that makes 10 g for each kg.
+  expect only_unit("North, 40, 3, 90, 10, 0, 60").grams() == 979_760
+  expect only_unit("Least,0.1,0.01,1,0.01,0,60").grams() == 1
+  expect only_unit("Most,100000,100,100,100,0,1").grams() == 907_184_740_000
+}
+
+test "the first puffs take the grams that are left over" {
+  expect only_unit("Strip,0.1,1,100,0.1,0,4").puff_grams() == [3, 3, 2, 2]
+  expect only_unit("Least,0.1,0.01,1,0.01,0,3").puff_grams() == [1, 0, 0]
+}
+
+test "a mistake is reported with its line" {
+  expect mistake_in(header) == "there are no rows"
+  expect mistake_in("") == "there are no rows"
+  expect mistake_in(header + "North,0,3,90,10,0,60")
+    == "acres: must be from 0.1 to 100000, on line 2"
+  expect mistake_in(header + "North,40,3,90,10,0,60\nSouth,40,,90,10,0,60")
+    == "fuel_tons_per_acre: is empty, but must be a number with at most 2 decimal places, on line 3"
+  expect mistake_in(header + "North,40,3,90,10,0,0")
+    == "burn_minutes: must be from 1 to 1440, on line 2"
+  expect mistake_in(header + "North,40")
+    == "a row has a different number of cells than the header, on line 2"
+  expect mistake_in("name\nNorth") == "acres: there's no column with this name, on line 2"
+}
