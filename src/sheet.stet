@@ -4,6 +4,10 @@ import csv
 // A mistake in a file. The message gives the line, if there is one.
 pub data Mistake { message: Text }
 
+pub fn mistake_at(line: Int, problem: Str) -> Mistake {
+  Mistake { message: "{problem}, on line {line}" }
+}
+
 // Passes each row to `handle`, with its line number. There has to be at least one. Every column is
 // required, even if its cells may be empty, so that a misspelled heading can't go unnoticed.
 pub fn each_row<T: csv.Csv + Owned>(text: Str, handle: fn(T, Int) fails Mistake) {

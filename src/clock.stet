@@ -1,0 +1,33 @@
+// Times on the local clock. There are no time zones, since the burn and its forecast share one.
+import time
+
+// Minutes since the start of 1970.
+pub type Minute = Int
+
+const minutes_per_day = 24 * 60
+const weekdays: [Str; 7] = ["Mon", "Tue", "Wed", "Thu", "Fri", "Sat", "Sun"]
+
+pub fn at(date: time.Date, hour: time.Hour) -> Minute {
+  date.day_number() * minutes_per_day + hour * 60
+}
+
+pub fn start_of_hour(minute: Minute) -> Minute { minute - minute.floor_mod(60) }
+
+pub fn date(minute: Minute) -> time.Date {
+  time.Date.from_day_number(minute.floor_div(minutes_per_day))
+}
+
+pub fn time_of_day(minute: Minute) -> time.TimeOfDay {
+  time.TimeOfDay.from_ms_since_midnight(minute.floor_mod(minutes_per_day) * 60_000)
+}
+
+pub fn text(minute: Minute) -> Text {
+  day = date(minute)
+  hands = time_of_day(minute)
+  "{weekdays[day.weekday() - 1]} {day} {hands.hour.zero_pad(2)}:{hands.minute.zero_pad(2)}"
+}
+
+expect text(0) == "Thu 1970-01-01 00:00"
+expect text(-1) == "Wed 1969-12-31 23:59"
+expect text(at(time.Date { year: 2027, month: 4, day: 10 }, 9) + 5) == "Sat 2027-04-10 09:05"
+expect start_of_hour(-1) == -60

@@ -1,0 +1,73 @@
+// The hourly forecast, which may have gaps.
+import csv
+import time
+import ./clock { Minute }
+import ./sheet
+
+// Pasquill's classes, from A for the most turbulent air to F for the most stable.
+pub type Stability = a | b | c | d | e | f
+pub Stability is csv.Csv { a as "A", b as "B", c as "C", d as "D", e as "E", f as "F" }
+
+pub type Bearing = F64 where 0.0 <= it <= 360.0, "must be from 0 to 360"
+pub type Mph = F64 where 0.0 <= it <= 100.0, "must be from 0 to 100"
+pub type Height = F64 where 10.0 <= it <= 30_000.0, "must be from 10 to 30000"
+
+pub data Weather {
+  wind_from_degrees: Bearing,
+  wind_mph: Mph,
+  stability: Stability,
+  mixing_height_feet: Height,
+}
+
+// The hour after the last row has to have a date too.
+type Date = time.Date where it.year < 9999, "must be before the year 9999"
+
+data Row {
+  date: Date,
+  hour: time.Hour,
+  wind_from_degrees: Bearing?,
+  wind_mph: Mph?,
+  stability: Stability?,
+  mixing_height_feet: Height?,
+}
+
+Row is csv.Csv
+
+// An hour with any empty cell has no forecast.
+fn Row.weather(self) -> Weather? {
+  Weather {
+    wind_from_degrees: try @wind_from_degrees,
+    wind_mph: try @wind_mph,
+    stability: try @stability,
+    mixing_height_feet: try @mixing_height_feet,
+  }
+}
+
+// Each key is the first minute of an hour that the file has a row for.
+pub data Forecast { hours: Map<Minute, Weather?> }
+
+pub fn read(text: Str) -> Forecast {
+  var hours = Map<Minute, Weather?>()
+  sheet.each_row<Row>(text, (row, line) => {
+    hour = clock.at(row.date, row.hour)
+    if hours.has(hour) {
+      fail sheet.mistake_at(line, "{clock.text(hour)} is listed twice")
+    }
+
+    hours[hour] = row.weather()
+  })
+
+  Forecast { hours }
+}
+
+// An hour's weather holds for that hour alone, and is never carried into a gap.
+pub fn Forecast.at(self, minute: Minute) -> Weather? {
+  claim (result is not none) == @covers(minute)
+
+  try @hours.get(clock.start_of_hour(minute))
+}
+
+pub spec fn Forecast.covers(self, minute: Int) -> Bool {
+  hour = minute.floor_div(60) * 60
+  @hours.has(hour) and @hours[hour] is not none
+}
