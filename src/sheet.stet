@@ -1,6 +1,8 @@
 // Reads the user's CSV files, and words what's wrong with them.
 import csv
 
+pub type Name = Text where not it.is_blank(), "can't be blank"
+
 // A mistake in a file. The message gives the line, if there is one.
 pub data Mistake { message: Text }
 

@@ -1,8 +1,7 @@
 // Burn units: how much smoke each one makes, and how that's divided among its puffs.
 import csv
-import ./sheet
+import ./sheet { Name }
 
-pub type Name = Text where not it.is_blank(), "can't be blank"
 type Hundredths = Decimal(2)
 pub type Acres = Hundredths where 0.1 <= it <= 100_000, "must be from 0.1 to 100000"
 pub type Fuel = Hundredths where 0 < it <= 100, "must be above 0, and at most 100"

@@ -1,0 +1,65 @@
+// Positions on the earth, and flat maps around them.
+
+pub const meters_per_foot = 0.3048
+pub const meters_per_mile = 1609.344
+const earth_radius_meters = 6_371_000.0
+
+pub type Latitude = F64 where -90.0 <= it <= 90.0, "must be from -90 to 90"
+pub type Longitude = F64 where -180.0 <= it <= 180.0, "must be from -180 to 180"
+
+// This is in degrees. Along a road, the longitude may go past 180.
+pub data Position { latitude: F64, longitude: F64 }
+
+// This is in meters.
+pub data Offset { east: F64, north: F64 }
+
+// `bearing` is in degrees, clockwise from north.
+pub fn Offset.toward(bearing: F64, meters: F64) -> Offset {
+  angle = bearing.to_radians()
+  Offset { east: meters * angle.sin(), north: meters * angle.cos() }
+}
+
+pub fn Offset.length(self) -> F64 { (@east * @east + @north * @north).sqrt() }
+
+// Follows the great circle.
+pub fn Position.meters_to(self, other: Position) -> F64 {
+  (east, north, up) = @direction_of(other)
+  earth_radius_meters * east.hypot(north).atan2(up)
+}
+
+pub fn Position.bearing_to(self, other: Position) -> F64 {
+  (east, north, _) = @direction_of(other)
+  east.atan2(north).to_degrees()
+}
+
+// Returns the unit vector from the earth's center to `other`, as east, north and up from here.
+fn Position.direction_of(self, other: Position) -> (F64, F64, F64) {
+  here = @latitude.to_radians()
+  there = other.latitude.to_radians()
+  across = (other.longitude - @longitude).to_radians()
+  east = there.cos() * across.sin()
+  north = here.cos() * there.sin() - here.sin() * there.cos() * across.cos()
+  up = here.sin() * there.sin() + here.cos() * there.cos() * across.cos()
+  (east, north, up)
+}
+
+// Returns points along a line, with both of its ends. `spacing` gives the meters from each point to
+// the next, and has to be positive.
+pub fn points_along(from: Position, to: Position, spacing: fn(Position) -> F64) -> List<Position> {
+  rise = to.latitude - from.latitude
+  run = (to.longitude - from.longitude + 180.0).floor_mod(360.0) - 180.0  // Go the short way round.
+  var points = List<Position>(), done = 0.0
+  while done < 1.0 {
+    point = Position {
+      latitude: from.latitude + rise * done,
+      longitude: from.longitude + run * done,
+    }
+
+    points.push(point)
+    degrees = rise.hypot(run * point.latitude.to_radians().cos())
+    done += spacing(point) / (degrees.to_radians() * earth_radius_meters)
+  }
+
+  points.push(to)
+  points
+}
