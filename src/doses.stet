@@ -1,0 +1,109 @@
+// The hot loop: adds up every puff at every point, many points at a time.
+import math { tau }
+import ./geo { Offset }
+
+// A row is two AVX-512 vectors, or four of AVX2's.
+pub const lanes = 32
+pub type Row = [F32; lanes]
+
+// A puff counts as nothing where it has halved this often, to a trillionth of its center's smoke.
+const max_halvings = 40.0
+
+// This many widths is a little past that point, so no rounding can let a skipped puff count.
+pub const reach_in_widths = 7.5
+
+// Neighboring samples are tested against a block together.
+const group_size = 8
+
+// A puff at one moment. At a distance d from its center, it adds peak / 2^(falloff * d * d).
+pub type Sample { east: F32, north: F32, falloff: F32, peak: F32, reach: F32 }
+
+// `amount` is what the sample adds up to over all the ground, and `width` is its standard
+// deviation.
+pub fn Sample.new(center: Offset, width: F64, amount: F64) -> Sample {
+  variance = width * width
+  Sample {
+    east: F32(center.east),
+    north: F32(center.north),
+    falloff: F32(0.5 / (variance * F64(2.0).ln())),
+    peak: F32(amount / (tau * variance)),
+    reach: F32(reach_in_widths * width),
+  }
+}
+
+type Bounds {
+  west: F32 = F32.infinity(),
+  east: F32 = -F32.infinity(),
+  south: F32 = F32.infinity(),
+  north: F32 = -F32.infinity(),
+}
+
+fn Bounds.include(edit self, east: F32, north: F32, margin: F32) {
+  @west = min(@west, east - margin)
+  @east = max(@east, east + margin)
+  @south = min(@south, north - margin)
+  @north = max(@north, north + margin)
+}
+
+inline fn Bounds.touches(self, other: Bounds) -> Bool {
+  (@west <= other.east) & (other.west <= @east) & (@south <= other.north) & (other.south <= @north)
+}
+
+// A point for each lane. The closer they are to each other, the more samples can be skipped.
+pub type Block { east: Row, north: Row, bounds: Bounds }
+
+pub fn Block.new(points: [Offset; lanes]) -> Block {
+  var block = Block { east: [0.0; lanes], north: [0.0; lanes], bounds: Bounds {} }
+  for k, point in points {
+    block.east[k] = F32(point.east)
+    block.north[k] = F32(point.north)
+    block.bounds.include(F32(point.east), F32(point.north), 0.0)
+  }
+
+  block
+}
+
+// Adds every sample to each block's row of doses.
+pub simd fn add(samples: [Sample], blocks: [Block], edit doses: [Row]) {
+  require doses.size == blocks.size
+
+  groups = samples.chunks(group_size).map(group => bounds_of(group))
+  for b, block in blocks {
+    var total = doses[b]
+    for g, bounds in groups {
+      if not bounds.touches(block.bounds) { continue }
+      first = g * group_size
+      for sample in samples[first..min(first + group_size, samples.size)] {
+        for k in 0..lanes {
+          east = block.east[k] - sample.east
+          north = block.north[k] - sample.north
+          halvings = east.mul_add(east, north * north) * sample.falloff
+          total[k] = sample.peak.mul_add(halved(halvings), total[k])
+        }
+      }
+    }
+
+    doses[b] = total
+  }
+}
+
+fn bounds_of(samples: [Sample]) -> Bounds {
+  var bounds = Bounds {}
+  for sample in samples { bounds.include(sample.east, sample.north, sample.reach) }
+  bounds
+}
+
+// Returns 2^-times, to 4 parts in a million. With `exp2` in its place, `add` takes 4 times as long.
+inline fn halved(times: F32) -> F32 {
+  // Floats near 1.5 * 2^23 are whole, so this rounds `times`. The 127 is an F32's exponent bias,
+  // which leaves the exponent of the answer in the low bits.
+  rounder = F32(12_582_912.0 + 127.0)
+  rounded = rounder - times
+  whole_part = F32.from_bits(rounded.bits() <<% 23)
+
+  // This is Chebyshev's fit to 2^x, from -0.5 to 0.5.
+  x = (rounder - rounded) - times
+  high_terms = F32(0.009_666_368).mul_add(x, 0.055_921_976).mul_add(x, 0.240_223_49)
+  fraction = high_terms.mul_add(x, 0.693_121_05).mul_add(x, 1.0)
+  if times < F32(max_halvings) { whole_part * fraction } else { 0.0 }
+}
