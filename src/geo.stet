@@ -19,6 +19,10 @@ pub fn Offset.toward(bearing: F64, meters: F64) -> Offset {
   Offset { east: meters * angle.sin(), north: meters * angle.cos() }
 }
 
+pub fn Offset.plus(self, step: Offset, times: F64) -> Offset {
+  Offset { east: @east + step.east * times, north: @north + step.north * times }
+}
+
 pub fn Offset.length(self) -> F64 { (@east * @east + @north * @north).sqrt() }
 
 // Follows the great circle.

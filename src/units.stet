@@ -1,21 +1,30 @@
 // Burn units: how much smoke each one makes, and how that's divided among its puffs.
 import csv
+import ./geo { Latitude, Longitude, Position }
 import ./sheet { Name }
 
-type Hundredths = Decimal(2)
+pub type Hundredths = Decimal(2)
 pub type Acres = Hundredths where 0.1 <= it <= 100_000, "must be from 0.1 to 100000"
 pub type Fuel = Hundredths where 0 < it <= 100, "must be above 0, and at most 100"
 pub type Yield = Hundredths where 0 < it <= 100, "must be above 0, and at most 100"
 pub type Burned = Int where 1 <= it <= 100, "must be from 1 to 100"
+pub type Lofted = Int where 0 <= it <= 100, "must be from 0 to 100"
+pub type Rise = Int where 0 <= it <= 30_000, "must be from 0 to 30000"
 pub type Delay = Int where 0 <= it <= 1440, "must be from 0 to 1440"
 pub type BurnMinutes = Int where 1 <= it <= 1440, "must be from 1 to 1440"
 
+const square_meters_per_acre = 4046.856_422_4
+
 pub data Unit {
   name: Name,
+  latitude: Latitude,  // This is the middle of the unit.
+  longitude: Longitude,
   acres: Acres,
   fuel_tons_per_acre: Fuel,
   percent_burned: Burned,
   smoke_grams_per_kg: Yield,
+  percent_lofted: Lofted,  // This much of the smoke rises, and the rest stays at the ground.
+  plume_rise_feet: Rise,
   lit_after_minutes: Delay,  // This is counted from the starting time.
   burn_minutes: BurnMinutes,
 }
@@ -26,6 +35,15 @@ pub fn read(text: Str) -> List<Unit> {
   var units = List<Unit>()
   sheet.each_row<Unit>(text, (unit, _) => units.push(unit))
   units
+}
+
+pub fn Unit.position(self) -> Position { Position { latitude: @latitude, longitude: @longitude } }
+
+// The unit is taken as a square, whose side is 4.3 standard deviations of a new puff. That's the
+// EPA's rule for a volume source.
+pub fn Unit.first_width(self) -> F64 {
+  square_meters = F64(@acres.units) / 100.0 * square_meters_per_acre
+  square_meters.sqrt() / 4.3
 }
 
 // Returns the unit's smoke, rounded up to a whole gram.

@@ -1,0 +1,24 @@
+// Values that several modules' tests start from.
+import ./forecast { Weather }
+import ./units { Unit }
+
+// It makes 244,940 g of smoke in an hour, and all of it stays at the ground.
+pub fn meadow() -> Unit {
+  Unit {
+    name: "Meadow",
+    latitude: 39.1,
+    longitude: -96.6,
+    acres: 10,
+    fuel_tons_per_acre: 3,
+    percent_burned: 90,
+    smoke_grams_per_kg: 10,
+    percent_lofted: 0,
+    plume_rise_feet: 0,
+    lit_after_minutes: 0,
+    burn_minutes: 60,
+  }
+}
+
+pub fn west_wind() -> Weather {
+  Weather { wind_from_degrees: 270.0, wind_mph: 10.0, stability: :c, mixing_height_feet: 4000.0 }
+}

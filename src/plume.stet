@@ -1,0 +1,125 @@
+// One unit's puffs, as they drift and grow a minute at a time. Lengths are in meters, and positions
+// are from the middle of the unit.
+import ./doses { Sample }
+import ./forecast { Stability, Weather }
+import ./geo { Offset }
+import ./spread
+import ./units { Unit }
+
+// The flames stir a new puff to this depth.
+const first_depth = 5.0
+
+// Even in a calm, smoke spreads as if it had traveled this many meters in a minute.
+const least_stirring = 60.0
+
+// A puff has passed a place when it's this many widths beyond it.
+const passing_widths = 4.0
+
+// How much a puff has grown since it was released.
+data Growth { width: F64 = 0.0, depth: F64 = 0.0 }
+
+type Puff {
+  grams: Size,
+  center: Offset = Offset { east: 0.0, north: 0.0 },
+  traveled: F64 = 0.0,
+  growth: Growth = Growth {},
+  lid: F64 = 0.0,  // This never falls, since a lower mixing height doesn't squeeze old smoke.
+}
+
+// Returns the growth after `meters` more. Only the stretch ahead follows this stability's curves,
+// so a change of weather doesn't make a puff jump or shrink.
+fn Puff.growth_after(self, stability: Stability, meters: F64) -> Growth {
+  to = @traveled + meters
+  Growth {
+    width: @growth.width + spread.width(stability, to) - spread.width(stability, @traveled),
+    depth: @growth.depth + spread.depth(stability, to) - spread.depth(stability, @traveled),
+  }
+}
+
+// What the weather does to every puff in one minute.
+data Air { drift: Offset, stirring: F64, stability: Stability, lid: F64 }
+
+fn Air.of(weather: Weather) -> Air {
+  meters = weather.wind_mph * geo.meters_per_mile / 60.0
+  Air {
+    drift: Offset.toward(weather.wind_from_degrees + 180.0, meters),
+    stirring: max(meters, least_stirring),
+    stability: weather.stability,
+    lid: weather.mixing_height_feet * geo.meters_per_foot,
+  }
+}
+
+// What all of a unit's puffs have in common. Every place is within `radius` of the unit.
+data Source { first_width: F64, lofted: F64, rise: F64, radius: F64 }
+
+fn Source.width(self, growth: Growth) -> F64 {
+  (@first_width * @first_width + growth.width * growth.width).sqrt()
+}
+
+// Returns the share of a puff's smoke that's in the lowest meter of air.
+fn Source.ground_share(self, growth: Growth, lid: F64) -> F64 {
+  depth = (first_depth * first_depth + growth.depth * growth.depth).sqrt()
+  low = spread.ground_share(0.0, depth, lid)
+  if @lofted == 0.0 { return low }
+  (1.0 - @lofted) * low + @lofted * spread.ground_share(min(@rise, lid), depth, lid)
+}
+
+// A puff can cross a whole farm in a minute, so it's sampled at least once in each of its widths.
+// Together, the samples give the minute's average, in micrograms per cubic meter.
+fn Source.sample(self, puff: Puff, air: Air, edit samples: List<Sample>) {
+  widths_crossed = (air.stirring / @width(puff.growth)).ceil()
+  steps = widths_crossed.to_int() else panic("a puff has some width")
+  for step in 0..steps {
+    share = (F64(step) + 0.5) / F64(steps)
+    center = puff.center.plus(air.drift, share)
+    growth = puff.growth_after(air.stability, air.stirring * share)
+    width = @width(growth)
+    if center.length() > @radius + doses.reach_in_widths * width { continue }
+    micrograms = F64(puff.grams) * 1e6 / F64(steps)
+    samples.push(Sample.new(center, width, micrograms * @ground_share(growth, puff.lid)))
+  }
+}
+
+pub type Plume {
+  source: Source,
+  lit_after: Int,
+  puff_grams: List<Size>,
+  puffs: List<Puff> = [],
+  minutes: Size = 0,
+}
+
+// Every place has to be within `radius` of the unit.
+pub fn Plume.new(unit: Unit, radius: F64) -> Plume {
+  source = Source {
+    first_width: unit.first_width(),
+    lofted: F64(unit.percent_lofted) / 100.0,
+    rise: F64(unit.plume_rise_feet) * geo.meters_per_foot,
+    radius,
+  }
+
+  Plume { source, lit_after: unit.lit_after_minutes, puff_grams: unit.puff_grams() }
+}
+
+// Lets a minute go by, and adds that minute's samples to the list.
+pub fn Plume.advance(edit self, weather: Weather, edit samples: List<Sample>) {
+  if @puff_grams.get(@minutes - @lit_after) is some(grams) { @puffs.push(Puff { grams }) }
+  @minutes += 1
+
+  air = Air.of(weather)
+  for edit puff in @puffs {
+    puff.lid = max(puff.lid, air.lid)
+    @source.sample(puff, air, edit samples)
+    puff.center = puff.center.plus(air.drift, 1.0)
+    puff.growth = puff.growth_after(air.stability, air.stirring)
+    puff.traveled += air.stirring
+  }
+}
+
+// Is every puff so far beyond the farthest place, with no wind to bring it back in this weather?
+pub fn Plume.has_passed(self, weather: Weather) -> Bool {
+  drift = Air.of(weather).drift
+  @puffs.all(puff => {
+    is_beyond = puff.center.length() > @source.radius + passing_widths * @source.width(puff.growth)
+    is_beyond and puff.center.east * drift.east + puff.center.north * drift.north >= 0.0
+  })
+}
