@@ -1,5 +1,7 @@
 // Values that several modules' tests start from.
 import ./forecast { Weather }
+import ./geo { Position }
+import ./places { Place }
 import ./units { Unit }
 
 // It makes 244,940 g of smoke in an hour, and all of it stays at the ground.
@@ -21,4 +23,13 @@ pub fn meadow() -> Unit {
 
 pub fn west_wind() -> Weather {
   Weather { wind_from_degrees: 270.0, wind_mph: 10.0, stability: :c, mixing_height_feet: 4000.0 }
+}
+
+// Returns the position that's about this many meters from the meadow.
+pub fn near_meadow(east: Int, north: Int) -> Position {
+  Position { latitude: 39.1 + F64(north) / 111_195.0, longitude: -96.6 + F64(east) / 86_292.0 }
+}
+
+pub fn home(east: Int, north: Int) -> Place {
+  Place { name: "Home", limit: 35, position: near_meadow(east, north) }
 }

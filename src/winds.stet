@@ -1,0 +1,28 @@
+// The winds that each start is tested in.
+
+// This is in degrees, clockwise from the forecast's wind.
+pub type Shift = Int where -180 <= it <= 180
+pub type Widest = Int where 0 <= it <= 180
+pub type Step = Int where 1 <= it <= 180
+
+// Returns the forecast's own wind, and then each step either way, out to the widest shift.
+pub fn shifts(widest: Widest, step: Step) -> List<Shift> {
+  claim result.has(0) and result.has(-widest) and result.has(widest)
+  claim every degrees in 1..widest {
+    if degrees % step == 0 { result.has(-degrees) and result.has(degrees) }
+  }
+
+  claim every shift in result { -widest <= shift <= widest }
+
+  var tested: List<Shift> = [0]
+  for degrees in 1..widest + 1 {
+    if degrees % step == 0 or degrees == widest { tested.extend([-degrees, degrees]) }
+  }
+
+  tested
+}
+
+expect shifts(0, 5) == [0]
+expect shifts(10, 5) == [0, -5, 5, -10, 10]
+expect shifts(12, 10) == [0, -10, 10, -12, 12]
+expect shifts(3, 5) == [0, -3, 3]
