@@ -1,5 +1,5 @@
 // Values that several modules' tests start from.
-import ./forecast { Weather }
+import ./forecast { Forecast, Weather }
 import ./geo { Position }
 import ./places { Place }
 import ./units { Unit }
@@ -32,4 +32,11 @@ pub fn near_meadow(east: Int, north: Int) -> Position {
 
 pub fn home(east: Int, north: Int) -> Place {
   Place { name: "Home", limit: 35, position: near_meadow(east, north) }
+}
+
+// The first of these hours begins at minute 0.
+pub fn hourly(hours: [Weather?]) -> Forecast {
+  var forecast = Forecast { hours: Map() }
+  for hour, weather in hours { forecast.hours[hour * 60] = weather }
+  forecast
 }

@@ -39,6 +39,8 @@ pub fn read(text: Str) -> List<Unit> {
 
 pub fn Unit.position(self) -> Position { Position { latitude: @latitude, longitude: @longitude } }
 
+pub fn Unit.out_after_minutes(self) -> Int { @lit_after_minutes + @burn_minutes }
+
 // The unit is taken as a square, whose side is 4.3 standard deviations of a new puff. That's the
 // EPA's rule for a volume source.
 pub fn Unit.first_width(self) -> F64 {

@@ -1,0 +1,63 @@
+// Follows the smoke from one starting time, until it has gone or the forecast runs out.
+import ./averages { Averages, Span }
+import ./clock { Minute }
+import ./doses { Sample, lanes }
+import ./forecast { Forecast }
+import ./plume { Plume }
+import ./site { Nanograms, Site }
+
+pub type Follow = Int where 0 <= it <= 1440
+
+pub data Scenario {
+  site: Site,
+  forecast: Forecast,
+  average_minutes: Span,
+  follow_minutes: Follow,  // Smoke is followed for at least this long after the last unit is out.
+}
+
+// `peaks` has the highest average for each wind and then each place.
+pub type Outcome = followed(minutes: Size, peaks: List<List<Nanograms>>) | no_forecast(hour: Minute)
+
+// Is there a forecast from the start until every unit is out, and for the time to follow after it?
+pub spec fn Scenario.covers_burn(self, start: Int) -> Bool {
+  every view in @site.views {
+    out = start + view.unit.lit_after_minutes + view.unit.burn_minutes
+    every minute in start..out + @follow_minutes { @forecast.covers(minute) }
+  }
+}
+
+pub fn Scenario.run(self, start: Minute) -> Outcome {
+  claim if result is :followed(minutes, peaks) {
+    @covers_burn(start)
+      and (every minute in start..start + minutes { @forecast.covers(minute) })
+      and peaks.size == @site.shifts.size
+      and (every in_wind in peaks { in_wind.size == @site.places.size })
+  }
+
+  claim if result is :no_forecast(hour) { hour > start - 60 and not @forecast.covers(hour) }
+
+  fire_minutes =
+    @site.views.map(view => view.unit.out_after_minutes()).max() else panic("a site has a unit")
+  var plumes = @site.views.map(view => Plume.new(view.unit, view.radius))
+  var averages = Averages.new(@site.block_count(), @average_minutes)
+  var smoke = List.filled(@site.block_count(), [F32(0); lanes])
+  var samples = List<Sample>(), minutes: Size = 0
+  loop {
+    invariant every minute in start..start + minutes { @forecast.covers(minute) }
+
+    now = start + minutes
+    weather = @forecast.at(now) else return :no_forecast(clock.start_of_hour(now))
+    smoke.fill([0.0; lanes])
+    for i, view in @site.views {
+      samples.clear()
+      plumes[i].advance(weather, edit samples)
+      doses.add(samples, view.blocks, edit smoke)
+    }
+
+    averages.add_minute(smoke)
+    minutes += 1
+    if minutes >= fire_minutes + @follow_minutes and plumes.all(one => one.has_passed(weather)) {
+      return :followed(minutes, @site.worst_points(averages.peaks()))
+    }
+  }
+}
