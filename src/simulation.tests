@@ -1,7 +1,10 @@
-import ./fixtures { home, hourly, meadow, west_wind }
-import ./forecast { Weather }
+import ./fixtures { home, hourly, meadow, near_meadow, west_wind }
+import ./forecast { Stability, Weather }
+import ./geo
+import ./model
 import ./places { Place }
-import ./units { Unit }
+import ./units { Lofted, Unit }
+import ./winds { Shift }
 
 // The meadow burns for 10 minutes, and its smoke is followed only until it has passed.
 fn quick_burn(places: List<Place>, hours: [Weather?]) -> Scenario {
@@ -53,4 +56,70 @@ test "units that burn together add up, and units that take turns don't" {
   site = Site.new([first, Unit { ..first, lit_after_minutes: delay }], [home(1000, 0)], [0])
   both = Scenario { ..alone, site }
   expect (F64(both.first_peak(0)) / F64(alone.first_peak(0))).is_near(times, 1e-4)
+}
+
+// The sizes here are small, since the plain version is slow.
+type Nearby = Int where -1500 <= it <= 1500
+type Few = Int where 1 <= it <= 6
+type Degrees = Int where 0 <= it <= 360
+type Speed = Int where 0 <= it <= 30
+type Feet = Int where 10 <= it <= 3000
+
+data AnyUnit { east: Nearby, size: Few, lofted: Lofted, rise: Feet, lit: Few, minutes: Few }
+data AnyHour { from: Degrees, mph: Speed, stability: Stability, mixing: Feet }
+
+fn AnyUnit.unit(self) -> Unit {
+  Unit {
+    ..meadow(),
+    longitude: near_meadow(@east, 0).longitude,
+    acres: units.Hundredths.units(10 * @size.pow(4)),
+    percent_lofted: @lofted,
+    plume_rise_feet: @rise,
+    lit_after_minutes: @lit - 1,
+    burn_minutes: @minutes,
+  }
+}
+
+fn AnyHour.weather(self) -> Weather {
+  Weather {
+    wind_from_degrees: F64(@from),
+    wind_mph: F64(@mph),
+    stability: @stability,
+    mixing_height_feet: F64(@mixing),
+  }
+}
+
+test "every peak matches the plain version's" (
+  any_units: [AnyUnit; 2],
+  first: AnyHour,
+  second: AnyHour,
+  anywhere: (Nearby, Nearby),
+  shift: Shift,
+  span: Few,
+) {
+  // The weather changes during the burn, and then a steady wind clears the air.
+  hours = [first.weather(), second.weather(), west_wind(), west_wind(), west_wind(), west_wind()]
+  start = 52
+  burn = any_units.map(one => one.unit())
+
+  // One home is in the path of the first unit's smoke, so that there's always some to compare.
+  path = geo.Offset.toward(F64(first.from + shift + 180), 400.0)
+  downwind = home(any_units[0].east + path.east.to_int_clamped(), path.north.to_int_clamped())
+
+  homes: List<Place> = [downwind, home(anywhere.0, anywhere.1)]
+  scenario = Scenario {
+    site: Site.new(burn, homes, [0, shift]),
+    forecast: hourly(hours.map(weather => some(weather))),
+    average_minutes: span,
+    follow_minutes: 0,
+  }
+
+  :followed(minutes, peaks) = scenario.run(start) else panic("the forecast should be long enough")
+  by_minute = List.filled_by(minutes, minute => hours[(start + minute) / 60])
+  for wind, degrees in scenario.site.shifts {
+    for i, place in homes {
+      expected = model.peak(burn, place.position, by_minute, degrees, span)
+      expect (F64(peaks[wind][i]) / 1000.0).is_near(expected, expected * 2e-4 + 0.0011)
+    }
+  }
 }
