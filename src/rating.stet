@@ -1,0 +1,76 @@
+// Judges one starting time against the user's limits.
+import ./clock { Minute }
+import ./places { Limit }
+import ./simulation { Scenario }
+import ./site { Nanograms, Site }
+import ./winds { Shift }
+
+// The peak at one place in one wind. `place` is a position in the site's list.
+pub data Reading { place: Size, shift: Shift, smoke: Nanograms, limit: Limit }
+
+// Returns the smoke in thousandths of the limit. It's rounded up, so any excess takes it past
+// 1,000.
+pub fn Reading.share(self) -> Size {
+  claim (result - 1) * @limit < @smoke <= result * @limit
+
+  @smoke.ceil_div(@limit)
+}
+
+pub fn Reading.is_within_limit(self) -> Bool { @share() <= 1000 }
+
+// A start that has a whole forecast is rated by its worst reading.
+pub type Rating = rated(worst: Reading) | no_forecast(hour: Minute)
+
+pub fn Rating.is_favorable(self) -> Bool { self is :rated(worst) and worst.is_within_limit() }
+
+spec fn is_within_every_limit(site: Site, peaks: [List<Nanograms>]) -> Bool {
+  every wind in 0..site.shifts.size {
+    every place in 0..site.places.size { peaks[wind][place] <= site.places[place].limit * 1000 }
+  }
+}
+
+pub fn rate(scenario: Scenario, start: Minute) -> Rating {
+  claim result.is_favorable()
+    == (scenario.run(start) is :followed(_, peaks) and is_within_every_limit(scenario.site, peaks))
+  claim if result is :rated(_) { scenario.covers_burn(start) }
+
+  match scenario.run(start) {
+    :followed(_, peaks) => :rated(worst_reading(scenario.site, peaks))
+    :no_forecast(hour) => :no_forecast(hour)
+  }
+}
+
+// Returns the reading with the largest share of its limit. A tie goes to the earlier wind, and then
+// to the earlier place.
+fn worst_reading(site: Site, peaks: [List<Nanograms>]) -> Reading {
+  require peaks.size == site.shifts.size
+  require every in_wind in peaks { in_wind.size == site.places.size }
+  claim any wind in 0..peaks.size {
+    result.place < site.places.size and result == reading(site, peaks, wind, result.place)
+  }
+
+  claim every wind in 0..peaks.size {
+    every place in 0..site.places.size {
+      peaks[wind][place] <= result.share() * site.places[place].limit
+    }
+  }
+
+  var worst = reading(site, peaks, 0, 0)
+  for wind in 0..peaks.size {
+    for place in 0..site.places.size {
+      next = reading(site, peaks, wind, place)
+      if next.share() > worst.share() { worst = next }
+    }
+  }
+
+  worst
+}
+
+fn reading(site: Site, peaks: [List<Nanograms>], wind: Size, place: Size) -> Reading {
+  Reading {
+    place,
+    shift: site.shifts[wind],
+    smoke: peaks[wind][place],
+    limit: site.places[place].limit,
+  }
+}
