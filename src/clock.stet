@@ -17,14 +17,12 @@ pub fn date(minute: Minute) -> time.Date {
   time.Date.from_day_number(minute.floor_div(minutes_per_day))
 }
 
-pub fn time_of_day(minute: Minute) -> time.TimeOfDay {
-  time.TimeOfDay.from_ms_since_midnight(minute.floor_mod(minutes_per_day) * 60_000)
-}
+pub fn since_midnight(minute: Minute) -> Int { minute.floor_mod(minutes_per_day) }
 
 pub fn text(minute: Minute) -> Text {
   day = date(minute)
-  hands = time_of_day(minute)
-  "{weekdays[day.weekday() - 1]} {day} {hands.hour.zero_pad(2)}:{hands.minute.zero_pad(2)}"
+  hands = "{(since_midnight(minute) / 60).zero_pad(2)}:{minute.floor_mod(60).zero_pad(2)}"
+  "{weekdays[day.weekday() - 1]} {day} {hands}"
 }
 
 expect text(0) == "Thu 1970-01-01 00:00"
