@@ -19,10 +19,11 @@ pub fn date(minute: Minute) -> time.Date {
 
 pub fn since_midnight(minute: Minute) -> Int { minute.floor_mod(minutes_per_day) }
 
+pub fn day_text(day: time.Date) -> Text { "{weekdays[day.weekday() - 1]} {day}" }
+
 pub fn text(minute: Minute) -> Text {
-  day = date(minute)
-  hands = "{(since_midnight(minute) / 60).zero_pad(2)}:{minute.floor_mod(60).zero_pad(2)}"
-  "{weekdays[day.weekday() - 1]} {day} {hands}"
+  hour = since_midnight(minute) / 60
+  "{day_text(date(minute))} {hour.zero_pad(2)}:{minute.floor_mod(60).zero_pad(2)}"
 }
 
 expect text(0) == "Thu 1970-01-01 00:00"

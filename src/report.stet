@@ -1,0 +1,99 @@
+// Words a plan for the burn leader.
+import time
+import unicode
+import ./clock
+import ./geo
+import ./plan { Plan, Ranked }
+import ./rating { Reading }
+import ./simulation { Scenario }
+import ./site { Site }
+import ./winds { Shift }
+
+pub fn text(scenario: Scenario, plan: Plan) -> Text {
+  site = scenario.site
+  var sections: List<Text> = [summary(scenario, plan), best_each_day(site, plan)]
+  if not plan.ranked.is_empty() { sections.push(ranking(site, plan)) }
+  if not plan.unrated.is_empty() { sections.push(unrated(plan)) }
+  sections.push("This is a planning estimate for the burn leader. Check the weather on the day.\n")
+  sections.join("\n")
+}
+
+fn summary(scenario: Scenario, plan: Plan) -> Text {
+  site = scenario.site
+  grams = site.views.sum(view => view.unit.grams()).with_commas()
+  puffs = site.views.sum(view => view.unit.burn_minutes).with_noun("puff", "puffs")
+  farthest = site.views.map(view => view.radius).max() else panic("a site has a unit")
+  miles = (farthest / geo.meters_per_mile).to_fixed(1)
+  widest = site.shifts.max() else panic("the forecast's own wind is tested")
+  shifted = if widest == 0 { "" } else { " and shifted up to {widest}° either way" }
+  favorable = plan.ranked.count(entry => entry.worst.is_within_limit())
+  over = plan.ranked.size - favorable
+
+  """
+    Units:  {site.views.size}, making {grams} g of smoke in {puffs}
+    Places: {site.places.size}, up to {miles} miles from a unit
+    Winds:  {site.shifts.size}, as forecast{shifted}
+    Smoke:  the highest {scenario.average_minutes}-minute average, in µg/m³
+    Starts: {favorable} favorable, {over} over a limit, {plan.unrated.size} not rated
+
+    """
+}
+
+fn best_each_day(site: Site, plan: Plan) -> Text {
+  var days = Map<time.Date, List<Text>>()
+  for i, entry in plan.ranked {
+    day = clock.date(entry.start)
+    if not days.has(day) { days[day] = row(site, i + 1, entry) }
+  }
+
+  for entry in plan.unrated {
+    day = clock.date(entry.start)
+    if not days.has(day) { days[day] = ["", clock.day_text(day), "not rated"] }
+  }
+
+  "Best start each day\n" + table_of(days.keys().sorted().map(day => days[day]))
+}
+
+fn ranking(site: Site, plan: Plan) -> Text {
+  rows = List.filled_by(plan.ranked.size, i => row(site, i + 1, plan.ranked[i]))
+  "All rated starts, best first\n" + table_of(rows)
+}
+
+fn table_of(rows: List<List<Text>>) -> Text {
+  heading: List<Text> = [
+    "Rank", "Start", "Verdict", "Of limit", "Smoke", "Limit", "Limiting place", "Wind",
+  ]
+
+  unicode.format_table([heading] + rows, [:right, :left, :left, :right, :right, :right])
+}
+
+fn row(site: Site, rank: Int, entry: Ranked) -> List<Text> {
+  worst = entry.worst
+  var cells: List<Text> = ["{rank}", clock.text(entry.start), verdict(worst)]
+  cells.push("{tenths(worst.share())}%")
+  cells.push(tenths(worst.smoke.ceil_div(100)))  // Rounding up keeps a slight excess in sight.
+  if worst.smoke == 0 { return cells + ["", "none is reached"] }
+  cells + [worst.limit.with_commas(), site.places[worst.place].name, wind(worst.shift)]
+}
+
+fn verdict(worst: Reading) -> Str {
+  claim (result == "favorable") == (worst.smoke <= worst.limit * 1000)
+
+  if worst.is_within_limit() { "favorable" } else { "over limit" }
+}
+
+fn tenths(count: Size) -> Text { "{(count / 10).with_commas()}.{count % 10}" }
+
+fn wind(shift: Shift) -> Text {
+  if shift == 0 { return "as forecast" }
+  if shift > 0 { "{shift}° clockwise" } else { "{-shift}° counterclockwise" }
+}
+
+fn unrated(plan: Plan) -> Text {
+  var rows: List<List<Text>> = [["Start", "No forecast for"]]
+  for entry in plan.unrated {
+    rows.push([clock.text(entry.start), clock.text(entry.missing_hour)])
+  }
+
+  "Not rated, since the smoke can't be followed to its end\n" + unicode.format_table(rows, [])
+}

@@ -1,0 +1,59 @@
+import ./fixtures { home, hourly, meadow }
+import ./places { Place }
+import ./plan { Unrated }
+
+fn scenario() -> Scenario {
+  school = Place { ..home(0, 3200), name: "School", limit: 1200 }
+  Scenario {
+    site: Site.new([meadow()], [home(1000, 0), school], [0, -5, 5]),
+    forecast: hourly([]),
+    average_minutes: 15,
+    follow_minutes: 0,
+  }
+}
+
+test "a report compares the days, ranks the starts and lists those without a forecast" {
+  plan = Plan {
+    ranked: [
+      Ranked { start: 2040, worst: Reading { place: 0, shift: 0, smoke: 0, limit: 35 } },
+      Ranked { start: 600, worst: Reading { place: 0, shift: -5, smoke: 35_000, limit: 35 } },
+      Ranked { start: 660, worst: Reading { place: 0, shift: 0, smoke: 35_001, limit: 35 } },
+      Ranked { start: 2100, worst: Reading { place: 1, shift: 5, smoke: 2_400_000, limit: 1200 } },
+    ],
+    unrated: [
+      Unrated { start: 720, missing_hour: 780 },
+      Unrated { start: 3480, missing_hour: 3480 },
+    ],
+  }
+
+  expected = """
+    Units:  1, making 244,940 g of smoke in 60 puffs
+    Places: 2, up to 2.0 miles from a unit
+    Winds:  3, as forecast and shifted up to 5° either way
+    Smoke:  the highest 15-minute average, in µg/m³
+    Starts: 2 favorable, 2 over a limit, 2 not rated
+
+    Best start each day
+    Rank  Start                 Verdict    Of limit  Smoke  Limit  Limiting place   Wind
+       2  Thu 1970-01-01 10:00  favorable    100.0%   35.0     35  Home             5° counterclockwise
+       1  Fri 1970-01-02 10:00  favorable      0.0%    0.0         none is reached
+          Sat 1970-01-03        not rated
+
+    All rated starts, best first
+    Rank  Start                 Verdict     Of limit    Smoke  Limit  Limiting place   Wind
+       1  Fri 1970-01-02 10:00  favorable       0.0%      0.0         none is reached
+       2  Thu 1970-01-01 10:00  favorable     100.0%     35.0     35  Home             5° counterclockwise
+       3  Thu 1970-01-01 11:00  over limit    100.1%     35.1     35  Home             as forecast
+       4  Fri 1970-01-02 11:00  over limit    200.0%  2,400.0  1,200  School           5° clockwise
+
+    Not rated, since the smoke can't be followed to its end
+    Start                 No forecast for
+    Thu 1970-01-01 12:00  Thu 1970-01-01 13:00
+    Sat 1970-01-03 10:00  Sat 1970-01-03 10:00
+
+    This is a planning estimate for the burn leader. Check the weather on the day.
+
+    """
+
+  expect text(scenario(), plan) == expected
+}
