@@ -1,0 +1,93 @@
+// These tests run the real main on a simulated machine.
+import server/scenarios { CommandResult, run_command, write_file }
+
+const units_csv: [u8] = embed "../example/units.csv"
+const forecast_csv: [u8] = embed "../example/forecast.csv"
+const places_csv: [u8] = embed "../example/places.csv"
+const example_report: [u8] = embed "../example/report.txt"
+
+fn with_example(scene: fn()) {
+  scenarios.run(main, autostart: false, () => {
+    write_file("units", units_csv)
+    write_file("forecast", forecast_csv)
+    write_file("places", places_csv)
+    scene()
+  })
+}
+
+fn run_with(options: Str) -> CommandResult { run_command("units forecast places {options}") }
+
+fn refusal(message: Str) -> CommandResult {
+  CommandResult { exit_code: 2, stderr: "burnplan: {message}\n" }
+}
+
+test "the README's example" with scenarios {
+  with_example(() => {
+    expect run_with("--earliest 10:00 --latest 15:00")
+      == CommandResult { stdout: example_report.utf8_lossy() }
+  })
+}
+
+test "each option has its effect" with scenarios {
+  with_example(() => {
+    noon = "--earliest 12:00 --latest 12:00"
+    expect run_with(noon).stdout.contains("Starts: 1 favorable, 1 over a limit, 1 not rated")
+    expect run_with("{noon} --follow 60").stdout.contains(" 0 not rated")
+    expect run_with("{noon} --shift 180").stdout.contains("Starts: 0 favorable")
+    expect run_with("{noon} --shift 0").stdout.contains("Winds:  1, as forecast\n")
+    expect run_with("{noon} --shift-step 10").stdout.contains("Winds:  5, ")
+    expect run_with("{noon} --average 1440").stdout.contains("Starts: 2 favorable")
+    expect run_with("--earliest 12:00 --latest 12:30 --interval 25").stdout.contains("10 12:25")
+  })
+}
+
+test "taking away any hour of a favorable start's forecast leaves it unrated" with scenarios {
+  with_example(() => {
+    for hour in 12..=15 {
+      rows = forecast_csv.utf8_lossy()
+      kept = rows.lines().filter(row => not row.starts_with("2027-04-10,{hour},"))
+      write_file("forecast", kept.join("\n"))
+      printed = run_with("--earliest 12:00 --latest 12:00").stdout
+      expect printed.contains("Starts: 0 favorable, 1 over a limit")
+      expect hour == 12 or printed.contains("2027-04-10 12:00  Sat 2027-04-10 {hour}:00")
+    }
+  })
+}
+
+test "a mistake is reported, and nothing is printed" with scenarios {
+  with_example(() => {
+    expect run_command("units nowhere places") == refusal("nowhere: no such file or folder")
+    hint = "no field matches 'name' or 'limit_ug_m3' or 'latitude' or some more"
+    expect run_command("units places forecast")
+      == refusal("places: date: there's no column with this name ({hint}), on line 2")
+    expect run_with("--earliest 22:00") == refusal("no starting time is in the forecast's hours")
+
+    backward = run_with("--earliest 15:00 --latest 10:00")
+    expect backward.exit_code == 2 and backward.stderr.contains("--earliest is after --latest")
+    for options in ["--interval 0", "--shift 181", "--shift-step 0", "--average 0", "--follow -1"] {
+      expect run_with(options).exit_code == 2
+    }
+  })
+}
+
+table Input | path: Str  | contents: [u8] {
+  units     | "units"    | units_csv
+  forecast  | "forecast" | forecast_csv
+  places    | "places"   | places_csv
+}
+
+test "a damaged file gives a report or a refusal" (input: Input, position: u16, new_byte: u8?)
+    with scenarios {
+  var damaged = copy input.contents
+  index = Int(position) % damaged.size
+  if new_byte is some(byte) { damaged[index] = byte } else { damaged.truncate(index) }
+  with_example(() => {
+    write_file("{input.path}", damaged)
+    outcome = run_with("--earliest 12:00 --latest 12:00 --shift 0")
+    expect (outcome.exit_code, outcome.stdout.is_empty(), outcome.stderr.is_empty()) is (
+      0,
+      false,
+      true,
+    ) | (2, true, false)
+  })
+}
