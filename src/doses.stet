@@ -67,8 +67,10 @@ pub fn Block.new(points: [Offset; lanes]) -> Block {
 pub simd fn add(samples: [Sample], blocks: [Block], edit doses: [Row]) {
   require doses.size == blocks.size
 
+  whole_plume = bounds_of(samples)
   groups = samples.chunks(group_size).map(group => bounds_of(group))
   for b, block in blocks {
+    if not whole_plume.touches(block.bounds) { continue }
     var total = doses[b]
     for g, bounds in groups {
       if not bounds.touches(block.bounds) { continue }
