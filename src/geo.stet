@@ -23,7 +23,9 @@ pub fn Offset.plus(self, step: Offset, times: F64) -> Offset {
   Offset { east: @east + step.east * times, north: @north + step.north * times }
 }
 
-pub fn Offset.length(self) -> F64 { (@east * @east + @north * @north).sqrt() }
+pub fn Offset.dot(self, other: Offset) -> F64 { @east * other.east + @north * other.north }
+
+pub fn Offset.length(self) -> F64 { @dot(self).sqrt() }
 
 // Follows the great circle.
 pub fn Position.meters_to(self, other: Position) -> F64 {

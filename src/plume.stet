@@ -115,11 +115,18 @@ pub fn Plume.advance(edit self, weather: Weather, edit samples: List<Sample>) {
   }
 }
 
-// Is every puff so far beyond the farthest place, with no wind to bring it back in this weather?
+// Is every puff beyond the farthest place, and would it stay beyond if this weather went on?
 pub fn Plume.has_passed(self, weather: Weather) -> Bool {
-  drift = Air.of(weather).drift
+  air = Air.of(weather)
   @puffs.all(puff => {
-    is_beyond = puff.center.length() > @source.radius + passing_widths * @source.width(puff.growth)
-    is_beyond and puff.center.east * drift.east + puff.center.north * drift.north >= 0.0
+    minutes = puff.minutes_to_nearest(air)
+    width = @source.width(puff.growth_after(air.stability, air.stirring * minutes))
+    puff.center.plus(air.drift, minutes).length() > @source.radius + passing_widths * width
   })
+}
+
+// Returns how long this wind would take to bring the puff as near to the unit as it will come.
+fn Puff.minutes_to_nearest(self, air: Air) -> F64 {
+  approach = -@center.dot(air.drift)
+  if approach > 0.0 { approach / air.drift.dot(air.drift) } else { 0.0 }
 }

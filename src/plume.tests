@@ -68,6 +68,13 @@ test "smoke hasn't passed while it's among the places, or blowing back to them" 
   expect not plume.has_passed(Weather { ..west_wind(), wind_from_degrees: 90.0 })
 }
 
+test "distant smoke has passed if a new wind would carry it wide of every place" {
+  var plume = Plume.new(meadow(), 2000.0)
+  _ = plume.run(west_wind(), 180)
+  expect plume.has_passed(Weather { ..west_wind(), wind_from_degrees: each(20.0, 150.0) })
+  expect not plume.has_passed(Weather { ..west_wind(), wind_from_degrees: each(80.0, 100.0) })
+}
+
 test "a low lid traps new smoke, but doesn't squeeze old smoke" {
   low = Weather { ..west_wind(), mixing_height_feet: 100.0 }
   var trapped = Plume.new(meadow(), 9000.0), free = Plume.new(meadow(), 9000.0)

@@ -58,6 +58,23 @@ test "units that burn together add up, and units that take turns don't" {
   expect (F64(both.first_peak(0)) / F64(alone.first_peak(0))).is_near(times, 1e-4)
 }
 
+test "the largest and smallest fires can be followed, with a place in the middle of them" {
+  unit = Unit {
+    ..meadow(),
+    acres: each(0.1, 100_000),
+    fuel_tons_per_acre: 100,
+    percent_burned: 100,
+    smoke_grams_per_kg: 100,
+    burn_minutes: 1,
+  }
+
+  trapped = Weather { ..west_wind(), wind_mph: each(0.0, 1e-200, 100.0), mixing_height_feet: 10.0 }
+  gale = Weather { ..west_wind(), wind_mph: 100.0 }
+  scenario = quick_burn([home(0, 0)], [trapped, gale, gale])
+  expect Scenario { ..scenario, site: Site.new([unit], [home(0, 0)], [0]) }.first_peak(0)
+    > 1_000_000
+}
+
 // The sizes here are small, since the plain version is slow.
 type Nearby = Int where -1500 <= it <= 1500
 type Few = Int where 1 <= it <= 6
