@@ -39,6 +39,10 @@ pub fn make(scenario: Scenario, starts: [Minute]) -> Plan {
   }
 
   claim result.ranked.size + result.unrated.size == starts.size
+  claim every start in starts {
+    (any entry in result.ranked { entry.start == start })
+      or (any entry in result.unrated { entry.start == start })
+  }
 
   ratings = parallel.map(starts, start => rating.rate(scenario, start))
   var ranked = List<Ranked>(), unrated = List<Unrated>()

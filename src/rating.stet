@@ -29,10 +29,28 @@ spec fn is_within_every_limit(site: Site, peaks: [List<Nanograms>]) -> Bool {
   }
 }
 
+// Is this a real reading of the place and wind that it names, with none that has a larger share?
+spec fn is_worst(site: Site, peaks: [List<Nanograms>], worst: Reading) -> Bool {
+  is_real = worst.place < site.places.size
+    and worst.limit == site.places[worst.place].limit
+    and any wind in 0..site.shifts.size {
+      worst.shift == site.shifts[wind] and worst.smoke == peaks[wind][worst.place]
+    }
+
+  is_real and every wind in 0..site.shifts.size {
+    every place in 0..site.places.size {
+      peaks[wind][place] <= worst.share() * site.places[place].limit
+    }
+  }
+}
+
 pub fn rate(scenario: Scenario, start: Minute) -> Rating {
   claim result.is_favorable()
     == (scenario.run(start) is :followed(_, peaks) and is_within_every_limit(scenario.site, peaks))
   claim if result is :rated(_) { scenario.covers_burn(start) }
+  claim if result is :rated(worst) {
+    scenario.run(start) is :followed(_, peaks) and is_worst(scenario.site, peaks, worst)
+  }
 
   match scenario.run(start) {
     :followed(_, peaks) => :rated(worst_reading(scenario.site, peaks))
@@ -45,15 +63,7 @@ pub fn rate(scenario: Scenario, start: Minute) -> Rating {
 fn worst_reading(site: Site, peaks: [List<Nanograms>]) -> Reading {
   require peaks.size == site.shifts.size
   require every in_wind in peaks { in_wind.size == site.places.size }
-  claim any wind in 0..peaks.size {
-    result.place < site.places.size and result == reading(site, peaks, wind, result.place)
-  }
-
-  claim every wind in 0..peaks.size {
-    every place in 0..site.places.size {
-      peaks[wind][place] <= result.share() * site.places[place].limit
-    }
-  }
+  claim is_worst(site, peaks, result)
 
   var worst = reading(site, peaks, 0, 0)
   for wind in 0..peaks.size {

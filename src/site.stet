@@ -27,6 +27,9 @@ data Point { place: Size, position: Position }
 
 pub fn Site.new(units: [Unit], take places: List<Place>, take shifts: List<Shift>) -> Site {
   require units.size > 0, places.size > 0
+  claim identical(result.places, old places) and result.shifts == old shifts
+  claim result.views.size == units.size
+  claim every i, view in result.views { identical(view.unit, units[i]) }
 
   var points = List<Point>()
   for index, place in places {

@@ -1,6 +1,7 @@
 #!/bin/sh
 # Runs the built program, $PROGRAM, on a whole neighborhood's burn: 8 units, 2,000 homes, 20 roads
-# and a week of forecast, with a start in every hour.
+# and a week of forecast, with a start in every hour. On four cores, that takes about 12 seconds
+# with an optimized build, and 6 minutes with a development one.
 set -eu
 
 awk 'BEGIN {
