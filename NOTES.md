@@ -19,3 +19,27 @@ SPEC.md is a brief, so these were decided here. The owner may want another answe
 5. A start is never ranked above one that's further within the limits, and the place that's named
    beside it is the one that's nearest to its limit, or furthest over.
 6. A mistake in my files is reported with its file and line, and is never guessed at.
+
+## Other rules
+- Smoke is followed until the `--follow` time is up, and every puff is four of its widths beyond the
+  farthest place, with no present wind to bring it back. Smoke that a later change of wind would
+  bring back isn't counted. A longer `--follow` looks further ahead.
+- So one very distant place can leave every start unrated. The summary gives its distance.
+- A forecast row with an empty weather cell is an hour without a forecast. An hour with no row is one
+  too, and no start is tried or listed in it.
+- A start that runs into a missing hour isn't rated, even if it was already over a limit.
+- Forecast rows may come in any order, but an hour can't be listed twice. Clock changes aren't known,
+  so spring's skipped hour is a gap, and only one of fall's repeated hours can be given.
+- A unit smokes evenly while it burns. To allow for smoldering, add a row for it with a later time.
+- Puffs grow by Briggs's curves for open country. In a calm they stay put, but still spread as they
+  would at 1 meter a second.
+- Smoke can't rise above the mixing height, and a falling mixing height doesn't squeeze older smoke.
+- A puff adds nothing where it has thinned to a trillionth of what's at its center.
+- A road's smoke is that of its worst point. Smoke that crosses between two points can read up to
+  about 3% low.
+- Smoke and shares of a limit are rounded up, and shares are compared to a tenth of a percent. Tied
+  starts go in order of time. For the limiting place, a tie goes to the smaller shift, then to the
+  counterclockwise one, and then to the place that's first in the file.
+- Numbers are refused outside generous ranges: 0.1 to 100,000 acres, up to 100 tons an acre and 100
+  grams a kilogram, up to a day to light a unit and a day to burn it, winds up to 100 mph, and
+  heights up to 30,000 feet, with a mixing height of at least 10.

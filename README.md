@@ -1,4 +1,91 @@
 # Prairie Burn Smoke Planner
 
-A command that adds up drifting smoke puffs at nearby homes and roads, to compare days and starting
-times for a prairie burn. SPEC.md describes it.
+`burnplan` compares days and starting times for a prairie burn. It releases a puff of smoke in each
+minute that a unit burns, lets the puffs drift and spread with the hourly forecast, and adds them up
+at every home, school and road, in the forecast's wind and with the wind shifted either way. It
+ranks the starts, and shows which place limits each one.
+
+It's a planning estimate for the burn leader. It assumes flat, open ground and one wind for the whole
+area, and hasn't been compared with measured smoke. It leaves out smoke that settles along creeks at
+night, smoke-made fog, and smoke that's already in the air.
+
+## Running it
+
+    stet build -o tmp/burnplan
+    tmp/burnplan example/units.csv example/forecast.csv example/places.csv --earliest 10:00 --latest 15:00
+
+The whole report is in example/report.txt. It begins with a summary, and then:
+
+    Best start each day
+    Rank  Start                 Verdict     Of limit  Smoke  Limit  Limiting place     Wind
+       9  Fri 2027-04-09 14:00  over limit    286.5%  100.3     35  Elementary school  5° counterclockwise
+       1  Sat 2027-04-10 12:00  favorable      26.0%   64.9    250  Highway            20° counterclockwise
+       5  Sun 2027-04-11 11:00  favorable      53.5%   48.1     90  Alvarez home       20° counterclockwise
+
+A start is **favorable** if every place stays within its limit in every tested wind. It's **not
+rated** if its smoke runs into an hour that has no forecast, so give the forecast for several hours
+after the burn. A clockwise shift turns a west wind toward a northwest one.
+
+| Option | Default | Meaning |
+|-|-|-|
+| `--earliest`, `--latest` | 00:00, 23:59 | The times of day between which to try starts |
+| `--interval` | 60 | Minutes between starts |
+| `--shift` | 20 | Degrees to shift the wind either way |
+| `--shift-step` | 5 | Degrees between tested winds |
+| `--average` | 15 | Minutes that smoke is averaged over, before it's compared with a limit |
+| `--follow` | 120 | Fewest minutes to follow smoke after the last unit is out |
+
+It exits with 0 after any report, even one with no favorable start, with 2 for a mistake in a file or
+an option, and with 3 if the report couldn't be written. The example takes 0.03 seconds. A week of
+starts for 8 units, 2,000 homes and 20 roads takes about 12 seconds on four cores, in 30 MB.
+
+## The files
+
+They're CSV, with every column below. Copy the ones in example/, whose numbers are made up.
+
+| Units | |
+|-|-|
+| `name`, `latitude`, `longitude` | The middle of the unit, in degrees. West is negative. |
+| `acres` | A unit is taken as a square, so split one that's long, or large and close to a place. |
+| `fuel_tons_per_acre`, `percent_burned` | The fuel, in US tons, and how much of it burns |
+| `smoke_grams_per_kg` | Fine smoke (PM2.5) from each kilogram that burns |
+| `percent_lofted`, `plume_rise_feet` | How much of the smoke rises, and how high. 0 is the cautious choice. |
+| `lit_after_minutes`, `burn_minutes` | When it's lit, counted from the start, and how long it smokes |
+
+| Forecast | |
+|-|-|
+| `date`, `hour` | As in 2027-04-10, and 0 to 23 on the local clock |
+| `wind_from_degrees`, `wind_mph` | The wind that carries the smoke. 270 is from the west. |
+| `stability` | Pasquill's class: A to C on sunny days, D if it's overcast or windy, E or F at night |
+| `mixing_height_feet` | The height above the ground that smoke can mix up to |
+
+| Places | |
+|-|-|
+| `name`, `latitude`, `longitude` | A home or a school, or one end of a straight stretch of road |
+| `end_latitude`, `end_longitude` | The road's other end. Leave both empty for a home. |
+| `limit_ug_m3` | The most smoke that this burn may add there, in whole µg/m³ |
+
+## What's proved, and what's tested
+
+Proved, for every input:
+
+- A unit's smoke is its fuel estimate's, rounded up to a whole gram. Its puffs add up to exactly
+  that, and differ by at most a gram.
+- The list of winds has the forecast's own, each step either way, and both of the widest shifts.
+- A start is judged favorable exactly when its smoke was followed to the end, and the peak that was
+  worked out for every place in every listed wind is within that place's limit.
+- A start is rated only if there's a forecast for every minute that its smoke was followed, and for
+  the whole burn and the `--follow` time after it.
+- Each start that's tried is either ranked or set apart as not rated. The ranking is in order of the
+  share of the limit, and no place or wind has a larger share than the one that's chosen as limiting.
+
+Only tested:
+
+- The peaks themselves: releasing the puffs, their drift and spread, turning the wind, the SIMD sum
+  and the averages. They're compared with a slow, plain version on generated burns, to 0.02%, and a
+  steady burn is compared with the textbook's Gaussian plume, to 2%.
+- Deciding when smoke has passed every place, and spacing the points along a road.
+- Reading the files, choosing the starts to try, and laying out the report.
+
+Ranges in the files and options are checked as they're read. Indexes and integer arithmetic that
+aren't proved safe are checked as the program runs.
