@@ -1,4 +1,4 @@
-import arrays
+import ./averages { Averages }
 import ./doses { Sample }
 import ./fixtures { home, meadow, near_meadow }
 
@@ -7,7 +7,10 @@ fn readings(site: Site, center: Offset, width: F64) -> List<List<Nanograms>> {
   var rows = List.filled(site.block_count(), [F32(0); lanes])
   sample = Sample.new(center, width, 6.283 * width * width)
   doses.add([sample], site.views[0].blocks, edit rows)
-  site.worst_points(rows.map(row => arrays.map(row, dose => F64(dose))))
+
+  var one_minute = Averages.new(site.block_count(), 1)
+  one_minute.add_minute(rows)
+  site.worst_points(one_minute.peaks())
 }
 
 test "a clockwise shift carries smoke that was going east to the south" {
