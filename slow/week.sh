@@ -1,0 +1,8 @@
+#!/bin/sh
+# Runs the built program, $PROGRAM, on week.awk's neighborhood, with a start every 15 minutes. The
+# checksum is that of the report from the plain simulation, which sums every place in every minute.
+set -eu
+
+awk -v seed=1 -f "$(dirname "$0")/../test/week.awk"
+"$PROGRAM" units.csv forecast.csv places.csv --interval 15 > report
+[ "$(cksum < report)" = '1966179108 65387' ] || { head -20 report; exit 1; }
