@@ -13,7 +13,7 @@ const first_depth = 5.0
 const least_stirring = 60.0
 
 // A puff has passed a place when it's this many widths beyond it.
-const passing_widths = 4.0
+pub const passing_widths = 4.0
 
 // How much a puff has grown since it was released.
 data Growth { width: F64 = 0.0, depth: F64 = 0.0 }
@@ -37,9 +37,9 @@ fn Puff.growth_after(self, stability: Stability, meters: F64) -> Growth {
 }
 
 // What the weather does to every puff in one minute.
-data Air { drift: Offset, stirring: F64, stability: Stability, lid: F64 }
+pub data Air { drift: Offset, stirring: F64, stability: Stability, lid: F64 }
 
-fn Air.of(weather: Weather) -> Air {
+pub fn Air.of(weather: Weather) -> Air {
   meters = weather.wind_mph * geo.meters_per_mile / 60.0
   Air {
     drift: Offset.toward(weather.wind_from_degrees + 180.0, meters),

@@ -1,0 +1,41 @@
+import ./burns { any_scenario }
+import ./fixtures { home, hourly, meadow, west_wind }
+import ./forecast { Weather }
+import ./site { Site }
+
+fn plain_follow(scenario: Scenario, start: Minute) -> Following {
+  match scenario.run(start) {
+    :followed(minutes, _) => :followed(minutes)
+    :no_forecast(hour) => :no_forecast(hour)
+  }
+}
+
+test "smoke is followed for as long as the plain simulation follows it" (start: u8) {
+  scenario = any_scenario()
+  expect follow(scenario, Int(start)) == plain_follow(scenario, Int(start))
+}
+
+test "smoke that's gone as an hour ends needs no forecast for the next" {
+  scenario = Scenario {
+    site: Site.new([meadow()], [home(1000, 0)], [0]),
+    forecast: hourly([west_wind(), west_wind()]),
+    average_minutes: 15,
+    follow_minutes: 30,
+  }
+
+  expect follow(scenario, 30) == :followed(90)
+  expect follow(scenario, 31) == :no_forecast(120)
+  expect follow(scenario, -1) == :no_forecast(-60)
+}
+
+test "a wind that's too slight to measure doesn't clear the air" {
+  slight = Weather { ..west_wind(), wind_from_degrees: 90.0, wind_mph: each(0.0, 1e-200) }
+  scenario = Scenario {
+    site: Site.new([meadow()], [home(1000, 0)], [0]),
+    forecast: hourly([west_wind(), west_wind(), slight]),
+    average_minutes: 15,
+    follow_minutes: 70,
+  }
+
+  expect follow(scenario, 0) == plain_follow(scenario, 0)
+}
