@@ -7,7 +7,7 @@ pub const lanes = 32
 pub type Row = [F32; lanes]
 
 // A puff counts as nothing where it has halved this often, to a trillionth of its center's smoke.
-const max_halvings = 40.0
+pub const max_halvings = 40.0
 
 // This many widths is a little past that point, so no rounding can let a skipped puff count.
 pub const reach_in_widths = 7.5
@@ -96,7 +96,7 @@ fn bounds_of(samples: [Sample]) -> Bounds {
 }
 
 // Returns 2^-times, to 4 parts in a million. With `exp2` in its place, `add` takes 4 times as long.
-inline fn halved(times: F32) -> F32 {
+pub inline fn halved(times: F32) -> F32 {
   // Floats near 1.5 * 2^23 are whole, so this rounds `times`. The 127 is an F32's exponent bias,
   // which leaves the exponent of the answer in the low bits.
   rounder = F32(12_582_912.0 + 127.0)

@@ -7,7 +7,7 @@ import ./spread
 import ./units { Unit }
 
 // The flames stir a new puff to this depth.
-const first_depth = 5.0
+pub const first_depth = 5.0
 
 // Even in a calm, smoke spreads as if it had traveled this many meters in a minute.
 const least_stirring = 60.0

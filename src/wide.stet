@@ -1,8 +1,19 @@
 // Math for loops over a row of lanes. The library's functions are calls or slow instructions, while
 // these are a few multiplications each. They're as accurate as the library's, to a few roundings.
+import math { pi }
 
 pub const lanes = 16
 pub type Row = [F32; lanes]
+
+// Each of these is one instruction, where `min` and `max` take more to handle NaNs and signed
+// zeros.
+pub inline fn least<T: Ordered + Plain>(a: T, b: T) -> T {
+  if a < b { a } else { b }
+}
+
+pub inline fn most<T: Ordered + Plain>(a: T, b: T) -> T {
+  if a > b { a } else { b }
+}
 
 // Returns 1 / sqrt(x), for any x from 1e-30 to 1e30.
 pub inline fn inverse_root(x: F64) -> F64 {
@@ -18,6 +29,57 @@ pub inline fn rough_inverse_root(x: F32) -> F32 {
   second = (first * 0.703_952_25) * (-x * first).mul_add(first, 2.389_244_6)
   miss = (-x * second).mul_add(second, 1.0)
   (second * miss).mul_add(0.5, second)
+}
+
+// Returns e^(-z * z / 2), or 0 beyond `bell_reach` deviations.
+pub inline fn bell(z: F64) -> F64 {
+  // Floats near 1.5 * 2^52 are whole, and the 1023 leaves an F64's exponent in the low bits.
+  rounder = 6_755_399_441_055_744.0 + 1023.0
+  power = -0.5 * z * z
+  rounded = power.mul_add(log2_e, rounder)
+  rest = (rounder - rounded).mul_add(ln_2, power)
+  value = F64.from_bits(rounded.bits() <<% 52) * series(exp_terms, rest)
+  if z.abs() > bell_reach { 0.0 } else { value }
+}
+
+pub const bell_reach = 9.0
+pub const ln_2 = F64(2.0).ln()
+const log2_e = 1.0 / ln_2
+
+// Returns cos(pi * turn), for a turn from 0 to 1.
+pub inline fn half_wave(turn: F64) -> F64 {
+  angle = pi * (0.5 - turn)
+  angle * series(sine_terms, -angle * angle)
+}
+
+// These are Taylor's series, for e^x and for sin(x) / x.
+const exp_terms = inverse_factorials<12>(1)
+const sine_terms = inverse_factorials<10>(2)
+
+// Returns 1 / n! for every `stride`th n, from `stride - 1` on.
+fn inverse_factorials<count>(stride: Int) -> [F64; count] {
+  var terms = [1.0; count]
+  for i in 0..count {
+    for n in 1..stride * (i + 1) { terms[i] /= F64(n) }
+  }
+
+  terms
+}
+
+inline fn series<count>(terms: [F64; count], x: F64) -> F64 {
+  var total = terms[count - 1]
+  for i in reverse 0..count - 1 { total = total.mul_add(x, terms[i]) }
+  total
+}
+
+test "the bell and the wave match the library's" {
+  for step in -900..=900 {
+    z = F64(step) / 100.0
+    expect (bell(z) / (-0.5 * z * z).exp()).is_near(1.0, 2e-14)
+    expect half_wave(z.abs() / 9.0).is_near((pi * z / 9.0).cos(), 1e-15)
+  }
+
+  expect bell(each(9.001, -9.001, 1e9)) == 0.0
 }
 
 test "the inverse roots match the library's" {
