@@ -3,7 +3,6 @@
 // The lanes of a row hold puffs of one age: the next lane is a minute later, and has the puff that
 // was released a minute later. Those stay close together, so a point is near all of them or none.
 // The numbers are those of `Plume.advance`, and adding rows from the oldest down keeps its order.
-import masks
 import math { pi, tau }
 import ./clock { Minute }
 import ./doses
@@ -11,7 +10,7 @@ import ./geo
 import ./plume { first_depth }
 import ./trail { Trail }
 import ./units { Unit }
-import ./wide { Row, bell, inverse_root, lanes }
+import ./wide { Row, any_lane, bell, inverse_root, lanes }
 
 // A quarter never crosses into another hour's weather. It leaves the last lane unused.
 pub const quarter_minutes = 15
@@ -180,5 +179,3 @@ inline fn load(values: [F64], at: Int) -> Wide {
   for k in 0..lanes { row[k] = part[k] }
   row
 }
-
-inline fn any_lane(holds: fn(masks.Lane16) -> Bool) -> Bool { masks.bitmask_x16(holds) != 0 }

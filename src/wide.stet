@@ -1,9 +1,12 @@
 // Math for loops over a row of lanes. The library's functions are calls or slow instructions, while
 // these are a few multiplications each. They're as accurate as the library's, to a few roundings.
+import masks
 import math { pi }
 
 pub const lanes = 16
 pub type Row = [F32; lanes]
+
+pub inline fn any_lane(holds: fn(masks.Lane16) -> Bool) -> Bool { masks.bitmask_x16(holds) != 0 }
 
 // Each of these is one instruction, where `min` and `max` take more to handle NaNs and signed
 // zeros.
