@@ -20,10 +20,10 @@ pub type Site {
   pub readonly places: List<Place>,
   pub readonly shifts: List<Shift>,
   pub readonly views: List<View>,
-  point_places: List<Size>,  // This has the place of each point, for one wind's blocks.
+  pub readonly points: List<Point>,  // These are in the order of one wind's blocks.
 }
 
-data Point { place: Size, position: Position }
+pub data Point { place: Size, position: Position }
 
 pub fn Site.new(units: [Unit], take places: List<Place>, take shifts: List<Shift>) -> Site {
   require units.size > 0, places.size > 0
@@ -45,7 +45,7 @@ pub fn Site.new(units: [Unit], take places: List<Place>, take shifts: List<Shift
   points.grow_to(points.size.round_up(lanes), last)
 
   views = units.map(unit => view_from(unit, points, shifts))
-  Site { places, shifts, views, point_places: points.map(point => point.place) }
+  Site { places, shifts, views, points }
 }
 
 // Returns half the width of the narrowest puff that could reach here. One that crosses a road
@@ -98,7 +98,7 @@ fn view_from(unit: Unit, points: [Point], shifts: [Shift]) -> View {
   View { unit, radius: distances.max() else panic("a site has a place"), blocks }
 }
 
-pub fn Site.block_count(self) -> Size { @shifts.size * (@point_places.size / lanes) }
+pub fn Site.block_count(self) -> Size { @shifts.size * (@points.size / lanes) }
 
 // Takes the micrograms at each lane of each block. Returns, for each wind and then each place, the
 // smoke at that place's worst point, rounded up.
@@ -109,11 +109,11 @@ pub fn Site.worst_points(self, micrograms: [[F64; lanes]]) -> List<List<Nanogram
   var by_wind = List<List<Nanograms>>()
   for wind in 0..@shifts.size {
     var worst = List<Nanograms>.filled(@places.size, 0)
-    for point, place in @point_places {
-      at = wind * @point_places.size + point
+    for index, point in @points {
+      at = wind * @points.size + index
       nanograms = (micrograms[at / lanes][at % lanes] * 1000.0).ceil()
       whole = nanograms.to_int(0, 1 << 56) else panic("smoke is a finite amount")
-      worst[place] = max(worst[place], whole)
+      worst[point.place] = max(worst[point.place], whole)
     }
 
     by_wind.push(worst)

@@ -44,5 +44,5 @@ test "the narrowest puff can't slip between the points of a road" {
 test "a road with a mistyped end doesn't take millions of points" {
   road = Place { ..home(300, 0), end: Position { latitude: 39.1, longitude: 96.6 } }
   site = Site.new([Unit { ..meadow(), acres: 0.1 }], [road], [0])
-  expect site.point_places.size < 10_000
+  expect site.points.size < 10_000
 }

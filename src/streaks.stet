@@ -220,6 +220,19 @@ pub inline fn Boxes.lane(self, k: Int) -> Box {
   Box { west: @west[k], east: @east[k], south: @south[k], north: @north[k] }
 }
 
+pub inline fn Boxes.set(edit self, k: Int, box: Box) {
+  (@west[k], @east[k], @south[k], @north[k]) = (box.west, box.east, box.south, box.north)
+}
+
+pub inline fn Boxes.around(self) -> Box {
+  Box {
+    west: wide.lowest(@west),
+    east: wide.highest(@east),
+    south: wide.lowest(@south),
+    north: wide.highest(@north),
+  }
+}
+
 pub inline fn Box.squared_gap(self, other: Box) -> F32 {
   across = most(most(@west - other.east, other.west - @east), 0.0)
   up = most(most(@south - other.north, other.south - @north), 0.0)

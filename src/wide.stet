@@ -18,6 +18,18 @@ pub inline fn most<T: Ordered + Plain>(a: T, b: T) -> T {
   if a > b { a } else { b }
 }
 
+pub inline fn lowest(row: Row) -> F32 { across(row, (a, b) => least(a, b)) }
+pub inline fn highest(row: Row) -> F32 { across(row, (a, b) => most(a, b)) }
+pub inline fn total(row: Row) -> F32 { across(row, (a, b) => a + b) }
+
+// Combines a row's lanes, by folding it in half four times.
+inline fn across(row: Row, join: fn(F32, F32) -> F32) -> F32 {
+  var half = [F32(0); 8], quarter = [F32(0); 4]
+  for k in 0..8 { half[k] = join(row[k], row[k + 8]) }
+  for k in 0..4 { quarter[k] = join(half[k], half[k + 4]) }
+  join(join(quarter[0], quarter[2]), join(quarter[1], quarter[3]))
+}
+
 // Returns 1 / sqrt(x), for any x from 1e-30 to 1e30.
 pub inline fn inverse_root(x: F64) -> F64 {
   guess = F64(rough_inverse_root(F32(x)))
@@ -70,9 +82,9 @@ fn inverse_factorials<count>(stride: Int) -> [F64; count] {
 }
 
 inline fn series<count>(terms: [F64; count], x: F64) -> F64 {
-  var total = terms[count - 1]
-  for i in reverse 0..count - 1 { total = total.mul_add(x, terms[i]) }
-  total
+  var sum = terms[count - 1]
+  for i in reverse 0..count - 1 { sum = sum.mul_add(x, terms[i]) }
+  sum
 }
 
 test "the bell and the wave match the library's" {
