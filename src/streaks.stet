@@ -140,6 +140,18 @@ inline fn narrow(values: [F64], at: Int) -> Row {
   row
 }
 
+// Could any of these puffs add smoke within `radius` of its unit?
+pub simd fn Ages.can_reach(self, air: Air, radius: F64, first_width: F64) -> Bool {
+  unit = Box { west: 0.0, east: 0.0, south: 0.0, north: 0.0 }
+  boxes = Boxes { west: @east.low, east: @east.high, south: @north.low, north: @north.high }
+  any_lane(k => {
+    growth = @width.between(k, 1.0, 1.0).1
+    width = growth.mul_add(growth, F32(first_width * first_width)).sqrt()
+    reach = F32(radius + air.stirring) + F32(doses.reach_in_widths) * width
+    boxes.lane(k).squared_gap(unit) <= reach * reach
+  })
+}
+
 // No peak is lower than this, so that a streak's smoke never rounds to nothing while it's in reach.
 const faintest = F32(1e-24)
 

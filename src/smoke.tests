@@ -1,0 +1,58 @@
+import sim
+import ./burns { any_scenario }
+import ./doses
+import ./following
+import ./geo
+import ./plume { Plume }
+import ./simulation { Scenario }
+
+// Returns each minute's smoke at the site's first point, in the forecast's own wind.
+fn plain_minutes(scenario: Scenario, start: Minute, end: Minute) -> List<F32> {
+  var plumes = scenario.site.views.map(view => Plume.new(view.unit, view.radius))
+  List.filled_by(end - start, minute => {
+    var smoke = [[F32(0); doses.lanes]]
+    for i, view in scenario.site.views {
+      var added = List<doses.Sample>()
+      plumes[i].advance(
+        scenario.forecast.at(start + minute) else panic("it was followed"),
+        edit added,
+      )
+      doses.add(added, view.blocks[..1], edit smoke)
+    }
+
+    smoke[0][0]
+  })
+}
+
+fn first_point(scenario: Scenario) -> List<Box> {
+  position = scenario.site.points[0].position
+  scenario.site.views.map(view => {
+    from = view.unit.position()
+    at = geo.Offset.toward(from.bearing_to(position), from.meters_to(position))
+    Box { west: F32(at.east), east: F32(at.east), south: F32(at.north), north: F32(at.north) }
+  })
+}
+
+test "starts that share a sky each get the plain sums, and bounds that are never lower" (gap: u8) {
+  scenario = any_scenario()
+  point = first_point(scenario)
+  var family = Family { boxes: point.map(_ => streaks.Boxes.empty()), weights: [1.0; lanes] }
+  for unit, box in point { family.boxes[unit].set(3, box) }
+
+  first = Sim.below(60)
+  last = first + gap % 130
+  var sky = Sky.new(scenario, last), smoke = Smoke {}
+  for start in [first, last] {
+    :followed(minutes) = following.follow(scenario, start) else continue
+    sky.cover(scenario, start, start + minutes)
+    smoke.begin(sky, start, start + minutes)
+    negligible = sim.one_of([F32(0), F32(0.01), F32(100)])
+    for minute, expected in plain_minutes(scenario, start, start + minutes) {
+      (quarter, k) = ((start % 15 + minute) / 15, (start + minute) % 15)
+      rough = smoke.sum_at(sky, quarter, point, negligible)
+      expect rough.minutes[k] <= expected * 1.0001 <= (rough.minutes[k] + rough.left_out) * 1.0002
+      expect smoke.sum_at(sky, quarter, point, 0.0).minutes[k] == expected
+      expect smoke.most_in(sky, quarter, point, family, negligible)[3] * 1.0001 >= expected
+    }
+  }
+}
