@@ -2,9 +2,12 @@
 import parallel
 import time
 import ./clock { Minute }
+import ./following
 import ./forecast { Forecast }
-import ./rating { Reading }
+import ./rating { Rating, Reading }
+import ./search { Search }
 import ./simulation { Scenario }
+import ./tree { Tree }
 
 pub type Interval = Int where 1 <= it <= 1440
 
@@ -33,7 +36,10 @@ pub data Unrated { start: Minute, missing_hour: Minute }
 pub data Plan { ranked: List<Ranked>, unrated: List<Unrated> }
 
 pub fn make(scenario: Scenario, starts: [Minute]) -> Plan {
-  claim every entry in result.ranked { rating.rate(scenario, entry.start) == :rated(entry.worst) }
+  tested claim every entry in result.ranked {
+    rating.rate(scenario, entry.start) == :rated(entry.worst)
+  }
+
   claim every i in 1..result.ranked.size {
     result.ranked[i - 1].worst.share() <= result.ranked[i].worst.share()
   }
@@ -44,7 +50,7 @@ pub fn make(scenario: Scenario, starts: [Minute]) -> Plan {
       or (any entry in result.unrated { entry.start == start })
   }
 
-  ratings = parallel.map(starts, start => rating.rate(scenario, start))
+  ratings = rate_all(scenario, starts)
   var ranked = List<Ranked>(), unrated = List<Unrated>()
   for i, start in starts {
     match ratings[i] {
@@ -55,4 +61,30 @@ pub fn make(scenario: Scenario, starts: [Minute]) -> Plan {
 
   ranked.sort_by(entry => entry.worst.share())
   Plan { ranked, unrated }
+}
+
+// Neighboring starts share most of their work, so a core takes a run of them at a time.
+const runs = 12
+
+// Returns what `rating.rate` would for each start.
+fn rate_all(scenario: Scenario, starts: [Minute]) -> List<Rating> {
+  tree = Tree.new(scenario.site)
+  followed = parallel.map(starts, start => following.follow(scenario, start))
+  var rated = List<(Minute, Size)>()
+  for i, start in starts {
+    if followed[i] is :followed(minutes) { rated.push((start, minutes)) }
+  }
+
+  rated.sort()
+  readings = parallel
+    .map(rated.chunks(max(rated.size.ceil_div(runs), 1)).list(), run => {
+      var search = Search.new(scenario, run[run.size - 1].0)
+      run.map(((start, minutes)) => search.worst_reading(scenario, tree, start, minutes))
+    })
+    .flatten()
+
+  List.filled_by(starts.size, i => match followed[i] {
+    :followed(_) => :rated(readings[rated.partition_point(one => one.0 < starts[i])])
+    :no_forecast(hour) => :no_forecast(hour)
+  })
 }

@@ -34,6 +34,8 @@ pub type Smoke {
   samples: List<Samples> = [],
 }
 
+pub fn Smoke.new() -> Smoke { Smoke {} }
+
 // Turns to the smoke that's followed from `start` until `end`, and keeps the lists' memory.
 pub fn Smoke.begin(edit self, sky: Sky, start: Minute, end: Minute) {
   (@start, @end) = (start, end)

@@ -3,6 +3,6 @@
 # checksum is that of the report from the plain simulation, which sums every place in every minute.
 set -eu
 
-awk -v seed=1 -f "$(dirname "$0")/../test/week.awk"
+awk -v seed=1 -f "$(dirname "$0")/week.awk"
 "$PROGRAM" units.csv forecast.csv places.csv --interval 15 > report
 [ "$(cksum < report)" = '1966179108 65387' ] || { head -20 report; exit 1; }
