@@ -14,7 +14,7 @@ import ./simulation { Scenario }
 import ./site { Nanograms }
 import ./sky { Sky }
 import ./smoke { Smoke }
-import ./streaks { Box }
+import ./boxes { Box }
 import ./tree { Family, Node, Spot, Tree }
 import ./wide { lanes }
 

@@ -8,7 +8,8 @@ import masks
 import ./clock { Minute }
 import ./samples { Samples, lead, quarter_minutes }
 import ./sky { Sky }
-import ./streaks { Box, Streaks, at_least_halved }
+import ./boxes { Box, at_least_halved }
+import ./streaks { Streaks }
 import ./tree { Family }
 import ./wide { Row, lanes }
 

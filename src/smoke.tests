@@ -36,7 +36,7 @@ fn first_point(scenario: Scenario) -> List<Box> {
 test "starts that share a sky each get the plain sums, and bounds that are never lower" (gap: u8) {
   scenario = any_scenario()
   point = first_point(scenario)
-  var family = Family { boxes: point.map(_ => streaks.Boxes.empty()), weights: [1.0; lanes] }
+  var family = Family { boxes: point.map(_ => boxes.Boxes.empty()), weights: [1.0; lanes] }
   for unit, box in point { family.boxes[unit].set(3, box) }
 
   first = Sim.below(60)

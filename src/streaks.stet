@@ -4,15 +4,13 @@
 // has a box around their centers, their highest peak and their slowest falloff. So anywhere, and in
 // any of those minutes, it adds at least as much smoke as they do.
 import math { pi, tau }
+import ./boxes { Box, Boxes, faintest }
 import ./clock { Minute }
 import ./doses
 import ./plume { Air, first_depth }
 import ./samples { Source, quarter_minutes }
 import ./trail { Curves, Trail, width_leveling }
 import ./wide { Row, any_lane, lanes, least, most, rough_inverse_root }
-
-// A box for each lane, in meters from a unit.
-pub data Boxes { west: Row, east: Row, south: Row, north: Row }
 
 // The lanes are streaks of consecutive ages, oldest first. A lane with no peak isn't a streak.
 pub data Streaks { boxes: Boxes, falloff: Row, peak: Row }
@@ -143,17 +141,14 @@ inline fn narrow(values: [F64], at: Int) -> Row {
 // Could any of these puffs add smoke within `radius` of its unit?
 pub simd fn Ages.can_reach(self, air: Air, radius: F64, first_width: F64) -> Bool {
   unit = Box { west: 0.0, east: 0.0, south: 0.0, north: 0.0 }
-  boxes = Boxes { west: @east.low, east: @east.high, south: @north.low, north: @north.high }
+  centers = Boxes { west: @east.low, east: @east.high, south: @north.low, north: @north.high }
   any_lane(k => {
     growth = @width.between(k, 1.0, 1.0).1
     width = growth.mul_add(growth, F32(first_width * first_width)).sqrt()
     reach = F32(radius + air.stirring) + F32(doses.reach_in_widths) * width
-    boxes.lane(k).squared_gap(unit) <= reach * reach
+    centers.lane(k).squared_gap(unit) <= reach * reach
   })
 }
-
-// No peak is lower than this, so that a streak's smoke never rounds to nothing while it's in reach.
-const faintest = F32(1e-24)
 
 // Adds a row for each step that any of these puffs takes through a minute.
 pub simd fn Ages.add_streaks(self, air: Air, source: Source, edit rows: List<Streaks>) {
@@ -193,11 +188,6 @@ pub simd fn Ages.add_streaks(self, air: Air, source: Source, edit rows: List<Str
   }
 }
 
-pub inline fn Boxes.empty() -> Boxes {
-  (low, high) = ([F32.infinity(); lanes], [-F32.infinity(); lanes])
-  Boxes { west: low, east: high, south: low, north: high }
-}
-
 // Returns at least the share of a puff that's at the ground, for any growth in this range and any
 // lid from this one up.
 inline fn ground_share(source: Source, growth: (F32, F32), lid: F32) -> F32 {
@@ -226,44 +216,7 @@ inline fn ground_share(source: Source, growth: (F32, F32), lid: F32) -> F32 {
 // Returns e^(-z * z / 2), but never less than `doses.halved` can give.
 inline fn bell(z: F32) -> F32 { doses.halved(least(z * z * F32(0.5 / wide.ln_2), 39.0)) }
 
-pub data Box { west: F32, east: F32, south: F32, north: F32 }
-
-pub inline fn Boxes.lane(self, k: Int) -> Box {
-  Box { west: @west[k], east: @east[k], south: @south[k], north: @north[k] }
-}
-
-pub inline fn Boxes.set(edit self, k: Int, box: Box) {
-  (@west[k], @east[k], @south[k], @north[k]) = (box.west, box.east, box.south, box.north)
-}
-
-pub inline fn Boxes.around(self) -> Box {
-  Box {
-    west: wide.lowest(@west),
-    east: wide.highest(@east),
-    south: wide.lowest(@south),
-    north: wide.highest(@north),
-  }
-}
-
-pub inline fn Box.squared_gap(self, other: Box) -> F32 {
-  across = most(most(@west - other.east, other.west - @east), 0.0)
-  up = most(most(@south - other.north, other.south - @north), 0.0)
-  across.mul_add(across, up * up)
-}
-
-// A streak adds nothing beyond this many halvings, which is safely past its samples' cutoff.
-const reach_in_halvings = F32(doses.max_halvings + 1.0)
-
 // Returns the most smoke that a lane's streak adds anywhere in the box.
 pub inline fn Streaks.most_in(self, k: Int, box: Box) -> F32 {
-  halvings = @boxes.lane(k).squared_gap(box) * @falloff[k]
-  if halvings < reach_in_halvings { @peak[k] * at_least_halved(halvings) } else { 0.0 }
-}
-
-// Returns from 100% to 106.2% of 2^-times, or of its value at a streak's reach. Between two powers
-// of 2, a float's bits go up in a straight line, which stays above the curve.
-pub inline fn at_least_halved(times: F32) -> F32 {
-  // A float from 512 to 1024 has 14 bits of fraction. The 127 is an F32's exponent bias.
-  biased = F32(512.0 + 127.0 + 1.0 / 16_384.0) - least(times, reach_in_halvings)
-  F32.from_bits(biased.bits() <<% 9)
+  boxes.most_added(@peak[k], @falloff[k], @boxes.lane(k).squared_gap(box))
 }

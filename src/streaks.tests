@@ -2,15 +2,6 @@ import ./burns { any_unit, any_weather }
 import ./fixtures
 import ./samples { Samples }
 
-test "a bound on halving is never low, and is at most 6.2% high" {
-  for step in 0..=41_000 {
-    times = F32(step) / 1000.0
-    expect 1.0 <= F64(at_least_halved(times)) / (-F64(times)).exp2() <= 1.062
-  }
-
-  expect at_least_halved(F32.infinity()) == at_least_halved(41.0)
-}
-
 // Roundings that the search allows for.
 const leeway = F32(1.0001)
 

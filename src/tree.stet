@@ -4,7 +4,7 @@
 // so a group has a box for each unit.
 import ./geo { Offset }
 import ./site { Site }
-import ./streaks { Box, Boxes }
+import ./boxes { Box, Boxes }
 import ./wide { Row, lanes, least, most }
 
 // A point in a wind, as positions in the site's lists.
