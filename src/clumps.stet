@@ -171,7 +171,7 @@ pub inline fn Shape.cover(self, breeze: Breeze, source: Source, from: F32, to: F
 
   // An F32 can misplace a center by a few ten-millionths of its travel.
   blurring = ((@traveled.high + far) * sharpest).mul_add(5e-6, 1.0001)
-  peak = F32(source.micrograms[samples.lead] / tau) * share * (sharpest * sharpest) * blurring
+  peak = F32(source.heavy / tau) * share * (sharpest * sharpest) * blurring
   Bell {
     peak: most(peak, boxes.faintest),
     sharpness: 1.0 / width.high.mul_add(width.high, first_variance),
@@ -224,6 +224,16 @@ pub fn Clump.sweep(self, breeze: Breeze) -> Box {
   }
 }
 
+// Could it add any smoke within `radius` of a unit whose puffs begin this wide?
+pub fn Clump.can_reach(self, breeze: Breeze, radius: F32, first_width: F32) -> Bool {
+  squared_gap = @sweep(breeze).squared_gap(Box.at(0.0, 0.0))
+  if squared_gap <= radius * radius { return true }
+  way = F32(quarter_minutes) * breeze.stirring
+  growth = breeze.widening.growth(@shape.width, @shape.traveled, way, way).high
+  width = growth.mul_add(growth, first_width * first_width).sqrt()
+  squared_gap.sqrt() <= radius + F32(doses.reach_in_widths) * width
+}
+
 // Returns a curve that covers the average of copies of this one, spread evenly along a line whose
 // variance is given. Such a line's moments are all below a bell curve's with the same variance.
 inline fn Bell.smeared(self, variance: F32) -> Bell {
@@ -270,13 +280,7 @@ pub simd fn Clump.blur(
     (breeze.east * breeze.east + breeze.north * breeze.north) * stride * stride / 12.0
   }
 
-  var row = Samples {
-    east: [0.0; lanes],
-    north: [0.0; lanes],
-    falloff: [0.0; lanes],
-    peak: [0.0; lanes],
-  }
-
+  var row = Samples.zeros()
   for k in 0..lanes {
     curve = @shape.cover(breeze, source, F32(k) + from, F32(k) + to).smeared(line).smeared(way)
     row.falloff[k] = curve.falloff()

@@ -4,6 +4,7 @@
 // in each node of the tree, and opens the node with the highest bound, until none could match what
 // it has found. The spots that it reaches get an estimate, and the few that could still be the
 // worst get the plain simulation's own sum. Shares are in thousandths of a limit.
+import masks
 import ./averages
 import ./clock { Minute }
 import ./geo { Offset }
@@ -23,8 +24,6 @@ data Lead { share: F32, quarter: u32, node: Node }
 
 fn is_stronger(a: Lead, b: Lead) -> Bool { a.share > b.share }
 
-data Peaks { count: Size, total: F32 }
-
 // A spot that may be the worst. A quarter that hasn't been estimated has zeros.
 data Suspect {
   index: u32,
@@ -39,7 +38,6 @@ pub type Search {
   sky: Sky,
   doubt: F32,  // Rounding can't move a bound or an estimate by this much of itself.
   smoke: Smoke = Smoke.new(),
-  peaks: List<Peaks> = [],
   leads: Heap<Lead> = Heap.of([], is_stronger),
   suspects: Map<u32, Suspect> = Map(),
   floor: F64 = 0.0,  // A share that's no larger than this can't tie with the worst.
@@ -68,13 +66,10 @@ pub fn Search.worst_reading(
   @sky.cover(scenario, start, start + minutes)
   @smoke.begin(@sky, start, start + minutes)
   @floor = 0.0
-  @peaks.clear()
   @leads.clear()
   @suspects.clear()
-  for quarter in 0..@smoke.quarter_count() {
-    (count, total) = @smoke.count_peaks(@sky, quarter)
-    @peaks.push(Peaks { count, total })
-    share = total * tree.weight(tree.root()) * (1.0 + @doubt)
+  for quarter, part in @smoke.parts {
+    share = part.peaks * tree.weight(tree.root()) * (1.0 + @doubt)
     @leads.push(Lead { share, quarter: u32(quarter), node: tree.root() }, is_stronger)
   }
 
@@ -88,7 +83,7 @@ pub fn Search.worst_reading(
 // Returns the smoke from one streak that can be left out, so that all of them come to at most this
 // part of a lead.
 fn Search.negligible(self, tree: Tree, lead: Lead, quarter: Int, part: F32) -> F32 {
-  lead.share / tree.weight(lead.node) * part / F32(@peaks[quarter].count + 1)
+  lead.share / tree.weight(lead.node) * part / F32(@smoke.parts[quarter].count + 1)
 }
 
 inline fn Search.look_at(edit self, tree: Tree, node: Node) {
@@ -98,9 +93,19 @@ inline fn Search.look_at(edit self, tree: Tree, node: Node) {
 
 fn Search.open(edit self, tree: Tree, lead: Lead) {
   @look_at(tree, lead.node)
-  tree.load_children(lead.node, edit @family)
   negligible = @negligible(tree, lead, lead.quarter, 0.1)
-  most = @smoke.most_in(@sky, lead.quarter, @boxes, @family, negligible)
+  most = if lead.node.level > 2 {
+    tree.load_children(lead.node, edit @family)
+    @smoke.roughly(@sky, lead.quarter, @boxes, @family.boxes, negligible)
+  } else {
+    minutes = @smoke.by_minute(@sky, lead.quarter, @boxes, negligible)
+    scale = tree.weight(lead.node) * (1.0 + @doubt)
+    wanted = masks.bitmask_x16(k => F64(minutes[k] * scale) > @floor)
+    if wanted == 0 { return }
+    tree.load_children(lead.node, edit @family)
+    @smoke.closely(@sky, lead.quarter, wanted, @family.boxes, lead.node.level == 1)
+  }
+
   for k, weight in @family.weights {
     share = wide.least(most[k] * weight * (1.0 + @doubt), lead.share)
     if F64(share) > @floor {
@@ -116,7 +121,7 @@ fn Search.estimate_quarter(edit self, tree: Tree, lead: Lead, quarter: Int) -> E
   sum = @smoke.sum_at(@sky, quarter, @boxes, @negligible(tree, lead, quarter, 1e-3))
 
   // The point's position is rough, so a sample at its cutoff may be on the wrong side of that.
-  at_cutoff = @peaks[quarter].total * 2e-12
+  at_cutoff = @smoke.parts[quarter].peaks * 2e-12
   var estimate = Estimate { low: sum.minutes, high: sum.minutes }
   for k in 0..lanes {
     estimate.low[k] = wide.most(sum.minutes[k] * (1.0 - @doubt) - at_cutoff, 0.0)
@@ -137,11 +142,17 @@ fn Search.estimate(edit self, scenario: Scenario, tree: Tree, lead: Lead) {
     own = first
   }
 
-  zeros = List.filled(@peaks.size * quarter_minutes, F32(0))
-  var suspect = @suspects.swap_remove(index)
-    else Suspect { index, is_estimated: List.filled(@peaks.size, false), low: zeros, high: zeros }
+  zeros = List.filled(@smoke.parts.size * quarter_minutes, F32(0))
+  var suspect = @suspects.swap_remove(index) else Suspect {
+    index,
+    is_estimated: List.filled(@smoke.parts.size, false),
+    low: zeros,
+    high: zeros,
+  }
+
   reach = (span - 1).ceil_div(quarter_minutes)
-  (from, to) = (max(Int(lead.quarter) - reach, 0), min(Int(lead.quarter) + reach + 1, @peaks.size))
+  (from, to) =
+    (max(Int(lead.quarter) - reach, 0), min(Int(lead.quarter) + reach + 1, @smoke.parts.size))
   for quarter in from..to {
     if suspect.is_estimated[quarter] { continue }
     found = if quarter == lead.quarter and own is some(first) {
@@ -220,7 +231,7 @@ fn Search.peak(edit self, scenario: Scenario, tree: Tree, suspect: Suspect) -> N
 
   weight = F64(tree.weight(Node { level: 0, index: suspect.index }))
   least_total = max(suspect.least_share, @floor) / weight * F64(span)
-  var is_needed = List.filled(@peaks.size, false)
+  var is_needed = List.filled(@smoke.parts.size, false)
   series.each_total(suspect.high, span, (last, total) => {
     if total >= least_total {
       is_needed[max(last + 1 - span, 0) / quarter_minutes..last / quarter_minutes + 1].fill(true)
@@ -231,7 +242,7 @@ fn Search.peak(edit self, scenario: Scenario, tree: Tree, suspect: Suspect) -> N
 
   // A running total keeps a trace of rounding from every earlier minute, which counts just here.
   if nanograms.is_near(nanograms.round(), nanograms * 1e-13) {
-    nanograms = @average_over(List.filled(@peaks.size, true), span) * 1000.0
+    nanograms = @average_over(List.filled(@smoke.parts.size, true), span) * 1000.0
   }
 
   nanograms.ceil().to_int(0, 1 << 56) else panic("smoke is a finite amount")

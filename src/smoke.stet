@@ -1,103 +1,137 @@
-// One start's smoke, a quarter of an hour at a time: as a bound for each of 16 nodes, or as each
-// minute's sum at one point. Quarters are counted as in the sky, which has to cover the start.
+// One start's smoke, a quarter of an hour at a time: as a rough bound from streaks, a close one
+// from blurs, or the sum of its samples. Quarters are counted as in the sky, which has to cover the
+// start.
 //
-// Both take a `negligible` amount. A streak that adds no more than that is left out, and what it
-// could have added is counted as slack.
+// Each of those takes a box for each unit, and a `negligible` amount. Whatever adds no more than
+// that in the box is left out, and what it could have added is counted as slack.
 import hint
 import masks
+import ./boxes { Box, Boxes, at_least_halved, most_added }
 import ./clock { Minute }
-import ./samples { Samples, lead, quarter_minutes }
-import ./sky { Sky }
-import ./boxes { Box, at_least_halved }
-import ./streaks { Streaks }
-import ./tree { Family }
-import ./wide { Row, lanes }
+import ./fresh { Fresh }
+import ./samples { Samples, quarter_minutes }
+import ./sky { Quarter, Sky }
+import ./wide { Row, each_lane, lanes, least, most }
 
-// Some rows of a list.
-data Run { from: u32, to: u32 }
+// Some items of a list.
+data Run { from: u32 = 0, to: u32 = 0 }
 
-// A group of 16 ages from one unit, in one quarter.
+// The rows that have been made for each of a band's clumps. `runs_at` is a position in `runs`.
+data Made { is_made: u16 = 0, runs_at: u32 = 0 }
+
+// A unit's share of 16 clumps. Each peak is for the puffs that this start has in that clump.
 data Band {
   unit: u32,
-  released: Minute,
-  streaks: Run,
-  is_lit: u16,  // This has a bit for each age that has any of this start's puffs.
-  is_sampled: u16 = 0,
-  runs_at: u32 = 0,  // Once any age is sampled, this is where `runs` has each one's samples.
+  row: u32,
+  falloff: Row,
+  peak: Row,
+  blurs: Made = Made {},
+  samples: Made = Made {},
 }
+
+// The part of a unit's fresh table that this start has any of. The puffs are released in the
+// minutes `lit..out`, counted from the quarter's beginning.
+data Fire { unit: u32, rows: Run, lit: i32, light: i32, out: i32 }
+
+// Returns the minutes of `from..to` in which a puff of this age is one of the fire's.
+inline fn Fire.minutes_at(self, age: i32, from: i32, to: i32) -> (i32, i32) {
+  (max(@lit +% age, from), min(@out +% age, to))
+}
+
+// A quarter's bands are by unit and then oldest first, and so are its fires. They have `count`
+// streaks and fresh samples, whose peaks add up to `peaks`.
+pub type Part {
+  bands: Run,
+  fires: Run,
+  minutes: i32,
+  pub readonly count: Size,
+  pub readonly peaks: F32,
+}
+
+// A row that isn't negligible in these lanes. `owner` is a blur's unit, or a fresh row's fire.
+data Near { owner: u32, row: u32, lanes: u16 }
 
 pub type Smoke {
   start: Minute = 0,
-  end: Minute = 0,
+  pub readonly parts: List<Part> = [],
   bands: List<Band> = [],
-  quarters: List<Run> = [],  // This has each quarter's bands, by unit and then oldest first.
+  fires: List<Fire> = [],
   runs: List<[Run; lanes]> = [],
-  samples: List<Samples> = [],
+  rows: List<Samples> = [],
+
+  // This is what `by_minute` last found.
+  near_blurs: List<Near> = [],
+  near_fresh: List<Near> = [],
+  slack: Row = [0.0; lanes],
 }
 
 pub fn Smoke.new() -> Smoke { Smoke {} }
 
 // Turns to the smoke that's followed from `start` until `end`, and keeps the lists' memory.
-pub fn Smoke.begin(edit self, sky: Sky, start: Minute, end: Minute) {
-  (@start, @end) = (start, end)
+pub simd fn Smoke.begin(edit self, sky: Sky, start: Minute, end: Minute) {
+  @start = start
+  @parts.clear()
   @bands.clear()
-  @quarters.clear()
+  @fires.clear()
   @runs.clear()
-  @samples.clear()
+  @rows.clear()
   for quarter in sky.quarters {
     if quarter.begins >= end { break }
-    from = u32(@bands.size)
+    (first_band, first_fire) = (u32(@bands.size), u32(@fires.size))
+    (hour, minutes) = (sky.hour_of(quarter.begins), i32(min(end - quarter.begins, quarter_minutes)))
+    var count = 0, peaks = [F32(0); lanes]
     for unit, source in sky.sources {
-      lit = start + source.lit_after - quarter.first
-      (oldest, after) = (lit - lead, lit + source.burn_minutes)
-      for group in oldest / lanes..min(after.ceil_div(lanes), quarter.groups) {
-        at = group * sky.sources.size + unit
-        streaks = Run { from: quarter.bounds[at], to: quarter.bounds[at + 1] }
-        if streaks.from == streaks.to { continue }
-        is_lit = lanes_below(after - group * lanes) & ~lanes_below(oldest - group * lanes)
-        @bands.push(Band {
-          unit: u32(unit),
-          released: quarter.first + group * lanes,
-          streaks,
-          is_lit,
-        })
+      (lit, out) =
+        (start + source.lit_after - quarter.begins, start + source.out_after - quarter.begins)
+      for row, sweeps in quarter.sweeps {
+        var puffs = [F32(0); lanes]
+        for k in 0..lanes {
+          puffs[k] = least(sweeps.end[k], F32(out)) - most(sweeps.first[k], F32(lit))
+        }
+
+        has_puffs = masks.bitmask_x16(k => puffs[k] > 0.0)
+        if has_puffs == 0 { continue }
+        strength = quarter.strengths[row * sky.sources.size + unit]
+        var peak = [F32(0); lanes]
+        for k in 0..lanes {
+          peak[k] = strength.peak[k] * most(puffs[k], 0.0)
+          peaks[k] += peak[k]
+        }
+
+        count += has_puffs.count_ones()
+        @bands.push(Band { unit: u32(unit), row: u32(row), falloff: strength.falloff, peak })
+      }
+
+      fresh_lit = max(lit, hour.puffs.hour - quarter.begins)
+      if fresh_lit >= min(out, minutes) { continue }
+      var rows = Run {
+        from: if unit == 0 { 0 } else { u32(hour.fresh_ends[unit - 1]) },
+        to: u32(hour.fresh_ends[unit]),
+      }
+
+      while rows.from < rows.to and fresh_lit + hour.fresh[rows.from].age[lanes - 1] >= minutes {
+        rows.from += 1
+      }
+
+      while rows.from < rows.to and out + hour.fresh[rows.to - 1].age[0] <= 0 { rows.to -= 1 }
+      light = i32(start + source.light_after - quarter.begins)
+      @fires.push(Fire { unit: u32(unit), rows, lit: i32(fresh_lit), light, out: i32(out) })
+      for row in hour.fresh[rows.from..rows.to] {
+        count += lanes
+        for k in 0..lanes { peaks[k] += row.samples.peak[k] }
       }
     }
 
-    @quarters.push(Run { from, to: u32(@bands.size) })
+    (bands, fires) = (
+      Run { from: first_band, to: u32(@bands.size) },
+      Run { from: first_fire, to: u32(@fires.size) },
+    )
+    @parts.push(Part { bands, fires, minutes, count, peaks: wide.total(peaks) })
   }
 }
 
-fn lanes_below(count: Int) -> u16 { u16((1 << count.clamp(0, lanes)) - 1) }
-
-pub fn Smoke.quarter_count(self) -> Size { @quarters.size }
-
-// Returns how many streaks a quarter has, and what their peaks add up to.
-pub simd fn Smoke.count_peaks(self, sky: Sky, quarter: Int) -> (Size, F32) {
-  rows = sky.quarters[quarter].rows
-  var count = 0, peaks = [F32(0); lanes]
-  for band in @bands[@quarters[quarter].from..@quarters[quarter].to] {
-    for row in rows[band.streaks.from..band.streaks.to] {
-      count += band.is_lit.count_ones()
-      for k in 0..lanes {
-        peaks[k] += if has_lane(band.is_lit, k) { row.peak[k] } else { 0.0 }
-      }
-    }
-  }
-
-  (count, wide.total(peaks))
-}
-
-inline fn has_lane(mask: u16, k: masks.Lane16) -> Bool { u32(mask) & (u32(1) << k) != 0 }
-
-// Returns the lit lanes that can add more than is negligible in the box, and adds the rest to
-// `slack`.
-inline fn sift(row: Streaks, is_lit: u16, box: Box, negligible: F32, edit slack: Row) -> u16 {
-  var added = [F32(0); lanes]
-  for k in 0..lanes {
-    added[k] = if has_lane(is_lit, k) { row.most_in(k, box) } else { 0.0 }
-  }
-
+// Returns the lanes that aren't negligible, and adds the rest to `slack`.
+inline fn sift(added: Row, negligible: F32, edit slack: Row) -> u16 {
   for k in 0..lanes {
     slack[k] += if added[k] > negligible { 0.0 } else { added[k] }
   }
@@ -105,92 +139,302 @@ inline fn sift(row: Streaks, is_lit: u16, box: Box, negligible: F32, edit slack:
   masks.bitmask_x16(k => added[k] > negligible)
 }
 
-// Returns the most smoke in any minute of the quarter, in each of the family's nodes. They're all
-// within `parent`, which has a box for each unit.
-pub simd fn Smoke.most_in(
+inline fn Band.added_in(self, quarter: Quarter, box: Box) -> Row {
+  sweeps = quarter.sweeps[@row].boxes
+  var added = [F32(0); lanes]
+  for k in 0..lanes {
+    added[k] = most_added(@peak[k], @falloff[k], sweeps.lane(k).squared_gap(box))
+  }
+
+  added
+}
+
+inline fn Fire.added_in(self, row: Fresh, minutes: i32, box: Box) -> Row {
+  var added = [F32(0); lanes]
+  for k in 0..lanes {
+    (from, to) = @minutes_at(row.age[k], 0, minutes)
+    peak = if (from < to) & (row.samples.peak[k] > 0.0) {
+      most(row.samples.peak[k], boxes.faintest)
+    } else {
+      0.0
+    }
+
+    added[k] = most_added(peak, row.samples.falloff[k], center(row.samples, k).squared_gap(box))
+  }
+
+  added
+}
+
+inline fn center(row: Samples, k: Int) -> Box { Box.at(row.east[k], row.north[k]) }
+
+// Returns a bound on any minute's smoke in each of the children, which are all within `parent`.
+pub simd fn Smoke.roughly(
   self,
   sky: Sky,
-  quarter: Int,
+  index: Int,
   parent: [Box],
-  family: Family,
+  children: [Boxes],
   negligible: F32,
 ) -> Row {
-  rows = sky.quarters[quarter].rows
-  var most = [F32(0); lanes], slack = [F32(0); lanes]
-  for band in @bands[@quarters[quarter].from..@quarters[quarter].to] {
-    boxes = family.boxes[band.unit]
-    for row in rows[band.streaks.from..band.streaks.to] {
-      var left = u64(sift(row, band.is_lit, parent[band.unit], negligible, edit slack))
-      while left != 0 {
-        age = masks.first_set_bit(left)
-        left = masks.clear_first_set_bit(left)
-        (box, falloff, peak) = (row.boxes.lane(age), row.falloff[age], row.peak[age])
-        for k in 0..lanes {
-          most[k] = peak.mul_add(at_least_halved(boxes.lane(k).squared_gap(box) * falloff), most[k])
-        }
+  (part, quarter) = (@parts[index], sky.quarters[index])
+  var smoke = [F32(0); lanes], slack = [F32(0); lanes]
+  for band in @bands[part.bands.from..part.bands.to] {
+    (sweeps, boxes) = (quarter.sweeps[band.row].boxes, children[band.unit])
+    each_lane(sift(band.added_in(quarter, parent[band.unit]), negligible, edit slack), i => {
+      for k in 0..lanes {
+        fraction = at_least_halved(boxes.lane(k).squared_gap(sweeps.lane(i)) * band.falloff[i])
+        smoke[k] = band.peak[i].mul_add(fraction, smoke[k])
       }
+    })
+  }
+
+  hour = sky.hour_of(quarter.begins)
+  for fire in @fires[part.fires.from..part.fires.to] {
+    boxes = children[fire.unit]
+    for row in hour.fresh[fire.rows.from..fire.rows.to] {
+      each_lane(
+        sift(fire.added_in(row, part.minutes, parent[fire.unit]), negligible, edit slack),
+        i => { add_bound(row.samples, i, boxes, false, edit smoke) },
+      )
     }
   }
 
   all_slack = wide.total(slack)
-  for k in 0..lanes { most[k] += all_slack }
-  most
+  for k in 0..lanes { smoke[k] += all_slack }
+  smoke
 }
 
-// `left_out` is the most that the negligible streaks could add to any minute.
+// Adds at least what one lane of the row adds in each box. Points need fewer instructions.
+inline fn add_bound(row: Samples, i: Int, boxes: Boxes, are_points: Bool, edit smoke: Row) {
+  for k in 0..lanes {
+    gap = if are_points {
+      row.squared_distance(i, boxes.west[k], boxes.south[k])
+    } else {
+      boxes.lane(k).squared_gap(center(row, i))
+    }
+
+    smoke[k] = row.peak[i].mul_add(at_least_halved(gap * row.falloff[i]), smoke[k])
+  }
+}
+
+// Returns a bound on each minute's smoke in the box.
+pub simd fn Smoke.by_minute(edit self, sky: Sky, index: Int, box: [Box], negligible: F32) -> Row {
+  (part, quarter) = (@parts[index], sky.quarters[index])
+  var smoke = [F32(0); lanes], slack = [F32(0); lanes], any_time = [F32(0); lanes]
+  @near_blurs.clear()
+  for b in part.bands.from..part.bands.to {
+    (unit, inside) = (@bands[b].unit, box[@bands[b].unit])
+    needed = sift(@bands[b].added_in(quarter, inside), negligible, edit any_time)
+    if needed == 0 { continue }
+    if needed & ~@bands[b].blurs.is_made != 0 { @make_blurs(sky, index, b, needed) }
+    runs = @runs[@bands[b].blurs.runs_at]
+    each_lane(needed, i => {
+      for r in runs[i].from..runs[i].to {
+        row = @rows[r]
+        var added = [F32(0); lanes]
+        for k in 0..lanes {
+          added[k] =
+            row.peak[k] * at_least_halved(center(row, k).squared_gap(inside) * row.falloff[k])
+          smoke[k] += added[k]
+        }
+
+        @near_blurs.push(Near {
+          owner: unit,
+          row: u32(r),
+          lanes: sift(added, negligible, edit slack),
+        })
+      }
+    })
+  }
+
+  @near_fresh.clear()
+  hour = sky.hour_of(quarter.begins)
+  for f in part.fires.from..part.fires.to {
+    fire = @fires[f]
+    for r in fire.rows.from..fire.rows.to {
+      row = hour.fresh[r]
+      added = fire.added_in(row, part.minutes, box[fire.unit])
+      needed = sift(added, negligible, edit any_time)
+      if needed == 0 { continue }
+      @near_fresh.push(Near { owner: u32(f), row: u32(r), lanes: needed })
+      each_lane(needed, i => {
+        (from, to) = fire.minutes_at(row.age[i], 0, part.minutes)
+        for k in 0..lanes {
+          smoke[k] += if (from <= i32(k)) & (i32(k) < to) { added[i] } else { 0.0 }
+        }
+      })
+    }
+  }
+
+  all_slack = wide.total(any_time)
+  for k in 0..lanes {
+    @slack[k] = slack[k] + all_slack
+    smoke[k] = if i32(k) < part.minutes { smoke[k] + all_slack } else { 0.0 }
+  }
+
+  smoke
+}
+
+// Returns a bound on the smoke in each of the children, in any of the `wanted` minutes. They're all
+// within the box that `by_minute` was last given, for this quarter.
+pub simd fn Smoke.closely(
+  self,
+  sky: Sky,
+  index: Int,
+  wanted: u16,
+  children: [Boxes],
+  are_points: Bool,
+) -> Row {
+  require wanted != 0
+
+  if are_points {
+    @bound_closely(sky, index, wanted, children, true)
+  } else {
+    @bound_closely(sky, index, wanted, children, false)
+  }
+}
+
+inline fn Smoke.bound_closely(
+  self,
+  sky: Sky,
+  index: Int,
+  wanted: u16,
+  children: [Boxes],
+  are_points: Bool,
+) -> Row {
+  (first, end) = (wanted.trailing_zeros(), wanted.bit_width())
+  var minutes = [[F32(0); lanes]; lanes]
+  for near in @near_blurs {
+    (row, boxes) = (@rows[near.row], children[near.owner])
+    each_lane(
+      near.lanes & wanted,
+      minute => add_bound(row, minute, boxes, are_points, edit minutes[minute]),
+    )
+  }
+
+  // A fresh sample adds the same in each of its minutes, so it's noted where they begin and end.
+  var changes = [[F32(0); lanes]; lanes + 1]
+  hour = sky.hour_of(sky.quarters[index].begins)
+  for near in @near_fresh {
+    (row, fire) = (hour.fresh[near.row], @fires[near.owner])
+    boxes = children[fire.unit]
+    each_lane(near.lanes, i => {
+      (from, to) = fire.minutes_at(row.age[i], i32(first), i32(end))
+      if from >= to { return }
+      var added = [F32(0); lanes]
+      add_bound(row.samples, i, boxes, are_points, edit added)
+      for k in 0..lanes { changes[from][k] += added[k] }
+      for k in 0..lanes { changes[to][k] -= added[k] }
+    })
+  }
+
+  var highest = [F32(0); lanes], steady = [F32(0); lanes]
+  for minute in first..end {
+    for k in 0..lanes {
+      steady[k] += changes[minute][k]
+      highest[k] = most(highest[k], minutes[minute][k] + steady[k] + @slack[minute])
+    }
+  }
+
+  highest
+}
+
+// `left_out` is the most that the negligible samples could add to any minute.
 pub data Sum { minutes: Row, left_out: F32 }
 
-// Adds up the samples at a point, which has a box with no size for each unit. If nothing is
-// negligible, each minute's sum is the plain simulation's.
-pub simd fn Smoke.sum_at(edit self, sky: Sky, quarter: Int, point: [Box], negligible: F32) -> Sum {
-  (begins, rows) = (sky.quarters[quarter].begins, sky.quarters[quarter].rows)
-  var minutes = [F32(0); lanes], slack = [F32(0); lanes]
-  for index in @quarters[quarter].from..@quarters[quarter].to {
-    band = @bands[index]
-    at = point[band.unit]
-    var needed: u16 = 0
-    for row in rows[band.streaks.from..band.streaks.to] {
-      needed |= sift(row, band.is_lit, at, negligible, edit slack)
+// Adds up the samples at a point. If nothing is negligible, each minute's sum is the plain
+// simulation's, since it adds the same numbers in the same order.
+pub simd fn Smoke.sum_at(edit self, sky: Sky, index: Int, point: [Box], negligible: F32) -> Sum {
+  (part, quarter) = (@parts[index], sky.quarters[index])
+  hour = sky.hour_of(quarter.begins)
+  var smoke = [F32(0); lanes], slack = [F32(0); lanes], b = part.bands.from, f = part.fires.from
+  for unit, at in point {
+    while b < part.bands.to and @bands[b].unit == unit {
+      needed = sift(@bands[b].added_in(quarter, at), negligible, edit slack)
+      if needed & ~@bands[b].samples.is_made != 0 { @make_samples(sky, index, b, needed) }
+      each_lane(needed, i => {
+        run = @runs[@bands[b].samples.runs_at][i]
+        for row in @rows[run.from..run.to] {
+          for k in 0..lanes {
+            smoke[k] = row.peak[k].mul_add(row.fraction_at(k, at.east, at.north), smoke[k])
+          }
+        }
+      })
+
+      b += 1
     }
 
-    if needed == 0 { continue }
-    if needed & ~band.is_sampled != 0 { @sample(sky, begins, index, needed) }
-    runs = @runs[@bands[index].runs_at]
-    var left = u64(needed)
-    while left != 0 {
-      run = runs[masks.first_set_bit(left)]
-      left = masks.clear_first_set_bit(left)
-      for row in @samples[run.from..run.to] { row.add_at(at.east, at.north, edit minutes) }
+    if f == part.fires.to or @fires[f].unit != unit { continue }
+    fire = @fires[f]
+    f += 1
+    for row in hour.fresh[fire.rows.from..fire.rows.to] {
+      var fractions = [F32(0); lanes]
+      for k in 0..lanes { fractions[k] = row.samples.fraction_at(k, at.east, at.north) }
+      each_lane(sift(fire.added_in(row, part.minutes, at), negligible, edit slack), i => {
+        for k in 0..lanes {
+          released = i32(k) -% row.age[i]
+          peak = if released < fire.light { row.samples.peak[i] } else { row.light_peak[i] }
+          is_released = (fire.lit <= released) & (released < fire.out)
+          smoke[k] = (if is_released { peak } else { 0.0 }).mul_add(fractions[i], smoke[k])
+        }
+      })
     }
   }
 
-  followed = i32(min(@end - begins, quarter_minutes))
   for k in 0..lanes {
-    minutes[k] = if i32(k) < followed { minutes[k] } else { 0.0 }
+    smoke[k] = if i32(k) < part.minutes { smoke[k] } else { 0.0 }
   }
 
-  Sum { minutes, left_out: wide.total(slack) }
+  Sum { minutes: smoke, left_out: wide.total(slack) }
 }
 
-// Samples those of a band's `needed` ages that haven't been yet.
-fn Smoke.sample(edit self, sky: Sky, begins: Minute, index: Int, needed: u16) {
+fn Smoke.make_blurs(edit self, sky: Sky, index: Int, b: Int, needed: u16) {
   hint.no_inline()
 
-  edit band = @bands[index]
-  if band.is_sampled == 0 {
-    band.runs_at = u32(@runs.size)
-    @runs.push([Run { from: 0, to: 0 }; lanes])
+  (source, breeze) = (sky.sources[@bands[b].unit], sky.hour_of(sky.quarters[index].begins).breeze)
+  (lit, out) = (@start + source.lit_after, @start + source.out_after)
+  clumps = sky.quarters[index].clumps[@bands[b].row * lanes..]
+  @bands[b].blurs.add(needed, edit @runs, edit @rows, (i, edit rows) => {
+    clumps[i].blur(breeze, source, max(clumps[i].first, lit), min(clumps[i].end, out), edit rows)
+  })
+}
+
+fn Smoke.make_samples(edit self, sky: Sky, index: Int, b: Int, needed: u16) {
+  hint.no_inline()
+
+  (start, source, begins) = (@start, sky.sources[@bands[b].unit], sky.quarters[index].begins)
+  puffs = sky.hour_of(begins).puffs
+  clumps = sky.quarters[index].clumps[@bands[b].row * lanes..]
+  @bands[b].samples.add(needed, edit @runs, edit @rows, (i, edit rows) => {
+    for released in max(clumps[i].first, start + source.lit_after)..min(
+      clumps[i].end,
+      start + source.out_after,
+    ) {
+      micrograms = if released < start + source.light_after { source.heavy } else { source.light }
+      source.sample(puffs.air, puffs.puff(released, begins), micrograms, edit rows)
+    }
+  })
+}
+
+// Has `make` add the rows for each of the needed lanes that hasn't got them.
+inline fn Made.add(
+  edit self,
+  needed: u16,
+  edit runs: List<[Run; lanes]>,
+  edit rows: List<Samples>,
+  make: fn(Int, edit List<Samples>),
+) {
+  if @is_made == 0 {
+    @runs_at = u32(runs.size)
+    runs.push([Run {}; lanes])
   }
 
-  (source, puffs) = (sky.sources[band.unit], sky.trail_at(begins))
-  var left = u64(needed & ~band.is_sampled)
-  while left != 0 {
-    age = masks.first_set_bit(left)
-    left = masks.clear_first_set_bit(left)
-    from = u32(@samples.size)
-    source.sample(puffs, @start, begins, band.released + age, edit @samples)
-    @runs[band.runs_at][age] = Run { from, to: u32(@samples.size) }
-  }
+  runs_at = @runs_at
+  each_lane(needed & ~@is_made, i => {
+    from = u32(rows.size)
+    make(i, edit rows)
+    runs[runs_at][i] = Run { from, to: u32(rows.size) }
+  })
 
-  band.is_sampled |= needed
+  @is_made |= needed
 }

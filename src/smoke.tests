@@ -36,8 +36,8 @@ fn first_point(scenario: Scenario) -> List<Box> {
 test "starts that share a sky each get the plain sums, and bounds that are never lower" (gap: u8) {
   scenario = any_scenario()
   point = first_point(scenario)
-  var family = Family { boxes: point.map(_ => boxes.Boxes.empty()), weights: [1.0; lanes] }
-  for unit, box in point { family.boxes[unit].set(3, box) }
+  var children = point.map(_ => Boxes.empty())
+  for unit, box in point { children[unit].set(3, box) }
 
   first = Sim.below(60)
   last = first + gap % 130
@@ -52,7 +52,13 @@ test "starts that share a sky each get the plain sums, and bounds that are never
       rough = smoke.sum_at(sky, quarter, point, negligible)
       expect rough.minutes[k] <= expected * 1.0001 <= (rough.minutes[k] + rough.left_out) * 1.0002
       expect smoke.sum_at(sky, quarter, point, 0.0).minutes[k] == expected
-      expect smoke.most_in(sky, quarter, point, family, negligible)[3] * 1.0001 >= expected
+
+      lowest = expected * 0.9999
+      expect smoke.parts[quarter].peaks >= lowest
+      expect smoke.roughly(sky, quarter, point, children, negligible)[3] >= lowest
+      expect smoke.by_minute(sky, quarter, point, negligible)[k] >= lowest
+      wanted = u16(1 << k) | u16(Sim.below(1 << 15))
+      expect smoke.closely(sky, quarter, wanted, children, minute % 2 == 0)[3] >= lowest
     }
   }
 }

@@ -96,3 +96,27 @@ pub inline fn Trail.position(self, released: Minute, now: Minute) -> (Offset, F6
   center = Offset { east: @east[i], north: @north[i] }.plus(@air.drift, minutes)
   (center, @traveled[i] + @air.stirring * minutes)
 }
+
+// A puff as it began the hour or was released, and for how many minutes it has drifted since.
+pub data Puff {
+  east: F64 = 0.0,
+  north: F64 = 0.0,
+  traveled: F64 = 0.0,
+  extra_width: F64 = 0.0,
+  extra_depth: F64 = 0.0,
+  lid: F64,
+  minutes: F64,
+}
+
+pub inline fn Trail.puff(self, released: Minute, now: Minute) -> Puff {
+  i = released - @first
+  Puff {
+    east: @east[i],
+    north: @north[i],
+    traveled: @traveled[i],
+    extra_width: @extra_width[i],
+    extra_depth: @extra_depth[i],
+    lid: @lid[i],
+    minutes: F64(now - max(released, @hour)),
+  }
+}

@@ -8,6 +8,15 @@ pub type Row = [F32; lanes]
 
 pub inline fn any_lane(holds: fn(masks.Lane16) -> Bool) -> Bool { masks.bitmask_x16(holds) != 0 }
 
+// Visits the lanes whose bits are set, in order.
+pub inline fn each_lane(mask: u16, visit: fn(masks.Lane16)) {
+  var left = u64(mask)
+  while left != 0 {
+    visit(masks.first_set_bit(left) % lanes)
+    left = masks.clear_first_set_bit(left)
+  }
+}
+
 // Each of these is one instruction, where `min` and `max` take more to handle NaNs and signed
 // zeros.
 pub inline fn least<T: Ordered + Plain>(a: T, b: T) -> T {
