@@ -1,38 +1,38 @@
 // Finds a start's worst reading, without adding up the smoke where it can't be the worst.
 //
 // A high average needs a minute that's at least as high. So the search bounds each quarter's smoke
-// in each node of the tree, and opens the node with the highest bound, until none could match what
-// it has found. The spots that it reaches get an estimate, and the few that could still be the
-// worst get the plain simulation's own sum. Shares are in thousandths of a limit.
+// in each node of the tree, and follows the lead with the highest bound, until none could match
+// what it has found. A spot that it reaches becomes a suspect, whose bound comes down in stages,
+// and the few that stay on top get the plain simulation's own sum. Shares are in thousandths of a
+// limit.
 import masks
-import ./averages
+import ./boxes { Box }
 import ./clock { Minute }
 import ./geo { Offset }
 import ./rating { Reading }
-import ./samples { quarter_minutes }
-import ./series
 import ./simulation { Scenario }
-import ./site { Nanograms }
 import ./sky { Sky }
 import ./smoke { Smoke }
-import ./boxes { Box }
+import ./samples { quarter_minutes }
+import ./suspect { Stage, Suspect, Window }
 import ./tree { Family, Node, Spot, Tree }
-import ./wide { lanes }
+import ./wide { Row, lanes }
 
-// No minute of this quarter has a larger share anywhere in this node.
-data Lead { share: F32, quarter: u32, node: Node }
+// With a quarter, no minute of it has a larger share anywhere in the node. Without one, the node is
+// a suspect, and that's the share of its highest average.
+data Lead { share: F32, node: Node, quarter: u32? }
 
 fn is_stronger(a: Lead, b: Lead) -> Bool { a.share > b.share }
 
-// A spot that may be the worst. A quarter that hasn't been estimated has zeros.
-data Suspect {
-  index: u32,
-  is_estimated: List<Bool>,
-  low: List<F32>,
-  high: List<F32>,
-  least_share: F64 = 0.0,
-  most_share: F64 = 0.0,
+// Of two readings, the one with the lower rank is worse, or wins their tie.
+type Rank = (F64, u32, Size)
+
+fn rank(share: F64, spot: Spot, scenario: Scenario) -> Rank {
+  (-share.ceil(), spot.wind, scenario.site.points[spot.point].place)
 }
+
+// Where a reading was, and the first minute of the quarter in which its average began.
+data Finding { reading: Reading, rank: Rank, node: Node, begins: Minute }
 
 pub type Search {
   sky: Sky,
@@ -40,19 +40,15 @@ pub type Search {
   smoke: Smoke = Smoke.new(),
   leads: Heap<Lead> = Heap.of([], is_stronger),
   suspects: Map<u32, Suspect> = Map(),
-  floor: F64 = 0.0,  // A share that's no larger than this can't tie with the worst.
+  worst: Finding? = none,
+  bar: F64 = 0.0,  // A share that's no larger than this isn't followed.
   boxes: List<Box> = [],
   family: Family = Family { boxes: [], weights: [0.0; lanes] },
 }
 
 pub fn Search.new(scenario: Scenario, last_start: Minute) -> Search {
-  // An F32's rounding adds up over the puffs, and blurs a distant point's position.
-  var doubt = 5e-4
-  for view in scenario.site.views {
-    doubt += 1e-7 * F64(view.unit.burn_minutes) + 1e-9 * view.radius
-  }
-
-  Search { sky: Sky.new(scenario, last_start), doubt: F32(doubt) }
+  puffs = scenario.site.views.sum(view => view.unit.burn_minutes)
+  Search { sky: Sky.new(scenario, last_start), doubt: 5e-4 + 1e-7 * F32(puffs) }
 }
 
 // The smoke is followed for `minutes`. Starts have to come in order.
@@ -65,25 +61,62 @@ pub fn Search.worst_reading(
 ) -> Reading {
   @sky.cover(scenario, start, start + minutes)
   @smoke.begin(@sky, start, start + minutes)
-  @floor = 0.0
-  @leads.clear()
   @suspects.clear()
-  for quarter, part in @smoke.parts {
-    share = part.peaks * tree.weight(tree.root()) * (1.0 + @doubt)
-    @leads.push(Lead { share, quarter: u32(quarter), node: tree.root() }, is_stronger)
-  }
 
-  while @leads.pop(is_stronger) is some(lead) and F64(lead.share) > @floor {
-    if lead.node.level > 0 { @open(tree, lead) } else { @estimate(scenario, tree, lead) }
-  }
+  // A good guess saves most of the work, and one that's too high costs a second search.
+  guess = if @worst.take() is some(last) { @guess(scenario, tree, last) } else { 0.0 }
+  @search_above(scenario, tree, guess)
+  if @floor() < guess { @search_above(scenario, tree, @floor()) }
 
-  @worst_suspect(scenario, tree)
+  site = scenario.site
+  @worst?.reading
+    else Reading { place: 0, shift: site.shifts[0], smoke: 0, limit: site.places[0].limit }
 }
 
+// Returns the largest share that can't tie with the worst so far.
+fn Search.floor(self) -> F64 {
+  if @worst is some(worst) { -worst.rank.0 - 1.0 } else { 0.0 }
+}
+
+// Returns a share that this start most likely exceeds, where the last start was worst.
+fn Search.guess(edit self, scenario: Scenario, tree: Tree, last: Finding) -> F64 {
+  quarter = (last.begins - @sky.quarters[0].begins) / quarter_minutes
+  if not (0 <= quarter + 1 < @smoke.parts.size) { return 0.0 }
+  lead = Lead { share: F32(last.reading.share()), node: last.node, quarter: none }
+  @bound_around(scenario, tree, lead, quarter + 1) * 0.7
+}
+
+fn Search.search_above(edit self, scenario: Scenario, tree: Tree, bar: F64) {
+  @bar = bar
+  @leads.clear()
+  for quarter in 0..@smoke.parts.size {
+    share = @smoke.parts[quarter].peaks * @scale(tree, tree.root())
+    @add_lead(F64(share), tree.root(), u32(quarter))
+  }
+
+  while @leads.pop(is_stronger) is some(lead) and F64(lead.share) > @bar {
+    match lead.quarter {
+      some(quarter) if lead.node.level > 0 => @open(tree, lead, quarter)
+      some(quarter) => @add_lead(@bound_around(scenario, tree, lead, quarter), lead.node, none)
+      none => @examine(scenario, tree, lead)
+    }
+  }
+}
+
+inline fn Search.add_lead(edit self, share: F64, node: Node, quarter: u32?) {
+  if share > @bar {
+    @leads.push(Lead { share: F32(share * 1.000_000_2), node, quarter }, is_stronger)
+  }
+}
+
+// Returns what turns a bound in micrograms into one on the node's share.
+fn Search.scale(self, tree: Tree, node: Node) -> F32 { tree.weight(node) * (1.0 + @doubt) }
+
 // Returns the smoke from one streak that can be left out, so that all of them come to at most this
-// part of a lead.
+// part of the share that's in question.
 fn Search.negligible(self, tree: Tree, lead: Lead, quarter: Int, part: F32) -> F32 {
-  lead.share / tree.weight(lead.node) * part / F32(@smoke.parts[quarter].count + 1)
+  share = max(F32(@bar), lead.share / 8.0)
+  share / tree.weight(lead.node) * part / F32(@smoke.parts[quarter].count + 1)
 }
 
 inline fn Search.look_at(edit self, tree: Tree, node: Node) {
@@ -91,170 +124,109 @@ inline fn Search.look_at(edit self, tree: Tree, node: Node) {
   for unit in 0..@sky.sources.size { @boxes.push(tree.box(node, unit)) }
 }
 
-fn Search.open(edit self, tree: Tree, lead: Lead) {
+simd fn Search.open(edit self, tree: Tree, lead: Lead, quarter: u32) {
   @look_at(tree, lead.node)
-  negligible = @negligible(tree, lead, lead.quarter, 0.1)
+  negligible = @negligible(tree, lead, quarter, 0.5)
+  bar = F32(@bar * 0.999_999)
   most = if lead.node.level > 2 {
     tree.load_children(lead.node, edit @family)
-    @smoke.roughly(@sky, lead.quarter, @boxes, @family.boxes, negligible)
+    @smoke.roughly(@sky, quarter, @boxes, @family.boxes, negligible)
   } else {
-    minutes = @smoke.by_minute(@sky, lead.quarter, @boxes, negligible)
-    scale = tree.weight(lead.node) * (1.0 + @doubt)
-    wanted = masks.bitmask_x16(k => F64(minutes[k] * scale) > @floor)
+    minutes = @smoke.by_minute(@sky, quarter, @boxes, negligible)
+    scale = @scale(tree, lead.node)
+    wanted = masks.bitmask_x16(k => minutes[k] * scale > bar)
     if wanted == 0 { return }
     tree.load_children(lead.node, edit @family)
-    @smoke.closely(@sky, lead.quarter, wanted, @family.boxes, lead.node.level == 1)
+    @smoke.closely(@sky, quarter, wanted, @family.boxes, lead.node.level == 1)
   }
 
-  for k, weight in @family.weights {
-    share = wide.least(most[k] * weight * (1.0 + @doubt), lead.share)
-    if F64(share) > @floor {
-      @leads.push(Lead { share, quarter: lead.quarter, node: lead.node.child(k) }, is_stronger)
-    }
-  }
-}
-
-// The least and the most that each minute of a quarter can be.
-data Estimate { low: wide.Row, high: wide.Row }
-
-fn Search.estimate_quarter(edit self, tree: Tree, lead: Lead, quarter: Int) -> Estimate {
-  sum = @smoke.sum_at(@sky, quarter, @boxes, @negligible(tree, lead, quarter, 1e-3))
-
-  // The point's position is rough, so a sample at its cutoff may be on the wrong side of that.
-  at_cutoff = @smoke.parts[quarter].peaks * 2e-12
-  var estimate = Estimate { low: sum.minutes, high: sum.minutes }
+  var shares = [F32(0); lanes]
   for k in 0..lanes {
-    estimate.low[k] = wide.most(sum.minutes[k] * (1.0 - @doubt) - at_cutoff, 0.0)
-    estimate.high[k] = (sum.minutes[k] + sum.left_out) * (1.0 + @doubt) + at_cutoff
+    shares[k] = wide.least(most[k] * @family.weights[k] * (1.0 + @doubt), lead.share)
   }
 
-  estimate
-}
-
-// Estimates each of a spot's averages that has any minute of the lead's quarter.
-fn Search.estimate(edit self, scenario: Scenario, tree: Tree, lead: Lead) {
-  @look_at(tree, lead.node)
-  (index, weight, span) = (lead.node.index, F64(tree.weight(lead.node)), scenario.average_minutes)
-  var own: Estimate? = none
-  if not @suspects.has(index) {
-    first = @estimate_quarter(tree, lead, lead.quarter)
-    if F64(wide.highest(first.high)) * weight <= @floor { return }
-    own = first
-  }
-
-  zeros = List.filled(@smoke.parts.size * quarter_minutes, F32(0))
-  var suspect = @suspects.swap_remove(index) else Suspect {
-    index,
-    is_estimated: List.filled(@smoke.parts.size, false),
-    low: zeros,
-    high: zeros,
-  }
-
-  reach = (span - 1).ceil_div(quarter_minutes)
-  (from, to) =
-    (max(Int(lead.quarter) - reach, 0), min(Int(lead.quarter) + reach + 1, @smoke.parts.size))
-  for quarter in from..to {
-    if suspect.is_estimated[quarter] { continue }
-    found = if quarter == lead.quarter and own is some(first) {
-      first
-    } else {
-      @estimate_quarter(tree, lead, quarter)
-    }
-
-    suspect.low.chunk(quarter, quarter_minutes).copy_from(found.low[..quarter_minutes])
-    suspect.high.chunk(quarter, quarter_minutes).copy_from(found.high[..quarter_minutes])
-    suspect.is_estimated[quarter] = true
-  }
-
-  (first_minute, end) = (from * quarter_minutes, to * quarter_minutes)
-  least = series.highest_average(suspect.low[first_minute..end], span) * weight
-  most = series.highest_average(suspect.high[first_minute..end], span) * weight
-  suspect.least_share = max(suspect.least_share, least)
-  suspect.most_share = max(suspect.most_share, most)
-  @floor = max(@floor, least.ceil() - 1.0)
-  @suspects[index] = suspect
-}
-
-// Of two readings, the one whose key is lower is worse, or wins their tie.
-fn order(share: F64, spot: Spot, scenario: Scenario) -> (F64, u32, Size) {
-  (-share, spot.wind, scenario.site.points[spot.point].place)
-}
-
-fn Search.worst_suspect(edit self, scenario: Scenario, tree: Tree) -> Reading {
-  site = scenario.site
-  var worst = Reading { place: 0, shift: site.shifts[0], smoke: 0, limit: site.places[0].limit }
-  var worst_order = (0.0, u32(0), Size(0))
-  var suspects = List<Suspect>()
-  for _, suspect in @suspects {
-    if suspect.most_share > @floor { suspects.push(suspect) }
-  }
-
-  suspects.sort_by(one => order(one.most_share.ceil(), tree.spots[one.index], scenario))
-  for suspect in suspects {
-    spot = tree.spots[suspect.index]
-    if order(suspect.most_share.ceil(), spot, scenario) > worst_order { break }
-    place = site.points[spot.point].place
-    smoke = @peak(scenario, tree, suspect)
-    reading = Reading {
-      place,
-      shift: site.shifts[spot.wind],
-      smoke,
-      limit: site.places[place].limit,
-    }
-
-    next = order(F64(reading.share()), spot, scenario)
-    if next < worst_order or (next == worst_order and smoke > worst.smoke) {
-      (worst, worst_order) = (reading, next)
-    }
-  }
-
-  worst
-}
-
-// Returns a suspect's highest average, just as the plain simulation works it out.
-fn Search.peak(edit self, scenario: Scenario, tree: Tree, suspect: Suspect) -> Nanograms {
-  (spot, span) = (tree.spots[suspect.index], scenario.average_minutes)
-  @boxes.clear()
-  for view in scenario.site.views {
-    (from, to) = (view.unit.position(), scenario.site.points[spot.point].position)
-    at = Offset.toward(
-      from.bearing_to(to) - F64(scenario.site.shifts[spot.wind]),
-      from.meters_to(to),
-    )
-    @boxes.push(Box {
-      west: F32(at.east),
-      east: F32(at.east),
-      south: F32(at.north),
-      north: F32(at.north),
-    })
-  }
-
-  weight = F64(tree.weight(Node { level: 0, index: suspect.index }))
-  least_total = max(suspect.least_share, @floor) / weight * F64(span)
-  var is_needed = List.filled(@smoke.parts.size, false)
-  series.each_total(suspect.high, span, (last, total) => {
-    if total >= least_total {
-      is_needed[max(last + 1 - span, 0) / quarter_minutes..last / quarter_minutes + 1].fill(true)
-    }
+  wide.each_lane(masks.bitmask_x16(k => shares[k] > bar), k => {
+    @leads.push(Lead { share: shares[k], node: lead.node.child(k), quarter }, is_stronger)
   })
-
-  var nanograms = @average_over(is_needed, span) * 1000.0
-
-  // A running total keeps a trace of rounding from every earlier minute, which counts just here.
-  if nanograms.is_near(nanograms.round(), nanograms * 1e-13) {
-    nanograms = @average_over(List.filled(@smoke.parts.size, true), span) * 1000.0
-  }
-
-  nanograms.ceil().to_int(0, 1 << 56) else panic("smoke is a finite amount")
 }
 
-fn Search.average_over(edit self, quarters: [Bool], span: averages.Span) -> F64 {
-  var minutes = List.filled(quarters.size * quarter_minutes, F32(0))
-  for quarter, is_needed in quarters {
-    if not is_needed { continue }
-    sum = @smoke.sum_at(@sky, quarter, @boxes, 0.0)
-    minutes.chunk(quarter, quarter_minutes).copy_from(sum.minutes[..quarter_minutes])
+// Bounds each of a spot's averages that has any minute of this quarter, and returns the largest
+// share that it has so far.
+fn Search.bound_around(edit self, scenario: Scenario, tree: Tree, lead: Lead, middle: Int) -> F64 {
+  @look_at(tree, lead.node)
+  (span, count) = (scenario.average_minutes, @smoke.parts.size)
+  if not @suspects.has(lead.node.index) { @suspects[lead.node.index] = Suspect.new(count) }
+  reach = (span - 1).ceil_div(quarter_minutes)
+  for quarter in max(middle - reach, 0)..min(middle + reach + 1, count) {
+    if @suspects[lead.node.index].stages[quarter] is not :unseen { continue }
+    minutes = @smoke.by_minute(@sky, quarter, @boxes, @negligible(tree, lead, quarter, 0.2))
+    @suspects[lead.node.index].learn(quarter, :bounded, @with_doubt(minutes, 0.0))
   }
 
-  series.highest_average(minutes, span)
+  @suspects[lead.node.index].highest(span).average * F64(tree.weight(lead.node))
+}
+
+fn Search.with_doubt(self, take minutes: Row, left_out: F32) -> Row {
+  for edit smoke in minutes { smoke = (smoke + left_out) * (1.0 + @doubt) }
+  minutes
+}
+
+// Takes a suspect's highest average one stage further, or notes its reading if that's exact.
+fn Search.examine(edit self, scenario: Scenario, tree: Tree, lead: Lead) {
+  (index, span, site) = (lead.node.index, scenario.average_minutes, scenario.site)
+  (spot, weight) = (tree.spots[index], F64(tree.weight(lead.node)) * 1.000_000_2)
+  window = @suspects[index].highest(span)
+  share = window.average * weight
+
+  // A suspect can have several leads, and all but the latest are out of date.
+  if share < F64(lead.share) * 0.999_99 { return }
+  if @worst is some(worst) and rank(share, spot, scenario) > worst.rank { return }
+
+  @boxes.clear()
+  for view in site.views {
+    (from, to) = (view.unit.position(), site.points[spot.point].position)
+    at = Offset.toward(from.bearing_to(to) - F64(site.shifts[spot.wind]), from.meters_to(to))
+    @boxes.push(Box.at(F32(at.east), F32(at.north)))
+  }
+
+  stages = @suspects[index].stages[window.first..window.end]
+  if stages.all(stage => stage is :summed) { return @note(scenario, tree, lead, window) }
+  next: Stage = if stages.any(stage => stage is :unseen | :bounded) { :estimated } else { :summed }
+  @refine(tree, lead, window.first, window.end, next)
+  @add_lead(@suspects[index].highest(span).average * weight, lead.node, none)
+}
+
+// Brings each of these quarters up to a stage, at the point in `boxes`.
+fn Search.refine(edit self, tree: Tree, lead: Lead, first: Int, end: Int, stage: Stage) {
+  for quarter in first..end {
+    if Int(@suspects[lead.node.index].stages[quarter]) >= Int(stage) { continue }
+    negligible = if stage is :summed { F32(0) } else { @negligible(tree, lead, quarter, 0.005) }
+    sum = @smoke.sum_at(@sky, quarter, @boxes, negligible)
+    minutes = if stage is :summed { sum.minutes } else { @with_doubt(sum.minutes, sum.left_out) }
+    @suspects[lead.node.index].learn(quarter, stage, minutes)
+  }
+}
+
+fn Search.note(edit self, scenario: Scenario, tree: Tree, lead: Lead, window: Window) {
+  // A running total keeps a trace of rounding from every earlier minute, which counts just here.
+  var nanograms = window.average * 1000.0
+  if nanograms.is_near(nanograms.round(), nanograms * 1e-12) {
+    @refine(tree, lead, 0, @smoke.parts.size, :summed)
+    nanograms = @suspects[lead.node.index].highest(scenario.average_minutes).average * 1000.0
+  }
+
+  (site, spot) = (scenario.site, tree.spots[lead.node.index])
+  place = site.points[spot.point].place
+  smoke = nanograms.ceil().to_int(0, 1 << 56) else panic("smoke is a finite amount")
+  reading = Reading { place, shift: site.shifts[spot.wind], smoke, limit: site.places[place].limit }
+  next = rank(F64(reading.share()), spot, scenario)
+  if @worst is some(worst) and (next, -smoke) >= (worst.rank, -worst.reading.smoke) { return }
+  @worst = Finding {
+    reading,
+    rank: next,
+    node: lead.node,
+    begins: @sky.quarters[window.first].begins,
+  }
+
+  @bar = max(@bar, @floor())
 }

@@ -1,4 +1,5 @@
 import sim
+import ./averages
 import ./burns { any_scenario }
 import ./fixtures { home, hourly, meadow, west_wind }
 import ./following
