@@ -13,6 +13,12 @@ pub inline fn Box.squared_gap(self, other: Box) -> F32 {
   across.mul_add(across, up * up)
 }
 
+pub inline fn Box.squared_gap_to(self, east: F32, north: F32) -> F32 {
+  across = east - least(most(@west, east), @east)
+  up = north - least(most(@south, north), @north)
+  across.mul_add(across, up * up)
+}
+
 // A box for each lane.
 pub data Boxes { west: Row, east: Row, south: Row, north: Row }
 
@@ -44,9 +50,10 @@ pub const reach_in_halvings = F32(doses.max_halvings + 1.0)
 // Returns from 100% to 106.2% of 2^-times, or of its value at the end of a sample's reach. Between
 // two powers of 2, a float's bits go up in a straight line, which stays above the curve.
 pub inline fn at_least_halved(times: F32) -> F32 {
-  // A float from 512 to 1024 has 14 bits of fraction. The 127 is an F32's exponent bias.
-  biased = F32(512.0 + 127.0 + 1.0 / 16_384.0) - least(times, reach_in_halvings)
-  F32.from_bits(biased.bits() <<% 9)
+  // An F32's exponent has a bias of 127, and begins at bit 23. The 256 outweighs any rounding.
+  one = F32(1 << 23)
+  bits = times.mul_add(-one, 127.0 * one + 256.0)
+  F32.from_bits(u32(bits.to_int_clamped(((127 - 41) << 23) + 256, 128 << 23)))
 }
 
 // No bound's peak is lower than this, so that it never rounds to nothing while it's in reach.

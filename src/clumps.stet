@@ -37,7 +37,7 @@ pub data Shape { traveled: Range, width: Range, depth: Range, lid: F32 }
 
 // Divides the puffs that were released in `first..end` into clumps, oldest first. No unit's puffs
 // may begin narrower than `first_width`.
-pub simd fn divide(
+pub fn divide(
   puffs: Trail,
   begins: Minute,
   first: Minute,
@@ -46,51 +46,46 @@ pub simd fn divide(
 ) -> List<Clump> {
   require puffs.first <= first <= end <= puffs.hour
 
-  (air, curves, skipped) = (puffs.air, trail.curves(puffs.air.stability), first - puffs.first)
-  moved = air.stirring * F64(begins - puffs.hour)
-  var widths = List.filled(end - first, 0.0), depths = List.filled(end - first, 0.0)
-  for i in 0..end - first {
-    x = puffs.traveled[skipped + i] + moved
-    widths[i] = puffs.extra_width[skipped + i] + curves.width(x)
-    depths[i] = puffs.extra_depth[skipped + i] + curves.depth(x)
-  }
-
+  (air, curves) = (puffs.air, trail.curves(puffs.air.stability))
+  (widths, depths) = puffs.growth_at(begins)
   var clumps = List<Clump>(), from = first
   while from < end {
     (center, farthest) = puffs.position(from, begins)
     last = min(clock.start_of_hour(from) + 60, end) - 1
     step = puffs.position(min(from + 1, last), begins).0.plus(center, -1.0)
-    lid = puffs.lid[from - puffs.first]
-    var width = Spread.of(widths[from - first]), depth = Spread.of(depths[from - first]), to = from
+    (oldest, skipped) = (puffs.puff(from, begins), puffs.first)
+    var width = Spread.of(widths[from - skipped])
+    var depth = Spread.of(depths[from - skipped])
+    var to = from
     while to < last {
       (wider, deeper) =
-        (width.including(widths[to + 1 - first]), depth.including(depths[to + 1 - first]))
+        (width.including(widths[to + 1 - skipped]), depth.including(depths[to + 1 - skipped]))
       length = F64(to + 2 - from) / longest_in_widths
       is_short =
         length * length * step.dot(step) <= wider.low * wider.low + first_width * first_width
       is_alike = wider.is_within(first_width, widest_variance)
-        & (deeper.is_within(first_depth, deepest_variance) | (deeper.low > lid))
+        & (deeper.is_within(first_depth, deepest_variance) | (deeper.low > oldest.lid))
       if not (is_short & is_alike) { break }
       (width, depth, to) = (wider, deeper, to + 1)
     }
 
     // Every curve gets flatter as it goes, so the oldest puff grows least from here, and the
     // youngest most. The margins allow for an F32's rounding.
-    (oldest, youngest) = (from - puffs.first, to - puffs.first)
+    youngest = puffs.puff(to, begins)
     margin = 2e-5 * (farthest + F64(quarter_minutes) * air.stirring)
     shape = Shape {
-      traveled: Range { low: F32(puffs.traveled[youngest] + moved), high: F32(farthest) },
+      traveled: Range { low: F32(puffs.position(to, begins).1), high: F32(farthest) },
       width: width.beyond(
-        widths[from - first] - puffs.extra_width[oldest],
-        widths[to - first] - puffs.extra_width[youngest],
+        widths[from - skipped] - oldest.extra_width,
+        widths[to - skipped] - youngest.extra_width,
         margin * curves.widening,
       ),
       depth: depth.beyond(
-        depths[from - first] - puffs.extra_depth[oldest],
-        depths[to - first] - puffs.extra_depth[youngest],
+        depths[from - skipped] - oldest.extra_depth,
+        depths[to - skipped] - youngest.extra_depth,
         margin * curves.deepening,
       ),
-      lid: F32(lid),
+      lid: F32(oldest.lid),
     }
 
     clumps.push(Clump {
@@ -129,16 +124,16 @@ fn Spread.beyond(self, oldest_curve: F64, youngest_curve: F64, margin: F64) -> R
 // An hour's weather, to an F32's precision.
 pub data Breeze { east: F32, north: F32, stirring: F32, widening: Curve, deepening: Curve }
 
-data Curve { slope: F32, leveling: F32, takes_root: Bool }
+data Curve { slope: F32, leveling: F32, squaring: F32 }
 
 pub fn Breeze.of(air: Air) -> Breeze {
-  Curves { widening, deepening, leveling, takes_root } = trail.curves(air.stability)
+  Curves { widening, deepening, leveling, squaring } = trail.curves(air.stability)
   Breeze {
     east: F32(air.drift.east),
     north: F32(air.drift.north),
     stirring: F32(air.stirring),
-    widening: Curve { slope: F32(widening), leveling: F32(width_leveling), takes_root: true },
-    deepening: Curve { slope: F32(deepening), leveling: F32(leveling), takes_root },
+    widening: Curve { slope: F32(widening), leveling: F32(width_leveling), squaring: 0.0 },
+    deepening: Curve { slope: F32(deepening), leveling: F32(leveling), squaring: F32(squaring) },
   }
 }
 
@@ -152,7 +147,7 @@ inline fn Curve.growth(self, extra: Range, traveled: Range, from: F32, to: F32) 
 
 inline fn Curve.at(self, x: F32, extra: F32) -> F32 {
   root = rough_inverse_root(x.mul_add(@leveling, 1.0))
-  (@slope * x * root).mul_add(if @takes_root { 1.0 } else { root }, extra)
+  (@slope * x * root).mul_add(@squaring.mul_add(root, 1.0 - @squaring), extra)
 }
 
 // `sharpness` is 1 over the variance.

@@ -2,9 +2,8 @@
 import ./clock { Minute }
 import ./plume { Air }
 import ./simulation { Scenario }
-import ./site { View }
-import ./spread
 import ./trail { Trail }
+import ./wide { lanes }
 
 pub type Following = followed(minutes: Size) | no_forecast(hour: Minute)
 
@@ -19,51 +18,75 @@ pub fn follow(scenario: Scenario, start: Minute) -> Following {
   first_hour = clock.start_of_hour(start)
   weather = scenario.forecast.at(first_hour) else return :no_forecast(first_hour)
   var puffs = Trail.new(first_hour, Air.of(weather), start, fire_end)
-  var straggler = Straggler { view: 0, puff: 0 }
+  fires = views.map(view => Fire {
+    first_width: view.unit.first_width(),
+    radius: view.radius,
+    lit: view.unit.lit_after_minutes,
+    out: view.unit.out_after_minutes(),
+  })
+
+  var straggler = Straggler { fire: 0, row: 0 }
   loop {
     next_hour = puffs.hour + 60
     for now in max(earliest_end, puffs.hour + 1)..next_hour + 1 {
-      straggler = find_straggler(views, puffs, now, straggler) else return :followed(now - start)
+      straggler = find_straggler(fires, puffs, now, straggler) else return :followed(now - start)
     }
 
     next = scenario.forecast.at(next_hour) else return :no_forecast(next_hour)
-    puffs = puffs.next(Air.of(next), start, fire_end)
+    puffs.advance(Air.of(next))
   }
 }
 
-// A puff that hadn't passed the places. `puff` counts back from its unit's last.
-data Straggler { view: Size, puff: Size }
+// A unit's puffs are the trail's `lit..out`, and every place is within `radius` of it.
+data Fire { first_width: F64, radius: F64, lit: Size, out: Size }
 
-// Returns a puff that hasn't passed when the minute `now` begins. The search goes round from the
-// last one that was found, since that's nearly always still there.
-fn find_straggler(views: [View], puffs: Trail, now: Minute, last: Straggler) -> Straggler? {
-  for turn in 0..views.size + 1 {
-    index = (last.view + turn) % views.size
-    view = views[index]
-    first_width = view.unit.first_width()
-    youngest = puffs.first + view.unit.out_after_minutes() - 1
-    from = if turn == 0 { last.puff } else { 0 }
-    to = if turn == views.size { last.puff } else { view.unit.burn_minutes }
-    for puff in from..to {
-      if not has_passed(puffs, youngest - puff, now, first_width, view.radius) {
-        return Straggler { view: index, puff }
-      }
+// A row with a puff that hadn't passed the places. `row` counts back from its fire's last.
+data Straggler { fire: Size, row: Size }
+
+// Returns one that hasn't passed when the minute `now` begins. The search goes round from the last
+// one that was found, since that's nearly always still there.
+simd fn find_straggler(fires: [Fire], puffs: Trail, now: Minute, last: Straggler) -> Straggler? {
+  var index = last.fire
+  for turn in 0..fires.size + 1 {
+    fire = fires[index]
+    (oldest, youngest) = (fire.lit / lanes, (fire.out - 1) / lanes)
+    from = if turn == 0 { last.row } else { 0 }
+    for row in from..(if turn == fires.size { last.row } else { youngest + 1 - oldest }) {
+      if not has_passed(puffs, youngest - row, now, fire) { return Straggler { fire: index, row } }
     }
+
+    index = if index + 1 == fires.size { 0 } else { index + 1 }
   }
 
   none
 }
 
-// Is the puff beyond `radius`, and would it stay beyond if this weather went on?
-fn has_passed(puffs: Trail, released: Minute, now: Minute, first_width: F64, radius: F64) -> Bool {
-  air = puffs.air
-  (center, traveled) = puffs.position(released, now)
-  approach = -center.dot(air.drift)
-  to_nearest = if approach > 0.0 { approach / air.drift.dot(air.drift) } else { 0.0 }
-  distance = center.plus(air.drift, to_nearest).length()
-  if distance <= radius { return false }
+// Are the fire's puffs in this row all beyond the places, and would they stay beyond if this
+// weather went on?
+inline fn has_passed(puffs: Trail, index: Size, now: Minute, fire: Fire) -> Bool {
+  (row, drift, curves) = (puffs.rows[index], puffs.air.drift, trail.curves(puffs.air.stability))
+  (into_hour, oldest) = (F64(now - puffs.hour), F64(now - puffs.first - index * lanes))
+  per_square = 1.0 / drift.dot(drift)
+  var nearest = [0.0; lanes], traveled = [0.0; lanes], passed = [0.0; lanes]
+  for k in 0..lanes {
+    minutes = wide.least(into_hour, oldest - F64(k))
+    (east, north) =
+      (drift.east.mul_add(minutes, row.east[k]), drift.north.mul_add(minutes, row.north[k]))
+    approach = -east.mul_add(drift.east, north * drift.north)
+    more = if approach > 0.0 { approach * per_square } else { 0.0 }
+    (across, up) = (drift.east.mul_add(more, east), drift.north.mul_add(more, north))
+    nearest[k] = across.mul_add(across, up * up)
+    traveled[k] = puffs.air.stirring.mul_add(minutes + more, row.traveled[k])
+  }
 
-  growth = puffs.extra_width[released - puffs.first]
-    + spread.width(air.stability, traveled + air.stirring * to_nearest)
-  distance > radius + plume.passing_widths * (first_width * first_width + growth * growth).sqrt()
+  for k in 0..lanes {
+    growth = row.extra_width[k] + curves.width(traveled[k])
+    variance = growth.mul_add(growth, fire.first_width * fire.first_width)
+    passed[k] = (variance * wide.inverse_root(variance)).mul_add(plume.passing_widths, fire.radius)
+  }
+
+  (lit, out) = (F64(fire.lit - index * lanes), F64(fire.out - index * lanes))
+  not wide.any_lane(
+    k => (lit <= F64(k)) & (F64(k) < out) & (not (nearest[k] > passed[k] * passed[k]))
+  )
 }

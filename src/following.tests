@@ -29,7 +29,12 @@ test "smoke that's gone as an hour ends needs no forecast for the next" {
 }
 
 test "a wind that's too slight to measure doesn't clear the air" {
-  slight = Weather { ..west_wind(), wind_from_degrees: 90.0, wind_mph: each(0.0, 1e-200) }
+  slight = Weather {
+    ..west_wind(),
+    wind_from_degrees: 90.0,
+    wind_mph: each(0.0, 1e-200, 1e-100, 1e-9),
+  }
+
   scenario = Scenario {
     site: Site.new([meadow()], [home(1000, 0)], [0]),
     forecast: hourly([west_wind(), west_wind(), slight]),

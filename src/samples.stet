@@ -6,7 +6,7 @@ import ./plume { Air, first_depth }
 import ./spread
 import ./trail { Puff }
 import ./units { Unit }
-import ./wide { Row, any_lane, bell, inverse_root, lanes }
+import ./wide { Row, Wide, any_lane, bell, inverse_root, lanes }
 
 // Smoke is worked out a quarter of an hour at a time, which never crosses into another hour's
 // weather. That leaves a row's last lane unused.
@@ -58,8 +58,6 @@ pub inline fn Samples.fraction_at(self, k: Int, east: F32, north: F32) -> F32 {
   doses.halved(@squared_distance(k, east, north) * @falloff[k])
 }
 
-type Wide = [F64; lanes]
-
 // Adds a row for each step that the puff takes through a minute. A lane whose minute takes fewer
 // steps has no peak in the last rows.
 pub simd fn Source.sample(self, air: Air, puff: Puff, micrograms: F64, edit rows: List<Samples>) {
@@ -87,18 +85,21 @@ pub simd fn Source.sample(self, air: Air, puff: Puff, micrograms: F64, edit rows
 
   for whole_step in 0..most_steps.to_int_clamped() {
     step = F64(whole_step)
-    var row = Samples.zeros(), peak = [0.0; lanes], deepening = [0.0; lanes]
+    var row = Samples.zeros(), x = [0.0; lanes], peak = [0.0; lanes], deepening = [0.0; lanes]
     for k in 0..lanes {
       share = (step + 0.5) * stride[k]
-      x = air.stirring.mul_add(share, traveled[k])
-      growth = puff.extra_width + curves.width(x)
-      narrowness = inverse_root(growth.mul_add(growth, first_variance))
+      x[k] = air.stirring.mul_add(share, traveled[k])
       row.east[k] = F32(air.drift.east.mul_add(minutes[k] + share, puff.east))
       row.north[k] = F32(air.drift.north.mul_add(minutes[k] + share, puff.north))
-      row.falloff[k] = F32(narrowness * narrowness * (0.5 / wide.ln_2))
+    }
+
+    for k in 0..lanes { deepening[k] = puff.extra_depth + curves.depth(x[k]) }
+    for k in 0..lanes {
+      growth = puff.extra_width + curves.width(x[k])
+      sharpness = 1.0 / growth.mul_add(growth, first_variance)
+      row.falloff[k] = F32(sharpness * (0.5 / wide.ln_2))
       amount = if steps[k] > step { micrograms * (1.0 / tau) * stride[k] } else { 0.0 }
-      peak[k] = amount * (narrowness * narrowness)
-      deepening[k] = puff.extra_depth + curves.depth(x)
+      peak[k] = amount * sharpness
     }
 
     shares = @ground_shares(deepening, puff.lid)

@@ -83,7 +83,7 @@ fn Search.guess(edit self, scenario: Scenario, tree: Tree, last: Finding) -> F64
   quarter = (last.begins - @sky.quarters[0].begins) / quarter_minutes
   if not (0 <= quarter + 1 < @smoke.parts.size) { return 0.0 }
   lead = Lead { share: F32(last.reading.share()), node: last.node, quarter: none }
-  @bound_around(scenario, tree, lead, quarter + 1) * 0.7
+  @bound_around(scenario, tree, lead, quarter + 1) * 0.85
 }
 
 fn Search.search_above(edit self, scenario: Scenario, tree: Tree, bar: F64) {

@@ -159,13 +159,15 @@ inline fn Fire.added_in(self, row: Fresh, minutes: i32, box: Box) -> Row {
       0.0
     }
 
-    added[k] = most_added(peak, row.samples.falloff[k], center(row.samples, k).squared_gap(box))
+    added[k] = most_added(
+      peak,
+      row.samples.falloff[k],
+      box.squared_gap_to(row.samples.east[k], row.samples.north[k]),
+    )
   }
 
   added
 }
-
-inline fn center(row: Samples, k: Int) -> Box { Box.at(row.east[k], row.north[k]) }
 
 // Returns a bound on any minute's smoke in each of the children, which are all within `parent`.
 pub simd fn Smoke.roughly(
@@ -210,7 +212,7 @@ inline fn add_bound(row: Samples, i: Int, boxes: Boxes, are_points: Bool, edit s
     gap = if are_points {
       row.squared_distance(i, boxes.west[k], boxes.south[k])
     } else {
-      boxes.lane(k).squared_gap(center(row, i))
+      boxes.lane(k).squared_gap_to(row.east[i], row.north[i])
     }
 
     smoke[k] = row.peak[i].mul_add(at_least_halved(gap * row.falloff[i]), smoke[k])
@@ -233,8 +235,8 @@ pub simd fn Smoke.by_minute(edit self, sky: Sky, index: Int, box: [Box], negligi
         row = @rows[r]
         var added = [F32(0); lanes]
         for k in 0..lanes {
-          added[k] =
-            row.peak[k] * at_least_halved(center(row, k).squared_gap(inside) * row.falloff[k])
+          added[k] = row.peak[k]
+            * at_least_halved(inside.squared_gap_to(row.east[k], row.north[k]) * row.falloff[k])
           smoke[k] += added[k]
         }
 
@@ -313,7 +315,7 @@ inline fn Smoke.bound_closely(
   }
 
   // A fresh sample adds the same in each of its minutes, so it's noted where they begin and end.
-  var changes = [[F32(0); lanes]; lanes + 1]
+  var rises = [[F32(0); lanes]; lanes], falls = [[F32(0); lanes]; lanes]
   hour = sky.hour_of(sky.quarters[index].begins)
   for near in @near_fresh {
     (row, fire) = (hour.fresh[near.row], @fires[near.owner])
@@ -323,20 +325,26 @@ inline fn Smoke.bound_closely(
       if from >= to { return }
       var added = [F32(0); lanes]
       add_bound(row.samples, i, boxes, are_points, edit added)
-      for k in 0..lanes { changes[from][k] += added[k] }
-      for k in 0..lanes { changes[to][k] -= added[k] }
+      add_row(edit rises[from], added)
+      add_row(edit falls[to], added)
     })
   }
 
   var highest = [F32(0); lanes], steady = [F32(0); lanes]
   for minute in first..end {
     for k in 0..lanes {
-      steady[k] += changes[minute][k]
+      steady[k] += rises[minute][k] - falls[minute][k]
       highest[k] = most(highest[k], minutes[minute][k] + steady[k] + @slack[minute])
     }
   }
 
   highest
+}
+
+inline fn add_row(edit total: Row, more: Row) {
+  var sum = total
+  for k in 0..lanes { sum[k] += more[k] }
+  total = sum
 }
 
 // `left_out` is the most that the negligible samples could add to any minute.

@@ -6,21 +6,22 @@ import ./clock { Minute }
 import ./forecast { Stability }
 import ./geo { Offset }
 import ./plume { Air }
-import ./wide { inverse_root }
+import ./wide { Wide, inverse_root, lanes, least, most }
 
 // Briggs's curves, all in one shape so that a vector loop needs no branch. After x meters, the
-// depth is `deepening * x`, divided by `1 + leveling * x` or by the square root of that.
-pub data Curves { widening: F64, deepening: F64, leveling: F64, takes_root: Bool }
+// depth is `deepening * x`, divided by the square root of `1 + leveling * x`, and again if
+// `squaring` is 1.
+pub data Curves { widening: F64, deepening: F64, leveling: F64, squaring: F64 }
 
 pub const width_leveling = 0.0001
 
 pub table curves(stability: Stability) -> Curves {
-  :a => Curves { widening: 0.22, deepening: 0.2, leveling: 0.0, takes_root: true }
-  :b => Curves { widening: 0.16, deepening: 0.12, leveling: 0.0, takes_root: true }
-  :c => Curves { widening: 0.11, deepening: 0.08, leveling: 0.0002, takes_root: true }
-  :d => Curves { widening: 0.08, deepening: 0.06, leveling: 0.0015, takes_root: true }
-  :e => Curves { widening: 0.06, deepening: 0.03, leveling: 0.0003, takes_root: false }
-  :f => Curves { widening: 0.04, deepening: 0.016, leveling: 0.0003, takes_root: false }
+  :a => Curves { widening: 0.22, deepening: 0.2, leveling: 0.0, squaring: 0.0 }
+  :b => Curves { widening: 0.16, deepening: 0.12, leveling: 0.0, squaring: 0.0 }
+  :c => Curves { widening: 0.11, deepening: 0.08, leveling: 0.0002, squaring: 0.0 }
+  :d => Curves { widening: 0.08, deepening: 0.06, leveling: 0.0015, squaring: 0.0 }
+  :e => Curves { widening: 0.06, deepening: 0.03, leveling: 0.0003, squaring: 1.0 }
+  :f => Curves { widening: 0.04, deepening: 0.016, leveling: 0.0003, squaring: 1.0 }
 }
 
 pub inline fn Curves.width(self, x: F64) -> F64 {
@@ -29,72 +30,89 @@ pub inline fn Curves.width(self, x: F64) -> F64 {
 
 pub inline fn Curves.depth(self, x: F64) -> F64 {
   root = inverse_root(x.mul_add(@leveling, 1.0))
-  @deepening * x * root * (if @takes_root { 1.0 } else { root })
+  @deepening * x * root * @squaring.mul_add(root, 1.0 - @squaring)
 }
 
-// Each list has an item for each minute of release from `first` on, as it is when the hour begins.
-// A puff that's released later in the hour has zeros.
-pub data Trail {
-  hour: Minute,
-  air: Air,
-  first: Minute,
-  east: List<F64>,
-  north: List<F64>,
-  traveled: List<F64>,
+// Puffs that were released in 16 consecutive minutes, as they are when the hour begins. One that's
+// released later has zeros.
+pub data Puffs {
+  east: Wide = [0.0; lanes],
+  north: Wide = [0.0; lanes],
+  traveled: Wide = [0.0; lanes],
 
   // A puff has grown by this much more than this hour's curves give for its travel.
-  extra_width: List<F64>,
-  extra_depth: List<F64>,
-  lid: List<F64>,
+  extra_width: Wide = [0.0; lanes],
+  extra_depth: Wide = [0.0; lanes],
+  lid: Wide,
 }
+
+// The first row begins with the puff that's released at `first`.
+pub data Trail { hour: Minute, air: Air, first: Minute, rows: List<Puffs> }
 
 // Begins with the puffs that are released in the minutes `first..end`, none of them yet moved.
 pub fn Trail.new(hour: Minute, air: Air, first: Minute, end: Minute) -> Trail {
-  zeros = List.filled(end - first, 0.0)
   Trail {
     hour,
     air,
     first,
-    east: zeros,
-    north: zeros,
-    traveled: zeros,
-    extra_width: zeros,
-    extra_depth: zeros,
-    lid: List.filled(end - first, air.lid),
+    rows: List.filled((end - first).ceil_div(lanes), Puffs { lid: [air.lid; lanes] }),
   }
 }
 
-// Returns the next hour's trail, for the puffs that are released in `first..end`.
-pub simd fn Trail.next(self, air: Air, first: Minute, end: Minute) -> Trail {
-  require first >= @first
-
-  var next = Trail.new(@hour + 60, air, first, end)
-  from = first - @first
-  count = min(end, next.hour) - first
-  if count <= 0 { return next }
-  (before, after) = (curves(@air.stability), curves(air.stability))
-  (drift, stirring) = (@air.drift, @air.stirring)
-  oldest = i32(next.hour - first)
-  for i in 0..count {
-    minutes = F64(min(oldest -% i32.wrap(i), 60))
-    traveled = stirring.mul_add(minutes, @traveled[from + i])
-    next.east[i] = drift.east.mul_add(minutes, @east[from + i])
-    next.north[i] = drift.north.mul_add(minutes, @north[from + i])
-    next.traveled[i] = traveled
-    next.extra_width[i] = @extra_width[from + i] + (before.width(traveled) - after.width(traveled))
-    next.extra_depth[i] = @extra_depth[from + i] + (before.depth(traveled) - after.depth(traveled))
-    next.lid[i] = max(@lid[from + i], air.lid)
-  }
-
+// Returns the next hour's trail, for the puffs that are released in `first..end`. It has to have
+// all of those that were released before that hour.
+pub fn Trail.next(self, air: Air, first: Minute, end: Minute) -> Trail {
+  dropped = (first - @first) / lanes
+  var next = Trail { hour: @hour, air: @air, first: @first + dropped * lanes, rows: [] }
+  count = (end - next.first).ceil_div(lanes)
+  next.rows.reserve(count)
+  next.rows.extend(@rows[dropped..].first_items(count))
+  next.rows.grow_to(count, Puffs { lid: [0.0; lanes] })
+  next.advance(air)
   next
 }
 
-// Returns where a puff is as the minute `now` begins, and how far it has traveled.
-pub inline fn Trail.position(self, released: Minute, now: Minute) -> (Offset, F64) {
-  i = released - @first
-  minutes = F64(now - max(released, @hour))
-  center = Offset { east: @east[i], north: @north[i] }.plus(@air.drift, minutes)
-  (center, @traveled[i] + @air.stirring * minutes)
+// Lets the hour go by. `air` is the next one's.
+pub simd fn Trail.advance(edit self, air: Air) {
+  (past, before, after) = (@air, curves(@air.stability), curves(air.stability))
+  (@hour, @air) = (@hour + 60, air)
+  for i, edit row in @rows {
+    oldest = F64(@hour - @first - i * lanes)
+    for k in 0..lanes {
+      minutes = least(most(oldest - F64(k), 0.0), 60.0)
+      row.east[k] = past.drift.east.mul_add(minutes, row.east[k])
+      row.north[k] = past.drift.north.mul_add(minutes, row.north[k])
+      row.traveled[k] = past.stirring.mul_add(minutes, row.traveled[k])
+      row.lid[k] = most(if minutes > 0.0 { row.lid[k] } else { 0.0 }, air.lid)
+    }
+
+    if oldest <= 0.0 or air.stability == past.stability { continue }
+    for k in 0..lanes {
+      row.extra_width[k] += before.width(row.traveled[k]) - after.width(row.traveled[k])
+    }
+
+    for k in 0..lanes {
+      row.extra_depth[k] += before.depth(row.traveled[k]) - after.depth(row.traveled[k])
+    }
+  }
+}
+
+// Returns how much each puff has widened and deepened as the minute `now` begins, if it was
+// released before this hour.
+pub simd fn Trail.growth_at(self, now: Minute) -> (List<F64>, List<F64>) {
+  (growth, moved) = (curves(@air.stability), @air.stirring * F64(now - @hour))
+  var widths = List<F64>(), depths = List<F64>()
+  widths.reserve(@rows.size * lanes)
+  depths.reserve(@rows.size * lanes)
+  for row in @rows {
+    var width = row.extra_width, depth = row.extra_depth
+    for k in 0..lanes { width[k] += growth.width(row.traveled[k] + moved) }
+    for k in 0..lanes { depth[k] += growth.depth(row.traveled[k] + moved) }
+    widths.extend(width)
+    depths.extend(depth)
+  }
+
+  (widths, depths)
 }
 
 // A puff as it began the hour or was released, and for how many minutes it has drifted since.
@@ -109,14 +127,21 @@ pub data Puff {
 }
 
 pub inline fn Trail.puff(self, released: Minute, now: Minute) -> Puff {
-  i = released - @first
+  (row, k) = (@rows[(released - @first) / lanes], (released - @first) % lanes)
   Puff {
-    east: @east[i],
-    north: @north[i],
-    traveled: @traveled[i],
-    extra_width: @extra_width[i],
-    extra_depth: @extra_depth[i],
-    lid: @lid[i],
+    east: row.east[k],
+    north: row.north[k],
+    traveled: row.traveled[k],
+    extra_width: row.extra_width[k],
+    extra_depth: row.extra_depth[k],
+    lid: row.lid[k],
     minutes: F64(now - max(released, @hour)),
   }
+}
+
+// Returns where a puff is as the minute `now` begins, and how far it has traveled.
+pub inline fn Trail.position(self, released: Minute, now: Minute) -> (Offset, F64) {
+  puff = @puff(released, now)
+  center = Offset { east: puff.east, north: puff.north }.plus(@air.drift, puff.minutes)
+  (center, puff.traveled + @air.stirring * puff.minutes)
 }

@@ -15,8 +15,8 @@ test "a puff carries its place, its growth and its highest lid into the next hou
 
   (center, traveled) = puffs.position(50, 65)
   expect center.east.is_near(2682.24, 1e-6) and traveled.is_near(2682.24 + 5.0 * 60.0, 1e-6)
-  growth = puffs.extra_width[0] + spread.width(:f, 2682.24)
+  growth = puffs.puff(50, 60).extra_width + spread.width(:f, 2682.24)
   expect growth.is_near(spread.width(:c, 2682.24), 1e-6)
-  expect puffs.lid[9] == day.lid and puffs.lid[10] == night.lid
+  expect puffs.puff(59, 60).lid == day.lid and puffs.puff(60, 60).lid == night.lid
   expect puffs.position(62, 65).1 == 180.0
 }

@@ -5,6 +5,7 @@ import math { pi }
 
 pub const lanes = 16
 pub type Row = [F32; lanes]
+pub type Wide = [F64; lanes]
 
 pub inline fn any_lane(holds: fn(masks.Lane16) -> Bool) -> Bool { masks.bitmask_x16(holds) != 0 }
 
