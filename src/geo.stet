@@ -49,6 +49,46 @@ fn Position.direction_of(self, other: Position) -> (F64, F64, F64) {
   (east, north, up)
 }
 
+// A unit vector from the earth's center.
+pub data Direction { x: F64, y: F64, z: F64 }
+
+pub fn Position.direction(self) -> Direction {
+  (north, east) = (@latitude.to_radians(), @longitude.to_radians())
+  around = north.cos()
+  Direction { x: around * east.cos(), y: around * east.sin(), z: north.sin() }
+}
+
+pub inline fn Direction.dot(self, other: Direction) -> F64 {
+  @x * other.x + @y * other.y + @z * other.z
+}
+
+// The map around one position. It places many points far faster than `meters_to` and `bearing_to`
+// do, and agrees with them to a ten-billionth, but not to the last bit.
+pub data Frame { middle: Position, east: Direction, north: Direction, up: Direction }
+
+pub fn Position.frame(self) -> Frame {
+  Frame {
+    middle: self,
+    east: Position { latitude: 0.0, longitude: @longitude + 90.0 }.direction(),
+    north: Position { latitude: @latitude + 90.0, longitude: @longitude }.direction(),
+    up: @direction(),
+  }
+}
+
+// `direction` is the position's.
+pub inline fn Frame.offset_to(self, position: Position, direction: Direction) -> Offset {
+  if @up.dot(direction) < 0.999 {
+    return Offset.toward(@middle.bearing_to(position), @middle.meters_to(position))
+  }
+
+  // Within those 280 km, a short series gives the angle over its sine.
+  (east, north) = (@east.dot(direction), @north.dot(direction))
+  square = east * east + north * north
+  stretch = 1.0 + square * (1.0 / 6.0 + square * (3.0 / 40.0 + square * (15.0 / 336.0)))
+  meters = stretch * earth_radius_meters
+  Offset { east: east * meters, north: north * meters }
+}
+
 // Returns points along a line, with both of its ends. `spacing` gives the meters from each point to
 // the next, and has to be positive.
 pub fn points_along(from: Position, to: Position, spacing: fn(Position) -> F64) -> List<Position> {

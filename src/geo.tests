@@ -27,3 +27,21 @@ test "a line may have no length, or cross the date line" {
   west = Position { latitude: 0.0, longitude: 179.999 }
   expect points_along(west, Position { ..west, longitude: -179.999 }, _ => 100.0).size == 4
 }
+
+type Hundredths = Int where -9000 <= it <= 9000
+
+test "a frame agrees with the slow measurements" (
+  from: (Hundredths, Hundredths),
+  step: (i16, i16),
+) {
+  scale = each(1e-6, 1e-4, 2e-3)
+  here = Position { latitude: F64(from.0) / 100.0, longitude: F64(from.1) / 50.0 }
+  there = Position {
+    latitude: (here.latitude + F64(step.0) * scale).clamp(-90.0, 90.0),
+    longitude: here.longitude + F64(step.1) * scale,
+  }
+
+  expected = Offset.toward(here.bearing_to(there), here.meters_to(there))
+  miss = here.frame().offset_to(there, there.direction()).plus(expected, -1.0)
+  expect miss.length() <= 1e-8 + 1e-10 * expected.length()
+}

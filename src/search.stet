@@ -8,7 +8,6 @@
 import masks
 import ./boxes { Box }
 import ./clock { Minute }
-import ./geo { Offset }
 import ./rating { Reading }
 import ./simulation { Scenario }
 import ./sky { Sky }
@@ -184,8 +183,7 @@ fn Search.examine(edit self, scenario: Scenario, tree: Tree, lead: Lead) {
 
   @boxes.clear()
   for view in site.views {
-    (from, to) = (view.unit.position(), site.points[spot.point].position)
-    at = Offset.toward(from.bearing_to(to) - F64(site.shifts[spot.wind]), from.meters_to(to))
+    at = view.locate(site.points[spot.point], site.shifts[spot.wind])
     @boxes.push(Box.at(F32(at.east), F32(at.north)))
   }
 

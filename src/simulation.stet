@@ -39,6 +39,7 @@ pub fn Scenario.run(self, start: Minute) -> Outcome {
   fire_minutes =
     @site.views.map(view => view.unit.out_after_minutes()).max() else panic("a site has a unit")
   var plumes = @site.views.map(view => Plume.new(view.unit, view.radius))
+  blocks = @site.views.map(view => @site.blocks(view))
   var averages = Averages.new(@site.block_count(), @average_minutes)
   var smoke = List.filled(@site.block_count(), [F32(0); lanes])
   var samples = List<Sample>(), minutes: Size = 0
@@ -48,10 +49,10 @@ pub fn Scenario.run(self, start: Minute) -> Outcome {
     now = start + minutes
     weather = @forecast.at(now) else return :no_forecast(clock.start_of_hour(now))
     smoke.fill([0.0; lanes])
-    for i, view in @site.views {
+    for i in 0..@site.views.size {
       samples.clear()
       plumes[i].advance(weather, edit samples)
-      doses.add(samples, view.blocks, edit smoke)
+      doses.add(samples, blocks[i], edit smoke)
     }
 
     averages.add_minute(smoke)

@@ -1,29 +1,30 @@
-// Lays out every place, in every tested wind, as blocks of points for the hot loop.
+// The units, and every point at which their smoke is added up.
 //
 // Turning the wind clockwise is the same as turning the places counterclockwise around the fire. So
-// each unit gets a turned copy of the places for each wind, and one set of puffs serves them all.
+// each unit has its own view of the places in each wind, and one set of puffs serves them all.
+import parallel
 import ./doses { Block, lanes }
-import ./geo { Offset, Position }
+import ./geo { Direction, Frame, Offset, Position }
 import ./places { Place }
 import ./spread
 import ./units { Unit }
+import ./wide
 import ./winds { Shift }
 
 // This is per cubic meter. It's whole, so that comparisons with a limit are exact.
 pub type Nanograms = Size
 
-// The points as one unit sees them, all within `radius` meters. In every unit's view, the same lane
-// of the same block is the same point in the same wind.
-pub data View { unit: Unit, radius: F64, blocks: List<Block> }
+// Every point is within `radius` meters of the unit.
+pub data View { unit: Unit, radius: F64 }
 
 pub type Site {
   pub readonly places: List<Place>,
   pub readonly shifts: List<Shift>,
   pub readonly views: List<View>,
-  pub readonly points: List<Point>,  // These are in the order of one wind's blocks.
+  pub readonly points: List<Point>,
 }
 
-pub data Point { place: Size, position: Position }
+pub data Point { place: Size, position: Position, direction: Direction }
 
 pub fn Site.new(units: [Unit], take places: List<Place>, take shifts: List<Shift>) -> Site {
   require units.size > 0, places.size > 0
@@ -31,28 +32,33 @@ pub fn Site.new(units: [Unit], take places: List<Place>, take shifts: List<Shift
   claim result.views.size == units.size
   claim every i, view in result.views { identical(view.unit, units[i]) }
 
-  var points = List<Point>()
-  for index, place in places {
-    for position in place.points(position => road_spacing(units, position)) {
-      points.push(Point { place: index, position })
-    }
-  }
+  frames = units.map(unit => unit.position().frame())
+  points = parallel
+    .filled_by(places.size, place => {
+      positions = places[place].points(position => road_spacing(units, frames, position))
+      positions.map(position => Point { place, position, direction: position.direction() })
+    })
+    .flatten()
 
-  group_neighbors(edit points)
-
-  // The last block is filled with repeats, which can't change a place's peak.
-  last = points[points.size - 1]
-  points.grow_to(points.size.round_up(lanes), last)
-
-  views = units.map(unit => view_from(unit, points, shifts))
+  views = units.map(unit => View { unit, radius: farthest(unit.position(), points) })
   Site { places, shifts, views, points }
 }
 
 // Returns half the width of the narrowest puff that could reach here. One that crosses a road
 // between two points then reads about 3% low at worst.
-fn road_spacing(units: [Unit], position: Position) -> F64 {
+fn road_spacing(units: [Unit], frames: [Frame], position: Position) -> F64 {
+  direction = position.direction()
+  rough = List.filled_by(units.size, i => {
+    first = units[i].first_width()
+    growth = spread.width(:f, frames[i].offset_to(position, direction).length())
+    first * first + growth * growth
+  })
+
+  // Only the units that look narrowest get the slow measurement.
+  least = rough.min() else panic("a site has a unit")
   var narrowest = F64.infinity()
-  for unit in units {
+  for i, unit in units {
+    if rough[i] > least * 1.000_001 { continue }
     growth = spread.width(:f, unit.position().meters_to(position))
     narrowest = min(narrowest, unit.first_width().hypot(growth))
   }
@@ -60,45 +66,43 @@ fn road_spacing(units: [Unit], position: Position) -> F64 {
   narrowest / 2.0
 }
 
-// Orders the points so that each block covers little ground, by halving them along their longer
-// side again and again. This only affects speed.
-fn group_neighbors(edit points: [Point]) {
-  if points.size <= lanes { return }
-  height = extent(points.map(point => point.position.latitude))
-  width = extent(points.map(point => point.position.longitude))
-  is_tall = height > width * points[0].position.latitude.to_radians().cos()
-  points.sort_by(point => if is_tall { point.position.latitude } else { point.position.longitude })
+// Only the points that look farthest get the slow measurement.
+fn farthest(from: Position, points: [Point]) -> F64 {
+  up = from.direction()
+  var lowest = 1.0, meters = 0.0
+  for point in points { lowest = wide.least(lowest, up.dot(point.direction)) }
+  for point in points {
+    if up.dot(point.direction) <= lowest + 1e-14 {
+      meters = max(meters, from.meters_to(point.position))
+    }
+  }
 
-  middle = (points.size / 2).round_up(lanes)
-  group_neighbors(edit points[..middle])
-  group_neighbors(edit points[middle..])
+  meters
 }
 
-fn extent(values: [F64]) -> F64 {
-  var least = values[0], most = values[0]
-  for value in values { (least, most) = (min(least, value), max(most, value)) }
-  most - least
+// Returns where a point is from a unit, after the wind is shifted.
+pub fn View.locate(self, point: Point, shift: Shift) -> Offset {
+  from = @unit.position()
+  Offset.toward(from.bearing_to(point.position) - F64(shift), from.meters_to(point.position))
 }
 
-fn view_from(unit: Unit, points: [Point], shifts: [Shift]) -> View {
-  bearings = points.map(point => unit.position().bearing_to(point.position))
-  distances = points.map(point => unit.position().meters_to(point.position))
+// Lays out the points in each wind for the plain simulation. In every view, the same lane of the
+// same block is the same point in the same wind.
+pub fn Site.blocks(self, view: View) -> List<Block> {
   var blocks = List<Block>()
-  for shift in shifts {
-    for first in 0..points.size by lanes {
-      var turned = [Offset { east: 0.0, north: 0.0 }; lanes]
-      for k in 0..lanes {
-        turned[k] = Offset.toward(bearings[first + k] - F64(shift), distances[first + k])
-      }
-
+  for shift in @shifts {
+    for group in @points.chunks(lanes) {
+      // The last block is filled with repeats.
+      var turned = [view.locate(group[0], shift); lanes]
+      for k, point in group { turned[k] = view.locate(point, shift) }
       blocks.push(Block.new(turned))
     }
   }
 
-  View { unit, radius: distances.max() else panic("a site has a place"), blocks }
+  blocks
 }
 
-pub fn Site.block_count(self) -> Size { @shifts.size * (@points.size / lanes) }
+pub fn Site.block_count(self) -> Size { @shifts.size * @points.size.ceil_div(lanes) }
 
 // Takes the micrograms at each lane of each block. Returns, for each wind and then each place, the
 // smoke at that place's worst point, rounded up.
@@ -110,7 +114,7 @@ pub fn Site.worst_points(self, micrograms: [[F64; lanes]]) -> List<List<Nanogram
   for wind in 0..@shifts.size {
     var worst = List<Nanograms>.filled(@places.size, 0)
     for index, point in @points {
-      at = wind * @points.size + index
+      at = wind * @points.size.round_up(lanes) + index
       nanograms = (micrograms[at / lanes][at % lanes] * 1000.0).ceil()
       whole = nanograms.to_int(0, 1 << 56) else panic("smoke is a finite amount")
       worst[point.place] = max(worst[point.place], whole)

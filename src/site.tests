@@ -1,4 +1,5 @@
 import ./averages { Averages }
+import ./burns { any_unit }
 import ./doses { Sample }
 import ./fixtures { home, meadow, near_meadow }
 
@@ -6,7 +7,7 @@ import ./fixtures { home, meadow, near_meadow }
 fn readings(site: Site, center: Offset, width: F64) -> List<List<Nanograms>> {
   var rows = List.filled(site.block_count(), [F32(0); lanes])
   sample = Sample.new(center, width, 6.283 * width * width)
-  doses.add([sample], site.views[0].blocks, edit rows)
+  doses.add([sample], site.blocks(site.views[0]), edit rows)
 
   var one_minute = Averages.new(site.block_count(), 1)
   one_minute.add_minute(rows)
@@ -19,7 +20,7 @@ test "a clockwise shift carries smoke that was going east to the south" {
     == [[1000, 0, 0], [0, 0, 1000], [0, 1000, 0]]
 }
 
-test "each place keeps its own smoke when the points are regrouped" {
+test "each place keeps its own smoke however the blocks are filled" {
   count = each(1, 32, 33, 150)
   homes = List.filled_by(count, i => home(i * 7 % 13 * 200, i / 13 * 200))
   site = Site.new([meadow()], homes, [0])
@@ -45,4 +46,26 @@ test "a road with a mistyped end doesn't take millions of points" {
   road = Place { ..home(300, 0), end: Position { latitude: 39.1, longitude: 96.6 } }
   site = Site.new([Unit { ..meadow(), acres: 0.1 }], [road], [0])
   expect site.points.size < 10_000
+}
+
+// This measures from every unit.
+fn plain_spacing(units: [Unit], position: Position) -> F64 {
+  widths = units.map(unit => {
+    unit.first_width().hypot(spread.width(:f, unit.position().meters_to(position)))
+  })
+
+  (widths.min() else panic("there's a unit")) / 2.0
+}
+
+test "a road's points and a unit's radius are just what measuring everything gives" (
+  ends: [i16; 4],
+) {
+  burn = [meadow(), meadow(), any_unit(), any_unit()]
+  road = Place { ..home(ends[0], ends[1]), end: near_meadow(ends[2], ends[3]) }
+  site = Site.new(burn, [road], [0])
+  positions = road.points(position => plain_spacing(burn, position))
+  expect site.points.map(point => point.position) == positions
+  for view in site.views {
+    expect view.radius == positions.map(position => view.unit.position().meters_to(position)).max()
+  }
 }

@@ -2,22 +2,22 @@ import sim
 import ./burns { any_scenario }
 import ./doses
 import ./following
-import ./geo
 import ./plume { Plume }
 import ./simulation { Scenario }
 
 // Returns each minute's smoke at the site's first point, in the forecast's own wind.
 fn plain_minutes(scenario: Scenario, start: Minute, end: Minute) -> List<F32> {
+  blocks = scenario.site.views.map(view => scenario.site.blocks(view))
   var plumes = scenario.site.views.map(view => Plume.new(view.unit, view.radius))
   List.filled_by(end - start, minute => {
     var smoke = [[F32(0); doses.lanes]]
-    for i, view in scenario.site.views {
+    for i in 0..plumes.size {
       var added = List<doses.Sample>()
       plumes[i].advance(
         scenario.forecast.at(start + minute) else panic("it was followed"),
         edit added,
       )
-      doses.add(added, view.blocks[..1], edit smoke)
+      doses.add(added, blocks[i][..1], edit smoke)
     }
 
     smoke[0][0]
@@ -25,11 +25,9 @@ fn plain_minutes(scenario: Scenario, start: Minute, end: Minute) -> List<F32> {
 }
 
 fn first_point(scenario: Scenario) -> List<Box> {
-  position = scenario.site.points[0].position
   scenario.site.views.map(view => {
-    from = view.unit.position()
-    at = geo.Offset.toward(from.bearing_to(position), from.meters_to(position))
-    Box { west: F32(at.east), east: F32(at.east), south: F32(at.north), north: F32(at.north) }
+    at = view.locate(scenario.site.points[0], 0)
+    Box.at(F32(at.east), F32(at.north))
   })
 }
 

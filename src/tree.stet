@@ -36,13 +36,12 @@ pub type Tree {
 }
 
 pub fn Tree.new(site: Site) -> Tree {
+  frames = site.views.map(view => view.unit.position().frame())
   var offsets = List<Pair>()
+  offsets.reserve(site.points.size * frames.size)
   for point in site.points {
-    for view in site.views {
-      from = view.unit.position()
-      offsets.push(
-        pair(Offset.toward(from.bearing_to(point.position), from.meters_to(point.position)))
-      )
+    for frame in frames {
+      offsets.push(pair(frame.offset_to(point.position, point.direction)))
     }
   }
 
