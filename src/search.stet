@@ -41,13 +41,19 @@ pub type Search {
   suspects: Map<u32, Suspect> = Map(),
   worst: Finding? = none,
   bar: F64 = 0.0,  // A share that's no larger than this isn't followed.
-  boxes: List<Box> = [],
-  family: Family = Family { boxes: [], weights: [0.0; lanes] },
+  boxes: List<Box>,
+  spots: Family,
 }
 
 pub fn Search.new(scenario: Scenario, last_start: Minute) -> Search {
-  puffs = scenario.site.views.sum(view => view.unit.burn_minutes)
-  Search { sky: Sky.new(scenario, last_start), doubt: 5e-4 + 1e-7 * F32(puffs) }
+  views = scenario.site.views
+  puffs = views.sum(view => view.unit.burn_minutes)
+  Search {
+    sky: Sky.new(scenario, last_start),
+    doubt: 5e-4 + 1e-7 * F32(puffs),
+    boxes: views.map(_ => Box.at(0.0, 0.0)),
+    spots: Family.empty(views.size),
+  }
 }
 
 // The smoke is followed for `minutes`. Starts have to come in order.
@@ -118,30 +124,30 @@ fn Search.negligible(self, tree: Tree, lead: Lead, quarter: Int, part: F32) -> F
   share / tree.weight(lead.node) * part / F32(@smoke.parts[quarter].count + 1)
 }
 
-inline fn Search.look_at(edit self, tree: Tree, node: Node) {
-  @boxes.clear()
-  for unit in 0..@sky.sources.size { @boxes.push(tree.box(node, unit)) }
-}
-
 simd fn Search.open(edit self, tree: Tree, lead: Lead, quarter: u32) {
-  @look_at(tree, lead.node)
+  tree.load_boxes(lead.node, edit @boxes)
   negligible = @negligible(tree, lead, quarter, 0.5)
   bar = F32(@bar * 0.999_999)
-  most = if lead.node.level > 2 {
-    tree.load_children(lead.node, edit @family)
-    @smoke.roughly(@sky, quarter, @boxes, @family.boxes, negligible)
+  var most = [F32(0); lanes]
+  if lead.node.level > 2 {
+    most = @smoke.roughly(@sky, quarter, @boxes, tree.children(lead.node).boxes, negligible)
   } else {
     minutes = @smoke.by_minute(@sky, quarter, @boxes, negligible)
     scale = @scale(tree, lead.node)
     wanted = masks.bitmask_x16(k => minutes[k] * scale > bar)
     if wanted == 0 { return }
-    tree.load_children(lead.node, edit @family)
-    @smoke.closely(@sky, quarter, wanted, @family.boxes, lead.node.level == 1)
+    if lead.node.level == 1 {
+      tree.load_spots(lead.node, edit @spots)
+      most = @smoke.closely(@sky, quarter, wanted, @spots.boxes, true)
+    } else {
+      most = @smoke.closely(@sky, quarter, wanted, tree.children(lead.node).boxes, false)
+    }
   }
 
+  weights = if lead.node.level == 1 { @spots.weights } else { tree.children(lead.node).weights }
   var shares = [F32(0); lanes]
   for k in 0..lanes {
-    shares[k] = wide.least(most[k] * @family.weights[k] * (1.0 + @doubt), lead.share)
+    shares[k] = wide.least(most[k] * weights[k] * (1.0 + @doubt), lead.share)
   }
 
   wide.each_lane(masks.bitmask_x16(k => shares[k] > bar), k => {
@@ -152,7 +158,7 @@ simd fn Search.open(edit self, tree: Tree, lead: Lead, quarter: u32) {
 // Bounds each of a spot's averages that has any minute of this quarter, and returns the largest
 // share that it has so far.
 fn Search.bound_around(edit self, scenario: Scenario, tree: Tree, lead: Lead, middle: Int) -> F64 {
-  @look_at(tree, lead.node)
+  tree.load_boxes(lead.node, edit @boxes)
   (span, count) = (scenario.average_minutes, @smoke.parts.size)
   if not @suspects.has(lead.node.index) { @suspects[lead.node.index] = Suspect.new(count) }
   reach = (span - 1).ceil_div(quarter_minutes)
@@ -173,7 +179,7 @@ fn Search.with_doubt(self, take minutes: Row, left_out: F32) -> Row {
 // Takes a suspect's highest average one stage further, or notes its reading if that's exact.
 fn Search.examine(edit self, scenario: Scenario, tree: Tree, lead: Lead) {
   (index, span, site) = (lead.node.index, scenario.average_minutes, scenario.site)
-  (spot, weight) = (tree.spots[index], F64(tree.weight(lead.node)) * 1.000_000_2)
+  (spot, weight) = (tree.spot(index), F64(tree.weight(lead.node)) * 1.000_000_2)
   window = @suspects[index].highest(span)
   share = window.average * weight
 
@@ -181,10 +187,9 @@ fn Search.examine(edit self, scenario: Scenario, tree: Tree, lead: Lead) {
   if share < F64(lead.share) * 0.999_99 { return }
   if @worst is some(worst) and rank(share, spot, scenario) > worst.rank { return }
 
-  @boxes.clear()
-  for view in site.views {
+  for unit, view in site.views {
     at = view.locate(site.points[spot.point], site.shifts[spot.wind])
-    @boxes.push(Box.at(F32(at.east), F32(at.north)))
+    @boxes[unit] = Box.at(F32(at.east), F32(at.north))
   }
 
   stages = @suspects[index].stages[window.first..window.end]
@@ -213,7 +218,7 @@ fn Search.note(edit self, scenario: Scenario, tree: Tree, lead: Lead, window: Wi
     nanograms = @suspects[lead.node.index].highest(scenario.average_minutes).average * 1000.0
   }
 
-  (site, spot) = (scenario.site, tree.spots[lead.node.index])
+  (site, spot) = (scenario.site, tree.spot(lead.node.index))
   place = site.points[spot.point].place
   smoke = nanograms.ceil().to_int(0, 1 << 56) else panic("smoke is a finite amount")
   reading = Reading { place, shift: site.shifts[spot.wind], smoke, limit: site.places[place].limit }

@@ -2,10 +2,12 @@
 //
 // As in the site's views, the points are turned in place of the wind. They turn around each unit,
 // so a group has a box for each unit.
-import ./geo { Offset }
-import ./site { Site }
+import parallel
 import ./boxes { Box, Boxes }
-import ./wide { Row, lanes, least, most }
+import ./geo { Offset }
+import ./grouping { Item }
+import ./site { Site }
+import ./wide { Row, lanes }
 
 // A point in a wind, as positions in the site's lists.
 pub data Spot { point: u32, wind: u32 }
@@ -17,155 +19,136 @@ pub fn Node.child(self, k: Int) -> Node {
   Node { level: @level - 1, index: u32(Int(@index) * lanes + k) }
 }
 
-// Sixteen nodes side by side. A weight turns micrograms into thousandths of a node's lowest limit,
-// and is 0 in a lane that has no node.
+// Sixteen nodes side by side, with a row of boxes for each unit. A weight turns micrograms into
+// thousandths of a node's lowest limit, and is 0 in a lane that has no node.
 pub data Family { boxes: List<Boxes>, weights: Row }
 
-// Each family has a row of weights, and a row of boxes for each unit.
-data Level { boxes: List<Boxes>, weights: List<Row> }
+pub fn Family.empty(unit_count: Size) -> Family {
+  Family { boxes: List.filled(unit_count, Boxes.empty()), weights: [0.0; lanes] }
+}
 
 data Pair { east: F32, north: F32 }
 
+fn Pair.of(offset: Offset) -> Pair { Pair { east: F32(offset.east), north: F32(offset.north) } }
+
+// `turn` is where north goes.
+inline fn Pair.turned(self, turn: Pair) -> Box {
+  Box.at(@east * turn.north + @north * turn.east, @north * turn.north - @east * turn.east)
+}
+
 pub type Tree {
-  pub readonly spots: List<Spot>,
-  unit_count: Size,
-  offsets: List<Pair>,  // This has each point, from each unit.
+  offsets: List<List<Pair>>,  // This has each unit's points.
   weights: List<F32>,
-  turns: List<Pair>,         // This has where north goes in each wind.
-  levels: List<Level> = [],  // These begin with level 1, and end with the root's.
+  turns: List<Pair>,
+  wind_bits: u8,
+  spots: List<u32> = [],            // Each has its point, above `wind_bits` for its wind.
+  levels: List<List<Family>> = [],  // These begin with level 1, and end with the root's.
 }
 
 pub fn Tree.new(site: Site) -> Tree {
-  frames = site.views.map(view => view.unit.position().frame())
-  var offsets = List<Pair>()
-  offsets.reserve(site.points.size * frames.size)
-  for point in site.points {
-    for frame in frames {
-      offsets.push(pair(frame.offset_to(point.position, point.direction)))
-    }
-  }
-
   var tree = Tree {
-    spots: [],
-    unit_count: site.views.size,
-    offsets,
+    offsets: parallel.map(site.views, view => {
+      frame = view.unit.position().frame()
+      site.points.map(point => Pair.of(frame.offset_to(point.position, point.direction)))
+    }),
     weights: site.points.map(point => F32(1000.0 / F64(site.places[point.place].limit))),
-    turns: site.shifts.map(shift => pair(Offset.toward(-F64(shift), 1.0))),
+    turns: site.shifts.map(shift => Pair.of(Offset.toward(-F64(shift), 1.0))),
+    wind_bits: u8((site.shifts.size - 1).bit_width()),
   }
 
   tree.spots = tree.grouped_spots()
   var count = tree.spots.size
   loop {
     count = count.ceil_div(lanes)
-    level = tree.next_level(count)
+    level = parallel.filled_by(count.ceil_div(lanes), index => tree.family_above(index, count))
     tree.levels.push(level)
     if count == 1 { return tree }
   }
 }
 
-fn pair(offset: Offset) -> Pair { Pair { east: F32(offset.east), north: F32(offset.north) } }
+fn Tree.grouped_spots(self) -> List<u32> {
+  var items = List<Item>()
+  items.reserve(@weights.size * @turns.size)
+  for point, offset in @offsets[0] {
+    for wind, turn in @turns {
+      at = offset.turned(turn)
+      items.push(Item { east: at.east, north: at.north, id: u32(point << @wind_bits | wind) })
+    }
+  }
+
+  grouping.group(edit items)
+  items.map(item => item.id)
+}
+
+// Returns a family of the level above those that have been built, which has `count` nodes.
+simd fn Tree.family_above(self, index: Size, count: Size) -> Family {
+  var family = Family.empty(@offsets.size), spots = Family.empty(@offsets.size)
+  for k in 0..min(lanes, count - index * lanes) {
+    node = Node { level: u8(@levels.size + 1), index: u32(index * lanes + k) }
+    if node.level == 1 { @load_spots(node, edit spots) }
+    children = if node.level == 1 { spots } else { @children(node) }
+    family.weights[k] = wide.highest(children.weights)
+    for unit, boxes in children.boxes { family.boxes[unit].set(k, boxes.around()) }
+  }
+
+  family
+}
 
 pub fn Tree.root(self) -> Node { Node { level: u8(@levels.size), index: 0 } }
 
-// Returns where a spot is from a unit.
-pub inline fn Tree.locate(self, spot: Spot, unit: Int) -> Box {
-  (at, turn) = (@offsets[Int(spot.point) * @unit_count + unit], @turns[Int(spot.wind)])
-  east = at.east * turn.north + at.north * turn.east
-  north = at.north * turn.north - at.east * turn.east
-  Box { west: east, east, south: north, north }
+pub inline fn Tree.spot(self, index: Int) -> Spot {
+  point = @spots[index] >> @wind_bits
+  Spot { point, wind: @spots[index] - (point << @wind_bits) }
 }
 
-pub inline fn Tree.box(self, node: Node, unit: Int) -> Box {
+// Sets `boxes` to the node's, as each unit sees it.
+pub inline fn Tree.load_boxes(self, node: Node, edit boxes: [Box]) {
   index = Int(node.index)
-  if node.level == 0 { return @locate(@spots[index], unit) }
-  @levels[node.level - 1].boxes[index / lanes * @unit_count + unit].lane(index % lanes)
+  if node.level == 0 {
+    spot = @spot(index)
+    for unit, edit box in boxes { box = @offsets[unit][spot.point].turned(@turns[spot.wind]) }
+  } else {
+    family = @levels[node.level - 1][index / lanes]
+    for unit, edit box in boxes { box = family.boxes[unit].lane(index % lanes) }
+  }
 }
 
 pub inline fn Tree.weight(self, node: Node) -> F32 {
   index = Int(node.index)
-  if node.level == 0 { return @weights[Int(@spots[index].point)] }
-  @levels[node.level - 1].weights[index / lanes][index % lanes]
+  if node.level == 0 { return @weights[@spot(index).point] }
+  @levels[node.level - 1][index / lanes].weights[index % lanes]
 }
 
-// Sets `family` to the node's children.
-pub simd fn Tree.load_children(self, node: Node, edit family: Family) {
-  require node.level > 0
+pub inline fn Tree.children(self, node: Node) -> read Family {
+  require node.level > 1
 
-  index = Int(node.index)
-  family.boxes.clear()
-  if node.level > 1 {
-    level = @levels[node.level - 2]
-    family.boxes.extend(level.boxes[index * @unit_count..(index + 1) * @unit_count])
-    family.weights = level.weights[index]
-    return
-  }
-
-  family.boxes.grow_by(@unit_count, Boxes.empty())
-  family.weights = [0.0; lanes]
-  for k, spot in @spots[index * lanes..].first_items(lanes) {
-    family.weights[k] = @weights[Int(spot.point)]
-    for unit in 0..@unit_count { family.boxes[unit].set(k, @locate(spot, unit)) }
-  }
+  @levels[node.level - 2][node.index]
 }
 
-// Returns the level above those that have been built, which has `count` nodes.
-simd fn Tree.next_level(self, count: Size) -> Level {
-  families = count.ceil_div(lanes)
-  var level = Level {
-    boxes: List.filled(families * @unit_count, Boxes.empty()),
-    weights: List.filled(families, [F32(0); lanes]),
+// Sets `family` to the children of a node at level 1, which would take too much memory to keep.
+// Lanes that have no spot repeat the last.
+pub simd fn Tree.load_spots(self, node: Node, edit family: Family) {
+  first = Int(node.index) * lanes
+  var points = [u32(0); lanes], sines = [F32(0); lanes], cosines = [F32(0); lanes]
+  for k in 0..lanes {
+    spot = @spot(min(first + k, @spots.size - 1))
+    (points[k], sines[k], cosines[k]) =
+      (spot.point, @turns[spot.wind].east, @turns[spot.wind].north)
+    family.weights[k] = if first + k < @spots.size { @weights[spot.point] } else { 0.0 }
   }
 
-  var children = Family { boxes: [], weights: [0.0; lanes] }
-  for index in 0..count {
-    @load_children(Node { level: u8(@levels.size + 1), index: u32(index) }, edit children)
-    level.weights[index / lanes][index % lanes] = wide.highest(children.weights)
-    for unit, boxes in children.boxes {
-      level.boxes[index / lanes * @unit_count + unit].set(index % lanes, boxes.around())
+  for unit, offsets in @offsets {
+    var east = [F32(0); lanes], north = [F32(0); lanes]
+    for k in 0..lanes {
+      (east[k], north[k]) = (offsets[points[k]].east, offsets[points[k]].north)
+    }
+
+    edit boxes = family.boxes[unit]
+    for k in 0..lanes {
+      boxes.set(k, Pair { east: east[k], north: north[k] }.turned(Pair {
+        east: sines[k],
+        north: cosines[k],
+      }))
     }
   }
-
-  level
-}
-
-data Placed { east: F32, north: F32, spot: Spot }
-
-// Orders the spots so that each node's are close together. This only affects speed.
-fn Tree.grouped_spots(self) -> List<Spot> {
-  var placed = List<Placed>()
-  for point in 0..@weights.size {
-    for wind in 0..@turns.size {
-      spot = Spot { point: u32(point), wind: u32(wind) }
-      box = @locate(spot, 0)
-      placed.push(Placed { east: box.east, north: box.north, spot })
-    }
-  }
-
-  divide(edit placed)
-  placed.map(one => one.spot)
-}
-
-// Halves the spots along their longer side again and again, always between two nodes.
-fn divide(edit spots: [Placed]) {
-  if spots.size <= lanes { return }
-  var node_size = lanes
-  while node_size * lanes < spots.size { node_size *= lanes }
-  middle = spots.size.ceil_div(node_size) / 2 * node_size
-
-  var box = Box {
-    west: spots[0].east,
-    east: spots[0].east,
-    south: spots[0].north,
-    north: spots[0].north,
-  }
-
-  for one in spots {
-    (box.west, box.east) = (least(box.west, one.east), most(box.east, one.east))
-    (box.south, box.north) = (least(box.south, one.north), most(box.north, one.north))
-  }
-
-  is_tall = box.north - box.south > box.east - box.west
-  spots.sort_by(one => if is_tall { one.north } else { one.east })
-  divide(edit spots[..middle])
-  divide(edit spots[middle..])
 }

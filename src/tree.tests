@@ -12,17 +12,23 @@ fn scattered(count: Int) -> Site {
   ])
 }
 
+fn Tree.boxes(self, node: Node) -> List<Box> {
+  var boxes = List.filled(2, Box.at(0.0, 0.0))
+  @load_boxes(node, edit boxes)
+  boxes
+}
+
 // Adds the spots under a node, after checking that its boxes and its weight cover its children's.
 fn Tree.collect(self, node: Node, edit found: List<Spot>) {
-  if node.level == 0 { return found.push(@spots[Int(node.index)]) }
-  var children = Family { boxes: [], weights: [0.0; lanes] }
-  @load_children(node, edit children)
+  if node.level == 0 { return found.push(@spot(node.index)) }
+  var children = Family.empty(2)
+  if node.level == 1 { @load_spots(node, edit children) } else { children = @children(node) }
   for k, weight in children.weights {
     if weight == 0.0 { continue }
     expect weight == @weight(node.child(k)) and weight <= @weight(node)
     for unit, boxes in children.boxes {
-      (inner, outer) = (boxes.lane(k), @box(node, unit))
-      expect inner == @box(node.child(k), unit)
+      (inner, outer) = (boxes.lane(k), @boxes(node)[unit])
+      expect inner == @boxes(node.child(k))[unit]
       expect outer.west <= inner.west <= inner.east <= outer.east
       expect outer.south <= inner.south <= inner.north <= outer.north
     }
@@ -40,10 +46,14 @@ test "every point in every wind is under the root once, inside each box above it
     == List.filled_by(site.points.size * 3, i => i)
 }
 
-test "a clockwise wind turns a point counterclockwise around each unit" {
-  tree = Tree.new(scattered(1))
-  (near, far) =
-    (tree.locate(Spot { point: 0, wind: 2 }, 0), tree.locate(Spot { point: 0, wind: 2 }, 1))
-  expect near.east.is_near(0.0, 1.0) and near.north.is_near(-2000.0, 1.0)
-  expect far.east.is_near(0.0, 1.0) and far.north.is_near(-2500.0, 1.0)
+test "each spot is where the plain simulation has it, from each unit" {
+  site = scattered(20)
+  tree = Tree.new(site)
+  for index in 0..60 {
+    spot = tree.spot(index)
+    for unit, box in tree.boxes(Node { level: 0, index: u32(index) }) {
+      at = site.views[unit].locate(site.points[spot.point], site.shifts[spot.wind])
+      expect F64(box.east).is_near(at.east, 0.002) and F64(box.north).is_near(at.north, 0.002)
+    }
+  }
 }
