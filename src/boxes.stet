@@ -47,29 +47,38 @@ pub inline fn Boxes.around(self) -> Box {
 // This is safely past the cutoff, beyond which a sample adds nothing.
 pub const reach_in_halvings = F32(doses.max_halvings + 1.0)
 
-// Returns from 100% to 106.2% of 2^-times, or of its value at the end of a sample's reach. Between
-// two powers of 2, a float's bits go up in a straight line, which stays above the curve.
-pub inline fn at_least_halved(times: F32) -> F32 {
-  // An F32's exponent has a bias of 127, and begins at bit 23. The 256 outweighs any rounding.
-  one = F32(1 << 23)
-  bits = times.mul_add(-one, 127.0 * one + 256.0)
-  F32.from_bits(u32(bits.to_int_clamped(((127 - 41) << 23) + 256, 128 << 23)))
+// An F32's exponent begins at bit 23, and has a bias of 127. The 256 outweighs any rounding.
+const halving = 1 << 23
+const unhalved = 127 * halving + 256
+const out_of_reach = unhalved - 41 * halving
+
+// A sample's falloff, as what each square meter of distance adds to the bits of a float.
+pub inline fn steepness(falloff: F32) -> F32 { falloff * F32(-halving) }
+
+// Returns from 100% to 106.2% of the fraction of a sample's peak that's left at this distance, or
+// at the end of its reach. Between two powers of 2, a float's bits go in a straight line, which
+// stays above the curve.
+pub inline fn most_left(steep: F32, squared_gap: F32) -> F32 {
+  bits = squared_gap.mul_add(steep, F32(unhalved))
+  F32.from_bits(u32(bits.to_int_clamped(out_of_reach, unhalved)))
 }
 
 // No bound's peak is lower than this, so that it never rounds to nothing while it's in reach.
 pub const faintest = F32(1e-24)
 
 // Returns at least what a sample adds at this squared distance, and 0 well beyond its reach.
-pub inline fn most_added(peak: F32, falloff: F32, squared_gap: F32) -> F32 {
-  halvings = squared_gap * falloff
-  if halvings < reach_in_halvings { peak * at_least_halved(halvings) } else { 0.0 }
+pub inline fn most_added(peak: F32, steep: F32, squared_gap: F32) -> F32 {
+  left = most_left(steep, squared_gap)
+  if left > F32.from_bits(out_of_reach) { peak * left } else { 0.0 }
 }
 
 test "a bound on halving is never low, and is at most 6.2% high" {
   for step in 0..=41_000 {
     times = F32(step) / 1000.0
-    expect 1.0 <= F64(at_least_halved(times)) / (-F64(times)).exp2() <= 1.062
+    expect 1.0 <= F64(most_left(steepness(1.0), times)) / (-F64(times)).exp2() <= 1.062
   }
 
-  expect at_least_halved(F32.infinity()) == at_least_halved(41.0)
+  expect most_left(steepness(1.0), F32.infinity()) == most_left(steepness(1.0), reach_in_halvings)
+  expect most_added(faintest, steepness(1.0), 40.9) > 0.0
+  expect most_added(1e9, steepness(1.0), reach_in_halvings) == 0.0
 }

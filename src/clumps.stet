@@ -1,21 +1,19 @@
-// Upper bounds on the smoke from puffs that were released before this hour.
+// Divides the puffs that were released before this hour into clumps.
 //
 // Puffs that follow each other out of a unit lie in an even, straight line, and on a still night
-// they overlap by dozens. A clump is a stretch of them that's short beside their width. Its blur is
-// one bell curve for each minute, which is nowhere lower than the sum of its samples. Its streak is
-// far rougher: a box around a whole quarter's centers, with their highest peak and slowest falloff.
-import math { pi, tau }
+// they overlap by dozens. A clump is a stretch of them that's short beside their width, and whose
+// puffs have all grown about as much.
 import ./boxes { Box }
 import ./clock { Minute }
 import ./doses
 import ./plume { Air, first_depth }
-import ./samples { Samples, Source, quarter_minutes }
+import ./samples { quarter_minutes }
 import ./trail { Curves, Trail, width_leveling }
-import ./wide { lanes, least, most, rough_inverse_root }
+import ./wide { least, most, rough_inverse_root }
 
 // These only trade the number of clumps against how close their bounds are. The first has to stay
 // well under the square root of 12, where a line gets too long for any bell curve to cover.
-const longest_in_widths = 1.5
+pub const longest_in_widths = 2.0
 const widest_variance = 1.15
 const deepest_variance = 1.2
 
@@ -124,7 +122,7 @@ fn Spread.beyond(self, oldest_curve: F64, youngest_curve: F64, margin: F64) -> R
 // An hour's weather, to an F32's precision.
 pub data Breeze { east: F32, north: F32, stirring: F32, widening: Curve, deepening: Curve }
 
-data Curve { slope: F32, leveling: F32, squaring: F32 }
+pub data Curve { slope: F32, leveling: F32, squaring: F32 }
 
 pub fn Breeze.of(air: Air) -> Breeze {
   Curves { widening, deepening, leveling, squaring } = trail.curves(air.stability)
@@ -138,7 +136,7 @@ pub fn Breeze.of(air: Air) -> Breeze {
 }
 
 // Returns the least growth after `from` more meters, and the most after `to`.
-inline fn Curve.growth(self, extra: Range, traveled: Range, from: F32, to: F32) -> Range {
+pub inline fn Curve.growth(self, extra: Range, traveled: Range, from: F32, to: F32) -> Range {
   Range {
     low: most(@at(traveled.high + from, extra.low), 0.0),
     high: @at(traveled.low + to, extra.high),
@@ -150,63 +148,7 @@ inline fn Curve.at(self, x: F32, extra: F32) -> F32 {
   (@slope * x * root).mul_add(@squaring.mul_add(root, 1.0 - @squaring), extra)
 }
 
-// `sharpness` is 1 over the variance.
-pub data Bell { peak: F32, sharpness: F32 }
-
-pub inline fn Bell.falloff(self) -> F32 { @sharpness * F32(0.5 / wide.ln_2) }
-
-// Returns a curve that covers any one of these puffs, at any time between two minutes of the
-// quarter.
-pub inline fn Shape.cover(self, breeze: Breeze, source: Source, from: F32, to: F32) -> Bell {
-  (near, far) = (from * breeze.stirring, to * breeze.stirring)
-  width = breeze.widening.growth(@width, @traveled, near, far)
-  share = ground_share(source, breeze.deepening.growth(@depth, @traveled, near, far), @lid)
-  first_variance = F32(source.first_width * source.first_width)
-  sharpest = rough_inverse_root(width.low.mul_add(width.low, first_variance))
-
-  // An F32 can misplace a center by a few ten-millionths of its travel.
-  blurring = ((@traveled.high + far) * sharpest).mul_add(5e-6, 1.0001)
-  peak = F32(source.heavy / tau) * share * (sharpest * sharpest) * blurring
-  Bell {
-    peak: most(peak, boxes.faintest),
-    sharpness: 1.0 / width.high.mul_add(width.high, first_variance),
-  }
-}
-
-// Returns at least the share of a puff that's at the ground, for any growth in this range.
-inline fn ground_share(source: Source, growth: Range, lid: F32) -> F32 {
-  first_variance = F32(first_depth * first_depth)
-  shallow_variance = growth.low.mul_add(growth.low, first_variance)
-  thinnest = rough_inverse_root(shallow_variance)
-  deepest = rough_inverse_root(growth.high.mul_add(growth.high, first_variance))
-  (unbounded, per_meter) = (F32(2.0 / tau.sqrt()) * thinnest, 1.0 / lid)
-
-  // Smoke that stays low is thickest when it's shallow.
-  depths = lid * thinnest
-  is_mixed = depths <= 1.25
-  echo =
-    bell(if is_mixed { F32(pi) * per_meter * (shallow_variance * thinnest) } else { 2.0 * depths })
-  low = (echo * echo).mul_add(echo * echo, echo).mul_add(2.0, 1.0)
-    * (if is_mixed { per_meter } else { unbounded })
-
-  // Smoke that rises is never thicker than that. Until it's well mixed, its fifth reflection is
-  // under a thousandth of its third.
-  height = least(F32(source.rise), lid)
-  reflections = bell(height * deepest) + bell((2.0 * lid - height) * deepest)
-  further = bell((2.0 * lid + height) * deepest) + bell((4.0 * lid - height) * deepest)
-  high = if lid * deepest > 1.25 {
-    least(low, unbounded * further.mul_add(1.001, reflections))
-  } else {
-    low
-  }
-
-  F32(1.0 - source.lofted).mul_add(low, F32(source.lofted) * high)
-}
-
-// Returns e^(-z * z / 2), but never less than `doses.halved` can give.
-inline fn bell(z: F32) -> F32 { doses.halved(least(z * z * F32(0.5 / wide.ln_2), 39.0)) }
-
-// Returns the box of its streak.
+// Returns a box around its puffs' centers, all through the quarter.
 pub fn Clump.sweep(self, breeze: Breeze) -> Box {
   (steps, minutes) = (F32(@end - 1 - @first), F32(quarter_minutes))
   (along_east, along_north) = (@step_east * steps, @step_north * steps)
@@ -227,68 +169,4 @@ pub fn Clump.can_reach(self, breeze: Breeze, radius: F32, first_width: F32) -> B
   growth = breeze.widening.growth(@shape.width, @shape.traveled, way, way).high
   width = growth.mul_add(growth, first_width * first_width).sqrt()
   squared_gap.sqrt() <= radius + F32(doses.reach_in_widths) * width
-}
-
-// Returns a curve that covers the average of copies of this one, spread evenly along a line whose
-// variance is given. Such a line's moments are all below a bell curve's with the same variance.
-inline fn Bell.smeared(self, variance: F32) -> Bell {
-  ratio = variance * @sharpness
-  Bell {
-    peak: @peak * ratio.mul_add(0.225, -0.5).mul_add(ratio, 1.0),
-    sharpness: (-ratio).mul_add(@sharpness, @sharpness),
-  }
-}
-
-// Adds the blur of the clump's puffs that were released in `first..end`, with a lane for each
-// minute. It takes several rows if the wind carries them far in one.
-pub simd fn Clump.blur(
-  self,
-  breeze: Breeze,
-  source: Source,
-  first: Minute,
-  end: Minute,
-  edit rows: List<Samples>,
-) {
-  require @first <= first < end <= @end
-
-  (count, middle) = (F32(end - first), F32(first + end - 1 - 2 * @first) / 2.0)
-  (east, north) = (@step_east.mul_add(middle, @east), @step_north.mul_add(middle, @north))
-  line = (@step_east * @step_east + @step_north * @step_north) * (count * count - 1.0) / 12.0
-
-  // A puff that's wider than a minute's travel is sampled just once, halfway through it. Otherwise
-  // its samples are at most a width apart, so each is within 4.3% of its average along the way.
-  growth = breeze.widening.growth(@shape.width, @shape.traveled, 0.0, 0.0).low
-  widths = breeze.stirring
-    * rough_inverse_root(growth.mul_add(growth, F32(source.first_width * source.first_width)))
-  is_once = widths < 0.9999
-  parts = (widths / F32(longest_in_widths)).ceil()
-  stride = 1.0 / parts
-  (from, to, amount) = if is_once {
-    (F32(0.5), F32(0.5), count)
-  } else {
-    (F32(0), F32(1), count * 1.043 * stride)
-  }
-
-  way = if is_once {
-    F32(0)
-  } else {
-    (breeze.east * breeze.east + breeze.north * breeze.north) * stride * stride / 12.0
-  }
-
-  var row = Samples.zeros()
-  for k in 0..lanes {
-    curve = @shape.cover(breeze, source, F32(k) + from, F32(k) + to).smeared(line).smeared(way)
-    row.falloff[k] = curve.falloff()
-    row.peak[k] = curve.peak * amount
-  }
-
-  for part in 0..parts.to_int_clamped() {
-    share = (F32(part) + 0.5) * stride
-    for k in 0..lanes {
-      row.east[k] = breeze.east.mul_add(F32(k) + share, east)
-      row.north[k] = breeze.north.mul_add(F32(k) + share, north)
-    }
-
-    rows.push(row)
-  }
 }

@@ -6,6 +6,7 @@
 // and the few that stay on top get the plain simulation's own sum. Shares are in thousandths of a
 // limit.
 import masks
+import ./bounds { Nearby }
 import ./boxes { Box }
 import ./clock { Minute }
 import ./rating { Reading }
@@ -13,6 +14,7 @@ import ./simulation { Scenario }
 import ./sky { Sky }
 import ./smoke { Smoke }
 import ./samples { quarter_minutes }
+import ./sums { Sums }
 import ./suspect { Stage, Suspect, Window }
 import ./tree { Family, Node, Spot, Tree }
 import ./wide { Row, lanes }
@@ -37,6 +39,8 @@ pub type Search {
   sky: Sky,
   doubt: F32,  // Rounding can't move a bound or an estimate by this much of itself.
   smoke: Smoke = Smoke.new(),
+  nearby: Nearby = Nearby.new(),
+  sums: Sums = Sums.new(),
   leads: Heap<Lead> = Heap.of([], is_stronger),
   suspects: Map<u32, Suspect> = Map(),
   worst: Finding? = none,
@@ -66,6 +70,7 @@ pub fn Search.worst_reading(
 ) -> Reading {
   @sky.cover(scenario, start, start + minutes)
   @smoke.begin(@sky, start, start + minutes)
+  @sums.clear()
   @suspects.clear()
 
   // A good guess saves most of the work, and one that's too high costs a second search.
@@ -126,21 +131,21 @@ fn Search.negligible(self, tree: Tree, lead: Lead, quarter: Int, part: F32) -> F
 
 simd fn Search.open(edit self, tree: Tree, lead: Lead, quarter: u32) {
   tree.load_boxes(lead.node, edit @boxes)
-  negligible = @negligible(tree, lead, quarter, 0.5)
+  negligible = @negligible(tree, lead, quarter, 1.0)
   bar = F32(@bar * 0.999_999)
   var most = [F32(0); lanes]
   if lead.node.level > 2 {
-    most = @smoke.roughly(@sky, quarter, @boxes, tree.children(lead.node).boxes, negligible)
+    most = bounds.roughly(@sky, @smoke, quarter, @boxes, tree.children(lead.node).boxes, negligible)
   } else {
-    minutes = @smoke.by_minute(@sky, quarter, @boxes, negligible)
+    minutes = @nearby.by_minute(@sky, @smoke, quarter, @boxes, negligible)
     scale = @scale(tree, lead.node)
     wanted = masks.bitmask_x16(k => minutes[k] * scale > bar)
     if wanted == 0 { return }
     if lead.node.level == 1 {
       tree.load_spots(lead.node, edit @spots)
-      most = @smoke.closely(@sky, quarter, wanted, @spots.boxes, true)
+      most = @nearby.closely(@sky, @smoke, wanted, @spots.boxes, true)
     } else {
-      most = @smoke.closely(@sky, quarter, wanted, tree.children(lead.node).boxes, false)
+      most = @nearby.closely(@sky, @smoke, wanted, tree.children(lead.node).boxes, false)
     }
   }
 
@@ -164,7 +169,8 @@ fn Search.bound_around(edit self, scenario: Scenario, tree: Tree, lead: Lead, mi
   reach = (span - 1).ceil_div(quarter_minutes)
   for quarter in max(middle - reach, 0)..min(middle + reach + 1, count) {
     if @suspects[lead.node.index].stages[quarter] is not :unseen { continue }
-    minutes = @smoke.by_minute(@sky, quarter, @boxes, @negligible(tree, lead, quarter, 0.2))
+    minutes =
+      @nearby.by_minute(@sky, @smoke, quarter, @boxes, @negligible(tree, lead, quarter, 0.2))
     @suspects[lead.node.index].learn(quarter, :bounded, @with_doubt(minutes, 0.0))
   }
 
@@ -204,7 +210,7 @@ fn Search.refine(edit self, tree: Tree, lead: Lead, first: Int, end: Int, stage:
   for quarter in first..end {
     if Int(@suspects[lead.node.index].stages[quarter]) >= Int(stage) { continue }
     negligible = if stage is :summed { F32(0) } else { @negligible(tree, lead, quarter, 0.005) }
-    sum = @smoke.sum_at(@sky, quarter, @boxes, negligible)
+    sum = @sums.at(@sky, @smoke, quarter, @boxes, negligible)
     minutes = if stage is :summed { sum.minutes } else { @with_doubt(sum.minutes, sum.left_out) }
     @suspects[lead.node.index].learn(quarter, stage, minutes)
   }

@@ -1,33 +1,29 @@
 // The trails, fresh puffs and clumps that neighboring starts share. It holds just the hours of the
 // latest start that it was asked for, since earlier starts are finished.
-import ./boxes { Boxes }
+import ./blurs { Blur, Streaks, Sweeps }
 import ./clock { Minute }
-import ./clumps { Breeze, Clump, Range, Shape }
+import ./clumps { Breeze }
 import ./fresh { Fresh }
 import ./plume { Air }
 import ./samples { Source, quarter_minutes }
 import ./simulation { Scenario }
 import ./trail { Trail }
-import ./wide { Row, lanes }
+import ./wide { lanes }
 
 pub data Hour {
   puffs: Trail,
   breeze: Breeze,
   fresh: List<Fresh>,
-  fresh_ends: List<Size>,  // This has where each unit's table ends.
+  fresh_bounds: List<Size>,  // Each unit's table is between two of these.
 }
 
-// Sixteen clumps' boxes, and their minutes of release, counted from the quarter's beginning.
-pub data Sweeps { boxes: Boxes, first: Row, end: Row }
-
-// The rest of those clumps' streaks, for one puff of one unit.
-pub data Strength { falloff: Row, peak: Row }
-
+// `blurs` has one for each clump and then each unit, and `streaks` for each row of sweeps and then
+// each unit.
 pub data Quarter {
   begins: Minute,
-  clumps: List<Clump>,
   sweeps: List<Sweeps> = [],
-  strengths: List<Strength> = [],  // This has a row for each row of sweeps, and then each unit.
+  streaks: List<Streaks> = [],
+  blurs: List<Blur> = [],
 }
 
 pub type Sky {
@@ -85,76 +81,31 @@ fn Sky.add_hour(edit self, scenario: Scenario, start: Minute, begins: Minute) {
     Trail.new(begins, air, start, end)
   }
 
-  var hour = Hour { puffs, breeze: Breeze.of(air), fresh: [], fresh_ends: [] }
+  var hour = Hour { puffs, breeze: Breeze.of(air), fresh: [], fresh_bounds: [0] }
   for source in @sources {
     if begins < @releases_end { fresh.add_table(source, air, @radius, edit hour.fresh) }
-    hour.fresh_ends.push(hour.fresh.size)
+    hour.fresh_bounds.push(hour.fresh.size)
   }
 
   @hours.push_back(hour)
 }
 
-simd fn Sky.quarter(self, begins: Minute, start: Minute) -> Quarter {
-  hour = @hour_of(begins)
-  end = min(hour.puffs.hour, @releases_end)
-  var quarter = Quarter { begins, clumps: [] }
+fn Sky.quarter(self, begins: Minute, start: Minute) -> Quarter {
+  Hour { puffs, breeze, .. } = @hour_of(begins)
+  end = min(puffs.hour, @releases_end)
+  var quarter = Quarter { begins }
   if start >= end { return quarter }
-  quarter.clumps = clumps.divide(hour.puffs, begins, start, end, @narrowest)
-  quarter.clumps.retain(clump => clump.can_reach(hour.breeze, F32(@radius), F32(@widest)))
+  var near = clumps.divide(puffs, begins, start, end, @narrowest)
+  near.retain(clump => clump.can_reach(breeze, F32(@radius), F32(@widest)))
 
-  for group in quarter.clumps.chunks(lanes) {
-    var sweeps = Sweeps { boxes: Boxes.empty(), first: [0.0; lanes], end: [0.0; lanes] }
-    var shapes = Shapes.filled(group[0].shape)
-    for k, clump in group {
-      sweeps.boxes.set(k, clump.sweep(hour.breeze))
-      (sweeps.first[k], sweeps.end[k]) = (F32(clump.first - begins), F32(clump.end - begins))
-      shapes.set(k, clump.shape)
-    }
-
-    quarter.sweeps.push(sweeps)
-    for source in @sources {
-      var strength = Strength { falloff: [0.0; lanes], peak: [0.0; lanes] }
-      for k in 0..lanes {
-        bell = shapes.lane(k).cover(hour.breeze, source, 0.0, F32(quarter_minutes))
-        (strength.falloff[k], strength.peak[k]) = (bell.falloff(), bell.peak)
-      }
-
-      quarter.strengths.push(strength)
-    }
+  quarter.sweeps =
+    near.chunks(lanes).map(group => Sweeps.of(group, breeze, begins, F32(@narrowest)))
+  quarter.streaks.reserve(quarter.sweeps.size * @sources.size)
+  for group in near.chunks(lanes) {
+    blurs.add_streaks(group, breeze, @sources, edit quarter.streaks)
   }
 
+  quarter.blurs.reserve(near.size * @sources.size)
+  for clump in near { blurs.add_blurs(clump, breeze, @sources, edit quarter.blurs) }
   quarter
-}
-
-// A shape for each lane, with a row for each of its numbers.
-data Shapes { numbers: [Row; 7] }
-
-inline fn Shapes.filled(shape: Shape) -> Shapes {
-  var shapes = Shapes { numbers: [[0.0; lanes]; 7] }
-  for k in 0..lanes { shapes.set(k, shape) }
-  shapes
-}
-
-inline fn Shapes.set(edit self, k: Int, shape: Shape) {
-  Shape { traveled, width, depth, lid } = shape
-  for i, number in [
-    traveled.low,
-    traveled.high,
-    width.low,
-    width.high,
-    depth.low,
-    depth.high,
-    lid,
-  ] {
-    @numbers[i][k] = number
-  }
-}
-
-inline fn Shapes.lane(self, k: Int) -> Shape {
-  Shape {
-    traveled: Range { low: @numbers[0][k], high: @numbers[1][k] },
-    width: Range { low: @numbers[2][k], high: @numbers[3][k] },
-    depth: Range { low: @numbers[4][k], high: @numbers[5][k] },
-    lid: @numbers[6][k],
-  }
 }

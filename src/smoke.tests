@@ -1,9 +1,12 @@
 import sim
+import ./bounds { Nearby }
+import ./boxes { Boxes }
 import ./burns { any_scenario }
 import ./doses
 import ./following
 import ./plume { Plume }
 import ./simulation { Scenario }
+import ./sums { Sums }
 
 // Returns each minute's smoke at the site's first point, in the forecast's own wind.
 fn plain_minutes(scenario: Scenario, start: Minute, end: Minute) -> List<F32> {
@@ -44,19 +47,20 @@ test "starts that share a sky each get the plain sums, and bounds that are never
     :followed(minutes) = following.follow(scenario, start) else continue
     sky.cover(scenario, start, start + minutes)
     smoke.begin(sky, start, start + minutes)
+    var sums = Sums.new(), nearby = Nearby.new()
     negligible = sim.one_of([F32(0), F32(0.01), F32(100)])
     for minute, expected in plain_minutes(scenario, start, start + minutes) {
       (quarter, k) = ((start % 15 + minute) / 15, (start + minute) % 15)
-      rough = smoke.sum_at(sky, quarter, point, negligible)
+      rough = sums.at(sky, smoke, quarter, point, negligible)
       expect rough.minutes[k] <= expected * 1.0001 <= (rough.minutes[k] + rough.left_out) * 1.0002
-      expect smoke.sum_at(sky, quarter, point, 0.0).minutes[k] == expected
+      expect sums.at(sky, smoke, quarter, point, 0.0).minutes[k] == expected
 
       lowest = expected * 0.9999
       expect smoke.parts[quarter].peaks >= lowest
-      expect smoke.roughly(sky, quarter, point, children, negligible)[3] >= lowest
-      expect smoke.by_minute(sky, quarter, point, negligible)[k] >= lowest
+      expect bounds.roughly(sky, smoke, quarter, point, children, negligible)[3] >= lowest
+      expect nearby.by_minute(sky, smoke, quarter, point, negligible)[k] >= lowest
       wanted = u16(1 << k) | u16(Sim.below(1 << 15))
-      expect smoke.closely(sky, quarter, wanted, children, minute % 2 == 0)[3] >= lowest
+      expect nearby.closely(sky, smoke, wanted, children, minute % 2 == 0)[3] >= lowest
     }
   }
 }

@@ -6,6 +6,7 @@ import math { pi }
 pub const lanes = 16
 pub type Row = [F32; lanes]
 pub type Wide = [F64; lanes]
+pub const zeros: Row = [0.0; lanes]
 
 pub inline fn any_lane(holds: fn(masks.Lane16) -> Bool) -> Bool { masks.bitmask_x16(holds) != 0 }
 
@@ -40,15 +41,16 @@ inline fn across(row: Row, join: fn(F32, F32) -> F32) -> F32 {
   join(join(quarter[0], quarter[2]), join(quarter[1], quarter[3]))
 }
 
-// Returns 1 / sqrt(x), for any x from 1e-30 to 1e30.
+// Returns 1 / sqrt(x). Halving a float's bits roughly halves its logarithm, the next step is within
+// 0.07%, and the last is the binomial series for what's left.
 pub inline fn inverse_root(x: F64) -> F64 {
-  guess = F64(rough_inverse_root(F32(x)))
-  miss = (-x * guess).mul_add(guess, 1.0)
-  (guess * miss).mul_add(miss.mul_add(0.375, 0.5), guess)
+  first = F64.from_bits(0x5fe3_ffff_2000_0000 -% (x.bits() >> 1))
+  second = (first * 0.703_952_25) * (x * first).mul_add(-first, 2.389_244_6)
+  miss = (x * second).mul_add(-second, 1.0)
+  (second * miss).mul_add(series([0.5, 0.375, 0.3125, 0.273_437_5, 0.246_093_75], miss), second)
 }
 
-// This is within 2 parts in a million. Halving a float's bits roughly halves its logarithm, and
-// each step after that multiplies the number of good digits.
+// This is within 2 parts in a million, for any x from 1e-30 to 1e30.
 pub inline fn rough_inverse_root(x: F32) -> F32 {
   first = F32.from_bits(0x5f1f_fff9 -% (x.bits() >> 1))
   second = (first * 0.703_952_25) * (-x * first).mul_add(first, 2.389_244_6)

@@ -1,0 +1,113 @@
+import sim
+import ./boxes { Box }
+import ./burns { any_unit, any_weather }
+import ./fixtures { meadow, west_wind }
+import ./forecast { Weather }
+import ./geo { Offset }
+import ./plume { Air, Plume }
+import ./trail { Trail }
+import ./units { Unit }
+
+fn trail_through(hours: [Weather]) -> Trail {
+  var puffs = Trail.new(0, Air.of(hours[0]), 0, 120)
+  for weather in hours[1..] { puffs = puffs.next(Air.of(weather), 0, 120) }
+  puffs
+}
+
+// Returns each minute's smoke from the puffs released in `first..end`, by the plain plume.
+fn plain_smoke(
+  unit: Unit,
+  hours: [Weather],
+  first: Minute,
+  begins: Minute,
+  at: Offset,
+) -> List<F32> {
+  var plain = Plume.new(unit, at.length()), minutes = List<F32>()
+  for now in first..begins + quarter_minutes {
+    var added = List<doses.Sample>(), smoke = [[F32(0); doses.lanes]]
+    plain.advance(hours[now / 60], edit added)
+    if now < begins { continue }
+    doses.add(added, [doses.Block.new([at; doses.lanes])], edit smoke)
+    minutes.push(smoke[0][0])
+  }
+
+  minutes
+}
+
+// Returns the blur's smoke at a point in one minute, from the puffs released in `first..end`.
+fn blurred(
+  clump: Clump,
+  breeze: Breeze,
+  source: Source,
+  first: Minute,
+  end: Minute,
+  minute: Int,
+  at: Offset,
+) -> F32 {
+  var blurs = List<Blur>(), total = F32(0)
+  add_blurs(clump, breeze, [source], edit blurs)
+  (blur, middle) = (blurs[0], F32(first + end - 1 - 2 * clump.first) / 2.0)
+  for part in 0..blur.parts {
+    time = F32(minute) + (F32(part) + 0.5) / F32(blur.parts)
+    east = clump.east + middle * clump.step_east + time * breeze.east
+    north = clump.north + middle * clump.step_north + time * breeze.north
+    gap = Box.at(F32(at.east), F32(at.north)).squared_gap_to(east, north)
+    total += blur.peak(minute) * (gap * blur.steepness(minute) / F32(1 << 23)).exp2()
+  }
+
+  gain = Sweeps.of([clump], breeze, 0, F32(source.first_width)).part_gain[0]
+  total * F32(end - first) * (if end - first < clump.end - clump.first { gain } else { 1.0 })
+}
+
+test "a clump's blur and its streak each cover any run of its puffs" (quarter: u8, bearing: u8) {
+  hours = List.filled_by(2 + Sim.below(3), _ => any_weather())
+  (puffs, whole) = (trail_through(hours), any_unit())
+  begins = puffs.hour + quarter_minutes * (quarter % 4)
+  clump = sim.one_of(clumps.divide(puffs, begins, 0, min(puffs.hour, 120), whole.first_width()))
+  first = clump.first + Sim.below(clump.end - clump.first)
+  end = clump.end - Sim.below(clump.end - first)
+  unit = Unit { ..whole, lit_after_minutes: 0, burn_minutes: end - first }
+  (breeze, source) = (Breeze.of(puffs.air), Source.of(unit))
+  var streaks = List<Streaks>()
+  add_streaks([clump], breeze, [source], edit streaks)
+  (peak, steepness) = (streaks[0].peak[0] * F32(end - first), streaks[0].steepness[0])
+
+  // The point is up to 7 widths from the clump's path.
+  width = F64(boxes.steepness(F32(0.5 / wide.ln_2)) / steepness).sqrt()
+  away = Offset.toward(F64(bearing) * 1.4, width)
+  at = puffs.position(first, begins + Sim.below(15)).0.plus(away, F64(Sim.below(70)) / 10.0)
+  gap = clump.sweep(breeze).squared_gap_to(F32(at.east), F32(at.north))
+  for minute, smoke in plain_smoke(unit, hours, first, begins, at) {
+    expect blurred(clump, breeze, source, first, end, minute, at) >= smoke
+    expect boxes.most_added(peak, steepness, gap) >= smoke
+  }
+}
+
+test "on a still night, a few clumps cover an hour's puffs closely" {
+  night = Weather {
+    ..west_wind(),
+    wind_mph: each(0.0, 2.0),
+    stability: :f,
+    mixing_height_feet: 400.0,
+  }
+
+  hours = [night, night, Weather { ..night, wind_mph: 3.0, wind_from_degrees: 300.0 }]
+  puffs = trail_through(hours)
+  found = clumps.divide(puffs, 135, 0, 60, meadow().first_width())
+  at = puffs.position(30, 142).0
+  var total = F32(0)
+  for clump in found {
+    total += blurred(
+      clump,
+      Breeze.of(puffs.air),
+      Source.of(meadow()),
+      clump.first,
+      clump.end,
+      7,
+      at,
+    )
+  }
+
+  expect found.size <= 15
+  expect 1.0 <= total / plain_smoke(meadow(), hours, 0, 135, at)[7] <= 1.3
+}
