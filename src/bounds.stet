@@ -2,156 +2,190 @@
 // blurs.
 import masks
 import ./boxes { Box, Boxes, most_left }
+import ./samples { Samples }
 import ./sky { Sky }
-import ./smoke { Smoke, sift }
+import ./smoke { Flame, Smoke, sift }
 import ./wide { Row, each_lane, lanes, most, zeros }
 
-// Returns a bound on any minute's smoke in each of the children, which are all within `parent`.
-pub simd fn roughly(
+// A band or a flame that isn't negligible in `lanes`.
+data Near { index: u32 = 0, lanes: u16 = 0 }
+
+// A list whose items are noted without a branch, which would be hard to predict.
+type Shortlist { items: List<Near> = [], size: Size = 0 }
+
+inline fn Shortlist.begin(edit self, most: Size) {
+  @items.grow_to(most, Near {})
+  @size = 0
+}
+
+inline fn Shortlist.note(edit self, index: u32, needed: u16) {
+  @items[@size] = Near { index, lanes: needed }
+  @size += Int(needed != 0)
+}
+
+inline fn Shortlist.all(self) -> [Near] { @items[..@size] }
+
+// A blur, with a lane for each minute. It isn't negligible in `minutes`.
+data NearBlur { east: Row, north: Row, steepness: Row, peak: Row, unit: u32, minutes: u16 }
+
+// The smoke that's near one box in one quarter.
+pub type Nearby {
+  quarter: Int = 0,
+  negligible: F32 = 0.0,
+  bands: Shortlist = Shortlist {},
+  flames: Shortlist = Shortlist {},
+  flames_add: List<Row> = [],  // This has what each of those adds in the box.
+  slack: F32 = 0.0,
+
+  // These are from `by_minute`.
+  blurs: List<NearBlur> = [],
+  minutes_slack: Row = zeros,
+}
+
+pub fn Nearby.new() -> Nearby { Nearby {} }
+
+// Turns to a box, which the other methods' boxes have to be within.
+pub simd fn Nearby.find(
+  edit self,
   sky: Sky,
   smoke: Smoke,
-  index: Int,
-  parent: [Box],
-  children: [Boxes],
+  quarter: Int,
+  box: [Box],
   negligible: F32,
-) -> Row {
-  (part, quarter) = (smoke.parts[index], sky.quarters[index])
-  var total = zeros, slack = zeros
-  for band in smoke.bands[part.bands.from..part.bands.to] {
-    (sweeps, inside) = (quarter.sweeps[band.row], children[band.unit])
-    each_lane(sift(band.added_in(sweeps, parent[band.unit]), negligible, edit slack), i => {
+) {
+  (part, sweeps) = (smoke.parts[quarter], sky.quarters[quarter].sweeps)
+  (@quarter, @negligible) = (quarter, negligible)
+  var slack = zeros
+  @bands.begin(part.bands.to - part.bands.from)
+  for i, band in smoke.bands[part.bands.from..part.bands.to] {
+    added = band.added_in(sweeps[band.row], box[band.unit])
+    @bands.note(part.bands.from + u32(i), sift(added, negligible, edit slack))
+  }
+
+  fresh = sky.hour_of(sky.quarters[quarter].begins).fresh
+  @flames.begin(part.flames.to - part.flames.from)
+  @flames_add.grow_to(part.flames.to - part.flames.from, zeros)
+  for i, flame in smoke.flames[part.flames.from..part.flames.to] {
+    added = flame.added_in(fresh[flame.row], box[flame.unit])
+    @flames_add[@flames.size] = added
+    @flames.note(part.flames.from + u32(i), sift(added, negligible, edit slack))
+  }
+
+  @slack = wide.total(slack)
+}
+
+// Returns a bound on any minute's smoke in each of the children.
+pub simd fn Nearby.roughly(self, sky: Sky, smoke: Smoke, children: [Boxes]) -> Row {
+  quarter = sky.quarters[@quarter]
+  var total = [@slack; lanes]
+  for near in @bands.all() {
+    band = smoke.bands[near.index]
+    (sweeps, inside) = (quarter.sweeps[band.row].boxes, children[band.unit])
+    each_lane(near.lanes, i => {
       for k in 0..lanes {
-        left =
-          most_left(band.streaks.steepness[i], inside.lane(k).squared_gap(sweeps.boxes.lane(i)))
+        left = most_left(band.streaks.steepness[i], inside.lane(k).squared_gap(sweeps.lane(i)))
         total[k] = band.streaks.peak[i].mul_add(left, total[k])
       }
     })
   }
 
-  hour = sky.hour_of(quarter.begins)
-  for flame in smoke.flames[part.flames.from..part.flames.to] {
-    (row, inside) = (hour.fresh[flame.row], children[flame.unit])
-    each_lane(sift(flame.added_in(row, parent[flame.unit]), negligible, edit slack), i => {
-      (east, north) = (row.samples.east[i], row.samples.north[i])
-      add_curve(
-        east,
-        north,
-        flame.streaks.steepness[i],
-        flame.streaks.peak[i],
-        inside,
-        false,
-        edit total,
-      )
-    })
+  fresh = sky.hour_of(quarter.begins).fresh
+  for near in @flames.all() {
+    flame = smoke.flames[near.index]
+    (row, inside) = (fresh[flame.row].samples, children[flame.unit])
+    each_lane(near.lanes, i => Curve.of(row, flame, i).add_in(inside, false, edit total))
   }
 
-  all_slack = wide.total(slack)
-  for k in 0..lanes { total[k] += all_slack }
   total
 }
 
-// Adds at least what one bell curve adds in each box. Points need fewer instructions.
-inline fn add_curve(
-  east: F32,
-  north: F32,
-  steepness: F32,
-  peak: F32,
-  inside: Boxes,
-  are_points: Bool,
-  edit total: Row,
-) {
+// A bell curve on the map.
+data Curve { east: F32, north: F32, steepness: F32, peak: F32 }
+
+inline fn Curve.of(row: Samples, flame: Flame, i: Int) -> Curve {
+  Curve {
+    east: row.east[i],
+    north: row.north[i],
+    steepness: flame.streaks.steepness[i],
+    peak: flame.streaks.peak[i],
+  }
+}
+
+inline fn NearBlur.curve(self, i: Int) -> Curve {
+  Curve { east: @east[i], north: @north[i], steepness: @steepness[i], peak: @peak[i] }
+}
+
+// Adds at least what it adds in each box. Points need fewer instructions.
+inline fn Curve.add_in(self, inside: Boxes, are_points: Bool, edit total: Row) {
   for k in 0..lanes {
-    (across, up) = (inside.west[k] - east, inside.south[k] - north)
+    (across, up) = (inside.west[k] - @east, inside.south[k] - @north)
     gap = if are_points {
       across.mul_add(across, up * up)
     } else {
-      inside.lane(k).squared_gap_to(east, north)
+      inside.lane(k).squared_gap_to(@east, @north)
     }
 
-    total[k] = peak.mul_add(most_left(steepness, gap), total[k])
+    total[k] = @peak.mul_add(most_left(@steepness, gap), total[k])
   }
 }
 
-// A blur, with a lane for each minute. It isn't negligible in `minutes`.
-data NearBlur { east: Row, north: Row, steepness: Row, peak: Row, unit: u32, minutes: u16 }
+// Returns a bound on each minute's smoke in the box that `find` was given.
+pub simd fn Nearby.by_minute(edit self, sky: Sky, smoke: Smoke, box: [Box]) -> Row {
+  quarter = sky.quarters[@quarter]
+  (breeze, negligible) = (sky.hour_of(quarter.begins).breeze, @negligible)
+  var total = zeros, slack = zeros, drift_east = zeros, drift_north = zeros
+  for k in 0..lanes {
+    (drift_east[k], drift_north[k]) = (breeze.east * (F32(k) + 0.5), breeze.north * (F32(k) + 0.5))
+  }
 
-// A flame that isn't negligible in `lanes`.
-data NearFlame { index: u32, lanes: u16 }
-
-// The smoke that's near the box that `by_minute` was last given.
-pub type Nearby {
-  index: Int = 0,
-  blurs: List<NearBlur> = [],
-  flames: List<NearFlame> = [],
-  slack: Row = [0.0; lanes],
-}
-
-pub fn Nearby.new() -> Nearby { Nearby {} }
-
-// Returns a bound on each minute's smoke in the box.
-pub simd fn Nearby.by_minute(
-  edit self,
-  sky: Sky,
-  smoke: Smoke,
-  index: Int,
-  box: [Box],
-  negligible: F32,
-) -> Row {
-  (part, quarter) = (smoke.parts[index], sky.quarters[index])
-  hour = sky.hour_of(quarter.begins)
-  var total = zeros, slack = zeros, any_time = zeros
-  @index = index
   @blurs.clear()
-  for band in smoke.bands[part.bands.from..part.bands.to] {
+  for near in @bands.all() {
+    band = smoke.bands[near.index]
     (inside, blurs) = (box[band.unit], quarter.blurs[band.row * lanes * box.size + band.unit..])
-    each_lane(
-      sift(band.added_in(quarter.sweeps[band.row], inside), negligible, edit any_time),
-      i => {
-        blur = blurs[i * box.size]
-        stride = if blur.parts == 1 { F32(1) } else { 1.0 / F32(blur.parts) }
-        for piece in 0..blur.parts {
-          var east = zeros, north = zeros, steepness = zeros, peak = zeros, added = zeros
-          share = (F32(piece) + 0.5) * stride
-          for k in 0..lanes {
-            east[k] = hour.breeze.east.mul_add(F32(k) + share, band.east[i])
-            north[k] = hour.breeze.north.mul_add(F32(k) + share, band.north[i])
-            (steepness[k], peak[k]) = (blur.steepness(k), blur.peak(k) * band.amount[i])
-            added[k] = peak[k] * most_left(steepness[k], inside.squared_gap_to(east[k], north[k]))
-            total[k] += added[k]
-          }
-
-          minutes = sift(added, negligible, edit slack)
-          @blurs.push(NearBlur { east, north, steepness, peak, unit: band.unit, minutes })
+    each_lane(near.lanes, i => {
+      blur = blurs[i * box.size]
+      for piece in 0..blur.parts {
+        var center_east = band.east[i], center_north = band.north[i]
+        if blur.parts > 1 {
+          lead = (F32(piece) + 0.5) / F32(blur.parts) - 0.5
+          (center_east, center_north) =
+            (breeze.east.mul_add(lead, center_east), breeze.north.mul_add(lead, center_north))
         }
-      },
-    )
+
+        var east = zeros, north = zeros, steepness = zeros, peak = zeros, added = zeros
+        for k in 0..lanes {
+          (east[k], north[k]) = (center_east + drift_east[k], center_north + drift_north[k])
+          (steepness[k], peak[k]) = (blur.steepness(k), blur.peak(k) * band.amount[i])
+          added[k] = peak[k] * most_left(steepness[k], inside.squared_gap_to(east[k], north[k]))
+          total[k] += added[k]
+        }
+
+        minutes = sift(added, negligible, edit slack)
+        @blurs.push(NearBlur { east, north, steepness, peak, unit: band.unit, minutes })
+      }
+    })
   }
 
-  @flames.clear()
-  for f in part.flames.from..part.flames.to {
-    flame = smoke.flames[f]
-    added = flame.added_in(hour.fresh[flame.row], box[flame.unit])
-    needed = sift(added, negligible, edit any_time)
-    if needed == 0 { continue }
-    @flames.push(NearFlame { index: u32(f), lanes: needed })
-    each_lane(needed, i => {
+  for n, near in @flames.all() {
+    (flame, added) = (smoke.flames[near.index], @flames_add[n])
+    each_lane(near.lanes, i => {
       for k in 0..lanes {
         total[k] += if (flame.from[i] <= i32(k)) & (i32(k) < flame.to[i]) { added[i] } else { 0.0 }
       }
     })
   }
 
-  all_slack = wide.total(any_time)
+  followed = smoke.parts[@quarter].minutes
   for k in 0..lanes {
-    @slack[k] = slack[k] + all_slack
-    total[k] = if i32(k) < part.minutes { total[k] + all_slack } else { 0.0 }
+    @minutes_slack[k] = slack[k] + @slack
+    total[k] = if i32(k) < followed { total[k] + @slack } else { 0.0 }
   }
 
   total
 }
 
-// Returns a bound on the smoke in each of the children, in any of the `wanted` minutes. They have
-// to be within the last box.
+// Returns a bound on the smoke in each of the children, in any of the `wanted` minutes. This has to
+// follow `by_minute`.
 pub simd fn Nearby.closely(
   self,
   sky: Sky,
@@ -180,50 +214,30 @@ inline fn Nearby.bound(
   var minutes = [zeros; lanes]
   for blur in @blurs {
     inside = children[blur.unit]
-    each_lane(blur.minutes & wanted, i => {
-      add_curve(
-        blur.east[i],
-        blur.north[i],
-        blur.steepness[i],
-        blur.peak[i],
-        inside,
-        are_points,
-        edit minutes[i],
-      )
-    })
+    each_lane(blur.minutes & wanted, i => blur.curve(i).add_in(inside, are_points, edit minutes[i]))
   }
 
   // A fresh sample adds the same in each of its minutes, so it's noted where they begin and end.
   (first, end) = (i32(wanted.trailing_zeros()), i32(wanted.bit_width()))
   var changes = [zeros; lanes]
-  hour = sky.hour_of(sky.quarters[@index].begins)
-  for near in @flames {
+  fresh = sky.hour_of(sky.quarters[@quarter].begins).fresh
+  for near in @flames.all() {
     flame = smoke.flames[near.index]
-    (row, inside) = (hour.fresh[flame.row].samples, children[flame.unit])
-    each_lane(
-      near.lanes & masks.bitmask_x16(k => (flame.from[k] < end) & (flame.to[k] > first)),
-      i => {
-        var added = zeros
-        add_curve(
-          row.east[i],
-          row.north[i],
-          flame.streaks.steepness[i],
-          flame.streaks.peak[i],
-          inside,
-          are_points,
-          edit added,
-        )
-        add_row(edit changes[max(flame.from[i], first)], added, 1.0)
-        add_row(edit changes[flame.to[i]], added, -1.0)
-      },
-    )
+    (row, inside) = (fresh[flame.row].samples, children[flame.unit])
+    is_wanted = masks.bitmask_x16(k => (flame.from[k] < end) & (flame.to[k] > first))
+    each_lane(near.lanes & is_wanted, i => {
+      var added = zeros
+      Curve.of(row, flame, i).add_in(inside, are_points, edit added)
+      add_row(edit changes[max(flame.from[i], first)], added, 1.0)
+      add_row(edit changes[flame.to[i]], added, -1.0)
+    })
   }
 
   var highest = zeros, steady = zeros
   for minute in first..end {
     for k in 0..lanes {
       steady[k] += changes[minute][k]
-      highest[k] = most(highest[k], minutes[minute][k] + steady[k] + @slack[minute])
+      highest[k] = most(highest[k], minutes[minute][k] + steady[k] + @minutes_slack[minute])
     }
   }
 

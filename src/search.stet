@@ -131,13 +131,13 @@ fn Search.negligible(self, tree: Tree, lead: Lead, quarter: Int, part: F32) -> F
 
 simd fn Search.open(edit self, tree: Tree, lead: Lead, quarter: u32) {
   tree.load_boxes(lead.node, edit @boxes)
-  negligible = @negligible(tree, lead, quarter, 1.0)
+  @nearby.find(@sky, @smoke, quarter, @boxes, @negligible(tree, lead, quarter, 1.0))
   bar = F32(@bar * 0.999_999)
   var most = [F32(0); lanes]
   if lead.node.level > 2 {
-    most = bounds.roughly(@sky, @smoke, quarter, @boxes, tree.children(lead.node).boxes, negligible)
+    most = @nearby.roughly(@sky, @smoke, tree.children(lead.node).boxes)
   } else {
-    minutes = @nearby.by_minute(@sky, @smoke, quarter, @boxes, negligible)
+    minutes = @nearby.by_minute(@sky, @smoke, @boxes)
     scale = @scale(tree, lead.node)
     wanted = masks.bitmask_x16(k => minutes[k] * scale > bar)
     if wanted == 0 { return }
@@ -169,8 +169,8 @@ fn Search.bound_around(edit self, scenario: Scenario, tree: Tree, lead: Lead, mi
   reach = (span - 1).ceil_div(quarter_minutes)
   for quarter in max(middle - reach, 0)..min(middle + reach + 1, count) {
     if @suspects[lead.node.index].stages[quarter] is not :unseen { continue }
-    minutes =
-      @nearby.by_minute(@sky, @smoke, quarter, @boxes, @negligible(tree, lead, quarter, 0.2))
+    @nearby.find(@sky, @smoke, quarter, @boxes, @negligible(tree, lead, quarter, 0.2))
+    minutes = @nearby.by_minute(@sky, @smoke, @boxes)
     @suspects[lead.node.index].learn(quarter, :bounded, @with_doubt(minutes, 0.0))
   }
 

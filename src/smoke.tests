@@ -57,8 +57,9 @@ test "starts that share a sky each get the plain sums, and bounds that are never
 
       lowest = expected * 0.9999
       expect smoke.parts[quarter].peaks >= lowest
-      expect bounds.roughly(sky, smoke, quarter, point, children, negligible)[3] >= lowest
-      expect nearby.by_minute(sky, smoke, quarter, point, negligible)[k] >= lowest
+      nearby.find(sky, smoke, quarter, point, negligible)
+      expect nearby.roughly(sky, smoke, children)[3] >= lowest
+      expect nearby.by_minute(sky, smoke, point)[k] >= lowest
       wanted = u16(1 << k) | u16(Sim.below(1 << 15))
       expect nearby.closely(sky, smoke, wanted, children, minute % 2 == 0)[3] >= lowest
     }
