@@ -66,8 +66,11 @@ inline fn Haze.high_shares(self, rise: F32) -> Row {
   shares
 }
 
-// Returns e^(-z * z / 2), but never less than `doses.halved` can give.
-inline fn bell(z: F32) -> F32 { doses.halved(least(z * z * F32(0.5 / wide.ln_2), 39.0)) }
+// Returns at least `wide.bell`, and is 0 just past where that is.
+inline fn bell(z: F32) -> F32 {
+  value = doses.halved(least(z * z * F32(0.5 / wide.ln_2), 39.0))
+  if z > F32(1.001 * wide.bell_reach) { 0.0 } else { value }
+}
 
 // `sharpness` is 1 over the variance.
 data Bell { peak: F32, sharpness: F32 }
@@ -79,7 +82,10 @@ inline fn Haze.cover(self, k: Int, source: Source, high_share: F32) -> Bell {
   first_variance = F32(source.first_width * source.first_width)
   share = F32(1.0 - source.lofted).mul_add(@low_share[k], F32(source.lofted) * high_share)
   peak = F32(source.heavy * (1.0 / tau)) * share * @leeway[k] / (@least_spread[k] + first_variance)
-  Bell { peak: most(peak, boxes.faintest), sharpness: 1.0 / (@most_spread[k] + first_variance) }
+  Bell {
+    peak: if share > 0.0 { most(peak, boxes.faintest) } else { 0.0 },
+    sharpness: 1.0 / (@most_spread[k] + first_variance),
+  }
 }
 
 // Returns a curve that covers the average of copies of this one, spread evenly along a line whose

@@ -1,13 +1,10 @@
 // Chooses the starting times to try, rates them all and ranks them.
-import parallel
 import time
 import ./clock { Minute }
-import ./following
 import ./forecast { Forecast }
-import ./rating { Rating, Reading }
-import ./search { Search }
+import ./rating { Reading }
+import ./search
 import ./simulation { Scenario }
-import ./tree { Tree }
 
 pub type Interval = Int where 1 <= it <= 1440
 
@@ -50,7 +47,7 @@ pub fn make(scenario: Scenario, starts: [Minute]) -> Plan {
       or (any entry in result.unrated { entry.start == start })
   }
 
-  ratings = rate_all(scenario, starts)
+  ratings = search.rate_all(scenario, starts)
   var ranked = List<Ranked>(), unrated = List<Unrated>()
   for i, start in starts {
     match ratings[i] {
@@ -61,30 +58,4 @@ pub fn make(scenario: Scenario, starts: [Minute]) -> Plan {
 
   ranked.sort_by(entry => entry.worst.share())
   Plan { ranked, unrated }
-}
-
-// Neighboring starts share most of their work, so a core takes a run of them at a time.
-const runs = 12
-
-// Returns what `rating.rate` would for each start.
-fn rate_all(scenario: Scenario, starts: [Minute]) -> List<Rating> {
-  tree = Tree.new(scenario.site)
-  followed = parallel.map(starts, start => following.follow(scenario, start))
-  var rated = List<(Minute, Size)>()
-  for i, start in starts {
-    if followed[i] is :followed(minutes) { rated.push((start, minutes)) }
-  }
-
-  rated.sort()
-  readings = parallel
-    .map(rated.chunks(max(rated.size.ceil_div(runs), 1)).list(), run => {
-      var search = Search.new(scenario, run[run.size - 1].0)
-      run.map(((start, minutes)) => search.worst_reading(scenario, tree, start, minutes))
-    })
-    .flatten()
-
-  List.filled_by(starts.size, i => match followed[i] {
-    :followed(_) => :rated(readings[rated.partition_point(one => one.0 < starts[i])])
-    :no_forecast(hour) => :no_forecast(hour)
-  })
 }

@@ -118,7 +118,17 @@ inline fn Source.ground_shares(self, deepening: Wide, lid: F64) -> Wide {
     depth[k] = variance * thinness[k]
   }
 
-  if any_lane(k => depth[k] < 0.8 * lid) {
+  if height == lid and any_lane(k => depth[k] < 0.8 * lid) {
+    // Every reflection is a whole number of lids away, as on most nights, so one bell gives them
+    // all.
+    for k in 0..lanes {
+      one = bell(lid * thinness[k])
+      two = (one * one) * (one * one)
+      (three, four) = (two * two * one, (two * two) * (two * two))
+      (low, high) = ((two + four).mul_add(2.0, 1.0), (one + three).mul_add(2.0, three * four))
+      shares[k] = (1.0 - @lofted).mul_add(low, @lofted * high) * thinness[k] * (2.0 / tau.sqrt())
+    }
+  } else if any_lane(k => depth[k] < 0.8 * lid) {
     var total = [1.0 - @lofted; lanes]
     if any_lane(k => 2.0 * lid * thinness[k] <= wide.bell_reach) {
       for k in 0..lanes {

@@ -2,21 +2,13 @@ import sim
 import ./averages
 import ./burns { any_scenario }
 import ./fixtures { home, hourly, meadow, west_wind }
-import ./following
 import ./forecast { Weather }
 import ./places { Place }
 import ./site { Site }
 import ./units { Unit }
 
-// Searches each start in turn, and compares its reading with the plain simulation's.
 fn expect_plain_readings(scenario: Scenario, starts: [Minute]) {
-  tree = Tree.new(scenario.site)
-  var search = Search.new(scenario, starts[starts.size - 1])
-  for start in starts {
-    :followed(minutes) = following.follow(scenario, start) else continue
-    found = search.worst_reading(scenario, tree, start, minutes)
-    expect rating.rate(scenario, start) == :rated(found)
-  }
+  expect rate_all(scenario, starts) == starts.map(start => rating.rate(scenario, start))
 }
 
 fn short_burn(places: List<Place>, weather: Weather, span: averages.Span) -> Scenario {
@@ -30,7 +22,7 @@ fn short_burn(places: List<Place>, weather: Weather, span: averages.Span) -> Sce
 
 test "the search finds the plain simulation's worst reading, to the nanogram" (gap: u8) {
   first = Sim.below(120)
-  expect_plain_readings(any_scenario(), [first, first + gap % 70])
+  expect_plain_readings(any_scenario(), [first, max(first + gap % 90 - 20, 0)])
 }
 
 test "places that tie go to the earlier wind and then the earlier place, however many there are" {
@@ -50,4 +42,20 @@ test "very thick smoke is rounded up as the plain running total rounds it" {
   unit = Unit { ..meadow(), fuel_tons_per_acre: 100, smoke_grams_per_kg: 100, burn_minutes: 20 }
   site = Site.new([unit, Unit { ..unit, lit_after_minutes: 45, acres: 11 }], [home(400, 0)], [0])
   expect_plain_readings(Scenario { ..short_burn([home(0, 0)], trapped, each(1, 2, 4)), site }, [0])
+}
+
+test "smoke that stays aloft, or only just comes down, has the plain reading" {
+  unit = Unit {
+    ..meadow(),
+    percent_lofted: 100,
+    plume_rise_feet: each(600, 1000, 1300, 3000),
+    burn_minutes: 5,
+  }
+
+  homes = List.filled_by(40, i => home(2000 - i * 40, i % 5 * 100))
+  stable = Weather { ..west_wind(), stability: :e }
+  expect_plain_readings(
+    Scenario { ..short_burn(homes, stable, 15), site: Site.new([unit], homes, [0, -5, 5]) },
+    [0, 10],
+  )
 }

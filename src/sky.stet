@@ -33,11 +33,12 @@ pub type Sky {
   radius: F64 = 0.0,
   narrowest: F64 = F64.infinity(),
   widest: F64 = 0.0,
+  latest_start: Minute,
   releases_end: Minute,
 }
 
 pub fn Sky.new(scenario: Scenario, last_start: Minute) -> Sky {
-  var sky = Sky { sources: [], releases_end: last_start }
+  var sky = Sky { sources: [], latest_start: last_start, releases_end: last_start }
   for view in scenario.site.views {
     source = Source.of(view.unit)
     sky.radius = max(sky.radius, view.radius)
@@ -51,8 +52,11 @@ pub fn Sky.new(scenario: Scenario, last_start: Minute) -> Sky {
 }
 
 // Makes the first quarter the one that has `start`, and adds quarters until there's one for every
-// minute before `end`. Starts have to come in order, and those minutes need a forecast.
+// minute before `end`. Those minutes need a forecast.
 pub fn Sky.cover(edit self, scenario: Scenario, start: Minute, end: Minute) {
+  // What's here has no puffs from before the latest start.
+  if start < @latest_start { (@hours, @quarters) = (Deque(), Deque()) }
+  @latest_start = start
   while @hours.first() is some(hour) and hour.puffs.hour + 60 <= start { @hours.pop_front() }
   while @quarters.first() is some(one) and one.begins + quarter_minutes <= start {
     @quarters.pop_front()

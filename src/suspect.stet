@@ -1,6 +1,7 @@
 // A spot that may have a start's worst reading, and the most that its smoke can be in each minute.
 // Those bounds come down a quarter at a time, until its highest average is exact.
 import ./averages { Span }
+import ./boxes { Box }
 import ./samples { quarter_minutes }
 import ./wide { Row, least }
 
@@ -11,6 +12,7 @@ pub type Stage = unseen | bounded | estimated | summed
 pub data Window { average: F64, first: Size, end: Size }
 
 pub type Suspect {
+  pub position: List<Box> = [],  // This is from each unit, once it has been measured.
   minutes: List<F32>,
   pub readonly stages: List<Stage>,
   first_seen: Size,

@@ -20,11 +20,16 @@ pub fn Node.child(self, k: Int) -> Node {
 }
 
 // Sixteen nodes side by side, with a row of boxes for each unit. A weight turns micrograms into
-// thousandths of a node's lowest limit, and is 0 in a lane that has no node.
-pub data Family { boxes: List<Boxes>, weights: Row }
+// thousandths of a node's lowest limit, and is 0 in a lane that has no node. Of two readings with
+// the same share, the one with the lower tie is named, and a node has its spots' lowest.
+pub data Family { boxes: List<Boxes>, weights: Row, ties: [u32; lanes] }
 
 pub fn Family.empty(unit_count: Size) -> Family {
-  Family { boxes: List.filled(unit_count, Boxes.empty()), weights: [0.0; lanes] }
+  Family {
+    boxes: List.filled(unit_count, Boxes.empty()),
+    weights: [0.0; lanes],
+    ties: [u32.max_value(); lanes],
+  }
 }
 
 data Pair { east: F32, north: F32 }
@@ -39,6 +44,8 @@ inline fn Pair.turned(self, turn: Pair) -> Box {
 pub type Tree {
   offsets: List<List<Pair>>,  // This has each unit's points.
   weights: List<F32>,
+  places: List<u32>,
+  place_count: u32,
   turns: List<Pair>,
   wind_bits: u8,
   spots: List<u32> = [],            // Each has its point, above `wind_bits` for its wind.
@@ -52,6 +59,8 @@ pub fn Tree.new(site: Site) -> Tree {
       site.points.map(point => Pair.of(frame.offset_to(point.position, point.direction)))
     }),
     weights: site.points.map(point => F32(1000.0 / F64(site.places[point.place].limit))),
+    places: site.points.map(point => u32(point.place)),
+    place_count: u32(site.places.size),
     turns: site.shifts.map(shift => Pair.of(Offset.toward(-F64(shift), 1.0))),
     wind_bits: u8((site.shifts.size - 1).bit_width()),
   }
@@ -88,6 +97,7 @@ simd fn Tree.family_above(self, index: Size, count: Size) -> Family {
     if node.level == 1 { @load_spots(node, edit spots) }
     children = if node.level == 1 { spots } else { @children(node) }
     family.weights[k] = wide.highest(children.weights)
+    family.ties[k] = children.ties.min() else panic("a row has lanes")
     for unit, boxes in children.boxes { family.boxes[unit].set(k, boxes.around()) }
   }
 
@@ -134,6 +144,7 @@ pub simd fn Tree.load_spots(self, node: Node, edit family: Family) {
     spot = @spot(min(first + k, @spots.size - 1))
     (points[k], sines[k], cosines[k]) =
       (spot.point, @turns[spot.wind].east, @turns[spot.wind].north)
+    family.ties[k] = spot.wind * @place_count + @places[spot.point]
     family.weights[k] = if first + k < @spots.size { @weights[spot.point] } else { 0.0 }
   }
 

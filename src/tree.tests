@@ -18,6 +18,17 @@ fn Tree.boxes(self, node: Node) -> List<Box> {
   boxes
 }
 
+fn Tree.lowest_tie(self, node: Node) -> u32? {
+  first = Int(node.index) << (4 * node.level)
+  end = min(first + (1 << (4 * node.level)), @spots.size)
+  List
+    .filled_by(end - first, i => {
+      spot = @spot(first + i)
+      spot.wind * @place_count + @places[spot.point]
+    })
+    .min()
+}
+
 // Adds the spots under a node, after checking that its boxes and its weight cover its children's.
 fn Tree.collect(self, node: Node, edit found: List<Spot>) {
   if node.level == 0 { return found.push(@spot(node.index)) }
@@ -26,6 +37,7 @@ fn Tree.collect(self, node: Node, edit found: List<Spot>) {
   for k, weight in children.weights {
     if weight == 0.0 { continue }
     expect weight == @weight(node.child(k)) and weight <= @weight(node)
+    expect children.ties[k] == @lowest_tie(node.child(k))
     for unit, boxes in children.boxes {
       (inner, outer) = (boxes.lane(k), @boxes(node)[unit])
       expect inner == @boxes(node.child(k))[unit]
