@@ -92,7 +92,7 @@ fn Search.rate(edit self, start: Minute) -> Rating {
 fn Search.worst_reading(edit self, start: Minute, minutes: Size) -> Reading {
   @sky.cover(@scenario, start, start + minutes)
   @smoke.begin(@sky, start, start + minutes)
-  @sums.clear()
+  @sums.tidy()
   @suspects.clear()
   @dilution = @doubt * min(F32(minutes) / F32(@scenario.average_minutes), 1.0)
   @worst_share = 0.0

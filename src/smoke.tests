@@ -42,12 +42,11 @@ test "starts that share a sky each get the plain sums, and bounds that are never
 
   first = Sim.below(60)
   last = first + gap % 130
-  var sky = Sky.new(scenario, last), smoke = Smoke {}
+  var sky = Sky.new(scenario, last), smoke = Smoke {}, sums = Sums.new(), nearby = Nearby.new()
   for start in [first, last] {
     :followed(minutes) = following.follow(scenario, start) else continue
     sky.cover(scenario, start, start + minutes)
     smoke.begin(sky, start, start + minutes)
-    var sums = Sums.new(), nearby = Nearby.new()
     negligible = sim.one_of([F32(0), F32(0.01), F32(100)])
     for minute, expected in plain_minutes(scenario, start, start + minutes) {
       (quarter, k) = ((start % 15 + minute) / 15, (start + minute) % 15)

@@ -7,17 +7,22 @@ import ./sky { Sky }
 import ./smoke { Run, Smoke, sift }
 import ./wide { Row, each_lane, lanes }
 
-// The rows that each of a band's clumps has, once it has been sampled.
-data Sampled { lanes: u16 = 0, runs: [Run; wide.lanes] = [Run {}; wide.lanes] }
+// A unit's puffs that are released in `first..end`, in the quarter that begins at `begins`. The
+// first `heavy` of them are heavy.
+data Puffs { begins: Minute, first: Minute, end: Minute, unit: u32, heavy: u32 }
 
-// The samples that have been worked out for one start. Its suspects are usually near each other, so
-// they need the same ones.
-pub type Sums { bands: Map<u32, Sampled> = Map(), rows: List<Samples> = [] }
+// The samples that have been worked out lately. A start's suspects are usually near each other, and
+// near the last start's, so they need many of the same ones.
+pub type Sums { runs: Map<Puffs, Run> = Map(), rows: List<Samples> = [] }
 
 pub fn Sums.new() -> Sums { Sums {} }
 
-pub fn Sums.clear(edit self) {
-  @bands.clear()
+const rows_worth_keeping = 1000
+
+// Call this between starts.
+pub fn Sums.tidy(edit self) {
+  if @rows.size <= rows_worth_keeping { return }
+  @runs.clear()
   @rows.clear()
 }
 
@@ -38,27 +43,26 @@ pub simd fn Sums.at(
   hour = sky.hour_of(quarter.begins)
   var total = [F32(0); lanes], slack = [F32(0); lanes], b = part.bands.from, f = part.flames.from
   for unit, at in point {
+    source = sky.sources[unit]
     while b < part.bands.to and smoke.bands[b].unit == unit {
-      needed = sift(
-        smoke.bands[b].added_in(quarter.sweeps[smoke.bands[b].row], at),
-        negligible,
-        edit slack,
-      )
-      if needed != 0 {
-        runs = @sample(sky, smoke, index, b, needed)
-        each_lane(needed, i => {
-          for row in @rows[runs[i].from..runs[i].to] {
-            for k in 0..lanes {
-              total[k] = row.peak[k].mul_add(row.fraction_at(k, at.east, at.north), total[k])
-            }
+      (band, sweeps) = (smoke.bands[b], quarter.sweeps[smoke.bands[b].row])
+      each_lane(sift(band.added_in(sweeps, at), negligible, edit slack), i => {
+        first =
+          max(quarter.begins + sweeps.first[i].to_int_clamped(), smoke.start + source.lit_after)
+        end = min(quarter.begins + sweeps.end[i].to_int_clamped(), smoke.start + source.out_after)
+        heavy = u32((smoke.start + source.light_after).clamp(first, end) - first)
+        run = @sample(sky, Puffs { begins: quarter.begins, first, end, unit: u32(unit), heavy })
+        for row in @rows[run.from..run.to] {
+          for k in 0..lanes {
+            total[k] = row.peak[k].mul_add(row.fraction_at(k, at.east, at.north), total[k])
           }
-        })
-      }
+        }
+      })
 
       b += 1
     }
 
-    light = i32(smoke.start + sky.sources[unit].light_after - quarter.begins)
+    light = i32(smoke.start + source.light_after - quarter.begins)
     while f < part.flames.to and smoke.flames[f].unit == unit {
       (flame, row) = (smoke.flames[f], hour.fresh[smoke.flames[f].row])
       var fractions = [F32(0); lanes]
@@ -82,33 +86,19 @@ pub simd fn Sums.at(
   Sum { minutes: total, left_out: wide.total(slack) }
 }
 
-// Samples the needed clumps of a band, unless they have been. Returns where their rows are.
-fn Sums.sample(
-  edit self,
-  sky: Sky,
-  smoke: Smoke,
-  index: Int,
-  band: u32,
-  needed: u16,
-) -> [Run; lanes] {
+// Returns where the puffs' rows are, and samples them if they're not there yet.
+fn Sums.sample(edit self, sky: Sky, puffs: Puffs) -> Run {
   hint.no_inline()
 
-  (start, source, begins) =
-    (smoke.start, sky.sources[smoke.bands[band].unit], sky.quarters[index].begins)
-  (sweeps, puffs) = (sky.quarters[index].sweeps[smoke.bands[band].row], sky.hour_of(begins).puffs)
-  var sampled = @bands.get(band) else Sampled {}
-  each_lane(needed & ~sampled.lanes, i => {
-    from = u32(@rows.size)
-    first: Minute = max(begins + sweeps.first[i].to_int_clamped(), start + source.lit_after)
-    for released in first..min(begins + sweeps.end[i].to_int_clamped(), start + source.out_after) {
-      micrograms = if released < start + source.light_after { source.heavy } else { source.light }
-      source.sample(puffs.air, puffs.puff(released, begins), micrograms, edit @rows)
-    }
+  if @runs.get(puffs) is some(run) { return run }
+  (source, trail, from) =
+    (sky.sources[puffs.unit], sky.hour_of(puffs.begins).puffs, u32(@rows.size))
+  for released in puffs.first..puffs.end {
+    micrograms = if released - puffs.first < puffs.heavy { source.heavy } else { source.light }
+    source.sample(trail.air, trail.puff(released, puffs.begins), micrograms, edit @rows)
+  }
 
-    sampled.runs[i] = Run { from, to: u32(@rows.size) }
-  })
-
-  sampled.lanes |= needed
-  @bands[band] = sampled
-  sampled.runs
+  run = Run { from, to: u32(@rows.size) }
+  @runs[puffs] = run
+  run
 }
