@@ -190,13 +190,8 @@ pub fn Sweeps.of(group: [Clump], breeze: Breeze, begins: Minute, first_width: F3
 // The rest of 16 clumps' streaks, for one unit.
 pub data Streaks { steepness: Row, peak: Row }
 
-// Adds the group's streaks for each unit.
-pub simd fn add_streaks(
-  group: [Clump],
-  breeze: Breeze,
-  sources: [Source],
-  edit rows: List<Streaks>,
-) {
+// Returns the group's streaks for each unit.
+pub simd fn streaks(group: [Clump], breeze: Breeze, sources: [Source]) -> List<Streaks> {
   // Each of a shape's numbers gets a row, so that the next loop is vectorized.
   var numbers = [[F32(0); lanes]; 7], haze = Haze {}
   for k in 0..lanes {
@@ -225,6 +220,8 @@ pub simd fn add_streaks(
     haze.set(k, shape, breeze, 0.0, F32(quarter_minutes))
   }
 
+  var rows = List<Streaks>()
+  rows.reserve(sources.size)
   for source in sources {
     high_shares = haze.high_shares(F32(source.rise))
     var row = Streaks { steepness: [0.0; lanes], peak: [0.0; lanes] }
@@ -235,4 +232,6 @@ pub simd fn add_streaks(
 
     rows.push(row)
   }
+
+  rows
 }

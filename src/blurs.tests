@@ -68,9 +68,8 @@ test "a clump's blur and its streak each cover any run of its puffs" (quarter: u
   end = clump.end - Sim.below(clump.end - first)
   unit = Unit { ..whole, lit_after_minutes: 0, burn_minutes: end - first }
   (breeze, source) = (Breeze.of(puffs.air), Source.of(unit))
-  var streaks = List<Streaks>()
-  add_streaks([clump], breeze, [source], edit streaks)
-  (peak, steepness) = (streaks[0].peak[0] * F32(end - first), streaks[0].steepness[0])
+  row = streaks([clump], breeze, [source])[0]
+  (peak, steepness) = (row.peak[0] * F32(end - first), row.steepness[0])
 
   // The point is up to 7 widths from the clump's path.
   width = F64(boxes.steepness(F32(0.5 / wide.ln_2)) / steepness).sqrt()

@@ -53,12 +53,12 @@ pub simd fn Nearby.find(
   box: [Box],
   negligible: F32,
 ) {
-  (part, sweeps) = (smoke.parts[quarter], sky.quarters[quarter].sweeps)
+  (part, groups) = (smoke.parts[quarter], sky.quarters[quarter].groups)
   (@quarter, @negligible) = (quarter, negligible)
   var slack = zeros
   @bands.begin(part.bands.to - part.bands.from)
   for i, band in smoke.bands[part.bands.from..part.bands.to] {
-    added = band.added_in(sweeps[band.row], box[band.unit])
+    added = band.added_in(groups[band.group].sweeps, box[band.unit])
     @bands.note(part.bands.from + u32(i), sift(added, negligible, edit slack))
   }
 
@@ -80,7 +80,7 @@ pub simd fn Nearby.roughly(self, sky: Sky, smoke: Smoke, children: [Boxes]) -> R
   var total = [@slack; lanes]
   for near in @bands.all() {
     band = smoke.bands[near.index]
-    (sweeps, inside) = (quarter.sweeps[band.row].boxes, children[band.unit])
+    (sweeps, inside) = (quarter.groups[band.group].sweeps.boxes, children[band.unit])
     each_lane(near.lanes, i => {
       for k in 0..lanes {
         left = most_left(band.streaks.steepness[i], inside.lane(k).squared_gap(sweeps.lane(i)))
@@ -130,7 +130,8 @@ inline fn Curve.add_in(self, inside: Boxes, are_points: Bool, edit total: Row) {
 }
 
 // Returns a bound on each minute's smoke in the box that `find` was given.
-pub simd fn Nearby.by_minute(edit self, sky: Sky, smoke: Smoke, box: [Box]) -> Row {
+pub simd fn Nearby.by_minute(edit self, edit sky: Sky, smoke: Smoke, box: [Box]) -> Row {
+  for near in @bands.all() { sky.need_blurs(@quarter, smoke.bands[near.index].group) }
   quarter = sky.quarters[@quarter]
   (breeze, negligible) = (sky.hour_of(quarter.begins).breeze, @negligible)
   var total = zeros, slack = zeros, drift_east = zeros, drift_north = zeros
@@ -141,7 +142,7 @@ pub simd fn Nearby.by_minute(edit self, sky: Sky, smoke: Smoke, box: [Box]) -> R
   @blurs.clear()
   for near in @bands.all() {
     band = smoke.bands[near.index]
-    (inside, blurs) = (box[band.unit], quarter.blurs[band.row * lanes * box.size + band.unit..])
+    (inside, blurs) = (box[band.unit], quarter.groups[band.group].blurs[band.unit..])
     each_lane(near.lanes, i => {
       blur = blurs[i * box.size]
       for piece in 0..blur.parts {

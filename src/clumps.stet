@@ -13,7 +13,7 @@ import ./wide { least, most, rough_inverse_root }
 
 // These only trade the number of clumps against how close their bounds are. The first has to stay
 // well under the square root of 12, where a line gets too long for any bell curve to cover.
-pub const longest_in_widths = 2.0
+pub const longest_in_widths = 2.5
 const widest_variance = 1.15
 const deepest_variance = 1.2
 

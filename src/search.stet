@@ -53,11 +53,11 @@ type Search {
   scenario: read Scenario,
   tree: read Tree,
   sky: Sky,
+  sums: Sums,
   doubt: F32,  // Rounding can't take a sum above this many times its bound or its estimate.
 
   // These are for the present start.
   smoke: Smoke = Smoke.new(),
-  sums: Sums = Sums.new(),
   dilution: F32 = 1.0,  // An average is at most this many times the bound on its highest minute.
   leads: Heap<Lead> = Heap.of([], is_stronger),
   suspects: Map<u32, Suspect> = Map(),
@@ -76,6 +76,7 @@ fn Search.new(scenario: Scenario, tree: Tree, last_start: Minute) -> Search {
     scenario,
     tree,
     sky: Sky.new(scenario, last_start),
+    sums: Sums.new(scenario.average_minutes),
     doubt: 1.0005 + 1e-7 * F32(views.sum(view => view.unit.burn_minutes)),
     boxes: views.map(_ => Box.at(0.0, 0.0)),
     spots: Family.empty(views.size),
@@ -92,7 +93,6 @@ fn Search.rate(edit self, start: Minute) -> Rating {
 fn Search.worst_reading(edit self, start: Minute, minutes: Size) -> Reading {
   @sky.cover(@scenario, start, start + minutes)
   @smoke.begin(@sky, start, start + minutes)
-  @sums.tidy()
   @suspects.clear()
   @dilution = @doubt * min(F32(minutes) / F32(@scenario.average_minutes), 1.0)
   @worst_share = 0.0
@@ -155,7 +155,8 @@ simd fn Search.open(edit self, lead: Lead, quarter: u32) {
   @nearby.find(@sky, @smoke, quarter, @boxes, @negligible(lead, quarter, 1.0))
   var wanted: u16 = 0
   if node.level <= 2 {
-    (minutes, scale) = (@nearby.by_minute(@sky, @smoke, @boxes), @tree.weight(node) * @dilution)
+    (minutes, scale) =
+      (@nearby.by_minute(edit @sky, @smoke, @boxes), @tree.weight(node) * @dilution)
     wanted = masks.bitmask_x16(k => minutes[k] * scale > bar)
     if wanted == 0 { return }
   }
@@ -187,7 +188,7 @@ fn Search.suspect(edit self, lead: Lead, middle: Int) {
   for quarter in max(middle - reach, 0)..min(middle + reach + 1, count) {
     if @suspects[index].stages[quarter] is not :unseen { continue }
     @nearby.find(@sky, @smoke, quarter, @boxes, @negligible(lead, quarter, 0.2))
-    minutes = @nearby.by_minute(@sky, @smoke, @boxes)
+    minutes = @nearby.by_minute(edit @sky, @smoke, @boxes)
     @suspects[index].learn(quarter, :bounded, @with_doubt(minutes, 0.0))
   }
 

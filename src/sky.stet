@@ -2,7 +2,7 @@
 // latest start that it was asked for, since earlier starts are finished.
 import ./blurs { Blur, Streaks, Sweeps }
 import ./clock { Minute }
-import ./clumps { Breeze }
+import ./clumps { Breeze, Clump }
 import ./fresh { Fresh }
 import ./plume { Air }
 import ./samples { Source, quarter_minutes }
@@ -17,14 +17,16 @@ pub data Hour {
   fresh_bounds: List<Size>,  // Each unit's table is between two of these.
 }
 
-// `blurs` has one for each clump and then each unit, and `streaks` for each row of sweeps and then
-// each unit.
-pub data Quarter {
-  begins: Minute,
-  sweeps: List<Sweeps> = [],
-  streaks: List<Streaks> = [],
+// Up to 16 clumps. `streaks` has a row for each unit. `blurs` has one for each clump and then each
+// unit, or none until they're needed.
+pub data Group {
+  sweeps: Sweeps,
+  streaks: List<Streaks>,
+  clumps: List<Clump>,
   blurs: List<Blur> = [],
 }
+
+pub data Quarter { begins: Minute, groups: List<Group> = [] }
 
 pub type Sky {
   pub readonly sources: List<Source>,
@@ -62,6 +64,10 @@ pub fn Sky.cover(edit self, scenario: Scenario, start: Minute, end: Minute) {
     @quarters.pop_front()
   }
 
+  for edit quarter in @quarters {
+    quarter.groups.retain(group => group.clumps[group.clumps.size - 1].end > start)
+  }
+
   first_quarter = start - start.floor_mod(quarter_minutes)
   for begins in first_quarter + quarter_minutes * @quarters.size..end by quarter_minutes {
     if not (@hours.last() is some(hour) and begins < hour.puffs.hour + 60) {
@@ -97,19 +103,25 @@ fn Sky.add_hour(edit self, scenario: Scenario, start: Minute, begins: Minute) {
 fn Sky.quarter(self, begins: Minute, start: Minute) -> Quarter {
   Hour { puffs, breeze, .. } = @hour_of(begins)
   end = min(puffs.hour, @releases_end)
-  var quarter = Quarter { begins }
-  if start >= end { return quarter }
+  if start >= end { return Quarter { begins } }
   var near = clumps.divide(puffs, begins, start, end, @narrowest)
   near.retain(clump => clump.can_reach(breeze, F32(@radius), F32(@widest)))
+  groups = near.chunks(lanes).map(group => Group {
+    sweeps: Sweeps.of(group, breeze, begins, F32(@narrowest)),
+    streaks: blurs.streaks(group, breeze, @sources),
+    clumps: group,
+  })
 
-  quarter.sweeps =
-    near.chunks(lanes).map(group => Sweeps.of(group, breeze, begins, F32(@narrowest)))
-  quarter.streaks.reserve(quarter.sweeps.size * @sources.size)
-  for group in near.chunks(lanes) {
-    blurs.add_streaks(group, breeze, @sources, edit quarter.streaks)
-  }
+  Quarter { begins, groups }
+}
 
-  quarter.blurs.reserve(near.size * @sources.size)
-  for clump in near { blurs.add_blurs(clump, breeze, @sources, edit quarter.blurs) }
-  quarter
+pub inline fn Sky.need_blurs(edit self, quarter: Int, group: Int) {
+  if @quarters[quarter].groups[group].blurs.is_empty() { @add_blurs(quarter, group) }
+}
+
+fn Sky.add_blurs(edit self, quarter: Int, index: Int) {
+  breeze = copy @hour_of(@quarters[quarter].begins).breeze
+  edit group = @quarters[quarter].groups[index]
+  group.blurs.reserve(lanes * @sources.size)
+  for clump in group.clumps { blurs.add_blurs(clump, breeze, @sources, edit group.blurs) }
 }

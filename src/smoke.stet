@@ -15,9 +15,10 @@ import ./wide { Row, lanes, least, most }
 // Some items of a list.
 pub data Run { from: u32 = 0, to: u32 = 0 }
 
-// A unit's share of a row of sweeps. `streaks` are for the puffs that this start has in each clump.
-// Those begin the quarter around `east` and `north`, and are covered by `amount` times its blur.
-pub data Band { unit: u32, row: u32, streaks: Streaks, east: Row, north: Row, amount: Row }
+// A unit's share of a group of clumps. `streaks` are for the puffs that this start has in each
+// clump. Those begin the quarter around `east` and `north`, and are covered by `amount` times its
+// blur.
+pub data Band { unit: u32, group: u32, streaks: Streaks, east: Row, north: Row, amount: Row }
 
 // Returns the most that each of its streaks adds in the box.
 pub inline fn Band.added_in(self, sweeps: Sweeps, box: Box) -> Row {
@@ -79,7 +80,7 @@ pub simd fn Smoke.begin(edit self, sky: Sky, start: Minute, end: Minute) {
     for unit, source in sky.sources {
       (lit, out) =
         (start + source.lit_after - quarter.begins, start + source.out_after - quarter.begins)
-      @add_bands(quarter, unit, sky.sources.size, F32(lit), F32(out))
+      @add_bands(quarter, unit, F32(lit), F32(out))
       fresh_lit = max(lit, hour.puffs.hour - quarter.begins)
       if fresh_lit < min(out, minutes) {
         @add_flames(hour, unit, i32(fresh_lit), i32(out), minutes)
@@ -106,17 +107,11 @@ inline fn add_peaks(streaks: Streaks, edit peaks: Row) -> Int {
 }
 
 // The unit's puffs are released in the minutes `lit..out`, counted from the quarter's beginning.
-inline fn Smoke.add_bands(
-  edit self,
-  quarter: Quarter,
-  unit: Int,
-  unit_count: Int,
-  lit: F32,
-  out: F32,
-) {
-  for row, sweeps in quarter.sweeps {
+inline fn Smoke.add_bands(edit self, quarter: Quarter, unit: Int, lit: F32, out: F32) {
+  for index, group in quarter.groups {
+    sweeps = group.sweeps
     if not wide.any_lane(k => least(sweeps.end[k], out) > most(sweeps.first[k], lit)) { continue }
-    var streaks = quarter.streaks[row * unit_count + unit]
+    var streaks = group.streaks[unit]
     var east = sweeps.east, north = sweeps.north, amount = [F32(0); lanes]
     for k in 0..lanes {
       (first, end) = (most(sweeps.first[k], lit), least(sweeps.end[k], out))
@@ -128,7 +123,7 @@ inline fn Smoke.add_bands(
         puffs * (if puffs < sweeps.end[k] - sweeps.first[k] { sweeps.part_gain[k] } else { 1.0 })
     }
 
-    @bands.push(Band { unit: u32(unit), row: u32(row), streaks, east, north, amount })
+    @bands.push(Band { unit: u32(unit), group: u32(index), streaks, east, north, amount })
   }
 }
 

@@ -42,7 +42,7 @@ test "starts that share a sky each get the plain sums, and bounds that are never
 
   first = Sim.below(60)
   last = first + gap % 130
-  var sky = Sky.new(scenario, last), smoke = Smoke {}, sums = Sums.new(), nearby = Nearby.new()
+  var sky = Sky.new(scenario, last), smoke = Smoke {}, sums = Sums.new(1), nearby = Nearby.new()
   for start in [first, last] {
     :followed(minutes) = following.follow(scenario, start) else continue
     sky.cover(scenario, start, start + minutes)
@@ -58,7 +58,7 @@ test "starts that share a sky each get the plain sums, and bounds that are never
       expect smoke.parts[quarter].peaks >= lowest
       nearby.find(sky, smoke, quarter, point, negligible)
       expect nearby.roughly(sky, smoke, children)[3] >= lowest
-      expect nearby.by_minute(sky, smoke, point)[k] >= lowest
+      expect nearby.by_minute(edit sky, smoke, point)[k] >= lowest
       wanted = u16(1 << k) | u16(Sim.below(1 << 15))
       expect nearby.closely(sky, smoke, wanted, children, minute % 2 == 0)[3] >= lowest
     }

@@ -1,8 +1,9 @@
 // Adds up a start's samples at one point, a quarter of an hour at a time.
 import hint
+import ./averages { Span }
 import ./boxes { Box }
 import ./clock { Minute }
-import ./samples { Samples }
+import ./samples { Samples, quarter_minutes }
 import ./sky { Sky }
 import ./smoke { Run, Smoke, sift }
 import ./wide { Row, each_lane, lanes }
@@ -13,17 +14,13 @@ data Puffs { begins: Minute, first: Minute, end: Minute, unit: u32, heavy: u32 }
 
 // The samples that have been worked out lately. A start's suspects are usually near each other, and
 // near the last start's, so they need many of the same ones.
-pub type Sums { runs: Map<Puffs, Run> = Map(), rows: List<Samples> = [] }
+pub type Sums { runs: Map<Puffs, Run> = Map(), rows: List<Samples> = [], room: Size }
 
-pub fn Sums.new() -> Sums { Sums {} }
+// This is enough for nearly any start's suspects, for each quarter that an average covers.
+const rows_per_quarter = 2000
 
-const rows_worth_keeping = 1000
-
-// Call this between starts.
-pub fn Sums.tidy(edit self) {
-  if @rows.size <= rows_worth_keeping { return }
-  @runs.clear()
-  @rows.clear()
+pub fn Sums.new(span: Span) -> Sums {
+  Sums { room: rows_per_quarter * span.ceil_div(quarter_minutes) }
 }
 
 // `left_out` is the most that the negligible samples could add to any minute.
@@ -45,7 +42,7 @@ pub simd fn Sums.at(
   for unit, at in point {
     source = sky.sources[unit]
     while b < part.bands.to and smoke.bands[b].unit == unit {
-      (band, sweeps) = (smoke.bands[b], quarter.sweeps[smoke.bands[b].row])
+      (band, sweeps) = (smoke.bands[b], quarter.groups[smoke.bands[b].group].sweeps)
       each_lane(sift(band.added_in(sweeps, at), negligible, edit slack), i => {
         first =
           max(quarter.begins + sweeps.first[i].to_int_clamped(), smoke.start + source.lit_after)
@@ -86,11 +83,16 @@ pub simd fn Sums.at(
   Sum { minutes: total, left_out: wide.total(slack) }
 }
 
-// Returns where the puffs' rows are, and samples them if they're not there yet.
+// Returns where the puffs' rows are, and samples them if they're not there. That may drop others.
 fn Sums.sample(edit self, sky: Sky, puffs: Puffs) -> Run {
   hint.no_inline()
 
   if @runs.get(puffs) is some(run) { return run }
+  if @rows.size + (puffs.end - puffs.first) > @room {
+    @runs.clear()
+    @rows.clear()
+  }
+
   (source, trail, from) =
     (sky.sources[puffs.unit], sky.hour_of(puffs.begins).puffs, u32(@rows.size))
   for released in puffs.first..puffs.end {
