@@ -183,9 +183,13 @@ simd fn Search.open(edit self, lead: Lead, quarter: u32) {
 fn Search.suspect(edit self, lead: Lead, middle: Int) {
   (index, count) = (lead.node.index, @smoke.parts.size)
   if not @suspects.has(index) { @suspects[index] = Suspect.new(count) }
-  @tree.load_boxes(lead.node, edit @boxes)
   reach = (@scenario.average_minutes - 1).ceil_div(quarter_minutes)
-  for quarter in max(middle - reach, 0)..min(middle + reach + 1, count) {
+  (first, end) = (max(middle - reach, 0), min(middle + reach + 1, count))
+
+  // If there's nothing new to learn, the spot has had its lead already.
+  if @suspects[index].stages[first..end].all(stage => stage is not :unseen) { return }
+  @tree.load_boxes(lead.node, edit @boxes)
+  for quarter in first..end {
     if @suspects[index].stages[quarter] is not :unseen { continue }
     @nearby.find(@sky, @smoke, quarter, @boxes, @negligible(lead, quarter, 0.2))
     minutes = @nearby.by_minute(edit @sky, @smoke, @boxes)
