@@ -11,17 +11,17 @@ import ./clumps { Breeze, Clump, Range, Shape }
 import ./doses
 import ./plume { first_depth }
 import ./samples { Source, quarter_minutes }
-import ./wide { Row, lanes, least, most, rough_inverse_root }
+import ./wide { Row, lanes, least, most, rough_inverse_root, zeros }
 
 // What's known of each lane's puffs over some stretch of time, whichever unit they're from.
 data Haze {
-  least_spread: Row = [0.0; lanes],  // These two are squares of the growth in width.
-  most_spread: Row = [0.0; lanes],
-  lid: Row = [0.0; lanes],
-  leeway: Row = [0.0; lanes],
-  low_share: Row = [0.0; lanes],
-  unbounded_share: Row = [0.0; lanes],  // This is what the low share would be with no lid.
-  least_thinness: Row = [0.0; lanes],   // This is 1 over the depth.
+  least_spread: Row = zeros,  // These two are squares of the growth in width.
+  most_spread: Row = zeros,
+  lid: Row = zeros,
+  leeway: Row = zeros,
+  low_share: Row = zeros,
+  unbounded_share: Row = zeros,  // This is what the low share would be with no lid.
+  least_thinness: Row = zeros,   // This is 1 over the depth.
 }
 
 // Sets a lane to the time between two minutes of the quarter.
@@ -54,7 +54,7 @@ inline fn Haze.set(edit self, k: Int, shape: Shape, breeze: Breeze, from: F32, t
 // smoke that stays low. Until it's well mixed, its fifth reflection is under a thousandth of its
 // third.
 inline fn Haze.high_shares(self, rise: F32) -> Row {
-  var shares = [F32(0); lanes]
+  var shares = zeros
   for k in 0..lanes {
     (lid, height) = (@lid[k] * @least_thinness[k], least(rise, @lid[k]) * @least_thinness[k])
     nearer = bell(height) + bell(2.0 * lid - height)
@@ -126,7 +126,7 @@ pub simd fn add_blurs(clump: Clump, breeze: Breeze, sources: [Source], edit blur
   // A puff that's wider than a minute's travel is sampled just once, halfway through it. Otherwise
   // its samples are at most a width apart, so each is within 4.3% of its average along the way.
   for (is_once, from, to) in [(true, F32(0.5), F32(0.5)), (false, F32(0), F32(1))] {
-    var haze = Haze {}, high_shares = [F32(0); lanes], height = F32(-1)
+    var haze = Haze {}, high_shares = zeros, height = F32(-1)
     for unit, source in sources {
       variance = growth.mul_add(growth, F32(source.first_width * source.first_width))
       if (breeze.stirring * breeze.stirring < 0.9998 * variance) != is_once { continue }
@@ -162,13 +162,13 @@ pub simd fn add_blurs(clump: Clump, breeze: Breeze, sources: [Source], edit blur
 // puff.
 pub data Sweeps {
   boxes: Boxes = Boxes.empty(),
-  first: Row = [0.0; lanes],
-  end: Row = [0.0; lanes],
-  east: Row = [0.0; lanes],
-  north: Row = [0.0; lanes],
-  step_east: Row = [0.0; lanes],
-  step_north: Row = [0.0; lanes],
-  part_gain: Row = [0.0; lanes],
+  first: Row = zeros,
+  end: Row = zeros,
+  east: Row = zeros,
+  north: Row = zeros,
+  step_east: Row = zeros,
+  step_north: Row = zeros,
+  part_gain: Row = zeros,
 }
 
 // No unit's puffs may begin narrower than `first_width`.
@@ -193,7 +193,7 @@ pub data Streaks { steepness: Row, peak: Row }
 // Returns the group's streaks for each unit.
 pub simd fn streaks(group: [Clump], breeze: Breeze, sources: [Source]) -> List<Streaks> {
   // Each of a shape's numbers gets a row, so that the next loop is vectorized.
-  var numbers = [[F32(0); lanes]; 7], haze = Haze {}
+  var numbers = [zeros; 7], haze = Haze {}
   for k in 0..lanes {
     Shape { traveled, width, depth, lid } = group[min(k, group.size - 1)].shape
     for i, number in [
@@ -224,7 +224,7 @@ pub simd fn streaks(group: [Clump], breeze: Breeze, sources: [Source]) -> List<S
   rows.reserve(sources.size)
   for source in sources {
     high_shares = haze.high_shares(F32(source.rise))
-    var row = Streaks { steepness: [0.0; lanes], peak: [0.0; lanes] }
+    var row = Streaks { steepness: zeros, peak: zeros }
     for k in 0..lanes {
       curve = haze.cover(k, source, high_shares[k])
       (row.steepness[k], row.peak[k]) = (curve.steepness(), curve.peak)

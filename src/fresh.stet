@@ -4,7 +4,7 @@ import ./boxes
 import ./plume { Air }
 import ./samples { Samples, Source }
 import ./trail { Puff }
-import ./wide { Row, lanes }
+import ./wide { Row, lanes, zeros }
 
 // The lanes are in the plain simulation's order: oldest first, and then step by step. `samples` has
 // a heavy puff's peaks. Lanes past the end of a table have none.
@@ -23,7 +23,7 @@ pub fn add_table(source: Source, air: Air, radius: F64, edit rows: List<Fresh>) 
       for step, row in heavy {
         if row.peak[k] == 0.0 or not can_reach(row, k, F32(radius)) { continue }
         if filled == lanes {
-          rows.push(Fresh { samples: Samples.zeros(), light_peak: [0.0; lanes], age: [0; lanes] })
+          rows.push(Fresh { samples: Samples.zeros(), light_peak: zeros, age: [0; lanes] })
           filled = 0
         }
 

@@ -6,7 +6,7 @@ import ./plume { Air, first_depth }
 import ./spread
 import ./trail { Puff }
 import ./units { Unit }
-import ./wide { Row, Wide, any_lane, bell, inverse_root, lanes }
+import ./wide { Row, Wide, any_lane, bell, inverse_root, lanes, zeros }
 
 // Smoke is worked out a quarter of an hour at a time, which never crosses into another hour's
 // weather. That leaves a row's last lane unused.
@@ -44,7 +44,6 @@ pub fn Source.of(unit: Unit) -> Source {
 pub data Samples { east: Row, north: Row, falloff: Row, peak: Row }
 
 pub inline fn Samples.zeros() -> Samples {
-  zeros = [F32(0); lanes]
   Samples { east: zeros, north: zeros, falloff: zeros, peak: zeros }
 }
 

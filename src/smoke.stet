@@ -10,7 +10,7 @@ import ./clock { Minute }
 import ./fresh { Fresh }
 import ./samples { quarter_minutes }
 import ./sky { Hour, Quarter, Sky }
-import ./wide { Row, lanes, least, most }
+import ./wide { Row, lanes, least, most, zeros }
 
 // Some items of a list.
 pub data Run { from: u32 = 0, to: u32 = 0 }
@@ -22,7 +22,7 @@ pub data Band { unit: u32, group: u32, streaks: Streaks, east: Row, north: Row, 
 
 // Returns the most that each of its streaks adds in the box.
 pub inline fn Band.added_in(self, sweeps: Sweeps, box: Box) -> Row {
-  var added = [F32(0); lanes]
+  var added = zeros
   for k in 0..lanes {
     added[k] =
       most_added(@streaks.peak[k], @streaks.steepness[k], sweeps.boxes.lane(k).squared_gap(box))
@@ -36,7 +36,7 @@ pub inline fn Band.added_in(self, sweeps: Sweeps, box: Box) -> Row {
 pub data Flame { unit: u32, row: u32, streaks: Streaks, from: [i32; lanes], to: [i32; lanes] }
 
 pub inline fn Flame.added_in(self, row: Fresh, box: Box) -> Row {
-  var added = [F32(0); lanes]
+  var added = zeros
   for k in 0..lanes {
     gap = box.squared_gap_to(row.samples.east[k], row.samples.north[k])
     added[k] = most_added(@streaks.peak[k], @streaks.steepness[k], gap)
@@ -87,7 +87,7 @@ pub simd fn Smoke.begin(edit self, sky: Sky, start: Minute, end: Minute) {
       }
     }
 
-    var count = 0, peaks = [F32(0); lanes]
+    var count = 0, peaks = zeros
     for band in @bands[first_band..] { count += add_peaks(band.streaks, edit peaks) }
     for flame in @flames[first_flame..] { count += add_peaks(flame.streaks, edit peaks) }
     @parts.push(Part {
@@ -112,7 +112,7 @@ inline fn Smoke.add_bands(edit self, quarter: Quarter, unit: Int, lit: F32, out:
     sweeps = group.sweeps
     if not wide.any_lane(k => least(sweeps.end[k], out) > most(sweeps.first[k], lit)) { continue }
     var streaks = group.streaks[unit]
-    var east = sweeps.east, north = sweeps.north, amount = [F32(0); lanes]
+    var east = sweeps.east, north = sweeps.north, amount = zeros
     for k in 0..lanes {
       (first, end) = (most(sweeps.first[k], lit), least(sweeps.end[k], out))
       (puffs, steps) = (most(end - first, 0.0), 0.5 * (first + end - 1.0) - sweeps.first[k])
@@ -133,7 +133,7 @@ inline fn Smoke.add_flames(edit self, hour: Hour, unit: Int, lit: i32, out: i32,
     row = hour.fresh[index]
     var from = [i32(0); lanes]
     var to = [i32(0); lanes]
-    var streaks = Streaks { steepness: [0.0; lanes], peak: [0.0; lanes] }
+    var streaks = Streaks { steepness: zeros, peak: zeros }
     for k in 0..lanes {
       (from[k], to[k]) = (max(lit +% row.age[k], 0), min(out +% row.age[k], minutes))
       is_released = (from[k] < to[k]) & (row.samples.peak[k] > 0.0)

@@ -6,7 +6,7 @@ import ./clock { Minute }
 import ./samples { Samples, quarter_minutes }
 import ./sky { Sky }
 import ./smoke { Run, Smoke, sift }
-import ./wide { Row, each_lane, lanes }
+import ./wide { Row, each_lane, lanes, zeros }
 
 // A unit's puffs that are released in `first..end`, in the quarter that begins at `begins`. The
 // first `heavy` of them are heavy.
@@ -38,7 +38,7 @@ pub simd fn Sums.at(
 ) -> Sum {
   (part, quarter) = (smoke.parts[index], sky.quarters[index])
   hour = sky.hour_of(quarter.begins)
-  var total = [F32(0); lanes], slack = [F32(0); lanes], b = part.bands.from, f = part.flames.from
+  var total = zeros, slack = zeros, b = part.bands.from, f = part.flames.from
   for unit, at in point {
     source = sky.sources[unit]
     while b < part.bands.to and smoke.bands[b].unit == unit {
@@ -62,7 +62,7 @@ pub simd fn Sums.at(
     light = i32(smoke.start + source.light_after - quarter.begins)
     while f < part.flames.to and smoke.flames[f].unit == unit {
       (flame, row) = (smoke.flames[f], hour.fresh[smoke.flames[f].row])
-      var fractions = [F32(0); lanes]
+      var fractions = zeros
       for k in 0..lanes { fractions[k] = row.samples.fraction_at(k, at.east, at.north) }
       each_lane(sift(flame.added_in(row, at), negligible, edit slack), i => {
         for k in 0..lanes {

@@ -7,7 +7,7 @@ import ./boxes { Box, Boxes }
 import ./geo { Offset }
 import ./grouping { Item }
 import ./site { Site }
-import ./wide { Row, lanes }
+import ./wide { Row, lanes, zeros }
 
 // A point in a wind, as positions in the site's lists.
 pub data Spot { point: u32, wind: u32 }
@@ -139,7 +139,7 @@ pub inline fn Tree.children(self, node: Node) -> read Family {
 // Lanes that have no spot repeat the last.
 pub simd fn Tree.load_spots(self, node: Node, edit family: Family) {
   first = Int(node.index) * lanes
-  var points = [u32(0); lanes], sines = [F32(0); lanes], cosines = [F32(0); lanes]
+  var points = [u32(0); lanes], sines = zeros, cosines = zeros
   for k in 0..lanes {
     spot = @spot(min(first + k, @spots.size - 1))
     (points[k], sines[k], cosines[k]) =
@@ -149,7 +149,7 @@ pub simd fn Tree.load_spots(self, node: Node, edit family: Family) {
   }
 
   for unit, offsets in @offsets {
-    var east = [F32(0); lanes], north = [F32(0); lanes]
+    var east = zeros, north = zeros
     for k in 0..lanes {
       (east[k], north[k]) = (offsets[points[k]].east, offsets[points[k]].north)
     }
