@@ -1,5 +1,4 @@
 // Adds up a start's samples at one point, a quarter of an hour at a time.
-import hint
 import ./averages { Span }
 import ./boxes { Box }
 import ./clock { Minute }
@@ -85,8 +84,6 @@ pub simd fn Sums.at(
 
 // Returns where the puffs' rows are, and samples them if they're not there. That may drop others.
 fn Sums.sample(edit self, sky: Sky, puffs: Puffs) -> Run {
-  hint.no_inline()
-
   if @runs.get(puffs) is some(run) { return run }
   if @rows.size + (puffs.end - puffs.first) > @room {
     @runs.clear()
