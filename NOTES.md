@@ -3,6 +3,11 @@
 ## Open questions
 SPEC.md is a brief, so these were decided here. The owner may want another answer.
 
+- **Does every place need its own exact sum?** SPEC.md says that the command "sums every puff at
+  every place with SIMD". That's taken to define the answer. Every puff is counted at every place,
+  but as part of an upper bound, and only a place that could be the limiting one gets an exact sum.
+  The report is the same. If the sentence is meant as the way to compute it, `plan.make` can call
+  `rating.rate` again, which takes about 40 seconds for a neighborhood's week.
 - **What is a limit?** Micrograms of fine smoke (PM2.5) per cubic meter from this burn alone,
   averaged over a few minutes. Each place has its own. Smoke that's already in the air isn't added.
 - **Which hours does a start need a forecast for?** Every hour in which its smoke is followed, which

@@ -1,9 +1,9 @@
 # Prairie Burn Smoke Planner
 
 `burnplan` compares days and starting times for a prairie burn. It releases a puff of smoke in each
-minute that a unit burns, lets the puffs drift and spread with the hourly forecast, and adds them up
-at every home, school and road, in the forecast's wind and with the wind shifted either way. It
-ranks the starts, and shows which place limits each one.
+minute that a unit burns, lets the puffs drift and spread with the hourly forecast, and finds where
+they add up to the most of a limit, among every home, school and road, in the forecast's wind and
+with the wind shifted either way. It ranks the starts, and shows which place limits each one.
 
 It's a planning estimate for the burn leader. It assumes flat, open ground and one wind for the whole
 area, and hasn't been compared with measured smoke. It leaves out smoke that settles along creeks at
@@ -36,8 +36,9 @@ after the burn. A clockwise shift turns a west wind toward a northwest one.
 | `--follow` | 120 | Fewest minutes to follow smoke after the last unit is out |
 
 It exits with 0 after any report, even one with no favorable start, with 2 for a mistake in a file or
-an option, and with 3 if the report couldn't be written. The example takes 0.03 seconds. A week of
-starts for 8 units, 2,000 homes and 20 roads takes about 12 seconds on four cores, in 30 MB.
+an option, and with 3 if the report couldn't be written. The example takes about 0.01 seconds. A
+week of starts every 15 minutes, for 8 units, 2,000 homes and 20 roads, takes 0.1 to 0.2 seconds on
+four cores, in 19 MB. test/week.awk writes those files.
 
 ## The files
 
@@ -65,6 +66,23 @@ They're CSV, with every column below. Copy the ones in example/, whose numbers a
 | `end_latitude`, `end_longitude` | The road's other end. Leave both empty for a home. |
 | `limit_ug_m3` | The most smoke that this burn may add there, in whole µg/m³ |
 
+## How it works
+
+The **plain simulation** (`simulation` and `rating`) defines the answer. It adds up every puff at
+every place, in every wind and minute. The command gets the same ratings from a **search**, which is
+a few hundred times faster on a large burn:
+
+- `following` decides how long a start's smoke is followed, and so whether it can be rated.
+- `tree` groups every point in every wind into boxes.
+- `sky` holds the puffs that neighboring starts share, and `smoke` is one start's part of them.
+- `bounds` adds up, with SIMD, the most smoke that could be in each box.
+- `search` opens the box with the highest bound, until none could match the worst reading so far.
+- `sums` adds up the puffs exactly at the few points that are left.
+
+It gains least when thousands of points nearly tie, as when the smoke just misses them all, or
+covers them evenly for a long `--average`. A small run of that kind can be slower than the plain
+simulation.
+
 ## What's proved, and what's tested
 
 Proved, for every input:
@@ -72,15 +90,23 @@ Proved, for every input:
 - A unit's smoke is its fuel estimate's, rounded up to a whole gram. Its puffs add up to exactly
   that, and differ by at most a gram.
 - The list of winds has the forecast's own, each step either way, and both of the widest shifts.
+- Each start that's tried is either ranked or set apart as not rated. The ranking is in order of the
+  share of the limit.
+
+Proved of the plain simulation, which the command doesn't run:
+
 - A start is judged favorable exactly when its smoke was followed to the end, and the peak that was
   worked out for every place in every listed wind is within that place's limit.
 - A start is rated only if there's a forecast for every minute that its smoke was followed, and for
   the whole burn and the `--follow` time after it.
-- Each start that's tried is either ranked or set apart as not rated. The ranking is in order of the
-  share of the limit, and no place or wind has a larger share than the one that's chosen as limiting.
+- No place or wind has a larger share of its limit than the one that's chosen as limiting.
 
 Only tested:
 
+- That the search gives each start the plain simulation's rating. The report keeps those three rules
+  only if it does. The two are compared to the nanogram on generated burns, each bound is compared
+  with the smoke that it covers, and test/week.sh checks a whole week's report against the plain
+  simulation's.
 - The peaks themselves: releasing the puffs, their drift and spread, turning the wind, the SIMD sum
   and the averages. They're compared with a slow, plain version on generated burns, to 0.02%, and a
   steady burn is compared with the textbook's Gaussian plume, to 2%.

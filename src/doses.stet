@@ -1,4 +1,4 @@
-// The hot loop: adds up every puff at every point, many points at a time.
+// The plain simulation's sum: every puff at every point, many points at a time.
 import math { tau }
 import ./geo { Offset }
 

@@ -1,4 +1,7 @@
 // Follows the smoke from one starting time, until it has gone or the forecast runs out.
+//
+// This is the plain simulation, which defines the answer. The command runs `search` in its place,
+// and the tests compare the two.
 import ./averages { Averages, Span }
 import ./clock { Minute }
 import ./doses { Sample, lanes }

@@ -1,7 +1,6 @@
 #!/bin/sh
 # Runs the built program, $PROGRAM, on a whole neighborhood's burn: 8 units, 2,000 homes, 20 roads
-# and a week of forecast, with a start in every hour. On four cores, that takes about 12 seconds
-# with an optimized build, and 6 minutes with a development one.
+# and a week of forecast, with a start in every hour.
 set -eu
 
 awk 'BEGIN {
@@ -37,8 +36,8 @@ awk 'BEGIN {
 "$PROGRAM" units.csv forecast.csv places.csv > report
 grep -qx 'Starts: 15 favorable, 147 over a limit, 6 not rated' report || { head report; exit 1; }
 
-# Without the other 2,019 places, no block is shared or skipped in the same way. The best start's
-# limiting place still has to get the same smoke in the same wind.
+# Without the other 2,019 places, the search takes another course. The best start's limiting place
+# still has to get the same smoke in the same wind.
 best=$(awk '/^All rated starts/ { getline; getline; $1 = ""; print }' report)
 name=$(echo "$best" | awk '{ print $8, $9 }')
 grep -e '^name,' -e "^$name," places.csv > alone.csv
