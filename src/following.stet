@@ -2,13 +2,28 @@
 import ./clock { Minute }
 import ./plume { Air }
 import ./simulation { Scenario }
+import ./site { View }
 import ./trail { Trail }
-import ./wide { lanes }
+import ./wide { Wide, lanes }
 
 pub type Following = followed(minutes: Size) | no_forecast(hour: Minute)
 
 // Ends as `Scenario.run` does.
 pub fn follow(scenario: Scenario, start: Minute) -> Following {
+  claim if result is :followed(minutes) {
+    scenario.covers_burn(start) and scenario.forecast.covers_all(start, start + minutes)
+  }
+
+  claim if result is :no_forecast(hour) { scenario.forecast.is_first_gap(start, hour) }
+
+  // It only stops when no puff of any unit is left to pass the places.
+  claim if result is :followed(minutes) { last find_straggler(now: start + minutes) returned none }
+  claim before find_straggler(fires, puffs, now, _) {
+    are_fires_of(scenario.site.views, fires)
+      and puffs.first == start
+      and puffs.hour < now <= puffs.hour + 60
+  }
+
   views = scenario.site.views
   fire_minutes =
     views.map(view => view.unit.out_after_minutes()).max() else panic("a site has a unit")
@@ -27,8 +42,14 @@ pub fn follow(scenario: Scenario, start: Minute) -> Following {
 
   var straggler = Straggler { fire: 0, row: 0 }
   loop {
+    invariant puffs.first == start and puffs.hour % 60 == 0 and puffs.hour >= first_hour
+    invariant scenario.forecast.covers_all(start, puffs.hour + 60)
+    invariant straggler.is_among(fires)
+
     next_hour = puffs.hour + 60
     for now in max(earliest_end, puffs.hour + 1)..next_hour + 1 {
+      invariant straggler.is_among(fires)
+
       straggler = find_straggler(fires, puffs, now, straggler) else return :followed(now - start)
     }
 
@@ -40,18 +61,67 @@ pub fn follow(scenario: Scenario, start: Minute) -> Following {
 // A unit's puffs are the trail's `lit..out`, and every place is within `radius` of it.
 data Fire { first_width: F64, radius: F64, lit: Size, out: Size }
 
+spec fn are_fires_of(views: [View], fires: [Fire]) -> Bool {
+  fires.size == views.size and every i, view in views {
+    fires[i].lit == view.unit.lit_after_minutes
+      and fires[i].out == view.unit.lit_after_minutes + view.unit.burn_minutes
+      and identical(fires[i].radius, view.radius)
+      and identical(fires[i].first_width, view.unit.first_width())
+  }
+}
+
 // A row with a puff that hadn't passed the places. `row` counts back from its fire's last.
 data Straggler { fire: Size, row: Size }
+
+spec fn Straggler.is_among(self, fires: [Fire]) -> Bool {
+  @fire < fires.size and @row < fires[@fire].row_count()
+}
+
+spec fn Fire.last_row(self) -> Int { (@out - 1) / lanes }
+spec fn Fire.row_count(self) -> Int { @last_row() + 1 - @lit / lanes }
+
+// Have all of the fire's puffs in these rows passed? They count back from its last.
+spec fn have_passed(puffs: Trail, from: Int, end: Int, now: Minute, fire: Fire) -> Bool {
+  every puff in fire.lit..fire.out {
+    if from <= fire.last_row() - puff / lanes < end { is_beyond(puffs, puff, now, fire) }
+  }
+}
+
+spec fn is_beyond(puffs: Trail, puff: Size, now: Minute, fire: Fire) -> Bool {
+  (clearances(puffs, puff / lanes, now, fire) returns _)
+    and clearances(puffs, puff / lanes, now, fire)[puff % lanes] > 0.0
+}
 
 // Returns one that hasn't passed when the minute `now` begins. The search goes round from the last
 // one that was found, since that's nearly always still there.
 simd fn find_straggler(fires: [Fire], puffs: Trail, now: Minute, last: Straggler) -> Straggler? {
+  proved require last.is_among(fires)
+  claim if result is some(found) { found.is_among(fires) }
+  claim (result is none) == every fire in fires {
+    every puff in fire.lit..fire.out { is_beyond(puffs, puff, now, fire) }
+  }
+
   var index = last.fire
   for turn in 0..fires.size + 1 {
+    invariant turn > fires.size
+      or index == last.fire + turn
+      or index == last.fire + turn - fires.size
+    invariant 0 <= index < fires.size
+    invariant every i, fire in fires {
+      if last.fire < i < last.fire + turn or i + fires.size < last.fire + turn {
+        have_passed(puffs, 0, fire.row_count(), now, fire)
+      }
+    }
+
+    invariant turn == 0
+      or have_passed(puffs, last.row, fires[last.fire].row_count(), now, fires[last.fire])
+
     fire = fires[index]
     (oldest, youngest) = (fire.lit / lanes, (fire.out - 1) / lanes)
     from = if turn == 0 { last.row } else { 0 }
     for row in from..(if turn == fires.size { last.row } else { youngest + 1 - oldest }) {
+      invariant have_passed(puffs, from, row, now, fire)
+
       if not has_passed(puffs, youngest - row, now, fire) { return Straggler { fire: index, row } }
     }
 
@@ -61,9 +131,24 @@ simd fn find_straggler(fires: [Fire], puffs: Trail, now: Minute, last: Straggler
   none
 }
 
-// Are the fire's puffs in this row all beyond the places, and would they stay beyond if this
-// weather went on?
+// Have all of the fire's puffs in this row passed the places?
 inline fn has_passed(puffs: Trail, index: Size, now: Minute, fire: Fire) -> Bool {
+  claim result == every puff in fire.lit..fire.out {
+    if puff / lanes == index { is_beyond(puffs, puff, now, fire) }
+  }
+
+  (lit, out) = (fire.lit - index * lanes, fire.out - index * lanes)
+  clear = clearances(puffs, index, now, fire)
+  prove every k in 0..lanes {
+    is_beyond(puffs, index * lanes + k, now, fire) == (clear[k] > 0.0)
+  }
+
+  not wide.any_lane(k => (lit <= k) & (k < out) & (not (clear[k] > 0.0)))
+}
+
+// A lane is above 0 if its puff is beyond the places, and would stay beyond if this weather went
+// on.
+inline fn clearances(puffs: Trail, index: Size, now: Minute, fire: Fire) -> Wide {
   (row, drift, curves) = (puffs.rows[index], puffs.air.drift, trail.curves(puffs.air.stability))
   (into_hour, oldest) = (F64(now - puffs.hour), F64(now - puffs.first - index * lanes))
   per_square = 1.0 / drift.dot(drift)
@@ -85,8 +170,6 @@ inline fn has_passed(puffs: Trail, index: Size, now: Minute, fire: Fire) -> Bool
     passed[k] = (variance * wide.inverse_root(variance)).mul_add(plume.passing_widths, fire.radius)
   }
 
-  (lit, out) = (F64(fire.lit - index * lanes), F64(fire.out - index * lanes))
-  not wide.any_lane(
-    k => (lit <= F64(k)) & (F64(k) < out) & (not (nearest[k] > passed[k] * passed[k]))
-  )
+  for k in 0..lanes { nearest[k] -= passed[k] * passed[k] }
+  nearest
 }

@@ -71,3 +71,12 @@ pub spec fn Forecast.covers(self, minute: Int) -> Bool {
   hour = minute.floor_div(60) * 60
   @hours.has(hour) and @hours[hour] is not none
 }
+
+pub spec fn Forecast.covers_all(self, from: Int, end: Int) -> Bool {
+  every minute in from..end { @covers(minute) }
+}
+
+// Is this the first hour without a forecast, counting from the one that has `from`?
+pub spec fn Forecast.is_first_gap(self, from: Int, hour: Int) -> Bool {
+  hour % 60 == 0 and hour > from - 60 and not @covers(hour) and @covers_all(from, hour)
+}

@@ -32,12 +32,12 @@ pub spec fn Scenario.covers_burn(self, start: Int) -> Bool {
 pub fn Scenario.run(self, start: Minute) -> Outcome {
   claim if result is :followed(minutes, peaks) {
     @covers_burn(start)
-      and (every minute in start..start + minutes { @forecast.covers(minute) })
+      and @forecast.covers_all(start, start + minutes)
       and peaks.size == @site.shifts.size
       and (every in_wind in peaks { in_wind.size == @site.places.size })
   }
 
-  claim if result is :no_forecast(hour) { hour > start - 60 and not @forecast.covers(hour) }
+  claim if result is :no_forecast(hour) { @forecast.is_first_gap(start, hour) }
 
   fire_minutes =
     @site.views.map(view => view.unit.out_after_minutes()).max() else panic("a site has a unit")
