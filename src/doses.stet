@@ -52,7 +52,13 @@ inline fn Bounds.touches(self, other: Bounds) -> Bool {
 // A point for each lane. The closer they are to each other, the more samples can be skipped.
 pub type Block { east: Row, north: Row, bounds: Bounds }
 
+pub spec fn Block.has_lane(self, k: Int, point: Offset) -> Bool {
+  0 <= k < lanes and identical(@east[k], F32(point.east)) and identical(@north[k], F32(point.north))
+}
+
 pub fn Block.new(points: [Offset; lanes]) -> Block {
+  claim every k, point in points { result.has_lane(k, point) }
+
   var block = Block { east: [0.0; lanes], north: [0.0; lanes], bounds: Bounds {} }
   for k, point in points {
     block.east[k] = F32(point.east)

@@ -92,18 +92,21 @@ pub inline fn Frame.offset_to(self, position: Position, direction: Direction) ->
 // Returns points along a line, with both of its ends. `spacing` gives the meters from each point to
 // the next, and has to be positive.
 pub fn points_along(from: Position, to: Position, spacing: fn(Position) -> F64) -> List<Position> {
+  claim result.size >= 2 and identical(result[0], from) and identical(result[result.size - 1], to)
+
   rise = to.latitude - from.latitude
   run = (to.longitude - from.longitude + 180.0).floor_mod(360.0) - 180.0  // Go the short way round.
-  var points = List<Position>(), done = 0.0
-  while done < 1.0 {
-    point = Position {
-      latitude: from.latitude + rise * done,
-      longitude: from.longitude + run * done,
-    }
-
-    points.push(point)
+  var points: List<Position> = [from]
+  var done = 0.0
+  loop {
+    point = points[points.size - 1]
     degrees = rise.hypot(run * point.latitude.to_radians().cos())
     done += spacing(point) / (degrees.to_radians() * earth_radius_meters)
+    if not (done < 1.0) { break }
+    points.push(Position {
+      latitude: from.latitude + rise * done,
+      longitude: from.longitude + run * done,
+    })
   }
 
   points.push(to)

@@ -38,6 +38,9 @@ pub fn read(text: Str) -> List<Place> {
 
 // Returns the points at which smoke is added up. `spacing` gives the meters between a road's.
 pub fn Place.points(self, spacing: fn(Position) -> F64) -> List<Position> {
+  claim result.size > 0 and identical(result[0], @position)
+  claim if @end is some(end) { identical(result[result.size - 1], end) }
+
   end = @end else return [@position]
   geo.points_along(@position, end, spacing)
 }

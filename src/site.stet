@@ -23,6 +23,18 @@ pub type Site {
   pub readonly views: List<View>,
   pub readonly points: List<Point>,
 }
+  claim @views.size > 0 and @places.size > 0
+  claim every point in @points { point.place < @places.size }
+
+  // No place is left out, and a road has both of its ends.
+  claim every i, place in @places {
+    has_point(@points, i, place.position)
+      and (if place.end is some(end) { has_point(@points, i, end) })
+  }
+
+spec fn has_point(points: [Point], place: Int, position: Position) -> Bool {
+  any point in points { point.place == place and identical(point.position, position) }
+}
 
 pub data Point { place: Size, position: Position, direction: Direction }
 
@@ -89,17 +101,29 @@ pub fn View.locate(self, point: Point, shift: Shift) -> Offset {
 // Lays out the points in each wind for the plain simulation. In every view, the same lane of the
 // same block is the same point in the same wind.
 pub fn Site.blocks(self, view: View) -> List<Block> {
-  var blocks = List<Block>()
-  for shift in @shifts {
-    for group in @points.chunks(lanes) {
-      // The last block is filled with repeats.
-      var turned = [view.locate(group[0], shift); lanes]
-      for k, point in group { turned[k] = view.locate(point, shift) }
-      blocks.push(Block.new(turned))
+  claim result.size == @block_count()
+  claim every wind, shift in @shifts {
+    every i, point in @points {
+      result[@block_of(wind, i)].has_lane(i % lanes, view.locate(point, shift))
     }
   }
 
-  blocks
+  per_wind = @points.size.ceil_div(lanes)
+  List.filled_by(@block_count(), b => @block(view, b / per_wind, b % per_wind))
+}
+
+// The last block in a wind is filled with repeats.
+fn Site.block(self, view: View, wind: Size, index: Size) -> Block {
+  var turned = [Offset { east: 0.0, north: 0.0 }; lanes]
+  for k in 0..lanes {
+    turned[k] = view.locate(@points[min(index * lanes + k, @points.size - 1)], @shifts[wind])
+  }
+
+  Block.new(turned)
+}
+
+fn Site.block_of(self, wind: Size, point: Size) -> Size {
+  wind * @points.size.ceil_div(lanes) + point / lanes
 }
 
 pub fn Site.block_count(self) -> Size { @shifts.size * @points.size.ceil_div(lanes) }
@@ -109,19 +133,48 @@ pub fn Site.block_count(self) -> Size { @shifts.size * @points.size.ceil_div(lan
 pub fn Site.worst_points(self, micrograms: [[F64; lanes]]) -> List<List<Nanograms>> {
   claim result.size == @shifts.size
   claim every in_wind in result { in_wind.size == @places.size }
+  claim every wind, in_wind in result { @are_worst(micrograms, wind, @points.size, in_wind) }
 
   var by_wind = List<List<Nanograms>>()
   for wind in 0..@shifts.size {
+    invariant by_wind.size == wind
+    invariant every done, in_wind in by_wind { @are_worst(micrograms, done, @points.size, in_wind) }
+
     var worst = List<Nanograms>.filled(@places.size, 0)
     for index, point in @points {
-      at = wind * @points.size.round_up(lanes) + index
-      nanograms = (micrograms[at / lanes][at % lanes] * 1000.0).ceil()
-      whole = nanograms.to_int(0, 1 << 56) else panic("smoke is a finite amount")
-      worst[point.place] = max(worst[point.place], whole)
+      invariant @are_worst(micrograms, wind, index, worst)
+
+      worst[point.place] = max(worst[point.place], @smoke_at(micrograms, wind, index))
     }
 
     by_wind.push(worst)
   }
 
   by_wind
+}
+
+// Does each place have the highest smoke of its own points, among the first `count`?
+spec fn Site.are_worst(
+  self,
+  micrograms: [[F64; lanes]],
+  wind: Size,
+  count: Int,
+  worst: [Nanograms],
+) -> Bool {
+  worst.size == @places.size
+    and count <= @points.size
+    and (every i in 0..count {
+      (@smoke_at(micrograms, wind, i) returns _)
+        and @smoke_at(micrograms, wind, i) <= worst[@points[i].place]
+    })
+    and every place, smoke in worst {
+      smoke == 0 or any i in 0..count {
+        @points[i].place == place and smoke == @smoke_at(micrograms, wind, i)
+      }
+    }
+}
+
+fn Site.smoke_at(self, micrograms: [[F64; lanes]], wind: Size, point: Size) -> Nanograms {
+  row = micrograms[@block_of(wind, point)]
+  (row[point % lanes] * 1000.0).ceil().to_int(0, 1 << 56) else panic("smoke is a finite amount")
 }
