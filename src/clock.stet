@@ -3,15 +3,16 @@ import time
 
 // Minutes since the start of 1970.
 pub type Minute = Int
+pub type OnTheHour = Minute where it % 60 == 0
 
 const minutes_per_day = 24 * 60
 const weekdays: [Str; 7] = ["Mon", "Tue", "Wed", "Thu", "Fri", "Sat", "Sun"]
 
-pub fn at(date: time.Date, hour: time.Hour) -> Minute {
+pub fn at(date: time.Date, hour: time.Hour) -> OnTheHour {
   date.day_number() * minutes_per_day + hour * 60
 }
 
-pub fn start_of_hour(minute: Minute) -> Minute { minute - minute.floor_mod(60) }
+pub fn start_of_hour(minute: Minute) -> OnTheHour { minute - minute.floor_mod(60) }
 
 pub fn date(minute: Minute) -> time.Date {
   time.Date.from_day_number(minute.floor_div(minutes_per_day))

@@ -1,7 +1,7 @@
 // The hourly forecast, which may have gaps.
 import csv
 import time
-import ./clock { Minute }
+import ./clock { Minute, OnTheHour }
 import ./sheet
 
 // Pasquill's classes, from A for the most turbulent air to F for the most stable.
@@ -44,10 +44,10 @@ fn Row.weather(self) -> Weather? {
 }
 
 // Each key is the first minute of an hour that the file has a row for.
-pub data Forecast { hours: Map<Minute, Weather?> }
+pub data Forecast { hours: Map<OnTheHour, Weather?> }
 
 pub fn read(text: Str) -> Forecast {
-  var hours = Map<Minute, Weather?>()
+  var hours = Map<OnTheHour, Weather?>()
   sheet.each_row<Row>(text, (row, line) => {
     hour = clock.at(row.date, row.hour)
     if hours.has(hour) {
@@ -66,6 +66,8 @@ pub fn Forecast.at(self, minute: Minute) -> Weather? {
 
   try @hours.get(clock.start_of_hour(minute))
 }
+
+pub spec fn Forecast.lists(self, minute: Int) -> Bool { @hours.has(minute.floor_div(60) * 60) }
 
 pub spec fn Forecast.covers(self, minute: Int) -> Bool {
   hour = minute.floor_div(60) * 60

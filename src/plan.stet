@@ -11,19 +11,67 @@ pub type Interval = Int where 1 <= it <= 1440
 // Each day's starts are this many minutes apart, from `earliest` through `latest`.
 pub data Schedule { earliest: time.TimeOfDay, latest: time.TimeOfDay, every_minutes: Interval }
 
+// Is this minute one of its day's starts? The first is the first whole minute from `earliest` on.
+spec fn Schedule.has(self, minute: Int) -> Bool {
+  opaque
+
+  ms = minute.floor_mod(24 * 60) * 60_000
+  @earliest.ms_since_midnight() <= ms <= @latest.ms_since_midnight()
+    and (ms - @earliest.ms_since_midnight()) / 60_000 % @every_minutes == 0
+}
+
+spec fn Schedule.are_all_in(self, starts: [Minute], from: Int, end: Int) -> Bool {
+  every minute in from..end {
+    if @has(minute) { starts.has(minute) }
+  }
+}
+
+spec fn is_rising(starts: [Minute]) -> Bool {
+  every j in 0..starts.size {
+    every i in 0..j { starts[i] < starts[j] }
+  }
+}
+
 // Returns, in order, the starts that fall in an hour that the forecast has a row for.
 pub fn Schedule.starts(self, forecast: Forecast) -> List<Minute> {
-  first = @earliest.ms_since_midnight().ceil_div(60_000)
-  last = @latest.ms_since_midnight() / 60_000
+  claim is_rising(result)
+  claim every start in result { @has(start) and forecast.lists(start) }
+  claim every hour, _ in forecast.hours { @are_all_in(result, hour, hour + 60) }
+
+  hours = forecast.hours.keys().sorted()
+  prove every j in 0..hours.size {
+    every i in 0..j { hours[i] + 60 <= hours[j] }
+  }
+
   var starts = List<Minute>()
-  for hour in forecast.hours.keys().sorted() {
+  for done, hour in hours {
+    invariant is_rising(starts)
+    invariant every start in starts {
+      @has(start) and forecast.lists(start) and done > 0 and start < hours[done - 1] + 60
+    }
+
+    invariant every i in 0..done { @are_all_in(starts, hours[i], hours[i] + 60) }
+
     for minute in hour..hour + 60 {
-      of_day = clock.since_midnight(minute)
-      if first <= of_day <= last and (of_day - first) % @every_minutes == 0 { starts.push(minute) }
+      invariant is_rising(starts)
+      invariant every start in starts { @has(start) and forecast.lists(start) and start < minute }
+      invariant every i in 0..done { @are_all_in(starts, hours[i], hours[i] + 60) }
+      invariant @are_all_in(starts, hour, minute)
+
+      if @is_start(minute) { starts.push(minute) }
     }
   }
 
   starts
+}
+
+fn Schedule.is_start(self, minute: Minute) -> Bool {
+  claim result == @has(minute)
+
+  first = @earliest.ms_since_midnight().ceil_div(60_000)
+  last = @latest.ms_since_midnight() / 60_000
+  of_day = clock.since_midnight(minute)
+  first <= of_day <= last and (of_day - first) % @every_minutes == 0
 }
 
 pub data Ranked { start: Minute, worst: Reading }

@@ -29,19 +29,40 @@ spec fn is_within_every_limit(site: Site, peaks: [List<Nanograms>]) -> Bool {
   }
 }
 
-// Is this a real reading of the place and wind that it names, with none that has a larger share?
-spec fn is_worst(site: Site, peaks: [List<Nanograms>], worst: Reading) -> Bool {
-  is_real = worst.place < site.places.size
-    and worst.limit == site.places[worst.place].limit
-    and any wind in 0..site.shifts.size {
-      worst.shift == site.shifts[wind] and worst.smoke == peaks[wind][worst.place]
-    }
+// Does it name one of the places, with that place's own limit, and one of the tested winds?
+pub spec fn Reading.is_at(self, site: Site) -> Bool {
+  @place < site.places.size and @limit == site.places[@place].limit and site.shifts.has(@shift)
+}
 
-  is_real and every wind in 0..site.shifts.size {
-    every place in 0..site.places.size {
-      peaks[wind][place] <= worst.share() * site.places[place].limit
+// Is this the reading of the place that it names, in this wind? And is each share that comes before
+// it smaller, in an earlier wind or at an earlier place?
+spec fn is_first_so_high(site: Site, peaks: [List<Nanograms>], wind: Int, worst: Reading) -> Bool {
+  worst.is_at(site)
+    and 0 <= wind < site.shifts.size
+    and worst.shift == site.shifts[wind]
+    and worst.smoke == peaks[wind][worst.place]
+    and are_at_most(site, peaks, wind, worst.place, worst.share() - 1)
+}
+
+// Is every share that comes before this wind and place at most `share`?
+spec fn are_at_most(
+  site: Site,
+  peaks: [List<Nanograms>],
+  wind: Int,
+  place: Int,
+  share: Int,
+) -> Bool {
+  every w in 0..site.shifts.size {
+    every p in 0..site.places.size {
+      if w < wind or (w == wind and p < place) { peaks[w][p] <= share * site.places[p].limit }
     }
   }
+}
+
+// Is this a real reading, with none that has a larger share, and the first of any that tie?
+spec fn is_worst(site: Site, peaks: [List<Nanograms>], worst: Reading) -> Bool {
+  (any wind in 0..site.shifts.size { is_first_so_high(site, peaks, wind, worst) })
+    and are_at_most(site, peaks, site.shifts.size, 0, worst.share())
 }
 
 pub fn rate(scenario: Scenario, start: Minute) -> Rating {
@@ -66,10 +87,20 @@ fn worst_reading(site: Site, peaks: [List<Nanograms>]) -> Reading {
   claim is_worst(site, peaks, result)
 
   var worst = reading(site, peaks, 0, 0)
+  spec var worst_wind = 0
   for wind in 0..peaks.size {
+    invariant is_first_so_high(site, peaks, worst_wind, worst)
+    invariant are_at_most(site, peaks, wind, 0, worst.share())
+
     for place in 0..site.places.size {
+      invariant is_first_so_high(site, peaks, worst_wind, worst)
+      invariant are_at_most(site, peaks, wind, place, worst.share())
+
       next = reading(site, peaks, wind, place)
-      if next.share() > worst.share() { worst = next }
+      if next.share() > worst.share() {
+        worst = next
+        spec worst_wind = wind
+      }
     }
   }
 

@@ -5,6 +5,15 @@ pub type Shift = Int where -180 <= it <= 180
 pub type Widest = Int where 0 <= it <= 180
 pub type Step = Int where 1 <= it <= 180
 
+// A tie goes to the smaller shift, and then to the counterclockwise one.
+pub spec fn comes_before(a: Int, b: Int) -> Bool { a.abs() < b.abs() or (a == -b and a < 0) }
+
+pub spec fn are_in_order(tested: [Shift]) -> Bool {
+  every j in 0..tested.size {
+    every i in 0..j { comes_before(tested[i], tested[j]) }
+  }
+}
+
 // Returns the forecast's own wind, and then each step either way, out to the widest shift.
 pub fn shifts(widest: Widest, step: Step) -> List<Shift> {
   claim result.has(0) and result.has(-widest) and result.has(widest)
@@ -13,6 +22,7 @@ pub fn shifts(widest: Widest, step: Step) -> List<Shift> {
   }
 
   claim every shift in result { -widest <= shift <= widest }
+  claim are_in_order(result)
 
   var tested: List<Shift> = [0]
   for degrees in 1..widest + 1 {
