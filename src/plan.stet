@@ -2,7 +2,7 @@
 import time
 import ./clock { Minute }
 import ./forecast { Forecast }
-import ./rating { Reading }
+import ./rating { Rating, Reading }
 import ./search
 import ./simulation { Scenario }
 
@@ -85,19 +85,68 @@ pub fn make(scenario: Scenario, starts: [Minute]) -> Plan {
     rating.rate(scenario, entry.start) == :rated(entry.worst)
   }
 
-  claim every i in 1..result.ranked.size {
-    result.ranked[i - 1].worst.share() <= result.ranked[i].worst.share()
+  claim every entry in result.ranked {
+    search.is_founded(scenario, entry.start, :rated(entry.worst))
   }
 
-  claim result.ranked.size + result.unrated.size == starts.size
-  claim every start in starts {
-    (any entry in result.ranked { entry.start == start })
-      or (any entry in result.unrated { entry.start == start })
+  claim every entry in result.unrated {
+    scenario.forecast.is_first_gap(entry.start, entry.missing_hour)
   }
 
-  ratings = search.rate_all(scenario, starts)
+  claim has_each(result.ranked, result.unrated, starts)
+  claim is_best_first(result.ranked, starts)
+
+  rank(starts, search.rate_all(scenario, starts))
+}
+
+spec fn has_each(ranked: [Ranked], unrated: [Unrated], starts: [Minute]) -> Bool {
+  ranked.size + unrated.size == starts.size and every start in starts {
+    (any entry in ranked { entry.start == start })
+      or (any entry in unrated { entry.start == start })
+  }
+}
+
+// Do smaller shares come first? If the starts were in order of time, so are those that tie.
+spec fn is_best_first(ranked: [Ranked], starts: [Minute]) -> Bool {
+  every j in 0..ranked.size {
+    every i in 0..j {
+      (earlier, later) = (ranked[i].worst.share(), ranked[j].worst.share())
+      earlier < later
+        or (earlier == later and if is_rising(starts) { ranked[i].start < ranked[j].start })
+    }
+  }
+}
+
+// Each start keeps its own rating.
+pub fn rank(starts: [Minute], ratings: [Rating]) -> Plan {
+  require ratings.size == starts.size
+  claim has_each(result.ranked, result.unrated, starts)
+  claim is_best_first(result.ranked, starts)
+  claim every entry in result.ranked {
+    any i, start in starts { entry.start == start and ratings[i] == :rated(entry.worst) }
+  }
+
+  claim every entry in result.unrated {
+    any i, start in starts {
+      entry.start == start and ratings[i] == :no_forecast(entry.missing_hour)
+    }
+  }
+
   var ranked = List<Ranked>(), unrated = List<Unrated>()
   for i, start in starts {
+    invariant has_each(ranked, unrated, starts[..i])
+    invariant every entry in ranked {
+      any j in 0..i {
+        entry.start == starts[j] and ratings[j] == :rated(entry.worst)
+      }
+    }
+
+    invariant if is_rising(starts) {
+      every k in 0..ranked.size {
+        every j in 0..k { ranked[j].start < ranked[k].start }
+      }
+    }
+
     match ratings[i] {
       :rated(worst) => ranked.push(Ranked { start, worst })
       :no_forecast(missing_hour) => unrated.push(Unrated { start, missing_hour })

@@ -25,16 +25,42 @@ import ./wide { Row, lanes }
 const run_count = 24
 const shortest_run = 4
 
+// Is a rated start's smoke followed to its end through hours that all have a forecast, and is its
+// reading at one of the places? Does any other start really run into a missing hour? This doesn't
+// say that the reading has the right smoke, or that it's the worst.
+pub spec fn is_founded(scenario: Scenario, start: Minute, rated: Rating) -> Bool {
+  match rated {
+    :rated(worst) => worst.is_at(scenario.site)
+      and scenario.covers_burn(start)
+      and (following.follow(scenario, start) returns _)
+      and following.follow(scenario, start) is :followed(minutes)
+      and scenario.forecast.covers_all(start, start + minutes)
+    :no_forecast(hour) => scenario.forecast.is_first_gap(start, hour)
+  }
+}
+
 // Returns each start's rating.
 pub fn rate_all(scenario: Scenario, starts: [Minute]) -> List<Rating> {
+  claim result.size == starts.size
+  claim every i, start in starts { is_founded(scenario, start, result[i]) }
+
   tree = Tree.new(scenario.site)
-  runs = starts.chunks(max(starts.size.ceil_div(run_count), shortest_run)).list()
-  ratings = parallel.map(runs, run => {
-    var search = Search.new(scenario, tree, run.max() else panic("a run has a start"))
-    run.map(start => search.rate(start))
+  length = max(starts.size.ceil_div(run_count), shortest_run)
+  runs = parallel.filled_by(starts.size.ceil_div(length), run => {
+    rate_run(scenario, tree, starts[run * length..min((run + 1) * length, starts.size)])
   })
 
-  ratings.flatten()
+  List.filled_by(starts.size, i => runs[i / length][i % length])
+}
+
+fn rate_run(scenario: Scenario, tree: Tree, starts: [Minute]) -> List<Rating> {
+  claim result.size == starts.size
+  claim every i, start in starts { is_founded(scenario, start, result[i]) }
+
+  var search = Search.new(scenario, tree, starts.max() else panic("a run has a start"))
+  var ratings = List<Rating>()
+  for start in starts { ratings.push(search.rate(start)) }
+  ratings
 }
 
 // With a quarter, no average that needs a minute of it has a larger share anywhere in the node.
@@ -69,6 +95,7 @@ type Search {
   boxes: List<Box>,
   spots: Family,
 }
+  claim if @worst is some(worst) { worst.reading.is_at(@scenario.site) }
 
 fn Search.new(scenario: Scenario, tree: Tree, last_start: Minute) -> Search {
   views = scenario.site.views
@@ -84,6 +111,8 @@ fn Search.new(scenario: Scenario, tree: Tree, last_start: Minute) -> Search {
 }
 
 fn Search.rate(edit self, start: Minute) -> Rating {
+  claim is_founded(@scenario, start, result)
+
   match following.follow(@scenario, start) {
     :followed(minutes) => :rated(@worst_reading(start, minutes))
     :no_forecast(hour) => :no_forecast(hour)
@@ -91,6 +120,8 @@ fn Search.rate(edit self, start: Minute) -> Rating {
 }
 
 fn Search.worst_reading(edit self, start: Minute, minutes: Size) -> Reading {
+  claim result.is_at(@scenario.site)
+
   @sky.cover(@scenario, start, start + minutes)
   @smoke.begin(@sky, start, start + minutes)
   @suspects.clear()
