@@ -11,9 +11,11 @@ import ./bounds { Nearby }
 import ./boxes { Box }
 import ./clock { Minute }
 import ./following
+import ./leads { Lead, Leads }
 import ./rating { Rating, Reading }
 import ./samples { quarter_minutes }
 import ./simulation { Scenario }
+import ./site { Site }
 import ./sky { Sky }
 import ./smoke { Smoke }
 import ./sums { Sums }
@@ -63,17 +65,32 @@ fn rate_run(scenario: Scenario, tree: Tree, starts: [Minute]) -> List<Rating> {
   ratings
 }
 
-// With a quarter, no average that needs a minute of it has a larger share anywhere in the node.
-// Without one, the node is a suspect, and that's the share of its highest average so far.
-data Lead { share: F32, tie: u32, node: Node, quarter: u32? }
-
-// The bits of a positive float are in the same order as its value.
-inline fn Lead.strength(self) -> u64 { u64(@share.bits()) << 32 | u64(~@tie) }
-
-inline fn is_stronger(a: Lead, b: Lead) -> Bool { a.strength() > b.strength() }
-
 // The worst reading so far. Its average began in the quarter that begins at `begins`.
-data Finding { reading: Reading, tie: u32, node: Node, begins: Minute }
+data Finding { reading: Reading, wind: Size, tie: u32, node: Node, begins: Minute }
+
+spec fn Finding.is_at(self, site: Site) -> Bool {
+  @reading.is_at(site)
+    and @wind < site.shifts.size
+    and @reading.shift == site.shifts[@wind]
+    and @tie == @wind * site.places.size + @reading.place
+}
+
+// The larger share is named. A tie goes to the earlier wind, then to the earlier place, and then to
+// a road's smokier point.
+spec fn Finding.displaces(self, other: Finding) -> Bool {
+  (mine, theirs) = (@reading, other.reading)
+  if mine.share() != theirs.share() { return mine.share() > theirs.share() }
+  if @wind != other.wind { return @wind < other.wind }
+  if mine.place != theirs.place { return mine.place < theirs.place }
+  mine.smoke > theirs.smoke
+}
+
+// Is there smoke, within the lead's share and its tie? A float is exact only up to 2^53.
+spec fn is_covered(found: Finding, lead: Lead) -> Bool {
+  0 < found.reading.share() < 1 << 53
+    and F64(found.reading.share()) <= F64(lead.share)
+    and found.tie >= lead.tie
+}
 
 type Search {
   scenario: read Scenario,
@@ -85,7 +102,7 @@ type Search {
   // These are for the present start.
   smoke: Smoke = Smoke.new(),
   dilution: F32 = 1.0,  // An average is at most this many times the bound on its highest minute.
-  leads: Heap<Lead> = Heap.of([], is_stronger),
+  leads: Leads = Leads.new(),
   suspects: Map<u32, Suspect> = Map(),
   worst: Finding? = none,
   worst_share: F64 = 0.0,
@@ -95,7 +112,11 @@ type Search {
   boxes: List<Box>,
   spots: Family,
 }
-  claim if @worst is some(worst) { worst.reading.is_at(@scenario.site) }
+  claim if @worst is some(worst) { worst.is_at(@scenario.site) and worst.reading.smoke > 0 }
+  claim identical(
+    @worst_share,
+    if @worst is some(worst) { F64(worst.reading.share()) } else { 0.0 },
+  )
 
 fn Search.new(scenario: Scenario, tree: Tree, last_start: Minute) -> Search {
   views = scenario.site.views
@@ -151,24 +172,47 @@ fn Search.worst_reading(edit self, start: Minute, minutes: Size) -> Reading {
 // Could it lead to a reading that's worse than the worst so far, or that wins their tie? A road's
 // points tie with each other, and then the one with more smoke counts.
 inline fn Search.is_worth(self, lead: Lead) -> Bool {
+  claim if result { lead.share > 0.0 }
+
+  // If a lead is dropped, no smoke within its bound would have been named.
+  claim result or every found: Finding {
+    if found.is_at(@scenario.site) and is_covered(found, lead) {
+      @worst is some(worst) and not found.displaces(worst)
+    }
+  }
+
   F64(lead.share) > @worst_share
     or (F64(lead.share) == @worst_share and @worst is some(worst) and lead.tie <= worst.tie)
 }
 
 inline fn Search.add(edit self, lead: Lead) {
-  if @is_worth(lead) { @leads.push(lead, is_stronger) }
+  if @is_worth(lead) { @leads.push(lead) }
 }
 
 fn Search.follow_leads(edit self) {
-  while @leads.pop(is_stronger) is some(lead) and @is_worth(lead) {
+  while @next_lead() is some(lead) {
     match lead.quarter {
       some(quarter) if lead.node.level > 0 => @open(lead, quarter)
       some(quarter) => @suspect(lead, quarter)
       none => @examine(lead)
     }
   }
+}
 
+// Takes the strongest lead. If that isn't worth following, no other is, and they're all dropped.
+inline fn Search.next_lead(edit self) -> Lead? {
+  claim if result is some(lead) {
+    is_permutation(@leads.all() + [lead], (old self).leads.all())
+  }
+
+  claim if result is none {
+    every lead in (old self).leads.all() { not (old self).is_worth(lead) }
+  }
+
+  lead = try @leads.pop()
+  if @is_worth(lead) { return lead }
   @leads.clear()
+  none
 }
 
 // Returns the smoke from one streak that can be left out, so that all of them come to at most this
@@ -286,14 +330,22 @@ fn Search.note(edit self, lead: Lead, window: Window) {
   (site, spot) = (@scenario.site, @tree.spot(lead.node.index))
   place = site.points[spot.point].place
   smoke = nanograms.ceil().to_int(0, 1 << 56) else panic("smoke is a finite amount")
+  if smoke == 0 { return }
   reading = Reading { place, shift: site.shifts[spot.wind], smoke, limit: site.places[place].limit }
+  tie = tree.tie(spot.wind, u32(place), u32(site.places.size))
+  begins = @sky.quarters[window.first].begins
+  @keep_worse(Finding { reading, wind: spot.wind, tie, node: lead.node, begins })
+}
+
+fn Search.keep_worse(edit self, found: Finding) {
+  proved require found.is_at(@scenario.site) and found.reading.smoke > 0
+  claim @worst == if old @worst is some(was) and not found.displaces(was) { was } else { found }
+
   if @worst is some(worst)
-      and (reading.share(), ~lead.tie, smoke)
+      and (found.reading.share(), ~found.tie, found.reading.smoke)
         <= (worst.reading.share(), ~worst.tie, worst.reading.smoke) {
     return
   }
 
-  begins = @sky.quarters[window.first].begins
-  (@worst, @worst_share) =
-    (Finding { reading, tie: lead.tie, node: lead.node, begins }, F64(reading.share()))
+  (@worst, @worst_share) = (found, F64(found.reading.share()))
 }

@@ -24,6 +24,8 @@ pub fn Node.child(self, k: Int) -> Node {
 // the same share, the one with the lower tie is named, and a node has its spots' lowest.
 pub data Family { boxes: List<Boxes>, weights: Row, ties: [u32; lanes] }
 
+pub inline fn tie(wind: u32, place: u32, place_count: u32) -> u32 { wind * place_count + place }
+
 pub fn Family.empty(unit_count: Size) -> Family {
   Family {
     boxes: List.filled(unit_count, Boxes.empty()),
@@ -144,7 +146,7 @@ pub simd fn Tree.load_spots(self, node: Node, edit family: Family) {
     spot = @spot(min(first + k, @spots.size - 1))
     (points[k], sines[k], cosines[k]) =
       (spot.point, @turns[spot.wind].east, @turns[spot.wind].north)
-    family.ties[k] = spot.wind * @place_count + @places[spot.point]
+    family.ties[k] = tie(spot.wind, @places[spot.point], @place_count)
     family.weights[k] = if first + k < @spots.size { @weights[spot.point] } else { 0.0 }
   }
 
