@@ -87,9 +87,31 @@ pub type Plume {
   puffs: List<Puff> = [],
   minutes: Size = 0,
 }
+  // A puff has been released in each minute of the burn so far, and none is ever lost.
+  claim @puffs.size == (@minutes - @lit_after).clamp(0, @puff_grams.size)
+  claim @lit_after >= 0 and every i, puff in @puffs { puff.grams == @puff_grams[i] }
+
+// Is it this unit's plume, this many minutes after the start?
+pub spec fn Plume.is_of(self, unit: Unit, minutes: Int) -> Bool {
+  @minutes == minutes
+    and @lit_after == unit.lit_after_minutes
+    and (unit.puff_grams() returns _)
+    and @puff_grams == unit.puff_grams()
+}
+
+pub spec fn Plume.grams_in_air(self) -> Int { @puffs.sum(puff => puff.grams) }
+
+pub proof fn all_is_released(plume: Plume, unit: Unit, minutes: Int) {
+  require plume.is_of(unit, minutes), minutes >= unit.lit_after_minutes + unit.burn_minutes
+  claim plume.grams_in_air() == unit.grams()
+
+  prove plume.puffs.map(puff => puff.grams) == unit.puff_grams()
+}
 
 // Every place has to be within `radius` of the unit.
 pub fn Plume.new(unit: Unit, radius: F64) -> Plume {
+  claim result.is_of(unit, 0)
+
   source = Source {
     first_width: unit.first_width(),
     lofted: F64(unit.percent_lofted) / 100.0,
@@ -102,6 +124,16 @@ pub fn Plume.new(unit: Unit, radius: F64) -> Plume {
 
 // Lets a minute go by, and adds that minute's samples to the list.
 pub fn Plume.advance(edit self, weather: Weather, edit samples: List<Sample>) {
+  claim @minutes == old @minutes + 1
+    and @lit_after == old @lit_after
+    and @puff_grams == old @puff_grams
+
+  // Each puff is sampled in turn, with all of its grams.
+  claim Source.sample.calls.size == @puffs.size
+  claim before Source.sample(puff: sampled) {
+    (old @puff_grams).get(Source.sample.calls.size) == sampled.grams
+  }
+
   if @puff_grams.get(@minutes - @lit_after) is some(grams) { @puffs.push(Puff { grams }) }
   @minutes += 1
 

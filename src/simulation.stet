@@ -5,7 +5,7 @@
 import ./averages { Averages, Span }
 import ./clock { Minute }
 import ./doses { Sample, lanes }
-import ./forecast { Forecast }
+import ./forecast { Forecast, Weather }
 import ./plume { Plume }
 import ./site { Nanograms, Site }
 
@@ -39,6 +39,13 @@ pub fn Scenario.run(self, start: Minute) -> Outcome {
 
   claim if result is :no_forecast(hour) { @forecast.is_first_gap(start, hour) }
 
+  // It only stops once every gram of every unit is in the air, and has passed the places.
+  claim if result is :followed(_, _) { last have_passed returned true }
+  claim before have_passed(plumes, _) {
+    plumes.size == @site.views.size
+      and every i, view in @site.views { plumes[i].grams_in_air() == view.unit.grams() }
+  }
+
   fire_minutes =
     @site.views.map(view => view.unit.out_after_minutes()).max() else panic("a site has a unit")
   var plumes = @site.views.map(view => Plume.new(view.unit, view.radius))
@@ -48,11 +55,18 @@ pub fn Scenario.run(self, start: Minute) -> Outcome {
   var samples = List<Sample>(), minutes: Size = 0
   loop {
     invariant every minute in start..start + minutes { @forecast.covers(minute) }
+    invariant plumes.size == @site.views.size
+    invariant every i, view in @site.views { plumes[i].is_of(view.unit, minutes) }
 
     now = start + minutes
     weather = @forecast.at(now) else return :no_forecast(clock.start_of_hour(now))
     smoke.fill([0.0; lanes])
     for i in 0..@site.views.size {
+      invariant plumes.size == @site.views.size
+      invariant every j, view in @site.views {
+        plumes[j].is_of(view.unit, if j < i { minutes + 1 } else { minutes })
+      }
+
       samples.clear()
       plumes[i].advance(weather, edit samples)
       doses.add(samples, blocks[i], edit smoke)
@@ -60,8 +74,17 @@ pub fn Scenario.run(self, start: Minute) -> Outcome {
 
     averages.add_minute(smoke)
     minutes += 1
-    if minutes >= fire_minutes + @follow_minutes and plumes.all(one => one.has_passed(weather)) {
+    if minutes < fire_minutes + @follow_minutes { continue }
+    prove every i, view in @site.views { plumes[i].grams_in_air() == view.unit.grams() } by {
+      plume.all_is_released(plumes[i], view.unit, minutes)
+    }
+
+    if have_passed(plumes, weather) {
       return :followed(minutes, @site.worst_points(averages.peaks()))
     }
   }
+}
+
+fn have_passed(plumes: [Plume], weather: Weather) -> Bool {
+  plumes.all(one => one.has_passed(weather))
 }

@@ -73,6 +73,10 @@ pub fn Unit.puff_grams(self) -> List<Size> {
     every b in result { a - b <= 1 }
   }
 
+  claim every i, grams in result {
+    grams == @grams() / @burn_minutes + if i < @grams() % @burn_minutes { 1 } else { 0 }
+  }
+
   total = @grams()
   share = total / @burn_minutes
   left_over = total % @burn_minutes
