@@ -33,6 +33,13 @@ pub data Clump {
 // `width` and `depth` are what the puffs have grown by, beyond what this hour's curves give.
 pub data Shape { traveled: Range, width: Range, depth: Range, lid: F32 }
 
+// Is each puff of `first..end` in just one clump? Each clump begins where the last one ends.
+spec fn are_all_of(clumps: [Clump], first: Int, end: Int) -> Bool {
+  (if clumps.last() is some(last) { last.end } else { first }) == end and every i, clump in clumps {
+    clump.first < clump.end and clump.first == if i == 0 { first } else { clumps[i - 1].end }
+  }
+}
+
 // Divides the puffs that were released in `first..end` into clumps, oldest first. No unit's puffs
 // may begin narrower than `first_width`.
 pub fn divide(
@@ -43,11 +50,14 @@ pub fn divide(
   first_width: F64,
 ) -> List<Clump> {
   require puffs.first <= first <= end <= puffs.hour
+  claim are_all_of(result, first, end)
 
   (air, curves) = (puffs.air, trail.curves(puffs.air.stability))
   (widths, depths) = puffs.growth_at(begins)
   var clumps = List<Clump>(), from = first
   while from < end {
+    invariant from <= end and are_all_of(clumps, first, from)
+
     (center, farthest) = puffs.position(from, begins)
     last = min(clock.start_of_hour(from) + 60, end) - 1
     step = puffs.position(min(from + 1, last), begins).0.plus(center, -1.0)

@@ -6,9 +6,12 @@ import ./samples { Samples, Source }
 import ./trail { Puff }
 import ./wide { Row, lanes, zeros }
 
+// This is in minutes.
+pub type Age = i32 where 0 <= it < 60
+
 // The lanes are in the plain simulation's order: oldest first, and then step by step. `samples` has
 // a heavy puff's peaks. Lanes past the end of a table have none.
-pub data Fresh { samples: Samples, light_peak: Row, age: [i32; lanes] }
+pub data Fresh { samples: Samples, light_peak: Row, age: [Age; lanes] }
 
 // Adds a unit's table. It leaves out what can't reach within `radius` of the unit.
 pub fn add_table(source: Source, air: Air, radius: F64, edit rows: List<Fresh>) {

@@ -26,7 +26,24 @@ pub data Source {
   light_after: Size,
 }
 
+// The puff that's released this many minutes after the start has this much smoke.
+pub spec fn Source.micrograms(self, after: Int) -> F64 {
+  if after < @light_after { @heavy } else { @light }
+}
+
+// Does it release each of the unit's puffs in its own minute, and no others?
+pub spec fn Source.is_of(self, unit: Unit) -> Bool {
+  @lit_after == unit.lit_after_minutes
+    and @out_after == @lit_after + unit.burn_minutes
+    and (unit.puff_grams() returns _)
+    and every i, grams in unit.puff_grams() {
+      identical(@micrograms(@lit_after + i), F64(grams) * 1e6)
+    }
+}
+
 pub fn Source.of(unit: Unit) -> Source {
+  claim result.is_of(unit)
+
   grams = unit.puff_grams()
   Source {
     first_width: unit.first_width(),
@@ -36,7 +53,8 @@ pub fn Source.of(unit: Unit) -> Source {
     out_after: unit.out_after_minutes(),
     heavy: F64(grams[0]) * 1e6,
     light: F64(grams[grams.size - 1]) * 1e6,
-    light_after: unit.lit_after_minutes + grams.count(amount => amount == grams[0]),
+    light_after: unit.lit_after_minutes
+      + (grams.find_where(amount => amount != grams[0]) else grams.size),
   }
 }
 

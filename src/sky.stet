@@ -40,6 +40,10 @@ pub type Sky {
 }
 
 pub fn Sky.new(scenario: Scenario, last_start: Minute) -> Sky {
+  claim result.sources.size == scenario.site.views.size
+  claim every i, view in scenario.site.views { result.sources[i].is_of(view.unit) }
+  claim every source in result.sources { last_start + source.out_after <= result.releases_end }
+
   var sky = Sky { sources: [], latest_start: last_start, releases_end: last_start }
   for view in scenario.site.views {
     source = Source.of(view.unit)

@@ -35,6 +35,13 @@ pub inline fn Band.added_in(self, sweeps: Sweeps, box: Box) -> Row {
 // `streaks` has no peak where it never does.
 pub data Flame { unit: u32, row: u32, streaks: Streaks, from: [i32; lanes], to: [i32; lanes] }
 
+// Does each lane count in just those minutes when one of the puffs of `lit..out` has its age?
+spec fn Flame.is_timed(self, row: Fresh, lit: Int, out: Int, minutes: Int) -> Bool {
+  every k, age in row.age {
+    every minute in 0..minutes { (@from[k] <= minute < @to[k]) == (lit <= minute - age < out) }
+  }
+}
+
 pub inline fn Flame.added_in(self, row: Fresh, box: Box) -> Row {
   var added = zeros
   for k in 0..lanes {
@@ -83,7 +90,7 @@ pub simd fn Smoke.begin(edit self, sky: Sky, start: Minute, end: Minute) {
       @add_bands(quarter, unit, F32(lit), F32(out))
       fresh_lit = max(lit, hour.puffs.hour - quarter.begins)
       if fresh_lit < min(out, minutes) {
-        @add_flames(hour, unit, i32(fresh_lit), i32(out), minutes)
+        @add_flames(hour, unit, i16(fresh_lit), i16(out), minutes)
       }
     }
 
@@ -128,14 +135,18 @@ inline fn Smoke.add_bands(edit self, quarter: Quarter, unit: Int, lit: F32, out:
 }
 
 // The same goes for these minutes, which are all in this hour.
-inline fn Smoke.add_flames(edit self, hour: Hour, unit: Int, lit: i32, out: i32, minutes: i32) {
+inline fn Smoke.add_flames(edit self, hour: Hour, unit: Int, lit: i16, out: i16, minutes: i32) {
+  claim every flame in @flames[(old @flames).size..] {
+    flame.row < hour.fresh.size and flame.is_timed(hour.fresh[flame.row], lit, out, minutes)
+  }
+
   for index in hour.fresh_bounds[unit]..hour.fresh_bounds[unit + 1] {
     row = hour.fresh[index]
     var from = [i32(0); lanes]
     var to = [i32(0); lanes]
     var streaks = Streaks { steepness: zeros, peak: zeros }
     for k in 0..lanes {
-      (from[k], to[k]) = (max(lit +% row.age[k], 0), min(out +% row.age[k], minutes))
+      (from[k], to[k]) = (max(i32(lit) + row.age[k], 0), min(i32(out) + row.age[k], minutes))
       is_released = (from[k] < to[k]) & (row.samples.peak[k] > 0.0)
       streaks.peak[k] = if is_released { most(row.samples.peak[k], boxes.faintest) } else { 0.0 }
       streaks.steepness[k] = boxes.steepness(row.samples.falloff[k])

@@ -2,7 +2,7 @@
 import ./averages { Span }
 import ./boxes { Box }
 import ./clock { Minute }
-import ./samples { Samples, quarter_minutes }
+import ./samples { Samples, Source, quarter_minutes }
 import ./sky { Sky }
 import ./smoke { Run, Smoke, sift }
 import ./wide { Row, each_lane, lanes, zeros }
@@ -10,6 +10,34 @@ import ./wide { Row, each_lane, lanes, zeros }
 // A unit's puffs that are released in `first..end`, in the quarter that begins at `begins`. The
 // first `heavy` of them are heavy.
 data Puffs { begins: Minute, first: Minute, end: Minute, unit: u32, heavy: u32 }
+
+// Returns a start's puffs from one unit, out of those that are released in `first..end`.
+inline fn Puffs.within(
+  begins: Minute,
+  first: Minute,
+  end: Minute,
+  unit: u32,
+  source: Source,
+  start: Minute,
+) -> Puffs {
+  claim result.begins == begins and result.unit == unit
+  claim every released: Minute {
+    (result.first <= released < result.end)
+      == (first <= released < end and source.lit_after <= released - start < source.out_after)
+  }
+
+  claim every released in result.first..result.end {
+    identical(result.micrograms(source, released), source.micrograms(released - start))
+  }
+
+  (from, to) = (max(first, start + source.lit_after), min(end, start + source.out_after))
+  heavy = u32((start + source.light_after).clamp(from, to) - from)
+  Puffs { begins, first: from, end: to, unit, heavy }
+}
+
+inline fn Puffs.micrograms(self, source: Source, released: Minute) -> F64 {
+  if released - @first < @heavy { source.heavy } else { source.light }
+}
 
 // The samples that have been worked out lately. A start's suspects are usually near each other, and
 // near the last start's, so they need many of the same ones.
@@ -43,11 +71,9 @@ pub simd fn Sums.at(
     while b < part.bands.to and smoke.bands[b].unit == unit {
       (band, sweeps) = (smoke.bands[b], quarter.groups[smoke.bands[b].group].sweeps)
       each_lane(sift(band.added_in(sweeps, at), negligible, edit slack), i => {
-        first =
-          max(quarter.begins + sweeps.first[i].to_int_clamped(), smoke.start + source.lit_after)
-        end = min(quarter.begins + sweeps.end[i].to_int_clamped(), smoke.start + source.out_after)
-        heavy = u32((smoke.start + source.light_after).clamp(first, end) - first)
-        run = @sample(sky, Puffs { begins: quarter.begins, first, end, unit: u32(unit), heavy })
+        first = quarter.begins + sweeps.first[i].to_int_clamped()
+        end = quarter.begins + sweeps.end[i].to_int_clamped()
+        run = @sample(sky, Puffs.within(quarter.begins, first, end, u32(unit), source, smoke.start))
         for row in @rows[run.from..run.to] {
           for k in 0..lanes {
             total[k] = row.peak[k].mul_add(row.fraction_at(k, at.east, at.north), total[k])
@@ -93,7 +119,7 @@ fn Sums.sample(edit self, sky: Sky, puffs: Puffs) -> Run {
   (source, trail, from) =
     (sky.sources[puffs.unit], sky.hour_of(puffs.begins).puffs, u32(@rows.size))
   for released in puffs.first..puffs.end {
-    micrograms = if released - puffs.first < puffs.heavy { source.heavy } else { source.light }
+    micrograms = puffs.micrograms(source, released)
     source.sample(trail.air, trail.puff(released, puffs.begins), micrograms, edit @rows)
   }
 
