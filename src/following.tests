@@ -2,6 +2,7 @@ import ./burns { any_scenario }
 import ./fixtures { home, hourly, meadow, west_wind }
 import ./forecast { Weather }
 import ./site { Site }
+import ./units { Unit }
 
 fn plain_follow(scenario: Scenario, start: Minute) -> Following {
   match scenario.run(start) {
@@ -43,4 +44,29 @@ test "a wind that's too slight to measure doesn't clear the air" {
   }
 
   expect follow(scenario, 0) == plain_follow(scenario, 0)
+}
+
+// The last puff that was found on its way passes the places, while younger ones still have to.
+test "smoke that the wind carries back and forth is followed until all of it has passed" {
+  (burn_minutes, winds) = each(
+    (60, [(225.0, 20.0), (45.0, 20.0), (225.0, 20.0), (225.0, 20.0)]),
+    (120, [(0.0, 0.0), (315.0, 20.0), (135.0, 20.0), (315.0, 20.0)]),
+  )
+
+  hours = winds.map(((wind_from_degrees, wind_mph)) => some(Weather {
+    ..west_wind(),
+    wind_from_degrees,
+    wind_mph,
+  }))
+
+  covered = 2 + burn_minutes / 60
+  scenario = Scenario {
+    site: Site.new([Unit { ..meadow(), burn_minutes }], [home(1000, 0)], [0]),
+    forecast: hourly(hours[..covered]),
+    average_minutes: 15,
+    follow_minutes: 0,
+  }
+
+  expect plain_follow(scenario, 0) == :no_forecast(covered * 60)
+  expect follow(scenario, 0) == :no_forecast(covered * 60)
 }

@@ -81,7 +81,7 @@ pub fn rate(scenario: Scenario, start: Minute) -> Rating {
 
 // Returns the reading with the largest share of its limit. A tie goes to the earlier wind, and then
 // to the earlier place.
-fn worst_reading(site: Site, peaks: [List<Nanograms>]) -> Reading {
+pub fn worst_reading(site: Site, peaks: [List<Nanograms>]) -> Reading {
   require peaks.size == site.shifts.size
   require every in_wind in peaks { in_wind.size == site.places.size }
   claim is_worst(site, peaks, result)
