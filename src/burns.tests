@@ -57,3 +57,21 @@ pub fn any_scenario() -> Scenario {
     follow_minutes: sim.one_of([0, Sim.below(60)]),
   }
 }
+
+// This is of an ordinary size, but for its few places. Its smoke may linger through six hours of
+// any weather.
+pub fn any_long_scenario() -> Scenario {
+  burn = List.filled_by(1 + Sim.below(2), _ => {
+    Unit { ..any_unit(), lit_after_minutes: Sim.below(90), burn_minutes: 45 + Sim.below(120) }
+  })
+
+  nearby = List.filled_by(1 + Sim.below(20), _ => any_place(3000))
+  var hours = List.filled_by(6, _ => some(any_weather()))
+  hours.grow_by(4, Weather { ..west_wind(), wind_mph: 20.0 })
+  Scenario {
+    site: Site.new(burn, nearby, [0]),
+    forecast: hourly(hours),
+    average_minutes: sim.one_of([15, 1, 60]),
+    follow_minutes: 0,
+  }
+}

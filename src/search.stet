@@ -143,30 +143,38 @@ fn Search.rate(edit self, start: Minute) -> Rating {
 fn Search.worst_reading(edit self, start: Minute, minutes: Size) -> Reading {
   claim result.is_at(@scenario.site)
 
-  @sky.cover(@scenario, start, start + minutes)
-  @smoke.begin(@sky, start, start + minutes)
-  @suspects.clear()
-  @dilution = @doubt * min(F32(minutes) / F32(@scenario.average_minutes), 1.0)
-  @worst_share = 0.0
+  previous = copy @worst
+  @begin(start, minutes)
 
   // The spot where the last start was worst is usually bad again, and rules out much of the rest.
-  if @worst.take() is some(last) {
+  if previous is some(last) {
     quarter = (last.begins - @sky.quarters[0].begins) / quarter_minutes + 1
     lead = Lead { share: F32(last.reading.share()), tie: last.tie, node: last.node, quarter: none }
     if 0 <= quarter < @smoke.parts.size { @suspect(lead, quarter) }
     @follow_leads()
   }
 
+  @add_roots()
+  @follow_leads()
+  site = @scenario.site
+  @worst?.reading
+    else Reading { place: 0, shift: site.shifts[0], smoke: 0, limit: site.places[0].limit }
+}
+
+fn Search.begin(edit self, start: Minute, minutes: Size) {
+  @sky.cover(@scenario, start, start + minutes)
+  @smoke.begin(@sky, start, start + minutes)
+  @suspects.clear()
+  @dilution = @doubt * min(F32(minutes) / F32(@scenario.average_minutes), 1.0)
+  (@worst, @worst_share) = (none, 0.0)
+}
+
+fn Search.add_roots(edit self) {
   root = @tree.root()
   for quarter in 0..@smoke.parts.size {
     share = (@smoke.parts[quarter].peaks * @tree.weight(root) * @dilution).ceil()
     @add(Lead { share, tie: 0, node: root, quarter: u32(quarter) })
   }
-
-  @follow_leads()
-  site = @scenario.site
-  @worst?.reading
-    else Reading { place: 0, shift: site.shifts[0], smoke: 0, limit: site.places[0].limit }
 }
 
 // Could it lead to a reading that's worse than the worst so far, or that wins their tie? A road's

@@ -1,6 +1,6 @@
 import sim
 import ./averages
-import ./burns { any_scenario }
+import ./burns { any_long_scenario, any_scenario }
 import ./fixtures { home, hourly, meadow, west_wind }
 import ./forecast { Weather }
 import ./places { Place }
@@ -57,5 +57,73 @@ test "smoke that stays aloft, or only just comes down, has the plain reading" {
   expect_plain_readings(
     Scenario { ..short_burn(homes, stable, 15), site: Site.new([unit], homes, [0, -5, 5]) },
     [0, 10],
+  )
+}
+
+// Opens every node, however low its bound. Returns the highest share of each spot's leads.
+fn Search.bound_every_spot(edit self, start: Minute, minutes: Size) -> Map<u32, Lead> {
+  var highest = Map<u32, Lead>()
+  @begin(start, minutes)
+  @add_roots()
+  while @leads.pop() is some(lead) {
+    quarter = lead.quarter else panic("no spot has become a suspect")
+    if lead.node.level > 0 {
+      @open(lead, quarter)
+    } else if not (highest.get(lead.node.index) is some(other) and other.share >= lead.share) {
+      highest[lead.node.index] = lead
+    }
+  }
+
+  highest
+}
+
+// Takes a spot through every stage, and returns its exact highest average. An estimate only lowers
+// a minute's bound, so neither was too low if what's left of them isn't.
+fn Search.expect_stages(edit self, lead: Lead) -> F64 {
+  for quarter in 0..@smoke.parts.size { @suspect(lead, quarter) }
+  @leads.clear()
+  @refine(lead, 0, @smoke.parts.size, :estimated)
+  most = copy @suspects[lead.node.index].minutes
+  @refine(lead, 0, @smoke.parts.size, :summed)
+  for minute, exact in @suspects[lead.node.index].minutes { expect most[minute] >= exact }
+  @weigh(lead).1.average
+}
+
+// A low bound only changes a rating if it's at the worst place, so this looks at all of them. It
+// allows nothing for rounding, which is the search's own job.
+fn expect_every_bound(scenario: Scenario, start: Minute) {
+  :followed(minutes, peaks) = scenario.run(start) else return
+  (site, spots) = (scenario.site, Tree.new(scenario.site))
+  var search = Search.new(scenario, spots, start)
+  var found = peaks.map(in_wind => in_wind.map(_ => Size(0)))
+  for index, lead in search.bound_every_spot(start, minutes) {
+    summed = search.expect_stages(lead)
+    spot = spots.spot(index)
+    place = site.points[spot.point].place
+    smoke = (summed * 1000.0).ceil().to_int() else panic("it's finite")
+    share = F64(smoke.ceil_div(site.places[place].limit))
+    expect F64(lead.share) >= share and F64(search.weigh(lead).0.share) >= share
+    found[spot.wind][place] = max(found[spot.wind][place], smoke)
+  }
+
+  expect found == peaks
+}
+
+test "no bound or estimate is below the smoke, at any place in any wind" (start: u8) {
+  expect_every_bound(any_scenario(), Int(start) % 120)
+}
+
+test "no bound or estimate is below the smoke of a long burn" (start: u8) {
+  set_time_limit(120s)
+  expect_every_bound(any_long_scenario(), Int(start) % 60)
+}
+
+test "rounding doesn't take a bound or an estimate below very thick smoke" {
+  trapped = Weather { ..west_wind(), wind_mph: each(3.0, 10.0), mixing_height_feet: 100.0 }
+  unit = Unit { ..meadow(), fuel_tons_per_acre: 100, smoke_grams_per_kg: 100, burn_minutes: 30 }
+  homes = List.filled_by(60, i => Place { ..home(100 + i * 17, i % 7 * 10), limit: 1 })
+  expect_every_bound(
+    Scenario { ..short_burn(homes, trapped, each(1, 15)), site: Site.new([unit], homes, [0]) },
+    0,
   )
 }

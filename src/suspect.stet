@@ -13,7 +13,7 @@ pub data Window { average: F64, first: Size, end: Size }
 
 pub type Suspect {
   pub position: List<Box> = [],  // This is from each unit, once it has been measured.
-  minutes: List<F32>,
+  pub readonly minutes: List<F32>,
   pub readonly stages: List<Stage>,
   first_seen: Size,
   seen_end: Size = 0,
