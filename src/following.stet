@@ -146,8 +146,7 @@ inline fn has_passed(puffs: Trail, index: Size, now: Minute, fire: Fire) -> Bool
   not wide.any_lane(k => (lit <= k) & (k < out) & (not (clear[k] > 0.0)))
 }
 
-// A lane is above 0 if its puff is beyond the places, and would stay beyond if this weather went
-// on.
+// A lane is above 0 if its puff is beyond the places, even where this wind would bring it nearest.
 inline fn clearances(puffs: Trail, index: Size, now: Minute, fire: Fire) -> Wide {
   (row, drift, curves) = (puffs.rows[index], puffs.air.drift, trail.curves(puffs.air.stability))
   (into_hour, oldest) = (F64(now - puffs.hour), F64(now - puffs.first - index * lanes))

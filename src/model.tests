@@ -41,9 +41,10 @@ fn locate(unit: Unit, place: Position) -> (F64, F64) {
   (meters * angle.sin(), meters * angle.cos())
 }
 
+fn first_width(unit: Unit) -> F64 { (F64(unit.acres.units) * 40.468_564_224).sqrt() / 4.3 }
+
 // Adds one puff's micrograms per cubic meter to each minute of `smoke`.
 fn add_puff(unit: Unit, grams: Int, place: Position, winds: [Weather], edit smoke: [F64]) {
-  first_width = (F64(unit.acres.units) * 40.468_564_224).sqrt() / 4.3
   lofted = F64(unit.percent_lofted) / 100.0
   (place_x, place_y) = locate(unit, place)
   var x = 0.0, y = 0.0, path = 0.0, wider = 0.0, deeper = 0.0, lid = 0.0
@@ -54,11 +55,11 @@ fn add_puff(unit: Unit, grams: Int, place: Position, winds: [Weather], edit smok
     stretch = max(speed, 60.0)
     lid = max(lid, wind.mixing_height_feet * 0.3048)
     (y0, z0) = briggs(wind.stability, path)
-    steps = (stretch / first_width.hypot(wider)).ceil()
+    steps = (stretch / first_width(unit).hypot(wider)).ceil()
     var part = 0.5 / steps
     while part < 1.0 {
       (y1, z1) = briggs(wind.stability, path + stretch * part)
-      sigma_y = first_width.hypot(wider + y1 - y0)
+      sigma_y = first_width(unit).hypot(wider + y1 - y0)
       sigma_z = (deeper + z1 - z0).hypot(5.0)
       across = normal(x + dx * part - place_x, sigma_y) * normal(y + dy * part - place_y, sigma_y)
       high = with_reflections(F64(unit.plume_rise_feet) * 0.3048, sigma_z, lid)
@@ -101,4 +102,47 @@ pub fn peak(units: [Unit], place: Position, by_minute: [Weather], shift: Int, sp
   }
 
   highest
+}
+
+// Is a puff that has been through these minutes four widths further from its unit than `farthest`,
+// even where the last minute's wind would bring it nearest?
+fn is_gone(unit: Unit, farthest: F64, winds: [Weather]) -> Bool {
+  var x = 0.0, y = 0.0, path = 0.0, wider = 0.0
+  for minute, wind in winds + winds.last_items(1) {
+    speed = wind.wind_mph * 26.8224
+    dx = -speed * wind.wind_from_degrees.to_radians().sin()
+    dy = -speed * wind.wind_from_degrees.to_radians().cos()
+    to_nearest = if speed == 0.0 { 0.0 } else { max(-(x * dx + y * dy) / (speed * speed), 0.0) }
+    time = if minute < winds.size { 1.0 } else { to_nearest }
+    stretch = max(speed, 60.0) * time
+    wider += briggs(wind.stability, path + stretch).0 - briggs(wind.stability, path).0
+    (x, y, path) = (x + dx * time, y + dy * time, path + stretch)
+  }
+
+  x.hypot(y) > farthest + 4.0 * first_width(unit).hypot(wider)
+}
+
+// Returns the weather in each minute that a start's smoke is followed, or none if one has none. The
+// first of `hours` begins at minute 0. `corners` has each home, and each end of a road.
+pub fn followed(
+  units: [Unit],
+  corners: [Position],
+  hours: [Weather?],
+  start: Int,
+  follow: Int,
+) -> List<Weather>? {
+  var winds = List<Weather>()
+  loop {
+    winds.push(try try hours.get((start + winds.size) / 60))
+    is_done = units.all(unit => {
+      out = unit.lit_after_minutes + unit.burn_minutes
+      distances = corners.map(corner => locate(unit, corner)).map(((x, y)) => x.hypot(y))
+      farthest = distances.max() else panic("there's a place")
+      releases = List.filled_by(unit.burn_minutes, younger => out - 1 - younger)
+      winds.size >= out + follow
+        and releases.all(minute => is_gone(unit, farthest, winds[minute..]))
+    })
+
+    if is_done { return winds }
+  }
 }

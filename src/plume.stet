@@ -147,7 +147,7 @@ pub fn Plume.advance(edit self, weather: Weather, edit samples: List<Sample>) {
   }
 }
 
-// Is every puff beyond the farthest place, and would it stay beyond if this weather went on?
+// Is every puff beyond the farthest place, even where this wind would bring it nearest?
 pub fn Plume.has_passed(self, weather: Weather) -> Bool {
   air = Air.of(weather)
   @puffs.all(puff => {

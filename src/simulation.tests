@@ -132,11 +132,128 @@ test "every peak matches the plain version's" (
   }
 
   :followed(minutes, peaks) = scenario.run(start) else panic("the forecast should be long enough")
-  by_minute = List.filled_by(minutes, minute => hours[(start + minute) / 60])
+  corners = homes.map(place => place.position)
+  by_minute = model.followed(burn, corners, hours.map(weather => some(weather)), start, 0)
+    else panic("the forecast should be long enough")
+  expect minutes == by_minute.size
   for wind, degrees in scenario.site.shifts {
     for i, place in homes {
       expected = model.peak(burn, place.position, by_minute, degrees, span)
       expect (F64(peaks[wind][i]) / 1000.0).is_near(expected, expected * 2e-4 + 0.0011)
     }
   }
+}
+
+type HourCount = Int where 0 <= it <= 5
+type Wait = Int where 0 <= it <= 70
+
+test "smoke is followed for as long as the model says, or is left unrated at a missing hour" (
+  any_units: [AnyUnit; 2],
+  any_hours: [AnyHour; 5],
+  missing: HourCount,
+  ends: [Nearby; 4],
+  start: Wait,
+  follow_minutes: Wait,
+) {
+  burn = any_units.map(one => Unit { ..one.unit(), burn_minutes: one.minutes * 5 })
+  hours =
+    List<Weather?>.filled_by(5, i => if i == 5 - missing { none } else { any_hours[i].weather() })
+  corners = [near_meadow(ends[0], ends[1]), near_meadow(ends[2] * 2, ends[3] * 2)]
+  road = Place { ..home(ends[0], ends[1]), end: corners[1] }
+  scenario = Scenario {
+    ..quick_burn([road], hours),
+    site: Site.new(burn, [road], [0]),
+    follow_minutes,
+  }
+
+  expected = model.followed(burn, corners, hours, start, follow_minutes)
+  match scenario.run(start) {
+    :followed(minutes, _) => expect expected?.size == minutes
+    :no_forecast(_) => expect expected is none
+  }
+}
+
+test "a road has the smoke of its worst point, and none between its points is 4% worse" (
+  any_unit: AnyUnit,
+  first: AnyHour,
+  half: (Nearby, Nearby),
+  shift: Shift,
+  span: Few,
+) {
+  // The road's middle is in the path of the smoke, and it runs any way from there.
+  path = geo.Offset.toward(F64(first.from + shift + 180), 400.0)
+  (east, north) = (any_unit.east + path.east.to_int_clamped(), path.north.to_int_clamped())
+  (from, to) = (
+    near_meadow(east - half.0 / 5, north - half.1 / 5),
+    near_meadow(east + half.0 / 5, north + half.1 / 5),
+  )
+
+  burn = [any_unit.unit()]
+  hours: [Weather?] = [first.weather(), west_wind(), west_wind()]
+  site = Site.new(burn, [home(0, 0), Place { ..home(0, 0), position: from, end: to }], [shift])
+  scenario = Scenario { site, forecast: hourly(hours), average_minutes: span, follow_minutes: 0 }
+  :followed(_, peaks) = scenario.run(48) else panic("the forecast should be long enough")
+  found = F64(peaks[0][1]) / 1000.0
+
+  by_minute = model.followed(burn, [near_meadow(0, 0), from, to], hours, 48, 0)
+    else panic("the forecast should be long enough")
+  points = site.points.filter(point => point.place == 1)
+  expected = points.map(point => model.peak(burn, point.position, by_minute, shift, span)).max()
+    else panic("a road has points")
+  expect found.is_near(expected, expected * 2e-4 + 0.0011)
+
+  for step in 0..=30 {
+    part = F64(step) / 30.0
+    between = geo.Position {
+      latitude: from.latitude + (to.latitude - from.latitude) * part,
+      longitude: from.longitude + (to.longitude - from.longitude) * part,
+    }
+
+    expect model.peak(burn, between, by_minute, shift, span) <= found * 1.04 + 0.0011
+  }
+}
+
+// A puff that's four widths away still leaves a trace. That can be much of a peak where the smoke
+// passes overhead, so it's measured against the same smoke at the ground.
+fn expect_little_is_left(unit: Unit, place: Place, weather: Weather, average_minutes: Span) {
+  scenario = Scenario {
+    site: Site.new([unit], [place], [0]),
+    forecast: hourly(List.filled(24, some(weather))),
+    average_minutes,
+    follow_minutes: 0,
+  }
+
+  :followed(minutes, peaks) = scenario.run(0) else panic("the forecast should be long enough")
+  longer = Scenario { ..scenario, follow_minutes: minutes + 120 }.first_peak(0)
+  low = Scenario { ..scenario, site: Site.new([Unit { ..unit, percent_lofted: 0 }], [place], [0]) }
+  expect longer <= peaks[0][0] + low.first_peak(0).ceil_div(1000)
+}
+
+test "in a steady wind, following the smoke for longer adds at most a thousandth" (
+  any_unit: AnyUnit,
+  hour: AnyHour,
+  at: (Nearby, Nearby),
+  span: Few,
+) {
+  path = geo.Offset.toward(F64(hour.from + 180), F64(at.0.abs() + at.1.abs()))
+  downwind = home(any_unit.east + path.east.to_int_clamped(), path.north.to_int_clamped())
+  weather = Weather { ..hour.weather(), wind_mph: F64(hour.mph + 3) }
+  expect_little_is_left(any_unit.unit(), downwind, weather, span * 10)
+}
+
+test "little is left of a lofted puff that widens nearly as fast as it leaves" {
+  (rise, mixing) = each((52, 55), (65, 67))
+  unit = AnyUnit { east: 0, size: 1, lofted: 100, rise, lit: 1, minutes: 1 }.unit()
+  weather = AnyHour { from: 0, mph: 3, stability: :a, mixing }.weather()
+  expect_little_is_left(unit, home(0, 0), weather, 10)
+}
+
+test "smoke that spreads back in a long calm is counted only if it's followed for that long" {
+  breeze = Weather { ..west_wind(), wind_mph: 3.0, stability: :d, mixing_height_feet: 500.0 }
+  var hours: List<Weather?> = [breeze]
+  hours.grow_by(10, Weather { ..breeze, wind_mph: 0.0 })
+  hours.grow_by(3, west_wind())
+  scenario = quick_burn([home(-800, 0)], hours)
+  expect Scenario { ..scenario, follow_minutes: 40 }.first_peak(25) < 100
+  expect Scenario { ..scenario, follow_minutes: 600 }.first_peak(25) > 5000
 }
