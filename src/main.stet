@@ -36,8 +36,8 @@ const last_minute = time.TimeOfDay { ..midnight, hour: 23, minute: 59 }
 data BadInput { message: Text }
 
 fn load<T: Owned>(file: cli.File, parse: fn(Str) -> T fails sheet.Mistake) -> T {
-  text = io.read_text(file.path()) catch e { fail BadInput { message: "{e.unquoted()}" } }
-  parse(text) catch e { fail BadInput { message: "{file.text()}: {e.message}" } }
+  bytes = io.read(file.path()) catch e { fail BadInput { message: "{e.unquoted()}" } }
+  parse(sheet.text_of(bytes)) catch e { fail BadInput { message: "{file.text()}: {e.message}" } }
 }
 
 fn run(options: Options) -> Text {

@@ -70,6 +70,13 @@ test "a mistake is reported, and nothing is printed" with scenarios {
   })
 }
 
+test "a name that isn't UTF-8 is reported with its line" with scenarios {
+  with_example(() => {
+    write_file("places", concat([places_csv, "Pe", [0xf1], "a home,90,39.1,-96.5,,\n"]))
+    expect run_with("") == refusal("places: it isn't UTF-8 text, on line 7")
+  })
+}
+
 table Input | path: Str  | contents: [u8] {
   units     | "units"    | units_csv
   forecast  | "forecast" | forecast_csv
@@ -89,5 +96,13 @@ test "a damaged file gives a report or a refusal" (input: Input, position: u16, 
       false,
       true,
     ) | (2, true, false)
+
+    // A mistake is put down to the file that has it, and to a line unless it has no rows.
+    if outcome.exit_code == 2
+        and outcome != refusal("no starting time is in the forecast's hours") {
+      expect outcome.stderr.starts_with("burnplan: {input.path}: ")
+      expect outcome.stderr.contains(", on line ")
+        or outcome.stderr.ends_with("there are no rows\n")
+    }
   })
 }

@@ -10,6 +10,13 @@ pub fn mistake_at(line: Int, problem: Str) -> Mistake {
   Mistake { message: "{problem}, on line {line}" }
 }
 
+// A spreadsheet may save an accent in another encoding, which isn't guessed at.
+pub fn text_of(bytes: [u8]) -> Str {
+  if bytes.utf8() is some(text) { return text }
+  line = bytes.split('\n').list().find_where(row => row.utf8() is none) else panic("one isn't text")
+  fail mistake_at(line + 1, "it isn't UTF-8 text")
+}
+
 // Passes each row to `handle`, with its line number. There has to be at least one. Every column is
 // required, even if its cells may be empty, so that a misspelled heading can't go unnoticed.
 pub fn each_row<T: csv.Csv + Owned>(text: Str, handle: fn(T, Int) fails Mistake) {
