@@ -22,6 +22,7 @@ fn refusal(message: Str) -> CommandResult {
 }
 
 test "the README's example" with scenarios {
+  set_max_claim_steps(2_000_000_000)
   with_example(() => {
     expect run_with("--earliest 10:00 --latest 15:00")
       == CommandResult { stdout: example_report.utf8_lossy() }

@@ -1,3 +1,4 @@
+import ./burns { any_scenario }
 import ./fixtures { home, hourly, meadow, west_wind }
 import ./forecast { Weather }
 import ./site { Site }
@@ -38,4 +39,16 @@ test "starts are ranked by their worst reading, and those without a forecast are
   plan = make(scenario, [0, 60, 120, 180, 235])
   expect plan.ranked.map(entry => entry.start) == [60, 180, 120, 0]
   expect plan.unrated == [Unrated { start: 235, missing_hour: 240 }]
+}
+
+test "each start has its own plain rating, however the cores share them out" (gap: u8) {
+  scenario = any_scenario()
+  starts = List.filled_by(9, i => i * (1 + gap % 25))
+  expect make(scenario, starts) == rank(starts, starts.map(start => rating.rate(scenario, start)))
+}
+
+test "starts that tie to a tenth of a percent go in order of time" {
+  reading = Reading { place: 0, shift: 0, smoke: 0, limit: 35 }
+  ratings = [3500, 3466, 3501, 3465].map(smoke => Rating.rated(Reading { ..reading, smoke }))
+  expect rank([0, 60, 120, 180], ratings).ranked.map(entry => entry.start) == [180, 0, 60, 120]
 }
