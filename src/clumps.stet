@@ -56,8 +56,6 @@ pub fn divide(
   (widths, depths) = puffs.growth_at(begins)
   var clumps = List<Clump>(), from = first
   while from < end {
-    invariant from <= end and are_all_of(clumps, first, from)
-
     (center, farthest) = puffs.position(from, begins)
     last = min(clock.start_of_hour(from) + 60, end) - 1
     step = puffs.position(min(from + 1, last), begins).0.plus(center, -1.0)

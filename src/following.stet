@@ -48,8 +48,6 @@ pub fn follow(scenario: Scenario, start: Minute) -> Following {
 
     next_hour = puffs.hour + 60
     for now in max(earliest_end, puffs.hour + 1)..next_hour + 1 {
-      invariant straggler.is_among(fires)
-
       straggler = find_straggler(fires, puffs, now, straggler) else return :followed(now - start)
     }
 
@@ -106,7 +104,6 @@ simd fn find_straggler(fires: [Fire], puffs: Trail, now: Minute, last: Straggler
     invariant turn > fires.size
       or index == last.fire + turn
       or index == last.fire + turn - fires.size
-    invariant 0 <= index < fires.size
     invariant every i, fire in fires {
       if last.fire < i < last.fire + turn or i + fires.size < last.fire + turn {
         have_passed(puffs, 0, fire.row_count(), now, fire)

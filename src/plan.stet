@@ -39,21 +39,13 @@ pub fn Schedule.starts(self, forecast: Forecast) -> List<Minute> {
   claim every hour, _ in forecast.hours { @are_all_in(result, hour, hour + 60) }
 
   hours = forecast.hours.keys().sorted()
-  prove every j in 0..hours.size {
-    every i in 0..j { hours[i] + 60 <= hours[j] }
-  }
-
   var starts = List<Minute>()
   for done, hour in hours {
-    invariant is_rising(starts)
     invariant every start in starts {
       @has(start) and forecast.lists(start) and done > 0 and start < hours[done - 1] + 60
     }
 
-    invariant every i in 0..done { @are_all_in(starts, hours[i], hours[i] + 60) }
-
     for minute in hour..hour + 60 {
-      invariant is_rising(starts)
       invariant every start in starts { @has(start) and forecast.lists(start) and start < minute }
       invariant every i in 0..done { @are_all_in(starts, hours[i], hours[i] + 60) }
       invariant @are_all_in(starts, hour, minute)
@@ -134,13 +126,6 @@ pub fn rank(starts: [Minute], ratings: [Rating]) -> Plan {
 
   var ranked = List<Ranked>(), unrated = List<Unrated>()
   for i, start in starts {
-    invariant has_each(ranked, unrated, starts[..i])
-    invariant every entry in ranked {
-      any j in 0..i {
-        entry.start == starts[j] and ratings[j] == :rated(entry.worst)
-      }
-    }
-
     invariant if is_rising(starts) {
       every k in 0..ranked.size {
         every j in 0..k { ranked[j].start < ranked[k].start }

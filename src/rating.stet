@@ -89,10 +89,14 @@ pub fn worst_reading(site: Site, peaks: [List<Nanograms>]) -> Reading {
   var worst = reading(site, peaks, 0, 0)
   spec var worst_wind = 0
   for wind in 0..peaks.size {
+    // It's the first reading with its share,
     invariant is_first_so_high(site, peaks, worst_wind, worst)
+
+    // and none so far has a larger one.
     invariant are_at_most(site, peaks, wind, 0, worst.share())
 
     for place in 0..site.places.size {
+      // The same goes for the places so far in this wind.
       invariant is_first_so_high(site, peaks, worst_wind, worst)
       invariant are_at_most(site, peaks, wind, place, worst.share())
 

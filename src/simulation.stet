@@ -55,14 +55,12 @@ pub fn Scenario.run(self, start: Minute) -> Outcome {
   var samples = List<Sample>(), minutes: Size = 0
   loop {
     invariant every minute in start..start + minutes { @forecast.covers(minute) }
-    invariant plumes.size == @site.views.size
     invariant every i, view in @site.views { plumes[i].is_of(view.unit, minutes) }
 
     now = start + minutes
     weather = @forecast.at(now) else return :no_forecast(clock.start_of_hour(now))
     smoke.fill([0.0; lanes])
     for i in 0..@site.views.size {
-      invariant plumes.size == @site.views.size
       invariant every j, view in @site.views {
         plumes[j].is_of(view.unit, if j < i { minutes + 1 } else { minutes })
       }

@@ -137,9 +137,6 @@ pub fn Site.worst_points(self, micrograms: [[F64; lanes]]) -> List<List<Nanogram
 
   var by_wind = List<List<Nanograms>>()
   for wind in 0..@shifts.size {
-    invariant by_wind.size == wind
-    invariant every done, in_wind in by_wind { @are_worst(micrograms, done, @points.size, in_wind) }
-
     var worst = List<Nanograms>.filled(@places.size, 0)
     for index, point in @points {
       invariant @are_worst(micrograms, wind, index, worst)
