@@ -41,6 +41,20 @@ fn load<T: Owned>(file: cli.File, parse: fn(Str) -> T fails sheet.Mistake) -> T 
 }
 
 fn run(options: Options) -> Text {
+  // The plan is for the user's own options, and for all of their schedule's starts.
+  claim before plan.make(scenario, starts) {
+    wanted = Schedule {
+      earliest: options.earliest,
+      latest: options.latest,
+      every_minutes: options.interval,
+    }
+
+    starts == wanted.starts(scenario.forecast)
+      and scenario.site.shifts == winds.shifts(options.shift, options.shift_step)
+      and scenario.average_minutes == options.average
+      and scenario.follow_minutes == options.follow
+  }
+
   burn = load(options.units, text => units.read(text))
   hours = load(options.forecast, text => forecast.read(text))
   nearby = load(options.places, text => places.read(text))

@@ -60,10 +60,9 @@ test "smoke that stays aloft, or only just comes down, has the plain reading" {
   )
 }
 
-// Opens every node, however low its bound. Returns the highest share of each spot's leads.
-fn Search.bound_every_spot(edit self, start: Minute, minutes: Size) -> Map<u32, Lead> {
+// Opens every node that's worth it, and adds up no smoke. Returns each spot's highest lead.
+fn Search.bound_every_spot(edit self) -> Map<u32, Lead> {
   var highest = Map<u32, Lead>()
-  @begin(start, minutes)
   @add_roots()
   while @leads.pop() is some(lead) {
     quarter = lead.quarter else panic("no spot has become a suspect")
@@ -89,6 +88,14 @@ fn Search.expect_stages(edit self, lead: Lead) -> F64 {
   @weigh(lead).1.average
 }
 
+// Returns a finding with this share, at the last place in the last wind.
+fn last_in_ties(site: Site, share: Size, node: Node) -> Finding {
+  (wind, place) = (site.shifts.size - 1, site.places.size - 1)
+  limit = site.places[place].limit
+  reading = Reading { place, shift: site.shifts[wind], smoke: share * limit, limit }
+  Finding { reading, wind, tie: u32(wind * site.places.size + place), node, begins: 0 }
+}
+
 // A low bound only changes a rating if it's at the worst place, so this looks at all of them. It
 // allows nothing for rounding, which is the search's own job.
 fn expect_every_bound(scenario: Scenario, start: Minute) {
@@ -96,17 +103,28 @@ fn expect_every_bound(scenario: Scenario, start: Minute) {
   (site, spots) = (scenario.site, Tree.new(scenario.site))
   var search = Search.new(scenario, spots, start)
   var found = peaks.map(in_wind => in_wind.map(_ => Size(0)))
-  for index, lead in search.bound_every_spot(start, minutes) {
+  var shares = Map<u32, Size>()
+  search.begin(start, minutes)
+  for index, lead in search.bound_every_spot() {
     summed = search.expect_stages(lead)
     spot = spots.spot(index)
     place = site.points[spot.point].place
     smoke = (summed * 1000.0).ceil().to_int() else panic("it's finite")
-    share = F64(smoke.ceil_div(site.places[place].limit))
+    shares[index] = smoke.ceil_div(site.places[place].limit)
+    share = F64(shares[index])
     expect F64(lead.share) >= share and F64(search.weigh(lead).0.share) >= share
     found[spot.wind][place] = max(found[spot.wind][place], smoke)
   }
 
   expect found == peaks
+
+  // A spot is still reached once there's a reading that it only just displaces.
+  for bar in shares.values().filter(share => share > 0).sorted().last_items(8) {
+    search.begin(start, minutes)
+    search.keep_worse(last_in_ties(site, bar, spots.root()))
+    reached = search.bound_every_spot()
+    expect shares.all((index, share) => share < bar or reached.has(index))
+  }
 }
 
 test "no bound or estimate is below the smoke, at any place in any wind" (start: u8) {

@@ -44,6 +44,13 @@ pub fn Sky.new(scenario: Scenario, last_start: Minute) -> Sky {
   claim every i, view in scenario.site.views { result.sources[i].is_of(view.unit) }
   claim every source in result.sources { last_start + source.out_after <= result.releases_end }
 
+  // Clumps are sized and dropped for all the units at once, by these extremes.
+  claim every i, source in result.sources {
+    not (source.first_width < result.narrowest
+      or source.first_width > result.widest
+      or scenario.site.views[i].radius > result.radius)
+  }
+
   var sky = Sky { sources: [], latest_start: last_start, releases_end: last_start }
   for view in scenario.site.views {
     source = Source.of(view.unit)
