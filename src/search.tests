@@ -145,3 +145,14 @@ test "rounding doesn't take a bound or an estimate below very thick smoke" {
     0,
   )
 }
+
+// Here the bounds have least to spare.
+test "no bound is below the smoke at the very center of a still puff" {
+  calm = Weather { ..west_wind(), wind_mph: 0.0, stability: :f, mixing_height_feet: 10.0 }
+  site = Site.new([Unit { ..meadow(), acres: 160, burn_minutes: 1 }], [home(0, 0)], [0])
+  forecast = hourly([calm, west_wind(), west_wind()])
+  expect_every_bound(
+    Scenario { site, forecast, average_minutes: 1, follow_minutes: 0 },
+    each(0, 59),
+  )
+}
