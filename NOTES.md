@@ -3,6 +3,12 @@
 ## Open questions
 SPEC.md is a brief, so these were decided here. The owner may want another answer.
 
+- **Should smoke be followed through a calm, even after it has passed?** Today it isn't, as the
+  first of the other rules says, and that falls short of rule 4. In a calm a puff stays put but
+  still widens, so over many hours it can spread back to a place that it had cleared. With 160
+  acres, a 3 mph wind, a whole night of dead calm and a home 800 meters upwind, the report gives 0.5
+  µg/m³, and `--follow 840` gives 6.0. A like case with `--follow 30` gives 0.4 in place of 25.9.
+  Following through every calm would count it, but could leave more evening starts unrated.
 - **Does every place need its own exact sum?** SPEC.md says that the command "sums every puff at
   every place with SIMD". That's taken to define the answer. Every puff is counted at every place,
   but as part of an upper bound, and only a place that could be the limiting one gets an exact sum.
@@ -28,7 +34,8 @@ SPEC.md is a brief, so these were decided here. The owner may want another answe
 ## Other rules
 - Smoke is followed until the `--follow` time is up, and every puff is four of its widths beyond the
   farthest place, with no present wind to bring it back. Smoke that a later change of wind would
-  bring back isn't counted. A longer `--follow` looks further ahead.
+  bring back isn't counted, and nor is smoke that would spread back in a long calm. A longer
+  `--follow` looks further ahead.
 - So one very distant place can leave every start unrated. The summary gives its distance.
 - A forecast row with an empty weather cell is an hour without a forecast. An hour with no row is one
   too, and no start is tried or listed in it.
@@ -45,6 +52,7 @@ SPEC.md is a brief, so these were decided here. The owner may want another answe
 - Smoke and shares of a limit are rounded up, and shares are compared to a tenth of a percent. Tied
   starts go in order of time. For the limiting place, a tie goes to the smaller shift, then to the
   counterclockwise one, and then to the place that's first in the file.
+- The files have to be UTF-8. One in another encoding is refused at its first line that isn't.
 - Numbers are refused outside generous ranges: 0.1 to 100,000 acres, up to 100 tons an acre and 100
   grams a kilogram, up to a day to light a unit and a day to burn it, winds up to 100 mph, and
   heights up to 30,000 feet, with a mixing height of at least 10.

@@ -7,7 +7,8 @@ with the wind shifted either way. It ranks the starts, and shows which place lim
 
 It's a planning estimate for the burn leader. It assumes flat, open ground and one wind for the whole
 area, and hasn't been compared with measured smoke. It leaves out smoke that settles along creeks at
-night, smoke-made fog, and smoke that's already in the air.
+night, smoke-made fog, and smoke that's already in the air. If a calm night or a turn of the wind
+could bring smoke back, give a `--follow` that reaches past it.
 
 ## Running it
 
@@ -77,6 +78,7 @@ a few hundred times faster on a large burn:
 - `sky` holds the puffs that neighboring starts share, and `smoke` is one start's part of them.
 - `bounds` adds up, with SIMD, the most smoke that could be in each box.
 - `search` opens the box with the highest bound, until none could match the worst reading so far.
+  `leads` is its queue of boxes.
 - `sums` adds up the puffs exactly at the few points that are left.
 
 It gains least when thousands of points nearly tie, as when the smoke just misses them all, or
@@ -85,33 +87,66 @@ simulation.
 
 ## What's proved, and what's tested
 
-Proved, for every input:
+The proofs cover every input on which the code returns. None of them says how much smoke is at a
+place, which is only tested.
+
+**Proved of the command:**
 
 - A unit's smoke is its fuel estimate's, rounded up to a whole gram. Its puffs add up to exactly
   that, and differ by at most a gram.
-- The list of winds has the forecast's own, each step either way, and both of the widest shifts.
-- Each start that's tried is either ranked or set apart as not rated. The ranking is in order of the
-  share of the limit.
+- The search has each of those puffs, in its own minute and with its own grams. An older puff is put
+  in exactly one clump, and a start takes just its own puffs from a clump, and just its own minutes
+  from the table of fresh puffs. That those steps are put together rightly, and the adding up, are
+  only tested.
+- The starts that are tried are all of the schedule's in the hours that the forecast lists, and no
+  others. Each is either ranked or set apart as not rated, once.
+- The winds include the forecast's own, each step either way, and both of the widest shifts. They're
+  listed smaller shift first, and then counterclockwise first.
+- A start is rated only if there's a forecast for the whole burn, the `--follow` time after it, and
+  every further minute that its smoke was followed. Any other start is given with the first missing
+  hour from its own on.
+- The following stops only when every puff of every unit has been found to be past the places. Where
+  a puff is, how wide it is, and how far off the places are, is only tested.
+- Every place is given a point, and a road is given one at each end.
+- A rated start names one of the places, with that place's own limit, and one of the winds. Its
+  verdict is favorable exactly when the smoke that was found there is within that limit.
+- Of two exact readings, the search keeps the one with the larger share, and breaks a tie by wind
+  and then by place. Its queue drops a lead only if no smoke within that lead's bound could displace
+  the reading that's kept. That the queue is given a lead with a true bound for each place, and
+  follows it down, is only tested.
+- The ranking is in order of the share of the limit, and tied starts are in order of time.
 
-Proved of the plain simulation, which the command doesn't run:
+**Proved of the plain simulation,** which the command doesn't run:
 
+- Each puff is released, and is then handed to the sampling in every minute. A run ends only once
+  all of each unit's grams are in the air.
+- Each point is laid out in each wind, and each place gets the highest peak of its own points.
 - A start is judged favorable exactly when its smoke was followed to the end, and the peak that was
   worked out for every place in every listed wind is within that place's limit.
 - A start is rated only if there's a forecast for every minute that its smoke was followed, and for
   the whole burn and the `--follow` time after it.
-- No place or wind has a larger share of its limit than the one that's chosen as limiting.
+- No place or wind has a larger share of its limit than the one that's chosen as limiting, and a tie
+  goes to the earlier wind and then the earlier place.
 
-Only tested:
+**Only tested:**
 
-- That the search gives each start the plain simulation's rating. The report keeps those three rules
-  only if it does. The two are compared to the nanogram on generated burns, each bound is compared
-  with the smoke that it covers, and test/week.sh checks a whole week's report against the plain
-  simulation's.
-- The peaks themselves: releasing the puffs, their drift and spread, turning the wind, the SIMD sum
-  and the averages. They're compared with a slow, plain version on generated burns, to 0.02%, and a
+- That the search finds the plain simulation's worst reading. So the command's "favorable in every
+  wind" and its limiting place rest on tests. The search works out its floats by faster formulas,
+  and its bounds rest on facts about bell curves, which are beyond the prover.
+  - The two are compared to the nanogram on small generated burns. test/compare.stet does the same
+    for burns of a real size, with limits that bring many places near a tie. test/week.sh checks a
+    whole week's report against the plain simulation's, by its checksum.
+  - On short and long burns, the bounds at every point in every wind are compared with the exact
+    smoke there, with nothing allowed for rounding.
+  - Under a low lid, the search's smoke is added up over the ground, and weighs what was released.
+- The peaks themselves: the puffs' drift and spread, turning the wind, the SIMD sum and the
+  averages. They're compared with an independent model at homes and along roads, to 0.02%, and a
   steady burn is compared with the textbook's Gaussian plume, to 2%.
-- Deciding when smoke has passed every place, and spacing the points along a road.
-- Reading the files, choosing the starts to try, and laying out the report.
+- When smoke has passed every place. The independent model decides that for itself, to the minute.
+  In a steady wind of 3 mph or more, following for longer adds at most a thousandth of what the same
+  smoke gives at the ground. In a long calm it can add more, as NOTES.md says.
+- The spacing of a road's points. The model finds no smoke between them that's 4% above the road's.
+- Reading the files, with each mistake's file and line, and laying out the report.
 
-Ranges in the files and options are checked as they're read. Indexes and integer arithmetic that
-aren't proved safe are checked as the program runs.
+**Checked as the program runs:** ranges in the files and options, as they're read, and any index or
+integer arithmetic that isn't proved safe.
