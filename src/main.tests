@@ -55,6 +55,47 @@ test "taking away any hour of a favorable start's forecast leaves it unrated" wi
   })
 }
 
+// Returns the best day's row for a burn at 17:00, with a school 860 meters west of it. For three
+// hours the smoke drifts east. `night` has the wind's direction and speed in each hour after those.
+fn evening_burn(night: [Str]) -> Text {
+  write_file("units", under_heading(units_csv, ["Pasture,39.1,-96.6,40,2.5,90,8,60,1000,0,20"]))
+  write_file("places", under_heading(places_csv, ["School,35,39.1,-96.61,,"]))
+  hours = List.filled_by(3 + night.size, i => {
+    weather = if i < 3 { "270,3,E,500" } else { "{night[i - 3]},F,400" }
+    "2027-04-{10 + (17 + i) / 24},{(17 + i) % 24},{weather}"
+  })
+
+  write_file("forecast", under_heading(forecast_csv, hours))
+  printed = run_with("--earliest 17:00 --latest 17:00 --shift 0").stdout
+  printed.lines()[8].words().list().join(" ")
+}
+
+fn under_heading(example: [u8], rows: [Text]) -> Text {
+  example.utf8_lossy().lines()[0] + "\n" + rows.join("\n")
+}
+
+test "smoke that the forecast's later wind brings back is counted" with scenarios {
+  with_example(() => {
+    expect evening_burn(["90,3", "90,3", "90,3", "90,3", "90,8", "90,8"])
+      == "1 Sat 2027-04-10 17:00 over limit 2,424.6% 848.6 35 School as forecast"
+  })
+}
+
+test "smoke that waits out a calm night is counted when it comes back" with scenarios {
+  with_example(() => {
+    expect evening_burn(["0,0", "0,0", "0,0", "0,0", "90,8", "90,8"])
+      == "1 Sat 2027-04-10 17:00 over limit 1,328.7% 465.1 35 School as forecast"
+  })
+}
+
+test "a start isn't rated if its smoke is on its way back as the forecast ends" with scenarios {
+  with_example(() => {
+    expect evening_burn(["90,3", "90,3"]) == "Sat 2027-04-10 not rated"
+    expect evening_burn(["270,3", "270,3"])
+      == "1 Sat 2027-04-10 17:00 favorable 0.0% 0.0 none is reached"
+  })
+}
+
 test "a mistake is reported, and nothing is printed" with scenarios {
   with_example(() => {
     expect run_command("units nowhere places") == refusal("nowhere: no such file or folder")
