@@ -14,6 +14,7 @@ pub fn follow(scenario: Scenario, start: Minute) -> Following {
     scenario.covers_burn(start) and scenario.forecast.covers_all(start, start + minutes)
   }
 
+  claim if result is :followed(minutes) { scenario.uses_forecast(start, start + minutes) }
   claim if result is :no_forecast(hour) { scenario.forecast.is_first_gap(start, hour) }
 
   // It only stops when no puff of any unit is left to pass the places.

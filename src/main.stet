@@ -53,6 +53,7 @@ fn run(options: Options) -> Text {
       and scenario.site.shifts == winds.shifts(options.shift, options.shift_step)
       and scenario.average_minutes == options.average
       and scenario.follow_minutes == options.follow
+      and scenario.horizon_minutes == 1440
   }
 
   burn = load(options.units, text => units.read(text))

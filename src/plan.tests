@@ -1,4 +1,4 @@
-import ./burns { any_scenario }
+import ./burns { any_long_scenario, any_scenario }
 import ./fixtures { home, hourly, meadow, west_wind }
 import ./forecast { Weather }
 import ./site { Site }
@@ -45,6 +45,16 @@ test "each start has its own plain rating, however the cores share them out" (ga
   scenario = any_scenario()
   starts = List.filled_by(9, i => i * (1 + gap % 25))
   expect make(scenario, starts) == rank(starts, starts.map(start => rating.rate(scenario, start)))
+}
+
+test "no longer time to follow would show more smoke than a start was rated by" (start: u8) {
+  scenario = any_long_scenario()
+  starts = [Int(start) % 60]
+  rated = search.rate_all(scenario, starts)[0]
+  for follow_minutes in 0..600 by 20 {
+    longer = search.rate_all(Scenario { ..scenario, follow_minutes }, starts)[0]
+    expect longer == rated or longer is :no_forecast(_)
+  }
 }
 
 test "starts that tie to a tenth of a percent go in order of time" {

@@ -16,6 +16,9 @@ pub data Scenario {
   forecast: Forecast,
   average_minutes: Span,
   follow_minutes: Follow,  // Smoke is followed for at least this long after the last unit is out.
+
+  // It's followed for this long if the forecast lasts, since it may come back.
+  horizon_minutes: Follow = 24 * 60,
 }
 
 // `peaks` has the highest average for each wind and then each place.
@@ -29,7 +32,18 @@ pub spec fn Scenario.covers_burn(self, start: Int) -> Bool {
   }
 }
 
+// Does `start..end` have every minute that the forecast reaches without a gap, up to the horizon?
+pub spec fn Scenario.uses_forecast(self, start: Int, end: Int) -> Bool {
+  every view in @site.views {
+    out = start + view.unit.lit_after_minutes + view.unit.burn_minutes
+    every minute in start..out + @horizon_minutes {
+      if @forecast.covers_all(start, minute + 1) { minute < end }
+    }
+  }
+}
+
 pub fn Scenario.run(self, start: Minute) -> Outcome {
+  claim if result is :followed(minutes, _) { @uses_forecast(start, start + minutes) }
   claim if result is :followed(minutes, peaks) {
     @covers_burn(start)
       and @forecast.covers_all(start, start + minutes)
