@@ -3,17 +3,15 @@
 ## Open questions
 SPEC.md is a brief, so these were decided here. The owner may want another answer.
 
-- **Should smoke be followed through a calm, even after it has passed?** Today it isn't, as the
-  first of the other rules says, and that falls short of rule 4. In a calm a puff stays put but
-  still widens, so over many hours it can spread back to a place that it had cleared. With 160
-  acres, a 3 mph wind, a whole night of dead calm and a home 800 meters upwind, the report gives 0.5
-  µg/m³, and `--follow 840` gives 6.0. A like case with `--follow 30` gives 0.4 in place of 25.9.
-  Following through every calm would count it, but could leave more evening starts unrated.
+- **Is it enough that the smoke has passed when the forecast ends?** Today it is, so a forecast for
+  the daytime alone can rate a noon burn. But a turn of the wind in the missing hours could bring
+  smoke back, and so taking an hour out of a forecast can make a start favorable. `--follow 1440`
+  rates a start only if there's a forecast for a whole day after the fire, and could be the default.
 - **Does every place need its own exact sum?** SPEC.md says that the command "sums every puff at
   every place with SIMD". That's taken to define the answer. Every puff is counted at every place,
   but as part of an upper bound, and only a place that could be the limiting one gets an exact sum.
   The report is the same. If the sentence is meant as the way to compute it, `plan.make` can call
-  `rating.rate` again, which takes about 40 seconds for a neighborhood's week.
+  `rating.rate` again, which takes about two minutes for a neighborhood's week.
 - **What is a limit?** Micrograms of fine smoke (PM2.5) per cubic meter from this burn alone,
   averaged over a few minutes. Each place has its own. Smoke that's already in the air isn't added.
 - **Which hours does a start need a forecast for?** Every hour in which its smoke is followed, which
@@ -32,10 +30,11 @@ SPEC.md is a brief, so these were decided here. The owner may want another answe
 6. A mistake in my files is reported with its file and line, and is never guessed at.
 
 ## Other rules
-- Smoke is followed until the `--follow` time is up, and every puff is four of its widths beyond the
-  farthest place, with no present wind to bring it back. Smoke that a later change of wind would
-  bring back isn't counted, and nor is smoke that would spread back in a long calm. A longer
-  `--follow` looks further ahead.
+- Smoke is followed for a day after the last unit is out, and then until it has passed: every puff
+  is four of its widths beyond the farthest place, with no present wind to bring it back. What would
+  come back after that isn't counted.
+- If a missing hour comes first, the start is rated only if the `--follow` time is up and the smoke
+  has passed just as that hour begins. It isn't enough that it had passed earlier.
 - So one very distant place can leave every start unrated. The summary gives its distance.
 - A forecast row with an empty weather cell is an hour without a forecast. An hour with no row is one
   too, and no start is tried or listed in it.

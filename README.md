@@ -7,8 +7,9 @@ with the wind shifted either way. It ranks the starts, and shows which place lim
 
 It's a planning estimate for the burn leader. It assumes flat, open ground and one wind for the whole
 area, and hasn't been compared with measured smoke. It leaves out smoke that settles along creeks at
-night, smoke-made fog, and smoke that's already in the air. If a calm night or a turn of the wind
-could bring smoke back, give a `--follow` that reaches past it.
+night, smoke-made fog, and smoke that's already in the air. A calm night or a turn of the wind can
+bring smoke back, and that's counted only as far as the forecast goes without a gap, up to a day
+after the fire. So give the forecast through the next morning if you can.
 
 ## Running it
 
@@ -24,8 +25,9 @@ The whole report is in example/report.txt. It begins with a summary, and then:
        5  Sun 2027-04-11 11:00  favorable      53.5%   48.1     90  Alvarez home       20° counterclockwise
 
 A start is **favorable** if every place stays within its limit in every tested wind. It's **not
-rated** if its smoke runs into an hour that has no forecast, so give the forecast for several hours
-after the burn. A clockwise shift turns a west wind toward a northwest one.
+rated** if it reaches an hour that has no forecast before the `--follow` time is up, or while its
+smoke is among the places or heading for them. A clockwise shift turns a west wind toward a
+northwest one.
 
 | Option | Default | Meaning |
 |-|-|-|
@@ -105,6 +107,8 @@ place, which is only tested.
 - A start is rated only if there's a forecast for the whole burn, the `--follow` time after it, and
   every further minute that its smoke was followed. Any other start is given with the first missing
   hour from its own on.
+- A rated start's smoke is followed until a day after the fire, unless a missing hour comes first,
+  and then right up to that hour.
 - The following stops only when every puff of every unit has been found to be past the places. Where
   a puff is, how wide it is, and how far off the places are, is only tested.
 - Every place is given a point, and a road is given one at each end.
@@ -124,7 +128,8 @@ place, which is only tested.
 - A start is judged favorable exactly when its smoke was followed to the end, and the peak that was
   worked out for every place in every listed wind is within that place's limit.
 - A start is rated only if there's a forecast for every minute that its smoke was followed, and for
-  the whole burn and the `--follow` time after it.
+  the whole burn and the `--follow` time after it. It's followed until a day after the fire, or up
+  to a missing hour.
 - No place or wind has a larger share of its limit than the one that's chosen as limiting, and a tie
   goes to the earlier wind and then the earlier place.
 
@@ -144,7 +149,7 @@ place, which is only tested.
   steady burn is compared with the textbook's Gaussian plume, to 2%.
 - When smoke has passed every place. The independent model decides that for itself, to the minute.
   In a steady wind of 3 mph or more, following for longer adds at most a thousandth of what the same
-  smoke gives at the ground. In a long calm it can add more, as NOTES.md says.
+  smoke gives at the ground. On generated burns, no longer `--follow` changes a reading.
 - The spacing of a road's points. The model finds no smoke between them that's 4% above the road's.
 - Reading the files, with each mistake's file and line, and laying out the report.
 

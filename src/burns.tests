@@ -55,6 +55,7 @@ pub fn any_scenario() -> Scenario {
     forecast: hourly(hours),
     average_minutes: sim.one_of([15, 1, 2 + Sim.below(60), 1440]),
     follow_minutes: sim.one_of([0, Sim.below(60)]),
+    horizon_minutes: sim.one_of([1440, 0, Sim.below(180)]),
   }
 }
 

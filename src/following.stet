@@ -30,6 +30,7 @@ pub fn follow(scenario: Scenario, start: Minute) -> Following {
     views.map(view => view.unit.out_after_minutes()).max() else panic("a site has a unit")
   fire_end = start + fire_minutes
   earliest_end = fire_end + scenario.follow_minutes
+  horizon = fire_end + scenario.horizon_minutes
 
   first_hour = clock.start_of_hour(start)
   weather = scenario.forecast.at(first_hour) else return :no_forecast(first_hour)
@@ -48,12 +49,13 @@ pub fn follow(scenario: Scenario, start: Minute) -> Following {
     invariant straggler.is_among(fires)
 
     next_hour = puffs.hour + 60
-    for now in max(earliest_end, puffs.hour + 1)..next_hour + 1 {
+    next = scenario.forecast.at(next_hour)
+    may_end = max(earliest_end, if next is none { min(horizon, next_hour) } else { horizon })
+    for now in max(may_end, puffs.hour + 1)..next_hour + 1 {
       straggler = find_straggler(fires, puffs, now, straggler) else return :followed(now - start)
     }
 
-    next = scenario.forecast.at(next_hour) else return :no_forecast(next_hour)
-    puffs.advance(Air.of(next))
+    puffs.advance(Air.of(next else return :no_forecast(next_hour)))
   }
 }
 

@@ -41,6 +41,7 @@ test "a wind that's too slight to measure doesn't clear the air" {
     forecast: hourly([west_wind(), west_wind(), slight]),
     average_minutes: 15,
     follow_minutes: 70,
+    horizon_minutes: each(0, 1440),
   }
 
   expect follow(scenario, 0) == plain_follow(scenario, 0)

@@ -130,16 +130,19 @@ pub fn followed(
   hours: [Weather?],
   start: Int,
   follow: Int,
+  horizon: Int,
 ) -> List<Weather>? {
   var winds = List<Weather>()
   loop {
     winds.push(try try hours.get((start + winds.size) / 60))
+    has_more = hours.get((start + winds.size) / 60) is some(some(_))
     is_done = units.all(unit => {
       out = unit.lit_after_minutes + unit.burn_minutes
       distances = corners.map(corner => locate(unit, corner)).map(((x, y)) => x.hypot(y))
       farthest = distances.max() else panic("there's a place")
       releases = List.filled_by(unit.burn_minutes, younger => out - 1 - younger)
       winds.size >= out + follow
+        and (winds.size >= out + horizon or not has_more)
         and releases.all(minute => is_gone(unit, farthest, winds[minute..]))
     })
 

@@ -34,6 +34,7 @@ test "starts are ranked by their worst reading, and those without a forecast are
     forecast: hourly(winds),
     average_minutes: 5,
     follow_minutes: 0,
+    horizon_minutes: 0,  // Each start has just its own hour's wind.
   }
 
   plan = make(scenario, [0, 60, 120, 180, 235])

@@ -1,4 +1,5 @@
-// Follows the smoke from one starting time, until it has gone or the forecast runs out.
+// Follows the smoke from one starting time, until it's gone and a day has passed, or until the
+// forecast runs out.
 //
 // This is the plain simulation, which defines the answer. The command runs `search` in its place,
 // and the tests compare the two.
@@ -87,6 +88,9 @@ pub fn Scenario.run(self, start: Minute) -> Outcome {
     averages.add_minute(smoke)
     minutes += 1
     if minutes < fire_minutes + @follow_minutes { continue }
+
+    // Smoke that has passed can come back, so go on while there's a forecast to show it.
+    if minutes < fire_minutes + @horizon_minutes and @forecast.at(now + 1) is not none { continue }
     prove every i, view in @site.views { plumes[i].grams_in_air() == view.unit.grams() } by {
       plume.all_is_released(plumes[i], view.unit, minutes)
     }

@@ -1,4 +1,5 @@
 import ./fixtures { home, hourly, meadow, near_meadow, west_wind }
+import ./following
 import ./forecast { Stability, Weather }
 import ./geo
 import ./model
@@ -6,7 +7,7 @@ import ./places { Place }
 import ./units { Lofted, Unit }
 import ./winds { Shift }
 
-// The meadow burns for 10 minutes, and its smoke is followed only until it has passed.
+// The meadow burns for 10 minutes, and needs a forecast only until its smoke has passed.
 fn quick_burn(places: List<Place>, hours: [Weather?]) -> Scenario {
   site = Site.new([Unit { ..meadow(), burn_minutes: 10 }], places, [0])
   Scenario { site, forecast: hourly(hours), average_minutes: 5, follow_minutes: 0 }
@@ -45,8 +46,20 @@ test "smoke that lingers in a calm is never taken as gone" {
 test "smoke that has passed every place is counted when the wind brings it back" {
   east_wind = Weather { ..west_wind(), wind_from_degrees: 90.0 }
   scenario = quick_burn([home(-1000, 0)], [west_wind(), east_wind, east_wind])
-  expect scenario.first_peak(30) == 0  // It isn't followed as far as the change of wind.
-  expect Scenario { ..scenario, follow_minutes: 21 }.first_peak(30) > 5000
+  expect scenario.first_peak(30) > 5000
+
+  // With no horizon, it has to be followed as far as the change of wind.
+  hasty = Scenario { ..scenario, horizon_minutes: 0 }
+  expect hasty.first_peak(30) == 0
+  expect Scenario { ..hasty, follow_minutes: 21 }.first_peak(30) == scenario.first_peak(30)
+}
+
+test "smoke is followed to the forecast's first gap, or for a day after the fire" {
+  (hours, minutes) = each((1, 60), (24, 1440), (25, 1450), (30, 1450))
+  scenario =
+    quick_burn([home(1000, 0)], List.filled(hours, some(west_wind())) + [none, west_wind()])
+  expect scenario.run(0) is :followed(followed, _) and followed == minutes
+  expect following.follow(scenario, 0) == :followed(minutes)
 }
 
 test "units that burn together add up, and units that take turns don't" {
@@ -133,7 +146,7 @@ test "every peak matches the plain version's" (
 
   :followed(minutes, peaks) = scenario.run(start) else panic("the forecast should be long enough")
   corners = homes.map(place => place.position)
-  by_minute = model.followed(burn, corners, hours.map(weather => some(weather)), start, 0)
+  by_minute = model.followed(burn, corners, hours.map(weather => some(weather)), start, 0, 1440)
     else panic("the forecast should be long enough")
   expect minutes == by_minute.size
   for wind, degrees in scenario.site.shifts {
@@ -154,6 +167,7 @@ test "smoke is followed for as long as the model says, or is left unrated at a m
   ends: [Nearby; 4],
   start: Wait,
   follow_minutes: Wait,
+  short_horizon: Wait?,
 ) {
   burn = any_units.map(one => Unit { ..one.unit(), burn_minutes: one.minutes * 5 })
   hours =
@@ -164,9 +178,10 @@ test "smoke is followed for as long as the model says, or is left unrated at a m
     ..quick_burn([road], hours),
     site: Site.new(burn, [road], [0]),
     follow_minutes,
+    horizon_minutes: short_horizon else 1440,
   }
 
-  expected = model.followed(burn, corners, hours, start, follow_minutes)
+  expected = model.followed(burn, corners, hours, start, follow_minutes, scenario.horizon_minutes)
   match scenario.run(start) {
     :followed(minutes, _) => expect expected?.size == minutes
     :no_forecast(_) => expect expected is none
@@ -195,7 +210,7 @@ test "a road has the smoke of its worst point, and none between its points is 4%
   :followed(_, peaks) = scenario.run(48) else panic("the forecast should be long enough")
   found = F64(peaks[0][1]) / 1000.0
 
-  by_minute = model.followed(burn, [near_meadow(0, 0), from, to], hours, 48, 0)
+  by_minute = model.followed(burn, [near_meadow(0, 0), from, to], hours, 48, 0, 1440)
     else panic("the forecast should be long enough")
   points = site.points.filter(point => point.place == 1)
   expected = points.map(point => model.peak(burn, point.position, by_minute, shift, span)).max()
@@ -221,6 +236,7 @@ fn expect_little_is_left(unit: Unit, place: Place, weather: Weather, average_min
     forecast: hourly(List.filled(24, some(weather))),
     average_minutes,
     follow_minutes: 0,
+    horizon_minutes: 0,  // It stops as soon as it may, as if the forecast ended there.
   }
 
   :followed(minutes, peaks) = scenario.run(0) else panic("the forecast should be long enough")
@@ -248,12 +264,11 @@ test "little is left of a lofted puff that widens nearly as fast as it leaves" {
   expect_little_is_left(unit, home(0, 0), weather, 10)
 }
 
-test "smoke that spreads back in a long calm is counted only if it's followed for that long" {
+test "smoke that spreads back in a long calm is counted" {
   breeze = Weather { ..west_wind(), wind_mph: 3.0, stability: :d, mixing_height_feet: 500.0 }
   var hours: List<Weather?> = [breeze]
   hours.grow_by(10, Weather { ..breeze, wind_mph: 0.0 })
   hours.grow_by(3, west_wind())
   scenario = quick_burn([home(-800, 0)], hours)
-  expect Scenario { ..scenario, follow_minutes: 40 }.first_peak(25) < 100
-  expect Scenario { ..scenario, follow_minutes: 600 }.first_peak(25) > 5000
+  expect Scenario { ..scenario, follow_minutes: each(0, 40, 600) }.first_peak(25) > 5000
 }

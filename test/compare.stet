@@ -84,6 +84,7 @@ fn any_scenario(edit rng: Rng) -> Scenario {
     forecast: any_forecast(edit rng),
     average_minutes: one_of(edit rng, [1, 10, 15, 15, 60, 180]),
     follow_minutes: one_of(edit rng, [0, 0, 20, 120]),
+    horizon_minutes: one_of(edit rng, [0, 200, 1440]),
   }
 }
 
