@@ -166,7 +166,10 @@ fn Search.begin(edit self, start: Minute, minutes: Size) {
   @sky.cover(@scenario, start, start + minutes)
   @smoke.begin(@sky, start, start + minutes)
   @suspects.clear()
-  @dilution = @doubt * min(F32(minutes) / F32(@scenario.average_minutes), 1.0)
+
+  // Most of the day that's followed has no smoke in reach, which thins a long average.
+  smoky_minutes = @smoke.parts.sum(part => if part.count > 0 { Int(part.minutes) } else { 0 })
+  @dilution = @doubt * min(F32(smoky_minutes) / F32(@scenario.average_minutes), 1.0)
   (@worst, @worst_share) = (none, 0.0)
 }
 

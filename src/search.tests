@@ -146,6 +146,15 @@ test "rounding doesn't take a bound or an estimate below very thick smoke" {
   )
 }
 
+test "no bound is below a long average that takes in smoke on its way out and on its way back" {
+  east_wind = Weather { ..west_wind(), wind_from_degrees: 90.0 }
+  scenario = short_burn([home(1000, 0), home(-1000, 0)], west_wind(), each(100, 240, 1440))
+  forecast = hourly([west_wind(), west_wind(), east_wind, east_wind, east_wind, east_wind])
+  expect scenario.run(0) is :followed(_, near) and near[0][1] == 0
+  expect Scenario { ..scenario, forecast }.run(0) is :followed(_, both) and both[0][1] > 0
+  expect_every_bound(Scenario { ..scenario, forecast }, 0)
+}
+
 // Here the bounds have least to spare.
 test "no bound is below the smoke at the very center of a still puff" {
   calm = Weather { ..west_wind(), wind_mph: 0.0, stability: :f, mixing_height_feet: 10.0 }
