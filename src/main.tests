@@ -101,7 +101,7 @@ test "a mistake is reported, and nothing is printed" with scenarios {
     expect run_command("units nowhere places") == refusal("nowhere: no such file or folder")
     hint = "no field matches 'name' or 'limit_ug_m3' or 'latitude' or some more"
     expect run_command("units places forecast")
-      == refusal("places: date: there's no column with this name ({hint}), on line 2")
+      == refusal("places: date: there's no column with this name ({hint}), on line 1")
     expect run_with("--earliest 22:00") == refusal("no starting time is in the forecast's hours")
 
     backward = run_with("--earliest 15:00 --latest 10:00")

@@ -24,4 +24,5 @@ test "a mistake is reported with its line" {
 test "a misspelled heading doesn't turn a road into a point" {
   text = "name,limit_ug_m3,latitude,longitude,end_lat,end_lon\nK-177,300,39.1,-96.6,39.11,-96.6"
   expect mistake_in(text).starts_with("end_latitude: there's no column with this name")
+  expect mistake_in(text).ends_with(", on line 1")
 }

@@ -34,5 +34,5 @@ test "a mistake is reported with its line" {
     == "burn_minutes: must be from 1 to 1440, on line 2"
   expect mistake_in(sheet_of(["North,40"]))
     == "a row has a different number of cells than the header, on line 2"
-  expect mistake_in("name\nNorth") == "latitude: there's no column with this name, on line 2"
+  expect mistake_in("name\nNorth") == "latitude: there's no column with this name, on line 1"
 }
