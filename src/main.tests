@@ -148,3 +148,24 @@ test "a damaged file gives a report or a refusal" (input: Input, position: u16, 
     }
   })
 }
+
+type BlankLines = Int where 0 <= it <= 3
+
+test "a spoiled cell is reported on its own line" (
+  input: Input,
+  row: u8,
+  column: u8,
+  blank_lines: BlankLines,
+  has_spaces: Bool,
+) with scenarios {
+  var rows = input.contents.utf8_lossy().lines().map(line => line.split(',').map(cell => "{cell}"))
+  (r, c) = (Int(row) % rows.size, Int(column) % rows[0].size)
+  rows[r][c] = if rows[0][c] == "name" { "" } else { "?" }
+  lines = rows.map(cells => cells.join(if has_spaces { ", " } else { "," }))
+  with_example(() => {
+    write_file("{input.path}", "\n".repeat(blank_lines) + lines.join("\n"))
+    outcome = run_with("")
+    expect outcome.exit_code == 2 and outcome.stderr.starts_with("burnplan: {input.path}: ")
+    expect outcome.stderr.ends_with(", on line {blank_lines + r + 1}\n")
+  })
+}
