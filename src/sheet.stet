@@ -22,9 +22,15 @@ pub fn text_of(bytes: [u8]) -> Str {
 pub fn each_row<T: csv.Csv + Owned>(text: Str, handle: fn(T, Int) fails Mistake) {
   options = csv.RecordOptions { trim_cells: true }
   var reader = csv.named_reader(text, ',') catch e { fail Mistake { message: "{e}" } }
+  heading_line = reader.line
   var is_empty = true
   while (reader.next() catch e { fail Mistake { message: "{e}" } }) {
-    row = reader.decode<T>(options) catch e { fail Mistake { message: "{e}" } }
+    row = reader.decode<T>(options) catch e {
+      // A missing column comes to light at the first row, but it's the heading's mistake.
+      line = if reader.names.has(e.column) { e.line } else { heading_line }
+      fail Mistake { message: csv.RecordError { ..e, line }.text() }
+    }
+
     handle(row, reader.line)
     is_empty = false
   }
