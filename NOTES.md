@@ -7,6 +7,14 @@ SPEC.md is a brief, so these were decided here. The owner may want another answe
   the daytime alone can rate a noon burn. But a turn of the wind in the missing hours could bring
   smoke back, and so taking an hour out of a forecast can make a start favorable. `--follow 1440`
   rates a start only if there's a forecast for a whole day after the fire, and could be the default.
+- **Should the winds be closer together?** Only the tested winds count, as SPEC.md says, and they're
+  5° apart unless `--shift-step` is given. Steps of 1° found up to 1.1 times the smoke at a home in
+  class C, 1.2 times in D, and twice as much in F. They'd test 41 winds in place of 9.
+- **Should a reading allow for what falls between samples?** Today it doesn't, which falls a little
+  short of rule 4, so a start that's just within a limit could be just over it. A road can read 3%
+  lower than a home that stands on it. And at a large unit's own edge, puffs deepen faster than
+  they're sampled: beside 160 acres a home read up to 10% low and a road 5%, and beside 640 acres
+  23% and 16%. Closer samples would be slower, and a margin would raise every reading.
 - **Does every place need its own exact sum?** SPEC.md says that the command "sums every puff at
   every place with SIMD". That's taken to define the answer. Every puff is counted at every place,
   but as part of an upper bound, and only a place that could be the limiting one gets an exact sum.

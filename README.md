@@ -41,7 +41,7 @@ northwest one.
 It exits with 0 after any report, even one with no favorable start, with 2 for a mistake in a file or
 an option, and with 3 if the report couldn't be written. The example takes about 0.01 seconds. A
 week of starts every 15 minutes, for 8 units, 2,000 homes and 20 roads, takes 0.1 to 0.2 seconds on
-four cores, in 19 MB. test/week.awk writes those files.
+four cores, in 23 MB. test/week.awk writes those files.
 
 ## The files
 
@@ -106,7 +106,7 @@ place, which is only tested.
   listed smaller shift first, and then counterclockwise first.
 - A start is rated only if there's a forecast for the whole burn, the `--follow` time after it, and
   every further minute that its smoke was followed. Any other start is given with the first missing
-  hour from its own on.
+  hour from its own on. That a start is rated whenever it can be is only tested.
 - A rated start's smoke is followed until a day after the fire, unless a missing hour comes first,
   and then right up to that hour.
 - The following stops only when every puff of every unit has been found to be past the places. Where
@@ -146,10 +146,11 @@ place, which is only tested.
   - Under a low lid, the search's smoke is added up over the ground, and weighs what was released.
 - The peaks themselves: the puffs' drift and spread, turning the wind, the SIMD sum and the
   averages. They're compared with an independent model at homes and along roads, to 0.02%, and a
-  steady burn is compared with the textbook's Gaussian plume, to 2%.
+  steady burn is compared with the textbook's Gaussian plume, to 2%. The model samples a puff at the
+  same moments, so it doesn't show what's missed between them at a large unit's edge (NOTES.md).
 - When smoke has passed every place. The independent model decides that for itself, to the minute.
   In a steady wind of 3 mph or more, following for longer adds at most a thousandth of what the same
-  smoke gives at the ground. On generated burns, no longer `--follow` changes a reading.
+  smoke gives at the ground. On generated burns, raising `--follow` never changes a reading.
 - The spacing of a road's points. The model finds no smoke between them that's 4% above the road's.
 - Reading the files, with each mistake's file and line, and laying out the report.
 
