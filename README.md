@@ -20,7 +20,7 @@ The whole report is in example/report.txt. It begins with a summary, and then:
 
     Best start each day
     Rank  Start                 Verdict     Of limit  Smoke  Limit  Limiting place     Wind
-       9  Fri 2027-04-09 14:00  over limit    286.5%  100.3     35  Elementary school  5° counterclockwise
+       9  Fri 2027-04-09 14:00  over limit    300.1%  105.1     35  Elementary school  7° counterclockwise
        1  Sat 2027-04-10 12:00  favorable      26.0%   64.9    250  Highway            20° counterclockwise
        5  Sun 2027-04-11 11:00  favorable      53.5%   48.1     90  Alvarez home       20° counterclockwise
 
@@ -34,7 +34,7 @@ northwest one.
 | `--earliest`, `--latest` | 00:00, 23:59 | The times of day between which to try starts |
 | `--interval` | 60 | Minutes between starts |
 | `--shift` | 20 | Degrees to shift the wind either way |
-| `--shift-step` | 5 | Degrees between tested winds |
+| `--shift-step` | 1 | Degrees between tested winds |
 | `--average` | 15 | Minutes that smoke is averaged over, before it's compared with a limit |
 | `--follow` | 120 | Fewest minutes to follow smoke after the last unit is out |
 

@@ -1,12 +1,12 @@
 Units:  2, making 875,253 g of smoke in 90 puffs
 Places: 5, up to 4.6 miles from a unit
-Winds:  9, as forecast and shifted up to 20° either way
+Winds:  41, as forecast and shifted up to 20° either way
 Smoke:  the highest 15-minute average, in µg/m³
 Starts: 6 favorable, 8 over a limit, 4 not rated
 
 Best start each day
 Rank  Start                 Verdict     Of limit  Smoke  Limit  Limiting place     Wind
-   9  Fri 2027-04-09 14:00  over limit    286.5%  100.3     35  Elementary school  5° counterclockwise
+   9  Fri 2027-04-09 14:00  over limit    300.1%  105.1     35  Elementary school  7° counterclockwise
    1  Sat 2027-04-10 12:00  favorable      26.0%   64.9    250  Highway            20° counterclockwise
    5  Sun 2027-04-11 11:00  favorable      53.5%   48.1     90  Alvarez home       20° counterclockwise
 
@@ -20,12 +20,12 @@ Rank  Start                 Verdict     Of limit  Smoke  Limit  Limiting place  
    6  Sat 2027-04-10 11:00  favorable      76.9%   26.9     35  Care home          20° counterclockwise
    7  Sun 2027-04-11 10:00  over limit    140.6%  126.5     90  Alvarez home       20° counterclockwise
    8  Sat 2027-04-10 10:00  over limit    220.9%   77.3     35  Care home          20° counterclockwise
-   9  Fri 2027-04-09 14:00  over limit    286.5%  100.3     35  Elementary school  5° counterclockwise
-  10  Fri 2027-04-09 13:00  over limit    297.9%  104.3     35  Elementary school  5° counterclockwise
-  11  Fri 2027-04-09 12:00  over limit    307.8%  107.8     35  Elementary school  as forecast
-  12  Fri 2027-04-09 11:00  over limit    337.9%  118.3     35  Elementary school  5° clockwise
-  13  Fri 2027-04-09 15:00  over limit    402.6%  140.9     35  Elementary school  5° counterclockwise
-  14  Fri 2027-04-09 10:00  over limit    410.3%  143.6     35  Elementary school  10° clockwise
+   9  Fri 2027-04-09 14:00  over limit    300.1%  105.1     35  Elementary school  7° counterclockwise
+  10  Fri 2027-04-09 13:00  over limit    301.5%  105.6     35  Elementary school  4° counterclockwise
+  11  Fri 2027-04-09 12:00  over limit    310.7%  108.8     35  Elementary school  1° clockwise
+  12  Fri 2027-04-09 11:00  over limit    343.7%  120.3     35  Elementary school  7° clockwise
+  13  Fri 2027-04-09 10:00  over limit    414.6%  145.2     35  Elementary school  12° clockwise
+  14  Fri 2027-04-09 15:00  over limit    447.5%  156.6     35  Elementary school  7° counterclockwise
 
 Not rated, since the smoke can't be followed to its end
 Start                 No forecast for

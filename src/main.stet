@@ -23,7 +23,7 @@ data Options {
   latest: time.TimeOfDay = last_minute,  // try no start after this time of day
   interval: plan.Interval = 60,          // minutes between starts
   shift: winds.Widest = 20,              // degrees to shift the wind either way
-  shift_step: winds.Step = 5,            // degrees between tested winds
+  shift_step: winds.Step = 1,            // degrees between tested winds
   average: averages.Span = 15,           // minutes that smoke is averaged over
   follow: simulation.Follow = 120,       // fewest minutes to follow smoke after the fire is out
 } where earliest <= latest, "--earliest is after --latest"

@@ -33,8 +33,12 @@ awk 'BEGIN {
   }
 }' > places.csv
 
-"$PROGRAM" units.csv forecast.csv places.csv > report
+"$PROGRAM" units.csv forecast.csv places.csv --shift-step 5 > report
 grep -qx 'Starts: 15 favorable, 147 over a limit, 6 not rated' report || { head report; exit 1; }
+
+# One of those is over a limit at a degree in between.
+"$PROGRAM" units.csv forecast.csv places.csv > report
+grep -qx 'Starts: 14 favorable, 148 over a limit, 6 not rated' report || { head report; exit 1; }
 
 # Without the other 2,019 places, the search takes another course. The best start's limiting place
 # still has to get the same smoke in the same wind.

@@ -4,5 +4,5 @@
 set -eu
 
 awk -v seed=1 -f "$(dirname "$0")/week.awk"
-"$PROGRAM" units.csv forecast.csv places.csv --interval 15 > report
+"$PROGRAM" units.csv forecast.csv places.csv --interval 15 --shift-step 5 > report
 [ "$(cksum < report)" = '1966179108 65387' ] || { head -20 report; exit 1; }
