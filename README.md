@@ -21,13 +21,18 @@ The whole report is in example/report.txt. It begins with a summary, and then:
     Best start each day
     Rank  Start                 Verdict     Of limit  Smoke  Limit  Limiting place     Wind
        9  Fri 2027-04-09 14:00  over limit    300.1%  105.1     35  Elementary school  7° counterclockwise
-       1  Sat 2027-04-10 12:00  favorable      26.0%   64.9    250  Highway            20° counterclockwise
-       5  Sun 2027-04-11 11:00  favorable      53.5%   48.1     90  Alvarez home       20° counterclockwise
+       1  Sat 2027-04-10 12:00  favorable*     26.0%   64.9    250  Highway            20° counterclockwise
+       5  Sun 2027-04-11 11:00  favorable*     53.5%   48.1     90  Alvarez home       20° counterclockwise
 
 A start is **favorable** if every place stays within its limit in every tested wind. It's **not
 rated** if it reaches an hour that has no forecast before the `--follow` time is up, or while its
 smoke is among the places or heading for them. A clockwise shift turns a west wind toward a
 northwest one.
+
+A star, as in **favorable\***, means that the forecast has a missing hour less than 24 hours after
+the last unit is out. The smoke had passed by then, but a turn of the wind could still bring it back.
+The report lists each starred start with that hour, so you can fill it in and run again. The star
+doesn't change a rank. The example's forecast is for the daytime, so all its favorable starts have one.
 
 | Option | Default | Meaning |
 |-|-|-|
@@ -113,7 +118,8 @@ place, which is only tested.
   a puff is, how wide it is, and how far off the places are, is only tested.
 - Every place is given a point, and a road is given one at each end.
 - A rated start names one of the places, with that place's own limit, and one of the winds. Its
-  verdict is favorable exactly when the smoke that was found there is within that limit.
+  verdict is favorable exactly when the smoke that was found there is within that limit. It then has
+  no star exactly when there's a forecast from the start until 24 hours after every unit is out.
 - Of two exact readings, the search keeps the one with the larger share, and breaks a tie by wind
   and then by place. Its queue drops a lead only if no smoke within that lead's bound could displace
   the reading that's kept. That the queue is given a lead with a true bound for each place, and

@@ -5,7 +5,7 @@ import time
 pub type Minute = Int
 pub type OnTheHour = Minute where it % 60 == 0
 
-const minutes_per_day = 24 * 60
+pub const minutes_per_day = 24 * 60
 const weekdays: [Str; 7] = ["Mon", "Tue", "Wed", "Thu", "Fri", "Sat", "Sun"]
 
 pub fn at(date: time.Date, hour: time.Hour) -> OnTheHour {

@@ -26,9 +26,7 @@ pub fn follow(scenario: Scenario, start: Minute) -> Following {
   }
 
   views = scenario.site.views
-  fire_minutes =
-    views.map(view => view.unit.out_after_minutes()).max() else panic("a site has a unit")
-  fire_end = start + fire_minutes
+  fire_end = start + scenario.site.fire_minutes()
   earliest_end = fire_end + scenario.follow_minutes
   horizon = fire_end + scenario.horizon_minutes
 

@@ -67,6 +67,23 @@ pub fn Forecast.at(self, minute: Minute) -> Weather? {
   try @hours.get(clock.start_of_hour(minute))
 }
 
+// Returns the first hour without a forecast that has any of the minutes `from..end`.
+pub fn Forecast.first_gap(self, from: Minute, end: Minute) -> Minute? {
+  require from < end
+  claim (result is none) == @covers_all(from, end)
+  claim if result is some(hour) { hour < end and @is_first_gap(from, hour) }
+
+  var hour: Minute = clock.start_of_hour(from)
+  while hour < end {
+    invariant hour % 60 == 0 and hour > from - 60 and @covers_all(from, hour)
+
+    if @at(hour) is none { return hour }
+    hour += 60
+  }
+
+  none
+}
+
 pub spec fn Forecast.lists(self, minute: Int) -> Bool { @hours.has(minute.floor_div(60) * 60) }
 
 pub spec fn Forecast.covers(self, minute: Int) -> Bool {

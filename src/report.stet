@@ -1,18 +1,17 @@
 // Words a plan for the burn leader.
 import time
 import unicode
-import ./clock
+import ./clock { Minute }
 import ./geo
 import ./plan { Plan, Ranked }
-import ./rating { Reading }
 import ./simulation { Scenario }
-import ./site { Site }
 import ./winds { Shift }
 
 pub fn text(scenario: Scenario, plan: Plan) -> Text {
-  site = scenario.site
-  var sections: List<Text> = [summary(scenario, plan), best_each_day(site, plan)]
-  if not plan.ranked.is_empty() { sections.push(ranking(site, plan)) }
+  var sections: List<Text> = [summary(scenario, plan), best_each_day(scenario, plan)]
+  if not plan.ranked.is_empty() { sections.push(ranking(scenario, plan)) }
+  stars = plan.ranked.filter_map(entry => star(scenario, entry))
+  if not stars.is_empty() { sections.push(starred(stars)) }
   if not plan.unrated.is_empty() { sections.push(unrated(plan)) }
   sections.push("This is a planning estimate for the burn leader. Check the weather on the day.\n")
   sections.join("\n")
@@ -39,11 +38,11 @@ fn summary(scenario: Scenario, plan: Plan) -> Text {
     """
 }
 
-fn best_each_day(site: Site, plan: Plan) -> Text {
+fn best_each_day(scenario: Scenario, plan: Plan) -> Text {
   var days = Map<time.Date, List<Text>>()
   for i, entry in plan.ranked {
     day = clock.date(entry.start)
-    if not days.has(day) { days[day] = row(site, i + 1, entry) }
+    if not days.has(day) { days[day] = row(scenario, i + 1, entry) }
   }
 
   for entry in plan.unrated {
@@ -54,8 +53,8 @@ fn best_each_day(site: Site, plan: Plan) -> Text {
   "Best start each day\n" + table_of(days.keys().sorted().map(day => days[day]))
 }
 
-fn ranking(site: Site, plan: Plan) -> Text {
-  rows = List.filled_by(plan.ranked.size, i => row(site, i + 1, plan.ranked[i]))
+fn ranking(scenario: Scenario, plan: Plan) -> Text {
+  rows = List.filled_by(plan.ranked.size, i => row(scenario, i + 1, plan.ranked[i]))
   "All rated starts, best first\n" + table_of(rows)
 }
 
@@ -67,19 +66,32 @@ fn table_of(rows: List<List<Text>>) -> Text {
   unicode.format_table([heading] + rows, [:right, :left, :left, :right, :right, :right])
 }
 
-fn row(site: Site, rank: Int, entry: Ranked) -> List<Text> {
+fn row(scenario: Scenario, rank: Int, entry: Ranked) -> List<Text> {
   worst = entry.worst
-  var cells: List<Text> = ["{rank}", clock.text(entry.start), verdict(worst)]
+  var cells: List<Text> = ["{rank}", clock.text(entry.start), verdict(scenario, entry)]
   cells.push("{tenths(worst.share())}%")
   cells.push(tenths(worst.smoke.ceil_div(100)))  // Rounding up keeps a slight excess in sight.
   if worst.smoke == 0 { return cells + ["", "none is reached"] }
-  cells + [worst.limit.with_commas(), site.places[worst.place].name, wind(worst.shift)]
+  cells + [worst.limit.with_commas(), scenario.site.places[worst.place].name, wind(worst.shift)]
 }
 
-fn verdict(worst: Reading) -> Str {
-  claim (result == "favorable") == (worst.smoke <= worst.limit * 1000)
+fn verdict(scenario: Scenario, entry: Ranked) -> Str {
+  spec is_within = entry.worst.smoke <= entry.worst.limit * 1000
+  claim (result == "favorable") == (is_within and scenario.covers_day_after(entry.start))
+  claim (result == "favorable*") == (is_within and not scenario.covers_day_after(entry.start))
+  claim (result == "over limit") == not is_within
 
-  if worst.is_within_limit() { "favorable" } else { "over limit" }
+  if not entry.worst.is_within_limit() { return "over limit" }
+  if star(scenario, entry) is none { "favorable" } else { "favorable*" }
+}
+
+// A start, and the first hour from then on that has no forecast.
+data Gap { start: Minute, hour: Minute }
+
+// Returns the reason for a star, if the start has one.
+fn star(scenario: Scenario, entry: Ranked) -> Gap? {
+  if not entry.worst.is_within_limit() { return none }
+  Gap { start: entry.start, hour: try scenario.gap_within_day(entry.start) }
 }
 
 fn tenths(count: Size) -> Text { "{(count / 10).with_commas()}.{count % 10}" }
@@ -89,11 +101,18 @@ fn wind(shift: Shift) -> Text {
   if shift > 0 { "{shift}° clockwise" } else { "{-shift}° counterclockwise" }
 }
 
-fn unrated(plan: Plan) -> Text {
-  var rows: List<List<Text>> = [["Start", "No forecast for"]]
-  for entry in plan.unrated {
-    rows.push([clock.text(entry.start), clock.text(entry.missing_hour)])
-  }
+fn starred(stars: [Gap]) -> Text {
+  "* Followed for less than a day after the fire, so smoke could still come back\n"
+    + table_of_gaps(stars.sorted_by(gap => gap.start))
+}
 
-  "Not rated, since the smoke can't be followed to its end\n" + unicode.format_table(rows, [])
+fn unrated(plan: Plan) -> Text {
+  gaps = plan.unrated.map(entry => Gap { start: entry.start, hour: entry.missing_hour })
+  "Not rated, since the smoke can't be followed to its end\n" + table_of_gaps(gaps)
+}
+
+fn table_of_gaps(gaps: [Gap]) -> Text {
+  var rows: List<List<Text>> = [["Start", "No forecast for"]]
+  for gap in gaps { rows.push([clock.text(gap.start), clock.text(gap.hour)]) }
+  unicode.format_table(rows, [])
 }

@@ -1,12 +1,14 @@
-import ./fixtures { home, hourly, meadow }
+import ./fixtures { home, hourly, meadow, west_wind }
 import ./places { Place }
 import ./plan { Unrated }
+import ./rating { Reading }
+import ./site { Site }
 
 fn scenario() -> Scenario {
   school = Place { ..home(0, 3200), name: "School", limit: 1200 }
   Scenario {
     site: Site.new([meadow()], [home(1000, 0), school], [0, -5, 5]),
-    forecast: hourly([]),
+    forecast: hourly(List.filled(60, some(west_wind()))),
     average_minutes: 15,
     follow_minutes: 0,
   }
@@ -56,4 +58,24 @@ test "a report compares the days, ranks the starts and lists those without a for
     """
 
   expect text(scenario(), plan) == expected
+}
+
+test "starred starts are listed in order of time, each with its own first missing hour" {
+  var hours = List.filled(60, some(west_wind()))
+  (hours[13], hours[15], hours[50]) = (none, none, none)
+  ranked = [(2040, 0), (960, 100), (600, 35_000), (0, 35_001)].map(((start, smoke)) => {
+    Ranked { start, worst: Reading { place: 0, shift: 0, smoke, limit: 35 } }
+  })
+
+  expected = """
+    * Followed for less than a day after the fire, so smoke could still come back
+    Start                 No forecast for
+    Thu 1970-01-01 10:00  Thu 1970-01-01 13:00
+    Fri 1970-01-02 10:00  Sat 1970-01-03 02:00
+
+    This is
+    """
+
+  expect text(Scenario { ..scenario(), forecast: hourly(hours) }, Plan { ranked, unrated: [] })
+    .contains(expected)
 }

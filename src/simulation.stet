@@ -43,6 +43,22 @@ pub spec fn Scenario.uses_forecast(self, start: Int, end: Int) -> Bool {
   }
 }
 
+// Is there a forecast from the start until 24 hours after every unit is out?
+pub spec fn Scenario.covers_day_after(self, start: Int) -> Bool {
+  every view in @site.views {
+    out = start + view.unit.lit_after_minutes + view.unit.burn_minutes
+    @forecast.covers_all(start, out + 1440)
+  }
+}
+
+// Returns a start's first missing hour, if that begins less than a day after its last unit is out.
+pub fn Scenario.gap_within_day(self, start: Minute) -> Minute? {
+  claim (result is none) == @covers_day_after(start)
+  claim if result is some(hour) { @forecast.is_first_gap(start, hour) }
+
+  @forecast.first_gap(start, start + @site.fire_minutes() + clock.minutes_per_day)
+}
+
 pub fn Scenario.run(self, start: Minute) -> Outcome {
   claim if result is :followed(minutes, _) { @uses_forecast(start, start + minutes) }
   claim if result is :followed(minutes, peaks) {
@@ -61,8 +77,7 @@ pub fn Scenario.run(self, start: Minute) -> Outcome {
       and every i, view in @site.views { plumes[i].grams_in_air() == view.unit.grams() }
   }
 
-  fire_minutes =
-    @site.views.map(view => view.unit.out_after_minutes()).max() else panic("a site has a unit")
+  fire_minutes = @site.fire_minutes()
   var plumes = @site.views.map(view => Plume.new(view.unit, view.radius))
   blocks = @site.views.map(view => @site.blocks(view))
   var averages = Averages.new(@site.block_count(), @average_minutes)

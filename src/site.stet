@@ -92,6 +92,11 @@ fn farthest(from: Position, points: [Point]) -> F64 {
   meters
 }
 
+// Returns the minutes from a start until its last unit is out.
+pub fn Site.fire_minutes(self) -> Int {
+  @views.map(view => view.unit.out_after_minutes()).max() else panic("a site has a unit")
+}
+
 // Returns where a point is from a unit, after the wind is shifted.
 pub fn View.locate(self, point: Point, shift: Shift) -> Offset {
   from = @unit.position()
