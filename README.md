@@ -34,6 +34,13 @@ the last unit is out. The smoke had passed by then, but a turn of the wind could
 The report lists each starred start with that hour, so you can fill it in and run again. The star
 doesn't change a rank. The example's forecast is for the daytime, so all its favorable starts have one.
 
+A place is **close to a unit** if it's less than one side of the unit's square from its middle, which
+is 402 meters for 40 acres. A road is close if any point at which it's read is. A puff's round shape
+is a rough guess there, and smoke changes faster than it's sampled: at the upwind edge of 160 acres, a
+home read 145 µg/m³ where closer samples give 248. The report lists each such place with its unit,
+but that changes no verdict, so judge those places yourself. Anywhere along a road, the reading can
+be about 3% low.
+
 | Option | Default | Meaning |
 |-|-|-|
 | `--earliest`, `--latest` | 00:00, 23:59 | The times of day between which to try starts |
@@ -153,11 +160,12 @@ place, which is only tested.
 - The peaks themselves: the puffs' drift and spread, turning the wind, the SIMD sum and the
   averages. They're compared with an independent model at homes and along roads, to 0.02%, and a
   steady burn is compared with the textbook's Gaussian plume, to 2%. The model samples a puff at the
-  same moments, so it doesn't show what's missed between them at a large unit's edge (NOTES.md).
+  same moments, so it doesn't show what's missed between them close to a unit.
 - When smoke has passed every place. The independent model decides that for itself, to the minute.
   In a steady wind of 3 mph or more, following for longer adds at most a thousandth of what the same
   smoke gives at the ground. On generated burns, raising `--follow` never changes a reading.
 - The spacing of a road's points. The model finds no smoke between them that's 4% above the road's.
+- Which places are close to a unit. They're compared with measuring every point from every unit.
 - Reading the files, with each mistake's file and line, and laying out the report.
 
 **Checked as the program runs:** ranges in the files and options, as they're read, and any index or

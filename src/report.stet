@@ -5,10 +5,13 @@ import ./clock { Minute }
 import ./geo
 import ./plan { Plan, Ranked }
 import ./simulation { Scenario }
+import ./site { Site }
 import ./winds { Shift }
 
 pub fn text(scenario: Scenario, plan: Plan) -> Text {
   var sections: List<Text> = [summary(scenario, plan), best_each_day(scenario, plan)]
+  close = scenario.site.close_pairs()
+  if not close.is_empty() { sections.push(close_places(scenario.site, close)) }
   if not plan.ranked.is_empty() { sections.push(ranking(scenario, plan)) }
   stars = plan.ranked.filter_map(entry => star(scenario, entry))
   if not stars.is_empty() { sections.push(starred(stars)) }
@@ -51,6 +54,15 @@ fn best_each_day(scenario: Scenario, plan: Plan) -> Text {
   }
 
   "Best start each day\n" + table_of(days.keys().sorted().map(day => days[day]))
+}
+
+fn close_places(site: Site, pairs: [(Size, Size)]) -> Text {
+  var rows: List<List<Text>> = [["Place", "Unit"]]
+  for (place, unit) in pairs {
+    rows.push([site.places[place].name, site.views[unit].unit.name])
+  }
+
+  "Close to a unit, so the reading is rough\n" + unicode.format_table(rows, [])
 }
 
 fn ranking(scenario: Scenario, plan: Plan) -> Text {

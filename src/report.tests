@@ -2,7 +2,6 @@ import ./fixtures { home, hourly, meadow, west_wind }
 import ./places { Place }
 import ./plan { Unrated }
 import ./rating { Reading }
-import ./site { Site }
 
 fn scenario() -> Scenario {
   school = Place { ..home(0, 3200), name: "School", limit: 1200 }

@@ -97,6 +97,21 @@ pub fn Site.fire_minutes(self) -> Int {
   @views.map(view => view.unit.out_after_minutes()).max() else panic("a site has a unit")
 }
 
+// Returns each place and unit that are close to each other, as positions in the site's lists, in
+// the order of the places and then of the units.
+pub fn Site.close_pairs(self) -> List<(Size, Size)> {
+  var pairs = Set<(Size, Size)>()
+  for unit, view in @views {
+    (frame, side) = (view.unit.position().frame(), view.unit.side_meters())
+    for point in @points {
+      meters = frame.offset_to(point.position, point.direction).length()
+      if meters < side { pairs.add((point.place, unit)) }
+    }
+  }
+
+  pairs.keys().sorted()
+}
+
 // Returns where a point is from a unit, after the wind is shifted.
 pub fn View.locate(self, point: Point, shift: Shift) -> Offset {
   from = @unit.position()

@@ -69,3 +69,32 @@ test "a road's points and a unit's radius are just what measuring everything giv
     expect view.radius == positions.map(position => view.unit.position().meters_to(position)).max()
   }
 }
+
+test "a place is close to 40 acres within 402 meters of their middle, in any direction" {
+  homes = [home(403, 0), home(0, -402), home(-285, 285), home(-284, 284), home(0, 0)]
+  expect Site.new([Unit { ..meadow(), acres: 40 }], homes, [0, -90, 90]).close_pairs()
+    == [(1, 0), (3, 0), (4, 0)]
+}
+
+test "the close pairs are those that measuring every point gives, each once and in order" (
+  ends: List<[i8; 4]>,
+) {
+  burn = [meadow(), any_unit(), meadow(), any_unit()]
+  var nearby: List<Place> = [home(100, 0)]
+  for end in ends.first_items(6) {
+    place = home(Int(end[0]) * 9, Int(end[1]) * 9)
+    nearby.extend([place, Place { ..place, end: near_meadow(Int(end[2]) * 9, Int(end[3]) * 9) }])
+  }
+
+  var expected = List<(Size, Size)>()
+  for p, place in nearby {
+    positions = place.points(position => plain_spacing(burn, position))
+    for u, unit in burn {
+      square_feet = F64(unit.acres.units) / 100.0 * 43_560.0
+      side = square_feet.sqrt() * geo.meters_per_foot
+      if positions.any(at => unit.position().meters_to(at) < side) { expected.push((p, u)) }
+    }
+  }
+
+  expect Site.new(burn, nearby, [0]).close_pairs() == expected
+}

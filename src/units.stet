@@ -41,12 +41,14 @@ pub fn Unit.position(self) -> Position { Position { latitude: @latitude, longitu
 
 pub fn Unit.out_after_minutes(self) -> Int { @lit_after_minutes + @burn_minutes }
 
-// The unit is taken as a square, whose side is 4.3 standard deviations of a new puff. That's the
-// EPA's rule for a volume source.
-pub fn Unit.first_width(self) -> F64 {
+// The unit is taken as a square.
+pub fn Unit.side_meters(self) -> F64 {
   square_meters = F64(@acres.units) / 100.0 * square_meters_per_acre
-  square_meters.sqrt() / 4.3
+  square_meters.sqrt()
 }
+
+// A side is 4.3 standard deviations of a new puff. That's the EPA's rule for a volume source.
+pub fn Unit.first_width(self) -> F64 { @side_meters() / 4.3 }
 
 // Returns the unit's smoke, rounded up to a whole gram.
 pub fn Unit.grams(self) -> Size {

@@ -5,4 +5,4 @@ set -eu
 
 awk -v seed=1 -f "$(dirname "$0")/week.awk"
 "$PROGRAM" units.csv forecast.csv places.csv --interval 15 --shift-step 5 > report
-[ "$(cksum < report)" = '1966179108 65387' ] || { head -20 report; exit 1; }
+[ "$(cksum < report)" = '4292003603 65478' ] || { head -20 report; exit 1; }
