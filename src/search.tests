@@ -3,9 +3,11 @@ import ./averages
 import ./burns { any_long_scenario, any_scenario }
 import ./fixtures { home, hourly, meadow, west_wind }
 import ./forecast { Weather }
+import ./geo { Offset }
 import ./places { Place }
 import ./site { Site }
 import ./units { Unit }
+import ./winds { Shift }
 
 fn expect_plain_readings(scenario: Scenario, starts: [Minute]) {
   expect rate_all(scenario, starts) == starts.map(start => rating.rate(scenario, start))
@@ -29,6 +31,41 @@ test "places that tie go to the earlier wind and then the earlier place, however
   limit = each(35, 1_000_000)
   homes = List.filled_by(40, i => Place { ..home(1000 + i % 3, i % 2 * 90), limit })
   expect_plain_readings(short_burn(homes, west_wind(), 15), [0])
+}
+
+// Returns the place and the shift that limit a puff in a west wind. One of the homes has by far the
+// lowest limit, and is straight downwind after this shift.
+fn limiting(shifts: [Shift], shift: Shift, home_count: Size, lowest: Size) -> (Size, Shift) {
+  var homes = List.filled_by(home_count, i => {
+    Place { ..home(1000 + i % 20 * 100, i / 20 * 100 - 700), limit: 1_000_000 }
+  })
+
+  at = Offset.toward(90.0 + F64(shift), 2000.0)
+  homes[lowest] = Place { ..home(at.east.to_int_clamped(), at.north.to_int_clamped()), limit: 1 }
+  site = Site.new([Unit { ..meadow(), burn_minutes: 1 }], homes, shifts)
+  scenario = Scenario { ..short_burn(homes, west_wind(), 15), site }
+  :rated(worst) = rate_all(scenario, [0])[0] else panic("the puff has passed")
+  (worst.place, worst.shift)
+}
+
+test "any of the winds can be the one that limits a start" {
+  shifts = winds.shifts(each(8, 20, 179), 1)
+  for shift in shifts { expect limiting(shifts, shift, 2, 1) == (1, shift) }
+}
+
+test "any of the places can be the one that limits a start, in a tree of four levels" {
+  shifts = winds.shifts(20, 1)
+  for place in 0..123 {
+    shift = shifts[place % shifts.size]
+    expect limiting(shifts, shift, 123, place) == (place, shift)
+  }
+}
+
+test "the search finds the plain reading with a wind at every degree" (start: u8) {
+  scenario = any_scenario()
+  burn = scenario.site.views.map(view => view.unit)
+  site = Site.new(burn, scenario.site.places.first_items(3), winds.shifts(20, 1))
+  expect_plain_readings(Scenario { ..scenario, site }, [Int(start) % 120])
 }
 
 test "a place that's barely reached, or not at all, has the plain reading" {

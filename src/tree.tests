@@ -1,15 +1,14 @@
 import ./fixtures { home, meadow, near_meadow }
 import ./places { Place }
 import ./units { Unit }
+import ./winds { Shift }
 
-fn scattered(count: Int) -> Site {
+fn scattered(count: Int, shifts: [Shift]) -> Site {
   homes = List.filled_by(count, i => {
     Place { ..home(i * 37 % 101 * 40 - 2000, i * 53 % 97 * 40), limit: 10 + i % 7 }
   })
 
-  Site.new([meadow(), Unit { ..meadow(), longitude: near_meadow(500, 0).longitude }], homes, [
-    0, -20, 90,
-  ])
+  Site.new([meadow(), Unit { ..meadow(), longitude: near_meadow(500, 0).longitude }], homes, shifts)
 }
 
 fn Tree.boxes(self, node: Node) -> List<Box> {
@@ -50,18 +49,26 @@ fn Tree.collect(self, node: Node, edit found: List<Spot>) {
 }
 
 test "every point in every wind is under the root once, inside each box above it" {
-  site = scattered(each(1, 5, 6, 85, 86, 1400))
+  shifts = each([0, -20, 90], winds.shifts(20, 1))
+  expect_every_spot(scattered(each(1, 5, 6, 85, 86, 1400), shifts))
+}
+
+test "the most winds that can be asked for are all under the root" {
+  expect_every_spot(scattered(each(1, 12), winds.shifts(180, 1)))
+}
+
+fn expect_every_spot(site: Site) {
   tree = Tree.new(site)
   var found = List<Spot>()
   tree.collect(tree.root(), edit found)
-  expect found.map(spot => Int(spot.point) * 3 + Int(spot.wind)).sorted()
-    == List.filled_by(site.points.size * 3, i => i)
+  expect found.map(spot => Int(spot.point) * site.shifts.size + Int(spot.wind)).sorted()
+    == List.filled_by(site.points.size * site.shifts.size, i => i)
 }
 
 test "each spot is where the plain simulation has it, from each unit" {
-  site = scattered(20)
+  site = scattered(20, each([0, -20, 90], winds.shifts(180, 1)))
   tree = Tree.new(site)
-  for index in 0..60 {
+  for index in 0..20 * site.shifts.size {
     spot = tree.spot(index)
     for unit, box in tree.boxes(Node { level: 0, index: u32(index) }) {
       at = site.views[unit].locate(site.points[spot.point], site.shifts[spot.wind])
