@@ -124,6 +124,7 @@ place, which is only tested.
 - The following stops only when every puff of every unit has been found to be past the places. Where
   a puff is, how wide it is, and how far off the places are, is only tested.
 - Every place is given a point, and a road is given one at each end.
+- The search is given every one of those points in every wind, under the root of its tree.
 - A rated start names one of the places, with that place's own limit, and one of the winds. Its
   verdict is favorable exactly when the smoke that was found there is within that limit. It then has
   no star exactly when there's a forecast from the start until 24 hours after every unit is out.

@@ -57,6 +57,7 @@ pub fn rate_all(scenario: Scenario, starts: [Minute]) -> List<Rating> {
 }
 
 fn rate_run(scenario: Scenario, tree: Tree, starts: [Minute]) -> List<Rating> {
+  proved require tree.is_of(scenario.site)
   claim result.size == starts.size
   claim every i, start in starts { is_founded(scenario, start, result[i]) }
 
@@ -113,6 +114,7 @@ type Search {
   boxes: List<Box>,
   spots: Family,
 }
+  claim @tree.is_of(@scenario.site)  // It's given every point in every wind.
   claim if @worst is some(worst) { worst.is_at(@scenario.site) and worst.reading.smoke > 0 }
   claim identical(
     @worst_share,
@@ -120,6 +122,8 @@ type Search {
   )
 
 fn Search.new(scenario: Scenario, tree: Tree, last_start: Minute) -> Search {
+  proved require tree.is_of(scenario.site)
+
   views = scenario.site.views
   Search {
     scenario,

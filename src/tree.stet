@@ -4,16 +4,25 @@
 // so a group has a box for each unit.
 import parallel
 import ./boxes { Box, Boxes }
-import ./geo { Offset }
+import ./geo { Frame, Offset }
 import ./grouping { Item }
-import ./site { Site }
+import ./places { Limit }
+import ./site { Point, Site }
 import ./wide { Row, lanes, zeros }
+import ./winds { Shift }
 
 // A point in a wind, as positions in the site's lists.
 pub data Spot { point: u32, wind: u32 }
 
 // Level 0 has the spots. Each node above it has the 16 below that begin at 16 times its index.
 pub data Node { level: u8, index: u32 }
+
+// This is the index of the node that's above a spot at some level.
+pub spec fn above(spot: Int, level: Int) -> Int {
+  if level <= 0 { spot } else { above(spot, level - 1) / lanes }
+}
+
+pub spec fn Node.has(self, spot: Int) -> Bool { @index == above(spot, @level) }
 
 pub fn Node.child(self, k: Int) -> Node {
   Node { level: @level - 1, index: u32(Int(@index) * lanes + k) }
@@ -38,6 +47,14 @@ data Pair { east: F32, north: F32 }
 
 fn Pair.of(offset: Offset) -> Pair { Pair { east: F32(offset.east), north: F32(offset.north) } }
 
+inline fn Pair.to(point: Point, from: Frame) -> Pair {
+  Pair.of(from.offset_to(point.position, point.direction))
+}
+
+fn Pair.turn(shift: Shift) -> Pair { Pair.of(Offset.toward(-F64(shift), 1.0)) }
+
+fn weight_of(limit: Limit) -> F32 { F32(1000.0 / F64(limit)) }
+
 // `turn` is where north goes.
 inline fn Pair.turned(self, turn: Pair) -> Box {
   Box.at(@east * turn.north + @north * turn.east, @north * turn.north - @east * turn.east)
@@ -54,22 +71,73 @@ pub type Tree {
   levels: List<List<Family>> = [],  // These begin with level 1, and end with the root's.
 }
 
+pub spec fn Tree.spot_count(self) -> Int { @spots.size }
+
+// Is the spot at this index that point in that wind?
+pub spec fn Tree.is_spot(self, index: Int, point: Int, wind: Int) -> Bool {
+  0 <= index < @spots.size
+    and Int(@spots[index]) >> @wind_bits == point
+    and @spots[index] - (point << @wind_bits) == wind
+}
+
+// Is each of the site's points, in each of its winds, a spot under the root?
+pub spec fn Tree.is_of(self, site: Site) -> Bool {
+  opaque
+
+  @has_lists_of(site)
+    and (every point in 0..site.points.size {
+      every wind in 0..site.shifts.size {
+        any index in 0..@spots.size { @is_spot(index, point, wind) }
+      }
+    })
+    and every index in 0..@spots.size { above(index, @levels.size) == 0 }
+}
+
+// Does each position in the lists stand for the same unit, point or wind as it does in the site?
+spec fn Tree.has_lists_of(self, site: Site) -> Bool {
+  (@offsets.size, @weights.size, @turns.size)
+      == (site.views.size, site.points.size, site.shifts.size)
+    and (every wind, shift in site.shifts { identical(@turns[wind], Pair.turn(shift)) })
+    and (every i, point in site.points {
+      identical(@weights[i], weight_of(site.places[point.place].limit))
+    })
+    and every unit, view in site.views {
+      @offsets[unit].size == site.points.size and every i, point in site.points {
+        identical(@offsets[unit][i], Pair.to(point, view.unit.position().frame()))
+      }
+    }
+}
+
 pub fn Tree.new(site: Site) -> Tree {
+  claim result.is_of(site)
+
   var tree = Tree {
     offsets: parallel.map(site.views, view => {
       frame = view.unit.position().frame()
-      site.points.map(point => Pair.of(frame.offset_to(point.position, point.direction)))
+      site.points.map(point => Pair.to(point, frame))
     }),
-    weights: site.points.map(point => F32(1000.0 / F64(site.places[point.place].limit))),
+    weights: site.points.map(point => weight_of(site.places[point.place].limit)),
     places: site.points.map(point => u32(point.place)),
     place_count: u32(site.places.size),
-    turns: site.shifts.map(shift => Pair.of(Offset.toward(-F64(shift), 1.0))),
+    turns: site.shifts.map(shift => Pair.turn(shift)),
     wind_bits: u8((site.shifts.size - 1).bit_width()),
   }
 
   tree.spots = tree.grouped_spots()
+  prove tree.has_lists_of(site)
+  prove site.shifts.size <= 1 << tree.wind_bits
+  prove every point in 0..site.points.size {
+    every wind in 0..site.shifts.size {
+      any index in 0..tree.spots.size { tree.is_spot(index, point, wind) }
+    }
+  } by {
+    unpacks(point, wind, tree.wind_bits)
+  }
+
   var count = tree.spots.size
   loop {
+    invariant every index in 0..tree.spots.size { 0 <= above(index, tree.levels.size) < count }
+
     count = count.ceil_div(lanes)
     level = parallel.filled_by(count.ceil_div(lanes), index => tree.family_above(index, count))
     tree.levels.push(level)
@@ -78,17 +146,41 @@ pub fn Tree.new(site: Site) -> Tree {
 }
 
 fn Tree.grouped_spots(self) -> List<u32> {
+  proved require @offsets.size > 0 and @turns.size <= 1 << @wind_bits
+  claim every point in 0..@offsets[0].size {
+    every wind in 0..@turns.size {
+      any id in result { id == packed(point, wind, @wind_bits) }
+    }
+  }
+
   var items = List<Item>()
   items.reserve(@weights.size * @turns.size)
   for point, offset in @offsets[0] {
+    invariant every p in 0..point {
+      every w in 0..@turns.size { grouping.has_id(items, packed(p, w, @wind_bits)) }
+    }
+
     for wind, turn in @turns {
+      invariant every p in 0..point {
+        every w in 0..@turns.size { grouping.has_id(items, packed(p, w, @wind_bits)) }
+      }
+
+      invariant every w in 0..wind { grouping.has_id(items, packed(point, w, @wind_bits)) }
+
       at = offset.turned(turn)
-      items.push(Item { east: at.east, north: at.north, id: u32(point << @wind_bits | wind) })
+      items.push(Item { east: at.east, north: at.north, id: u32((point << @wind_bits) + wind) })
     }
   }
 
   grouping.group(edit items)
   items.map(item => item.id)
+}
+
+spec fn packed(point: Int, wind: Int, wind_bits: u8) -> Int { (point << wind_bits) + wind }
+
+proof fn unpacks(point: Int, wind: Int, wind_bits: u8) {
+  require point >= 0, 0 <= wind < 1 << wind_bits
+  claim packed(point, wind, wind_bits) >> wind_bits == point
 }
 
 // Returns a family of the level above those that have been built, which has `count` nodes.
@@ -109,6 +201,8 @@ simd fn Tree.family_above(self, index: Size, count: Size) -> Family {
 pub fn Tree.root(self) -> Node { Node { level: u8(@levels.size), index: 0 } }
 
 pub inline fn Tree.spot(self, index: Int) -> Spot {
+  claim @is_spot(index, result.point, result.wind)
+
   point = @spots[index] >> @wind_bits
   Spot { point, wind: @spots[index] - (point << @wind_bits) }
 }
