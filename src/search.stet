@@ -5,6 +5,8 @@
 // what it has found. A spot that it reaches becomes a suspect, whose bound comes down in stages,
 // and the few that stay on top get the plain simulation's own sum. Shares are in thousandths of a
 // limit, rounded up.
+part coverage
+
 import masks
 import parallel
 import ./bounds { Nearby }
@@ -108,6 +110,7 @@ type Search {
   suspects: Map<u32, Suspect> = Map(),
   worst: Finding? = none,
   worst_share: F64 = 0.0,
+  dropped: ProofOnly<List<Lead>> = proof_only([]),
 
   // These are for the present lead.
   nearby: Nearby = Nearby.new(),
@@ -120,6 +123,8 @@ type Search {
     @worst_share,
     if @worst is some(worst) { F64(worst.reading.share()) } else { 0.0 },
   )
+
+  claim every lead in @dropped { not (F64(lead.share) > @worst_share) }
 
 fn Search.new(scenario: Scenario, tree: Tree, last_start: Minute) -> Search {
   proved require tree.is_of(scenario.site)
@@ -148,6 +153,15 @@ fn Search.rate(edit self, start: Minute) -> Rating {
 fn Search.worst_reading(edit self, start: Minute, minutes: Size) -> Reading {
   claim result.is_at(@scenario.site)
 
+  // No point is passed over in any wind, unless it had a bound that's no higher than the result.
+  claim every point in 0..@scenario.site.points.size {
+    every wind in 0..@scenario.site.shifts.size {
+      any spot in 0..@tree.spot_count() {
+        @tree.is_spot(spot, point, wind) and @is_settled(spot, result.share())
+      }
+    }
+  }
+
   previous = copy @worst
   @begin(start, minutes)
 
@@ -161,6 +175,13 @@ fn Search.worst_reading(edit self, start: Minute, minutes: Size) -> Reading {
 
   @add_roots()
   @follow_leads()
+  prove every spot in 0..@tree.spot_count() { @is_settled(spot, @worst?.reading.share() else 0) }
+  prove every point in 0..@scenario.site.points.size {
+    every wind in 0..@scenario.site.shifts.size {
+      any spot in 0..@tree.spot_count() { @tree.is_spot(spot, point, wind) }
+    }
+  }
+
   site = @scenario.site
   @worst?.reading
     else Reading { place: 0, shift: site.shifts[0], smoke: 0, limit: site.places[0].limit }
@@ -174,12 +195,21 @@ fn Search.begin(edit self, start: Minute, minutes: Size) {
   // Most of the day that's followed has no smoke in reach, which thins a long average.
   smoky_minutes = @smoke.parts.sum(part => if part.count > 0 { Int(part.minutes) } else { 0 })
   @dilution = @doubt * min(F32(smoky_minutes) / F32(@scenario.average_minutes), 1.0)
-  (@worst, @worst_share) = (none, 0.0)
+  (@worst, @worst_share, @dropped) = (none, 0.0, proof_only([]))
 }
 
 fn Search.add_roots(edit self) {
+  claim every spot in 0..@tree.spot_count() {
+    every quarter in 0..@smoke.parts.size { @is_traced(spot, quarter) }
+  }
+
   root = @tree.root()
+  prove every spot in 0..@tree.spot_count() { root.has(spot) }
   for quarter in 0..@smoke.parts.size {
+    invariant every spot in 0..@tree.spot_count() {
+      every earlier in 0..quarter { @is_traced(spot, earlier) }
+    }
+
     share = (@smoke.parts[quarter].peaks * @tree.weight(root) * @dilution).ceil()
     @add(Lead { share, tie: 0, node: root, quarter: u32(quarter) })
   }
@@ -202,11 +232,17 @@ inline fn Search.is_worth(self, lead: Lead) -> Bool {
 }
 
 inline fn Search.add(edit self, lead: Lead) {
-  if @is_worth(lead) { @leads.push(lead) }
+  claim @traces_all_of(old self) and @traces(lead)
+
+  if @is_worth(lead) { @leads.push(lead) } else { @dropped = proof_only(@dropped + [lead]) }
 }
 
 fn Search.follow_leads(edit self) {
+  claim @traces_all_of(old self) and @leads.all().size == 0
+
   while @next_lead() is some(lead) {
+    invariant @traces_all_of(old self)
+
     match lead.quarter {
       some(quarter) if lead.node.level > 0 => @open(lead, quarter)
       some(quarter) => @suspect(lead, quarter)
@@ -225,8 +261,18 @@ inline fn Search.next_lead(edit self) -> Lead? {
     every lead in (old self).leads.all() { not (old self).is_worth(lead) }
   }
 
+  claim if result is none { @leads.all().size == 0 }
+  claim every spot in 0..@tree.spot_count() {
+    every quarter in 0..@smoke.parts.size {
+      if (old self).is_traced(spot, quarter) {
+        @is_traced(spot, quarter) or (result is some(lead) and covers(lead, spot, quarter))
+      }
+    }
+  }
+
   lead = try @leads.pop()
   if @is_worth(lead) { return lead }
+  @dropped = proof_only(@dropped + @leads.all() + [lead])
   @leads.clear()
   none
 }
@@ -241,6 +287,9 @@ inline fn Search.negligible(self, lead: Lead, quarter: Int, part: F32) -> F32 {
 // Adds leads for the node's children. Those of the two lowest levels are small beside the way that
 // smoke drifts in a quarter, so they're bounded minute by minute.
 simd fn Search.open(edit self, lead: Lead, quarter: u32) {
+  proved require lead.node.level > 0 and lead.quarter == quarter
+  claim @traces_all_of(old self) and @traces(lead)
+
   (node, bar) = (lead.node, F32(wide.most(@worst_share - 1.0, 0.0) * 0.999_999))
   @tree.load_boxes(node, edit @boxes)
   @nearby.find(@sky, @smoke, quarter, @boxes, @negligible(lead, quarter, 1.0))
@@ -249,7 +298,7 @@ simd fn Search.open(edit self, lead: Lead, quarter: u32) {
     (minutes, scale) =
       (@nearby.by_minute(edit @sky, @smoke, @boxes), @tree.weight(node) * @dilution)
     wanted = masks.bitmask_x16(k => minutes[k] * scale > bar)
-    if wanted == 0 { return }
+    if wanted == 0 { return @add(Lead { ..lead, share: bar }) }
   }
 
   if node.level == 1 { @tree.load_spots(node, edit @spots) }
@@ -265,13 +314,25 @@ simd fn Search.open(edit self, lead: Lead, quarter: u32) {
   }
 
   ties = copy children.ties
-  wide.each_lane(masks.bitmask_x16(k => shares[k] > bar), k => {
-    @add(Lead { share: shares[k], tie: ties[k], node: node.child(k), quarter })
-  })
+  for k in 0..lanes {
+    invariant @traces_all_of(old self)
+    invariant every spot in 0..@tree.spot_count() {
+      if quarter < @smoke.parts.size
+          and node.has(spot)
+          and tree.above(spot, node.level - 1) % lanes < k {
+        @is_traced(spot, quarter)
+      }
+    }
+
+    @add(Lead { share: wide.most(shares[k], bar), tie: ties[k], node: node.child(k), quarter })
+  }
 }
 
 // Bounds each of a spot's averages that has any minute of this quarter.
 fn Search.suspect(edit self, lead: Lead, middle: Int) {
+  require 0 <= middle < @smoke.parts.size
+  claim @traces_all_of(old self) and @has_seen(lead.node.index, middle)
+
   (index, count) = (lead.node.index, @smoke.parts.size)
   if not @suspects.has(index) { @suspects[index] = Suspect.new(count) }
   reach = (@scenario.average_minutes - 1).ceil_div(quarter_minutes)
@@ -281,6 +342,9 @@ fn Search.suspect(edit self, lead: Lead, middle: Int) {
   if @suspects[index].stages[first..end].all(stage => stage is not :unseen) { return }
   @tree.load_boxes(lead.node, edit @boxes)
   for quarter in first..end {
+    invariant has_seen_all_of(@suspects, old @suspects)
+    invariant every earlier in first..quarter { is_seen(@suspects, index, earlier) }
+
     if @suspects[index].stages[quarter] is not :unseen { continue }
     @nearby.find(@sky, @smoke, quarter, @boxes, @negligible(lead, quarter, 0.2))
     minutes = @nearby.by_minute(edit @sky, @smoke, @boxes)
@@ -304,6 +368,8 @@ fn Search.weigh(self, lead: Lead) -> (Lead, Window) {
 
 // Takes a suspect's highest average one stage further, or notes its reading if that's exact.
 fn Search.examine(edit self, lead: Lead) {
+  claim @traces_all_of(old self)
+
   // A suspect can have several leads, and all but the latest are out of date.
   (latest, window) = @weigh(lead)
   if latest.share < lead.share { return }
@@ -317,6 +383,8 @@ fn Search.examine(edit self, lead: Lead) {
 
 // Brings each of these quarters up to a stage, from the samples at the spot's exact position.
 fn Search.refine(edit self, lead: Lead, first: Int, end: Int, stage: Stage) {
+  claim has_seen_all_of(@suspects, old @suspects)
+
   (index, site) = (lead.node.index, @scenario.site)
   if @suspects[index].position.is_empty() {
     spot = @tree.spot(index)
@@ -327,6 +395,8 @@ fn Search.refine(edit self, lead: Lead, first: Int, end: Int, stage: Stage) {
   }
 
   for quarter in first..end {
+    invariant has_seen_all_of(@suspects, old @suspects)
+
     if Int(@suspects[index].stages[quarter]) >= Int(stage) { continue }
     negligible = if stage is :summed { F32(0) } else { @negligible(lead, quarter, 0.01) }
     sum = @sums.at(@sky, @smoke, quarter, @suspects[index].position, negligible)
@@ -336,6 +406,8 @@ fn Search.refine(edit self, lead: Lead, first: Int, end: Int, stage: Stage) {
 }
 
 fn Search.note(edit self, lead: Lead, window: Window) {
+  claim has_seen_all_of(@suspects, old @suspects)
+
   // A running total keeps a trace of rounding from every earlier minute, which counts just here.
   var nanograms = window.average * 1000.0
   if nanograms.is_near(nanograms.round(), nanograms * 1e-12) {

@@ -19,6 +19,8 @@ pub data Node { level: u8, index: u32 }
 
 // This is the index of the node that's above a spot at some level.
 pub spec fn above(spot: Int, level: Int) -> Int {
+  claim if spot >= 0 { result >= 0 }
+
   if level <= 0 { spot } else { above(spot, level - 1) / lanes }
 }
 
