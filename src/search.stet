@@ -62,6 +62,9 @@ fn rate_run(scenario: Scenario, tree: Tree, starts: [Minute]) -> List<Rating> {
   proved require tree.is_of(scenario.site)
   claim result.size == starts.size
   claim every i, start in starts { is_founded(scenario, start, result[i]) }
+  claim every i, start in starts {
+    any Search.rate(_, asked) returned rated { asked == start and rated == result[i] }
+  }
 
   var search = Search.new(scenario, tree, starts.max() else panic("a run has a start"))
   var ratings = List<Rating>()
@@ -144,6 +147,10 @@ fn Search.new(scenario: Scenario, tree: Tree, last_start: Minute) -> Search {
 fn Search.rate(edit self, start: Minute) -> Rating {
   claim is_founded(@scenario, start, result)
 
+  // Every point in every wind has a bound or an exact reading that's no higher than the rating's.
+  // That the bounds are true and the sums are right is only tested.
+  claim if result is :rated(worst) { @settles_all(worst.share()) }
+
   match following.follow(@scenario, start) {
     :followed(minutes) => :rated(@worst_reading(start, minutes))
     :no_forecast(hour) => :no_forecast(hour)
@@ -152,15 +159,7 @@ fn Search.rate(edit self, start: Minute) -> Rating {
 
 fn Search.worst_reading(edit self, start: Minute, minutes: Size) -> Reading {
   claim result.is_at(@scenario.site)
-
-  // No point is passed over in any wind, unless it had a bound that's no higher than the result.
-  claim every point in 0..@scenario.site.points.size {
-    every wind in 0..@scenario.site.shifts.size {
-      any spot in 0..@tree.spot_count() {
-        @tree.is_spot(spot, point, wind) and @is_settled(spot, result.share())
-      }
-    }
-  }
+  claim @settles_all(result.share())
 
   previous = copy @worst
   @begin(start, minutes)
@@ -175,7 +174,7 @@ fn Search.worst_reading(edit self, start: Minute, minutes: Size) -> Reading {
 
   @add_roots()
   @follow_leads()
-  prove every spot in 0..@tree.spot_count() { @is_settled(spot, @worst?.reading.share() else 0) }
+  prove every spot in 0..@tree.spot_count() { @is_settled(spot, @share_so_far()) }
   prove every point in 0..@scenario.site.points.size {
     every wind in 0..@scenario.site.shifts.size {
       any spot in 0..@tree.spot_count() { @tree.is_spot(spot, point, wind) }
@@ -203,12 +202,16 @@ fn Search.add_roots(edit self) {
     every quarter in 0..@smoke.parts.size { @is_traced(spot, quarter) }
   }
 
+  claim @watches_all_of(old self)
+
   root = @tree.root()
   prove every spot in 0..@tree.spot_count() { root.has(spot) }
   for quarter in 0..@smoke.parts.size {
     invariant every spot in 0..@tree.spot_count() {
       every earlier in 0..quarter { @is_traced(spot, earlier) }
     }
+
+    invariant @watches_all_of(old self)
 
     share = (@smoke.parts[quarter].peaks * @tree.weight(root) * @dilution).ceil()
     @add(Lead { share, tie: 0, node: root, quarter: u32(quarter) })
@@ -233,15 +236,19 @@ inline fn Search.is_worth(self, lead: Lead) -> Bool {
 
 inline fn Search.add(edit self, lead: Lead) {
   claim @traces_all_of(old self) and @traces(lead)
+  claim @watches_all_of(old self)
+  claim if @is_latest(lead) { @is_watched(lead.node.index) }
 
   if @is_worth(lead) { @leads.push(lead) } else { @dropped = proof_only(@dropped + [lead]) }
 }
 
 fn Search.follow_leads(edit self) {
   claim @traces_all_of(old self) and @leads.all().size == 0
+  claim if (old self).watches_all() { @watches_all() }
 
   while @next_lead() is some(lead) {
     invariant @traces_all_of(old self)
+    invariant if (old self).watches_all() { @watches_all() }
 
     match lead.quarter {
       some(quarter) if lead.node.level > 0 => @open(lead, quarter)
@@ -270,6 +277,10 @@ inline fn Search.next_lead(edit self) -> Lead? {
     }
   }
 
+  claim if (old self).watches_all() {
+    if result is some(lead) { @watches_all_but(lead) } else { @watches_all() }
+  }
+
   lead = try @leads.pop()
   if @is_worth(lead) { return lead }
   @dropped = proof_only(@dropped + @leads.all() + [lead])
@@ -289,6 +300,7 @@ inline fn Search.negligible(self, lead: Lead, quarter: Int, part: F32) -> F32 {
 simd fn Search.open(edit self, lead: Lead, quarter: u32) {
   proved require lead.node.level > 0 and lead.quarter == quarter
   claim @traces_all_of(old self) and @traces(lead)
+  claim @watches_all_of(old self)
 
   (node, bar) = (lead.node, F32(wide.most(@worst_share - 1.0, 0.0) * 0.999_999))
   @tree.load_boxes(node, edit @boxes)
@@ -315,7 +327,7 @@ simd fn Search.open(edit self, lead: Lead, quarter: u32) {
 
   ties = copy children.ties
   for k in 0..lanes {
-    invariant @traces_all_of(old self)
+    invariant @traces_all_of(old self) and @watches_all_of(old self)
     invariant every spot in 0..@tree.spot_count() {
       if quarter < @smoke.parts.size
           and node.has(spot)
@@ -332,6 +344,7 @@ simd fn Search.open(edit self, lead: Lead, quarter: u32) {
 fn Search.suspect(edit self, lead: Lead, middle: Int) {
   require 0 <= middle < @smoke.parts.size
   claim @traces_all_of(old self) and @has_seen(lead.node.index, middle)
+  claim @watches_all_of(old self)
 
   (index, count) = (lead.node.index, @smoke.parts.size)
   if not @suspects.has(index) { @suspects[index] = Suspect.new(count) }
@@ -343,6 +356,7 @@ fn Search.suspect(edit self, lead: Lead, middle: Int) {
   @tree.load_boxes(lead.node, edit @boxes)
   for quarter in first..end {
     invariant has_seen_all_of(@suspects, old @suspects)
+    invariant differ_only_at(index, @suspects, old @suspects)
     invariant every earlier in first..quarter { is_seen(@suspects, index, earlier) }
 
     if @suspects[index].stages[quarter] is not :unseen { continue }
@@ -362,13 +376,18 @@ fn Search.with_doubt(self, take minutes: Row, left_out: F32) -> Row {
 // Returns a suspect's highest average, and the lead that it makes now.
 fn Search.weigh(self, lead: Lead) -> (Lead, Window) {
   window = @suspects[lead.node.index].highest(@scenario.average_minutes)
-  share = window.average * F64(@tree.weight(lead.node)) * 1.000_000_2
-  (Lead { ..lead, share: F32(share.ceil()), quarter: none }, window)
+  (Lead { ..lead, share: share_of(@tree, lead.node.index, window), quarter: none }, window)
+}
+
+inline fn share_of(tree: Tree, spot: u32, window: Window) -> F32 {
+  weight = tree.weight(Node { level: 0, index: spot })
+  F32((window.average * F64(weight) * 1.000_000_2).ceil())
 }
 
 // Takes a suspect's highest average one stage further, or notes its reading if that's exact.
 fn Search.examine(edit self, lead: Lead) {
   claim @traces_all_of(old self)
+  claim if (old self).watches_all_but(lead) { @watches_all() }
 
   // A suspect can have several leads, and all but the latest are out of date.
   (latest, window) = @weigh(lead)
@@ -384,6 +403,8 @@ fn Search.examine(edit self, lead: Lead) {
 // Brings each of these quarters up to a stage, from the samples at the spot's exact position.
 fn Search.refine(edit self, lead: Lead, first: Int, end: Int, stage: Stage) {
   claim has_seen_all_of(@suspects, old @suspects)
+  claim differ_only_at(lead.node.index, @suspects, old @suspects)
+  claim every quarter in first..end { has_stage(@suspects, lead.node.index, quarter, stage) }
 
   (index, site) = (lead.node.index, @scenario.site)
   if @suspects[index].position.is_empty() {
@@ -396,6 +417,8 @@ fn Search.refine(edit self, lead: Lead, first: Int, end: Int, stage: Stage) {
 
   for quarter in first..end {
     invariant has_seen_all_of(@suspects, old @suspects)
+    invariant differ_only_at(index, @suspects, old @suspects)
+    invariant every earlier in first..quarter { has_stage(@suspects, index, earlier, stage) }
 
     if Int(@suspects[index].stages[quarter]) >= Int(stage) { continue }
     negligible = if stage is :summed { F32(0) } else { @negligible(lead, quarter, 0.01) }
@@ -406,7 +429,11 @@ fn Search.refine(edit self, lead: Lead, first: Int, end: Int, stage: Stage) {
 }
 
 fn Search.note(edit self, lead: Lead, window: Window) {
+  proved require identical(@window_at(lead.node.index), some(window))
+  proved require @is_summed(lead.node.index, window)
   claim has_seen_all_of(@suspects, old @suspects)
+  claim @is_cleared(lead.node.index, @share_so_far())
+  claim @watches_all_of(old self)
 
   // A running total keeps a trace of rounding from every earlier minute, which counts just here.
   var nanograms = window.average * 1000.0
@@ -418,21 +445,45 @@ fn Search.note(edit self, lead: Lead, window: Window) {
   (site, spot) = (@scenario.site, @tree.spot(lead.node.index))
   place = site.points[spot.point].place
   smoke = nanograms.ceil().to_int(0, 1 << 56) else panic("smoke is a finite amount")
+  prove @window_at(lead.node.index) is some(exact)
+    and @is_summed(lead.node.index, exact)
+    and identical(nanograms, exact.average * 1000.0)
+  prove every other: u32 {
+    if other != lead.node.index and (old self).is_watched(other) { @is_watched(other) }
+  }
+
   if smoke == 0 { return }
   reading = Reading { place, shift: site.shifts[spot.wind], smoke, limit: site.places[place].limit }
   tie = tree.tie(spot.wind, u32(place), u32(site.places.size))
   begins = @sky.quarters[window.first].begins
+  prove @is_cleared(lead.node.index, reading.share())
   @keep_worse(Finding { reading, wind: spot.wind, tie, node: lead.node, begins })
 }
 
 fn Search.keep_worse(edit self, found: Finding) {
   proved require found.is_at(@scenario.site) and found.reading.smoke > 0
   claim @worst == if old @worst is some(was) and not found.displaces(was) { was } else { found }
+  claim @watches_all_of(old self)
+  claim every spot: u32 {
+    if (old self).is_cleared(spot, found.reading.share()) { @is_cleared(spot, @share_so_far()) }
+  }
 
   if @worst is some(worst)
       and (found.reading.share(), ~found.tie, found.reading.smoke)
         <= (worst.reading.share(), ~worst.tie, worst.reading.smoke) {
+    prove every spot: u32 {
+      if @is_cleared(spot, found.reading.share()) { @is_cleared(spot, @share_so_far()) }
+    } by {
+      stays_cleared(self, spot, found.reading.share(), @share_so_far())
+    }
+
     return
+  }
+
+  prove every spot: u32 {
+    if @is_cleared(spot, @share_so_far()) { @is_cleared(spot, found.reading.share()) }
+  } by {
+    stays_cleared(self, spot, @share_so_far(), found.reading.share())
   }
 
   (@worst, @worst_share) = (found, F64(found.reading.share()))
