@@ -7,6 +7,14 @@ pub data Box { west: F32, east: F32, south: F32, north: F32 }
 
 pub inline fn Box.at(east: F32, north: F32) -> Box { Box { west: east, east, south: north, north } }
 
+pub spec fn Box.has(self, other: Box) -> Bool {
+  @west <= other.west and other.east <= @east and @south <= other.south and other.north <= @north
+}
+
+pub spec fn Box.is_numbers(self) -> Bool {
+  not (@west.is_nan() or @east.is_nan() or @south.is_nan() or @north.is_nan())
+}
+
 pub inline fn Box.squared_gap(self, other: Box) -> F32 {
   across = most(most(@west - other.east, other.west - @east), 0.0)
   up = most(most(@south - other.north, other.south - @north), 0.0)
@@ -22,6 +30,10 @@ pub inline fn Box.squared_gap_to(self, east: F32, north: F32) -> F32 {
 // A box for each lane.
 pub data Boxes { west: Row, east: Row, south: Row, north: Row }
 
+pub spec fn Boxes.are_numbers(self) -> Bool {
+  every k in 0..lanes { @lane(k).is_numbers() }
+}
+
 pub inline fn Boxes.empty() -> Boxes {
   (low, high) = ([F32.infinity(); lanes], [-F32.infinity(); lanes])
   Boxes { west: low, east: high, south: low, north: high }
@@ -36,6 +48,10 @@ pub inline fn Boxes.set(edit self, k: Int, box: Box) {
 }
 
 pub inline fn Boxes.around(self) -> Box {
+  claim if @are_numbers() {
+    every k in 0..lanes { result.has(@lane(k)) }
+  }
+
   Box {
     west: wide.lowest(@west),
     east: wide.highest(@east),

@@ -2,6 +2,8 @@
 //
 // As in the site's views, the points are turned in place of the wind. They turn around each unit,
 // so a group has a box for each unit.
+part nesting
+
 import parallel
 import ./boxes { Box, Boxes }
 import ./geo { Frame, Offset }
@@ -72,14 +74,25 @@ pub type Tree {
   spots: List<u32> = [],            // Each has its point, above `wind_bits` for its wind.
   levels: List<List<Family>> = [],  // These begin with level 1, and end with the root's.
 }
+  claim every weight in @weights { weight > 0.0 }
 
 pub spec fn Tree.spot_count(self) -> Int { @spots.size }
 
 // Is the spot at this index that point in that wind?
 pub spec fn Tree.is_spot(self, index: Int, point: Int, wind: Int) -> Bool {
-  0 <= index < @spots.size
-    and Int(@spots[index]) >> @wind_bits == point
-    and @spots[index] - (point << @wind_bits) == wind
+  0 <= index < @spots.size and @point_of(index) == point and @wind_of(index) == wind
+}
+
+spec fn Tree.point_of(self, index: Int) -> Int {
+  require 0 <= index < @spots.size
+
+  Int(@spots[index]) >> @wind_bits
+}
+
+spec fn Tree.wind_of(self, index: Int) -> Int {
+  require 0 <= index < @spots.size
+
+  @spots[index] - (@point_of(index) << @wind_bits)
 }
 
 // Is each of the site's points, in each of its winds, a spot under the root?
@@ -87,6 +100,7 @@ pub spec fn Tree.is_of(self, site: Site) -> Bool {
   opaque
 
   @has_lists_of(site)
+    and @is_nested()
     and (every point in 0..site.points.size {
       every wind in 0..site.shifts.size {
         any index in 0..@spots.size { @is_spot(index, point, wind) }
@@ -139,6 +153,7 @@ pub fn Tree.new(site: Site) -> Tree {
   var count = tree.spots.size
   loop {
     invariant every index in 0..tree.spots.size { 0 <= above(index, tree.levels.size) < count }
+    invariant tree.is_nested()
 
     count = count.ceil_div(lanes)
     level = parallel.filled_by(count.ceil_div(lanes), index => tree.family_above(index, count))
@@ -187,14 +202,38 @@ proof fn unpacks(point: Int, wind: Int, wind_bits: u8) {
 
 // Returns a family of the level above those that have been built, which has `count` nodes.
 simd fn Tree.family_above(self, index: Size, count: Size) -> Family {
+  proved require @is_nested()
+  proved require every spot in 0..@spots.size { above(spot, @levels.size + 1) < count }
+  claim @is_family(result, @levels.size + 1, index)
+
   var family = Family.empty(@offsets.size), spots = Family.empty(@offsets.size)
   for k in 0..min(lanes, count - index * lanes) {
+    invariant @fits(family) and spots.boxes.size == @offsets.size
+    invariant every spot in 0..@spots.size {
+      lane = above(spot, @levels.size + 1) - index * lanes
+      if 0 <= lane < k { @is_in_lane(spot, family, lane) }
+    }
+
     node = Node { level: u8(@levels.size + 1), index: u32(index * lanes + k) }
     if node.level == 1 { @load_spots(node, edit spots) }
     children = if node.level == 1 { spots } else { @children(node) }
     family.weights[k] = wide.highest(children.weights)
     family.ties[k] = children.ties.min() else panic("a row has lanes")
-    for unit, boxes in children.boxes { family.boxes[unit].set(k, boxes.around()) }
+    prove @is_family(children, @levels.size, node.index)
+    spec before = family
+    for unit, boxes in children.boxes {
+      invariant family.boxes.size == @offsets.size
+      invariant every u in 0..@offsets.size {
+        every j in 0..lanes {
+          identical(
+            family.boxes[u].lane(j),
+            if u < unit and j == k { children.boxes[u].around() } else { before.boxes[u].lane(j) },
+          )
+        }
+      }
+
+      family.boxes[unit].set(k, boxes.around())
+    }
   }
 
   family
@@ -211,6 +250,12 @@ pub inline fn Tree.spot(self, index: Int) -> Spot {
 
 // Sets `boxes` to the node's, as each unit sees it.
 pub inline fn Tree.load_boxes(self, node: Node, edit boxes: [Box]) {
+  claim every spot in 0..@spots.size {
+    if @is_nested() and node.has(spot) {
+      every unit, box in boxes { @is_inside(spot, unit, box) }
+    }
+  }
+
   index = Int(node.index)
   if node.level == 0 {
     spot = @spot(index)
@@ -222,6 +267,10 @@ pub inline fn Tree.load_boxes(self, node: Node, edit boxes: [Box]) {
 }
 
 pub inline fn Tree.weight(self, node: Node) -> F32 {
+  claim every spot in 0..@spots.size {
+    if @is_nested() and node.has(spot) { @is_outweighed(spot, result) }
+  }
+
   index = Int(node.index)
   if node.level == 0 { return @weights[@spot(index).point] }
   @levels[node.level - 1][index / lanes].weights[index % lanes]
@@ -229,6 +278,7 @@ pub inline fn Tree.weight(self, node: Node) -> F32 {
 
 pub inline fn Tree.children(self, node: Node) -> read Family {
   require node.level > 1
+  claim if @is_nested() { @is_family(result, node.level - 1, node.index) }
 
   @levels[node.level - 2][node.index]
 }
@@ -236,9 +286,21 @@ pub inline fn Tree.children(self, node: Node) -> read Family {
 // Sets `family` to the children of a node at level 1, which would take too much memory to keep.
 // Lanes that have no spot repeat the last.
 pub simd fn Tree.load_spots(self, node: Node, edit family: Family) {
+  claim if (old family).boxes.size == @offsets.size { @is_family(family, 0, node.index) }
+
   first = Int(node.index) * lanes
   var points = [u32(0); lanes], sines = zeros, cosines = zeros
   for k in 0..lanes {
+    invariant every j in 0..k {
+      turn = Pair { east: sines[j], north: cosines[j] }
+      @is_loaded(min(first + j, @spots.size - 1), points[j], turn)
+    }
+
+    invariant every j in 0..k {
+      weight = if first + j < @spots.size { @weights.get(points[j]) } else { some(F32(0)) }
+      identical(some(family.weights[j]), weight)
+    }
+
     spot = @spot(min(first + k, @spots.size - 1))
     (points[k], sines[k], cosines[k]) =
       (spot.point, @turns[spot.wind].east, @turns[spot.wind].north)
@@ -247,17 +309,46 @@ pub simd fn Tree.load_spots(self, node: Node, edit family: Family) {
   }
 
   for unit, offsets in @offsets {
+    invariant every u in 0..unit {
+      every j in 0..lanes {
+        u < family.boxes.size
+          and points[j] < @offsets[u].size
+          and identical(
+            family.boxes[u].lane(j),
+            @offsets[u][points[j]].turned(Pair { east: sines[j], north: cosines[j] }),
+          )
+      }
+    }
+
     var east = zeros, north = zeros
     for k in 0..lanes {
+      invariant every j in 0..k {
+        points[j] < offsets.size
+          and identical(offsets[points[j]], Pair { east: east[j], north: north[j] })
+      }
+
       (east[k], north[k]) = (offsets[points[k]].east, offsets[points[k]].north)
     }
 
     edit boxes = family.boxes[unit]
     for k in 0..lanes {
+      invariant every j in 0..k {
+        identical(
+          boxes.lane(j),
+          offsets[points[j]].turned(Pair { east: sines[j], north: cosines[j] }),
+        )
+      }
+
       boxes.set(k, Pair { east: east[k], north: north[k] }.turned(Pair {
         east: sines[k],
         north: cosines[k],
       }))
+    }
+  }
+
+  prove every spot in first..min(first + lanes, @spots.size) {
+    @is_outweighed(spot, family.weights[spot - first]) and every unit in 0..@offsets.size {
+      @is_inside(spot, unit, family.boxes[unit].lane(spot - first))
     }
   }
 }

@@ -29,8 +29,26 @@ pub inline fn most<T: Ordered + Plain>(a: T, b: T) -> T {
   if a > b { a } else { b }
 }
 
-pub inline fn lowest(row: Row) -> F32 { across(row, (a, b) => least(a, b)) }
-pub inline fn highest(row: Row) -> F32 { across(row, (a, b) => most(a, b)) }
+pub spec fn are_numbers(row: Row) -> Bool {
+  every k in 0..lanes { not row[k].is_nan() }
+}
+
+pub inline fn lowest(row: Row) -> F32 {
+  claim if are_numbers(row) {
+    every k in 0..lanes { result <= row[k] }
+  }
+
+  across(row, (a, b) => least(a, b))
+}
+
+pub inline fn highest(row: Row) -> F32 {
+  claim if are_numbers(row) {
+    every k in 0..lanes { result >= row[k] }
+  }
+
+  across(row, (a, b) => most(a, b))
+}
+
 pub inline fn total(row: Row) -> F32 { across(row, (a, b) => a + b) }
 
 // Combines a row's lanes, by folding it in half four times.
