@@ -56,6 +56,12 @@ fn run(options: Options) -> Text {
       and scenario.horizon_minutes == 1440
   }
 
+  // It has every unit and every place that was read.
+  claim before plan.make(scenario, _) {
+    (any places.read(_) returned nearby { identical(scenario.site.places, nearby) })
+      and any units.read(_) returned burn { scenario.site.has_all_points(burn) }
+  }
+
   burn = load(options.units, text => units.read(text))
   hours = load(options.forecast, text => forecast.read(text))
   nearby = load(options.places, text => places.read(text))

@@ -25,6 +25,7 @@ pub type Site {
 }
   claim @views.size > 0 and @places.size > 0
   claim every point in @points { point.place < @places.size }
+  claim every point in @points { identical(point.direction, point.position.direction()) }
 
   // No place is left out, and a road has both of its ends.
   claim every i, place in @places {
@@ -36,6 +37,17 @@ spec fn has_point(points: [Point], place: Int, position: Position) -> Bool {
   any point in points { point.place == place and identical(point.position, position) }
 }
 
+// Does it have these units, and each point at which they call for a place to be read?
+pub spec fn Site.has_all_points(self, units: [Unit]) -> Bool {
+  opaque
+
+  frames = units.map(unit => unit.position().frame())
+  identical(@views.map(view => view.unit), units) and every i, place in @places {
+    (positions_of(place, units, frames) returns _)
+      and every position in positions_of(place, units, frames) { has_point(@points, i, position) }
+  }
+}
+
 pub data Point { place: Size, position: Position, direction: Direction }
 
 pub fn Site.new(units: [Unit], take places: List<Place>, take shifts: List<Shift>) -> Site {
@@ -43,17 +55,22 @@ pub fn Site.new(units: [Unit], take places: List<Place>, take shifts: List<Shift
   claim identical(result.places, old places) and result.shifts == old shifts
   claim result.views.size == units.size
   claim every i, view in result.views { identical(view.unit, units[i]) }
+  claim result.has_all_points(units)
 
   frames = units.map(unit => unit.position().frame())
   points = parallel
     .filled_by(places.size, place => {
-      positions = places[place].points(position => road_spacing(units, frames, position))
+      positions = positions_of(places[place], units, frames)
       positions.map(position => Point { place, position, direction: position.direction() })
     })
     .flatten()
 
   views = units.map(unit => View { unit, radius: farthest(unit.position(), points) })
   Site { places, shifts, views, points }
+}
+
+fn positions_of(place: Place, units: [Unit], frames: [Frame]) -> List<Position> {
+  place.points(position => road_spacing(units, frames, position))
 }
 
 // Returns half the width of the narrowest puff that could reach here. One that crosses a road
