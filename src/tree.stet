@@ -259,7 +259,11 @@ pub inline fn Tree.load_boxes(self, node: Node, edit boxes: [Box]) {
   index = Int(node.index)
   if node.level == 0 {
     spot = @spot(index)
-    for unit, edit box in boxes { box = @offsets[unit][spot.point].turned(@turns[spot.wind]) }
+    for unit, edit box in boxes {
+      invariant every done in 0..unit { @is_inside(index, done, boxes[done]) }
+
+      box = @offsets[unit][spot.point].turned(@turns[spot.wind])
+    }
   } else {
     family = @levels[node.level - 1][index / lanes]
     for unit, edit box in boxes { box = family.boxes[unit].lane(index % lanes) }
