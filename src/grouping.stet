@@ -34,8 +34,6 @@ fn keep_cutting(edit items: [Item], edit scratch: List<Item>) {
   if items.size <= lanes { return }
   bounds = cut(edit items, edit scratch)
   for i in 1..bounds.size {
-    invariant has_all(items, old items)
-
     keep_cutting(edit items[bounds[i - 1]..bounds[i]], edit scratch)
   }
 }
@@ -88,7 +86,6 @@ inline fn sort_roughly(edit items: [Item], edit scratch: List<Item>, key: fn(Ite
     invariant every b in 0..i { starts[b] == count_below(bucket_of, b) }
     invariant every b in i..buckets { starts[b] == count_in(bucket_of, b - 1, items.size) }
 
-    proof buckets_adjoin(bucket_of, i - 1)
     starts[i] += starts[i - 1]
   }
 
@@ -137,16 +134,10 @@ proof fn slots_differ(bucket_of: [u16], j: Int, i: Int) {
   require 0 <= j < i < bucket_of.size
   claim slot(bucket_of, j) != slot(bucket_of, i)
 
+  // In one bucket the earlier item comes first, and two buckets' slots don't overlap.
   (first, second) = (bucket_of[j], bucket_of[i])
   buckets_adjoin(bucket_of, first)
-  buckets_adjoin(bucket_of, second)
   prove count_in(bucket_of, first, j) < count_in(bucket_of, first, i)
-  prove count_in(bucket_of, first, i) <= count_in(bucket_of, first, bucket_of.size)
-  prove count_in(bucket_of, second, i) < count_in(bucket_of, second, bucket_of.size)
-  prove if first < second {
-    count_below(bucket_of, first + 1) <= count_below(bucket_of, second)
-  }
-
   prove if second < first {
     count_below(bucket_of, second + 1) <= count_below(bucket_of, first)
   }

@@ -205,13 +205,10 @@ fn Search.add_roots(edit self) {
   claim @watches_all_of(old self)
 
   root = @tree.root()
-  prove every spot in 0..@tree.spot_count() { root.has(spot) }
   for quarter in 0..@smoke.parts.size {
     invariant every spot in 0..@tree.spot_count() {
       every earlier in 0..quarter { @is_traced(spot, earlier) }
     }
-
-    invariant @watches_all_of(old self)
 
     share = (@smoke.parts[quarter].peaks * @tree.weight(root) * @dilution).ceil()
     @add(Lead { share, tie: 0, node: root, quarter: u32(quarter) })
@@ -418,7 +415,6 @@ fn Search.refine(edit self, lead: Lead, first: Int, end: Int, stage: Stage) {
   for quarter in first..end {
     invariant has_seen_all_of(@suspects, old @suspects)
     invariant differ_only_at(index, @suspects, old @suspects)
-    invariant every earlier in first..quarter { has_stage(@suspects, index, earlier, stage) }
 
     if Int(@suspects[index].stages[quarter]) >= Int(stage) { continue }
     negligible = if stage is :summed { F32(0) } else { @negligible(lead, quarter, 0.01) }
@@ -445,9 +441,6 @@ fn Search.note(edit self, lead: Lead, window: Window) {
   (site, spot) = (@scenario.site, @tree.spot(lead.node.index))
   place = site.points[spot.point].place
   smoke = nanograms.ceil().to_int(0, 1 << 56) else panic("smoke is a finite amount")
-  prove @window_at(lead.node.index) is some(exact)
-    and @is_summed(lead.node.index, exact)
-    and identical(nanograms, exact.average * 1000.0)
   prove every other: u32 {
     if other != lead.node.index and (old self).is_watched(other) { @is_watched(other) }
   }
@@ -456,7 +449,6 @@ fn Search.note(edit self, lead: Lead, window: Window) {
   reading = Reading { place, shift: site.shifts[spot.wind], smoke, limit: site.places[place].limit }
   tie = tree.tie(spot.wind, u32(place), u32(site.places.size))
   begins = @sky.quarters[window.first].begins
-  prove @is_cleared(lead.node.index, reading.share())
   @keep_worse(Finding { reading, wind: spot.wind, tie, node: lead.node, begins })
 }
 

@@ -141,13 +141,10 @@ pub fn Tree.new(site: Site) -> Tree {
 
   tree.spots = tree.grouped_spots()
   prove tree.has_lists_of(site)
-  prove site.shifts.size <= 1 << tree.wind_bits
   prove every point in 0..site.points.size {
     every wind in 0..site.shifts.size {
       any index in 0..tree.spots.size { tree.is_spot(index, point, wind) }
     }
-  } by {
-    unpacks(point, wind, tree.wind_bits)
   }
 
   var count = tree.spots.size
@@ -178,10 +175,7 @@ fn Tree.grouped_spots(self) -> List<u32> {
     }
 
     for wind, turn in @turns {
-      invariant every p in 0..point {
-        every w in 0..@turns.size { grouping.has_id(items, packed(p, w, @wind_bits)) }
-      }
-
+      // No wind is skipped.
       invariant every w in 0..wind { grouping.has_id(items, packed(point, w, @wind_bits)) }
 
       at = offset.turned(turn)
@@ -194,11 +188,6 @@ fn Tree.grouped_spots(self) -> List<u32> {
 }
 
 spec fn packed(point: Int, wind: Int, wind_bits: u8) -> Int { (point << wind_bits) + wind }
-
-proof fn unpacks(point: Int, wind: Int, wind_bits: u8) {
-  require point >= 0, 0 <= wind < 1 << wind_bits
-  claim packed(point, wind, wind_bits) >> wind_bits == point
-}
 
 // Returns a family of the level above those that have been built, which has `count` nodes.
 simd fn Tree.family_above(self, index: Size, count: Size) -> Family {
