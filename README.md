@@ -32,7 +32,7 @@ northwest one.
 A star, as in **favorable\***, means that the forecast has a missing hour less than 24 hours after
 the last unit is out. The smoke had passed by then, but a turn of the wind could still bring it back.
 The report lists each starred start with that hour, so you can fill it in and run again. The star
-doesn't change a rank. The example's forecast is for the daytime, so all its favorable starts have one.
+doesn't change a rank. The example's forecast is for the daytime, so each favorable start has one.
 
 A place is **close to a unit** if it's less than one side of the unit's square from its middle, which
 is 402 meters for 40 acres. A road is close if any point at which it's read is. A puff's round shape
@@ -88,11 +88,11 @@ every place, in every wind and minute. The command gets the same ratings from a 
 a few hundred times faster on a large burn:
 
 - `following` decides how long a start's smoke is followed, and so whether it can be rated.
-- `tree` groups every point in every wind into boxes.
+- `tree` groups every point in every wind into boxes. `nesting` has the terms of its proof.
 - `sky` holds the puffs that neighboring starts share, and `smoke` is one start's part of them.
 - `bounds` adds up, with SIMD, the most smoke that could be in each box.
 - `search` opens the box with the highest bound, until none could match the worst reading so far.
-  `leads` is its queue of boxes.
+  `leads` is its queue of boxes, and `coverage` has the terms of its proof.
 - `sums` adds up the puffs exactly at the few points that are left.
 
 It gains least when thousands of points nearly tie, as when the smoke just misses them all, or
@@ -123,15 +123,21 @@ place, which is only tested.
   and then right up to that hour.
 - The following stops only when every puff of every unit has been found to be past the places. Where
   a puff is, how wide it is, and how far off the places are, is only tested.
-- Every place is given a point, and a road is given one at each end.
-- The search is given every one of those points in every wind, under the root of its tree.
+- Every unit and place that was read is in the plan. Each place is given all the points that are
+  laid out for it, and a road has one at each end.
+- The search is given every one of those points in every wind. Each is under the root of the tree.
+  It's inside the box of every group above it, so long as no position is a NaN, and no such group
+  counts on a higher limit than its own.
+- The search passes over none of them. When it rates a start, each point in each wind has, for each
+  quarter hour of the search's smoke, either a bound or an exact highest average that's no larger a
+  share of the limit than the rating's. So a favorable start has every place within its limit in
+  every tested wind, **if the bounds are true and the sums are right,** which is only tested.
 - A rated start names one of the places, with that place's own limit, and one of the winds. Its
   verdict is favorable exactly when the smoke that was found there is within that limit. It then has
   no star exactly when there's a forecast from the start until 24 hours after every unit is out.
 - Of two exact readings, the search keeps the one with the larger share, and breaks a tie by wind
   and then by place. Its queue drops a lead only if no smoke within that lead's bound could displace
-  the reading that's kept. That the queue is given a lead with a true bound for each place, and
-  follows it down, is only tested.
+  the reading that's kept. That a lead has the right place in a tie is only tested.
 - The ranking is in order of the share of the limit, and tied starts are in order of time.
 
 **Proved of the plain simulation,** which the command doesn't run:
@@ -149,12 +155,16 @@ place, which is only tested.
 
 **Only tested:**
 
-- That the search finds the plain simulation's worst reading. So the command's "favorable in every
-  wind" and its limiting place rest on tests. The search works out its floats by faster formulas,
-  and its bounds rest on facts about bell curves, which are beyond the prover.
+- That the search finds the plain simulation's worst reading. It works out its floats by faster
+  formulas, and its bounds rest on facts about bell curves, which are beyond the prover. So "favorable
+  in every wind" and the limiting place still rest on tests for these things: that a point's position
+  is worked out rightly in each wind, that the quarter hours cover all the time that's followed, that
+  no bound is below the smoke, that an exact sum and its average are the plain simulation's, and that
+  each rating gets back to its own start from the cores that share the work.
   - The two are compared to the nanogram on small generated burns. test/compare.stet does the same
     for burns of a real size, with limits that bring many places near a tie. test/week.sh checks a
     whole week's report against the plain simulation's, by its checksum.
+  - Each wind in turn, of up to 359, and each of 123 places is made the one that limits a start.
   - On short and long burns, the bounds at every point in every wind are compared with the exact
     smoke there, with nothing allowed for rounding.
   - Under a low lid, the search's smoke is added up over the ground, and weighs what was released.
@@ -167,7 +177,8 @@ place, which is only tested.
   smoke gives at the ground. On generated burns, raising `--follow` never changes a reading.
 - The spacing of a road's points. The model finds no smoke between them that's 4% above the road's.
 - Which places are close to a unit. They're compared with measuring every point from every unit.
-- Reading the files, with each mistake's file and line, and laying out the report.
+- Reading the files, with each mistake's file and line, and laying out the report, with its list of
+  starred starts.
 
 **Checked as the program runs:** ranges in the files and options, as they're read, and any index or
 integer arithmetic that isn't proved safe.

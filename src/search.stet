@@ -113,7 +113,7 @@ type Search {
   suspects: Map<u32, Suspect> = Map(),
   worst: Finding? = none,
   worst_share: F64 = 0.0,
-  dropped: ProofOnly<List<Lead>> = proof_only([]),
+  dropped: ProofOnly<List<Lead>> = proof_only([]),  // These weren't worth following.
 
   // These are for the present lead.
   nearby: Nearby = Nearby.new(),
@@ -299,6 +299,7 @@ simd fn Search.open(edit self, lead: Lead, quarter: u32) {
   claim @traces_all_of(old self) and @traces(lead)
   claim @watches_all_of(old self)
 
+  // Smoke up to the bar can't match the worst so far. It may be left out, so no bound is below that.
   (node, bar) = (lead.node, F32(wide.most(@worst_share - 1.0, 0.0) * 0.999_999))
   @tree.load_boxes(node, edit @boxes)
   @nearby.find(@sky, @smoke, quarter, @boxes, @negligible(lead, quarter, 1.0))
