@@ -52,8 +52,8 @@ be about 3% low.
 
 It exits with 0 after any report, even one with no favorable start, with 2 for a mistake in a file or
 an option, and with 3 if the report couldn't be written. The example takes about 0.01 seconds. A
-week of starts every 15 minutes, for 8 units, 2,000 homes and 20 roads, takes 0.1 to 0.2 seconds on
-four cores, in 23 MB. test/week.awk writes those files.
+week of starts every 15 minutes, for 8 units, 2,000 homes and 20 roads, takes about 0.2 seconds on
+four cores, in 32 MB. test/week.awk writes those files.
 
 ## The files
 

@@ -1,8 +1,11 @@
 #!/bin/sh
-# Runs the built program, $PROGRAM, on week.awk's neighborhood, with a start every 15 minutes. The
+# Runs the built program, $PROGRAM, on week.awk's neighborhood, with a start every 15 minutes. Each
 # checksum is that of the report from the plain simulation, which sums every place in every minute.
 set -eu
 
 awk -v seed=1 -f "$(dirname "$0")/week.awk"
 "$PROGRAM" units.csv forecast.csv places.csv --interval 15 --shift-step 5 > report
 [ "$(cksum < report)" = '4292003603 65478' ] || { head -20 report; exit 1; }
+
+"$PROGRAM" units.csv forecast.csv places.csv --interval 15 > report
+[ "$(cksum < report)" = '4259341886 65605' ] || { head -20 report; exit 1; }
