@@ -30,16 +30,17 @@ smoke is among the places or heading for them. A clockwise shift turns a west wi
 northwest one.
 
 A star, as in **favorable\***, means that the forecast has a missing hour less than 24 hours after
-the last unit is out. The smoke had passed by then, but a turn of the wind could still bring it back.
-The report lists each starred start with that hour, so you can fill it in and run again. The star
-doesn't change a rank. The example's forecast is for the daytime, so each favorable start has one.
+the last unit is out. The smoke had passed by then, but a turn of the wind could still bring it
+back. The report lists each starred start with that hour, so you can fill it in and run again. The
+star doesn't change a rank. The example's forecast is for the daytime, so each favorable start has
+one.
 
-A place is **close to a unit** if it's less than one side of the unit's square from its middle, which
-is 402 meters for 40 acres. A road is close if any point at which it's read is. A puff's round shape
-is a rough guess there, and smoke changes faster than it's sampled: at the upwind edge of 160 acres, a
-home read 145 µg/m³ where closer samples give 248. The report lists each such place with its unit,
-but that changes no verdict, so judge those places yourself. Anywhere along a road, the reading can
-be about 3% low.
+A place is **close to a unit** if it's less than one side of the unit's square from its middle,
+which is 402 meters for 40 acres. A road is close if any point at which it's read is. A puff's round
+shape is a rough guess there, and smoke changes faster than it's sampled: at the upwind edge of 160
+acres, a home read 145 µg/m³ where closer samples give 248. The report lists each such place with
+its unit, but that changes no verdict, so judge those places yourself. Anywhere along a road, the
+reading can be about 3% low.
 
 | Option | Default | Meaning |
 |-|-|-|
@@ -156,11 +157,11 @@ place, which is only tested.
 **Only tested:**
 
 - That the search finds the plain simulation's worst reading. It works out its floats by faster
-  formulas, and its bounds rest on facts about bell curves, which are beyond the prover. So "favorable
-  in every wind" and the limiting place still rest on tests for these things: that a point's position
-  is worked out rightly in each wind, that the quarter hours cover all the time that's followed, that
-  no bound is below the smoke, that an exact sum and its average are the plain simulation's, and that
-  each rating gets back to its own start from the cores that share the work.
+  formulas, and its bounds rest on facts about bell curves, which are beyond the prover. So
+  "favorable in every wind" and the limiting place still rest on tests for these things: that a
+  point's position is worked out rightly in each wind, that the quarter hours cover all the time
+  that's followed, that no bound is below the smoke, that an exact sum and its average are the plain
+  simulation's, and that each rating gets back to its own start from the cores that share the work.
   - The two are compared to the nanogram on small generated burns. test/compare.stet does the same
     for burns of a real size, with limits that bring many places near a tie. test/week.sh checks a
     whole week's report against the plain simulation's, by its checksum.

@@ -299,8 +299,7 @@ simd fn Search.open(edit self, lead: Lead, quarter: u32) {
   claim @traces_all_of(old self) and @traces(lead)
   claim @watches_all_of(old self)
 
-  // Smoke up to the bar can't match the worst so far. It may be left out, so no bound is below
-  // that.
+  // Smoke up to the bar can't match the worst so far, and may be left out. So no bound is lower.
   (node, bar) = (lead.node, F32(wide.most(@worst_share - 1.0, 0.0) * 0.999_999))
   @tree.load_boxes(node, edit @boxes)
   @nearby.find(@sky, @smoke, quarter, @boxes, @negligible(lead, quarter, 1.0))
