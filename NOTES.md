@@ -15,10 +15,13 @@ None.
 5. A start is never ranked above one that's further within the limits, and the place that's named
    beside it is the one that's nearest to its limit, or furthest over.
 6. A mistake in my files is reported with its file and line, and is never guessed at.
+7. While a start's smoke is followed, no place is above its level, in any minute or tested wind,
+   outside the spells and stretches on its sheet. Rule 4's two limits apply here too.
+8. The sheet and the ranking never disagree about a start's verdict, reading or limiting place.
 
 ## Other rules
 - The report is that of summing every puff at every place, though only a place that could be the
-  limiting one gets an exact sum.
+  limiting one gets an exact sum. So is a sheet, though only smoke that could change it gets one.
 - A limit is in micrograms of fine smoke (PM2.5) per cubic meter from this burn alone, averaged over
   a few minutes. Each place has its own.
 - The wind is shifted as far as the user says, and is tested at every degree in between unless
@@ -34,7 +37,8 @@ None.
 - A favorable start reads `favorable*` if its first missing hour begins less than 24 hours after its
   last unit is out. It keeps its rank, and counts as favorable. One that's over a limit gets no star.
 - A forecast row with an empty weather cell is an hour without a forecast. An hour with no row is one
-  too, and no start is tried or listed in it.
+  too, and no start is tried or listed in it. `--start` is refused in an hour with no row, and is
+  not rated in one with an empty cell.
 - A start that runs into a missing hour isn't rated, even if it was already over a limit.
 - Forecast rows may come in any order, but an hour can't be listed twice. Clock changes aren't known,
   so spring's skipped hour is a gap, and only one of fall's repeated hours can be given.
@@ -49,6 +53,15 @@ None.
 - Smoke and shares of a limit are rounded up, and shares are compared to a tenth of a percent. Tied
   starts go in order of time. For the limiting place, a tie goes to the smaller shift, then to the
   counterclockwise one, and then to the place that's first in the file.
+- `--start` is written just as in `2027-04-10 09:05`, with no seconds. With it, `--earliest` may be
+  after `--latest`, since neither is used, but a value that's malformed or out of range is refused.
+- A sheet's `without` rows are in the order of each name's first row, and names have to match
+  exactly. Each has its own star, counted from its own last unit, and reads `not rated` if the
+  ranking would say so.
+- A sheet's places go by share, with ties as for the limiting place. Its spells go by their
+  beginning, and then by the file. Places that share a name are listed separately.
+- A road has one stretch for each spell, which takes in any clear points between its smoky ones.
+  Its miles are measured straight from the road's first end.
 - The files have to be UTF-8. One in another encoding is refused at its first line that isn't.
 - Numbers are refused outside generous ranges: 0.1 to 100,000 acres, up to 100 tons an acre and 100
   grams a kilogram, up to a day to light a unit and a day to burn it, winds up to 100 mph, and
