@@ -27,7 +27,20 @@ pub fn text(minute: Minute) -> Text {
   "{day_text(date(minute))} {hour.zero_pad(2)}:{minute.floor_mod(60).zero_pad(2)}"
 }
 
+// Reads a time such as "2027-04-10 09:05".
+pub fn parse(written: Str) -> Minute? {
+  (day, some(clock)) = written.cut(' ') else return none
+  if clock.size != "09:05".size { return none }
+  of_day = try time.TimeOfDay.parse(clock)
+  at(try time.Date.parse(day), of_day.hour) + of_day.minute
+}
+
 expect text(0) == "Thu 1970-01-01 00:00"
 expect text(-1) == "Wed 1969-12-31 23:59"
 expect text(at(time.Date { year: 2027, month: 4, day: 10 }, 9) + 5) == "Sat 2027-04-10 09:05"
 expect start_of_hour(-1) == -60
+
+test "a time reads back as it's printed" (minute: i32) {
+  printed = text(minute / 4)
+  expect parse(printed["Sat ".size..]) == minute / 4
+}

@@ -60,6 +60,13 @@ pub fn read(text: Str) -> Forecast {
   Forecast { hours }
 }
 
+// Is there a row for this minute's hour, even one with an empty cell?
+pub fn Forecast.has_row(self, minute: Minute) -> Bool {
+  claim result == @lists(minute)
+
+  @hours.has(clock.start_of_hour(minute))
+}
+
 // An hour's weather holds for that hour alone, and is never carried into a gap.
 pub fn Forecast.at(self, minute: Minute) -> Weather? {
   claim (result is not none) == @covers(minute)

@@ -4,6 +4,8 @@ import io
 import system
 import time
 import ./averages
+import ./briefing
+import ./clock
 import ./forecast
 import ./places
 import ./plan { Schedule }
@@ -26,7 +28,8 @@ data Options {
   shift_step: winds.Step = 1,            // degrees between tested winds
   average: averages.Span = 15,           // minutes that smoke is averaged over
   follow: simulation.Follow = 120,       // fewest minutes to follow smoke after the fire is out
-} where earliest <= latest, "--earliest is after --latest"
+  start: Text?,                          // show this start in full, as in "2027-04-10 10:00"
+} where start is not none or earliest <= latest, "--earliest is after --latest"
 
 Options is cli.Cli { units as "UNITS", forecast as "FORECAST", places as "PLACES" }
 
@@ -66,22 +69,32 @@ fn run(options: Options) -> Text {
   hours = load(options.forecast, text => forecast.read(text))
   nearby = load(options.places, text => places.read(text))
 
+  scenario = Scenario {
+    site: Site.new(burn, nearby, winds.shifts(options.shift, options.shift_step)),
+    forecast: hours,
+    average_minutes: options.average,
+    follow_minutes: options.follow,
+  }
+
+  if options.start is some(written) {
+    start = clock.parse(written)
+      else fail BadInput { message: `--start needs a date and a time, as in "2027-04-10 10:00"` }
+    if not scenario.forecast.has_row(start) {
+      fail BadInput { message: "--start {written} isn't in the forecast's hours" }
+    }
+
+    return report.sheet(scenario, briefing.make(scenario, start))
+  }
+
   schedule = Schedule {
     earliest: options.earliest,
     latest: options.latest,
     every_minutes: options.interval,
   }
 
-  starts = schedule.starts(hours)
+  starts = schedule.starts(scenario.forecast)
   if starts.is_empty() {
     fail BadInput { message: "no starting time is in the forecast's hours" }
-  }
-
-  scenario = Scenario {
-    site: Site.new(burn, nearby, winds.shifts(options.shift, options.shift_step)),
-    forecast: hours,
-    average_minutes: options.average,
-    follow_minutes: options.follow,
   }
 
   report.text(scenario, plan.make(scenario, starts))

@@ -459,3 +459,91 @@ test "a spoiled cell is reported on its own line" (
     expect outcome.stderr.ends_with(", on line {blank_lines + r + 1}\n")
   })
 }
+
+test "a start that can't be rated has a sheet with no list of places" with scenarios {
+  with_example(() => {
+    write_units(["Home forty,39.1,-96.6,40,2.5,90,8,60,1000,0,40"])
+    write_forecast(10, [(2, "270,12,C,3000"), (1, "270,12,C,"), (1, "270,12,C,3000")])
+    write_places(["School,35,39.1,-96.575,,", "Barn,2000,39.1,-96.598,,"])
+    expected = """
+      Units:  1, making 653,174 g of smoke in 40 puffs
+      Places: 2, up to 1.3 miles from a unit
+      Winds:  41, as forecast and shifted up to 20° either way
+      Smoke:  the highest 15-minute average, in µg/m³
+      Start:  Sat 2027-04-10 10:00, not rated
+
+      Close to a unit, so the reading is rough
+      Place  Unit
+      Barn   Home forty
+
+      Not rated, since the smoke can't be followed to its end
+      Start                 No forecast for
+      Sat 2027-04-10 10:00  Sat 2027-04-10 12:00
+
+      This is a planning estimate for the burn leader. Check the weather on the day.
+
+      """
+
+    expect run_with("--start '2027-04-10 10:00'") == CommandResult { stdout: expected }
+  })
+}
+
+test "a start is refused if it's malformed, or in an hour that has no row" with scenarios {
+  with_example(() => {
+    write_forecast(10, [(2, "270,12,C,3000"), (1, "270,12,C,"), (1, "270,12,C,3000")])
+    for start in ["2027-04-10 14:00", "2027-04-10 09:59", "9999-12-31 23:59"] {
+      expect run_with("--start '{start}'")
+        == refusal("--start {start} isn't in the forecast's hours")
+    }
+
+    for start in [
+      "",
+      "10:00",
+      "2027-04-10",
+      "2027-04-10T10:00",
+      "2027-04-31 10:00",
+      "2027-04-10 24:00",
+      "2027-04-10 10:60",
+      "2027-04-10 10:00:30",
+      "2027-04-10 10:00 pm",
+    ] {
+      expect run_with("--start '{start}'")
+        == refusal(`--start needs a date and a time, as in "2027-04-10 10:00"`)
+    }
+
+    // A row with an empty cell is still a row, and so is the last one in its last minute.
+    for start in ["2027-04-10 12:00", "2027-04-10 13:59"] {
+      expect run_with("--start '{start}'").stdout.contains("Start:  Sat {start}, not rated\n")
+    }
+  })
+}
+
+test "the schedule's options don't affect a sheet" with scenarios {
+  with_example(() => {
+    sheet = run_with("--start '2027-04-10 12:07' --shift 0")
+    expect sheet.stdout.contains("Start:  Sat 2027-04-10 12:07, with its smoke followed until ")
+    for options in ["--earliest 22:00", "--earliest 15:00 --latest 10:00", "--interval 1440"] {
+      expect run_with("--start '2027-04-10 12:07' --shift 0 {options}") == sheet
+    }
+  })
+}
+
+// Returns the rest of the first line that begins with these words, with single spaces.
+fn row_after(printed: Str, words: Str) -> Text {
+  lines = printed.lines().map(line => line.words().list().join(" "))
+  lines.filter_map(line => line.strip_prefix("{words} ").map(rest => "{rest}")).first()
+    else panic("no line begins with {words}")
+}
+
+test "a sheet has the ranking's verdict, reading and limiting place" with scenarios {
+  (day, clock) = each(("Fri 2027-04-09", "14:00"), ("Sat 2027-04-10", "12:07"))
+  options = each("--shift-step 10", "--shift 3 --average 60 --follow 30")
+  with_example(() => {
+    sheet = run_with("--start '{day[4..]} {clock}' {options}").stdout
+    ranking = run_with("--earliest {clock} --latest {clock} {options}").stdout
+    expect ranking.words()
+      .list()
+      .join(" ")
+      .contains("{day} {clock} {row_after(sheet, "all units")} ")
+  })
+}

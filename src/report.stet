@@ -1,26 +1,53 @@
-// Words a plan for the burn leader.
+// Words a plan, or the sheet for one start, for the burn leader.
 import time
 import unicode
+import ./briefing { Briefing, Outcome }
 import ./clock { Minute }
 import ./geo
-import ./plan { Plan, Ranked }
+import ./plan { Plan, Ranked, Unrated }
+import ./rating { Reading }
 import ./simulation { Scenario }
-import ./site { Site }
+import ./site { Nanograms, Site }
 import ./winds { Shift }
 
+const closing = "This is a planning estimate for the burn leader. Check the weather on the day.\n"
+
 pub fn text(scenario: Scenario, plan: Plan) -> Text {
-  var sections: List<Text> = [summary(scenario, plan), best_each_day(scenario, plan)]
+  var sections: List<Text> = [summary(scenario, tally(plan)), best_each_day(scenario, plan)]
   close = scenario.site.close_pairs()
   if not close.is_empty() { sections.push(close_places(scenario.site, close)) }
   if not plan.ranked.is_empty() { sections.push(ranking(scenario, plan)) }
   stars = plan.ranked.filter_map(entry => star(scenario, entry))
   if not stars.is_empty() { sections.push(starred(stars)) }
-  if not plan.unrated.is_empty() { sections.push(unrated(plan)) }
-  sections.push("This is a planning estimate for the burn leader. Check the weather on the day.\n")
+  if not plan.unrated.is_empty() { sections.push(unrated(plan.unrated)) }
+  sections.push(closing)
   sections.join("\n")
 }
 
-fn summary(scenario: Scenario, plan: Plan) -> Text {
+pub fn sheet(scenario: Scenario, outcome: Outcome) -> Text {
+  pairs = scenario.site.close_pairs()
+  close: List<Text> = if pairs.is_empty() { [] } else { [close_places(scenario.site, pairs)] }
+  var sections = List<Text>()
+  match outcome {
+    :rated(briefing) => {
+      followed = "with its smoke followed until {clock.text(briefing.end)}"
+      sections.push(summary(scenario, "Start:  {clock.text(briefing.start)}, {followed}"))
+      sections.push(verdicts(scenario, briefing))
+      sections.append(close)
+      if sheet_star(scenario, briefing) is some(gap) { sections.push(starred([gap])) }
+    }
+    :no_forecast(start, missing_hour) => {
+      sections.push(summary(scenario, "Start:  {clock.text(start)}, not rated"))
+      sections.append(close)
+      sections.push(unrated([Unrated { start, missing_hour }]))
+    }
+  }
+
+  sections.push(closing)
+  sections.join("\n")
+}
+
+fn summary(scenario: Scenario, last_line: Str) -> Text {
   site = scenario.site
   grams = site.views.sum(view => view.unit.grams()).with_commas()
   puffs = site.views.sum(view => view.unit.burn_minutes).with_noun("puff", "puffs")
@@ -28,17 +55,21 @@ fn summary(scenario: Scenario, plan: Plan) -> Text {
   miles = (farthest / geo.meters_per_mile).to_fixed(1)
   widest = site.shifts.max() else panic("the forecast's own wind is tested")
   shifted = if widest == 0 { "" } else { " and shifted up to {widest}° either way" }
-  favorable = plan.ranked.count(entry => entry.worst.is_within_limit())
-  over = plan.ranked.size - favorable
 
   """
     Units:  {site.views.size}, making {grams} g of smoke in {puffs}
     Places: {site.places.size}, up to {miles} miles from a unit
     Winds:  {site.shifts.size}, as forecast{shifted}
     Smoke:  the highest {scenario.average_minutes}-minute average, in µg/m³
-    Starts: {favorable} favorable, {over} over a limit, {plan.unrated.size} not rated
+    {last_line}
 
     """
+}
+
+fn tally(plan: Plan) -> Text {
+  favorable = plan.ranked.count(entry => entry.worst.is_within_limit())
+  over = plan.ranked.size - favorable
+  "Starts: {favorable} favorable, {over} over a limit, {plan.unrated.size} not rated"
 }
 
 fn best_each_day(scenario: Scenario, plan: Plan) -> Text {
@@ -71,18 +102,28 @@ fn ranking(scenario: Scenario, plan: Plan) -> Text {
 }
 
 fn table_of(rows: List<List<Text>>) -> Text {
-  heading: List<Text> = [
-    "Rank", "Start", "Verdict", "Of limit", "Smoke", "Limit", "Limiting place", "Wind",
-  ]
-
+  heading: List<Text> = ["Rank", "Start"] + rating_heading
   unicode.format_table([heading] + rows, [:right, :left, :left, :right, :right, :right])
 }
 
 fn row(scenario: Scenario, rank: Int, entry: Ranked) -> List<Text> {
+  ["{rank}", clock.text(entry.start)] + rating_cells(scenario, entry)
+}
+
+fn verdicts(scenario: Scenario, briefing: Briefing) -> Text {
+  var rows: List<List<Text>> = [["Burn"] + rating_heading]
+  whole = Ranked { start: briefing.start, worst: briefing.worst }
+  rows.push(["all units"] + rating_cells(scenario, whole))
+  "Verdict for this start\n" + unicode.format_table(rows, [:left, :left, :right, :right, :right])
+}
+
+const rating_heading: List<Text> = [
+  "Verdict", "Of limit", "Smoke", "Limit", "Limiting place", "Wind",
+]
+
+fn rating_cells(scenario: Scenario, entry: Ranked) -> List<Text> {
   worst = entry.worst
-  var cells: List<Text> = ["{rank}", clock.text(entry.start), verdict(scenario, entry)]
-  cells.push("{tenths(worst.share())}%")
-  cells.push(tenths(worst.smoke.ceil_div(100)))  // Rounding up keeps a slight excess in sight.
+  cells: List<Text> = [verdict(scenario, entry), percent(worst), micrograms(worst.smoke)]
   if worst.smoke == 0 { return cells + ["", "none is reached"] }
   cells + [worst.limit.with_commas(), scenario.site.places[worst.place].name, wind(worst.shift)]
 }
@@ -106,6 +147,15 @@ fn star(scenario: Scenario, entry: Ranked) -> Gap? {
   Gap { start: entry.start, hour: try scenario.gap_within_day(entry.start) }
 }
 
+fn sheet_star(scenario: Scenario, briefing: Briefing) -> Gap? {
+  star(scenario, Ranked { start: briefing.start, worst: briefing.worst })
+}
+
+fn percent(reading: Reading) -> Text { "{tenths(reading.share())}%" }
+
+// Rounding up keeps a slight excess in sight.
+fn micrograms(smoke: Nanograms) -> Text { tenths(smoke.ceil_div(100)) }
+
 fn tenths(count: Size) -> Text { "{(count / 10).with_commas()}.{count % 10}" }
 
 fn wind(shift: Shift) -> Text {
@@ -118,8 +168,8 @@ fn starred(stars: [Gap]) -> Text {
     + table_of_gaps(stars.sorted_by(gap => gap.start))
 }
 
-fn unrated(plan: Plan) -> Text {
-  gaps = plan.unrated.map(entry => Gap { start: entry.start, hour: entry.missing_hour })
+fn unrated(starts: [Unrated]) -> Text {
+  gaps = starts.map(entry => Gap { start: entry.start, hour: entry.missing_hour })
   "Not rated, since the smoke can't be followed to its end\n" + table_of_gaps(gaps)
 }
 

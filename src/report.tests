@@ -1,7 +1,5 @@
 import ./fixtures { home, hourly, meadow, west_wind }
 import ./places { Place }
-import ./plan { Unrated }
-import ./rating { Reading }
 
 fn scenario() -> Scenario {
   school = Place { ..home(0, 3200), name: "School", limit: 1200 }
