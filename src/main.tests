@@ -547,3 +547,30 @@ test "a sheet has the ranking's verdict, reading and limiting place" with scenar
       .contains("{day} {clock} {row_after(sheet, "all units")} ")
   })
 }
+
+test "a row without a name is the ranking's, with that name's rows out of the file" with scenarios {
+  rows: List<Text> = [
+    "Strip,39.1,-96.59,2,2.5,90,8,0,0,5,5",
+    "Pasture,39.1,-96.6,40,2.5,90,8,60,1000,0,10",
+    "Strip,39.1,-96.59,2,0.5,90,8,0,0,70,5",
+    "Draw,39.102,-96.6,10,2.5,90,8,60,600,20,5",
+  ]
+
+  with_example(() => {
+    write_units(rows)
+    write_forecast(12, [(25, "270,15,C,4000")])
+    write_places(["School,900,39.1,-96.56,,", "Highway,9000,39.09,-96.58,39.11,-96.58"])
+    sheet = run_with("--start '2027-04-10 12:00' --shift 1").stdout
+    names = ["Strip", "Pasture", "Draw"]
+    expect sheet.lines().filter_map(line => line.strip_prefix("without ")?.cut(' ').0) == names
+    for name in names {
+      write_units(rows.filter(row => not row.starts_with(name)))
+      ranking = run_with("--earliest 12:00 --latest 12:00 --shift 1").stdout
+      expect row_after(sheet, "without {name}") == row_after(ranking, "1 Sat 2027-04-10 12:00")
+    }
+
+    // The fire is out sooner without the last unit, so the forecast lasts for a day after it.
+    expect row_after(sheet, "all units").starts_with("favorable* ")
+    expect row_after(sheet, "without Strip").starts_with("favorable ")
+  })
+}

@@ -114,6 +114,15 @@ fn verdicts(scenario: Scenario, briefing: Briefing) -> Text {
   var rows: List<List<Text>> = [["Burn"] + rating_heading]
   whole = Ranked { start: briefing.start, worst: briefing.worst }
   rows.push(["all units"] + rating_cells(scenario, whole))
+  for other in briefing.without {
+    cells: List<Text> = match other.rating {
+      :rated(worst) => rating_cells(other.scenario, Ranked { ..whole, worst })
+      :no_forecast(_) => ["not rated"]
+    }
+
+    rows.push(["without {other.name}"] + cells)
+  }
+
   "Verdict for this start\n" + unicode.format_table(rows, [:left, :left, :right, :right, :right])
 }
 
@@ -147,8 +156,15 @@ fn star(scenario: Scenario, entry: Ranked) -> Gap? {
   Gap { start: entry.start, hour: try scenario.gap_within_day(entry.start) }
 }
 
+// Any row's star has the same reason, which is the start's first missing hour.
 fn sheet_star(scenario: Scenario, briefing: Briefing) -> Gap? {
-  star(scenario, Ranked { start: briefing.start, worst: briefing.worst })
+  whole = Ranked { start: briefing.start, worst: briefing.worst }
+  for other in briefing.without {
+    :rated(worst) = other.rating else continue
+    if star(other.scenario, Ranked { ..whole, worst }) is some(gap) { return gap }
+  }
+
+  star(scenario, whole)
 }
 
 fn percent(reading: Reading) -> Text { "{tenths(reading.share())}%" }

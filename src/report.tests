@@ -1,3 +1,4 @@
+import ./briefing { Without }
 import ./fixtures { home, hourly, meadow, west_wind }
 import ./places { Place }
 
@@ -75,4 +76,19 @@ test "starred starts are listed in order of time, each with its own first missin
 
   expect text(Scenario { ..scenario(), forecast: hourly(hours) }, Plan { ranked, unrated: [] })
     .contains(expected)
+}
+
+test "a sheet has the star's section if any row has a star, and a row may not be rated" {
+  (whole, rest, has_star) =
+    each((35_001, 35_001, false), (35_001, 35_000, true), (35_000, 35_001, true))
+  short = Scenario { ..scenario(), forecast: hourly(List.filled(5, some(west_wind()))) }
+  worst = Reading { place: 0, shift: 0, smoke: whole, limit: 35 }
+  without: List<Without> = [
+    Without { name: "Draw", scenario: short, rating: :no_forecast(300) },
+    Without { name: "Strip", scenario: short, rating: :rated(Reading { ..worst, smoke: rest }) },
+  ]
+
+  printed = sheet(short, :rated(Briefing { start: 0, end: 300, worst, without }))
+  expect printed.contains("\nwithout Draw   not rated\n")
+  expect printed.count("00:00  Thu 1970-01-01 05:00\n") == Int(has_star)
 }
