@@ -3,9 +3,15 @@
 import masks
 import ./boxes { Box, Boxes, most_left }
 import ./samples { Samples }
+import ./site { Site }
 import ./sky { Sky }
 import ./smoke { Flame, Smoke, sift }
 import ./wide { Row, each_lane, lanes, most, zeros }
+
+// Rounding can't take a sum above this many times its bound or its estimate.
+pub fn doubt(site: Site) -> F32 {
+  1.0005 + 1e-7 * F32(site.views.sum(view => view.unit.burn_minutes))
+}
 
 // A band or a flame that isn't negligible in `lanes`.
 data Near { index: u32 = 0, lanes: u16 = 0 }

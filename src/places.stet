@@ -36,6 +36,9 @@ pub fn read(text: Str) -> List<Place> {
   places
 }
 
+// A minute with more smoke than this is smoky.
+pub fn Place.level(self, notice: Limit) -> Limit { min(notice, @limit) }
+
 // Returns the points at which smoke is added up. `spacing` gives the meters between a road's.
 pub fn Place.points(self, spacing: fn(Position) -> F64) -> List<Position> {
   claim result.size > 0 and identical(result[0], @position)

@@ -104,7 +104,7 @@ type Search {
   tree: read Tree,
   sky: Sky,
   sums: Sums,
-  doubt: F32,  // Rounding can't take a sum above this many times its bound or its estimate.
+  doubt: F32,
 
   // These are for the present start.
   smoke: Smoke = Smoke.new(),
@@ -138,7 +138,7 @@ fn Search.new(scenario: Scenario, tree: Tree, last_start: Minute) -> Search {
     tree,
     sky: Sky.new(scenario, last_start),
     sums: Sums.new(scenario.average_minutes),
-    doubt: 1.0005 + 1e-7 * F32(views.sum(view => view.unit.burn_minutes)),
+    doubt: bounds.doubt(scenario.site),
     boxes: views.map(_ => Box.at(0.0, 0.0)),
     spots: Family.empty(views.size),
   }
@@ -404,13 +404,9 @@ fn Search.refine(edit self, lead: Lead, first: Int, end: Int, stage: Stage) {
   claim differ_only_at(lead.node.index, @suspects, old @suspects)
   claim every quarter in first..end { has_stage(@suspects, lead.node.index, quarter, stage) }
 
-  (index, site) = (lead.node.index, @scenario.site)
+  index = lead.node.index
   if @suspects[index].position.is_empty() {
-    spot = @tree.spot(index)
-    @suspects[index].position = site.views.map(view => {
-      at = view.locate(site.points[spot.point], site.shifts[spot.wind])
-      Box.at(F32(at.east), F32(at.north))
-    })
+    @suspects[index].position = @tree.spot(index).position(@scenario.site)
   }
 
   for quarter in first..end {

@@ -7,6 +7,7 @@ import ./averages { Averages, Span }
 import ./clock { Minute }
 import ./doses { Sample, lanes }
 import ./forecast { Forecast, Weather }
+import ./places { Limit }
 import ./plume { Plume }
 import ./site { Nanograms, Site }
 
@@ -114,6 +115,30 @@ pub fn Scenario.run(self, start: Minute) -> Outcome {
       return :followed(minutes, @site.worst_points(averages.peaks()))
     }
   }
+}
+
+// Returns, for each of the minutes from the start and then for each point, whether that minute's
+// smoke is above the notice or the place's limit, in any wind. The command runs `survey` instead.
+pub fn Scenario.smoky(self, start: Minute, minutes: Size, notice: Limit) -> List<List<Bool>> {
+  var plumes = @site.views.map(view => Plume.new(view.unit, view.radius))
+  blocks = @site.views.map(view => @site.blocks(view))
+  var by_minute = List<List<Bool>>()
+  for now in start..start + minutes {
+    weather = @forecast.at(now) else panic("the smoke has been followed")
+    var smoke = List.filled(@site.block_count(), [F32(0); lanes])
+    for i, edit plume in plumes {
+      var samples = List<Sample>()
+      plume.advance(weather, edit samples)
+      doses.add(samples, blocks[i], edit smoke)
+    }
+
+    by_minute.push(List.filled_by(@site.points.size, point => {
+      most = @site.in_worst_wind(smoke, point)
+      most > F32(notice) or most > F32(@site.places[@site.points[point].place].limit)
+    }))
+  }
+
+  by_minute
 }
 
 fn have_passed(plumes: [Plume], weather: Weather) -> Bool {

@@ -208,6 +208,12 @@ spec fn Site.are_worst(
     }
 }
 
+// Takes the micrograms at each lane of each block, and returns a point's highest in any wind.
+pub fn Site.in_worst_wind(self, micrograms: [doses.Row], point: Size) -> F32 {
+  by_wind = List.filled_by(@shifts.size, wind => micrograms[@block_of(wind, point)][point % lanes])
+  by_wind.max() else panic("a site has a wind")
+}
+
 fn Site.smoke_at(self, micrograms: [[F64; lanes]], wind: Size, point: Size) -> Nanograms {
   row = micrograms[@block_of(wind, point)]
   (row[point % lanes] * 1000.0).ceil().to_int(0, 1 << 56) else panic("smoke is a finite amount")

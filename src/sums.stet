@@ -50,6 +50,9 @@ pub fn Sums.new(span: Span) -> Sums {
   Sums { room: rows_per_quarter * span.ceil_div(quarter_minutes) }
 }
 
+// This has room for a whole day's, for work that comes back to them at many places.
+pub fn Sums.roomy() -> Sums { Sums.new(clock.minutes_per_day) }
+
 // `left_out` is the most that the negligible samples could add to any minute.
 pub data Sum { minutes: Row, left_out: F32 }
 

@@ -16,6 +16,14 @@ import ./winds { Shift }
 // A point in a wind, as positions in the site's lists.
 pub data Spot { point: u32, wind: u32 }
 
+// Returns where it is from each unit, exactly as the plain simulation has it.
+pub fn Spot.position(self, site: Site) -> List<Box> {
+  site.views.map(view => {
+    at = view.locate(site.points[@point], site.shifts[@wind])
+    Box.at(F32(at.east), F32(at.north))
+  })
+}
+
 // Level 0 has the spots. Each node above it has the 16 below that begin at 16 times its index.
 pub data Node { level: u8, index: u32 }
 
@@ -229,6 +237,13 @@ simd fn Tree.family_above(self, index: Size, count: Size) -> Family {
 }
 
 pub fn Tree.root(self) -> Node { Node { level: u8(@levels.size), index: 0 } }
+
+// The last node of a level may have fewer than 16.
+pub fn Tree.child_count(self, node: Node) -> Int {
+  var below = @spots.size
+  for _ in 1..node.level { below = below.ceil_div(lanes) }
+  min(below - Int(node.index) * lanes, lanes)
+}
 
 pub inline fn Tree.spot(self, index: Int) -> Spot {
   claim @is_spot(index, result.point, result.wind)
