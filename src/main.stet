@@ -29,10 +29,14 @@ data Options {
   average: averages.Span = 15,           // minutes that smoke is averaged over
   follow: simulation.Follow = 120,       // fewest minutes to follow smoke after the fire is out
   start: Text?,                          // show this start in full, as in "2027-04-10 10:00"
-} where start is not none or earliest <= latest, "--earliest is after --latest"
+  notice: places.Limit?,                 // µg/m³ to list with --start, 10 by default
+}
+  where start is not none or earliest <= latest, "--earliest is after --latest",
+    start is not none or notice is none, "--notice needs --start"
 
 Options is cli.Cli { units as "UNITS", forecast as "FORECAST", places as "PLACES" }
 
+const usual_notice = 10
 const midnight = time.TimeOfDay.from_ms_since_midnight(0)
 const last_minute = time.TimeOfDay { ..midnight, hour: 23, minute: 59 }
 
@@ -83,7 +87,7 @@ fn run(options: Options) -> Text {
       fail BadInput { message: "--start {written} isn't in the forecast's hours" }
     }
 
-    return report.sheet(scenario, briefing.make(scenario, start))
+    return report.sheet(scenario, briefing.make(scenario, start, options.notice else usual_notice))
   }
 
   schedule = Schedule {

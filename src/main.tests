@@ -574,3 +574,51 @@ test "a row without a name is the ranking's, with that name's rows out of the fi
     expect row_after(sheet, "without Strip").starts_with("favorable ")
   })
 }
+
+test "one line says that no minute is smoky anywhere" with scenarios {
+  with_example(() => {
+    write_units(["Home forty,39.1,-96.6,40,2.5,90,8,60,1000,0,40"])
+    write_forecast(10, [(4, "270,12,C,3000")])
+    write_places(["West farm,90,39.11,-96.64,,"])
+    expected = """
+      Units:  1, making 653,174 g of smoke in 40 puffs
+      Places: 1, up to 2.3 miles from a unit
+      Winds:  1, as forecast
+      Smoke:  the highest 15-minute average, in µg/m³
+      Start:  Sat 2027-04-10 10:00, with its smoke followed until Sat 2027-04-10 14:00
+
+      Verdict for this start
+      Burn       Verdict     Of limit  Smoke  Limit  Limiting place   Wind
+      all units  favorable*      0.0%    0.0         none is reached
+
+      No place has a minute of smoke above 10 µg/m³ or its limit
+
+      * Followed for less than a day after the fire, so smoke could still come back
+      Start                 No forecast for
+      Sat 2027-04-10 10:00  Sat 2027-04-10 14:00
+
+      This is a planning estimate for the burn leader. Check the weather on the day.
+
+      """
+
+    expect run_with("--start '2027-04-10 10:00' --shift 0") == CommandResult { stdout: expected }
+  })
+}
+
+test "a notice needs a start, and is from 1 to 1,000,000" with scenarios {
+  with_example(() => {
+    for options in ["--notice 20", "--notice 10"] {
+      alone = run_with(options)
+      expect alone.exit_code == 2 and alone.stdout == "" and alone.stderr.contains("--start")
+    }
+
+    noon = "--start '2027-04-10 12:00' --shift 0"
+    for notice in ["0", "1000001", "2.5"] {
+      refused = run_with("{noon} --notice {notice}")
+      expect refused.exit_code == 2 and refused.stderr.contains("--notice")
+    }
+
+    expect run_with("{noon} --notice 1").exit_code == 0
+    expect run_with("{noon} --notice 1000000").stdout.contains(" above 1,000,000 µg/m³ or ")
+  })
+}

@@ -74,8 +74,8 @@ fn add_puff(unit: Unit, grams: Int, place: Position, winds: [Weather], edit smok
   }
 }
 
-// Returns the highest average at a place, in micrograms. `by_minute` has each minute's weather.
-pub fn peak(units: [Unit], place: Position, by_minute: [Weather], shift: Int, span: Int) -> F64 {
+// Returns each minute's smoke at a place, in micrograms. `by_minute` has each minute's weather.
+pub fn smoke_at(units: [Unit], place: Position, by_minute: [Weather], shift: Int) -> List<F64> {
   winds = by_minute.map(weather => {
     turned = (weather.wind_from_degrees + F64(shift + 360)).floor_mod(360.0)
     Weather { ..weather, wind_from_degrees: turned }
@@ -94,6 +94,12 @@ pub fn peak(units: [Unit], place: Position, by_minute: [Weather], shift: Int, sp
     }
   }
 
+  smoke
+}
+
+// Returns the highest average of those.
+pub fn peak(units: [Unit], place: Position, by_minute: [Weather], shift: Int, span: Int) -> F64 {
+  smoke = smoke_at(units, place, by_minute, shift)
   var highest = 0.0
   for end in 1..=smoke.size {
     var total = 0.0

@@ -1,7 +1,7 @@
 // Words a plan, or the sheet for one start, for the burn leader.
 import time
 import unicode
-import ./briefing { Briefing, Outcome }
+import ./briefing { Briefing, Outcome, Warning }
 import ./clock { Minute }
 import ./geo
 import ./plan { Plan, Ranked, Unrated }
@@ -34,6 +34,14 @@ pub fn sheet(scenario: Scenario, outcome: Outcome) -> Text {
       sections.push(summary(scenario, "Start:  {clock.text(briefing.start)}, {followed}"))
       sections.push(verdicts(scenario, briefing))
       sections.append(close)
+      if briefing.warnings.is_empty() {
+        sections.push(
+          "No place has a minute of smoke above {briefing.notice.with_commas()} µg/m³ or its limit\n"
+        )
+      } else {
+        sections.push(when_to_expect(scenario.site, briefing.warnings))
+      }
+
       if sheet_star(scenario, briefing) is some(gap) { sections.push(starred([gap])) }
     }
     :no_forecast(start, missing_hour) => {
@@ -124,6 +132,21 @@ fn verdicts(scenario: Scenario, briefing: Briefing) -> Text {
   }
 
   "Verdict for this start\n" + unicode.format_table(rows, [:left, :left, :right, :right, :right])
+}
+
+fn when_to_expect(site: Site, warnings: [Warning]) -> Text {
+  var rows: List<List<Text>> = [["From", "Until", "Place", "Miles along the road"]]
+  for warning in warnings {
+    var cells: List<Text> = [
+      clock.text(warning.from),
+      clock.text(warning.end),
+      site.places[warning.place].name,
+    ]
+    if warning.stretch is some(miles) { cells.push("{tenths(miles.from)} to {tenths(miles.to)}") }
+    rows.push(cells)
+  }
+
+  "When to expect it, in any tested wind\n" + unicode.format_table(rows, [])
 }
 
 const rating_heading: List<Text> = [

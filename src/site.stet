@@ -114,6 +114,13 @@ pub fn Site.fire_minutes(self) -> Int {
   @views.map(view => view.unit.out_after_minutes()).max() else panic("a site has a unit")
 }
 
+// Returns each place's points, as positions in the site's list. A road's begin at its first end.
+pub fn Site.points_by_place(self) -> List<List<Size>> {
+  var by_place = List.filled(@places.size, List<Size>())
+  for index, point in @points { by_place[point.place].push(index) }
+  by_place
+}
+
 // Returns each place and unit that are close to each other, as positions in the site's lists, in
 // the order of the places and then of the units.
 pub fn Site.close_pairs(self) -> List<(Size, Size)> {

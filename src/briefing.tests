@@ -1,0 +1,84 @@
+import sim
+import ./burns { any_scenario }
+import ./fixtures { home, hourly, meadow, near_meadow, west_wind }
+import ./forecast { Weather }
+import ./geo { Position }
+import ./model
+import ./places { Place }
+import ./units { Unit }
+
+fn Briefing.warns_of(self, place: Size, minute: Minute, miles: F64) -> Bool {
+  @warnings.any(warning => {
+    warning.place == place
+      and warning.from <= minute < warning.end
+      and (warning.stretch.map(it => F64(it.from) <= miles * 10.0 <= F64(it.to)) else true)
+  })
+}
+
+fn miles_between(from: Position, to: Position) -> F64 { from.meters_to(to) / 1609.344 }
+
+test "every smoky minute is in a spell and its stretch, and each spell begins and ends with one" (
+  offset: u8,
+) {
+  (scenario, start, notice) = (any_scenario(), Int(offset) % 120, sim.one_of([10, 1, 500]))
+  :rated(briefing) = make(scenario, start, notice) else return
+  site = scenario.site
+  var smoky_at = Set<(Size, Minute)>()
+  for minute, now in scenario.smoky(start, briefing.end - start, notice) {
+    for i, point in site.points {
+      if not now[i] { continue }
+      smoky_at.add((point.place, start + minute))
+      miles = miles_between(site.places[point.place].position, point.position)
+      expect briefing.warns_of(point.place, start + minute, miles)
+    }
+  }
+
+  expect briefing.warnings.map(warning => (warning.from, warning.place)).is_sorted()
+  for warning in briefing.warnings {
+    expect smoky_at.has((warning.place, warning.from))
+      and smoky_at.has((warning.place, warning.end - 1))
+    expect (warning.stretch is none) == (site.places[warning.place].end is none)
+  }
+}
+
+// The model shares no code with the command, and is read between the road's points too, where the
+// smoke can be a little higher than at either.
+test "the independent model has no smoke above the level outside a road's spells and stretches" {
+  (from, to) = each(
+    (near_meadow(900, -1500), near_meadow(1100, 1500)),
+    (near_meadow(700, 100), near_meadow(-300, -2000)),
+  )
+
+  back = Weather {
+    ..west_wind(),
+    wind_from_degrees: 85.0,
+    wind_mph: 6.0,
+    mixing_height_feet: 500.0,
+  }
+
+  hours: List<Weather?> = [Weather { ..west_wind(), wind_mph: 5.0 }, back, back, back]
+  burn = [Unit { ..meadow(), burn_minutes: 3 }]
+  scenario = Scenario {
+    site: Site.new(burn, [Place { ..home(0, 0), position: from, end: to }], [0, -10, 10]),
+    forecast: hourly(hours),
+    average_minutes: 15,
+    follow_minutes: 0,
+  }
+
+  :rated(briefing) = make(scenario, 7, 10) else panic("the smoke has passed")
+  expect briefing.warnings.size == 2
+  weather = model.followed(burn, [from, to], hours, 7, 0, 1440) else panic("the smoke has passed")
+  for step in 0..=100 {
+    part = F64(step) / 100.0
+    at = Position {
+      latitude: from.latitude + (to.latitude - from.latitude) * part,
+      longitude: from.longitude + (to.longitude - from.longitude) * part,
+    }
+
+    for shift in scenario.site.shifts {
+      for minute, smoke in model.smoke_at(burn, at, weather, shift) {
+        expect smoke <= 10.4 or briefing.warns_of(0, 7 + minute, miles_between(from, at))
+      }
+    }
+  }
+}
