@@ -8,7 +8,7 @@ import ./rating { Rating, Reading }
 import ./search
 import ./sheet { Name }
 import ./simulation { Scenario }
-import ./site { Site }
+import ./site { Nanograms, Site }
 import ./spells { Spell }
 import ./survey
 
@@ -19,11 +19,15 @@ pub data Briefing {
   worst: Reading,
   without: List<Without>,
   notice: Limit,
+  reached: List<Reached>,   // These are worst first.
   warnings: List<Warning>,  // These are in order of beginning, and then of the places.
 }
 
 // The burn with one name's units left out.
 pub data Without { name: Name, scenario: Scenario, rating: Rating }
+
+// A place with a smoky minute. `as_forecast` is its reading in the forecast's own wind.
+pub data Reached { worst: Reading, as_forecast: Nanograms }
 
 // A spell at a place, in the minutes `from..end`. Only a road has a stretch.
 pub data Warning { place: Size, from: Minute, end: Minute, stretch: Stretch? }
@@ -41,18 +45,30 @@ pub fn make(scenario: Scenario, start: Minute, notice: Limit) -> Outcome {
   }
 
   :followed(minutes) = following.follow(scenario, start) else panic("a rated start was followed")
-  smoky = survey.smoky(scenario, start, minutes, notice)
+  warnings = warnings_of(scenario.site, start, survey.smoky(scenario, start, minutes, notice))
   :rated(Briefing {
     start,
     end: start + minutes,
     worst,
     without: without_each(scenario, start),
     notice,
-    warnings: warnings(scenario.site, start, smoky),
+    reached: reached(scenario, start, minutes, warnings),
+    warnings,
   })
 }
 
-fn warnings(site: Site, start: Minute, smoky: [List<Bool>]) -> List<Warning> {
+fn reached(scenario: Scenario, start: Minute, minutes: Size, warnings: [Warning]) -> List<Reached> {
+  smoky = Set.of(warnings.map(warning => warning.place)).keys()
+  worst = search.read_each(scenario, start, minutes, smoky, scenario.site.shifts)
+  own = search.read_each(scenario, start, minutes, smoky, [0])
+  var all = List.filled_by(smoky.size, i => Reached { worst: worst[i], as_forecast: own[i].smoke })
+
+  // A tie goes as it does for the limiting place.
+  all.sort_by(it => (-it.worst.share(), it.worst.shift.abs(), it.worst.shift, it.worst.place))
+  all
+}
+
+fn warnings_of(site: Site, start: Minute, smoky: [List<Bool>]) -> List<Warning> {
   var all = List<Warning>()
   for place, points in site.points_by_place() {
     for spell in spells.find(smoky, points) {

@@ -6,6 +6,7 @@ import ./geo { Position }
 import ./model
 import ./places { Place }
 import ./units { Unit }
+import ./winds
 
 fn Briefing.warns_of(self, place: Size, minute: Minute, miles: F64) -> Bool {
   @warnings.any(warning => {
@@ -81,4 +82,54 @@ test "the independent model has no smoke above the level outside a road's spells
       }
     }
   }
+}
+
+// Returns the plain simulation's list of these places. It names the limiting place over and over,
+// and each time takes that place's smoke away.
+fn plain_list(site: Site, take peaks: List<List<Nanograms>>, listed: Set<Size>) -> List<Reached> {
+  var all = List<Reached>()
+  loop {
+    worst = rating.worst_reading(site, peaks)
+    if worst.smoke == 0 { return all }
+    if listed.has(worst.place) {
+      all.push(Reached { worst, as_forecast: peaks[0][worst.place] })
+    }
+
+    for edit in_wind in peaks { in_wind[worst.place] = 0 }
+  }
+}
+
+fn expect_plain_readings(scenario: Scenario, start: Minute, notice: Limit) {
+  match (scenario.run(start), make(scenario, start, notice)) {
+    (:followed(minutes, peaks), :rated(briefing)) => {
+      listed = Set.of(briefing.warnings.map(warning => warning.place))
+      expect briefing.end == start + minutes
+      expect briefing.worst == rating.worst_reading(scenario.site, peaks)
+      expect briefing.reached == plain_list(scenario.site, peaks, listed)
+
+      // No place is over its limit without being on the sheet.
+      for place, it in scenario.site.places {
+        expect listed.has(place) or peaks.all(in_wind => in_wind[place] <= it.limit * 1000)
+      }
+    }
+    (plain, found) =>
+      expect plain is :no_forecast(hour) and found is :no_forecast(_, same) and hour == same
+  }
+}
+
+test "each smoky place has the plain simulation's readings, to the nanogram" (offset: u8) {
+  expect_plain_readings(any_scenario(), Int(offset) % 120, sim.one_of([1, 10, 500]))
+}
+
+test "places that tie are listed by their wind, and then as in the file" {
+  limit = each(35, 1_000_000)
+  homes = List.filled_by(60, i => Place { ..home(2000, (i % 7 - 3) * 150), limit })
+  scenario = Scenario {
+    site: Site.new([Unit { ..meadow(), burn_minutes: 20 }], homes, winds.shifts(15, 5)),
+    forecast: hourly([west_wind()]),
+    average_minutes: each(15, 1440),
+    follow_minutes: 0,
+  }
+
+  expect_plain_readings(scenario, 0, 1)
 }

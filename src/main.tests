@@ -622,3 +622,214 @@ test "a notice needs a start, and is from 1 to 1,000,000" with scenarios {
     expect run_with("{noon} --notice 1000000").stdout.contains(" above 1,000,000 µg/m³ or ")
   })
 }
+
+test "a sheet has the verdicts, the smoky places, their spells and any row's star" with scenarios {
+  with_example(() => {
+    write_units([
+      "North pasture,39.104,-96.6,40,2.5,90,8,60,1000,0,60",
+      "Creek strip,39.098,-96.596,12,3.0,85,8,60,600,45,30",
+    ])
+    write_forecast(9, [
+      (1, "290,5,D,900"),
+      (1, "300,7,C,1800"),
+      (1, "315,9,C,3000"),
+      (1, "330,10,B,4200"),
+      (1, "340,11,B,5000"),
+      (1, "345,12,C,5200"),
+      (1, "345,11,C,5000"),
+      (1, "350,9,C,4500"),
+      (1, "355,7,D,3000"),
+      (1, "10,5,E,900"),
+      (1, "20,4,F,400"),
+    ])
+    write_places([
+      "Elementary school,35,39.135,-96.585,,",
+      "Alvarez home,90,39.101,-96.632,,",
+      "Olsen home,90,39.071,-96.622,,",
+      "Care home,35,39.082,-96.52,,",
+      "Highway,250,39.06,-96.565,39.15,-96.56",
+    ])
+    expected = """
+      Units:  2, making 875,253 g of smoke in 90 puffs
+      Places: 5, up to 4.6 miles from a unit
+      Winds:  41, as forecast and shifted up to 20° either way
+      Smoke:  the highest 15-minute average, in µg/m³
+      Start:  Sat 2027-04-10 10:00, with its smoke followed until Sat 2027-04-10 20:00
+
+      Verdict for this start
+      Burn                   Verdict     Of limit  Smoke  Limit  Limiting place  Wind
+      all units              over limit    220.9%   77.3     35  Care home       20° counterclockwise
+      without North pasture  favorable*     55.3%  138.1    250  Highway         20° counterclockwise
+      without Creek strip    over limit    204.3%   71.6     35  Care home       11° counterclockwise
+
+      Places with a minute of smoke above 10 µg/m³ or their limit, worst first
+      Place      Of limit  Smoke  Limit  As forecast  Wind
+      Care home    220.9%   77.3     35          6.9  20° counterclockwise
+      Highway       75.3%  188.2    250        184.6  6° counterclockwise
+
+      When to expect it, in any tested wind
+      From                  Until                 Place      Miles along the road
+      Sat 2027-04-10 10:14  Sat 2027-04-10 11:37  Highway    0.0 to 3.3
+      Sat 2027-04-10 10:35  Sat 2027-04-10 11:34  Care home
+
+      * Followed for less than a day after the fire, so smoke could still come back
+      Start                 No forecast for
+      Sat 2027-04-10 10:00  Sat 2027-04-10 20:00
+
+      This is a planning estimate for the burn leader. Check the weather on the day.
+
+      """
+
+    expect run_with("--start '2027-04-10 10:00'") == CommandResult { stdout: expected }
+  })
+}
+
+test "smoke that comes back has a spell and a stretch of its own" with scenarios {
+  with_example(() => {
+    write_units(["Home forty,39.1,-96.6,40,0.84,80,6,70,1500,0,40"])
+    write_forecast(15, [
+      (1, "270,5,C,3000"),
+      (1, "270,4,D,2500"),
+      (1, "100,4,D,1500"),
+      (1, "100,6,D,1200"),
+      (1, "100,8,D,1200"),
+      (2, "100,10,D,1200"),
+    ])
+    write_places([
+      "School,90,39.1,-96.575,,",
+      "County road,250,39.05,-96.58,39.15,-96.58",
+      "West farm,90,39.11,-96.64,,",
+      "South farm,90,39.04,-96.6,,",
+    ])
+    expected = """
+      Units:  1, making 146,311 g of smoke in 40 puffs
+      Places: 4, up to 4.1 miles from a unit
+      Winds:  5, as forecast and shifted up to 10° either way
+      Smoke:  the highest 15-minute average, in µg/m³
+      Start:  Sat 2027-04-10 15:20, with its smoke followed until Sat 2027-04-10 22:00
+
+      Verdict for this start
+      Burn       Verdict     Of limit  Smoke  Limit  Limiting place  Wind
+      all units  over limit    149.2%  134.3     90  School          as forecast
+
+      Places with a minute of smoke above 10 µg/m³ or their limit, worst first
+      Place        Of limit  Smoke  Limit  As forecast  Wind
+      School         149.2%  134.3     90        134.3  as forecast
+      County road     68.6%  171.4    250        171.4  as forecast
+      West farm       15.2%   13.7     90          9.2  10° counterclockwise
+
+      When to expect it, in any tested wind
+      From                  Until                 Place        Miles along the road
+      Sat 2027-04-10 15:31  Sat 2027-04-10 16:19  County road  2.9 to 4.0
+      Sat 2027-04-10 15:34  Sat 2027-04-10 16:23  School
+      Sat 2027-04-10 17:41  Sat 2027-04-10 18:06  School
+      Sat 2027-04-10 17:42  Sat 2027-04-10 18:21  County road  3.3 to 5.1
+      Sat 2027-04-10 18:22  Sat 2027-04-10 18:44  West farm
+
+      This is a planning estimate for the burn leader. Check the weather on the day.
+
+      """
+
+    expect run_with("--start '2027-04-10 15:20' --shift 10 --shift-step 5")
+      == CommandResult { stdout: expected }
+  })
+}
+
+test "a place's level is the lower of the notice and its limit, and a clear hour ends a spell"
+    with scenarios {
+  with_example(() => {
+    write_units(["Ditch,39.1,-96.6,2,0.5,90,8,0,0,0,3", "Ditch,39.1,-96.6,2,0.5,90,8,0,0,63,3"])
+    write_forecast(10, [(5, "180,10,C,3000")])
+    write_places([
+      "Shop,2000,39.112,-96.6,,",
+      "Clinic,35,39.112,-96.6,,",
+      "Lee home,90,39.106,-96.6,,",
+      "Day care,35,39.112,-96.6,,",
+    ])
+    expected = """
+      Units:  2, making 13,064 g of smoke in 6 puffs
+      Places: 4, up to 0.8 miles from a unit
+      Winds:  5, as forecast and shifted up to 10° either way
+      Smoke:  the highest 60-minute average, in µg/m³
+      Start:  Sat 2027-04-10 10:07, with its smoke followed until Sat 2027-04-10 15:00
+
+      Verdict for this start
+      Burn       Verdict     Of limit  Smoke  Limit  Limiting place  Wind
+      all units  favorable*     38.6%   34.8     90  Lee home        as forecast
+
+      Places with a minute of smoke above 300 µg/m³ or their limit, worst first
+      Place     Of limit  Smoke  Limit  As forecast  Wind
+      Lee home     38.6%   34.8     90         34.8  as forecast
+      Clinic       27.9%    9.8     35          9.8  as forecast
+      Day care     27.9%    9.8     35          9.8  as forecast
+
+      When to expect it, in any tested wind
+      From                  Until                 Place     Miles along the road
+      Sat 2027-04-10 10:09  Sat 2027-04-10 10:12  Lee home
+      Sat 2027-04-10 10:11  Sat 2027-04-10 11:18  Clinic
+      Sat 2027-04-10 10:11  Sat 2027-04-10 11:18  Day care
+      Sat 2027-04-10 11:12  Sat 2027-04-10 11:15  Lee home
+
+      * Followed for less than a day after the fire, so smoke could still come back
+      Start                 No forecast for
+      Sat 2027-04-10 10:07  Sat 2027-04-10 15:00
+
+      This is a planning estimate for the burn leader. Check the weather on the day.
+
+      """
+
+    expect run_with(
+      "--start '2027-04-10 10:07' --notice 300 --average 60 --shift 10 --shift-step 5 --earliest 14:00 --latest 15:00"
+    ) == CommandResult { stdout: expected }
+  })
+}
+
+test "rows that share a name go out together" with scenarios {
+  with_example(() => {
+    write_units([
+      "Hay meadow,39.1,-96.6,20,2.51,90,8,60,800,0,30",
+      "Draw,39.106,-96.6,8,3.01,85,8,0,0,20,20",
+      "Hay meadow,39.1,-96.6,20,0.31,90,14,0,0,30,60",
+    ])
+    write_forecast(11, [(27, "270,10,C,3500")])
+    write_places([
+      "Novak home,90,39.1,-96.54,,",
+      "Church,90,39.112,-96.545,,",
+      "Barn,2000,39.1,-96.6031,,",
+    ])
+    expected = """
+      Units:  3, making 547,310 g of smoke in 110 puffs
+      Places: 3, up to 3.2 miles from a unit
+      Winds:  3, as forecast and shifted up to 10° either way
+      Smoke:  the highest 15-minute average, in µg/m³
+      Start:  Sat 2027-04-10 11:30, with its smoke followed until Sun 2027-04-11 13:00
+
+      Verdict for this start
+      Burn                Verdict     Of limit  Smoke  Limit  Limiting place  Wind
+      all units           over limit    111.2%  100.1     90  Church          10° counterclockwise
+      without Hay meadow  favorable      76.0%   68.4     90  Church          10° counterclockwise
+      without Draw        favorable      87.2%   78.5     90  Novak home      as forecast
+
+      Close to a unit, so the reading is rough
+      Place  Unit
+      Barn   Hay meadow
+      Barn   Hay meadow
+
+      Places with a minute of smoke above 10 µg/m³ or their limit, worst first
+      Place       Of limit  Smoke  Limit  As forecast  Wind
+      Church        111.2%  100.1     90         23.0  10° counterclockwise
+      Novak home    101.0%   90.9     90         90.9  as forecast
+
+      When to expect it, in any tested wind
+      From                  Until                 Place       Miles along the road
+      Sat 2027-04-10 11:47  Sat 2027-04-10 13:16  Novak home
+      Sat 2027-04-10 11:47  Sat 2027-04-10 12:30  Church
+
+      This is a planning estimate for the burn leader. Check the weather on the day.
+
+      """
+
+    expect run_with("--start '2027-04-10 11:30' --shift 10 --shift-step 10")
+      == CommandResult { stdout: expected }
+  })
+}

@@ -34,14 +34,7 @@ pub fn sheet(scenario: Scenario, outcome: Outcome) -> Text {
       sections.push(summary(scenario, "Start:  {clock.text(briefing.start)}, {followed}"))
       sections.push(verdicts(scenario, briefing))
       sections.append(close)
-      if briefing.warnings.is_empty() {
-        sections.push(
-          "No place has a minute of smoke above {briefing.notice.with_commas()} µg/m³ or its limit\n"
-        )
-      } else {
-        sections.push(when_to_expect(scenario.site, briefing.warnings))
-      }
-
+      sections.push(smoky_places(scenario.site, briefing))
       if sheet_star(scenario, briefing) is some(gap) { sections.push(starred([gap])) }
     }
     :no_forecast(start, missing_hour) => {
@@ -132,6 +125,29 @@ fn verdicts(scenario: Scenario, briefing: Briefing) -> Text {
   }
 
   "Verdict for this start\n" + unicode.format_table(rows, [:left, :left, :right, :right, :right])
+}
+
+fn smoky_places(site: Site, briefing: Briefing) -> Text {
+  smoke = "a minute of smoke above {briefing.notice.with_commas()} µg/m³"
+  if briefing.reached.is_empty() { return "No place has {smoke} or its limit\n" }
+
+  var rows: List<List<Text>> = [["Place", "Of limit", "Smoke", "Limit", "As forecast", "Wind"]]
+  for reached in briefing.reached {
+    worst = reached.worst
+    rows.push([
+      site.places[worst.place].name,
+      percent(worst),
+      micrograms(worst.smoke),
+      worst.limit.with_commas(),
+      micrograms(reached.as_forecast),
+      wind(worst.shift),
+    ])
+  }
+
+  "Places with {smoke} or their limit, worst first\n"
+    + unicode.format_table(rows, [:left, :right, :right, :right, :right])
+    + "\n"
+    + when_to_expect(site, briefing.warnings)
 }
 
 fn when_to_expect(site: Site, warnings: [Warning]) -> Text {

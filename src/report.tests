@@ -88,8 +88,16 @@ test "a sheet has the star's section if any row has a star, and a row may not be
     Without { name: "Strip", scenario: short, rating: :rated(Reading { ..worst, smoke: rest }) },
   ]
 
-  printed =
-    sheet(short, :rated(Briefing { start: 0, end: 300, worst, without, notice: 10, warnings: [] }))
+  printed = sheet(short, :rated(Briefing {
+    start: 0,
+    end: 300,
+    worst,
+    without,
+    notice: 10,
+    reached: [],
+    warnings: [],
+  }))
+
   expect printed.contains("\nwithout Draw   not rated\n")
   expect printed.count("00:00  Thu 1970-01-01 05:00\n") == Int(has_star)
 }

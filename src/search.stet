@@ -24,6 +24,7 @@ import ./sums { Sums }
 import ./suspect { Stage, Suspect, Window }
 import ./tree { Family, Node, Tree }
 import ./wide { Row, lanes }
+import ./winds { Shift }
 
 // Neighboring starts share much of their work, so a core takes a run of them at a time.
 const run_count = 24
@@ -70,6 +71,47 @@ fn rate_run(scenario: Scenario, tree: Tree, starts: [Minute]) -> List<Rating> {
   var ratings = List<Rating>()
   for start in starts { ratings.push(search.rate(start)) }
   ratings
+}
+
+// Returns the reading that each of these places would get as the limiting place, in these winds.
+// The start's smoke has been followed for `minutes`.
+pub fn read_each(
+  scenario: Scenario,
+  start: Minute,
+  minutes: Size,
+  places: [Size],
+  shifts: [Shift],
+) -> List<Reading> {
+  length = max(places.size.ceil_div(run_count), shortest_run)
+  runs = parallel.filled_by(places.size.ceil_div(length), run => {
+    own = places[run * length..min((run + 1) * length, places.size)]
+    read_run(scenario, start, minutes, own, shifts)
+  })
+
+  List.filled_by(places.size, i => runs[i / length][i % length])
+}
+
+// Each place is searched as a site of its own. They have the same smoke, so each search hands its
+// sky and its samples on to the next.
+fn read_run(
+  scenario: Scenario,
+  start: Minute,
+  minutes: Size,
+  places: [Size],
+  shifts: [Shift],
+) -> List<Reading> {
+  units = scenario.site.views.map(view => view.unit)
+  var alone = copy scenario, sky = Sky.new(scenario, start), sums = Sums.roomy()
+  var readings = List<Reading>()
+  for place in places {
+    alone.site = Site.new(units, [scenario.site.places[place]], copy shifts)
+    tree = Tree.new(alone.site)
+    var search = Search { ..Search.new(alone, tree, start), sky, sums }
+    readings.push(Reading { ..search.worst_reading(start, minutes), place })
+    (sky, sums) = (take search.sky, take search.sums)
+  }
+
+  readings
 }
 
 // The worst reading so far. Its average began in the quarter that begins at `begins`.
