@@ -1,5 +1,6 @@
 // Compares the search with the plain simulation, to the nanogram, on burns of a real size: up to 8
-// units that each smoke for up to 5 hours, in weather with calms, turns and gaps.
+// units that each smoke for up to 5 hours, in weather with calms, turns and gaps. It does the same
+// for a sheet's smoky minutes, and for each place's own readings.
 //
 // The gate's build isn't optimized. After a change to the search, try many more, by giving the
 // first seed and a count: stet build test/compare.stet -o tmp/compare && tmp/compare 1000 5000
@@ -13,6 +14,7 @@ import /src/rating { Rating }
 import /src/search
 import /src/simulation { Outcome, Scenario }
 import /src/site { Nanograms, Site }
+import /src/survey
 import /src/units { Hundredths, Unit }
 import /src/winds
 
@@ -129,6 +131,28 @@ fn plain_following(outcome: Outcome) -> Following {
   }
 }
 
+// Returns what differs in the parts of a start's sheet.
+fn compare_sheet(scenario: Scenario, start: Int, outcome: Outcome, notice: Limit) -> List<Text> {
+  :followed(minutes, peaks) = outcome else return []
+  var differences = List<Text>()
+  if survey.smoky(scenario, start, minutes, notice) != scenario.smoky(start, minutes, notice) {
+    differences.push("the minutes above {notice}")
+  }
+
+  site = scenario.site
+  all = List<Size>.filled_by(site.places.size, place => place)
+  own = search.read_each(scenario, start, minutes, all, [0])
+  for place, found in search.read_each(scenario, start, minutes, all, site.shifts) {
+    alone =
+      peaks.map(in_wind => List.filled_by(all.size, i => if i == place { in_wind[i] } else { 0 }))
+    plain = rating.worst_reading(site, alone)
+    is_same = if plain.smoke == 0 { found.smoke == 0 } else { found == plain }
+    if not is_same or own[place].smoke != peaks[0][place] { differences.push("place {place}") }
+  }
+
+  differences
+}
+
 data Tally { rated: Size, unrated: Size, differences: List<Text> }
 
 fn compare(seed: Int) -> Tally {
@@ -153,6 +177,11 @@ fn compare(seed: Int) -> Tally {
         differences.push("seed {seed}, start {starts[i]}: {found}, not {plain}")
       }
     }
+  }
+
+  notice = one_of(edit rng, [1, 10, 10, 300, 1_000_000])
+  for difference in compare_sheet(scenario, first, outcomes[0], notice) {
+    differences.push("seed {seed}, the sheet for {first}: {difference}")
   }
 
   rated = outcomes.count(outcome => outcome is :followed(_, _))

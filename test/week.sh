@@ -9,3 +9,10 @@ awk -v seed=1 -f "$(dirname "$0")/week.awk"
 
 "$PROGRAM" units.csv forecast.csv places.csv --interval 15 > report
 [ "$(cksum < report)" = '4259341886 65605' ] || { head -20 report; exit 1; }
+
+# These are the sheets for the best start, and for one whose smoke lingers through a still night.
+"$PROGRAM" units.csv forecast.csv places.csv --start '2027-04-11 10:45' > sheet
+[ "$(cksum < sheet)" = '4293740971 105590' ] || { head -30 sheet; exit 1; }
+
+"$PROGRAM" units.csv forecast.csv places.csv --start '2027-04-08 19:07' > sheet
+[ "$(cksum < sheet)" = '3530748102 103535' ] || { head -30 sheet; exit 1; }
