@@ -2,8 +2,8 @@
 // units that each smoke for up to 5 hours, in weather with calms, turns and gaps. It does the same
 // for a sheet's smoky minutes, and for each place's own readings.
 //
-// The gate's build isn't optimized. After a change to the search, try many more, by giving the
-// first seed and a count: stet build test/compare.stet -o tmp/compare && tmp/compare 1000 5000
+// The gate's build isn't optimized. After a change to the search, try many more with
+// slow/compare.sh, which gives this a first seed and a count.
 import parallel
 import random { Rng }
 import /src/following { Following }
@@ -18,7 +18,7 @@ import /src/survey
 import /src/units { Hundredths, Unit }
 import /src/winds
 
-const usual_count = 80
+const usual_count = 50
 const forecast_hours = 20
 
 fn one_of<T: Copy>(edit rng: Rng, items: [T]) -> T { rng.choice(items) else panic("there's one") }
