@@ -8,11 +8,11 @@ import ./places { Place }
 import ./units { Unit }
 import ./winds
 
-fn Briefing.warns_of(self, place: Size, minute: Minute, miles: F64) -> Bool {
+fn Briefing.warns_of(self, site: Site, place: Size, minute: Minute, miles: F64) -> Bool {
   @warnings.any(warning => {
     warning.place == place
       and warning.from <= minute < warning.end
-      and (warning.stretch.map(it => F64(it.from) <= miles * 10.0 <= F64(it.to)) else true)
+      and (warning.stretch(site).map(it => F64(it.from) <= miles * 10.0 <= F64(it.to)) else true)
   })
 }
 
@@ -30,7 +30,7 @@ test "every smoky minute is in a spell and its stretch, and each spell begins an
       if not now[i] { continue }
       smoky_at.add((point.place, start + minute))
       miles = miles_between(site.places[point.place].position, point.position)
-      expect briefing.warns_of(point.place, start + minute, miles)
+      expect briefing.warns_of(site, point.place, start + minute, miles)
     }
   }
 
@@ -38,7 +38,7 @@ test "every smoky minute is in a spell and its stretch, and each spell begins an
   for warning in briefing.warnings {
     expect smoky_at.has((warning.place, warning.from))
       and smoky_at.has((warning.place, warning.end - 1))
-    expect (warning.stretch is none) == (site.places[warning.place].end is none)
+    expect (warning.stretch(site) is none) == (site.places[warning.place].end is none)
   }
 }
 
@@ -78,7 +78,8 @@ test "the independent model has no smoke above the level outside a road's spells
 
     for shift in scenario.site.shifts {
       for minute, smoke in model.smoke_at(burn, at, weather, shift) {
-        expect smoke <= 10.4 or briefing.warns_of(0, 7 + minute, miles_between(from, at))
+        expect smoke <= 10.4
+          or briefing.warns_of(scenario.site, 0, 7 + minute, miles_between(from, at))
       }
     }
   }

@@ -69,6 +69,20 @@ fn run(options: Options) -> Text {
       and any units.read(_) returned burn { scenario.site.has_all_points(burn) }
   }
 
+  // So has a sheet, which is for the user's own start and options.
+  claim before briefing.make(scenario, start, notice) {
+    options.start is some(written)
+      and clock.parse(written) == start
+      and scenario.forecast.lists(start)
+      and notice == (options.notice else 10)
+      and scenario.site.shifts == winds.shifts(options.shift, options.shift_step)
+      and scenario.average_minutes == options.average
+      and scenario.follow_minutes == options.follow
+      and scenario.horizon_minutes == 1440
+      and (any places.read(_) returned nearby { identical(scenario.site.places, nearby) })
+      and any units.read(_) returned burn { scenario.site.has_all_points(burn) }
+  }
+
   burn = load(options.units, text => units.read(text))
   hours = load(options.forecast, text => forecast.read(text))
   nearby = load(options.places, text => places.read(text))

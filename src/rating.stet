@@ -34,6 +34,11 @@ pub spec fn Reading.is_at(self, site: Site) -> Bool {
   @place < site.places.size and @limit == site.places[@place].limit and site.shifts.has(@shift)
 }
 
+// Is it at this place, with that place's own limit, and in one of these winds?
+pub spec fn Reading.is_of(self, site: Site, place: Size, shifts: [Shift]) -> Bool {
+  @place == place < site.places.size and @limit == site.places[place].limit and shifts.has(@shift)
+}
+
 // Is this the reading of the place that it names, in this wind? And is each share that comes before
 // it smaller, in an earlier wind or at an earlier place?
 spec fn is_first_so_high(site: Site, peaks: [List<Nanograms>], wind: Int, worst: Reading) -> Bool {

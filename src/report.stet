@@ -158,7 +158,10 @@ fn when_to_expect(site: Site, warnings: [Warning]) -> Text {
       clock.text(warning.end),
       site.places[warning.place].name,
     ]
-    if warning.stretch is some(miles) { cells.push("{tenths(miles.from)} to {tenths(miles.to)}") }
+    if warning.stretch(site) is some(miles) {
+      cells.push("{tenths(miles.from)} to {tenths(miles.to)}")
+    }
+
     rows.push(cells)
   }
 

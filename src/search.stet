@@ -82,6 +82,9 @@ pub fn read_each(
   places: [Size],
   shifts: [Shift],
 ) -> List<Reading> {
+  claim result.size == places.size
+  claim every i, place in places { result[i].is_of(scenario.site, place, shifts) }
+
   length = max(places.size.ceil_div(run_count), shortest_run)
   runs = parallel.filled_by(places.size.ceil_div(length), run => {
     own = places[run * length..min((run + 1) * length, places.size)]
@@ -100,6 +103,9 @@ fn read_run(
   places: [Size],
   shifts: [Shift],
 ) -> List<Reading> {
+  claim result.size == places.size
+  claim every i, place in places { result[i].is_of(scenario.site, place, shifts) }
+
   units = scenario.site.views.map(view => view.unit)
   var alone = copy scenario, sky = Sky.new(scenario, start), sums = Sums.roomy()
   var readings = List<Reading>()

@@ -116,6 +116,14 @@ pub fn Site.fire_minutes(self) -> Int {
 
 // Returns each place's points, as positions in the site's list. A road's begin at its first end.
 pub fn Site.points_by_place(self) -> List<List<Size>> {
+  claim result.size == @places.size
+  claim every index, point in @points { result[point.place].has(index) }
+  claim every place, own in result {
+    every j, index in own {
+      index < @points.size and @points[index].place == place and every i in 0..j { own[i] < index }
+    }
+  }
+
   var by_place = List.filled(@places.size, List<Size>())
   for index, point in @points { by_place[point.place].push(index) }
   by_place

@@ -7,11 +7,54 @@ const clear_minutes = 60
 // smoky in them.
 pub data Spell { from: Size, end: Size, first: Size, last: Size }
 
+pub spec fn Spell.has(self, minute: Int, index: Int) -> Bool {
+  @from <= minute < @end and @first <= index <= @last
+}
+
+pub spec fn is_smoky(smoky: [List<Bool>], minute: Int, point: Int) -> Bool {
+  0 <= minute < smoky.size and 0 <= point < smoky[minute].size and smoky[minute][point]
+}
+
+spec fn is_any_smoky(smoky: [List<Bool>], minute: Int, points: [Size]) -> Bool {
+  any point in points { is_smoky(smoky, minute, point) }
+}
+
+// Is each smoky minute before `end`, at each of the points, in one of the spells?
+pub spec fn have_all(spells: [Spell], smoky: [List<Bool>], end: Int, points: [Size]) -> Bool {
+  every minute in 0..end {
+    every index, point in points {
+      if is_smoky(smoky, minute, point) {
+        any spell in spells { spell.has(minute, index) }
+      }
+    }
+  }
+}
+
+// Are its first and last minutes smoky, with no 60 in a row between them that aren't? And are its
+// first and last points smoky at some time in it?
+spec fn Spell.is_tight(self, smoky: [List<Bool>], points: [Size]) -> Bool {
+  @from < @end
+    and @first <= @last < points.size
+    and is_any_smoky(smoky, @from, points)
+    and is_any_smoky(smoky, @end - 1, points)
+    and (every begins in @from..@end {
+      any minute in begins..min(begins + 60, @end) { is_any_smoky(smoky, minute, points) }
+    })
+    and (any minute in @from..@end { is_smoky(smoky, minute, points[@first]) })
+    and (any minute in @from..@end { is_smoky(smoky, minute, points[@last]) })
+}
+
 // `smoky` has each minute and then each of the site's points, and `points` are the place's own, in
 // order along it.
 pub fn find(smoky: [List<Bool>], points: [Size]) -> List<Spell> {
+  claim have_all(result, smoky, smoky.size, points)
+  claim every spell in result { spell.is_tight(smoky, points) }
+  claim every i in 1..result.size { result[i].from - result[i - 1].end >= 60 }
+
   var spells = List<Spell>()
   for minute, now in smoky {
+    invariant have_all(spells, smoky, minute, points)
+
     first = points.find_where(point => now[point]) else continue
     last = points.find_last_where(point => now[point]) else panic("one of them is smoky")
     if spells.last() is some(was) and minute - was.end < clear_minutes {
@@ -33,6 +76,8 @@ pub fn find(smoky: [List<Bool>], points: [Size]) -> List<Spell> {
 // point on either side.
 pub fn Spell.signs(self, count: Size) -> (Size, Size) {
   require @first <= @last < count
+  claim result.0 == (if @first == 0 { 0 } else { @first - 1 })
+  claim result.1 == (if @last == count - 1 { @last } else { @last + 1 })
 
   (max(@first - 1, 0), min(@last + 1, count - 1))
 }
