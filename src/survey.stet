@@ -29,20 +29,7 @@ pub fn smoky(scenario: Scenario, start: Minute, minutes: Size, notice: Limit) ->
   sky.cover(scenario, start, start + minutes)
   smoke.begin(sky, start, start + minutes)
   quarters = parallel.filled_by(smoke.parts.size, quarter => {
-    var survey = Survey {
-      site,
-      tree,
-      smoke,
-      quarter,
-      notice,
-      doubt: bounds.doubt(site),
-      sky,
-      boxes: site.views.map(_ => Box.at(0.0, 0.0)),
-      found: List.filled(site.points.size, 0),
-    }
-
-    survey.visit(tree.root(), whole_quarter)
-    survey.found
+    Survey.of(site, tree, copy sky, smoke, quarter, notice).found
   })
 
   List.filled_by(minutes, minute => {
@@ -65,17 +52,96 @@ type Survey {
   nearby: Nearby = Nearby.new(),
   boxes: List<Box>,
   found: List<Minutes>,  // This has each point's smoky minutes so far.
+  cleared: ProofOnly<List<Cleared>> = proof_only([]),
+}
+
+// In these minutes, the node's bound or its exact sum was within its level.
+data Cleared { node: Node, minutes: Minutes }
+
+spec fn Survey.is_settled(self, spot: Int, minute: Int) -> Bool {
+  (any it in @cleared { it.node.has(spot) and has(it.minutes, minute) })
+    or any point, found in @found { @tree.point_of(spot) == point and has(found, minute) }
+}
+
+spec fn Survey.settles(self, node: Node, minutes: Minutes) -> Bool {
+  every spot in 0..@tree.spot_count() {
+    every minute in 0..quarter_minutes {
+      if node.has(spot) and has(minutes, minute) { @is_settled(spot, minute) }
+    }
+  }
+}
+
+spec fn Survey.keeps_all_of(self, before: Survey) -> Bool {
+  every spot in 0..@tree.spot_count() {
+    every minute in 0..quarter_minutes {
+      if before.is_settled(spot, minute) { @is_settled(spot, minute) }
+    }
+  }
+}
+
+// Surveys one quarter.
+fn Survey.of(
+  site: Site,
+  tree: Tree,
+  take sky: Sky,
+  smoke: Smoke,
+  quarter: Int,
+  notice: Limit,
+) -> Survey {
+  proved require tree.is_of(site)
+
+  // Each point in each wind is smoky or cleared, in each minute. That the bounds are true and the
+  // sums are right is only tested.
+  claim every point in 0..site.points.size {
+    every wind in 0..site.shifts.size {
+      any spot in 0..tree.spot_count() {
+        tree.is_spot(spot, point, wind)
+          and every minute in 0..quarter_minutes { result.is_settled(spot, minute) }
+      }
+    }
+  }
+
+  var survey = Survey {
+    site,
+    tree,
+    smoke,
+    quarter,
+    notice,
+    doubt: bounds.doubt(site),
+    sky,
+    boxes: site.views.map(_ => Box.at(0.0, 0.0)),
+    found: List.filled(site.points.size, 0),
+  }
+
+  survey.visit(tree.root(), whole_quarter)
+  survey
 }
 
 // Looks for smoke under the node, in the minutes that the nodes above it couldn't rule out.
 fn Survey.visit(edit self, node: Node, wanted: Minutes) {
+  claim @keeps_all_of(old self) and @settles(node, wanted)
+
   if node.level == 0 { return @visit_spot(node, wanted) }
   left = wanted & @in_doubt(node)
   if left == 0 { return }
-  for k in 0..@tree.child_count(node) { @visit(node.child(k), left) }
+  for k in 0..@tree.child_count(node) {
+    invariant @keeps_all_of(old self) and @settles(node, wanted & ~left)
+    invariant every spot in 0..@tree.spot_count() {
+      every minute in 0..quarter_minutes {
+        if node.has(spot) and tree.above(spot, node.level - 1) % lanes < k and has(left, minute) {
+          @is_settled(spot, minute)
+        }
+      }
+    }
+
+    @visit(node.child(k), left)
+  }
 }
 
 fn Survey.visit_spot(edit self, node: Node, wanted: Minutes) {
+  proved require node.level == 0
+  claim @keeps_all_of(old self) and @settles(node, wanted)
+
   // One wind is enough to make a minute smoky.
   spot = @tree.spot(node.index)
   open = wanted & ~@found[spot.point]
@@ -83,15 +149,21 @@ fn Survey.visit_spot(edit self, node: Node, wanted: Minutes) {
 
   level = F32(@site.places[@site.points[spot.point].place].level(@notice))
   sum = @sums.at(@sky, @smoke, @quarter, spot.position(@site), 0.0)
-  @found[spot.point] |= masks.bitmask_x16(k => sum.minutes[k] > level)
+  above = masks.bitmask_x16(k => sum.minutes[k] > level)
+  @found[spot.point] |= above
+  @cleared = proof_only(@cleared + [Cleared { node, minutes: ~above }])
 }
 
 // Returns the minutes whose bound is above the lowest level under the node.
 fn Survey.in_doubt(edit self, node: Node) -> Minutes {
+  claim @keeps_all_of(old self) and @settles(node, ~result)
+
   level = wide.least(F32(@notice), 1000.0 / @tree.weight(node))
   negligible = level * 0.05 / F32(@smoke.parts[@quarter].count + 1)
   @tree.load_boxes(node, edit @boxes)
   @nearby.find(@sky, @smoke, @quarter, @boxes, negligible)
   most = @nearby.by_minute(edit @sky, @smoke, @boxes)
-  masks.bitmask_x16(k => most[k] * @doubt > level)
+  above = masks.bitmask_x16(k => most[k] * @doubt > level)
+  @cleared = proof_only(@cleared + [Cleared { node, minutes: ~above }])
+  above
 }

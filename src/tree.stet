@@ -91,7 +91,7 @@ pub spec fn Tree.is_spot(self, index: Int, point: Int, wind: Int) -> Bool {
   0 <= index < @spots.size and @point_of(index) == point and @wind_of(index) == wind
 }
 
-spec fn Tree.point_of(self, index: Int) -> Int {
+pub spec fn Tree.point_of(self, index: Int) -> Int {
   require 0 <= index < @spots.size
 
   Int(@spots[index]) >> @wind_bits
@@ -240,8 +240,18 @@ pub fn Tree.root(self) -> Node { Node { level: u8(@levels.size), index: 0 } }
 
 // The last node of a level may have fewer than 16.
 pub fn Tree.child_count(self, node: Node) -> Int {
+  require node.level > 0
+  claim result <= lanes and every spot in 0..@spots.size {
+    if node.has(spot) { above(spot, node.level - 1) % lanes < result }
+  }
+
   var below = @spots.size
-  for _ in 1..node.level { below = below.ceil_div(lanes) }
+  for level in 1..node.level {
+    invariant every spot in 0..@spots.size { above(spot, level - 1) < below }
+
+    below = below.ceil_div(lanes)
+  }
+
   min(below - Int(node.index) * lanes, lanes)
 }
 
