@@ -119,6 +119,7 @@ fn warnings_of(site: Site, start: Minute, smoky: [List<Bool>]) -> List<Warning> 
 
   var all = List<Warning>()
   for place, points in site.points_by_place() {
+    // No place is skipped.
     invariant every done in 0..place { warn_of_all(all, site, done, start, smoky) }
 
     all.append(warnings_at(place, points, start, smoky))

@@ -11,6 +11,10 @@ pub spec fn Spell.has(self, minute: Int, index: Int) -> Bool {
   @from <= minute < @end and @first <= index <= @last
 }
 
+spec fn Spell.takes_in(self, other: Spell) -> Bool {
+  @from <= other.from and other.end <= @end and @first <= other.first and other.last <= @last
+}
+
 pub spec fn is_smoky(smoky: [List<Bool>], minute: Int, point: Int) -> Bool {
   0 <= minute < smoky.size and 0 <= point < smoky[minute].size and smoky[minute][point]
 }
@@ -57,6 +61,7 @@ pub fn find(smoky: [List<Bool>], points: [Size]) -> List<Spell> {
 
     first = points.find_where(point => now[point]) else continue
     last = points.find_last_where(point => now[point]) else panic("one of them is smoky")
+    spec before = spells
     if spells.last() is some(was) and minute - was.end < clear_minutes {
       spells[spells.size - 1] = Spell {
         from: was.from,
@@ -66,6 +71,13 @@ pub fn find(smoky: [List<Bool>], points: [Size]) -> List<Spell> {
       }
     } else {
       spells.push(Spell { from: minute, end: minute + 1, first, last })
+    }
+
+    // Each earlier spell has only grown, and the last has all of this minute.
+    prove every i, spell in before { spells[i].takes_in(spell) }
+    prove have_all(spells, smoky, minute, points)
+    prove every index, point in points {
+      if is_smoky(smoky, minute, point) { spells[spells.size - 1].has(minute, index) }
     }
   }
 
