@@ -3,7 +3,8 @@
 `burnplan` compares days and starting times for a prairie burn. It releases a puff of smoke in each
 minute that a unit burns, lets the puffs drift and spread with the hourly forecast, and finds where
 they add up to the most of a limit, among every home, school and road, in the forecast's wind and
-with the wind shifted either way. It ranks the starts, and shows which place limits each one.
+with the wind shifted either way. It ranks the starts, and shows which place limits each one. For
+the start that you pick, it prints a sheet of whom to call, and when and where to put out signs.
 
 It's a planning estimate for the burn leader. It assumes flat, open ground and one wind for the whole
 area, and hasn't been compared with measured smoke. It leaves out smoke that settles along creeks at
@@ -50,11 +51,67 @@ reading can be about 3% low.
 | `--shift-step` | 1 | Degrees between tested winds |
 | `--average` | 15 | Minutes that smoke is averaged over, before it's compared with a limit |
 | `--follow` | 120 | Fewest minutes to follow smoke after the last unit is out |
+| `--start` | | Print the sheet for this start, in place of the ranking |
+| `--notice` | 10 | With `--start`, the µg/m³ above which a minute is smoky |
 
-It exits with 0 after any report, even one with no favorable start, with 2 for a mistake in a file or
-an option, and with 3 if the report couldn't be written. The example takes about 0.01 seconds. A
-week of starts every 15 minutes, for 8 units, 2,000 homes and 20 roads, takes about 0.2 seconds on
-four cores, in 32 MB. test/week.awk writes those files.
+It exits with 0 after any report or sheet, even one with no favorable start, with 2 for a mistake in
+a file or an option, and with 3 if the report couldn't be written. The example takes about 0.01
+seconds. A week of starts every 15 minutes, for 8 units, 2,000 homes and 20 roads, takes about 0.2
+seconds on four cores, in 32 MB. test/week.awk writes those files.
+
+## One start in full
+
+    tmp/burnplan example/units.csv example/forecast.csv example/places.csv --start "2027-04-10 10:00"
+
+Any minute will do, in an hour that the forecast has a row for. `--earliest`, `--latest` and
+`--interval` don't affect the sheet, and the other options do.
+
+    Units:  2, making 875,253 g of smoke in 90 puffs
+    Places: 5, up to 4.6 miles from a unit
+    Winds:  41, as forecast and shifted up to 20° either way
+    Smoke:  the highest 15-minute average, in µg/m³
+    Start:  Sat 2027-04-10 10:00, with its smoke followed until Sat 2027-04-10 20:00
+
+    Verdict for this start
+    Burn                   Verdict     Of limit  Smoke  Limit  Limiting place  Wind
+    all units              over limit    220.9%   77.3     35  Care home       20° counterclockwise
+    without North pasture  favorable*     55.3%  138.1    250  Highway         20° counterclockwise
+    without Creek strip    over limit    204.3%   71.6     35  Care home       11° counterclockwise
+
+    Places with a minute of smoke above 10 µg/m³ or their limit, worst first
+    Place      Of limit  Smoke  Limit  As forecast  Wind
+    Care home    220.9%   77.3     35          6.9  20° counterclockwise
+    Highway       75.3%  188.2    250        184.6  6° counterclockwise
+
+    When to expect it, in any tested wind
+    From                  Until                 Place      Miles along the road
+    Sat 2027-04-10 10:14  Sat 2027-04-10 11:37  Highway    0.0 to 3.3
+    Sat 2027-04-10 10:35  Sat 2027-04-10 11:34  Care home
+
+    * Followed for less than a day after the fire, so smoke could still come back
+    Start                 No forecast for
+    Sat 2027-04-10 10:00  Sat 2027-04-10 20:00
+
+    This is a planning estimate for the burn leader. Check the weather on the day.
+
+`all units` is what the ranking gives for this start. Each `without` row is what it would give with
+that name's rows out of the file, and the rest lit at the same times. The rest of the sheet is for
+all units. Places that are close to a unit are listed after the verdict.
+
+A place's **level** is the lower of `--notice` and its limit. A minute is **smoky** there if that
+one minute's smoke, and not the average, is above the level in any tested wind, at any of a road's
+points. Each place with a smoky minute is listed, with its worst average in any wind, and in the
+forecast's own. Its smoky minutes form spells, and a new one begins after 60 minutes or more that
+aren't smoky. A road's spell has the stretch to put signs around, in miles from the road's first
+end. That runs from the point before the first smoky one to the point after the last, rounded
+outward.
+
+If the start can't be rated, the sheet lists no smoke at all, since half a list would suggest that
+the other neighbors are clear.
+
+For the week's 8 units, 2,000 homes and 20 roads, a sheet takes about half a second on four cores,
+in 50 MB. `--average 1440` or `--shift 180` takes about 3 seconds, and `--notice 1` up to 5, when
+thin smoke lingers over every place.
 
 ## The files
 
@@ -100,6 +157,10 @@ It gains least when thousands of points nearly tie, as when the smoke just misse
 covers them evenly for a long `--average`. A small run of that kind can be slower than the plain
 simulation.
 
+`briefing` puts a sheet together. It runs the search for each row of the verdict, and then for each
+smoky place by itself. `survey` finds the smoky minutes with the same tree, bounds and sums, and
+`spells` gathers them.
+
 ## What's proved, and what's tested
 
 The proofs cover every input on which the code returns. None of them says how much smoke is at a
@@ -141,6 +202,23 @@ place, which is only tested.
   the reading that's kept. That a lead has the right place in a tie is only tested.
 - The ranking is in order of the share of the limit, and tied starts are in order of time.
 
+**Proved of a sheet:**
+
+- It's worked out for the start and the options that were given, with every unit and place. It's
+  rated only if there's a forecast for all the time that its smoke is followed, as in the ranking.
+- In each quarter hour that's surveyed, every minute of every point in every wind is either marked
+  as smoky, or was found to be within the level by a bound or an exact sum. That the levels, the
+  bounds and the sums are right, and that the quarters are put together rightly, is only tested.
+- Each smoky minute that the survey reports is in one of that place's spells, and its point is
+  between that spell's two sign points. Turning those into miles is only tested.
+- A place's spells begin and end with a smoky minute, have no 60 clear minutes in a row, and are at
+  least 60 minutes apart. A road's sign points are one beyond its outermost smoky ones, or at its
+  ends. Spells are sorted by their beginning, and then by place.
+- The places that are listed are just those with a spell. Each has its own limit and a tested wind.
+  The largest share comes first, and a tie goes by wind and then by place.
+- A `without` row is worked out with every other unit, and the same places, winds and forecast.
+  That each name gets its row is only tested.
+
 **Proved of the plain simulation,** which the command doesn't run:
 
 - Each puff is released, and is then handed to the sampling in every minute. A run ends only once
@@ -163,12 +241,19 @@ place, which is only tested.
   that's followed, that no bound is below the smoke, that an exact sum and its average are the plain
   simulation's, and that each rating gets back to its own start from the cores that share the work.
   - The two are compared to the nanogram on small generated burns. test/compare.stet does the same
-    for burns of a real size, with limits that bring many places near a tie. test/week.sh checks a
-    whole week's report against the plain simulation's, by its checksum.
+    for burns of a real size, with limits that bring many places near a tie, and slow/compare.sh for
+    many more. test/week.sh checks a whole week's report against the plain simulation's, by its
+    checksum.
   - Each wind in turn, of up to 359, and each of 123 places is made the one that limits a start.
   - On short and long burns, the bounds at every point in every wind are compared with the exact
     smoke there, with nothing allowed for rounding.
   - Under a low lid, the search's smoke is added up over the ground, and weighs what was released.
+- That a sheet has the plain simulation's smoky minutes, and its readings at each place. They're
+  compared exactly on generated burns, small and of a real size, and test/week.sh checks two whole
+  sheets by their checksums. The independent model finds no smoke 4% above the level outside a
+  road's spells and stretches, in two cases where the smoke comes back.
+- That a sheet agrees with the ranking. Both call the same search and word its answer by the same
+  code, and their printed rows are compared, with all units and without each.
 - The peaks themselves: the puffs' drift and spread, turning the wind, the SIMD sum and the
   averages. They're compared with an independent model at homes and along roads, to 0.02%, and a
   steady burn is compared with the textbook's Gaussian plume, to 2%. The model samples a puff at the
@@ -179,7 +264,7 @@ place, which is only tested.
 - The spacing of a road's points. The model finds no smoke between them that's 4% above the road's.
 - Which places are close to a unit. They're compared with measuring every point from every unit.
 - Reading the files, with each mistake's file and line, and laying out the report, with its list of
-  starred starts.
+  starred starts, and the sheet.
 
 **Checked as the program runs:** ranges in the files and options, as they're read, and any index or
 integer arithmetic that isn't proved safe.

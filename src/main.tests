@@ -5,6 +5,7 @@ const units_csv: [u8] = embed "../example/units.csv"
 const forecast_csv: [u8] = embed "../example/forecast.csv"
 const places_csv: [u8] = embed "../example/places.csv"
 const example_report: [u8] = embed "../example/report.txt"
+const readme: [u8] = embed "../README.md"
 
 fn with_example(scene: fn()) {
   scenarios.run(main, autostart: false, () => {
@@ -26,6 +27,15 @@ test "the README's example" with scenarios {
   with_example(() => {
     expect run_with("--earliest 10:00 --latest 15:00")
       == CommandResult { stdout: example_report.utf8_lossy() }
+  })
+}
+
+test "the README's sheet" with scenarios {
+  with_example(() => {
+    lines = run_with("--start '2027-04-10 10:00'").stdout
+      .lines()
+      .map(line => if line.is_empty() { "" } else { "    {line}" })
+    expect lines.size > 20 and readme.contains(lines.join("\n"))
   })
 }
 
