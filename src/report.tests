@@ -1,6 +1,7 @@
 import ./briefing { Without }
 import ./fixtures { home, hourly, meadow, west_wind }
 import ./places { Place }
+import ./units { Unit }
 
 fn scenario() -> Scenario {
   school = Place { ..home(0, 3200), name: "School", limit: 1200 }
@@ -100,4 +101,23 @@ test "a sheet has the star's section if any row has a star, and a row may not be
 
   expect printed.contains("\nwithout Draw   not rated\n")
   expect printed.count("00:00  Thu 1970-01-01 05:00\n") == Int(has_star)
+}
+
+test "a row's star is counted from its own last unit, so a sheet may have no star's section" {
+  sooner = Scenario { ..scenario(), forecast: hourly(List.filled(25, some(west_wind()))) }
+  late = Unit { ..meadow(), name: "Strip", lit_after_minutes: 1 }
+  whole = Scenario { ..sooner, site: Site.new([meadow(), late], [home(1000, 0)], [0]) }
+  within = Reading { place: 0, shift: 0, smoke: 35_000, limit: 35 }
+  briefing = Briefing {
+    start: 0,
+    end: 1500,
+    worst: Reading { ..within, smoke: 35_001 },
+    without: [Without { name: "Strip", scenario: sooner, rating: :rated(within) }],
+    notice: 10,
+    reached: [],
+    warnings: [],
+  }
+
+  printed = sheet(whole, :rated(briefing))
+  expect printed.contains("without Strip  favorable ") and not printed.contains("*")
 }
