@@ -211,9 +211,10 @@ place, which is only tested.
   bounds and the sums are right, and that the quarters are put together rightly, is only tested.
 - Each smoky minute that the survey reports is in one of that place's spells, and its point is
   between that spell's two sign points. Turning those into miles is only tested.
-- A place's spells begin and end with a smoky minute, have no 60 clear minutes in a row, and are at
-  least 60 minutes apart. A road's sign points are one beyond its outermost smoky ones, or at its
-  ends. Spells are sorted by their beginning, and then by place.
+- The spells that are found at a place begin and end with a smoky minute, have no 60 clear minutes
+  in a row, and are at least 60 minutes apart. Their sign points are one beyond the outermost smoky
+  ones, or at the road's ends. That the sheet has just those spells, and none wider, is only tested.
+- Its spells are in order of their beginning, and then of the places.
 - The places that are listed are just those with a spell. Each has its own limit and a tested wind.
   The largest share comes first, and a tie goes by wind and then by place.
 - A `without` row is worked out with every other unit, and the same places, winds and forecast.
