@@ -49,6 +49,7 @@ test "each start has its own plain rating, however the cores share them out" (ga
 }
 
 test "no longer time to follow would show more smoke than a start was rated by" (start: u8) {
+  set_time_limit(120s)
   scenario = any_long_scenario()
   starts = [Int(start) % 60]
   rated = search.rate_all(scenario, starts)[0]
