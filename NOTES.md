@@ -1,7 +1,11 @@
 # Notes
 
 ## Open questions
-None.
+- With `--forecast-step`, what if two rows are further apart than the step? The ticket says that a
+  row holds until the next one. But then a skipped row, or the night in a daytime forecast, would get
+  weather that nobody forecast, and a start could be called favorable on it, against rule 3. So a
+  row holds for one step at most, and the rest of the gap has no forecast. If your rows go from
+  every 3 hours to every 6, give a step of 6. Is that what you want?
 
 ## Rules that must always hold
 1. All of a unit's smoke is counted. Its whole grams are divided exactly among its puffs.
@@ -18,6 +22,8 @@ None.
 7. While a start's smoke is followed, no place is above its level, in any minute or tested wind,
    outside the spells and stretches on its sheet. Rule 4's two limits apply here too.
 8. The sheet and the ranking never disagree about a start's verdict, reading or limiting place.
+9. With `--forecast-step`, a forecast with a row at every step gives exactly the report, and the
+   sheets, that it gives when it's copied out hour by hour.
 
 ## Other rules
 - The report is that of summing every puff at every place, though only a place that could be the
@@ -36,12 +42,15 @@ None.
 - So one very distant place can leave every start unrated. The summary gives its distance.
 - A favorable start reads `favorable*` if its first missing hour begins less than 24 hours after its
   last unit is out. It keeps its rank, and counts as favorable. One that's over a limit gets no star.
-- A forecast row with an empty weather cell is an hour without a forecast. An hour with no row is one
-  too, and no start is tried or listed in it. `--start` is refused in an hour with no row, and is
-  not rated in one with an empty cell.
+- A forecast row holds, unchanged, for `--forecast-step` hours, or until the next row in time if that
+  comes sooner. An hour that it holds for counts as having that row. The step is 1 unless it's given.
+- A row with an empty weather cell still ends the row before it, and the hours that it holds for are
+  without a forecast. So is an hour with no row, and no start is tried or listed in it. `--start` is
+  refused in an hour with no row, and is not rated in one with an empty cell.
 - A start that runs into a missing hour isn't rated, even if it was already over a limit.
 - Forecast rows may come in any order, but an hour can't be listed twice. Clock changes aren't known,
-  so spring's skipped hour is a gap, and only one of fall's repeated hours can be given.
+  so spring's skipped hour is a gap unless a row holds for it, and only one of fall's repeated hours
+  can be given.
 - A unit smokes evenly while it burns. To allow for smoldering, add a row for it with a later time.
 - Puffs grow by Briggs's curves for open country. In a calm they stay put, but still spread as they
   would at 1 meter a second.
