@@ -43,7 +43,10 @@ fn Row.weather(self) -> Weather? {
   }
 }
 
-// Each key is the first minute of an hour that the file has a row for.
+// The hours between the file's rows.
+pub type Step = Int where 1 <= it <= 12
+
+// Each key is the first minute of an hour that has a row, either its own or one that's held for it.
 pub data Forecast { hours: Map<OnTheHour, Weather?> }
 
 pub fn read(text: Str) -> Forecast {
@@ -56,6 +59,21 @@ pub fn read(text: Str) -> Forecast {
 
     hours[hour] = row.weather()
   })
+
+  Forecast { hours }
+}
+
+// Copies each row out hour by hour, up to the next row. None holds for more than a step, since a
+// skipped row or a missing night would then get weather that nobody forecast.
+pub fn Forecast.held_for(self, step: Step) -> Forecast {
+  var hours = Map<OnTheHour, Weather?>()
+  for row, weather in @hours {
+    for later in 0..step {
+      hour = row + later * 60
+      if later > 0 and @hours.has(hour) { break }
+      hours[hour] = weather
+    }
+  }
 
   Forecast { hours }
 }
