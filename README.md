@@ -51,6 +51,7 @@ reading can be about 3% low.
 | `--shift-step` | 1 | Degrees between tested winds |
 | `--average` | 15 | Minutes that smoke is averaged over, before it's compared with a limit |
 | `--follow` | 120 | Fewest minutes to follow smoke after the last unit is out |
+| `--forecast-step` | 1 | Hours between the forecast's rows, from 1 to 12 |
 | `--start` | | Print the sheet for this start, in place of the ranking |
 | `--notice` | 10 | With `--start`, the µg/m³ above which a minute is smoky |
 
@@ -59,11 +60,22 @@ a file or an option, and with 3 if the report couldn't be written. The example t
 seconds. A week of starts every 15 minutes, for 8 units, 2,000 homes and 20 roads, takes about 0.2
 seconds on four cores, in 32 MB. test/week.awk writes those files.
 
+## A forecast that comes every few hours
+
+Type it in as it comes, and give `--forecast-step`. With a step of 3, rows for 9, 12, 15 and 18 give
+the weather from 09:00 until 21:00, just as if you'd copied each one out hour by hour. Nothing is
+blended. Rows may be closer together than the step, and each then holds until the next. So for a
+forecast that's hourly at first, then every 3 hours and then every 6, give a step of 6.
+
+No row holds for more than one step. If the next is further off, as after a skipped row or overnight,
+the rest of the gap has no forecast. Nor have the hours that a row with an empty cell holds for, so
+such a row can mark a gap that's shorter than the step.
+
 ## One start in full
 
     tmp/burnplan example/units.csv example/forecast.csv example/places.csv --start "2027-04-10 10:00"
 
-Any minute will do, in an hour that the forecast has a row for. `--earliest`, `--latest` and
+Any minute will do, in an hour that a row of the forecast holds for. `--earliest`, `--latest` and
 `--interval` don't affect the sheet, and the other options do.
 
     Units:  2, making 875,253 g of smoke in 90 puffs

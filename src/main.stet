@@ -28,6 +28,7 @@ data Options {
   shift_step: winds.Step = 1,            // degrees between tested winds
   average: averages.Span = 15,           // minutes that smoke is averaged over
   follow: simulation.Follow = 120,       // fewest minutes to follow smoke after the fire is out
+  forecast_step: forecast.Step = 1,      // hours between the forecast's rows
   start: Text?,                          // show this start in full, as in "2027-04-10 10:00"
   notice: places.Limit?,                 // µg/m³ to list with --start, 10 by default
 }
@@ -84,12 +85,12 @@ fn run(options: Options) -> Text {
   }
 
   burn = load(options.units, text => units.read(text))
-  hours = load(options.forecast, text => forecast.read(text))
+  rows = load(options.forecast, text => forecast.read(text))
   nearby = load(options.places, text => places.read(text))
 
   scenario = Scenario {
     site: Site.new(burn, nearby, winds.shifts(options.shift, options.shift_step)),
-    forecast: hours,
+    forecast: rows.held_for(options.forecast_step),
     average_minutes: options.average,
     follow_minutes: options.follow,
   }
