@@ -1,4 +1,5 @@
 // These tests run the real main on a simulated machine.
+import sim
 import server/scenarios { CommandResult, run_command, write_file }
 
 const units_csv: [u8] = embed "../example/units.csv"
@@ -1068,5 +1069,33 @@ test "no start is rated on the weather of a row that was skipped" with scenarios
     expect printed.contains("Sat 2027-04-10 14:00  Sat 2027-04-10 15:00")
     expect run_with("--forecast-step 3 --start '2027-04-10 15:00'")
       == refusal("--start 2027-04-10 15:00 isn't in the forecast's hours")
+  })
+}
+
+test "a row at every step gives the report and the sheets of its hourly copy" (
+  step: forecast.Step,
+  first_hour: time.Hour,
+  minute: u16,
+) with scenarios {
+  weathers = List.filled_by(1 + Sim.below(4), _ => {
+    lid = sim.one_of(["3000", "600", "1500", "4200", ""])
+    "{Sim.below(361)},{20 - Sim.below(21)},{sim.one_of(["C", "A", "F"])},{lid}"
+  })
+
+  rows = List.filled_by(weathers.size, i => {
+    hour = first_hour + i * step
+    "2027-04-{10 + hour / 24},{hour % 24},{weathers[i]}"
+  })
+
+  // The sheet's start may be up to an hour past the forecast's end.
+  begins = clock.at(time.Date { year: 2027, month: 4, day: 10 }, first_hour)
+  start = clock.text(begins + Int(minute) * 7 % ((rows.size * step + 1) * 60))
+  commands = ["--shift 0 --interval 170", "--shift 0 --start '{start["Sat ".size..]}'"]
+  with_example(() => {
+    write_strip_and_homes()
+    write_forecast(first_hour, weathers.map(weather => (Int(step), weather[..])))
+    copied = commands.map(options => run_with(options))
+    write_rows(rows.reversed())
+    expect commands.map(options => run_with("{options} --forecast-step {step}")) == copied
   })
 }

@@ -16,3 +16,12 @@ awk -v seed=1 -f "$(dirname "$0")/week.awk"
 
 "$PROGRAM" units.csv forecast.csv places.csv --start '2027-04-08 19:07' > sheet
 [ "$(cksum < sheet)" = '3530748102 103535' ] || { head -30 sheet; exit 1; }
+
+# With a row only every six hours, the week gives what it does when each row is copied out.
+awk -F, 'NR == 1 || $2 % 6 == 0' forecast.csv > stepped.csv
+awk -F, -v OFS=, 'NR == 1 { print; next } { for (i = 0; i < 6; i++) { print; $2++ } }' \
+  stepped.csv > copied.csv
+for option in --interval=60 '--start=2027-04-08 19:07'; do
+  "$PROGRAM" units.csv stepped.csv places.csv "$option" --shift-step 5 --forecast-step 6 > held
+  "$PROGRAM" units.csv copied.csv places.csv "$option" --shift-step 5 | cmp - held
+done
