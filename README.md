@@ -253,10 +253,10 @@ place, which is only tested.
   point's position is worked out rightly in each wind, that the quarter hours cover all the time
   that's followed, that no bound is below the smoke, that an exact sum and its average are the plain
   simulation's, and that each rating gets back to its own start from the cores that share the work.
-  - The two are compared to the nanogram on small generated burns. test/compare.stet does the same
-    for burns of a real size, with limits that bring many places near a tie, and slow/compare.sh for
-    many more. test/week.sh checks a whole week's report against the plain simulation's, by its
-    checksum.
+  - The two are compared to the nanogram on small generated burns. test/compare.stet and
+    test/compare_rest.stet do the same on every change for 80 burns of a real size, with limits that
+    bring many places near a tie, and slow/compare.sh for many more. test/week.sh checks a whole
+    week's report against the plain simulation's, by its checksum.
   - Each wind in turn, of up to 359, and each of 123 places is made the one that limits a start.
   - On short and long burns, the bounds at every point in every wind are compared with the exact
     smoke there, with nothing allowed for rounding.

@@ -2,8 +2,9 @@
 // units that each smoke for up to 5 hours, in weather with calms, turns and gaps. It does the same
 // for a sheet's smoky minutes, and for each place's own readings.
 //
-// The gate's build isn't optimized. After a change to the search, try many more with
-// slow/compare.sh, which gives this a first seed and a count.
+// The gate runs 80 burns. Its build isn't optimized, so to keep each script under a minute, this
+// has the first half and compare_rest.stet has the others. After a change to the search, try many
+// more with slow/compare.sh, which gives this a first seed and a count.
 import parallel
 import random { Rng }
 import /src/following { Following }
@@ -18,7 +19,8 @@ import /src/survey
 import /src/units { Hundredths, Unit }
 import /src/winds
 
-const usual_count = 50
+pub const gate_count = 80
+pub const first_part = gate_count / 2
 const forecast_hours = 20
 
 fn one_of<T: Copy>(edit rng: Rng, items: [T]) -> T { rng.choice(items) else panic("there's one") }
@@ -188,9 +190,8 @@ fn compare(seed: Int) -> Tally {
   Tally { rated, unrated: starts.size - rated, differences }
 }
 
-fn main() -> u8 {
-  numbers = Env.args().map(arg => arg.to_int() else panic("that's not a number"))
-  (first, count) = (numbers.get(0) else 0, numbers.get(1) else usual_count)
+// Compares `count` burns, from the seed `first` on, and returns the exit code.
+pub fn run(first: Int, count: Int) -> u8 {
   tallies = parallel.filled_by(count, i => compare(first + i))
   differences = tallies.flat_map(tally => tally.differences)
   for line in differences.first_items(20) { Console.print(line) }
@@ -199,4 +200,9 @@ fn main() -> u8 {
   (rated, unrated) = (tallies.sum(tally => tally.rated), tallies.sum(tally => tally.unrated))
   Console.print("{rated} rated, {unrated} not rated, {differences.size} differences")
   if differences.is_empty() and min(rated, unrated) * 10 >= rated + unrated { 0 } else { 1 }
+}
+
+fn main() -> u8 {
+  numbers = Env.args().map(arg => arg.to_int() else panic("that's not a number"))
+  run(numbers.get(0) else 0, numbers.get(1) else first_part)
 }
