@@ -186,7 +186,10 @@ place, which is only tested.
   in exactly one clump, and a start takes just its own puffs from a clump, and just its own minutes
   from the table of fresh puffs. That those steps are put together rightly, and the adding up, are
   only tested.
-- The starts that are tried are all of the schedule's in the hours that the forecast lists, and no
+- The ranking and the sheet use the forecast that was read, with its rows held for your step. Each
+  row holds, unchanged, until the next or for one step, whichever is sooner, and no other hour has a
+  row. So no weather is carried a whole step or more past its row, and a step of 1 changes no hour.
+- The starts that are tried are all of the schedule's in the hours that a row holds for, and no
   others. Each is either ranked or set apart as not rated, once.
 - The winds include the forecast's own, each step either way, and both of the widest shifts. They're
   listed smaller shift first, and then counterclockwise first.
@@ -267,6 +270,8 @@ place, which is only tested.
   road's spells and stretches, in two cases where the smoke comes back.
 - That a sheet agrees with the ranking. Both call the same search and word its answer by the same
   code, and their printed rows are compared, with all units and without each.
+- That a forecast with a row at every step prints just what its hourly copy does. The reports and
+  sheets are compared on generated forecasts, and by test/week.sh on a whole week.
 - The peaks themselves: the puffs' drift and spread, turning the wind, the SIMD sum and the
   averages. They're compared with an independent model at homes and along roads, to 0.02%, and a
   steady burn is compared with the textbook's Gaussian plume, to 2%. The model samples a puff at the

@@ -66,9 +66,35 @@ pub fn read(text: Str) -> Forecast {
 // Copies each row out hour by hour, up to the next row. None holds for more than a step, since a
 // skipped row or a missing night would then get weather that nobody forecast.
 pub fn Forecast.held_for(self, step: Step) -> Forecast {
+  claim every row, _ in @hours { @is_copied(row, step, row + step * 60, result.hours) }
+  claim every hour, _ in result.hours {
+    any row, _ in @hours { @holds(row, hour, step) }
+  }
+
+  // No weather is made up: each hour's was forecast for less than a step before it.
+  claim every hour, held in result.hours {
+    any row, weather in @hours { row <= hour < row + step * 60 and identical(held, weather) }
+  }
+
+  // Without the option, the forecast is just the file's.
+  claim if step == 1 {
+    every hour: Int { identical(result.hours.get(hour), @hours.get(hour)) }
+  }
+
   var hours = Map<OnTheHour, Weather?>()
   for row, weather in @hours {
+    invariant every done, _ in @hours {
+      if not _rest.has(done) { @is_copied(done, step, done + step * 60, hours) }
+    }
+
+    spec before = hours
     for later in 0..step {
+      invariant @is_copied(row, step, row + later * 60, hours)
+      invariant every other, _ in @hours { not (row < other < row + later * 60) }
+      invariant every hour: Int {
+        @holds(row, hour, step) or identical(hours.get(hour), before.get(hour))
+      }
+
       hour = row + later * 60
       if later > 0 and @hours.has(hour) { break }
       hours[hour] = weather
@@ -107,6 +133,26 @@ pub fn Forecast.first_gap(self, from: Minute, end: Minute) -> Minute? {
   }
 
   none
+}
+
+// Is this an hour within a step from the row's, with no other row since?
+spec fn Forecast.holds(self, row: Int, hour: Int, step: Int) -> Bool {
+  hour % 60 == 0
+    and row <= hour < row + step * 60
+    and every other, _ in @hours { not (row < other <= hour) }
+}
+
+// Does `copied` have this row's weather in each hour before `end` that the row holds for?
+spec fn Forecast.is_copied(
+  self,
+  row: Int,
+  step: Int,
+  end: Int,
+  copied: Map<OnTheHour, Weather?>,
+) -> Bool {
+  every hour in row..end {
+    if @holds(row, hour, step) { identical(copied.get(hour), @hours.get(row)) }
+  }
 }
 
 pub spec fn Forecast.lists(self, minute: Int) -> Bool { @hours.has(minute.floor_div(60) * 60) }

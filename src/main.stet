@@ -84,6 +84,19 @@ fn run(options: Options) -> Text {
       and any units.read(_) returned burn { scenario.site.has_all_points(burn) }
   }
 
+  // Both have the forecast that was read, with its rows held for the user's own step.
+  claim before plan.make(scenario, _) {
+    any forecast.read(_) returned given {
+      identical(scenario.forecast, given.held_for(options.forecast_step))
+    }
+  }
+
+  claim before briefing.make(scenario, _, _) {
+    any forecast.read(_) returned given {
+      identical(scenario.forecast, given.held_for(options.forecast_step))
+    }
+  }
+
   burn = load(options.units, text => units.read(text))
   rows = load(options.forecast, text => forecast.read(text))
   nearby = load(options.places, text => places.read(text))
