@@ -175,59 +175,58 @@ smoky place by itself. `survey` finds the smoky minutes with the same tree, boun
 
 ## What's proved, and what's tested
 
-The proofs cover every input on which the code returns. None of them says how much smoke is at a
-place, which is only tested.
+The proofs cover every input on which the code returns. They show that nothing is passed over, and
+that the verdicts and their order follow from the smoke that was found. **How much smoke is at a
+place is only tested, so it isn't proved that a favorable start is within your limits.** Reading the
+files and printing the answers are only tested too, and that includes choosing each day's best start.
 
 **Proved of the command:**
 
 - A unit's smoke is its fuel estimate's, rounded up to a whole gram. Its puffs add up to exactly
   that, and differ by at most a gram.
-- The search has each of those puffs, in its own minute and with its own grams. An older puff is put
-  in exactly one clump, and a start takes just its own puffs from a clump, and just its own minutes
-  from the table of fresh puffs. That those steps are put together rightly, and the adding up, are
-  only tested.
-- The ranking and the sheet use the forecast that was read, with its rows held for your step. Each
-  row holds, unchanged, until the next or for one step, whichever is sooner, and no other hour has a
-  row. So no weather is carried a whole step or more past its row, and a step of 1 changes no hour.
-- The starts that are tried are all of the schedule's in the hours that a row holds for, and no
-  others. Each is either ranked or set apart as not rated, once.
-- The winds include the forecast's own, each step either way, and both of the widest shifts. They're
-  listed smaller shift first, and then counterclockwise first.
+- The search is given each of those puffs, in its own minute and with its own grams. Where starts
+  share work, each step that divides the puffs gives a start just its own. That those steps fit
+  together is only tested.
+- The ranking and the sheet use the forecast that was read. Each row holds, unchanged, until the next
+  or for one `--forecast-step`, whichever is sooner, and no other hour is given any weather. A step of
+  1 changes nothing.
+- Every start that you asked for is tried if a row holds for its hour, and no others are. Each is
+  either ranked or set apart as not rated, once.
+- The winds include the forecast's own, each `--shift-step` either way, and both of the widest
+  shifts. Smaller shifts come first, and counterclockwise before clockwise.
 - A start is rated only if there's a forecast for the whole burn, the `--follow` time after it, and
-  every further minute that its smoke was followed. Any other start is given with the first missing
-  hour from its own on. That a start is rated whenever it can be is only tested.
-- A rated start's smoke is followed until a day after the fire, unless a missing hour comes first,
-  and then right up to that hour.
-- The following stops only when every puff of every unit has been found to be past the places. Where
-  a puff is, how wide it is, and how far off the places are, is only tested.
-- Every unit and place that was read is in the plan. Each place is given all the points that are
-  laid out for it, and a road has one at each end.
-- The search is given every one of those points in every wind. Each is under the root of the tree.
-  It's inside the box of every group above it, so long as no position is a NaN, and no such group
-  counts on a higher limit than its own.
-- The search passes over none of them. When it rates a start, each point in each wind has, for each
-  quarter hour of the search's smoke, either a bound or an exact highest average that's no larger a
-  share of the limit than the rating's. So a favorable start has every place within its limit in
-  every tested wind, **if the bounds are true and the sums are right,** which is only tested.
-- A rated start names one of the places, with that place's own limit, and one of the winds. Its
-  verdict is favorable exactly when the smoke that was found there is within that limit. It then has
-  no star exactly when there's a forecast from the start until 24 hours after every unit is out.
-- Of two exact readings, the search keeps the one with the larger share, and breaks a tie by wind
-  and then by place. Its queue drops a lead only if no smoke within that lead's bound could displace
-  the reading that's kept. That a lead has the right place in a tie is only tested.
+  every further minute that its smoke is followed. Any other start is given with its first missing
+  hour. That a start is rated whenever it can be is only tested.
+- The time for which a rated start's smoke is to be followed lasts until a day after the fire, or
+  right up to a missing hour if that comes first. It ends only when every puff has been found to be
+  past the places. Where the puffs are, and that the smoke is added up for all of that time, are only
+  tested.
+- Every unit and place that was read is in the plan. A road is read at both ends, and at every point
+  that's laid out between them.
+- The search is given every one of those points in every wind, and passes over none. It either adds
+  up a point's smoke or rules the point out by an upper bound, and neither comes to a larger share of
+  the limit than the start's rating. That the bounds are true is only tested.
+- Points that are ruled out together are all inside the box that was checked, so long as their
+  positions are valid numbers. The box's limit is no higher than any of theirs.
+- A rated start names one of the places, with that place's own limit, and one of the winds. It's
+  favorable exactly when the smoke that was found there is within that limit. It then has no star
+  exactly when there's a forecast from the start until 24 hours after every unit is out.
+- Of two readings, the search keeps the one with the larger share of its limit, and a tie goes by
+  wind and then by place. That a point which was ruled out by a bound couldn't have won a tie is only
+  tested.
 - The ranking is in order of the share of the limit, and tied starts are in order of time.
 
 **Proved of a sheet:**
 
 - It's worked out for the start and the options that were given, with every unit and place. It's
   rated only if there's a forecast for all the time that its smoke is followed, as in the ranking.
-- In each quarter hour that's surveyed, every minute of every point in every wind is either marked
-  as smoky, or was found to be within the level by a bound or an exact sum. That the levels, the
-  bounds and the sums are right, and that the quarters are put together rightly, is only tested.
-- Each smoky minute that the survey reports is in one of that place's spells, and its point is
-  between that spell's two sign points. Turning those into miles is only tested.
+- In each quarter hour that's looked at, every minute at every point in every wind is either marked
+  as smoky or cleared, by a bound or a sum. That it's held to the right level, and that the quarters
+  join up to cover the whole time, are only tested.
+- Each smoky minute that's found is in one of that place's spells, and on a road it's between the
+  two points that are chosen for signs. Turning those into miles is only tested.
 - The spells that are found at a place begin and end with a smoky minute, have no 60 clear minutes
-  in a row, and are at least 60 minutes apart. Their sign points are one beyond the outermost smoky
+  in a row, and are at least 60 minutes apart. The signs are one point beyond the outermost smoky
   ones, or at the road's ends. That the sheet has just those spells, and none wider, is only tested.
 - Its spells are in order of their beginning, and then of the places.
 - The places that are listed are just those with a spell. Each has its own limit and a tested wind.
