@@ -1,5 +1,71 @@
 # Reviews
 
+## 2027-01-09, a second review, at da6714f
+
+**Two bugs were found,** and one more gap is listed for the owner.
+
+### What was tried
+- Rule 4, against a model written for this review that can release up to 60 puffs a minute. With one
+  a minute, it gives the command's readings in bug 1's cases.
+- Whole reports against the plain simulation's, in 1,675 runs with 33,636 rated starts. They had up to
+  40 units, units miles apart, 3,000 places, places 200 miles off and six days of forecast. Nothing
+  differed.
+- About 100 ways of writing a number, a date, a time or a quote, with each mistake's line.
+- Other shapes of large run: a year's forecast (2 s), far places, 256 units (6 s, or 24 s for a
+  sheet), and lists of places that are all in one town, which found bug 2.
+
+### Bugs
+1. **When the wind turns, smoke slips past a home between two minutes, and the start is `favorable`.**
+   Take the unit `U,39.1,-96.6,12,3,90,10,0,0,0,60` and the place `Home,35,39.0964,-96.5977,,`. That's
+   two sides from the middle, so it isn't listed as close. From 2027-04-10 12:00, give one hour of
+   `270,15,D,3000` and 29 of `315,15,D,3000`. Run it with `--start "2027-04-10 12:00"`.
+   - **The right answer** is over the limit, at about 58 µg/m³, with a minute at about 500. NOTES.md
+     says that a unit smokes evenly, and rule 4 that no smoke slips past "between two minutes".
+     Neither of that rule's limits applies. The same grams in 4, 16 and 60 puffs a minute give 35, 54
+     and 58. Closer samples of one puff a minute change nothing, so this isn't the last review's gap 4.
+   - **The program** says `favorable` at 0.1, with no star, and "No place has a minute of smoke above
+     10 µg/m³ or its limit". That also breaks rule 7. It ranks the start first.
+   - That fire ends just as the wind turns, as an hour's burn from the hour does. It also happens in
+     the middle of a fire. Burn for 90 minutes, with `270,20,D,3000` and then `30,20,D,3000`, and put
+     the home at `39.097,-96.5986`. The program says `favorable` at 17.7, and the right answer is 42.7.
+   - In 1,000 made-up burns with turns of up to 30° an hour, 31,064 nearby homes were within a limit
+     of 35 with one puff a minute. With eight a minute, 43 of those were over it, some 0.9 miles off.
+2. **If the places are all in one town, a run takes gigabytes, and a large town runs out of memory.**
+   Take the units and forecast of `awk -v seed=1 -f test/week.awk`, with these 2,025 homes, 6 miles off:
+
+       awk -v n=45 'BEGIN { print "name,limit_ug_m3,latitude,longitude,end_latitude,end_longitude"
+         for (i = 0; i < n * n; i++)
+           printf "Home %d,35,%.4f,%.4f,,\n", i, 39.13 + int(i / n) * 0.0004, -96.5 + i % n * 0.0005 }'
+
+   - **The right answer** is a sheet in "a few seconds at most", as its ticket asks for 8 units and
+     2,000 homes, and in something like README.md's 50 MB. README.md warns that near ties are slow,
+     but not that they take memory. The plain simulation ranks this week in 81 MB, or 308 MB with
+     `n=100`.
+   - **The program** took this much on four cores, with every other option at its default. The
+     rankings that were compared were right.
+
+     | Homes | The ranking | `--start "2027-04-05 10:00"` |
+     |-|-|-|
+     | 2,025 (`n=45`) | 11 s, 0.9 GB | 11 s, 3.1 GB |
+     | 10,000 (`n=100`) | 54 s, 3.8 GB | stopped by the reviewer at 11 GB, after 33 s |
+     | 19,600 (`n=140`) | 104 s, 7.6 GB | not tried |
+
+   - With 50,000 homes scattered around one town and `--interval 15`, it was killed at 24 GB, and
+     printed nothing. It depends on the weather: three other seeds ranked the 2,025 homes in 1 to 3 s
+     and 0.5 GB. With the example's five places added, the first sheet takes 0.1 s and 24 MB.
+
+### For the owner to decide
+1. **Two ditto marks drop a place without warning.** Take the example's units and forecast,
+   `--start "2027-04-10 09:00"`, and a road in three stretches:
+
+       Highway,250,39.040,-96.700,39.060,-96.700
+       ",250,39.060,-96.565,39.150,-96.560
+       ",250,39.150,-96.700,39.170,-96.700
+
+   It's `favorable*`, and "none is reached". With the names written out, it's at 213.1% of the limit.
+   This is valid CSV, in which the second stretch is part of the third's name, and the only sign is
+   "Places: 2". Should a name with a line break be refused?
+
 ## 2027-01-09, at 6a2f104
 
 **No bug was found.** Five gaps are listed below for the owner.
