@@ -1,12 +1,5 @@
 # Notes
 
-## Open questions
-- With `--forecast-step`, what if two rows are further apart than the step? The ticket says that a
-  row holds until the next one. But then a skipped row, or the night in a daytime forecast, would get
-  weather that nobody forecast, and a start could be called favorable on it, against rule 3. So a
-  row holds for one step at most, and the rest of the gap has no forecast. If your rows go from
-  every 3 hours to every 6, give a step of 6. Is that what you want?
-
 ## Rules that must always hold
 1. All of a unit's smoke is counted. Its whole grams are divided exactly among its puffs.
 2. A start is listed as favorable only if every place is within its limit in every tested wind. With
