@@ -1099,3 +1099,38 @@ test "a row at every step gives the report and the sheets of its hourly copy" (
     expect commands.map(options => run_with("{options} --forecast-step {step}")) == copied
   })
 }
+
+fn line_break_in(file: Str, line: Int) -> CommandResult {
+  hint = "a quote opens a cell, so it can't be a ditto mark"
+  refusal("{file}: a cell has a line break in it, on line {line} ({hint})")
+}
+
+test "ditto marks don't lose a stretch of road" with scenarios {
+  with_example(() => {
+    write_units(["North pasture,39.104,-96.6,40,2.5,90,8,60,1000,0,60"])
+    write_forecast(10, [(5, "300,7,C,1800")])
+    write_places([
+      "Highway,250,39.040,-96.700,39.060,-96.700",
+      `",250,39.060,-96.565,39.150,-96.560`,
+      `",250,39.150,-96.700,39.170,-96.700`,
+    ])
+    expect run_with("") == line_break_in("places", 3)
+  })
+}
+
+test "ditto marks in a column of remarks don't lose a unit" with scenarios {
+  with_example(() => {
+    rows = [
+      units_csv.utf8_lossy().lines()[0] + ",owner",
+      "Ditch,39.1,-96.6,2,0.5,90,8,0,0,0,10,Olsen",
+      "Draw,39.106,-96.6,8,3,85,8,0,0,10,20,Olsen",
+      `Creek strip,39.098,-96.596,12,3,85,8,60,600,30,30,"`,
+      `North pasture,39.104,-96.6,40,2.5,90,8,60,1000,45,60,"`,
+    ]
+
+    write_file("units", rows.join("\n"))
+    write_forecast(10, [(5, "300,7,C,1800")])
+    write_places(["Care home,35,39.082,-96.52,,"])
+    expect run_with("") == line_break_in("units", 4)
+  })
+}
