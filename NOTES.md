@@ -11,7 +11,8 @@
    one side of a unit's square from its middle, so the report lists each such place.
 5. A start is never ranked above one that's further within the limits, and the place that's named
    beside it is the one that's nearest to its limit, or furthest over.
-6. A mistake in my files is reported with its file and line, and is never guessed at.
+6. A mistake in my files is reported with its file and line, and is never guessed at. No row is lost
+   without a word.
 7. While a start's smoke is followed, no place is above its level, in any minute or tested wind,
    outside the spells and stretches on its sheet. Rule 4's two limits apply here too.
 8. The sheet and the ranking never disagree about a start's verdict, reading or limiting place.

@@ -127,7 +127,9 @@ thin smoke lingers over every place.
 
 ## The files
 
-They're CSV, with every column below. Copy the ones in example/, whose numbers are made up.
+They're CSV, with every column below. Copy the ones in example/, whose numbers are made up. Each row
+has to be on one line, so a line break is refused in any cell, even in a column of your own. That
+rules out `"` as a ditto mark. A quoted cell may have commas and doubled quotes.
 
 | Units | |
 |-|-|

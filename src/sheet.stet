@@ -18,13 +18,16 @@ pub fn text_of(bytes: [u8]) -> Str {
 }
 
 // Passes each row to `handle`, with its line number. There has to be at least one. Every column is
-// required, even if its cells may be empty, so that a misspelled heading can't go unnoticed.
+// required, even if its cells may be empty, so that a misspelled heading can't go unnoticed. A row
+// has to be on one line, so that none can vanish into another's quotes.
 pub fn each_row<T: csv.Csv + Owned>(text: Str, handle: fn(T, Int) fails Mistake) {
   options = csv.RecordOptions { trim_cells: true }
-  var reader = csv.named_reader(text, ',') catch e { fail Mistake { message: "{e}" } }
+  var reader = csv.named_reader(text, ',') catch e { fail malformed(text, e) }
   heading_line = reader.line
+  refuse_line_breaks(reader.names, heading_line)
   var is_empty = true
-  while (reader.next() catch e { fail Mistake { message: "{e}" } }) {
+  while (reader.next() catch e { fail malformed(text, e) }) {
+    refuse_line_breaks(reader.row, reader.line)
     row = reader.decode<T>(options) catch e {
       // A missing column comes to light at the first row, but it's the heading's mistake.
       line = if reader.names.has(e.column) { e.line } else { heading_line }
@@ -36,4 +39,20 @@ pub fn each_row<T: csv.Csv + Owned>(text: Str, handle: fn(T, Int) fails Mistake)
   }
 
   if is_empty { fail Mistake { message: "there are no rows" } }
+}
+
+fn refuse_line_breaks(cells: [Text], line: Int) {
+  if cells.any(cell => cell.has('\n') or cell.has('\r')) { fail line_break_at(line) }
+}
+
+fn line_break_at(line: Int) -> Mistake {
+  hint = "a quote opens a cell, so it can't be a ditto mark"
+  Mistake { message: "a cell has a line break in it, on line {line} ({hint})" }
+}
+
+// If an earlier line left a quote open, that's the mistake, and the reader only tripped further on.
+fn malformed(text: Str, error: csv.ParseError) -> Mistake {
+  earlier = text.split('\n').list().first_items(error.line - 1)
+  if earlier.find_where(line => line.count(`"`) % 2 == 1) is some(i) { return line_break_at(i + 1) }
+  Mistake { message: "{error}" }
 }
