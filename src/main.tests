@@ -1134,3 +1134,44 @@ test "ditto marks in a column of remarks don't lose a unit" with scenarios {
     expect run_with("") == line_break_in("units", 4)
   })
 }
+
+test "a home that's just over one side from a unit's middle is close to it" with scenarios {
+  with_example(() => {
+    write_units(["Section,39.1,-96.6,640,4,90,15,0,1000,0,30"])
+    write_forecast(12, [(5, "270,8,A,2000")])
+    write_places([
+      "Olsen home,90,39.11823,-96.6,,",
+      `"Lee, ""Doc""",35,39.11795,-96.6,,`,
+      "Novak home,29,39.0853,-96.6,,",
+    ])
+    expected = """
+      Units:  1, making 31,352,305 g of smoke in 30 puffs
+      Places: 3, up to 1.3 miles from a unit
+      Winds:  41, as forecast and shifted up to 20° either way
+      Smoke:  the highest 15-minute average, in µg/m³
+      Starts: 1 favorable, 0 over a limit, 0 not rated
+
+      Best start each day
+      Rank  Start                 Verdict     Of limit  Smoke  Limit  Limiting place  Wind
+         1  Sat 2027-04-10 12:00  favorable*     99.4%   28.9     29  Novak home      20° clockwise
+
+      Close to a unit, so the reading is rough
+      Place       Unit
+      Lee, "Doc"  Section
+      Novak home  Section
+
+      All rated starts, best first
+      Rank  Start                 Verdict     Of limit  Smoke  Limit  Limiting place  Wind
+         1  Sat 2027-04-10 12:00  favorable*     99.4%   28.9     29  Novak home      20° clockwise
+
+      * Followed for less than a day after the fire, so smoke could still come back
+      Start                 No forecast for
+      Sat 2027-04-10 12:00  Sat 2027-04-10 17:00
+
+      This is a planning estimate for the burn leader. Check the weather on the day.
+
+      """
+
+    expect run_with("--earliest 12:00 --latest 12:00") == CommandResult { stdout: expected }
+  })
+}
