@@ -43,34 +43,65 @@ fn locate(unit: Unit, place: Position) -> (F64, F64) {
 
 fn first_width(unit: Unit) -> F64 { (F64(unit.acres.units) * 40.468_564_224).sqrt() / 4.3 }
 
+fn grams_of(unit: Unit) -> F64 {
+  tons = F64(unit.acres.units * unit.fuel_tons_per_acre.units * unit.percent_burned) / 1e6
+  tons * 9.071_847_4 * F64(unit.smoke_grams_per_kg.units)
+}
+
+// The smoke that left a unit at one moment.
+pub data Wisp {
+  x: F64 = 0.0,
+  y: F64 = 0.0,
+  path: F64 = 0.0,
+  wider: F64 = 0.0,
+  deeper: F64 = 0.0,
+  lid: F64 = 0.0,
+}
+
+fn stretch_of(wind: Weather) -> F64 { max(wind.wind_mph * 26.8224, 60.0) }
+
+pub fn Wisp.after(self, wind: Weather, minutes: F64) -> Wisp {
+  (way, path) = (wind.wind_mph * 26.8224 * minutes, @path + stretch_of(wind) * minutes)
+  ((y0, z0), (y1, z1)) = (briggs(wind.stability, @path), briggs(wind.stability, path))
+  Wisp {
+    x: @x - way * wind.wind_from_degrees.to_radians().sin(),
+    y: @y - way * wind.wind_from_degrees.to_radians().cos(),
+    path,
+    wider: @wider + y1 - y0,
+    deeper: @deeper + z1 - z0,
+    lid: max(@lid, wind.mixing_height_feet * 0.3048),
+  }
+}
+
+pub fn Wisp.width(self, unit: Unit) -> F64 { first_width(unit).hypot(@wider) }
+
+// Returns the micrograms per cubic meter that each of its grams adds at a place.
+fn Wisp.dose(self, unit: Unit, place: (F64, F64)) -> F64 {
+  (sigma_y, sigma_z, lofted) = (@width(unit), @deeper.hypot(5.0), F64(unit.percent_lofted) / 100.0)
+  high = with_reflections(F64(unit.plume_rise_feet) * 0.3048, sigma_z, @lid)
+  upward = lofted * high + (1.0 - lofted) * with_reflections(0.0, sigma_z, @lid)
+  1e6 * normal(@x - place.0, sigma_y) * normal(@y - place.1, sigma_y) * upward
+}
+
+// Returns its average dose over some minutes, from this many evenly spaced looks.
+fn Wisp.dose_over(self, unit: Unit, place: (F64, F64), wind: Weather, minutes: F64, looks: F64) -> F64 {
+  var total = 0.0, look = 0.5
+  while look < looks {
+    total += @after(wind, minutes * look / looks).dose(unit, place)
+    look += 1.0
+  }
+
+  total / looks
+}
+
 // Adds one puff's micrograms per cubic meter to each minute of `smoke`.
 fn add_puff(unit: Unit, grams: Int, place: Position, winds: [Weather], edit smoke: [F64]) {
-  lofted = F64(unit.percent_lofted) / 100.0
-  (place_x, place_y) = locate(unit, place)
-  var x = 0.0, y = 0.0, path = 0.0, wider = 0.0, deeper = 0.0, lid = 0.0
+  at = locate(unit, place)
+  var puff = Wisp {}
   for minute, wind in winds {
-    speed = wind.wind_mph * 26.8224
-    dx = -speed * wind.wind_from_degrees.to_radians().sin()
-    dy = -speed * wind.wind_from_degrees.to_radians().cos()
-    stretch = max(speed, 60.0)
-    lid = max(lid, wind.mixing_height_feet * 0.3048)
-    (y0, z0) = briggs(wind.stability, path)
-    steps = (stretch / first_width(unit).hypot(wider)).ceil()
-    var part = 0.5 / steps
-    while part < 1.0 {
-      (y1, z1) = briggs(wind.stability, path + stretch * part)
-      sigma_y = first_width(unit).hypot(wider + y1 - y0)
-      sigma_z = (deeper + z1 - z0).hypot(5.0)
-      across = normal(x + dx * part - place_x, sigma_y) * normal(y + dy * part - place_y, sigma_y)
-      high = with_reflections(F64(unit.plume_rise_feet) * 0.3048, sigma_z, lid)
-      upward = lofted * high + (1.0 - lofted) * with_reflections(0.0, sigma_z, lid)
-      smoke[minute] += F64(grams) * 1e6 * across * upward / steps
-      part += 1.0 / steps
-    }
-
-    (y2, z2) = briggs(wind.stability, path + stretch)
-    (x, y, path) = (x + dx, y + dy, path + stretch)
-    (wider, deeper) = (wider + y2 - y0, deeper + z2 - z0)
+    looks = (stretch_of(wind) / puff.width(unit)).ceil()
+    smoke[minute] += F64(grams) * puff.dose_over(unit, at, wind, 1.0, looks)
+    puff = puff.after(wind, 1.0)
   }
 }
 
@@ -83,9 +114,7 @@ pub fn smoke_at(units: [Unit], place: Position, by_minute: [Weather], shift: Int
 
   var smoke = List.filled(winds.size, 0.0)
   for unit in units {
-    tons = F64(unit.acres.units * unit.fuel_tons_per_acre.units * unit.percent_burned) / 1e6
-    var left = (tons * 9.071_847_4 * F64(unit.smoke_grams_per_kg.units)).ceil().to_int()
-      else panic("a unit's grams fit")
+    var left = grams_of(unit).ceil().to_int() else panic("a unit's grams fit")
     for puff in 0..unit.burn_minutes {
       grams = left.ceil_div(unit.burn_minutes - puff)
       left -= grams
@@ -99,7 +128,10 @@ pub fn smoke_at(units: [Unit], place: Position, by_minute: [Weather], shift: Int
 
 // Returns the highest average of those.
 pub fn peak(units: [Unit], place: Position, by_minute: [Weather], shift: Int, span: Int) -> F64 {
-  smoke = smoke_at(units, place, by_minute, shift)
+  highest_average(smoke_at(units, place, by_minute, shift), span)
+}
+
+pub fn highest_average(smoke: [F64], span: Int) -> F64 {
   var highest = 0.0
   for end in 1..=smoke.size {
     var total = 0.0
@@ -154,4 +186,44 @@ pub fn followed(
 
     if is_done { return winds }
   }
+}
+
+// Returns the smoke that left at one moment, as it is at a later one. The first of `hours` begins at
+// minute 0.
+pub fn wisp_at(hours: [Weather], left: F64, now: F64) -> Wisp {
+  var wisp = Wisp {}
+  for hour, wind in hours {
+    (from, to) = (max(left, F64(hour * 60)), min(now, F64(hour * 60 + 60)))
+    if from < to { wisp = wisp.after(wind, to - from) }
+  }
+
+  wisp
+}
+
+// Returns each minute's smoke at a place, from a unit that smokes evenly from the moment `lit`. It
+// knows nothing of puffs, and takes wisps and looks far closer together than they are wide.
+pub fn unbroken_smoke(unit: Unit, place: Position, hours: [Weather], lit: F64) -> List<F64> {
+  (at, per_minute) = (locate(unit, place), grams_of(unit) / F64(unit.burn_minutes))
+  var smoke = List.filled(hours.size * 60, 0.0)
+  for half in 0..2 * unit.burn_minutes {
+    first = lit + F64(half) / 2.0
+    length = stretch_of(hours[first.to_int_clamped() / 60]) / 2.0
+    for minute in first.to_int_clamped()..smoke.size {
+      (wind, begins, ends) = (hours[minute / 60], F64(minute), F64(minute + 1))
+      (oldest, width) = (wisp_at(hours, first, ends), wisp_at(hours, first + 0.5, begins).width(unit))
+      reach = 8.0 * oldest.width(unit) + length + stretch_of(wind)
+      if (oldest.x - at.0).hypot(oldest.y - at.1) > reach { continue }
+
+      count = (2.0 * length / width).ceil().to_int_clamped() + 2
+      for i in 0..count {
+        left = first + 0.5 * (F64(i) + 0.5) / F64(count)
+        (wisp, minutes) = (wisp_at(hours, left, begins), ends - max(left, begins))
+        looks = (2.0 * stretch_of(wind) / wisp.width(unit)).ceil() + 2.0
+        grams = per_minute * 0.5 / F64(count)
+        smoke[minute] += grams * minutes * wisp.dose_over(unit, at, wind, minutes, looks)
+      }
+    }
+  }
+
+  smoke
 }

@@ -272,3 +272,34 @@ test "smoke that spreads back in a long calm is counted" {
   scenario = quick_burn([home(-800, 0)], hours)
   expect Scenario { ..scenario, follow_minutes: each(0, 40, 600) }.first_peak(25) > 5000
 }
+
+type Hundredth = Int where 0 <= it <= 100
+
+// Smoke changes faster than it's sampled near a unit, and most of all beside a large one.
+test "a home that isn't listed as close reads what closer samples give" (
+  hour: AnyHour,
+  bearing: Degrees,
+  beyond: Hundredth,
+) {
+  section = Unit {
+    ..meadow(),
+    acres: 640,
+    fuel_tons_per_acre: 4,
+    smoke_grams_per_kg: 15,
+    burn_minutes: 30,
+  }
+
+  at = geo.Offset.toward(F64(bearing), section.side_meters() * (1.0 + F64(beyond) / 200.0))
+  place = home(at.east.to_int_clamped(), at.north.to_int_clamped())
+  hours = [Weather { ..hour.weather(), wind_mph: F64(hour.mph + 6), mixing_height_feet: 2000.0 }; 2]
+  scenario = Scenario {
+    site: Site.new([section], [place], [0]),
+    forecast: hourly(hours.map(weather => some(weather))),
+    average_minutes: 15,
+    follow_minutes: 0,
+  }
+
+  if not scenario.site.close_pairs().is_empty() { return }
+  expected = model.highest_average(model.unbroken_smoke(section, place.position, hours, 1.0), 15)
+  expect F64(scenario.first_peak(1)) / 1000.0 >= expected * 0.98 - 0.5
+}
