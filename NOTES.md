@@ -8,7 +8,7 @@
 4. No smoke slips past a place uncounted: not between two minutes, not between two points of a road,
    and not by arriving after the fire is out. There are two limits. A road can read about 3% low
    between its points. And the reading is rough, and can be far too low, at a place that's less than
-   one side of a unit's square from its middle, so the report lists each such place.
+   one and a quarter sides of a unit's square from its middle, so the report lists each such place.
 5. A start is never ranked above one that's further within the limits, and the place that's named
    beside it is the one that's nearest to its limit, or furthest over.
 6. A mistake in my files is reported with its file and line, and is never guessed at. No row is lost

@@ -36,12 +36,12 @@ back. The report lists each starred start with that hour, so you can fill it in 
 star doesn't change a rank. The example's forecast is for the daytime, so each favorable start has
 one.
 
-A place is **close to a unit** if it's less than one side of the unit's square from its middle,
-which is 402 meters for 40 acres. A road is close if any point at which it's read is. A puff's round
-shape is a rough guess there, and smoke changes faster than it's sampled: at the upwind edge of 160
-acres, a home read 145 µg/m³ where closer samples give 248. The report lists each such place with
-its unit, but that changes no verdict, so judge those places yourself. Anywhere along a road, the
-reading can be about 3% low.
+A place is **close to a unit** if it's less than one and a quarter sides of the unit's square from
+its middle, which is 503 meters for 40 acres. A road is close if any point at which it's read is. A
+puff's round shape is a rough guess there, and smoke changes faster than it's sampled: at the upwind
+edge of 160 acres, a home read 145 µg/m³ where closer samples give 248. The report lists each such
+place with its unit, but that changes no verdict, so judge those places yourself. Anywhere along a
+road, the reading can be about 3% low.
 
 | Option | Default | Meaning |
 |-|-|-|
@@ -282,6 +282,8 @@ files and printing the answers are only tested too, and that includes choosing e
   smoke gives at the ground. On generated burns, raising `--follow` never changes a reading.
 - The spacing of a road's points. The model finds no smoke between them that's 4% above the road's.
 - Which places are close to a unit. They're compared with measuring every point from every unit.
+  In a steady wind, homes that aren't close to 640 acres read at most 2% and 0.5 µg/m³ less than
+  closer samples give.
 - Reading the files, with each mistake's file and line, and laying out the report, with its list of
   starred starts, and the sheet.
 

@@ -348,6 +348,7 @@ test "each place that's close to a unit is listed with it" with scenarios {
 
       Close to a unit, so the reading is rough
       Place         Unit
+      Olsen home    Pasture
       County road   Pasture
       County road   Strip
       Alvarez home  Pasture

@@ -84,7 +84,14 @@ fn Wisp.dose(self, unit: Unit, place: (F64, F64)) -> F64 {
 }
 
 // Returns its average dose over some minutes, from this many evenly spaced looks.
-fn Wisp.dose_over(self, unit: Unit, place: (F64, F64), wind: Weather, minutes: F64, looks: F64) -> F64 {
+fn Wisp.dose_over(
+  self,
+  unit: Unit,
+  place: (F64, F64),
+  wind: Weather,
+  minutes: F64,
+  looks: F64,
+) -> F64 {
   var total = 0.0, look = 0.5
   while look < looks {
     total += @after(wind, minutes * look / looks).dose(unit, place)
@@ -188,8 +195,8 @@ pub fn followed(
   }
 }
 
-// Returns the smoke that left at one moment, as it is at a later one. The first of `hours` begins at
-// minute 0.
+// Returns the smoke that left at one moment, as it is at a later one. The first of `hours` begins
+// at minute 0.
 pub fn wisp_at(hours: [Weather], left: F64, now: F64) -> Wisp {
   var wisp = Wisp {}
   for hour, wind in hours {
@@ -210,7 +217,8 @@ pub fn unbroken_smoke(unit: Unit, place: Position, hours: [Weather], lit: F64) -
     length = stretch_of(hours[first.to_int_clamped() / 60]) / 2.0
     for minute in first.to_int_clamped()..smoke.size {
       (wind, begins, ends) = (hours[minute / 60], F64(minute), F64(minute + 1))
-      (oldest, width) = (wisp_at(hours, first, ends), wisp_at(hours, first + 0.5, begins).width(unit))
+      (oldest, width) =
+        (wisp_at(hours, first, ends), wisp_at(hours, first + 0.5, begins).width(unit))
       reach = 8.0 * oldest.width(unit) + length + stretch_of(wind)
       if (oldest.x - at.0).hypot(oldest.y - at.1) > reach { continue }
 

@@ -129,15 +129,18 @@ pub fn Site.points_by_place(self) -> List<List<Size>> {
   by_place
 }
 
+// A point is close to a unit if it's less than this many of its square's sides from its middle.
+const close_sides = 1.25
+
 // Returns each place and unit that are close to each other, as positions in the site's lists, in
 // the order of the places and then of the units.
 pub fn Site.close_pairs(self) -> List<(Size, Size)> {
   var pairs = Set<(Size, Size)>()
   for unit, view in @views {
-    (frame, side) = (view.unit.position().frame(), view.unit.side_meters())
+    (frame, reach) = (view.unit.position().frame(), close_sides * view.unit.side_meters())
     for point in @points {
       meters = frame.offset_to(point.position, point.direction).length()
-      if meters < side { pairs.add((point.place, unit)) }
+      if meters < reach { pairs.add((point.place, unit)) }
     }
   }
 

@@ -70,8 +70,8 @@ test "a road's points and a unit's radius are just what measuring everything giv
   }
 }
 
-test "a place is close to 40 acres within 402 meters of their middle, in any direction" {
-  homes = [home(403, 0), home(0, -402), home(-285, 285), home(-284, 284), home(0, 0)]
+test "a place is close to 40 acres within 503 meters of their middle, in any direction" {
+  homes = [home(504, 0), home(0, -502), home(-356, 356), home(-355, 355), home(0, 0)]
   expect Site.new([Unit { ..meadow(), acres: 40 }], homes, [0, -90, 90]).close_pairs()
     == [(1, 0), (3, 0), (4, 0)]
 }
@@ -92,7 +92,7 @@ test "the close pairs are those that measuring every point gives, each once and 
     for u, unit in burn {
       square_feet = F64(unit.acres.units) / 100.0 * 43_560.0
       side = square_feet.sqrt() * geo.meters_per_foot
-      if positions.any(at => unit.position().meters_to(at) < side) { expected.push((p, u)) }
+      if positions.any(at => unit.position().meters_to(at) < side * 1.25) { expected.push((p, u)) }
     }
   }
 
