@@ -105,6 +105,8 @@ spec fn are_listed(list: [Reached], warnings: [Warning]) -> Bool {
 
 spec fn comes_before(a: Reading, b: Reading) -> Bool {
   if a.share() != b.share() { return a.share() > b.share() }
+  (mine, theirs) = (rating.tenths(a.smoke), rating.tenths(b.smoke))
+  if mine != theirs { return mine > theirs }
   if a.shift != b.shift { winds.comes_before(a.shift, b.shift) } else { a.place < b.place }
 }
 

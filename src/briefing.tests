@@ -134,3 +134,13 @@ test "places that tie are listed by their wind, and then as in the file" {
 
   expect_plain_readings(scenario, 0, 1)
 }
+
+test "no limit changes the smoke that a sheet gives for a place" (offset: u8) {
+  (scenario, start) = (any_scenario(), Int(offset) % 120)
+  :followed(_, peaks) = scenario.run(start) else return
+  :rated(briefing) = make(scenario, start, 1) else panic("its smoke was followed")
+  for worst in [briefing.worst] + briefing.reached.map(it => it.worst) {
+    expect peaks.map(in_wind => in_wind[worst.place].ceil_div(100)).max()
+      == worst.smoke.ceil_div(100)
+  }
+}

@@ -16,6 +16,14 @@ pub fn Reading.share(self) -> Size {
   @smoke.ceil_div(@limit)
 }
 
+// Returns the smoke as it's printed, in tenths of a microgram. Rounding up keeps a slight excess in
+// sight.
+pub fn tenths(smoke: Nanograms) -> Size {
+  claim (result - 1) * 100 < smoke <= result * 100
+
+  smoke.ceil_div(100)
+}
+
 pub fn Reading.is_within_limit(self) -> Bool { @share() <= 1000 }
 
 // A start that has a whole forecast is rated by its worst reading.
@@ -39,35 +47,42 @@ pub spec fn Reading.is_of(self, site: Site, place: Size, shifts: [Shift]) -> Boo
   @place == place < site.places.size and @limit == site.places[place].limit and shifts.has(@shift)
 }
 
-// Is this the reading of the place that it names, in this wind? And is each share that comes before
-// it smaller, in an earlier wind or at an earlier place?
+// Is this the reading of the place that it names, in this wind? And does each one with its share,
+// in an earlier wind or at an earlier place, print as less smoke?
 spec fn is_first_so_high(site: Site, peaks: [List<Nanograms>], wind: Int, worst: Reading) -> Bool {
   worst.is_at(site)
     and 0 <= wind < site.shifts.size
     and worst.shift == site.shifts[wind]
     and worst.smoke == peaks[wind][worst.place]
-    and are_at_most(site, peaks, wind, worst.place, worst.share() - 1)
+    and are_at_most(site, peaks, wind, worst.place, worst.share(), tenths(worst.smoke) - 1)
 }
 
-// Is every share that comes before this wind and place at most `share`?
+// Is every share that comes before this wind and place at most `share`? And does each one that ties
+// with it print as at most this many tenths of a microgram?
 spec fn are_at_most(
   site: Site,
   peaks: [List<Nanograms>],
   wind: Int,
   place: Int,
   share: Int,
+  most_tenths: Int,
 ) -> Bool {
   every w in 0..site.shifts.size {
     every p in 0..site.places.size {
-      if w < wind or (w == wind and p < place) { peaks[w][p] <= share * site.places[p].limit }
+      if w < wind or (w == wind and p < place) {
+        peaks[w][p] <= share * site.places[p].limit
+          and (peaks[w][p] <= (share - 1) * site.places[p].limit
+            or peaks[w][p] <= most_tenths * 100)
+      }
     }
   }
 }
 
-// Is this a real reading, with none that has a larger share, and the first of any that tie?
+// Is this a real reading, with none that has a larger share, or the same share and more smoke? And
+// is it the first of any that still tie?
 spec fn is_worst(site: Site, peaks: [List<Nanograms>], worst: Reading) -> Bool {
   (any wind in 0..site.shifts.size { is_first_so_high(site, peaks, wind, worst) })
-    and are_at_most(site, peaks, site.shifts.size, 0, worst.share())
+    and are_at_most(site, peaks, site.shifts.size, 0, worst.share(), tenths(worst.smoke))
 }
 
 pub fn rate(scenario: Scenario, start: Minute) -> Rating {
@@ -91,19 +106,22 @@ pub fn worst_reading(site: Site, peaks: [List<Nanograms>]) -> Reading {
   require every in_wind in peaks { in_wind.size == site.places.size }
   claim is_worst(site, peaks, result)
 
+  // Whatever its limit, the place that's named has no wind that would print as more smoke.
+  claim every in_wind in peaks { in_wind[result.place] <= tenths(result.smoke) * 100 }
+
   var worst = reading(site, peaks, 0, 0)
   spec var worst_wind = 0
   for wind in 0..peaks.size {
-    // It's the first reading with its share,
+    // It's the first reading with its share and its smoke,
     invariant is_first_so_high(site, peaks, worst_wind, worst)
 
-    // and none so far has a larger one.
-    invariant are_at_most(site, peaks, wind, 0, worst.share())
+    // and none so far is worse.
+    invariant are_at_most(site, peaks, wind, 0, worst.share(), tenths(worst.smoke))
 
     for place in 0..site.places.size {
       // The same goes for the places so far in this wind.
       invariant is_first_so_high(site, peaks, worst_wind, worst)
-      invariant are_at_most(site, peaks, wind, place, worst.share())
+      invariant are_at_most(site, peaks, wind, place, worst.share(), tenths(worst.smoke))
 
       next = reading(site, peaks, wind, place)
       if next.share() > worst.share() {

@@ -211,8 +211,7 @@ fn sheet_star(scenario: Scenario, briefing: Briefing) -> Gap? {
 
 fn percent(reading: Reading) -> Text { "{tenths(reading.share())}%" }
 
-// Rounding up keeps a slight excess in sight.
-fn micrograms(smoke: Nanograms) -> Text { tenths(smoke.ceil_div(100)) }
+fn micrograms(smoke: Nanograms) -> Text { tenths(rating.tenths(smoke)) }
 
 fn tenths(count: Size) -> Text { "{(count / 10).with_commas()}.{count % 10}" }
 

@@ -14,7 +14,7 @@ import ./boxes { Box }
 import ./clock { Minute }
 import ./following
 import ./leads { Lead, Leads }
-import ./rating { Rating, Reading }
+import ./rating { Rating, Reading, tenths }
 import ./samples { quarter_minutes }
 import ./simulation { Scenario }
 import ./site { Site }
@@ -130,11 +130,12 @@ spec fn Finding.is_at(self, site: Site) -> Bool {
     and @tie == @wind * site.places.size + @reading.place
 }
 
-// The larger share is named. A tie goes to the earlier wind, then to the earlier place, and then to
-// a road's smokier point.
+// The larger share is named. A tie goes to more smoke as it's printed, then to the earlier wind,
+// then to the earlier place, and then to a road's smokier point.
 spec fn Finding.displaces(self, other: Finding) -> Bool {
   (mine, theirs) = (@reading, other.reading)
   if mine.share() != theirs.share() { return mine.share() > theirs.share() }
+  if tenths(mine.smoke) != tenths(theirs.smoke) { return mine.smoke > theirs.smoke }
   if @wind != other.wind { return @wind < other.wind }
   if mine.place != theirs.place { return mine.place < theirs.place }
   mine.smoke > theirs.smoke
