@@ -54,8 +54,9 @@
 - Close places are listed in the order of the places and then of the units, even if no start is
   rated, and change no verdict. Each row of a file counts by itself, even if two share a name.
 - Smoke and shares of a limit are rounded up, and shares are compared to a tenth of a percent. Tied
-  starts go in order of time. For the limiting place, a tie goes to the smaller shift, then to the
-  counterclockwise one, and then to the place that's first in the file.
+  starts go in order of time. For the limiting place, and for each place's wind on a sheet, a tie
+  goes to more smoke as printed to a tenth, then to the smaller shift, then to the counterclockwise
+  one, and then to the place that's first in the file.
 - `--start` is written just as in `2027-04-10 09:05`, with no seconds. With it, `--earliest` may be
   after `--latest`, since neither is used, but a value that's malformed or out of range is refused.
 - A sheet's `without` rows are in the order of each name's first row, and names have to match

@@ -93,7 +93,7 @@ Any minute will do, in an hour that a row of the forecast holds for. `--earliest
     Places with a minute of smoke above 10 µg/m³ or their limit, worst first
     Place      Of limit  Smoke  Limit  As forecast  Wind
     Care home    220.9%   77.3     35          6.9  20° counterclockwise
-    Highway       75.3%  188.2    250        184.6  6° counterclockwise
+    Highway       75.3%  188.3    250        184.6  7° counterclockwise
 
     When to expect it, in any tested wind
     From                  Until                 Place      Miles along the road
@@ -214,8 +214,8 @@ files and printing the answers are only tested too, and that includes choosing e
   favorable exactly when the smoke that was found there is within that limit. It then has no star
   exactly when there's a forecast from the start until 24 hours after every unit is out.
 - Of two readings, the search keeps the one with the larger share of its limit, and a tie goes by
-  wind and then by place. That a point which was ruled out by a bound couldn't have won a tie is only
-  tested.
+  smoke as it's printed, then by wind and then by place. That a point which was ruled out by a bound
+  couldn't have won a tie is only tested.
 - The ranking is in order of the share of the limit, and tied starts are in order of time.
 
 **Proved of a sheet:**
@@ -232,7 +232,8 @@ files and printing the answers are only tested too, and that includes choosing e
   ones, or at the road's ends. That the sheet has just those spells, and none wider, is only tested.
 - Its spells are in order of their beginning, and then of the places.
 - The places that are listed are just those with a spell. Each has its own limit and a tested wind.
-  The largest share comes first, and a tie goes by wind and then by place.
+  The largest share comes first, and a tie goes by smoke as it's printed, then by wind and then by
+  place.
 - A `without` row is worked out with every other unit, and the same places, winds and forecast.
   That each name gets its row is only tested.
 
@@ -247,7 +248,8 @@ files and printing the answers are only tested too, and that includes choosing e
   the whole burn and the `--follow` time after it. It's followed until a day after the fire, or up
   to a missing hour.
 - No place or wind has a larger share of its limit than the one that's chosen as limiting, and a tie
-  goes to the earlier wind and then the earlier place.
+  goes to more smoke as it's printed, then to the earlier wind and then the earlier place. So that
+  place has no wind that would print as more smoke, whatever its limit.
 
 **Only tested:**
 

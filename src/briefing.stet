@@ -89,7 +89,11 @@ fn reached(scenario: Scenario, start: Minute, minutes: Size, warnings: [Warning]
   var all = List.filled_by(smoky.size, i => Reached { worst: worst[i], as_forecast: own[i].smoke })
 
   // A tie goes as it does for the limiting place.
-  all.sort_by(it => (-it.worst.share(), it.worst.shift.abs(), it.worst.shift, it.worst.place))
+  all.sort_by(it => {
+    Reading { place, shift, smoke, .. } = it.worst
+    (-it.worst.share(), -rating.tenths(smoke), shift.abs(), shift, place)
+  })
+
   all
 }
 

@@ -122,7 +122,7 @@ test "each smoky place has the plain simulation's readings, to the nanogram" (of
   expect_plain_readings(any_scenario(), Int(offset) % 120, sim.one_of([1, 10, 500]))
 }
 
-test "places that tie are listed by their wind, and then as in the file" {
+test "places that tie are listed by their smoke, then by their wind, and then as in the file" {
   limit = each(35, 1_000_000)
   homes = List.filled_by(60, i => Place { ..home(2000, (i % 7 - 3) * 150), limit })
   scenario = Scenario {

@@ -120,6 +120,7 @@ spec fn Search.is_latest(self, lead: Lead) -> Bool {
     and @window_at(lead.node.index) is some(window)
     and (share_of(@tree, lead.node.index, window) returns _)
     and identical(lead.share, share_of(@tree, lead.node.index, window))
+    and lead.tenths == tenths_above(window.average)
 }
 
 // Until a suspect is cleared, its latest lead is in the queue.

@@ -3,15 +3,23 @@ import ./tree { Node }
 
 // With a quarter, no average that needs a minute of it has a larger share anywhere in the node.
 // Without one, the node is a suspect, and that's the share of its highest average so far.
-pub data Lead { share: F32, tie: u32, node: Node, quarter: u32? }
+// `tenths` does the same for the smoke, as it's printed.
+pub data Lead { share: F32, tenths: Size, tie: u32, node: Node, quarter: u32? }
+
+// Rounds a bound on the smoke up, from micrograms to tenths. No reading is as high as the clamp.
+pub inline fn tenths_above(micrograms: F64) -> Size {
+  (micrograms * 10.000_002).ceil().to_int_clamped(0, 1 << 56)
+}
 
 pub spec fn Lead.comes_before(self, other: Lead) -> Bool {
   (mine, theirs) = (F64(@share), F64(other.share))
-  mine > theirs or (mine == theirs and @tie < other.tie)
+  mine > theirs
+    or (mine == theirs
+      and (@tenths > other.tenths or (@tenths == other.tenths and @tie < other.tie)))
 }
 
 // The bits of a positive float are in the same order as its value.
-inline fn Lead.strength(self) -> u64 { u64(@share.bits()) << 32 | u64(~@tie) }
+inline fn Lead.strength(self) -> (u32, Size, u32) { (@share.bits(), @tenths, ~@tie) }
 
 inline fn is_stronger(a: Lead, b: Lead) -> Bool {
   claim if a.share > 0.0 and b.share > 0.0 { result == a.comes_before(b) } by {

@@ -677,7 +677,7 @@ test "a sheet has the verdicts, the smoky places, their spells and any row's sta
       Places with a minute of smoke above 10 µg/m³ or their limit, worst first
       Place      Of limit  Smoke  Limit  As forecast  Wind
       Care home    220.9%   77.3     35          6.9  20° counterclockwise
-      Highway       75.3%  188.2    250        184.6  6° counterclockwise
+      Highway       75.3%  188.3    250        184.6  7° counterclockwise
 
       When to expect it, in any tested wind
       From                  Until                 Place      Miles along the road

@@ -99,8 +99,8 @@ pub fn rate(scenario: Scenario, start: Minute) -> Rating {
   }
 }
 
-// Returns the reading with the largest share of its limit. A tie goes to the earlier wind, and then
-// to the earlier place.
+// Returns the reading with the largest share of its limit. A tie goes to more smoke as it's
+// printed, then to the earlier wind, and then to the earlier place.
 pub fn worst_reading(site: Site, peaks: [List<Nanograms>]) -> Reading {
   require peaks.size == site.shifts.size
   require every in_wind in peaks { in_wind.size == site.places.size }
@@ -124,7 +124,7 @@ pub fn worst_reading(site: Site, peaks: [List<Nanograms>]) -> Reading {
       invariant are_at_most(site, peaks, wind, place, worst.share(), tenths(worst.smoke))
 
       next = reading(site, peaks, wind, place)
-      if next.share() > worst.share() {
+      if (next.share(), tenths(next.smoke)) > (worst.share(), tenths(worst.smoke)) {
         worst = next
         spec worst_wind = wind
       }

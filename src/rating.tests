@@ -21,9 +21,11 @@ test "the worst place is the one nearest its own limit, and not the smokiest" {
     == Reading { place: 0, shift: 5, smoke: 30_000, limit: 35 }
 }
 
-test "a tie goes to the forecast's own wind" {
+test "a tie goes to more smoke as it's printed, and then to the forecast's own wind" {
   expect worst_reading(two_places(), [[0, 300_000], [35_000, 0], [0, 300_000]])
     == Reading { place: 1, shift: 0, smoke: 300_000, limit: 300 }
+  expect worst_reading(two_places(), [[35_000, 299_800], [0, 299_801], [0, 299_900]])
+    == Reading { place: 1, shift: -5, smoke: 299_801, limit: 300 }
 }
 
 test "a start that's clear in the forecast's wind isn't favorable if a shifted one hits" {

@@ -13,7 +13,7 @@ import ./bounds { Nearby }
 import ./boxes { Box }
 import ./clock { Minute }
 import ./following
-import ./leads { Lead, Leads }
+import ./leads { Lead, Leads, tenths_above }
 import ./rating { Rating, Reading, tenths }
 import ./samples { quarter_minutes }
 import ./simulation { Scenario }
@@ -141,10 +141,16 @@ spec fn Finding.displaces(self, other: Finding) -> Bool {
   mine.smoke > theirs.smoke
 }
 
-// Is there smoke, within the lead's share and its tie? A float is exact only up to 2^53.
+fn Finding.badness(self) -> (Size, Size, u32, Size) {
+  (@reading.share(), tenths(@reading.smoke), ~@tie, @reading.smoke)
+}
+
+// Is there smoke, within the lead's share, its tenths and its tie? A float is exact only up to
+// 2^53.
 spec fn is_covered(found: Finding, lead: Lead) -> Bool {
   0 < found.reading.share() < 1 << 53
     and F64(found.reading.share()) <= F64(lead.share)
+    and tenths(found.reading.smoke) <= lead.tenths
     and found.tie >= lead.tie
 }
 
@@ -216,7 +222,14 @@ fn Search.worst_reading(edit self, start: Minute, minutes: Size) -> Reading {
   // The spot where the last start was worst is usually bad again, and rules out much of the rest.
   if previous is some(last) {
     quarter = (last.begins - @sky.quarters[0].begins) / quarter_minutes + 1
-    lead = Lead { share: F32(last.reading.share()), tie: last.tie, node: last.node, quarter: none }
+    lead = Lead {
+      share: F32(last.reading.share()),
+      tenths: tenths(last.reading.smoke),
+      tie: last.tie,
+      node: last.node,
+      quarter: none,
+    }
+
     if 0 <= quarter < @smoke.parts.size { @suspect(lead, quarter) }
     @follow_leads()
   }
@@ -259,8 +272,9 @@ fn Search.add_roots(edit self) {
       every earlier in 0..quarter { @is_traced(spot, earlier) }
     }
 
-    share = (@smoke.parts[quarter].peaks * @tree.weight(root) * @dilution).ceil()
-    @add(Lead { share, tie: 0, node: root, quarter: u32(quarter) })
+    most = @smoke.parts[quarter].peaks * @dilution
+    share = (most * @tree.weight(root)).ceil()
+    @add(Lead { share, tenths: tenths_above(most), tie: 0, node: root, quarter: u32(quarter) })
   }
 }
 
@@ -277,7 +291,9 @@ inline fn Search.is_worth(self, lead: Lead) -> Bool {
   }
 
   F64(lead.share) > @worst_share
-    or (F64(lead.share) == @worst_share and @worst is some(worst) and lead.tie <= worst.tie)
+    or (F64(lead.share) == @worst_share
+      and @worst is some(worst)
+      and (lead.tenths, ~lead.tie) >= (tenths(worst.reading.smoke), ~worst.tie))
 }
 
 inline fn Search.add(edit self, lead: Lead) {
@@ -335,10 +351,18 @@ inline fn Search.next_lead(edit self) -> Lead? {
 }
 
 // Returns the smoke from one streak that can be left out, so that all of them come to at most this
-// part of the share that's in question. Most of them are far smaller.
+// part of the smoke that's in question. Most of them are far smaller.
 inline fn Search.negligible(self, lead: Lead, quarter: Int, part: F32) -> F32 {
   share = wide.most(F32(@worst_share), lead.share * (1.0 / 32.0))
-  share * part / (@tree.weight(lead.node) * F32(@smoke.parts[quarter].count + 1))
+  var smoke = share / @tree.weight(lead.node)
+
+  // Under a high limit, the least share is a lot of smoke, and most ties are settled well below it.
+  if share <= 1.0 {
+    to_beat = F32(tenths(@worst?.reading.smoke else 0))
+    smoke = wide.least(smoke, 0.1 * wide.most(to_beat, F32(lead.tenths) * (1.0 / 32.0)))
+  }
+
+  smoke * part / F32(@smoke.parts[quarter].count + 1)
 }
 
 // Adds leads for the node's children. Those of the two lowest levels are small beside the way that
@@ -362,14 +386,15 @@ simd fn Search.open(edit self, lead: Lead, quarter: u32) {
 
   if node.level == 1 { @tree.load_spots(node, edit @spots) }
   children = if node.level == 1 { @spots } else { @tree.children(node) }
-  var shares = if node.level <= 2 {
+  most = if node.level <= 2 {
     @nearby.closely(@sky, @smoke, wanted, children.boxes, node.level == 1)
   } else {
     @nearby.roughly(@sky, @smoke, children.boxes)
   }
 
+  var shares = wide.zeros
   for k in 0..lanes {
-    shares[k] = wide.least((shares[k] * children.weights[k] * @dilution).ceil(), lead.share)
+    shares[k] = wide.least((most[k] * children.weights[k] * @dilution).ceil(), lead.share)
   }
 
   ties = copy children.ties
@@ -383,7 +408,13 @@ simd fn Search.open(edit self, lead: Lead, quarter: u32) {
       }
     }
 
-    @add(Lead { share: wide.most(shares[k], bar), tie: ties[k], node: node.child(k), quarter })
+    @add(Lead {
+      share: wide.most(shares[k], bar),
+      tenths: min(tenths_above(most[k] * @dilution), lead.tenths),
+      tie: ties[k],
+      node: node.child(k),
+      quarter,
+    })
   }
 }
 
@@ -423,7 +454,8 @@ fn Search.with_doubt(self, take minutes: Row, left_out: F32) -> Row {
 // Returns a suspect's highest average, and the lead that it makes now.
 fn Search.weigh(self, lead: Lead) -> (Lead, Window) {
   window = @suspects[lead.node.index].highest(@scenario.average_minutes)
-  (Lead { ..lead, share: share_of(@tree, lead.node.index, window), quarter: none }, window)
+  share = share_of(@tree, lead.node.index, window)
+  (Lead { ..lead, share, tenths: tenths_above(window.average), quarter: none }, window)
 }
 
 inline fn share_of(tree: Tree, spot: u32, window: Window) -> F32 {
@@ -438,7 +470,7 @@ fn Search.examine(edit self, lead: Lead) {
 
   // A suspect can have several leads, and all but the latest are out of date.
   (latest, window) = @weigh(lead)
-  if latest.share < lead.share { return }
+  if latest.share < lead.share or latest.tenths < lead.tenths { return }
 
   stages = @suspects[lead.node.index].stages[window.first..window.end]
   if stages.all(stage => stage is :summed) { return @note(lead, window) }
@@ -506,9 +538,7 @@ fn Search.keep_worse(edit self, found: Finding) {
     if (old self).is_cleared(spot, found.reading.share()) { @is_cleared(spot, @share_so_far()) }
   }
 
-  if @worst is some(worst)
-      and (found.reading.share(), ~found.tie, found.reading.smoke)
-        <= (worst.reading.share(), ~worst.tie, worst.reading.smoke) {
+  if @worst is some(worst) and found.badness() <= worst.badness() {
     prove every spot: u32 {
       if @is_cleared(spot, found.reading.share()) { @is_cleared(spot, @share_so_far()) }
     } by {

@@ -27,7 +27,7 @@ test "the search finds the plain simulation's worst reading, to the nanogram" (g
   expect_plain_readings(any_scenario(), [first, max(first + gap % 90 - 20, 0)])
 }
 
-test "places that tie go to the earlier wind and then the earlier place, however many there are" {
+test "places that tie go to more smoke, an earlier wind and an earlier place, however many there are" {
   limit = each(35, 1_000_000)
   homes = List.filled_by(40, i => Place { ..home(1000 + i % 3, i % 2 * 90), limit })
   expect_plain_readings(short_burn(homes, west_wind(), 15), [0])
@@ -105,7 +105,8 @@ fn Search.bound_every_spot(edit self) -> Map<u32, Lead> {
     quarter = lead.quarter else panic("no spot has become a suspect")
     if lead.node.level > 0 {
       @open(lead, quarter)
-    } else if not (highest.get(lead.node.index) is some(other) and other.share >= lead.share) {
+    } else if not (highest.get(lead.node.index) is some(other)
+        and (other.share, other.tenths) >= (lead.share, lead.tenths)) {
       highest[lead.node.index] = lead
     }
   }
@@ -125,11 +126,12 @@ fn Search.expect_stages(edit self, lead: Lead) -> F64 {
   @weigh(lead).1.average
 }
 
-// Returns a finding with this share, at the last place in the last wind.
+// Returns a finding with this share and the least smoke that has it, at the last place in the last
+// wind.
 fn last_in_ties(site: Site, share: Size, node: Node) -> Finding {
   (wind, place) = (site.shifts.size - 1, site.places.size - 1)
   limit = site.places[place].limit
-  reading = Reading { place, shift: site.shifts[wind], smoke: share * limit, limit }
+  reading = Reading { place, shift: site.shifts[wind], smoke: (share - 1) * limit + 1, limit }
   Finding { reading, wind, tie: u32(wind * site.places.size + place), node, begins: 0 }
 }
 
@@ -140,27 +142,33 @@ fn expect_every_bound(scenario: Scenario, start: Minute) {
   (site, spots) = (scenario.site, Tree.new(scenario.site))
   var search = Search.new(scenario, spots, start)
   var found = peaks.map(in_wind => in_wind.map(_ => Size(0)))
-  var shares = Map<u32, Size>()
+  var ranks = Map<u32, (Size, Size)>()
   search.begin(start, minutes)
   for index, lead in search.bound_every_spot() {
     summed = search.expect_stages(lead)
     spot = spots.spot(index)
     place = site.points[spot.point].place
     smoke = (summed * 1000.0).ceil().to_int() else panic("it's finite")
-    shares[index] = smoke.ceil_div(site.places[place].limit)
-    share = F64(shares[index])
-    expect F64(lead.share) >= share and F64(search.weigh(lead).0.share) >= share
+    (share, printed) = (smoke.ceil_div(site.places[place].limit), smoke.ceil_div(100))
+    ranks[index] = (share, printed)
+    for bound in [lead, search.weigh(lead).0] {
+      expect F64(bound.share) >= F64(share) and bound.tenths >= printed
+    }
+
     found[spot.wind][place] = max(found[spot.wind][place], smoke)
   }
 
   expect found == peaks
 
   // A spot is still reached once there's a reading that it only just displaces.
-  for bar in shares.values().filter(share => share > 0).sorted().last_items(8) {
+  for (share, _) in ranks.values().filter(rank => rank.0 > 0).sorted().last_items(8) {
+    bar = last_in_ties(site, share, spots.root())
     search.begin(start, minutes)
-    search.keep_worse(last_in_ties(site, bar, spots.root()))
+    search.keep_worse(bar)
     reached = search.bound_every_spot()
-    expect shares.all((index, share) => share < bar or reached.has(index))
+    expect ranks.all(
+      (index, rank) => rank < (share, tenths(bar.reading.smoke)) or reached.has(index)
+    )
   }
 }
 

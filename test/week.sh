@@ -12,7 +12,7 @@ awk -v seed=1 -f "$(dirname "$0")/week.awk"
 
 # These are the sheets for the best start, and for one whose smoke lingers through a still night.
 "$PROGRAM" units.csv forecast.csv places.csv --start '2027-04-11 10:45' > sheet
-[ "$(cksum < sheet)" = '1872403211 105624' ] || { head -30 sheet; exit 1; }
+[ "$(cksum < sheet)" = '449264509 105624' ] || { head -30 sheet; exit 1; }
 
 "$PROGRAM" units.csv forecast.csv places.csv --start '2027-04-08 19:07' > sheet
 [ "$(cksum < sheet)" = '2545559965 103569' ] || { head -30 sheet; exit 1; }
