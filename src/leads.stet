@@ -53,6 +53,8 @@ pub spec fn Leads.all(self) -> [Lead] { @heap.items() }
 
 pub fn Leads.new() -> Leads { Leads { heap: Heap.of([], is_stronger) } }
 
+pub inline fn Leads.size(self) -> Size { @heap.size }
+
 pub inline fn Leads.push(edit self, lead: Lead) {
   proved require lead.share > 0.0
   claim is_permutation(@all(), (old self).all() + [lead])

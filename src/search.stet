@@ -30,6 +30,10 @@ import ./winds { Shift }
 const run_count = 24
 const shortest_run = 4
 
+// A search has room for this many suspects at once, each with a few days of minutes at most.
+const usual_room = 1024
+const leads_per_suspect = 64
+
 // Is a rated start's smoke followed to its end through hours that all have a forecast, and is its
 // reading at one of the places? Does any other start really run into a missing hour? This doesn't
 // say that the reading has the right smoke, or that it's the worst.
@@ -160,6 +164,7 @@ type Search {
   sky: Sky,
   sums: Sums,
   doubt: F32,
+  room: Size = usual_room,
 
   // These are for the present start.
   smoke: Smoke = Smoke.new(),
@@ -278,6 +283,11 @@ fn Search.add_roots(edit self) {
   }
 }
 
+// However many spots nearly tie, a search takes on more only while it has room.
+inline fn Search.has_room(self) -> Bool {
+  @suspects.size <= @room and @leads.size() <= @room * leads_per_suspect + @smoke.parts.size
+}
+
 // Could it lead to a reading that's worse than the worst so far, or that wins their tie? A road's
 // points tie with each other, and then the one with more smoke counts.
 inline fn Search.is_worth(self, lead: Lead) -> Bool {
@@ -322,6 +332,7 @@ fn Search.follow_leads(edit self) {
 
 // Takes the strongest lead. If that isn't worth following, no other is, and they're all dropped.
 inline fn Search.next_lead(edit self) -> Lead? {
+  proved require @has_room()  // Following a lead adds one suspect or 16 leads at most.
   claim if result is some(lead) {
     is_permutation(@leads.all() + [lead], (old self).leads.all())
   }
