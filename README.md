@@ -164,7 +164,8 @@ a few hundred times faster on a large burn:
 - `sky` holds the puffs that neighboring starts share, and `smoke` is one start's part of them.
 - `bounds` adds up, with SIMD, the most smoke that could be in each box.
 - `search` opens the box with the highest bound, until none could match the worst reading so far.
-  `leads` is its queue of boxes, and `coverage` has the terms of its proof.
+  `leads` is its queue of boxes, and `coverage` has the terms of its proof. If it runs out of room,
+  it takes one part of the tree at a time, so near ties don't take more memory.
 - `sums` adds up the puffs exactly at the few points that are left.
 
 It gains least when thousands of points nearly tie, as when the smoke just misses them all, or
@@ -208,6 +209,8 @@ files and printing the answers are only tested too, and that includes choosing e
 - The search is given every one of those points in every wind, and passes over none. It either adds
   up a point's smoke or rules the point out by an upper bound, and neither comes to a larger share of
   the limit than the start's rating. That the bounds are true is only tested.
+- However many points nearly tie, the search goes on only while it has at most 1,024 of them in
+  hand, and a queue of a limited size. The megabytes are only measured, by slow/town.sh.
 - Points that are ruled out together are all inside the box that was checked, so long as their
   positions are valid numbers. The box's limit is no higher than any of theirs.
 - A rated start names one of the places, with that place's own limit, and one of the winds. It's

@@ -5,10 +5,20 @@ spec fn Search.settles_all(self, share: Size) -> Bool {
   every point in 0..@scenario.site.points.size {
     every wind in 0..@scenario.site.shifts.size {
       any spot in 0..@tree.spot_count() {
-        @tree.is_spot(spot, point, wind) and @is_settled(spot, share)
+        @tree.is_spot(spot, point, wind) and @is_retired(spot, share)
       }
     }
   }
+}
+
+// Was the spot settled with no more than this share? `retire` requires that of each node it's
+// given.
+spec fn Search.is_retired(self, spot: Int, share: Size) -> Bool {
+  any it in @retired { it.node.has(spot) and it.share <= share }
+}
+
+spec fn Search.retires_all_of(self, before: Search) -> Bool {
+  every it in before.retired { @retired.has(it) }
 }
 
 // Has nothing been left undone that could show more than this share at the spot? Each quarter is

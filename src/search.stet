@@ -5,6 +5,8 @@
 // what it has found. A spot that it reaches becomes a suspect, whose bound comes down in stages,
 // and the few that stay on top get the plain simulation's own sum. Shares are in thousandths of a
 // limit, rounded up.
+//
+// Where too many spots nearly tie to keep them all, it settles one part of the tree at a time.
 part coverage
 
 import masks
@@ -174,6 +176,7 @@ type Search {
   worst: Finding? = none,
   worst_share: F64 = 0.0,
   dropped: ProofOnly<List<Lead>> = proof_only([]),  // These weren't worth following.
+  retired: ProofOnly<List<Retired>> = proof_only([]),
 
   // These are for the present lead.
   nearby: Nearby = Nearby.new(),
@@ -188,6 +191,12 @@ type Search {
   )
 
   claim every lead in @dropped { not (F64(lead.share) > @worst_share) }
+  claim every it in @retired {
+    it.share <= if @worst is some(worst) { worst.reading.share() } else { 0 }
+  }
+
+// Every spot under the node has been settled, with no more than this share.
+data Retired { node: Node, share: Size }
 
 fn Search.new(scenario: Scenario, tree: Tree, last_start: Minute) -> Search {
   proved require tree.is_of(scenario.site)
@@ -236,12 +245,11 @@ fn Search.worst_reading(edit self, start: Minute, minutes: Size) -> Reading {
     }
 
     if 0 <= quarter < @smoke.parts.size { @suspect(lead, quarter) }
-    @follow_leads()
+    if not @follow_leads() { @forget() }
   }
 
-  @add_roots()
-  @follow_leads()
-  prove every spot in 0..@tree.spot_count() { @is_settled(spot, @share_so_far()) }
+  @settle(@tree.root())
+  prove every spot in 0..@tree.spot_count() { @is_retired(spot, @share_so_far()) }
   prove every point in 0..@scenario.site.points.size {
     every wind in 0..@scenario.site.shifts.size {
       any spot in 0..@tree.spot_count() { @tree.is_spot(spot, point, wind) }
@@ -256,25 +264,66 @@ fn Search.worst_reading(edit self, start: Minute, minutes: Size) -> Reading {
 fn Search.begin(edit self, start: Minute, minutes: Size) {
   @sky.cover(@scenario, start, start + minutes)
   @smoke.begin(@sky, start, start + minutes)
-  @suspects.clear()
+  @forget()
 
   // Most of the day that's followed has no smoke in reach, which thins a long average.
   smoky_minutes = @smoke.parts.sum(part => if part.count > 0 { Int(part.minutes) } else { 0 })
   @dilution = @doubt * min(F32(smoky_minutes) / F32(@scenario.average_minutes), 1.0)
-  (@worst, @worst_share, @dropped) = (none, 0.0, proof_only([]))
+  (@worst, @worst_share, @dropped, @retired) = (none, 0.0, proof_only([]), proof_only([]))
 }
 
-fn Search.add_roots(edit self) {
+// Looks at every spot under the node. If it runs out of room, it starts again with each child in
+// turn, and keeps only the worst reading so far.
+fn Search.settle(edit self, node: Node) {
+  proved require @watches_all()
+  claim @watches_all() and @retires_all_of(old self)
   claim every spot in 0..@tree.spot_count() {
-    every quarter in 0..@smoke.parts.size { @is_traced(spot, quarter) }
+    if node.has(spot) { @is_retired(spot, @share_so_far()) }
+  }
+
+  @add_roots(node)
+  if @follow_leads() { return @retire(node) }
+  @forget()
+  for k in 0..@tree.child_count(node) {
+    invariant @watches_all() and @retires_all_of(old self)
+    invariant every spot in 0..@tree.spot_count() {
+      if node.has(spot) and tree.above(spot, node.level - 1) % lanes < k {
+        @is_retired(spot, @share_so_far())
+      }
+    }
+
+    @settle(node.child(k))
+  }
+}
+
+fn Search.retire(edit self, node: Node) {
+  proved require every spot in 0..@tree.spot_count() {
+    if node.has(spot) { @is_settled(spot, @share_so_far()) }
+  }
+
+  @retired = proof_only(@retired + [Retired { node, share: @share_so_far() }])
+  @forget()
+}
+
+fn Search.forget(edit self) {
+  @suspects.clear()
+  @leads.clear()
+}
+
+fn Search.add_roots(edit self, root: Node) {
+  claim every spot in 0..@tree.spot_count() {
+    every quarter in 0..@smoke.parts.size {
+      if root.has(spot) { @is_traced(spot, quarter) }
+    }
   }
 
   claim @watches_all_of(old self)
 
-  root = @tree.root()
   for quarter in 0..@smoke.parts.size {
     invariant every spot in 0..@tree.spot_count() {
-      every earlier in 0..quarter { @is_traced(spot, earlier) }
+      every earlier in 0..quarter {
+        if root.has(spot) { @is_traced(spot, earlier) }
+      }
     }
 
     most = @smoke.parts[quarter].peaks * @dilution
@@ -314,20 +363,24 @@ inline fn Search.add(edit self, lead: Lead) {
   if @is_worth(lead) { @leads.push(lead) } else { @dropped = proof_only(@dropped + [lead]) }
 }
 
-fn Search.follow_leads(edit self) {
-  claim @traces_all_of(old self) and @leads.all().size == 0
+// Returns false if it runs out of room before they've all been followed.
+fn Search.follow_leads(edit self) -> Bool {
+  claim @traces_all_of(old self) and if result { @leads.all().size == 0 }
   claim if (old self).watches_all() { @watches_all() }
 
-  while @next_lead() is some(lead) {
+  while @has_room() {
     invariant @traces_all_of(old self)
     invariant if (old self).watches_all() { @watches_all() }
 
+    lead = @next_lead() else return true
     match lead.quarter {
       some(quarter) if lead.node.level > 0 => @open(lead, quarter)
       some(quarter) => @suspect(lead, quarter)
       none => @examine(lead)
     }
   }
+
+  false
 }
 
 // Takes the strongest lead. If that isn't worth following, no other is, and they're all dropped.

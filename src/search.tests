@@ -27,6 +27,19 @@ test "the search finds the plain simulation's worst reading, to the nanogram" (g
   expect_plain_readings(any_scenario(), [first, max(first + gap % 90 - 20, 0)])
 }
 
+test "a search that keeps running out of room still finds the plain reading" (start: u8) {
+  (scenario, first) = (any_scenario(), Int(start) % 100)
+  spots = Tree.new(scenario.site)
+  var search = Search { ..Search.new(scenario, spots, first + 10), room: sim.one_of([1, 3, 20]) }
+  for minute in [first, first + 10] { expect search.rate(minute) == rating.rate(scenario, minute) }
+}
+
+test "more homes at one address than there's room for have the plain reading" {
+  var homes = List.filled(2 * usual_room, home(1000, 0))
+  homes[each(0, usual_room + 5, 2 * usual_room - 1)].limit = 34
+  expect_plain_readings(short_burn(homes, west_wind(), 15), [0])
+}
+
 test "places that tie go to more smoke, an earlier wind and an earlier place, however many there are" {
   limit = each(35, 1_000_000)
   homes = List.filled_by(40, i => Place { ..home(1000 + i % 3, i % 2 * 90), limit })
@@ -100,7 +113,7 @@ test "smoke that stays aloft, or only just comes down, has the plain reading" {
 // Opens every node that's worth it, and adds up no smoke. Returns each spot's highest lead.
 fn Search.bound_every_spot(edit self) -> Map<u32, Lead> {
   var highest = Map<u32, Lead>()
-  @add_roots()
+  @add_roots(@tree.root())
   while @leads.pop() is some(lead) {
     quarter = lead.quarter else panic("no spot has become a suspect")
     if lead.node.level > 0 {
