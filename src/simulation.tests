@@ -1,3 +1,4 @@
+import sim
 import ./fixtures { home, hourly, meadow, near_meadow, west_wind }
 import ./following
 import ./forecast { Stability, Weather }
@@ -302,4 +303,55 @@ test "a home that isn't listed as close reads what closer samples give" (
   if not scenario.site.close_pairs().is_empty() { return }
   expected = model.highest_average(model.unbroken_smoke(section, place.position, hours, 1.0), 15)
   expect F64(scenario.first_peak(1)) / 1000.0 >= expected * 0.98 - 0.5
+}
+
+// Expects each home that isn't close to read at least three quarters of what unbroken smoke gives,
+// wherever that's above 10.
+fn expect_no_hole(unit: Unit, homes: List<Place>, hours: [Weather], start: Minute, span: Span) {
+  scenario = Scenario {
+    site: Site.new([unit], homes, [0]),
+    forecast: hourly(hours.map(weather => some(weather))),
+    average_minutes: span,
+    follow_minutes: 0,
+  }
+
+  :followed(_, peaks) = scenario.run(start) else panic("the forecast should be long enough")
+  for i, place in homes {
+    if scenario.site.close_pairs().has((i, 0)) { continue }
+    on_time = model.unbroken_smoke(unit, place.position, hours, F64(start))
+    early = model.unbroken_smoke(unit, place.position, hours, F64(start) - 0.5)
+    expected = min(model.highest_average(on_time, span), model.highest_average(early, span))
+    expect expected <= 10.0 or F64(peaks[0][i]) / 1000.0 >= 0.75 * expected
+  }
+}
+
+test "a turn or a drop of the wind opens no hole in the smoke" (first: AnyHour, lofted: Lofted) {
+  unit = Unit {
+    ..meadow(),
+    acres: units.Hundredths.units(sim.one_of([1200, 50, 300, 4000, 16_000])),
+    percent_lofted: lofted,
+    plume_rise_feet: 300,
+    burn_minutes: 3 + Sim.below(6),
+  }
+
+  // The fire may end just before the change, or go on past it.
+  start = 60 - unit.burn_minutes + sim.one_of([0, 2, -1, -5])
+  before = Weather { ..first.weather(), wind_mph: F64(25 - Sim.below(23)) }
+  after = Weather {
+    ..before,
+    wind_from_degrees: F64((first.from + sim.one_of([45, 5, 340, 1 + Sim.below(359)])) % 360),
+    wind_mph: sim.one_of([before.wind_mph, 0.0, F64(Sim.below(26))]),
+    stability: sim.one_of([before.stability, sim.one_of(Stability.all)]),
+  }
+
+  // Each home is in or beside the path of the smoke from some moment of the fire.
+  hours = [before, after, Weather { ..west_wind(), wind_mph: 100.0, stability: :d }]
+  homes = List.filled_by(6, _ => {
+    left = F64(start) + F64(Sim.below(unit.burn_minutes * 10)) / 10.0
+    wisp = model.wisp_at(hours, left, 60.0 + F64(Sim.below(sim.one_of([30, 300]))) / 10.0)
+    aside = geo.Offset.toward(F64(Sim.below(360)), wisp.width(unit) * F64(Sim.below(25)) / 10.0)
+    home((wisp.x + aside.east).to_int_clamped(), (wisp.y + aside.north).to_int_clamped())
+  })
+
+  expect_no_hole(unit, homes, hours, start, sim.one_of([15, 1, 5, 60]))
 }
