@@ -5,7 +5,12 @@ import ./forecast { Stability }
 
 // Briggs's (1973) curves for open country, after smoke has traveled `x` meters.
 pub fn width(stability: Stability, x: F64) -> F64 {
-  slope = match stability {
+  widening(stability) * x / (1.0 + 0.0001 * x).sqrt()
+}
+
+// Returns how much a new puff widens in each meter.
+pub fn widening(stability: Stability) -> F64 {
+  match stability {
     :a => 0.22
     :b => 0.16
     :c => 0.11
@@ -13,8 +18,6 @@ pub fn width(stability: Stability, x: F64) -> F64 {
     :e => 0.06
     :f => 0.04
   }
-
-  slope * x / (1.0 + 0.0001 * x).sqrt()
 }
 
 pub fn depth(stability: Stability, x: F64) -> F64 {

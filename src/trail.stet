@@ -5,7 +5,9 @@
 import ./clock { Minute }
 import ./forecast { Stability }
 import ./geo { Offset }
+import ./pieces { Gap, Piece }
 import ./plume { Air }
+import ./spread
 import ./wide { Wide, inverse_root, lanes, least, most }
 
 // Briggs's curves, all in one shape so that a vector loop needs no branch. After x meters, the
@@ -46,8 +48,12 @@ pub data Puffs {
   lid: Wide,
 }
 
-// The first row begins with the puff that's released at `first`.
-pub data Trail { hour: Minute, air: Air, first: Minute, rows: List<Puffs> }
+// An earlier hour's air, and the gap that's now behind each of its puffs.
+pub data Past { air: Air, gap: Gap = Gap {} }
+
+// The first row begins with the puff that's released at `first`. `past` has the hours from that
+// puff's up to this one.
+pub data Trail { hour: Minute, air: Air, first: Minute, rows: List<Puffs>, past: List<Past> = [] }
 
 // Begins with the puffs that are released in the minutes `first..end`, none of them yet moved.
 pub fn Trail.new(hour: Minute, air: Air, first: Minute, end: Minute) -> Trail {
@@ -64,6 +70,7 @@ pub fn Trail.new(hour: Minute, air: Air, first: Minute, end: Minute) -> Trail {
 pub fn Trail.next(self, air: Air, first: Minute, end: Minute) -> Trail {
   dropped = (first - @first) / lanes
   var next = Trail { hour: @hour, air: @air, first: @first + dropped * lanes, rows: [] }
+  next.past = @past.last_items((@hour - clock.start_of_hour(min(next.first, @hour))) / 60)
   count = (end - next.first).ceil_div(lanes)
   next.rows.reserve(count)
   next.rows.extend(@rows[dropped..].first_items(count))
@@ -76,6 +83,8 @@ pub fn Trail.next(self, air: Air, first: Minute, end: Minute) -> Trail {
 pub simd fn Trail.advance(edit self, air: Air) {
   (past, before, after) = (@air, curves(@air.stability), curves(air.stability))
   (@hour, @air) = (@hour + 60, air)
+  @past.push(Past { air: past })
+  for edit earlier in @past { earlier.gap = Gap.of(earlier.air, air) }
   for i, edit row in @rows {
     oldest = F64(@hour - @first - i * lanes)
     for k in 0..lanes {
@@ -144,4 +153,46 @@ pub inline fn Trail.position(self, released: Minute, now: Minute) -> (Offset, F6
   puff = @puff(released, now)
   center = Offset { east: puff.east, north: puff.north }.plus(@air.drift, puff.minutes)
   (center, puff.traveled + @air.stirring * puff.minutes)
+}
+
+// Returns the hours from the one in which a puff was released up to this one.
+inline fn Trail.since(self, released: Minute) -> [Past] {
+  @past[@past.size - (@hour - clock.start_of_hour(released)) / 60..]
+}
+
+// Returns the gap behind a puff, which this hour's own don't have.
+pub inline fn Trail.gap(self, released: Minute) -> Gap {
+  if released < @hour { @since(released)[0].gap } else { Gap {} }
+}
+
+// Returns how many pieces an earlier hour's puff is in, during the minute `now`. Its last smoke
+// goes as the next minute's puff does, which the trail has to have.
+pub inline fn Trail.piece_count(self, released: Minute, now: Minute, first_width: F64) -> Size {
+  last = @puff(released + 1, now)
+  traveled = @air.stirring.mul_add(last.minutes, last.traveled)
+  growth = last.extra_width + curves(@air.stability).width(traveled)
+  @gap(released).piece_count(first_width, growth)
+}
+
+// Returns a piece of an earlier hour's puff, by following it from when it left the unit.
+pub fn Trail.piece(self, released: Minute, piece: Piece, now: Minute) -> Puff {
+  whole = @puff(released, now)
+  if piece.index == 0 { return whole }
+
+  var puff = Puff { lid: whole.lid, minutes: whole.minutes }
+  var minutes = F64(60 - released.floor_mod(60)) - F64(piece.index) / F64(piece.count)
+  hours = @since(released)
+  for i, hour in hours {
+    puff.east = hour.air.drift.east.mul_add(minutes, puff.east)
+    puff.north = hour.air.drift.north.mul_add(minutes, puff.north)
+    puff.traveled = hour.air.stirring.mul_add(minutes, puff.traveled)
+    minutes = 60.0
+
+    (before, after) = (hour.air.stability, hours.get(i + 1)?.air.stability else @air.stability)
+    if before == after { continue }
+    puff.extra_width += spread.width(before, puff.traveled) - spread.width(after, puff.traveled)
+    puff.extra_depth += spread.depth(before, puff.traveled) - spread.depth(after, puff.traveled)
+  }
+
+  puff
 }
