@@ -10,7 +10,7 @@ import ./clock { Minute }
 import ./clumps { Breeze, Clump, Range, Shape }
 import ./doses
 import ./plume { first_depth }
-import ./samples { Source, quarter_minutes }
+import ./samples { Source }
 import ./wide { Row, lanes, least, most, rough_inverse_root, zeros }
 
 // What's known of each lane's puffs over some stretch of time, whichever unit they're from.
@@ -111,6 +111,11 @@ pub data Blur { packed: [u32; lanes], parts: u32 }
 pub inline fn Blur.peak(self, k: Int) -> F32 { F32.from_bits(@packed[k]) }
 pub inline fn Blur.steepness(self, k: Int) -> F32 { F32.from_bits(@packed[k] <<% 16) }
 
+// Keeps just these parts of its smoke. Each is 0 or a power of 2, which changes only an exponent.
+pub inline fn Blur.keep(edit self, parts: wide.Wide) {
+  for k in 0..lanes { @packed[k] = (@peak(k) * F32(parts[k])).bits() }
+}
+
 // This rounds both toward more smoke.
 inline fn pack(peak: F32, steepness: F32) -> u32 {
   low = steepness.bits() >> 16
@@ -193,9 +198,10 @@ pub data Streaks { steepness: Row, peak: Row }
 // Returns the group's streaks for each unit.
 pub simd fn streaks(group: [Clump], breeze: Breeze, sources: [Source]) -> List<Streaks> {
   // Each of a shape's numbers gets a row, so that the next loop is vectorized.
-  var numbers = [zeros; 7], haze = Haze {}
+  var numbers = [zeros; 8], haze = Haze {}
   for k in 0..lanes {
-    Shape { traveled, width, depth, lid } = group[min(k, group.size - 1)].shape
+    clump = group[min(k, group.size - 1)]
+    Shape { traveled, width, depth, lid } = clump.shape
     for i, number in [
       traveled.low,
       traveled.high,
@@ -204,6 +210,7 @@ pub simd fn streaks(group: [Clump], breeze: Breeze, sources: [Source]) -> List<S
       depth.low,
       depth.high,
       lid,
+      F32(clump.minutes),
     ] {
       numbers[i][k] = number
     }
@@ -217,7 +224,7 @@ pub simd fn streaks(group: [Clump], breeze: Breeze, sources: [Source]) -> List<S
       lid: numbers[6][k],
     }
 
-    haze.set(k, shape, breeze, 0.0, F32(quarter_minutes))
+    haze.set(k, shape, breeze, 0.0, numbers[7][k])
   }
 
   var rows = List<Streaks>()

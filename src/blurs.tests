@@ -5,12 +5,13 @@ import ./fixtures { meadow, west_wind }
 import ./forecast { Weather }
 import ./geo { Offset }
 import ./plume { Air, Plume }
+import ./samples { quarter_minutes }
 import ./trail { Trail }
 import ./units { Unit }
 
 fn trail_through(hours: [Weather]) -> Trail {
-  var puffs = Trail.new(0, Air.of(hours[0]), 0, 120)
-  for weather in hours[1..] { puffs = puffs.next(Air.of(weather), 0, 120) }
+  var puffs = Trail.new(0, Air.of(hours[0]), 0, 121)
+  for weather in hours[1..] { puffs = puffs.next(Air.of(weather), 0, 121) }
   puffs
 }
 
@@ -68,17 +69,31 @@ test "a clump's blur and its streak each cover any run of its puffs" (quarter: u
   end = clump.end - Sim.below(clump.end - first)
   unit = Unit { ..whole, lit_after_minutes: 0, burn_minutes: end - first }
   (breeze, source) = (Breeze.of(puffs.air), Source.of(unit))
-  row = streaks([clump], breeze, [source])[0]
-  (peak, steepness) = (row.peak[0] * F32(end - first), row.steepness[0])
+  steepness = streaks([clump], breeze, [source])[0].steepness[0]
 
   // The point is up to 7 widths from the clump's path.
   width = F64(boxes.steepness(F32(0.5 / wide.ln_2)) / steepness).sqrt()
   away = Offset.toward(F64(bearing) * 1.4, width)
   at = puffs.position(first, begins + Sim.below(15)).0.plus(away, F64(Sim.below(70)) / 10.0)
-  gap = clump.sweep(breeze).squared_gap_to(F32(at.east), F32(at.north))
+
+  // If its puffs are in pieces, each of those has a blur and a streak for its own part.
+  var pieces = List<Clump>(), by_blurs = zeros, by_streaks = zeros
+  clump.add_to(edit pieces, puffs, begins, source.first_width)
+  for one in pieces {
+    (from, to) = (max(first, one.first), min(end, one.end))
+    if from >= to { continue }
+    row = streaks([one], breeze, [source])[0]
+    gap = one.sweep(breeze).squared_gap_to(F32(at.east), F32(at.north))
+    streak = boxes.most_added(row.peak[0] * F32(to - from), row.steepness[0], gap)
+    parts = one.piece.map(it => puffs.parts(from, it, begins, source.first_width)) else [1.0; lanes]
+    for k in 0..quarter_minutes {
+      by_blurs[k] += F32(parts[k]) * blurred(one, breeze, source, from, to, k, at)
+      by_streaks[k] += F32(parts[k]) * streak
+    }
+  }
+
   for minute, smoke in plain_smoke(unit, hours, first, begins, at) {
-    expect blurred(clump, breeze, source, first, end, minute, at) >= smoke
-    expect boxes.most_added(peak, steepness, gap) >= smoke
+    expect by_blurs[minute] >= smoke and by_streaks[minute] >= smoke
   }
 }
 

@@ -2,10 +2,11 @@
 //
 // Puffs that follow each other out of a unit lie in an even, straight line, and on a still night
 // they overlap by dozens. A clump is a stretch of them that's short beside their width, and whose
-// puffs have all grown about as much.
+// puffs have all grown about as much. A puff that's in pieces has a clump for each.
 import ./boxes { Box }
 import ./clock { Minute }
 import ./doses
+import ./pieces { Piece }
 import ./plume { Air, first_depth }
 import ./samples { quarter_minutes }
 import ./trail { Curves, Trail, width_leveling }
@@ -28,6 +29,8 @@ pub data Clump {
   step_east: F32,
   step_north: F32,
   shape: Shape,
+  piece: Piece? = none,           // With this, it's just that piece of one puff.
+  minutes: u8 = quarter_minutes,  // A piece has no smoke after this many.
 }
 
 // `width` and `depth` are what the puffs have grown by, beyond what this hour's curves give.
@@ -76,9 +79,9 @@ pub fn divide(
     }
 
     // Every curve gets flatter as it goes, so the oldest puff grows least from here, and the
-    // youngest most. The margins allow for an F32's rounding.
+    // youngest most.
     youngest = puffs.puff(to, begins)
-    margin = 2e-5 * (farthest + F64(quarter_minutes) * air.stirring)
+    margin = margin_at(farthest, air)
     shape = Shape {
       traveled: Range { low: F32(puffs.position(to, begins).1), high: F32(farthest) },
       width: width.beyond(
@@ -108,6 +111,51 @@ pub fn divide(
   }
 
   clumps
+}
+
+// This many meters of travel allow for an F32's rounding, all through the quarter.
+fn margin_at(traveled: F64, air: Air) -> F64 {
+  2e-5 * (traveled + F64(quarter_minutes) * air.stirring)
+}
+
+// Adds the clump as it is, or its puffs' pieces if any is cut. They're cut as finely as they are
+// for puffs that begin `first_width` wide, and a unit with wider ones has fewer of the same pieces.
+pub fn Clump.add_to(self, edit all: List<Clump>, puffs: Trail, begins: Minute, first_width: F64) {
+  var released = @first
+  while released < @end and puffs.piece_count(released, begins, first_width) == 1 { released += 1 }
+  if released == @end { return all.push(self) }
+
+  for one in @first..@end {
+    counts = puffs.piece_counts(one, begins, first_width)
+    for index in 0..counts[0] {
+      piece = Piece.of(index, counts[0])
+      minutes = counts[..quarter_minutes].count(count => count >= piece.count)
+      all.push(Clump { ..Clump.of_piece(puffs, one, piece, begins), minutes: u8(minutes) })
+    }
+  }
+}
+
+fn Clump.of_piece(puffs: Trail, released: Minute, piece: Piece, begins: Minute) -> Clump {
+  claim result.first == released and result.end == released + 1 and result.piece == piece
+
+  (puff, curves) = (puffs.piece(released, piece, begins), trail.curves(puffs.air.stability))
+  traveled = puff.traveled + puffs.air.stirring * puff.minutes
+  margin = margin_at(traveled, puffs.air)
+  Clump {
+    first: released,
+    end: released + 1,
+    east: F32(puff.east + puffs.air.drift.east * puff.minutes),
+    north: F32(puff.north + puffs.air.drift.north * puff.minutes),
+    step_east: 0.0,
+    step_north: 0.0,
+    shape: Shape {
+      traveled: Range { low: F32(traveled), high: F32(traveled) },
+      width: Spread.of(puff.extra_width).beyond(0.0, 0.0, margin * curves.widening),
+      depth: Spread.of(puff.extra_depth).beyond(0.0, 0.0, margin * curves.deepening),
+      lid: F32(puff.lid),
+    },
+    piece,
+  }
 }
 
 // The least and the most that a clump's puffs have grown.
@@ -156,9 +204,9 @@ inline fn Curve.at(self, x: F32, extra: F32) -> F32 {
   (@slope * x * root).mul_add(@squaring.mul_add(root, 1.0 - @squaring), extra)
 }
 
-// Returns a box around its puffs' centers, all through the quarter.
+// Returns a box around its puffs' centers, in all of its minutes.
 pub fn Clump.sweep(self, breeze: Breeze) -> Box {
-  (steps, minutes) = (F32(@end - 1 - @first), F32(quarter_minutes))
+  (steps, minutes) = (F32(@end - 1 - @first), F32(@minutes))
   (along_east, along_north) = (@step_east * steps, @step_north * steps)
   (drift_east, drift_north) = (breeze.east * minutes, breeze.north * minutes)
   Box {

@@ -20,8 +20,8 @@ pub fn add_table(source: Source, air: Air, radius: F64, edit rows: List<Fresh>) 
     puff = Puff { lid: air.lid, minutes: F64(group * lanes) }
     heavy.clear()
     light.clear()
-    source.sample(air, puff, source.heavy, edit heavy)
-    source.sample(air, puff, source.light, edit light)
+    source.sample(air, puff, [source.heavy; lanes], edit heavy)
+    source.sample(air, puff, [source.light; lanes], edit light)
     for k in reverse 0..min(lanes, 60 - group * lanes) {
       for step, row in heavy {
         if row.peak[k] == 0.0 or not can_reach(row, k, F32(radius)) { continue }

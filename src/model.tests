@@ -101,14 +101,50 @@ fn Wisp.dose_over(
   total / looks
 }
 
+// Returns the meters that a puff's pieces have to fill, if it left in the first wind and is now in
+// the second. That's 0 if a new puff is wide enough for the change.
+fn to_fill(unit: Unit, first: Weather, now: Weather) -> F64 {
+  (length, speed) = (first.wind_mph * 26.8224, now.wind_mph * 26.8224)
+  turn = (now.wind_from_degrees - first.wind_from_degrees).to_radians()
+  (along, across) = (length * turn.cos(), length * turn.sin())
+  if (along - speed).hypot(across) < 1e-6 { return 0.0 }
+
+  // A meter's growth gives each class's slope.
+  slopes = (briggs(now.stability, 1.0).0 - briggs(first.stability, 1.0).0) * 1.0001.sqrt()
+  gap = (along - along.clamp(0.0, speed)).hypot(across) + 2.0 * slopes.abs() * stretch_of(first)
+  if gap > 0.7 * first_width(unit) { max(gap, length / 2.0) } else { 0.0 }
+}
+
+// Returns how many pieces a puff is in, in each minute from its release.
+fn piece_counts(unit: Unit, winds: [Weather]) -> List<Int> {
+  var counts: List<Int> = [1], last = Wisp {}
+  for wind in winds[1..] {
+    needed = to_fill(unit, winds[0], wind) / (0.7 * last.width(unit))
+    counts.push(
+      if needed <= 1.0 { 1 } else { needed.log2().ceil().exp2().round().to_int_clamped() }
+    )
+    last = last.after(wind, 1.0)
+  }
+
+  counts
+}
+
 // Adds one puff's micrograms per cubic meter to each minute of `smoke`.
 fn add_puff(unit: Unit, grams: Int, place: Position, winds: [Weather], edit smoke: [F64]) {
-  at = locate(unit, place)
-  var puff = Wisp {}
-  for minute, wind in winds {
-    looks = (stretch_of(wind) / puff.width(unit)).ceil()
-    smoke[minute] += F64(grams) * puff.dose_over(unit, at, wind, 1.0, looks)
-    puff = puff.after(wind, 1.0)
+  (at, counts) = (locate(unit, place), piece_counts(unit, winds))
+  most = counts.max() else panic("it has a minute")
+  for index in 0..most {
+    last = counts.find_last_where(count => index * count % most == 0) else panic("it has a minute")
+    var piece = Wisp {}
+    for minute, wind in winds[..last + 1] {
+      if index * counts[minute] % most == 0 {
+        looks = (stretch_of(wind) / piece.width(unit)).ceil()
+        dose = piece.dose_over(unit, at, wind, 1.0, looks)
+        smoke[minute] += F64(grams) / F64(counts[minute]) * dose
+      }
+
+      piece = piece.after(wind, if minute == 0 { 1.0 - F64(index) / F64(most) } else { 1.0 })
+    }
   }
 }
 

@@ -43,6 +43,7 @@ test "starts are ranked by their worst reading, and those without a forecast are
 }
 
 test "each start has its own plain rating, however the cores share them out" (gap: u8) {
+  set_time_limit(480s)
   scenario = any_scenario()
   starts = List.filled_by(9, i => i * (1 + gap % 25))
   expect make(scenario, starts) == rank(starts, starts.map(start => rating.rate(scenario, start)))

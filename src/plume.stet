@@ -3,6 +3,7 @@
 import ./doses { Sample }
 import ./forecast { Stability, Weather }
 import ./geo { Offset }
+import ./pieces { Gap }
 import ./spread
 import ./units { Unit }
 
@@ -18,8 +19,8 @@ pub const passing_widths = 4.0
 // How much a puff has grown since it was released.
 data Growth { width: F64 = 0.0, depth: F64 = 0.0 }
 
-type Puff {
-  grams: Size,
+// The smoke that left the unit at one moment.
+data Wisp {
   center: Offset = Offset { east: 0.0, north: 0.0 },
   traveled: F64 = 0.0,
   growth: Growth = Growth {},
@@ -28,12 +29,55 @@ type Puff {
 
 // Returns the growth after `meters` more. Only the stretch ahead follows this stability's curves,
 // so a change of weather doesn't make a puff jump or shrink.
-fn Puff.growth_after(self, stability: Stability, meters: F64) -> Growth {
+fn Wisp.growth_after(self, stability: Stability, meters: F64) -> Growth {
   to = @traveled + meters
   Growth {
     width: @growth.width + spread.width(stability, to) - spread.width(stability, @traveled),
     depth: @growth.depth + spread.depth(stability, to) - spread.depth(stability, @traveled),
   }
+}
+
+fn Wisp.after(self, air: Air, minutes: F64) -> Wisp {
+  Wisp {
+    center: @center.plus(air.drift, minutes),
+    traveled: @traveled + air.stirring * minutes,
+    growth: @growth_after(air.stability, air.stirring * minutes),
+    lid: max(@lid, air.lid),
+  }
+}
+
+// Some minutes in which the air was the same.
+data Lapse { air: Air, minutes: Size }
+
+// A minute's smoke. While it's whole, all of it is taken to be where its first is.
+type Puff {
+  grams: Size,
+  first: Wisp = Wisp {},
+  last: Wisp = Wisp {},
+  past: List<Lapse> = [],  // This is all that it has been through.
+}
+
+fn Puff.advance(edit self, air: Air) {
+  @first = @first.after(air, 1.0)
+  if not @past.is_empty() { @last = @last.after(air, 1.0) }
+  if edit @past.last() is some(lapse) and lapse.air == air {
+    lapse.minutes += 1
+  } else {
+    @past.push(Lapse { air, minutes: 1 })
+  }
+}
+
+fn Puff.gap(self, air: Air) -> Gap { Gap.of(@past.first()?.air else air, air) }
+
+// Returns the smoke that left this part of a minute after its first.
+fn Puff.piece(self, lag: F64) -> Wisp {
+  if lag == 0.0 { return @first }
+  var wisp = Wisp {}
+  for i, lapse in @past {
+    wisp = wisp.after(lapse.air, F64(lapse.minutes) - (if i == 0 { lag } else { 0.0 }))
+  }
+
+  wisp
 }
 
 // What the weather does to every puff in one minute.
@@ -64,19 +108,38 @@ fn Source.ground_share(self, growth: Growth, lid: F64) -> F64 {
   (1.0 - @lofted) * low + @lofted * spread.ground_share(min(@rise, lid), depth, lid)
 }
 
+fn Source.piece_count(self, puff: Puff, air: Air) -> Size {
+  puff.gap(air).piece_count(@first_width, puff.last.growth.width)
+}
+
+fn Source.sample(self, puff: Puff, air: Air, edit samples: List<Sample>) {
+  // Its pieces are sampled once each, and share its grams equally.
+  claim Source.sample_piece.calls.size == @piece_count(puff, air) >= 1
+  claim before Source.sample_piece(grams: shared) {
+    identical(shared, F64(puff.grams) / F64(@piece_count(puff, air)))
+  }
+
+  count = @piece_count(puff, air)
+  for index in 0..count {
+    piece = puff.piece(F64(index) / F64(count))
+    @sample_piece(piece, F64(puff.grams) / F64(count), air, edit samples)
+  }
+}
+
 // A puff can cross a whole farm in a minute, so it's sampled at least once in each of its widths.
 // Together, the samples give the minute's average, in micrograms per cubic meter.
-fn Source.sample(self, puff: Puff, air: Air, edit samples: List<Sample>) {
-  widths_crossed = (air.stirring / @width(puff.growth)).ceil()
+fn Source.sample_piece(self, piece: Wisp, grams: F64, air: Air, edit samples: List<Sample>) {
+  lid = max(piece.lid, air.lid)
+  widths_crossed = (air.stirring / @width(piece.growth)).ceil()
   steps = widths_crossed.to_int() else panic("a puff has some width")
   for step in 0..steps {
     share = (F64(step) + 0.5) / F64(steps)
-    center = puff.center.plus(air.drift, share)
-    growth = puff.growth_after(air.stability, air.stirring * share)
+    center = piece.center.plus(air.drift, share)
+    growth = piece.growth_after(air.stability, air.stirring * share)
     width = @width(growth)
     if center.length() > @radius + doses.reach_in_widths * width { continue }
-    micrograms = F64(puff.grams) * 1e6 / F64(steps)
-    samples.push(Sample.new(center, width, micrograms * @ground_share(growth, puff.lid)))
+    micrograms = grams * 1e6 / F64(steps)
+    samples.push(Sample.new(center, width, micrograms * @ground_share(growth, lid)))
   }
 }
 
@@ -139,11 +202,8 @@ pub fn Plume.advance(edit self, weather: Weather, edit samples: List<Sample>) {
 
   air = Air.of(weather)
   for edit puff in @puffs {
-    puff.lid = max(puff.lid, air.lid)
     @source.sample(puff, air, edit samples)
-    puff.center = puff.center.plus(air.drift, 1.0)
-    puff.growth = puff.growth_after(air.stability, air.stirring)
-    puff.traveled += air.stirring
+    puff.advance(air)
   }
 }
 
@@ -151,14 +211,13 @@ pub fn Plume.advance(edit self, weather: Weather, edit samples: List<Sample>) {
 pub fn Plume.has_passed(self, weather: Weather) -> Bool {
   air = Air.of(weather)
   @puffs.all(puff => {
-    minutes = puff.minutes_to_nearest(air)
-    width = @source.width(puff.growth_after(air.stability, air.stirring * minutes))
-    puff.center.plus(air.drift, minutes).length() > @source.radius + passing_widths * width
+    nearest = puff.first.after(air, puff.first.minutes_to_nearest(air))
+    nearest.center.length() > @source.radius + passing_widths * @source.width(nearest.growth)
   })
 }
 
-// Returns how long this wind would take to bring the puff as near to the unit as it will come.
-fn Puff.minutes_to_nearest(self, air: Air) -> F64 {
+// Returns how long this wind would take to bring it as near to the unit as it will come.
+fn Wisp.minutes_to_nearest(self, air: Air) -> F64 {
   approach = -@center.dot(air.drift)
   if approach > 0.0 { approach / air.drift.dot(air.drift) } else { 0.0 }
 }

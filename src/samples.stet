@@ -76,8 +76,8 @@ pub inline fn Samples.fraction_at(self, k: Int, east: F32, north: F32) -> F32 {
 }
 
 // Adds a row for each step that the puff takes through a minute. A lane whose minute takes fewer
-// steps has no peak in the last rows.
-pub simd fn Source.sample(self, air: Air, puff: Puff, micrograms: F64, edit rows: List<Samples>) {
+// steps has no peak in the last rows. `micrograms` has its smoke in each minute.
+pub simd fn Source.sample(self, air: Air, puff: Puff, micrograms: Wide, edit rows: List<Samples>) {
   (curves, first_variance) = (trail.curves(air.stability), @first_width * @first_width)
   var minutes = [0.0; lanes], traveled = [0.0; lanes]
   for k in 0..lanes {
@@ -115,7 +115,7 @@ pub simd fn Source.sample(self, air: Air, puff: Puff, micrograms: F64, edit rows
       growth = puff.extra_width + curves.width(x[k])
       sharpness = 1.0 / growth.mul_add(growth, first_variance)
       row.falloff[k] = F32(sharpness * (0.5 / wide.ln_2))
-      amount = if steps[k] > step { micrograms * (1.0 / tau) * stride[k] } else { 0.0 }
+      amount = if steps[k] > step { micrograms[k] * (1.0 / tau) * stride[k] } else { 0.0 }
       peak[k] = amount * sharpness
     }
 

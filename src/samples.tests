@@ -1,9 +1,11 @@
+import arrays
 import sim
 import ./burns { any_unit, any_weather }
 import ./clock { Minute }
 import ./fixtures { meadow, west_wind }
 import ./forecast { Weather }
 import ./geo { Offset }
+import ./pieces { Piece }
 import ./plume { Plume }
 import ./trail { Trail }
 
@@ -13,7 +15,19 @@ fn expect_same_smoke(whole: Unit, hours: [Weather; 2], start: Minute, quarter: M
   puffs = Trail.new(0, Air.of(hours[0]), 0, 60).next(Air.of(hours[1]), 0, 120)
   source = Source.of(unit)
   var rows = List<Samples>(), smoke = [F32(0); lanes]
-  source.sample(puffs.air, puffs.puff(start, quarter), source.heavy, edit rows)
+  count = if start < 60 { puffs.piece_count(start, quarter, source.first_width) } else { 1 }
+  for index in 0..count {
+    piece = Piece.of(index, count)
+    parts = if count > 1 {
+      puffs.parts(start, piece, quarter, source.first_width)
+    } else {
+      [1.0; lanes]
+    }
+
+    micrograms = arrays.map(parts, part => part * source.heavy)
+    source.sample(puffs.air, puffs.piece(start, piece, quarter), micrograms, edit rows)
+  }
+
   for row in rows {
     for k in 0..lanes {
       smoke[k] = row.peak[k].mul_add(row.fraction_at(k, F32(at.east), F32(at.north)), smoke[k])

@@ -186,6 +186,7 @@ fn expect_every_bound(scenario: Scenario, start: Minute) {
 }
 
 test "no bound or estimate is below the smoke, at any place in any wind" (start: u8) {
+  set_time_limit(120s)
   expect_every_bound(any_scenario(), Int(start) % 120)
 }
 

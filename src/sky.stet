@@ -95,7 +95,9 @@ pub inline fn Sky.hour_of(self, minute: Minute) -> read Hour {
 
 fn Sky.add_hour(edit self, scenario: Scenario, start: Minute, begins: Minute) {
   air = Air.of(scenario.forecast.at(begins) else panic("the smoke has been followed"))
-  end = min(begins + 60, @releases_end)
+
+  // The trail has one more puff than is released, which goes as the last of the smoke does.
+  end = min(begins + 60, @releases_end + 1)
   puffs = if @hours.last() is some(last) {
     last.puffs.next(air, start, end)
   } else {
@@ -115,15 +117,34 @@ fn Sky.quarter(self, begins: Minute, start: Minute) -> Quarter {
   Hour { puffs, breeze, .. } = @hour_of(begins)
   end = min(puffs.hour, @releases_end)
   if start >= end { return Quarter { begins } }
-  var near = clumps.divide(puffs, begins, start, end, @narrowest)
+  var near = List<Clump>()
+  for clump in clumps.divide(puffs, begins, start, end, @narrowest) {
+    clump.add_to(edit near, puffs, begins, @narrowest)
+  }
+
   near.retain(clump => clump.can_reach(breeze, F32(@radius), F32(@widest)))
   groups = near.chunks(lanes).map(group => Group {
     sweeps: Sweeps.of(group, breeze, begins, F32(@narrowest)),
-    streaks: blurs.streaks(group, breeze, @sources),
+    streaks: @streaks(group, begins),
     clumps: group,
   })
 
   Quarter { begins, groups }
+}
+
+// A piece never has more of its puff than it does just before it's joined to another.
+fn Sky.streaks(self, group: [Clump], begins: Minute) -> List<Streaks> {
+  Hour { puffs, breeze, .. } = @hour_of(begins)
+  var streaks = blurs.streaks(group, breeze, @sources)
+  for k, clump in group {
+    piece = clump.piece else continue
+    for unit, source in @sources {
+      count = puffs.piece_count(clump.first, begins, source.first_width)
+      streaks[unit].peak[k] *= F32(piece.part(min(count, Int(piece.count))))
+    }
+  }
+
+  streaks
 }
 
 pub inline fn Sky.need_blurs(edit self, quarter: Int, group: Int) {
@@ -131,8 +152,19 @@ pub inline fn Sky.need_blurs(edit self, quarter: Int, group: Int) {
 }
 
 fn Sky.add_blurs(edit self, quarter: Int, index: Int) {
-  breeze = copy @hour_of(@quarters[quarter].begins).breeze
-  edit group = @quarters[quarter].groups[index]
-  group.blurs.reserve(lanes * @sources.size)
-  for clump in group.clumps { blurs.add_blurs(clump, breeze, @sources, edit group.blurs) }
+  begins = @quarters[quarter].begins
+  Hour { puffs, breeze, .. } = @hour_of(begins)
+  var all = List<Blur>()
+  all.reserve(lanes * @sources.size)
+  for i, clump in @quarters[quarter].groups[index].clumps {
+    blurs.add_blurs(clump, breeze, @sources, edit all)
+    piece = clump.piece else continue
+    for unit, source in @sources {
+      all[i * @sources.size + unit].keep(
+        puffs.parts(clump.first, piece, begins, source.first_width)
+      )
+    }
+  }
+
+  @quarters[quarter].groups[index].blurs = all
 }

@@ -2,14 +2,22 @@
 import ./averages { Span }
 import ./boxes { Box }
 import ./clock { Minute }
+import ./pieces { Piece }
 import ./samples { Samples, Source, quarter_minutes }
 import ./sky { Sky }
 import ./smoke { Run, Smoke, sift }
 import ./wide { Row, each_lane, lanes, zeros }
 
 // A unit's puffs that are released in `first..end`, in the quarter that begins at `begins`. The
-// first `heavy` of them are heavy.
-data Puffs { begins: Minute, first: Minute, end: Minute, unit: u32, heavy: u32 }
+// first `heavy` of them are heavy. With a `piece`, it has just that piece of them.
+data Puffs {
+  begins: Minute,
+  first: Minute,
+  end: Minute,
+  unit: u32,
+  heavy: u32,
+  piece: Piece? = none,
+}
 
 // Returns a start's puffs from one unit, out of those that are released in `first..end`.
 inline fn Puffs.within(
@@ -72,11 +80,11 @@ pub simd fn Sums.at(
   for unit, at in point {
     source = sky.sources[unit]
     while b < part.bands.to and smoke.bands[b].unit == unit {
-      (band, sweeps) = (smoke.bands[b], quarter.groups[smoke.bands[b].group].sweeps)
-      each_lane(sift(band.added_in(sweeps, at), negligible, edit slack), i => {
-        first = quarter.begins + sweeps.first[i].to_int_clamped()
-        end = quarter.begins + sweeps.end[i].to_int_clamped()
-        run = @sample(sky, Puffs.within(quarter.begins, first, end, u32(unit), source, smoke.start))
+      (band, group) = (smoke.bands[b], quarter.groups[smoke.bands[b].group])
+      each_lane(sift(band.added_in(group.sweeps, at), negligible, edit slack), i => {
+        clump = group.clumps[i]
+        own = Puffs.within(quarter.begins, clump.first, clump.end, u32(unit), source, smoke.start)
+        run = @sample(sky, Puffs { ..own, piece: clump.piece })
         for row in @rows[run.from..run.to] {
           for k in 0..lanes {
             total[k] = row.peak[k].mul_add(row.fraction_at(k, at.east, at.north), total[k])
@@ -122,8 +130,15 @@ fn Sums.sample(edit self, sky: Sky, puffs: Puffs) -> Run {
   (source, trail, from) =
     (sky.sources[puffs.unit], sky.hour_of(puffs.begins).puffs, u32(@rows.size))
   for released in puffs.first..puffs.end {
-    micrograms = puffs.micrograms(source, released)
-    source.sample(trail.air, trail.puff(released, puffs.begins), micrograms, edit @rows)
+    var micrograms = [puffs.micrograms(source, released); lanes]
+    var puff = trail.puff(released, puffs.begins)
+    if puffs.piece is some(piece) {
+      parts = trail.parts(released, piece, puffs.begins, source.first_width)
+      for k in 0..lanes { micrograms[k] *= parts[k] }
+      puff = trail.piece(released, piece, puffs.begins)
+    }
+
+    source.sample(trail.air, puff, micrograms, edit @rows)
   }
 
   run = Run { from, to: u32(@rows.size) }

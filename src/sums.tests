@@ -36,10 +36,11 @@ test "the smoke in the air weighs what has been released, minute by minute and i
     burn_minutes: 25,
   }
 
+  // If the wind drops to a calm, the puffs are cut into pieces, and later they're joined again.
   trapped = Weather { ..west_wind(), stability: :f, mixing_height_feet: 10.0 }
   scenario = Scenario {
     site: Site.new([unit], [home(15_000, 0)], [0]),
-    forecast: hourly([trapped, Weather { ..trapped, wind_mph: 9.0 }]),
+    forecast: hourly([trapped, Weather { ..trapped, wind_mph: each(9.0, 0.0) }]),
     average_minutes: 15,
     follow_minutes: 0,
   }

@@ -2,6 +2,7 @@
 //
 // A puff's path and growth depend only on the minute of its release, so one trail serves every unit
 // and every start. The weather is steady for the hour, so any minute follows from the first.
+import arrays
 import ./clock { Minute }
 import ./forecast { Stability }
 import ./geo { Offset }
@@ -172,6 +173,22 @@ pub inline fn Trail.piece_count(self, released: Minute, now: Minute, first_width
   traveled = @air.stirring.mul_add(last.minutes, last.traveled)
   growth = last.extra_width + curves(@air.stability).width(traveled)
   @gap(released).piece_count(first_width, growth)
+}
+
+// Returns that for each minute from `now`.
+pub fn Trail.piece_counts(self, released: Minute, now: Minute, first_width: F64) -> [Size; lanes] {
+  var counts = [Size(1); lanes]
+  for k in 0..lanes {
+    counts[k] = @piece_count(released, now + k, first_width)
+    if counts[k] == 1 { break }  // A puff only widens.
+  }
+
+  counts
+}
+
+// Returns the part of its puff's grams that a piece has, in each minute from `now`.
+pub fn Trail.parts(self, released: Minute, piece: Piece, now: Minute, first_width: F64) -> Wide {
+  arrays.map(@piece_counts(released, now, first_width), count => piece.part(count))
 }
 
 // Returns a piece of an earlier hour's puff, by following it from when it left the unit.

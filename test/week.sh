@@ -5,14 +5,14 @@ set -eu
 
 awk -v seed=1 -f "$(dirname "$0")/week.awk"
 "$PROGRAM" units.csv forecast.csv places.csv --interval 15 --shift-step 5 > report
-[ "$(cksum < report)" = '1575752522 65512' ] || { head -20 report; exit 1; }
+[ "$(cksum < report)" = '1153292789 65513' ] || { head -20 report; exit 1; }
 
 "$PROGRAM" units.csv forecast.csv places.csv --interval 15 > report
-[ "$(cksum < report)" = '1073679798 65639' ] || { head -20 report; exit 1; }
+[ "$(cksum < report)" = '2568050563 65639' ] || { head -20 report; exit 1; }
 
 # These are the sheets for the best start, and for one whose smoke lingers through a still night.
 "$PROGRAM" units.csv forecast.csv places.csv --start '2027-04-11 10:45' > sheet
-[ "$(cksum < sheet)" = '449264509 105624' ] || { head -30 sheet; exit 1; }
+[ "$(cksum < sheet)" = '4237469982 105624' ] || { head -30 sheet; exit 1; }
 
 "$PROGRAM" units.csv forecast.csv places.csv --start '2027-04-08 19:07' > sheet
 [ "$(cksum < sheet)" = '2545559965 103569' ] || { head -30 sheet; exit 1; }
