@@ -144,7 +144,8 @@ inline fn has_passed(puffs: Trail, index: Size, now: Minute, fire: Fire) -> Bool
   not wide.any_lane(k => (lit <= k) & (k < out) & (not (clear[k] > 0.0)))
 }
 
-// A lane is above 0 if its puff is beyond the places, even where this wind would bring it nearest.
+// A lane is above 0 if its puff and any pieces are beyond the places, even where this wind would
+// bring it nearest.
 inline fn clearances(puffs: Trail, index: Size, now: Minute, fire: Fire) -> Wide {
   (row, drift, curves) = (puffs.rows[index], puffs.air.drift, trail.curves(puffs.air.stability))
   (into_hour, oldest) = (F64(now - puffs.hour), F64(now - puffs.first - index * lanes))
@@ -161,10 +162,16 @@ inline fn clearances(puffs: Trail, index: Size, now: Minute, fire: Fire) -> Wide
     traveled[k] = puffs.air.stirring.mul_add(minutes + more, row.traveled[k])
   }
 
+  // The row's puffs were released in two hours at most.
+  first = puffs.first + index * lanes
+  (older, younger) = (puffs.gap(first), puffs.gap(first + lanes - 1))
   for k in 0..lanes {
     growth = row.extra_width[k] + curves.width(traveled[k])
     variance = growth.mul_add(growth, fire.first_width * fire.first_width)
-    passed[k] = (variance * wide.inverse_root(variance)).mul_add(plume.passing_widths, fire.radius)
+    width = variance * wide.inverse_root(variance)
+    gap = if first.floor_mod(60) + k < 60 { older } else { younger }
+    passed[k] =
+      width.mul_add(plume.passing_widths, fire.radius) + gap.behind(fire.first_width, width)
   }
 
   for k in 0..lanes { nearest[k] -= passed[k] * passed[k] }

@@ -71,3 +71,17 @@ test "smoke that the wind carries back and forth is followed until all of it has
   expect plain_follow(scenario, 0) == :no_forecast(covered * 60)
   expect follow(scenario, 0) == :no_forecast(covered * 60)
 }
+
+// The puff is well beyond the home when the wind drops, but the rest of its smoke lies over it.
+test "smoke hasn't passed while a piece of a puff is among the places" {
+  gale = Weather { ..west_wind(), wind_mph: 60.0, stability: :f }
+  scenario = Scenario {
+    site: Site.new([Unit { ..meadow(), burn_minutes: 1 }], [home(500, 0)], [0]),
+    forecast: hourly([gale, Weather { ..gale, wind_mph: 0.0 }]),
+    average_minutes: 15,
+    follow_minutes: 0,
+  }
+
+  expect plain_follow(scenario, 59) == :no_forecast(120)
+  expect follow(scenario, 59) == :no_forecast(120)
+}

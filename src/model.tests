@@ -186,7 +186,8 @@ pub fn highest_average(smoke: [F64], span: Int) -> F64 {
 }
 
 // Is a puff that has been through these minutes four widths further from its unit than `farthest`,
-// even where the last minute's wind would bring it nearest?
+// even where the last minute's wind would bring it nearest? If it's too narrow there to be whole,
+// it has to be a minute of its first wind further still.
 fn is_gone(unit: Unit, farthest: F64, winds: [Weather]) -> Bool {
   var x = 0.0, y = 0.0, path = 0.0, wider = 0.0
   for minute, wind in winds + winds.last_items(1) {
@@ -200,7 +201,9 @@ fn is_gone(unit: Unit, farthest: F64, winds: [Weather]) -> Bool {
     (x, y, path) = (x + dx * time, y + dy * time, path + stretch)
   }
 
-  x.hypot(y) > farthest + 4.0 * first_width(unit).hypot(wider)
+  width = first_width(unit).hypot(wider)
+  is_whole = to_fill(unit, winds[0], winds[winds.size - 1]) <= 0.7 * width
+  x.hypot(y) > farthest + 4.0 * width + (if is_whole { 0.0 } else { winds[0].wind_mph * 26.8224 })
 }
 
 // Returns the weather in each minute that a start's smoke is followed, or none if one has none. The

@@ -32,11 +32,16 @@ pub fn Gap.of(first: Air, now: Air) -> Gap {
 
 // Is a puff in pieces, if it began `first_width` wide and its last smoke has widened to `width`?
 // Once it is, it stays so until it's wide beside its length too, since joining moves its smoke.
-pub inline fn Gap.is_open(self, first_width: F64, width: F64) -> Bool {
+inline fn Gap.is_open(self, first_width: F64, width: F64) -> Bool {
   (@across > widths_apart * first_width) & (@to_fill() > widths_apart * width)
 }
 
 inline fn Gap.to_fill(self) -> F64 { max(@across, 0.5 * @length) }
+
+// Returns how far behind a puff of this width its pieces can be.
+pub inline fn Gap.behind(self, first_width: F64, width: F64) -> F64 {
+  if @is_open(first_width, width) { @length } else { 0.0 }
+}
 
 // Returns how many pieces it's in, if its last smoke has grown by `growth`. That's a power of 2, so
 // that each has exactly its part of the grams, and every other one is left as the puff widens.

@@ -207,12 +207,15 @@ pub fn Plume.advance(edit self, weather: Weather, edit samples: List<Sample>) {
   }
 }
 
-// Is every puff beyond the farthest place, even where this wind would bring it nearest?
+// Is every puff beyond the farthest place, with any pieces, even where this wind would bring it
+// nearest?
 pub fn Plume.has_passed(self, weather: Weather) -> Bool {
   air = Air.of(weather)
   @puffs.all(puff => {
     nearest = puff.first.after(air, puff.first.minutes_to_nearest(air))
-    nearest.center.length() > @source.radius + passing_widths * @source.width(nearest.growth)
+    width = @source.width(nearest.growth)
+    behind = puff.gap(air).behind(@source.first_width, width)
+    nearest.center.length() > @source.radius + passing_widths * width + behind
   })
 }
 
