@@ -209,7 +209,7 @@ files and printing the answers are only tested too, and that includes choosing e
 - The search is given every one of those points in every wind, and passes over none. It either adds
   up a point's smoke or rules the point out by an upper bound, and neither comes to a larger share of
   the limit than the start's rating. That the bounds are true is only tested.
-- However many points nearly tie, the search goes on only while it has at most 1,024 of them in
+- However many points nearly tie, the search goes on only while it has a fixed number of them in
   hand, and a queue of a limited size. The megabytes are only measured, by slow/town.sh.
 - Points that are ruled out together are all inside the box that was checked, so long as their
   positions are valid numbers. The box's limit is no higher than any of theirs.

@@ -32,9 +32,12 @@ import ./winds { Shift }
 const run_count = 24
 const shortest_run = 4
 
-// A search has room for this many suspects at once, each with a few days of minutes at most.
-const usual_room = 1024
-const leads_per_suspect = 64
+// A search has room for this many suspects at once, each with all of its start's minutes. A long
+// average makes far more of them, which are slow to work out again, so it gets up to 8 times that.
+const usual_room = 2048
+const leads_per_suspect = 128
+
+type Room = Int where 1 <= it <= 8 * usual_room
 
 // Is a rated start's smoke followed to its end through hours that all have a forecast, and is its
 // reading at one of the places? Does any other start really run into a missing hour? This doesn't
@@ -166,7 +169,7 @@ type Search {
   sky: Sky,
   sums: Sums,
   doubt: F32,
-  room: Size = usual_room,
+  room: Room,
 
   // These are for the present start.
   smoke: Smoke = Smoke.new(),
@@ -208,6 +211,7 @@ fn Search.new(scenario: Scenario, tree: Tree, last_start: Minute) -> Search {
     sky: Sky.new(scenario, last_start),
     sums: Sums.new(scenario.average_minutes),
     doubt: bounds.doubt(scenario.site),
+    room: usual_room * min(scenario.average_minutes.ceil_div(60), 8),
     boxes: views.map(_ => Box.at(0.0, 0.0)),
     spots: Family.empty(views.size),
   }
