@@ -1,20 +1,31 @@
 # Notes
 
+## Open questions
+- Is rule 4's three quarters needed for a burn of just a few minutes too? In a million made-up
+  readings after a turn, 21 fell short, the worst at half, and all from burns of 6 minutes or less.
+  Half of those were just beyond close to a large unit with the most fuel allowed. Smoke is sampled
+  too seldom there in any wind, and steady readings have to stay as they are. None fell short in
+  300,000 from burns of 10 to 30 minutes.
+
 ## Rules that must always hold
-1. All of a unit's smoke is counted. Its whole grams are divided exactly among its puffs.
+1. All of a unit's smoke is counted. Its whole grams are divided exactly among its puffs, and a
+   puff's among any pieces that it's cut into.
 2. A start is listed as favorable only if every place is within its limit in every tested wind. With
    no star, it also has a forecast for a whole day after the fire.
 3. An hour without a forecast is never treated as clear.
 4. No smoke slips past a place uncounted: not between two minutes, not between two points of a road,
-   and not by arriving after the fire is out. There are two limits. A road can read about 3% low
-   between its points. And the reading is rough, and can be far too low, at a place that's less than
-   one and a quarter sides of a unit's square from its middle, so the report lists each such place.
+   not when the wind turns, and not by arriving after the fire is out. There are three limits. A road
+   can read about 3% low between its points. The reading is rough, and can be far too low, at a place
+   that's less than one and a quarter sides of a unit's square from its middle, so the report lists
+   each such place. And when the wind turns or drops, any other place reads at least three quarters
+   of what unbroken smoke gives, lit on time or half a minute early, whichever gives less, wherever
+   that's above 10 µg/m³.
 5. A start is never ranked above one that's further within the limits, and the place that's named
    beside it is the one that's nearest to its limit, or furthest over.
 6. A mistake in my files is reported with its file and line, and is never guessed at. No row is lost
    without a word.
 7. While a start's smoke is followed, no place is above its level, in any minute or tested wind,
-   outside the spells and stretches on its sheet. Rule 4's two limits apply here too.
+   outside the spells and stretches on its sheet. Rule 4's limits apply here too.
 8. The sheet and the ranking never disagree about a start's verdict, reading or limiting place.
 9. With `--forecast-step`, a forecast with a row at every step gives exactly the report, and the
    sheets, that it gives when it's copied out hour by hour.
@@ -29,8 +40,9 @@
 - A start needs a forecast for every hour in which its smoke is followed, which is well past the end
   of the fire. So the last starts of a forecast can't be rated.
 - Smoke is followed for a day after the last unit is out, and then until it has passed: every puff
-  is four of its widths beyond the farthest place, with no present wind to bring it back. What would
-  come back after that isn't counted.
+  is four of its widths beyond the farthest place, with no present wind to bring it back. One that's
+  in pieces has to be a minute of its first wind further. What would come back after that isn't
+  counted.
 - If a missing hour comes first, the start is rated only if the `--follow` time is up and the smoke
   has passed just as that hour begins. It isn't enough that it had passed earlier.
 - So one very distant place can leave every start unrated. The summary gives its distance.
@@ -48,6 +60,7 @@
 - A unit smokes evenly while it burns. To allow for smoldering, add a row for it with a later time.
 - Puffs grow by Briggs's curves for open country. In a calm they stay put, but still spread as they
   would at 1 meter a second.
+- A change of class or mixing height cuts no puff into pieces, unless the wind changes too.
 - Smoke can't rise above the mixing height, and a falling mixing height doesn't squeeze older smoke.
 - A puff adds nothing where it has thinned to a trillionth of what's at its center.
 - A road's smoke is that of its worst point, and it's close to a unit if any of its points is.

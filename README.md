@@ -43,6 +43,13 @@ edge of 160 acres, a home read 145 µg/m³ where closer samples give 248. The re
 place with its unit, but that changes no verdict, so judge those places yourself. Anywhere along a
 road, the reading can be about 3% low.
 
+When the wind **turns or drops**, a place that isn't close reads at least three quarters of what
+unbroken smoke gives, lit on time or half a minute early, whichever gives less. That's the limit
+wherever unbroken smoke gives more than 10 µg/m³. To meet it, a puff that's narrow beside the gap
+to the next is cut into pieces, which lie along its minute's wind and share its grams. In steady
+weather no puff is cut. A burn of just a few minutes is rougher: it can read up to twice too high
+after a turn, and on rare occasions under the limit, at as little as half.
+
 | Option | Default | Meaning |
 |-|-|-|
 | `--earliest`, `--latest` | 00:00, 23:59 | The times of day between which to try starts |
@@ -57,8 +64,17 @@ road, the reading can be about 3% low.
 
 It exits with 0 after any report or sheet, even one with no favorable start, with 2 for a mistake in
 a file or an option, and with 3 if the report couldn't be written. The example takes about 0.01
-seconds. A week of starts every 15 minutes, for 8 units, 2,000 homes and 20 roads, takes about 0.2
-seconds on four cores, in 32 MB. test/week.awk writes those files.
+seconds. A week of starts every 15 minutes, for 8 units, 2,000 homes and 20 roads, takes about 0.25
+seconds on four cores, in 35 MB. test/week.awk writes those files.
+
+If the places are all in one town, lingering smoke can cover them so evenly that every home has to
+be added up. That's slow, but takes little more memory. With the week's units and forecast, and
+test/town.awk's homes, slow/town.sh measures this on four cores:
+
+| Homes | The ranking | The sheet for 2027-04-05 10:00 |
+|-|-|-|
+| 2,025 | 11 seconds, 80 MB | 10 seconds, 100 MB |
+| 10,000 | 45 seconds, 90 MB | 45 seconds, 125 MB |
 
 ## A forecast that comes every few hours
 
@@ -160,6 +176,7 @@ every place, in every wind and minute. The command gets the same ratings from a 
 a few hundred times faster on a large burn:
 
 - `following` decides how long a start's smoke is followed, and so whether it can be rated.
+- `pieces` decides when a puff is cut, for the search and the plain simulation alike.
 - `tree` groups every point in every wind into boxes. `nesting` has the terms of its proof.
 - `sky` holds the puffs that neighboring starts share, and `smoke` is one start's part of them.
 - `bounds` adds up, with SIMD, the most smoke that could be in each box.
@@ -189,7 +206,7 @@ files and printing the answers are only tested too, and that includes choosing e
   that, and differ by at most a gram.
 - The search is given each of those puffs, in its own minute and with its own grams. Where starts
   share work, each step that divides the puffs gives a start just its own. That those steps fit
-  together is only tested.
+  together is only tested, and so is cutting a puff into pieces that add up to it.
 - The ranking and the sheet use the forecast that was read. Each row holds, unchanged, until the next
   or for one `--forecast-step`, whichever is sooner, and no other hour is given any weather. A step of
   1 changes nothing.
@@ -209,8 +226,8 @@ files and printing the answers are only tested too, and that includes choosing e
 - The search is given every one of those points in every wind, and passes over none. It either adds
   up a point's smoke or rules the point out by an upper bound, and neither comes to a larger share of
   the limit than the start's rating. That the bounds are true is only tested.
-- However many points nearly tie, the search goes on only while it has a fixed number of them in
-  hand, and a queue of a limited size. The megabytes are only measured, by slow/town.sh.
+- However many points nearly tie, the search goes on only while it has at most a fixed number of
+  them in hand, and a queue of a limited size. The megabytes are only measured.
 - Points that are ruled out together are all inside the box that was checked, so long as their
   positions are valid numbers. The box's limit is no higher than any of theirs.
 - A rated start names one of the places, with that place's own limit, and one of the winds. It's
@@ -242,8 +259,9 @@ files and printing the answers are only tested too, and that includes choosing e
 
 **Proved of the plain simulation,** which the command doesn't run:
 
-- Each puff is released, and is then handed to the sampling in every minute. A run ends only once
-  all of each unit's grams are in the air.
+- Each puff is released, and is then handed to the sampling in every minute. It's sampled as
+  one or more pieces, which share its grams equally. A run ends only once all of each unit's grams
+  are in the air.
 - Each point is laid out in each wind, and each place gets the highest peak of its own points.
 - A start is judged favorable exactly when its smoke was followed to the end, and the peak that was
   worked out for every place in every listed wind is within that place's limit.
@@ -269,10 +287,12 @@ files and printing the answers are only tested too, and that includes choosing e
   - Each wind in turn, of up to 359, and each of 123 places is made the one that limits a start.
   - On short and long burns, the bounds at every point in every wind are compared with the exact
     smoke there, with nothing allowed for rounding.
-  - Under a low lid, the search's smoke is added up over the ground, and weighs what was released.
+  - Under a low lid, the search's smoke is added up over the ground, and weighs what was released,
+    even as its puffs are cut and joined again.
 - That a sheet has the plain simulation's smoky minutes, and its readings at each place. They're
   compared exactly on generated burns, small and of a real size, and test/week.sh checks two whole
-  sheets by their checksums. The independent model finds no smoke 4% above the level outside a
+  sheets by their checksums. test/town.sh checks one for a town, where the search runs out of room.
+  The independent model finds no smoke 4% above the level outside a
   road's spells and stretches, in two cases where the smoke comes back.
 - That a sheet agrees with the ranking. Both call the same search and word its answer by the same
   code, and their printed rows are compared, with all units and without each.
@@ -282,6 +302,8 @@ files and printing the answers are only tested too, and that includes choosing e
   averages. They're compared with an independent model at homes and along roads, to 0.02%, and a
   steady burn is compared with the textbook's Gaussian plume, to 2%. The model samples a puff at the
   same moments, so it doesn't show what's missed between them close to a unit.
+- The three quarters after a turn or a drop of the wind. Generated burns of 3 to 8 minutes are
+  compared with a model of unbroken smoke, at homes in and beside its path.
 - When smoke has passed every place. The independent model decides that for itself, to the minute.
   In a steady wind of 3 mph or more, following for longer adds at most a thousandth of what the same
   smoke gives at the ground. On generated burns, raising `--follow` never changes a reading.
