@@ -1,4 +1,3 @@
-import arrays
 import sim
 import ./burns { any_unit, any_weather }
 import ./clock { Minute }
@@ -18,13 +17,13 @@ fn expect_same_smoke(whole: Unit, hours: [Weather; 2], start: Minute, quarter: M
   count = if start < 60 { puffs.piece_count(start, quarter, source.first_width) } else { 1 }
   for index in 0..count {
     piece = Piece.of(index, count)
-    parts = if count > 1 {
-      puffs.parts(start, piece, quarter, source.first_width)
-    } else {
-      [1.0; lanes]
+    var micrograms = [source.heavy; lanes]
+    if count > 1 {
+      for k, part in puffs.parts(start, piece, quarter, source.first_width) {
+        micrograms[k] *= part
+      }
     }
 
-    micrograms = arrays.map(parts, part => part * source.heavy)
     source.sample(puffs.air, puffs.piece(start, piece, quarter), micrograms, edit rows)
   }
 

@@ -2,7 +2,6 @@
 //
 // A puff's path and growth depend only on the minute of its release, so one trail serves every unit
 // and every start. The weather is steady for the hour, so any minute follows from the first.
-import arrays
 import ./clock { Minute }
 import ./forecast { Stability }
 import ./geo { Offset }
@@ -188,7 +187,9 @@ pub fn Trail.piece_counts(self, released: Minute, now: Minute, first_width: F64)
 
 // Returns the part of its puff's grams that a piece has, in each minute from `now`.
 pub fn Trail.parts(self, released: Minute, piece: Piece, now: Minute, first_width: F64) -> Wide {
-  arrays.map(@piece_counts(released, now, first_width), count => piece.part(count))
+  var parts = [0.0; lanes]
+  for k, count in @piece_counts(released, now, first_width) { parts[k] = piece.part(count) }
+  parts
 }
 
 // Returns a piece of an earlier hour's puff, by following it from when it left the unit.
