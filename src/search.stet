@@ -622,5 +622,8 @@ fn Search.keep_worse(edit self, found: Finding) {
     stays_cleared(self, spot, @share_so_far(), found.reading.share())
   }
 
+  // The worst share only rises, so each lead that was dropped stays below it.
+  prove @share_so_far() <= found.reading.share()
+  prove @worst_share <= F64(found.reading.share())
   (@worst, @worst_share) = (found, F64(found.reading.share()))
 }

@@ -40,7 +40,7 @@ test "more homes at one address than there's room for have the plain reading" {
   expect_plain_readings(short_burn(homes, west_wind(), 15), [0])
 }
 
-test "places that tie go to more smoke, an earlier wind and an earlier place, however many there are" {
+test "places that tie go by smoke, then by wind and then by place, however many there are" {
   limit = each(35, 1_000_000)
   homes = List.filled_by(40, i => Place { ..home(1000 + i % 3, i % 2 * 90), limit })
   expect_plain_readings(short_burn(homes, west_wind(), 15), [0])
