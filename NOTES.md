@@ -14,12 +14,12 @@
    no star, it also has a forecast for a whole day after the fire.
 3. An hour without a forecast is never treated as clear.
 4. No smoke slips past a place uncounted: not between two minutes, not between two points of a road,
-   not when the wind turns, and not by arriving after the fire is out. There are three limits. A road
-   can read about 3% low between its points. The reading is rough, and can be far too low, at a place
-   that's less than one and a quarter sides of a unit's square from its middle, so the report lists
-   each such place. And when the wind turns or drops, any other place reads at least three quarters
-   of what unbroken smoke gives, lit on time or half a minute early, whichever gives less, wherever
-   that's above 10 µg/m³.
+   not when the wind turns, and not by arriving after the fire is out. There are three limits. A
+   road can read about 3% low between its points. The reading is rough, and can be far too low, at a
+   place that's less than one and a quarter sides of a unit's square from its middle, so the report
+   lists each such place. And when the wind turns or drops, any other place reads at least three
+   quarters of what unbroken smoke gives, lit on time or half a minute early, whichever gives less,
+   wherever that's above 10 µg/m³.
 5. A start is never ranked above one that's further within the limits, and the place that's named
    beside it is the one that's nearest to its limit, or furthest over.
 6. A mistake in my files is reported with its file and line, and is never guessed at. No row is lost

@@ -292,8 +292,8 @@ files and printing the answers are only tested too, and that includes choosing e
 - That a sheet has the plain simulation's smoky minutes, and its readings at each place. They're
   compared exactly on generated burns, small and of a real size, and test/week.sh checks two whole
   sheets by their checksums. test/town.sh checks one for a town, where the search runs out of room.
-  The independent model finds no smoke 4% above the level outside a
-  road's spells and stretches, in two cases where the smoke comes back.
+  The independent model finds no smoke 4% above the level outside a road's spells and stretches, in
+  two cases where the smoke comes back.
 - That a sheet agrees with the ranking. Both call the same search and word its answer by the same
   code, and their printed rows are compared, with all units and without each.
 - That a forecast with a row at every step prints just what its hourly copy does. The reports and
