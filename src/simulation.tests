@@ -129,7 +129,8 @@ test "every peak matches the plain version's" (
   span: Few,
 ) {
   // The weather changes during the burn, and then a steady wind clears the air.
-  hours = [first.weather(), second.weather(), west_wind(), west_wind(), west_wind(), west_wind()]
+  gale = Weather { ..west_wind(), wind_mph: 40.0 }
+  hours = [first.weather(), second.weather(), west_wind(), west_wind(), west_wind(), gale]
   start = 52
   burn = any_units.map(one => one.unit())
 
