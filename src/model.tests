@@ -119,10 +119,9 @@ fn to_fill(unit: Unit, first: Weather, now: Weather) -> F64 {
 fn piece_counts(unit: Unit, winds: [Weather]) -> List<Int> {
   var counts: List<Int> = [1], last = Wisp {}
   for wind in winds[1..] {
-    needed = to_fill(unit, winds[0], wind) / (0.7 * last.width(unit))
-    counts.push(
-      if needed <= 1.0 { 1 } else { needed.log2().ceil().exp2().round().to_int_clamped() }
-    )
+    widths = to_fill(unit, winds[0], wind) / last.width(unit)
+    needed = max(max(min(widths / 0.7, 32.0), widths / 2.0), 1.0)
+    counts.push(needed.log2().ceil().exp2().round().to_int_clamped())
     last = last.after(wind, 1.0)
   }
 

@@ -12,6 +12,11 @@ import ./spread
 // four widths from a place, and give it three quarters of its minute's smoke.
 const widths_apart = 0.7
 
+// Once there are many, the first and the last hardly count, and the rest can be further apart.
+// Their smoke is still even to 2%.
+const many = 32
+const widths_apart_of_many = 2.0
+
 // `across` is how far apart the paths of a minute's first and last smoke are, in the present wind.
 // `length` is how far apart they are themselves.
 pub data Gap { across: F64 = 0.0, length: F64 = 0.0 }
@@ -51,7 +56,8 @@ pub inline fn Gap.piece_count(self, first_width: F64, growth: F64) -> Size {
   width = growth.mul_add(growth, first_width * first_width).sqrt()
   if not @is_open(first_width, width) { return 1 }
   var count: Size = 2
-  while @to_fill() > widths_apart * width * F64(count) { count *= 2 }
+  while count < many and @to_fill() > widths_apart * width * F64(count) { count *= 2 }
+  while @to_fill() > widths_apart_of_many * width * F64(count) { count *= 2 }
   count
 }
 

@@ -15,6 +15,12 @@ test "a puff is cut when the wind turns or drops, and is whole again once it's w
   expect count_in(274.0, 15.0) == 1 and count_in(270.0, 14.0) == 1 and count_in(270.0, 60.0) == 1
 }
 
+test "the narrowest puff in the strongest wind is cut into hundreds of pieces, and not thousands" {
+  gale = Weather { ..west_wind(), wind_mph: 100.0, stability: :f }
+  back = Weather { ..gale, wind_from_degrees: 90.0, stability: :a }
+  expect Gap.of(Air.of(gale), Air.of(back)).piece_count(4.68, 0.0) == 512
+}
+
 test "while the wind holds, even the narrowest puff is whole" (_seed: u8) {
   first = any_weather()
   now = Weather {
