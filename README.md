@@ -187,7 +187,9 @@ a few hundred times faster on a large burn:
 
 It gains least when thousands of points nearly tie, as when the smoke just misses them all, or
 covers them evenly for a long `--average`. A small run of that kind can be slower than the plain
-simulation.
+simulation. A very small unit is slow too, if it has a road right beside it and a strong wind turns,
+since its puffs are then in hundreds of pieces. A tenth of an acre took 2 seconds at 25 mph, and 30
+at 100.
 
 `briefing` puts a sheet together. It runs the search for each row of the verdict, and then for each
 smoky place by itself. `survey` finds the smoky minutes with the same tree, bounds and sums, and

@@ -49,10 +49,18 @@ inline fn Puffs.micrograms(self, source: Source, released: Minute) -> F64 {
 
 // The samples that have been worked out lately. A start's suspects are usually near each other, and
 // near the last start's, so they need many of the same ones.
-pub type Sums { runs: Map<Puffs, Run> = Map(), rows: List<Samples> = [], room: Size }
+pub type Sums {
+  runs: Map<Puffs, Run> = Map(),
+  rows: List<Samples> = [],
+  room: Size,
+  piece_rows: Size = 0,  // This many of the rows are of pieces, which have room of their own.
+}
 
 // This is enough for nearly any start's suspects, for each quarter that an average covers.
 const rows_per_quarter = 2000
+
+// The smallest unit's pieces can take this many for one sum, just after a gale has turned.
+const room_for_pieces = 100_000
 
 pub fn Sums.new(span: Span) -> Sums {
   Sums { room: rows_per_quarter * span.ceil_div(quarter_minutes) }
@@ -122,9 +130,10 @@ pub simd fn Sums.at(
 // Returns where the puffs' rows are, and samples them if they're not there. That may drop others.
 fn Sums.sample(edit self, sky: Sky, puffs: Puffs) -> Run {
   if @runs.get(puffs) is some(run) { return run }
-  if @rows.size + (puffs.end - puffs.first) > @room {
+  if @rows.size + (puffs.end - puffs.first) > @room + min(@piece_rows, room_for_pieces) {
     @runs.clear()
     @rows.clear()
+    @piece_rows = 0
   }
 
   (source, trail, from) =
@@ -142,6 +151,7 @@ fn Sums.sample(edit self, sky: Sky, puffs: Puffs) -> Run {
   }
 
   run = Run { from, to: u32(@rows.size) }
+  if puffs.piece is not none { @piece_rows += run.to - run.from }
   @runs[puffs] = run
   run
 }
