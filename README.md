@@ -73,8 +73,8 @@ test/town.awk's homes, slow/town.sh measures this on four cores:
 
 | Homes | The ranking | The sheet for 2027-04-05 10:00 |
 |-|-|-|
-| 2,025 | 11 seconds, 80 MB | 10 seconds, 100 MB |
-| 10,000 | 45 seconds, 90 MB | 45 seconds, 125 MB |
+| 2,025 | 12 seconds, 80 MB | 10 seconds, 100 MB |
+| 10,000 | 45 seconds, 90 MB | 45 seconds, 140 MB |
 
 ## A forecast that comes every few hours
 
