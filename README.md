@@ -25,16 +25,21 @@ The whole report is in example/report.txt. It begins with a summary, and then:
        1  Sat 2027-04-10 12:00  favorable*     26.0%   64.9    250  Highway            20° counterclockwise
        5  Sun 2027-04-11 11:00  favorable*     53.5%   48.1     90  Alvarez home       20° counterclockwise
 
-A start is **favorable** if every place stays within its limit in every tested wind. It's **not
-rated** if it reaches an hour that has no forecast before the `--follow` time is up, or while its
-smoke is among the places or heading for them. A clockwise shift turns a west wind toward a
+A start is **favorable** if every place stays within its limit in every tested wind. A limit is for
+the fine smoke (PM2.5) from this burn alone, and a road's smoke is that of its worst point. Only the
+wind's direction is shifted, and not its speed. A clockwise shift turns a west wind toward a
 northwest one.
+
+A start is **not rated** if it reaches an hour that has no forecast before the `--follow` time is
+up, or while its smoke is among the places or heading for them. So the last starts of a forecast
+can't be rated, and one very distant place can leave every start unrated. The summary gives the
+farthest place's distance.
 
 A star, as in **favorable\***, means that the forecast has a missing hour less than 24 hours after
 the last unit is out. The smoke had passed by then, but a turn of the wind could still bring it
-back. The report lists each starred start with that hour, so you can fill it in and run again. The
-star doesn't change a rank. The example's forecast is for the daytime, so each favorable start has
-one.
+back. The report lists each starred start with that hour, so you can fill it in and run again. A
+starred start keeps its rank and counts as favorable, and one that's over a limit gets no star. The
+example's forecast is for the daytime, so each favorable start has one.
 
 A place is **close to a unit** if it's less than one and a quarter sides of the unit's square from
 its middle, which is 503 meters for 40 acres. A road is close if any point at which it's read is. A
@@ -46,8 +51,8 @@ road, the reading can be about 3% low.
 When the wind **turns or drops**, a place that isn't close reads at least three quarters of what
 unbroken smoke gives, lit on time or half a minute early, whichever gives less. That's the limit
 wherever unbroken smoke gives more than 10 µg/m³. To meet it, a puff that's narrow beside the gap
-to the next is cut into pieces, which lie along its minute's wind and share its grams. In steady
-weather no puff is cut. A burn of just a few minutes is rougher: it can read up to twice too high
+to the next is cut into pieces, which lie along its minute's wind and share its grams. While the
+wind holds, no puff is cut. A burn of just a few minutes is rougher: it can read up to twice too high
 after a turn, and on rare occasions under the limit, at as little as half.
 
 | Option | Default | Meaning |
@@ -154,7 +159,7 @@ rules out `"` as a ditto mark. A quoted cell may have commas and doubled quotes.
 | `fuel_tons_per_acre`, `percent_burned` | The fuel, in US tons, and how much of it burns |
 | `smoke_grams_per_kg` | Fine smoke (PM2.5) from each kilogram that burns |
 | `percent_lofted`, `plume_rise_feet` | How much of the smoke rises, and how high. 0 is the cautious choice. |
-| `lit_after_minutes`, `burn_minutes` | When it's lit, counted from the start, and how long it smokes |
+| `lit_after_minutes`, `burn_minutes` | When it's lit, counted from the start, and how long it smokes. It smokes evenly, so add a later row for any smoldering. |
 
 | Forecast | |
 |-|-|
