@@ -197,6 +197,47 @@ test "a start is accepted until the last row's step is up" with scenarios {
   })
 }
 
+test "a gap that's wider than the step has no forecast once the step is up" with scenarios {
+  with_example(() => {
+    write_units(["Creek strip,39.098,-96.596,12,3,85,8,60,600,0,20"])
+    write_forecast_rows([
+      "2027-04-10,9,300,7,C,1800", "2027-04-10,12,330,10,B,4200", "2027-04-10,18,350,8,D,1500",
+    ])
+    write_places(["Olsen home,90,39.071,-96.585,,", "Care home,35,39.082,-96.55,,"])
+    expected = """
+      Units:  1, making 222,079 g of smoke in 20 puffs
+      Places: 2, up to 2.7 miles from a unit
+      Winds:  5, as forecast and shifted up to 20° either way
+      Smoke:  the highest 15-minute average, in µg/m³
+      Starts: 1 favorable, 2 over a limit, 1 not rated
+
+      Best start each day
+      Rank  Start                 Verdict     Of limit  Smoke  Limit  Limiting place  Wind
+         1  Sat 2027-04-10 12:00  favorable*     77.4%   69.7     90  Olsen home      10° clockwise
+
+      All rated starts, best first
+      Rank  Start                 Verdict     Of limit  Smoke  Limit  Limiting place  Wind
+         1  Sat 2027-04-10 12:00  favorable*     77.4%   69.7     90  Olsen home      10° clockwise
+         2  Sat 2027-04-10 10:00  over limit    328.6%  115.1     35  Care home       10° counterclockwise
+         3  Sat 2027-04-10 18:00  over limit    381.5%  343.3     90  Olsen home      10° counterclockwise
+
+      * Followed for less than a day after the fire, so smoke could still come back
+      Start                 No forecast for
+      Sat 2027-04-10 12:00  Sat 2027-04-10 15:00
+
+      Not rated, since the smoke can't be followed to its end
+      Start                 No forecast for
+      Sat 2027-04-10 14:00  Sat 2027-04-10 15:00
+
+      This is a planning estimate for the burn leader. Check the weather on the day.
+
+      """
+
+    options = "--earliest 10:00 --latest 18:00 --interval 120 --shift-step 10 --forecast-step 3"
+    expect run_with(options) == CommandResult { stdout: expected }
+  })
+}
+
 test "no start is rated on the weather of a row that was skipped" with scenarios {
   with_example(() => {
     write_strip_and_homes()
@@ -206,6 +247,43 @@ test "no start is rated on the weather of a row that was skipped" with scenarios
     expect printed.contains("Sat 2027-04-10 14:00  Sat 2027-04-10 15:00")
     expect run_with("--forecast-step 3 --start '2027-04-10 15:00'")
       == refusal("--start 2027-04-10 15:00 isn't in the forecast's hours")
+  })
+}
+
+test "a row with an empty cell ends the one before it, and holds no weather" with scenarios {
+  with_example(() => {
+    write_units(["Creek strip,39.098,-96.596,12,3,85,8,60,600,0,20"])
+    write_forecast_rows([
+      "2027-04-10,9,300,7,C,1800", "2027-04-10,12,330,,B,4200", "2027-04-10,14,345,11,C,5000",
+    ])
+    write_places(["Olsen home,90,39.071,-96.585,,", "Care home,35,39.082,-96.55,,"])
+    expected = """
+      Units:  1, making 222,079 g of smoke in 20 puffs
+      Places: 2, up to 2.7 miles from a unit
+      Winds:  5, as forecast and shifted up to 20° either way
+      Smoke:  the highest 15-minute average, in µg/m³
+      Starts: 0 favorable, 2 over a limit, 2 not rated
+
+      Best start each day
+      Rank  Start                 Verdict     Of limit  Smoke  Limit  Limiting place  Wind
+         1  Sat 2027-04-10 15:00  over limit    155.3%  139.8     90  Olsen home      as forecast
+
+      All rated starts, best first
+      Rank  Start                 Verdict     Of limit  Smoke  Limit  Limiting place  Wind
+         1  Sat 2027-04-10 15:00  over limit    155.3%  139.8     90  Olsen home      as forecast
+         2  Sat 2027-04-10 09:00  over limit    328.6%  115.1     35  Care home       10° counterclockwise
+
+      Not rated, since the smoke can't be followed to its end
+      Start                 No forecast for
+      Sat 2027-04-10 11:00  Sat 2027-04-10 12:00
+      Sat 2027-04-10 13:00  Sat 2027-04-10 13:00
+
+      This is a planning estimate for the burn leader. Check the weather on the day.
+
+      """
+
+    options = "--earliest 09:00 --latest 15:00 --interval 120 --shift-step 10 --forecast-step 6"
+    expect run_with(options) == CommandResult { stdout: expected }
   })
 }
 
