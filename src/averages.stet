@@ -1,8 +1,6 @@
 // The highest running average of the smoke at each point.
 import ./doses { Row, lanes }
-
-// This is in minutes.
-pub type Span = Int where 1 <= it <= 1440
+import ./scenario { Span }
 
 pub type Averages {
   recent: List<List<Row>>,  // This is a ring of the last span's minutes.

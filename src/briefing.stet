@@ -5,9 +5,10 @@ import ./following
 import ./geo
 import ./places { Limit }
 import ./rating { Rating, Reading }
+import ./scenario { Scenario }
 import ./search
 import ./sheet { Name }
-import ./simulation { Scenario }
+import ./simulation
 import ./site { Nanograms, Site }
 import ./spells
 import ./survey

@@ -5,6 +5,7 @@ import ./forecast { Weather }
 import ./geo { Position }
 import ./model
 import ./places { Place }
+import ./simulation
 import ./units { Unit }
 import ./winds
 
@@ -25,7 +26,7 @@ test "every smoky minute is in a spell and its stretch, and each spell begins an
   :rated(briefing) = make(scenario, start, notice) else return
   site = scenario.site
   var smoky_at = Set<(Size, Minute)>()
-  for minute, now in scenario.smoky(start, briefing.end - start, notice) {
+  for minute, now in simulation.smoky(scenario, start, briefing.end - start, notice) {
     for i, point in site.points {
       if not now[i] { continue }
       smoky_at.add((point.place, start + minute))
@@ -101,7 +102,7 @@ fn plain_list(site: Site, take peaks: List<List<Nanograms>>, listed: Set<Size>) 
 }
 
 fn expect_plain_readings(scenario: Scenario, start: Minute, notice: Limit) {
-  match (scenario.run(start), make(scenario, start, notice)) {
+  match (simulation.run(scenario, start), make(scenario, start, notice)) {
     (:followed(minutes, peaks), :rated(briefing)) => {
       listed = Set.of(briefing.warnings.map(warning => warning.place))
       expect briefing.end == start + minutes
@@ -137,7 +138,7 @@ test "places that tie are listed by their smoke, then by their wind, and then as
 
 test "no limit changes the smoke that a sheet gives for a place" (offset: u8) {
   (scenario, start) = (any_scenario(), Int(offset) % 120)
-  :followed(_, peaks) = scenario.run(start) else return
+  :followed(_, peaks) = simulation.run(scenario, start) else return
   :rated(briefing) = make(scenario, start, 1) else panic("its smoke was followed")
   for worst in [briefing.worst] + briefing.reached.map(it => it.worst) {
     expect peaks.map(in_wind => in_wind[worst.place].ceil_div(100)).max()

@@ -4,7 +4,7 @@ import sim
 import ./fixtures { home, hourly, meadow, near_meadow, west_wind }
 import ./forecast { Stability, Weather }
 import ./places { Place }
-import ./simulation { Scenario }
+import ./scenario { Scenario }
 import ./site { Site }
 import ./units { Unit }
 import ./winds

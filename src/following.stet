@@ -1,14 +1,15 @@
 // Decides how long a start's smoke has to be followed, without adding any of it up.
 import ./clock { Minute }
 import ./plume { Air }
-import ./simulation { Scenario }
+import ./scenario { Scenario }
+import ./simulation
 import ./site { View }
 import ./trail { Trail }
 import ./wide { Wide, lanes }
 
 pub type Following = followed(minutes: Size) | no_forecast(hour: Minute)
 
-// Ends as `Scenario.run` does.
+// Ends as `simulation.run` does.
 pub fn follow(scenario: Scenario, start: Minute) -> Following {
   claim if result is :followed(minutes) {
     scenario.covers_burn(start) and scenario.forecast.covers_all(start, start + minutes)

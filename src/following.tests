@@ -1,11 +1,12 @@
 import ./burns { any_scenario }
 import ./fixtures { home, hourly, meadow, west_wind }
 import ./forecast { Weather }
+import ./simulation
 import ./site { Site }
 import ./units { Unit }
 
 fn plain_follow(scenario: Scenario, start: Minute) -> Following {
-  match scenario.run(start) {
+  match simulation.run(scenario, start) {
     :followed(minutes, _) => :followed(minutes)
     :no_forecast(hour) => :no_forecast(hour)
   }

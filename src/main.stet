@@ -3,15 +3,14 @@ import cli
 import io
 import system
 import time
-import ./averages
 import ./briefing
 import ./clock
 import ./forecast
 import ./places
 import ./plan { Schedule }
 import ./report
+import ./scenario { Scenario }
 import ./sheet
-import ./simulation { Scenario }
 import ./site { Site }
 import ./units
 import ./winds
@@ -26,8 +25,8 @@ data Options {
   interval: plan.Interval = 60,          // minutes between starts
   shift: winds.Widest = 20,              // degrees to shift the wind either way
   shift_step: winds.Step = 1,            // degrees between tested winds
-  average: averages.Span = 15,           // minutes that smoke is averaged over
-  follow: simulation.Follow = 120,       // fewest minutes to follow smoke after the fire is out
+  average: scenario.Span = 15,           // minutes that smoke is averaged over
+  follow: scenario.Follow = 120,         // fewest minutes to follow smoke after the fire is out
   forecast_step: forecast.Step = 1,      // hours between the forecast's rows
   start: Text?,                          // show this start in full, as in "2027-04-10 10:00"
   notice: places.Limit?,                 // µg/m³ to list with --start, 10 by default

@@ -3,8 +3,8 @@ import time
 import ./clock { Minute }
 import ./forecast { Forecast }
 import ./rating { Rating, Reading }
+import ./scenario { Scenario }
 import ./search
-import ./simulation { Scenario }
 
 pub type Interval = Int where 1 <= it <= 1440
 

@@ -1,7 +1,8 @@
 // Judges one starting time against the user's limits.
 import ./clock { Minute }
 import ./places { Limit }
-import ./simulation { Scenario }
+import ./scenario { Scenario }
+import ./simulation
 import ./site { Nanograms, Site }
 import ./winds { Shift }
 
@@ -87,13 +88,14 @@ spec fn is_worst(site: Site, peaks: [List<Nanograms>], worst: Reading) -> Bool {
 
 pub fn rate(scenario: Scenario, start: Minute) -> Rating {
   claim result.is_favorable()
-    == (scenario.run(start) is :followed(_, peaks) and is_within_every_limit(scenario.site, peaks))
+    == (simulation.run(scenario, start) is :followed(_, peaks)
+      and is_within_every_limit(scenario.site, peaks))
   claim if result is :rated(_) { scenario.covers_burn(start) }
   claim if result is :rated(worst) {
-    scenario.run(start) is :followed(_, peaks) and is_worst(scenario.site, peaks, worst)
+    simulation.run(scenario, start) is :followed(_, peaks) and is_worst(scenario.site, peaks, worst)
   }
 
-  match scenario.run(start) {
+  match simulation.run(scenario, start) {
     :followed(_, peaks) => :rated(worst_reading(scenario.site, peaks))
     :no_forecast(hour) => :no_forecast(hour)
   }

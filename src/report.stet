@@ -6,7 +6,7 @@ import ./clock { Minute }
 import ./geo
 import ./plan { Plan, Ranked, Unrated }
 import ./rating { Reading }
-import ./simulation { Scenario }
+import ./scenario { Scenario }
 import ./site { Nanograms, Site }
 import ./winds { Shift }
 

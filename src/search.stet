@@ -18,7 +18,8 @@ import ./following
 import ./leads { Lead, Leads, tenths_above }
 import ./rating { Rating, Reading, tenths }
 import ./samples { quarter_minutes }
-import ./simulation { Scenario }
+import ./scenario { Scenario }
+import ./simulation
 import ./site { Site }
 import ./sky { Sky }
 import ./smoke { Smoke }

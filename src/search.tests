@@ -1,10 +1,11 @@
 import sim
-import ./averages
 import ./burns { any_long_scenario, any_scenario }
 import ./fixtures { home, hourly, meadow, west_wind }
 import ./forecast { Weather }
 import ./geo { Offset }
 import ./places { Place }
+import ./scenario
+import ./simulation
 import ./site { Site }
 import ./units { Unit }
 import ./winds { Shift }
@@ -13,7 +14,7 @@ fn expect_plain_readings(scenario: Scenario, starts: [Minute]) {
   expect rate_all(scenario, starts) == starts.map(start => rating.rate(scenario, start))
 }
 
-fn short_burn(places: List<Place>, weather: Weather, span: averages.Span) -> Scenario {
+fn short_burn(places: List<Place>, weather: Weather, span: scenario.Span) -> Scenario {
   Scenario {
     site: Site.new([Unit { ..meadow(), burn_minutes: 20 }], places, [0, -5, 5]),
     forecast: hourly([weather, weather]),
@@ -151,7 +152,7 @@ fn last_in_ties(site: Site, share: Size, node: Node) -> Finding {
 // A low bound only changes a rating if it's at the worst place, so this looks at all of them. It
 // allows nothing for rounding, which is the search's own job.
 fn expect_every_bound(scenario: Scenario, start: Minute) {
-  :followed(minutes, peaks) = scenario.run(start) else return
+  :followed(minutes, peaks) = simulation.run(scenario, start) else return
   (site, spots) = (scenario.site, Tree.new(scenario.site))
   var search = Search.new(scenario, spots, start)
   var found = peaks.map(in_wind => in_wind.map(_ => Size(0)))
@@ -209,8 +210,9 @@ test "no bound is below a long average that takes in smoke on its way out and on
   east_wind = Weather { ..west_wind(), wind_from_degrees: 90.0 }
   scenario = short_burn([home(1000, 0), home(-1000, 0)], west_wind(), each(100, 240, 1440))
   forecast = hourly([west_wind(), west_wind(), east_wind, east_wind, east_wind, east_wind])
-  expect scenario.run(0) is :followed(_, near) and near[0][1] == 0
-  expect Scenario { ..scenario, forecast }.run(0) is :followed(_, both) and both[0][1] > 0
+  expect simulation.run(scenario, 0) is :followed(_, near) and near[0][1] == 0
+  expect simulation.run(Scenario { ..scenario, forecast }, 0) is :followed(_, both)
+    and both[0][1] > 0
   expect_every_bound(Scenario { ..scenario, forecast }, 0)
 }
 

@@ -3,96 +3,52 @@
 //
 // This is the plain simulation, which defines the answer. The command runs `search` in its place,
 // and the tests compare the two.
-import ./averages { Averages, Span }
+import ./averages { Averages }
 import ./clock { Minute }
 import ./doses { Sample, lanes }
-import ./forecast { Forecast, Weather }
+import ./forecast { Weather }
 import ./places { Limit }
 import ./plume { Plume }
-import ./site { Nanograms, Site }
-
-pub type Follow = Int where 0 <= it <= 1440
-
-pub data Scenario {
-  site: Site,
-  forecast: Forecast,
-  average_minutes: Span,
-  follow_minutes: Follow,  // Smoke is followed for at least this long after the last unit is out.
-
-  // It's followed for this long if the forecast lasts, since it may come back.
-  horizon_minutes: Follow = 24 * 60,
-}
+import ./scenario { Scenario }
+import ./site { Nanograms }
 
 // `peaks` has the highest average for each wind and then each place.
 pub type Outcome = followed(minutes: Size, peaks: List<List<Nanograms>>) | no_forecast(hour: Minute)
 
-// Is there a forecast from the start until every unit is out, and for the time to follow after it?
-pub spec fn Scenario.covers_burn(self, start: Int) -> Bool {
-  every view in @site.views {
-    out = start + view.unit.lit_after_minutes + view.unit.burn_minutes
-    every minute in start..out + @follow_minutes { @forecast.covers(minute) }
-  }
-}
-
-// Does `start..end` have every minute that the forecast reaches without a gap, up to the horizon?
-pub spec fn Scenario.uses_forecast(self, start: Int, end: Int) -> Bool {
-  every view in @site.views {
-    out = start + view.unit.lit_after_minutes + view.unit.burn_minutes
-    every minute in start..out + @horizon_minutes {
-      if @forecast.covers_all(start, minute + 1) { minute < end }
-    }
-  }
-}
-
-// Is there a forecast from the start until 24 hours after every unit is out?
-pub spec fn Scenario.covers_day_after(self, start: Int) -> Bool {
-  every view in @site.views {
-    out = start + view.unit.lit_after_minutes + view.unit.burn_minutes
-    @forecast.covers_all(start, out + 1440)
-  }
-}
-
-// Returns a start's first missing hour, if that begins less than a day after its last unit is out.
-pub fn Scenario.gap_within_day(self, start: Minute) -> Minute? {
-  claim (result is none) == @covers_day_after(start)
-  claim if result is some(hour) { @forecast.is_first_gap(start, hour) }
-
-  @forecast.first_gap(start, start + @site.fire_minutes() + clock.minutes_per_day)
-}
-
-pub fn Scenario.run(self, start: Minute) -> Outcome {
-  claim if result is :followed(minutes, _) { @uses_forecast(start, start + minutes) }
+pub fn run(scenario: Scenario, start: Minute) -> Outcome {
+  claim if result is :followed(minutes, _) { scenario.uses_forecast(start, start + minutes) }
   claim if result is :followed(minutes, peaks) {
-    @covers_burn(start)
-      and @forecast.covers_all(start, start + minutes)
-      and peaks.size == @site.shifts.size
-      and (every in_wind in peaks { in_wind.size == @site.places.size })
+    scenario.covers_burn(start)
+      and scenario.forecast.covers_all(start, start + minutes)
+      and peaks.size == scenario.site.shifts.size
+      and (every in_wind in peaks { in_wind.size == scenario.site.places.size })
   }
 
-  claim if result is :no_forecast(hour) { @forecast.is_first_gap(start, hour) }
+  claim if result is :no_forecast(hour) { scenario.forecast.is_first_gap(start, hour) }
 
   // It only stops once every gram of every unit is in the air, and has passed the places.
   claim if result is :followed(_, _) { last have_passed returned true }
   claim before have_passed(plumes, _) {
-    plumes.size == @site.views.size
-      and every i, view in @site.views { plumes[i].grams_in_air() == view.unit.grams() }
+    plumes.size == scenario.site.views.size
+      and every i, view in scenario.site.views { plumes[i].grams_in_air() == view.unit.grams() }
   }
 
-  fire_minutes = @site.fire_minutes()
-  var plumes = @site.views.map(view => Plume.new(view.unit, view.radius))
-  blocks = @site.views.map(view => @site.blocks(view))
-  var averages = Averages.new(@site.block_count(), @average_minutes)
-  var smoke = List.filled(@site.block_count(), [F32(0); lanes])
+  site = scenario.site
+  fire_minutes = site.fire_minutes()
+  var plumes = site.views.map(view => Plume.new(view.unit, view.radius))
+  blocks = site.views.map(view => site.blocks(view))
+  var averages = Averages.new(site.block_count(), scenario.average_minutes)
+  var smoke = List.filled(site.block_count(), [F32(0); lanes])
   var samples = List<Sample>(), minutes: Size = 0
   loop {
-    invariant every minute in start..start + minutes { @forecast.covers(minute) }
-    invariant every i, view in @site.views { plumes[i].is_of(view.unit, minutes) }
+    invariant every minute in start..start + minutes { scenario.forecast.covers(minute) }
+    invariant every i, view in site.views { plumes[i].is_of(view.unit, minutes) }
 
     now = start + minutes
-    weather = @forecast.at(now) else return :no_forecast(clock.start_of_hour(now))
+    weather = scenario.forecast.at(now) else return :no_forecast(clock.start_of_hour(now))
     smoke.fill([0.0; lanes])
-    for i in 0..@site.views.size {
-      invariant every j, view in @site.views {
+    for i in 0..site.views.size {
+      invariant every j, view in site.views {
         plumes[j].is_of(view.unit, if j < i { minutes + 1 } else { minutes })
       }
 
@@ -103,38 +59,43 @@ pub fn Scenario.run(self, start: Minute) -> Outcome {
 
     averages.add_minute(smoke)
     minutes += 1
-    if minutes < fire_minutes + @follow_minutes { continue }
+    if minutes < fire_minutes + scenario.follow_minutes { continue }
 
     // Smoke that has passed can come back, so go on while there's a forecast to show it.
-    if minutes < fire_minutes + @horizon_minutes and @forecast.at(now + 1) is not none { continue }
-    prove every i, view in @site.views { plumes[i].grams_in_air() == view.unit.grams() } by {
+    if minutes < fire_minutes + scenario.horizon_minutes
+        and scenario.forecast.at(now + 1) is not none {
+      continue
+    }
+
+    prove every i, view in site.views { plumes[i].grams_in_air() == view.unit.grams() } by {
       plume.all_is_released(plumes[i], view.unit, minutes)
     }
 
     if have_passed(plumes, weather) {
-      return :followed(minutes, @site.worst_points(averages.peaks()))
+      return :followed(minutes, site.worst_points(averages.peaks()))
     }
   }
 }
 
 // Returns, for each of the minutes from the start and then for each point, whether that minute's
 // smoke is above the notice or the place's limit, in any wind. The command runs `survey` instead.
-pub fn Scenario.smoky(self, start: Minute, minutes: Size, notice: Limit) -> List<List<Bool>> {
-  var plumes = @site.views.map(view => Plume.new(view.unit, view.radius))
-  blocks = @site.views.map(view => @site.blocks(view))
+pub fn smoky(scenario: Scenario, start: Minute, minutes: Size, notice: Limit) -> List<List<Bool>> {
+  site = scenario.site
+  var plumes = site.views.map(view => Plume.new(view.unit, view.radius))
+  blocks = site.views.map(view => site.blocks(view))
   var by_minute = List<List<Bool>>()
   for now in start..start + minutes {
-    weather = @forecast.at(now) else panic("the smoke has been followed")
-    var smoke = List.filled(@site.block_count(), [F32(0); lanes])
+    weather = scenario.forecast.at(now) else panic("the smoke has been followed")
+    var smoke = List.filled(site.block_count(), [F32(0); lanes])
     for i, edit plume in plumes {
       var samples = List<Sample>()
       plume.advance(weather, edit samples)
       doses.add(samples, blocks[i], edit smoke)
     }
 
-    by_minute.push(List.filled_by(@site.points.size, point => {
-      most = @site.in_worst_wind(smoke, point)
-      most > F32(notice) or most > F32(@site.places[@site.points[point].place].limit)
+    by_minute.push(List.filled_by(site.points.size, point => {
+      most = site.in_worst_wind(smoke, point)
+      most > F32(notice) or most > F32(site.places[site.points[point].place].limit)
     }))
   }
 

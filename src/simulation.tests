@@ -5,6 +5,8 @@ import ./forecast { Stability, Weather }
 import ./geo
 import ./model
 import ./places { Place }
+import ./scenario { Span }
+import ./site { Site }
 import ./units { Lofted, Unit }
 import ./winds { Shift }
 
@@ -14,52 +16,52 @@ fn quick_burn(places: List<Place>, hours: [Weather?]) -> Scenario {
   Scenario { site, forecast: hourly(hours), average_minutes: 5, follow_minutes: 0 }
 }
 
-fn Scenario.first_peak(self, start: Minute) -> Nanograms {
-  :followed(_, peaks) = @run(start) else panic("the forecast should be long enough")
+fn first_peak(scenario: Scenario, start: Minute) -> Nanograms {
+  :followed(_, peaks) = run(scenario, start) else panic("the forecast should be long enough")
   peaks[0][0]
 }
 
 test "a burn needs a forecast from its first minute to its last" {
   scenario = quick_burn([home(1000, 0)], [none, west_wind(), none, west_wind()])
-  expect scenario.run(59) == :no_forecast(0)
-  expect scenario.first_peak(60) > 0
-  expect scenario.run(115) == :no_forecast(120)
-  expect scenario.run(235) == :no_forecast(240)
+  expect run(scenario, 59) == :no_forecast(0)
+  expect first_peak(scenario, 60) > 0
+  expect run(scenario, 115) == :no_forecast(120)
+  expect run(scenario, 235) == :no_forecast(240)
 }
 
 test "the time to follow needs a forecast too" {
   scenario = quick_burn([home(1000, 0)], [west_wind()])
-  expect Scenario { ..scenario, follow_minutes: 50 }.run(0) is :followed(60, _)
-  expect Scenario { ..scenario, follow_minutes: 51 }.run(0) == :no_forecast(60)
+  expect run(Scenario { ..scenario, follow_minutes: 50 }, 0) is :followed(60, _)
+  expect run(Scenario { ..scenario, follow_minutes: 51 }, 0) == :no_forecast(60)
 }
 
 test "smoke that's still on its way when the fire is out is followed to the farthest place" {
   breeze = Weather { ..west_wind(), wind_mph: 3.0 }
-  expect quick_burn([home(6000, 0)], [breeze]).run(0) == :no_forecast(60)
-  expect quick_burn([home(6000, 0)], [breeze, breeze, breeze]).first_peak(0) > 50_000
+  expect run(quick_burn([home(6000, 0)], [breeze]), 0) == :no_forecast(60)
+  expect first_peak(quick_burn([home(6000, 0)], [breeze, breeze, breeze]), 0) > 50_000
 }
 
 test "smoke that lingers in a calm is never taken as gone" {
   calm = Weather { ..west_wind(), wind_mph: 0.0, stability: :f }
-  expect quick_burn([home(5000, 0)], [calm, calm, calm]).run(0) == :no_forecast(180)
+  expect run(quick_burn([home(5000, 0)], [calm, calm, calm]), 0) == :no_forecast(180)
 }
 
 test "smoke that has passed every place is counted when the wind brings it back" {
   east_wind = Weather { ..west_wind(), wind_from_degrees: 90.0 }
   scenario = quick_burn([home(-1000, 0)], [west_wind(), east_wind, east_wind])
-  expect scenario.first_peak(30) > 5000
+  expect first_peak(scenario, 30) > 5000
 
   // With no horizon, it has to be followed as far as the change of wind.
   hasty = Scenario { ..scenario, horizon_minutes: 0 }
-  expect hasty.first_peak(30) == 0
-  expect Scenario { ..hasty, follow_minutes: 21 }.first_peak(30) == scenario.first_peak(30)
+  expect first_peak(hasty, 30) == 0
+  expect first_peak(Scenario { ..hasty, follow_minutes: 21 }, 30) == first_peak(scenario, 30)
 }
 
 test "smoke is followed to the forecast's first gap, or for a day after the fire" {
   (hours, minutes) = each((1, 60), (24, 1440), (25, 1450), (30, 1450))
   scenario =
     quick_burn([home(1000, 0)], List.filled(hours, some(west_wind())) + [none, west_wind()])
-  expect scenario.run(0) is :followed(followed, _) and followed == minutes
+  expect run(scenario, 0) is :followed(followed, _) and followed == minutes
   expect following.follow(scenario, 0) == :followed(minutes)
 }
 
@@ -69,7 +71,7 @@ test "units that burn together add up, and units that take turns don't" {
   (delay, times) = each((0, 2.0), (25, 1.0))
   site = Site.new([first, Unit { ..first, lit_after_minutes: delay }], [home(1000, 0)], [0])
   both = Scenario { ..alone, site }
-  expect (F64(both.first_peak(0)) / F64(alone.first_peak(0))).is_near(times, 1e-4)
+  expect (F64(first_peak(both, 0)) / F64(first_peak(alone, 0))).is_near(times, 1e-4)
 }
 
 test "the largest and smallest fires can be followed, with a place in the middle of them" {
@@ -85,7 +87,7 @@ test "the largest and smallest fires can be followed, with a place in the middle
   trapped = Weather { ..west_wind(), wind_mph: each(0.0, 1e-200, 100.0), mixing_height_feet: 10.0 }
   gale = Weather { ..west_wind(), wind_mph: 100.0 }
   scenario = quick_burn([home(0, 0)], [trapped, gale, gale])
-  expect Scenario { ..scenario, site: Site.new([unit], [home(0, 0)], [0]) }.first_peak(0)
+  expect first_peak(Scenario { ..scenario, site: Site.new([unit], [home(0, 0)], [0]) }, 0)
     > 1_000_000
 }
 
@@ -146,7 +148,7 @@ test "every peak matches the plain version's" (
     follow_minutes: 0,
   }
 
-  :followed(minutes, peaks) = scenario.run(start) else panic("the forecast should be long enough")
+  :followed(minutes, peaks) = run(scenario, start) else panic("the forecast should be long enough")
   corners = homes.map(place => place.position)
   by_minute = model.followed(burn, corners, hours.map(weather => some(weather)), start, 0, 1440)
     else panic("the forecast should be long enough")
@@ -184,7 +186,7 @@ test "smoke is followed for as long as the model says, or is left unrated at a m
   }
 
   expected = model.followed(burn, corners, hours, start, follow_minutes, scenario.horizon_minutes)
-  match scenario.run(start) {
+  match run(scenario, start) {
     :followed(minutes, _) => expect expected?.size == minutes
     :no_forecast(_) => expect expected is none
   }
@@ -209,7 +211,7 @@ test "a road has the smoke of its worst point, and none between its points is 4%
   hours: [Weather?] = [first.weather(), west_wind(), west_wind()]
   site = Site.new(burn, [home(0, 0), Place { ..home(0, 0), position: from, end: to }], [shift])
   scenario = Scenario { site, forecast: hourly(hours), average_minutes: span, follow_minutes: 0 }
-  :followed(_, peaks) = scenario.run(48) else panic("the forecast should be long enough")
+  :followed(_, peaks) = run(scenario, 48) else panic("the forecast should be long enough")
   found = F64(peaks[0][1]) / 1000.0
 
   by_minute = model.followed(burn, [near_meadow(0, 0), from, to], hours, 48, 0, 1440)
@@ -241,10 +243,10 @@ fn expect_little_is_left(unit: Unit, place: Place, weather: Weather, average_min
     horizon_minutes: 0,  // It stops as soon as it may, as if the forecast ended there.
   }
 
-  :followed(minutes, peaks) = scenario.run(0) else panic("the forecast should be long enough")
-  longer = Scenario { ..scenario, follow_minutes: minutes + 120 }.first_peak(0)
+  :followed(minutes, peaks) = run(scenario, 0) else panic("the forecast should be long enough")
+  longer = first_peak(Scenario { ..scenario, follow_minutes: minutes + 120 }, 0)
   low = Scenario { ..scenario, site: Site.new([Unit { ..unit, percent_lofted: 0 }], [place], [0]) }
-  expect longer <= peaks[0][0] + low.first_peak(0).ceil_div(1000)
+  expect longer <= peaks[0][0] + first_peak(low, 0).ceil_div(1000)
 }
 
 test "in a steady wind, following the smoke for longer adds at most a thousandth" (
@@ -272,7 +274,7 @@ test "smoke that spreads back in a long calm is counted" {
   hours.grow_by(10, Weather { ..breeze, wind_mph: 0.0 })
   hours.grow_by(3, west_wind())
   scenario = quick_burn([home(-800, 0)], hours)
-  expect Scenario { ..scenario, follow_minutes: each(0, 40, 600) }.first_peak(25) > 5000
+  expect first_peak(Scenario { ..scenario, follow_minutes: each(0, 40, 600) }, 25) > 5000
 }
 
 type Hundredth = Int where 0 <= it <= 100
@@ -303,7 +305,7 @@ test "a home that isn't listed as close reads what closer samples give" (
 
   if not scenario.site.close_pairs().is_empty() { return }
   expected = model.highest_average(model.unbroken_smoke(section, place.position, hours, 1.0), 15)
-  expect F64(scenario.first_peak(1)) / 1000.0 >= expected * 0.98 - 0.5
+  expect F64(first_peak(scenario, 1)) / 1000.0 >= expected * 0.98 - 0.5
 }
 
 // Expects each home that isn't close to read at least three quarters of what unbroken smoke gives,
@@ -316,7 +318,7 @@ fn expect_no_hole(unit: Unit, homes: List<Place>, hours: [Weather], start: Minut
     follow_minutes: 0,
   }
 
-  :followed(_, peaks) = scenario.run(start) else panic("the forecast should be long enough")
+  :followed(_, peaks) = run(scenario, start) else panic("the forecast should be long enough")
   for i, place in homes {
     if scenario.site.close_pairs().has((i, 0)) { continue }
     on_time = model.unbroken_smoke(unit, place.position, hours, F64(start))

@@ -6,7 +6,7 @@ import ./clumps { Breeze, Clump }
 import ./fresh { Fresh }
 import ./plume { Air }
 import ./samples { Source, quarter_minutes }
-import ./simulation { Scenario }
+import ./scenario { Scenario }
 import ./trail { Trail }
 import ./wide { lanes }
 

@@ -5,7 +5,7 @@ import ./burns { any_scenario }
 import ./doses
 import ./following
 import ./plume { Plume }
-import ./simulation { Scenario }
+import ./scenario { Scenario }
 import ./sums { Sums }
 
 // Returns each minute's smoke at the site's first point, in the forecast's own wind.

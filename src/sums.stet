@@ -1,9 +1,9 @@
 // Adds up a start's samples at one point, a quarter of an hour at a time.
-import ./averages { Span }
 import ./boxes { Box }
 import ./clock { Minute }
 import ./pieces { Piece }
 import ./samples { Samples, Source, quarter_minutes }
+import ./scenario { Span }
 import ./sky { Sky }
 import ./smoke { Run, Smoke, sift }
 import ./wide { Row, each_lane, lanes, zeros }

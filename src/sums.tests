@@ -1,6 +1,6 @@
 import ./fixtures { home, hourly, meadow, west_wind }
 import ./forecast { Weather }
-import ./simulation { Scenario }
+import ./scenario { Scenario }
 import ./site { Site }
 import ./units { Unit }
 

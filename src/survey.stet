@@ -9,7 +9,8 @@ import ./boxes { Box }
 import ./clock { Minute }
 import ./places { Limit }
 import ./samples { quarter_minutes }
-import ./simulation { Scenario }
+import ./scenario { Scenario }
+import ./simulation
 import ./site { Site }
 import ./sky { Sky }
 import ./smoke { Smoke }

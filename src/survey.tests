@@ -5,12 +5,14 @@ import ./following
 import ./forecast { Weather }
 import ./geo { Offset }
 import ./places { Place }
+import ./simulation
 import ./units { Unit }
 import ./winds
 
 fn expect_plain_minutes(scenario: Scenario, start: Minute, notice: Limit) {
   :followed(minutes) = following.follow(scenario, start) else return
-  expect smoky(scenario, start, minutes, notice) == scenario.smoky(start, minutes, notice)
+  expect smoky(scenario, start, minutes, notice)
+    == simulation.smoky(scenario, start, minutes, notice)
 }
 
 fn any_notice() -> Limit { sim.one_of([10, 1, 1 + Sim.below(2000), 1_000_000]) }
@@ -50,7 +52,7 @@ test "a minute is smoky when it's just above the level, and not when it's just u
   unit = Unit { ..meadow(), fuel_tons_per_acre: 100, smoke_grams_per_kg: 100, burn_minutes: 20 }
   site = Site.new([unit], [Place { ..home(each(1500, 2500), 0), limit: 1_000_000 }], [0, -5, 5])
   scenario = Scenario { ..in_west_wind(site), average_minutes: 1 }
-  :followed(minutes, peaks) = scenario.run(7) else panic("the smoke has passed")
+  :followed(minutes, peaks) = simulation.run(scenario, 7) else panic("the smoke has passed")
   under = peaks[0][0] / 1000
   expect under > 100_000
   expect smoky(scenario, 7, minutes, under).any(points => points[0])

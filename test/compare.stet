@@ -12,8 +12,9 @@ import /src/forecast { Forecast, Stability, Weather }
 import /src/geo { Position }
 import /src/places { Limit, Place }
 import /src/rating { Rating }
+import /src/scenario { Scenario }
 import /src/search
-import /src/simulation { Outcome, Scenario }
+import /src/simulation { Outcome }
 import /src/site { Nanograms, Site }
 import /src/survey
 import /src/units { Hundredths, Unit }
@@ -137,7 +138,8 @@ fn plain_following(outcome: Outcome) -> Following {
 fn compare_sheet(scenario: Scenario, start: Int, outcome: Outcome, notice: Limit) -> List<Text> {
   :followed(minutes, peaks) = outcome else return []
   var differences = List<Text>()
-  if survey.smoky(scenario, start, minutes, notice) != scenario.smoky(start, minutes, notice) {
+  if survey.smoky(scenario, start, minutes, notice)
+      != simulation.smoky(scenario, start, minutes, notice) {
     differences.push("the minutes above {notice}")
   }
 
@@ -162,7 +164,7 @@ fn compare(seed: Int) -> Tally {
   scenario = any_scenario(edit rng)
   (first, interval) = (rng.below(300), one_of(edit rng, [1, 7, 15, 60, 100]))
   starts = List.filled_by(4, i => first + i * interval)
-  outcomes = starts.map(start => scenario.run(start))
+  outcomes = starts.map(start => simulation.run(scenario, start))
 
   var differences = List<Text>()
   for i, start in starts {
