@@ -8,9 +8,9 @@ import math { pi, tau }
 import ./boxes { Boxes }
 import ./clock { Minute }
 import ./clumps { Breeze, Clump, Range, Shape }
-import ./doses
-import ./plume { first_depth }
 import ./samples { Source }
+import ./spread { first_depth }
+import ./thinning
 import ./wide { Row, lanes, least, most, rough_inverse_root, zeros }
 
 // What's known of each lane's puffs over some stretch of time, whichever unit they're from.
@@ -68,7 +68,7 @@ inline fn Haze.high_shares(self, rise: F32) -> Row {
 
 // Returns at least `wide.bell`, and is 0 just past where that is.
 inline fn bell(z: F32) -> F32 {
-  value = doses.halved(least(z * z * F32(0.5 / wide.ln_2), 39.0))
+  value = thinning.halved(least(z * z * F32(0.5 / wide.ln_2), 39.0))
   if z > F32(1.001 * wide.bell_reach) { 0.0 } else { value }
 }
 

@@ -1,10 +1,12 @@
 import sim
+import ./air { Air }
 import ./boxes { Box }
 import ./burns { any_unit, any_weather }
+import ./doses
 import ./fixtures { meadow, west_wind }
 import ./forecast { Weather }
 import ./geo { Offset }
-import ./plume { Air, Plume }
+import ./plume { Plume }
 import ./samples { quarter_minutes }
 import ./trail { Trail }
 import ./units { Unit }

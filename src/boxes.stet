@@ -1,5 +1,5 @@
 // Boxes on the map, and the most smoke that something in one box adds in another.
-import ./doses
+import ./thinning
 import ./wide { Row, lanes, least, most }
 
 // This is in meters from a unit.
@@ -61,7 +61,7 @@ pub inline fn Boxes.around(self) -> Box {
 }
 
 // This is safely past the cutoff, beyond which a sample adds nothing.
-pub const reach_in_halvings = F32(doses.max_halvings + 1.0)
+pub const reach_in_halvings = F32(thinning.max_halvings + 1.0)
 
 // An F32's exponent begins at bit 23, and has a bias of 127. The 256 outweighs any rounding.
 const halving = 1 << 23

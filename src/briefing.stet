@@ -8,7 +8,6 @@ import ./rating { Rating, Reading }
 import ./scenario { Scenario }
 import ./search
 import ./sheet { Name }
-import ./simulation
 import ./site { Nanograms, Site }
 import ./spells
 import ./survey

@@ -3,12 +3,13 @@
 // Puffs that follow each other out of a unit lie in an even, straight line, and on a still night
 // they overlap by dozens. A clump is a stretch of them that's short beside their width, and whose
 // puffs have all grown about as much. A puff that's in pieces has a clump for each.
+import ./air { Air }
 import ./boxes { Box }
 import ./clock { Minute }
-import ./doses
 import ./pieces { Piece }
-import ./plume { Air, first_depth }
 import ./samples { quarter_minutes }
+import ./spread { first_depth }
+import ./thinning
 import ./trail { Curves, Trail, width_leveling }
 import ./wide { least, most, rough_inverse_root }
 
@@ -224,5 +225,5 @@ pub fn Clump.can_reach(self, breeze: Breeze, radius: F32, first_width: F32) -> B
   way = F32(quarter_minutes) * breeze.stirring
   growth = breeze.widening.growth(@shape.width, @shape.traveled, way, way).high
   width = growth.mul_add(growth, first_width * first_width).sqrt()
-  squared_gap.sqrt() <= radius + F32(doses.reach_in_widths) * width
+  squared_gap.sqrt() <= radius + F32(thinning.reach_in_widths) * width
 }

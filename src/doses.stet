@@ -1,16 +1,11 @@
 // The plain simulation's sum: every puff at every point, many points at a time.
 import math { tau }
 import ./geo { Offset }
+import ./thinning { halved, reach_in_widths }
 
 // A row is two AVX-512 vectors, or four of AVX2's.
 pub const lanes = 32
 pub type Row = [F32; lanes]
-
-// A puff counts as nothing where it has halved this often, to a trillionth of its center's smoke.
-pub const max_halvings = 40.0
-
-// This many widths is a little past that point, so no rounding can let a skipped puff count.
-pub const reach_in_widths = 7.5
 
 // Neighboring samples are tested against a block together.
 const group_size = 8
@@ -99,19 +94,4 @@ fn bounds_of(samples: [Sample]) -> Bounds {
   var bounds = Bounds {}
   for sample in samples { bounds.include(sample.east, sample.north, sample.reach) }
   bounds
-}
-
-// Returns 2^-times, to 4 parts in a million. With `exp2` in its place, `add` takes 4 times as long.
-pub inline fn halved(times: F32) -> F32 {
-  // Floats near 1.5 * 2^23 are whole, so this rounds `times`. The 127 is an F32's exponent bias,
-  // which leaves the exponent of the answer in the low bits.
-  rounder = F32(12_582_912.0 + 127.0)
-  rounded = rounder - times
-  whole_part = F32.from_bits(rounded.bits() <<% 23)
-
-  // This is Chebyshev's fit to 2^x, from -0.5 to 0.5.
-  x = (rounder - rounded) - times
-  high_terms = F32(0.009_666_368).mul_add(x, 0.055_921_976).mul_add(x, 0.240_223_49)
-  fraction = high_terms.mul_add(x, 0.693_121_05).mul_add(x, 1.0)
-  if times < F32(max_halvings) { whole_part * fraction } else { 0.0 }
 }

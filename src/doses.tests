@@ -28,15 +28,6 @@ fn doses_at(blocks: [Block], puffs: [Puff]) -> List<Row> {
   doses
 }
 
-test "halved is close to the library's exp2, and is 0 past the cutoff" {
-  for step in 0..4000 {
-    times = F32(step) / 100.0
-    expect (F64(halved(times)) / (-F64(times)).exp2()).is_near(1.0, 4e-6)
-  }
-
-  expect halved(each(F32(40.0), F32(127.0), F32(300.0), F32(1e20), F32.infinity())) == 0.0
-}
-
 test "the vector sum matches a plain one" (puffs: List<Puff>, corners: [(Meters, Meters); 3]) {
   patches = corners.map(((east, north)) => patch(east, north))
   doses = doses_at(patches.map(points => Block.new(points)), puffs)

@@ -1,9 +1,9 @@
 // Decides how long a start's smoke has to be followed, without adding any of it up.
+import ./air { Air }
 import ./clock { Minute }
-import ./plume { Air }
 import ./scenario { Scenario }
-import ./simulation
 import ./site { View }
+import ./thinning
 import ./trail { Trail }
 import ./wide { Wide, lanes }
 
@@ -172,7 +172,7 @@ inline fn clearances(puffs: Trail, index: Size, now: Minute, fire: Fire) -> Wide
     width = variance * wide.inverse_root(variance)
     gap = if first.floor_mod(60) + k < 60 { older } else { younger }
     passed[k] =
-      width.mul_add(plume.passing_widths, fire.radius) + gap.behind(fire.first_width, width)
+      width.mul_add(thinning.passing_widths, fire.radius) + gap.behind(fire.first_width, width)
   }
 
   for k in 0..lanes { nearest[k] -= passed[k] * passed[k] }

@@ -1,7 +1,7 @@
 // The puffs that a unit releases during one hour. In steady weather each is like the last at the
 // same age, so one table of samples by age serves every minute of every start.
+import ./air { Air }
 import ./boxes
-import ./plume { Air }
 import ./samples { Samples, Source }
 import ./trail { Puff }
 import ./wide { Row, lanes, zeros }

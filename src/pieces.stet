@@ -5,7 +5,7 @@
 // by side, and a puff that's narrow beside that gap is cut into equal pieces. Each is the smoke
 // that left the unit at one moment of the minute, and the first is where the whole puff would be.
 // Lengths are in meters.
-import ./plume { Air }
+import ./air { Air }
 import ./spread
 
 // Pieces go at most this many of their widths apart. A puff that's left whole can then still be

@@ -1,20 +1,13 @@
 // One unit's puffs, as they drift and grow a minute at a time. Lengths are in meters, and positions
 // are from the middle of the unit.
+import ./air { Air }
 import ./doses { Sample }
 import ./forecast { Stability, Weather }
 import ./geo { Offset }
 import ./pieces { Gap }
-import ./spread
+import ./spread { first_depth }
+import ./thinning
 import ./units { Unit }
-
-// The flames stir a new puff to this depth.
-pub const first_depth = 5.0
-
-// Even in a calm, smoke spreads as if it had traveled this many meters in a minute.
-const least_stirring = 60.0
-
-// A puff has passed a place when it's this many widths beyond it.
-pub const passing_widths = 4.0
 
 // How much a puff has grown since it was released.
 data Growth { width: F64 = 0.0, depth: F64 = 0.0 }
@@ -80,19 +73,6 @@ fn Puff.piece(self, lag: F64) -> Wisp {
   wisp
 }
 
-// What the weather does to every puff in one minute.
-pub data Air { drift: Offset, stirring: F64, stability: Stability, lid: F64 }
-
-pub fn Air.of(weather: Weather) -> Air {
-  meters = weather.wind_mph * geo.meters_per_mile / 60.0
-  Air {
-    drift: Offset.toward(weather.wind_from_degrees + 180.0, meters),
-    stirring: max(meters, least_stirring),
-    stability: weather.stability,
-    lid: weather.mixing_height_feet * geo.meters_per_foot,
-  }
-}
-
 // What all of a unit's puffs have in common. Every place is within `radius` of the unit.
 data Source { first_width: F64, lofted: F64, rise: F64, radius: F64 }
 
@@ -137,7 +117,7 @@ fn Source.sample_piece(self, piece: Wisp, grams: F64, air: Air, edit samples: Li
     center = piece.center.plus(air.drift, share)
     growth = piece.growth_after(air.stability, air.stirring * share)
     width = @width(growth)
-    if center.length() > @radius + doses.reach_in_widths * width { continue }
+    if center.length() > @radius + thinning.reach_in_widths * width { continue }
     micrograms = grams * 1e6 / F64(steps)
     samples.push(Sample.new(center, width, micrograms * @ground_share(growth, lid)))
   }
@@ -215,7 +195,7 @@ pub fn Plume.has_passed(self, weather: Weather) -> Bool {
     nearest = puff.first.after(air, puff.first.minutes_to_nearest(air))
     width = @source.width(nearest.growth)
     behind = puff.gap(air).behind(@source.first_width, width)
-    nearest.center.length() > @source.radius + passing_widths * width + behind
+    nearest.center.length() > @source.radius + thinning.passing_widths * width + behind
   })
 }
 

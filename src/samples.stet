@@ -1,9 +1,9 @@
 // Samples a puff in 16 consecutive minutes at once. The numbers are those of `Plume.advance`.
 import math { pi, tau }
-import ./doses
+import ./air { Air }
 import ./geo
-import ./plume { Air, first_depth }
-import ./spread
+import ./spread { first_depth }
+import ./thinning
 import ./trail { Puff }
 import ./units { Unit }
 import ./wide { Row, Wide, any_lane, bell, inverse_root, lanes, zeros }
@@ -72,7 +72,7 @@ pub inline fn Samples.squared_distance(self, k: Int, east: F32, north: F32) -> F
 
 // Returns how much of a lane's peak is at a point.
 pub inline fn Samples.fraction_at(self, k: Int, east: F32, north: F32) -> F32 {
-  doses.halved(@squared_distance(k, east, north) * @falloff[k])
+  thinning.halved(@squared_distance(k, east, north) * @falloff[k])
 }
 
 // Adds a row for each step that the puff takes through a minute. A lane whose minute takes fewer

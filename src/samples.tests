@@ -1,6 +1,7 @@
 import sim
 import ./burns { any_unit, any_weather }
 import ./clock { Minute }
+import ./doses
 import ./fixtures { meadow, west_wind }
 import ./forecast { Weather }
 import ./geo { Offset }

@@ -19,7 +19,6 @@ import ./leads { Lead, Leads, tenths_above }
 import ./rating { Rating, Reading, tenths }
 import ./samples { quarter_minutes }
 import ./scenario { Scenario }
-import ./simulation
 import ./site { Site }
 import ./sky { Sky }
 import ./smoke { Smoke }

@@ -1,10 +1,10 @@
 // The trails, fresh puffs and clumps that neighboring starts share. It holds just the hours of the
 // latest start that it was asked for, since earlier starts are finished.
+import ./air { Air }
 import ./blurs { Blur, Streaks, Sweeps }
 import ./clock { Minute }
 import ./clumps { Breeze, Clump }
 import ./fresh { Fresh }
-import ./plume { Air }
 import ./samples { Source, quarter_minutes }
 import ./scenario { Scenario }
 import ./trail { Trail }

@@ -3,6 +3,9 @@
 import math { pi, tau }
 import ./forecast { Stability }
 
+// The flames stir a new puff to this depth.
+pub const first_depth = 5.0
+
 // Briggs's (1973) curves for open country, after smoke has traveled `x` meters.
 pub fn width(stability: Stability, x: F64) -> F64 {
   widening(stability) * x / (1.0 + 0.0001 * x).sqrt()

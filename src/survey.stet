@@ -10,12 +10,11 @@ import ./clock { Minute }
 import ./places { Limit }
 import ./samples { quarter_minutes }
 import ./scenario { Scenario }
-import ./simulation
 import ./site { Site }
 import ./sky { Sky }
 import ./smoke { Smoke }
 import ./sums { Sums }
-import ./tree { Node, Spot, Tree }
+import ./tree { Node, Tree }
 import ./wide { lanes }
 
 // A bit for each minute of a quarter.

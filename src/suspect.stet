@@ -1,6 +1,5 @@
 // A spot that may have a start's worst reading, and the most that its smoke can be in each minute.
 // Those bounds come down a quarter at a time, until its highest average is exact.
-import ./averages
 import ./boxes { Box }
 import ./samples { quarter_minutes }
 import ./scenario { Span }

@@ -1,3 +1,4 @@
+import ./averages
 import ./doses
 import ./wide { lanes }
 

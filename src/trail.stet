@@ -2,11 +2,11 @@
 //
 // A puff's path and growth depend only on the minute of its release, so one trail serves every unit
 // and every start. The weather is steady for the hour, so any minute follows from the first.
+import ./air { Air }
 import ./clock { Minute }
 import ./forecast { Stability }
 import ./geo { Offset }
 import ./pieces { Gap, Piece }
-import ./plume { Air }
 import ./spread
 import ./wide { Wide, inverse_root, lanes, least, most }
 

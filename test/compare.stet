@@ -15,7 +15,7 @@ import /src/rating { Rating }
 import /src/scenario { Scenario }
 import /src/search
 import /src/simulation { Outcome }
-import /src/site { Nanograms, Site }
+import /src/site { Site }
 import /src/survey
 import /src/units { Hundredths, Unit }
 import /src/winds
