@@ -3,6 +3,7 @@ import ./burns { any_scenario }
 import ./fixtures { home, hourly, meadow, near_meadow, west_wind }
 import ./forecast { Weather }
 import ./geo { Position }
+import ./judging
 import ./model
 import ./places { Place }
 import ./simulation
@@ -91,7 +92,7 @@ test "the independent model has no smoke above the level outside a road's spells
 fn plain_list(site: Site, take peaks: List<List<Nanograms>>, listed: Set<Size>) -> List<Reached> {
   var all = List<Reached>()
   loop {
-    worst = rating.worst_reading(site, peaks)
+    worst = judging.worst_reading(site, peaks)
     if worst.smoke == 0 { return all }
     if listed.has(worst.place) {
       all.push(Reached { worst, as_forecast: peaks[0][worst.place] })
@@ -106,7 +107,7 @@ fn expect_plain_readings(scenario: Scenario, start: Minute, notice: Limit) {
     (:followed(minutes, peaks), :rated(briefing)) => {
       listed = Set.of(briefing.warnings.map(warning => warning.place))
       expect briefing.end == start + minutes
-      expect briefing.worst == rating.worst_reading(scenario.site, peaks)
+      expect briefing.worst == judging.worst_reading(scenario.site, peaks)
       expect briefing.reached == plain_list(scenario.site, peaks, listed)
 
       // No place is over its limit without being on the sheet.

@@ -2,6 +2,7 @@
 import time
 import ./clock { Minute }
 import ./forecast { Forecast }
+import ./judging
 import ./rating { Rating, Reading }
 import ./scenario { Scenario }
 import ./search
@@ -74,7 +75,7 @@ pub data Plan { ranked: List<Ranked>, unrated: List<Unrated> }
 
 pub fn make(scenario: Scenario, starts: [Minute]) -> Plan {
   tested claim every entry in result.ranked {
-    rating.rate(scenario, entry.start) == :rated(entry.worst)
+    judging.rate(scenario, entry.start) == :rated(entry.worst)
   }
 
   claim every entry in result.ranked {

@@ -1,6 +1,7 @@
 import ./burns { any_long_scenario, any_scenario }
 import ./fixtures { home, hourly, meadow, west_wind }
 import ./forecast { Weather }
+import ./judging
 import ./site { Site }
 import ./units { Unit }
 
@@ -46,7 +47,7 @@ test "each start has its own plain rating, however the cores share them out" (ga
   set_time_limit(480s)
   scenario = any_scenario()
   starts = List.filled_by(9, i => i * (1 + gap % 25))
-  expect make(scenario, starts) == rank(starts, starts.map(start => rating.rate(scenario, start)))
+  expect make(scenario, starts) == rank(starts, starts.map(start => judging.rate(scenario, start)))
 }
 
 test "no longer time to follow would show more smoke than a start was rated by" (start: u8) {

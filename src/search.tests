@@ -3,6 +3,7 @@ import ./burns { any_long_scenario, any_scenario }
 import ./fixtures { home, hourly, meadow, west_wind }
 import ./forecast { Weather }
 import ./geo { Offset }
+import ./judging
 import ./places { Place }
 import ./scenario
 import ./simulation
@@ -11,7 +12,7 @@ import ./units { Unit }
 import ./winds { Shift }
 
 fn expect_plain_readings(scenario: Scenario, starts: [Minute]) {
-  expect rate_all(scenario, starts) == starts.map(start => rating.rate(scenario, start))
+  expect rate_all(scenario, starts) == starts.map(start => judging.rate(scenario, start))
 }
 
 fn short_burn(places: List<Place>, weather: Weather, span: scenario.Span) -> Scenario {
@@ -32,7 +33,7 @@ test "a search that keeps running out of room still finds the plain reading" (st
   (scenario, first) = (any_scenario(), Int(start) % 100)
   spots = Tree.new(scenario.site)
   var search = Search { ..Search.new(scenario, spots, first + 10), room: sim.one_of([1, 3, 20]) }
-  for minute in [first, first + 10] { expect search.rate(minute) == rating.rate(scenario, minute) }
+  for minute in [first, first + 10] { expect search.rate(minute) == judging.rate(scenario, minute) }
 }
 
 test "more homes at one address than there's room for have the plain reading" {

@@ -7,6 +7,7 @@ import ./averages { Averages }
 import ./clock { Minute }
 import ./doses { Sample, lanes }
 import ./forecast { Weather }
+import ./layout
 import ./places { Limit }
 import ./plume { Plume }
 import ./scenario { Scenario }
@@ -36,9 +37,9 @@ pub fn run(scenario: Scenario, start: Minute) -> Outcome {
   site = scenario.site
   fire_minutes = site.fire_minutes()
   var plumes = site.views.map(view => Plume.new(view.unit, view.radius))
-  blocks = site.views.map(view => site.blocks(view))
-  var averages = Averages.new(site.block_count(), scenario.average_minutes)
-  var smoke = List.filled(site.block_count(), [F32(0); lanes])
+  blocks = site.views.map(view => layout.blocks(site, view))
+  var averages = Averages.new(layout.block_count(site), scenario.average_minutes)
+  var smoke = List.filled(layout.block_count(site), [F32(0); lanes])
   var samples = List<Sample>(), minutes: Size = 0
   loop {
     invariant every minute in start..start + minutes { scenario.forecast.covers(minute) }
@@ -72,7 +73,7 @@ pub fn run(scenario: Scenario, start: Minute) -> Outcome {
     }
 
     if have_passed(plumes, weather) {
-      return :followed(minutes, site.worst_points(averages.peaks()))
+      return :followed(minutes, layout.worst_points(site, averages.peaks()))
     }
   }
 }
@@ -82,11 +83,11 @@ pub fn run(scenario: Scenario, start: Minute) -> Outcome {
 pub fn smoky(scenario: Scenario, start: Minute, minutes: Size, notice: Limit) -> List<List<Bool>> {
   site = scenario.site
   var plumes = site.views.map(view => Plume.new(view.unit, view.radius))
-  blocks = site.views.map(view => site.blocks(view))
+  blocks = site.views.map(view => layout.blocks(site, view))
   var by_minute = List<List<Bool>>()
   for now in start..start + minutes {
     weather = scenario.forecast.at(now) else panic("the smoke has been followed")
-    var smoke = List.filled(site.block_count(), [F32(0); lanes])
+    var smoke = List.filled(layout.block_count(site), [F32(0); lanes])
     for i, edit plume in plumes {
       var samples = List<Sample>()
       plume.advance(weather, edit samples)
@@ -94,7 +95,7 @@ pub fn smoky(scenario: Scenario, start: Minute, minutes: Size, notice: Limit) ->
     }
 
     by_minute.push(List.filled_by(site.points.size, point => {
-      most = site.in_worst_wind(smoke, point)
+      most = layout.in_worst_wind(site, smoke, point)
       most > F32(notice) or most > F32(site.places[site.points[point].place].limit)
     }))
   }

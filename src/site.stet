@@ -3,7 +3,6 @@
 // Turning the wind clockwise is the same as turning the places counterclockwise around the fire. So
 // each unit has its own view of the places in each wind, and one set of puffs serves them all.
 import parallel
-import ./doses { Block, lanes }
 import ./geo { Direction, Frame, Offset, Position }
 import ./places { Place }
 import ./spread
@@ -151,88 +150,4 @@ pub fn Site.close_pairs(self) -> List<(Size, Size)> {
 pub fn View.locate(self, point: Point, shift: Shift) -> Offset {
   from = @unit.position()
   Offset.toward(from.bearing_to(point.position) - F64(shift), from.meters_to(point.position))
-}
-
-// Lays out the points in each wind for the plain simulation. In every view, the same lane of the
-// same block is the same point in the same wind.
-pub fn Site.blocks(self, view: View) -> List<Block> {
-  claim result.size == @block_count()
-  claim every wind, shift in @shifts {
-    every i, point in @points {
-      result[@block_of(wind, i)].has_lane(i % lanes, view.locate(point, shift))
-    }
-  }
-
-  per_wind = @points.size.ceil_div(lanes)
-  List.filled_by(@block_count(), b => @block(view, b / per_wind, b % per_wind))
-}
-
-// The last block in a wind is filled with repeats.
-fn Site.block(self, view: View, wind: Size, index: Size) -> Block {
-  var turned = [Offset { east: 0.0, north: 0.0 }; lanes]
-  for k in 0..lanes {
-    turned[k] = view.locate(@points[min(index * lanes + k, @points.size - 1)], @shifts[wind])
-  }
-
-  Block.new(turned)
-}
-
-fn Site.block_of(self, wind: Size, point: Size) -> Size {
-  wind * @points.size.ceil_div(lanes) + point / lanes
-}
-
-pub fn Site.block_count(self) -> Size { @shifts.size * @points.size.ceil_div(lanes) }
-
-// Takes the micrograms at each lane of each block. Returns, for each wind and then each place, the
-// smoke at that place's worst point, rounded up.
-pub fn Site.worst_points(self, micrograms: [[F64; lanes]]) -> List<List<Nanograms>> {
-  claim result.size == @shifts.size
-  claim every in_wind in result { in_wind.size == @places.size }
-  claim every wind, in_wind in result { @are_worst(micrograms, wind, @points.size, in_wind) }
-
-  var by_wind = List<List<Nanograms>>()
-  for wind in 0..@shifts.size {
-    var worst = List<Nanograms>.filled(@places.size, 0)
-    for index, point in @points {
-      invariant @are_worst(micrograms, wind, index, worst)
-
-      worst[point.place] = max(worst[point.place], @smoke_at(micrograms, wind, index))
-    }
-
-    by_wind.push(worst)
-  }
-
-  by_wind
-}
-
-// Does each place have the highest smoke of its own points, among the first `count`?
-spec fn Site.are_worst(
-  self,
-  micrograms: [[F64; lanes]],
-  wind: Size,
-  count: Int,
-  worst: [Nanograms],
-) -> Bool {
-  worst.size == @places.size
-    and count <= @points.size
-    and (every i in 0..count {
-      (@smoke_at(micrograms, wind, i) returns _)
-        and @smoke_at(micrograms, wind, i) <= worst[@points[i].place]
-    })
-    and every place, smoke in worst {
-      smoke == 0 or any i in 0..count {
-        @points[i].place == place and smoke == @smoke_at(micrograms, wind, i)
-      }
-    }
-}
-
-// Takes the micrograms at each lane of each block, and returns a point's highest in any wind.
-pub fn Site.in_worst_wind(self, micrograms: [doses.Row], point: Size) -> F32 {
-  by_wind = List.filled_by(@shifts.size, wind => micrograms[@block_of(wind, point)][point % lanes])
-  by_wind.max() else panic("a site has a wind")
-}
-
-fn Site.smoke_at(self, micrograms: [[F64; lanes]], wind: Size, point: Size) -> Nanograms {
-  row = micrograms[@block_of(wind, point)]
-  (row[point % lanes] * 1000.0).ceil().to_int(0, 1 << 56) else panic("smoke is a finite amount")
 }

@@ -4,13 +4,14 @@ import ./boxes { Boxes }
 import ./burns { any_scenario }
 import ./doses
 import ./following
+import ./layout
 import ./plume { Plume }
 import ./scenario { Scenario }
 import ./sums { Sums }
 
 // Returns each minute's smoke at the site's first point, in the forecast's own wind.
 fn plain_minutes(scenario: Scenario, start: Minute, end: Minute) -> List<F32> {
-  blocks = scenario.site.views.map(view => scenario.site.blocks(view))
+  blocks = scenario.site.views.map(view => layout.blocks(scenario.site, view))
   var plumes = scenario.site.views.map(view => Plume.new(view.unit, view.radius))
   List.filled_by(end - start, minute => {
     var smoke = [[F32(0); doses.lanes]]

@@ -10,6 +10,7 @@ import random { Rng }
 import /src/following { Following }
 import /src/forecast { Forecast, Stability, Weather }
 import /src/geo { Position }
+import /src/judging
 import /src/places { Limit, Place }
 import /src/rating { Rating }
 import /src/scenario { Scenario }
@@ -122,7 +123,7 @@ fn variations(edit rng: Rng, scenario: Scenario, outcomes: [Outcome]) -> List<Sc
 
 fn plain_rating(site: Site, outcome: Outcome) -> Rating {
   match outcome {
-    :followed(_, peaks) => :rated(rating.worst_reading(site, peaks))
+    :followed(_, peaks) => :rated(judging.worst_reading(site, peaks))
     :no_forecast(hour) => :no_forecast(hour)
   }
 }
@@ -149,7 +150,7 @@ fn compare_sheet(scenario: Scenario, start: Int, outcome: Outcome, notice: Limit
   for place, found in search.read_each(scenario, start, minutes, all, site.shifts) {
     alone =
       peaks.map(in_wind => List.filled_by(all.size, i => if i == place { in_wind[i] } else { 0 }))
-    plain = rating.worst_reading(site, alone)
+    plain = judging.worst_reading(site, alone)
     is_same = if plain.smoke == 0 { found.smoke == 0 } else { found == plain }
     if not is_same or own[place].smoke != peaks[0][place] { differences.push("place {place}") }
   }
