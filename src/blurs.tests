@@ -2,11 +2,11 @@ import sim
 import ./air { Air }
 import ./boxes { Box }
 import ./burns { any_unit, any_weather }
-import ./doses
 import ./fixtures { meadow, west_wind }
 import ./forecast { Weather }
 import ./geo { Offset }
-import ./plume { Plume }
+import ./plain/doses
+import ./plain/plume { Plume }
 import ./samples { quarter_minutes }
 import ./trail { Trail }
 import ./units { Unit }

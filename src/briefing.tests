@@ -3,10 +3,10 @@ import ./burns { any_scenario }
 import ./fixtures { home, hourly, meadow, near_meadow, west_wind }
 import ./forecast { Weather }
 import ./geo { Position }
-import ./judging
 import ./model
 import ./places { Place }
-import ./simulation
+import ./plain/judging
+import ./plain/simulation
 import ./units { Unit }
 import ./winds
 

@@ -1,7 +1,7 @@
 import ./burns { any_scenario }
 import ./fixtures { home, hourly, meadow, west_wind }
 import ./forecast { Weather }
-import ./simulation
+import ./plain/simulation
 import ./site { Site }
 import ./units { Unit }
 

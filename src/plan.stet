@@ -2,7 +2,7 @@
 import time
 import ./clock { Minute }
 import ./forecast { Forecast }
-import ./judging
+import ./plain/judging
 import ./rating { Rating, Reading }
 import ./scenario { Scenario }
 import ./search
@@ -74,6 +74,7 @@ pub data Unrated { start: Minute, missing_hour: Minute }
 pub data Plan { ranked: List<Ranked>, unrated: List<Unrated> }
 
 pub fn make(scenario: Scenario, starts: [Minute]) -> Plan {
+  // Only tests try this, so the command doesn't run the plain simulation.
   tested claim every entry in result.ranked {
     judging.rate(scenario, entry.start) == :rated(entry.worst)
   }

@@ -1,7 +1,7 @@
 import ./burns { any_long_scenario, any_scenario }
 import ./fixtures { home, hourly, meadow, west_wind }
 import ./forecast { Weather }
-import ./judging
+import ./plain/judging
 import ./site { Site }
 import ./units { Unit }
 

@@ -1,12 +1,12 @@
 import sim
 import ./burns { any_unit, any_weather }
 import ./clock { Minute }
-import ./doses
 import ./fixtures { meadow, west_wind }
 import ./forecast { Weather }
 import ./geo { Offset }
 import ./pieces { Piece }
-import ./plume { Plume }
+import ./plain/doses
+import ./plain/plume { Plume }
 import ./trail { Trail }
 
 // Compares the smoke at a point in each minute of a quarter in the second hour, from one puff.

@@ -3,7 +3,7 @@
 // A high average needs a minute that's at least as high. So the search bounds each quarter's smoke
 // in each node of the tree, and follows the lead with the highest bound, until none could match
 // what it has found. A spot that it reaches becomes a suspect, whose bound comes down in stages,
-// and the few that stay on top get the plain simulation's own sum. Shares are in thousandths of a
+// and the few that stay on top get the plain simulation's exact sum. Shares are in thousandths of a
 // limit, rounded up.
 //
 // Where too many spots nearly tie to keep them all, it settles one part of the tree at a time.

@@ -3,10 +3,10 @@ import ./burns { any_long_scenario, any_scenario }
 import ./fixtures { home, hourly, meadow, west_wind }
 import ./forecast { Weather }
 import ./geo { Offset }
-import ./judging
 import ./places { Place }
+import ./plain/judging
+import ./plain/simulation
 import ./scenario
-import ./simulation
 import ./site { Site }
 import ./units { Unit }
 import ./winds { Shift }

@@ -2,10 +2,10 @@ import sim
 import ./bounds { Nearby }
 import ./boxes { Boxes }
 import ./burns { any_scenario }
-import ./doses
 import ./following
-import ./layout
-import ./plume { Plume }
+import ./plain/doses
+import ./plain/layout
+import ./plain/plume { Plume }
 import ./scenario { Scenario }
 import ./sums { Sums }
 

@@ -1,7 +1,7 @@
 // Finds the minutes in which each point is smoky, for one start.
 //
 // It goes down the search's tree a quarter of an hour at a time, and leaves a minute behind where a
-// node's bound is within the level. A spot that it reaches gets the plain simulation's own sum.
+// node's bound is within the level. A spot that it reaches gets the plain simulation's exact sum.
 import masks
 import parallel
 import ./bounds { Nearby }

@@ -5,7 +5,7 @@ import ./following
 import ./forecast { Weather }
 import ./geo { Offset }
 import ./places { Place }
-import ./simulation
+import ./plain/simulation
 import ./units { Unit }
 import ./winds
 

@@ -1,5 +1,5 @@
-import ./averages
-import ./doses
+import ./plain/averages
+import ./plain/doses
 import ./wide { lanes }
 
 test "the highest average is the plain one's, bit for bit" (rows: List<[u32; lanes]>, extra: u8) {

@@ -10,12 +10,12 @@ import random { Rng }
 import /src/following { Following }
 import /src/forecast { Forecast, Stability, Weather }
 import /src/geo { Position }
-import /src/judging
 import /src/places { Limit, Place }
+import /src/plain/judging
+import /src/plain/simulation { Outcome }
 import /src/rating { Rating }
 import /src/scenario { Scenario }
 import /src/search
-import /src/simulation { Outcome }
 import /src/site { Site }
 import /src/survey
 import /src/units { Hundredths, Unit }

@@ -5,7 +5,7 @@ import server/scenarios { CommandResult, run_command }
 import /src/clock
 import /src/forecast
 import ./harness {
-  refusal, run_with, with_example, write_forecast, write_places, write_forecast_rows, write_units,
+  refusal, run_with, with_example, write_forecast, write_forecast_rows, write_places, write_units,
 }
 
 fn write_every_third_hour() {

@@ -1,14 +1,14 @@
 import sim
-import ./fixtures { home, hourly, meadow, near_meadow, west_wind }
-import ./following
-import ./forecast { Stability, Weather }
-import ./geo
-import ./model
-import ./places { Place }
-import ./scenario { Span }
-import ./site { Site }
-import ./units { Lofted, Unit }
-import ./winds { Shift }
+import ../fixtures { home, hourly, meadow, near_meadow, west_wind }
+import ../following
+import ../forecast { Stability, Weather }
+import ../geo
+import ../model
+import ../places { Place }
+import ../scenario { Span }
+import ../site { Site }
+import ../units { Lofted, Unit }
+import ../winds { Shift }
 
 // The meadow burns for 10 minutes, and needs a forecast only until its smoke has passed.
 fn quick_burn(places: List<Place>, hours: [Weather?]) -> Scenario {

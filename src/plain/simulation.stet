@@ -1,17 +1,17 @@
-// Follows the smoke from one starting time, until it's gone and a day has passed, or until the
-// forecast runs out.
+// The plain simulation, which defines the answer. It follows the smoke from one starting time,
+// until it's gone and a day has passed, or until the forecast runs out.
 //
-// This is the plain simulation, which defines the answer. The command runs `search` in its place,
-// and the tests compare the two.
+// The command runs nothing in this folder. It runs `following`, `search` and `survey` instead, and
+// the tests compare them with this.
+import ../clock { Minute }
+import ../forecast { Weather }
+import ../places { Limit }
+import ../scenario { Scenario }
+import ../site { Nanograms }
 import ./averages { Averages }
-import ./clock { Minute }
 import ./doses { Sample, lanes }
-import ./forecast { Weather }
 import ./layout
-import ./places { Limit }
 import ./plume { Plume }
-import ./scenario { Scenario }
-import ./site { Nanograms }
 
 // `peaks` has the highest average for each wind and then each place.
 pub type Outcome = followed(minutes: Size, peaks: List<List<Nanograms>>) | no_forecast(hour: Minute)

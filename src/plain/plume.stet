@@ -1,13 +1,13 @@
 // One unit's puffs, as they drift and grow a minute at a time. Lengths are in meters, and positions
 // are from the middle of the unit.
-import ./air { Air }
+import ../air { Air }
+import ../forecast { Stability, Weather }
+import ../geo { Offset }
+import ../pieces { Gap }
+import ../spread { first_depth }
+import ../thinning
+import ../units { Unit }
 import ./doses { Sample }
-import ./forecast { Stability, Weather }
-import ./geo { Offset }
-import ./pieces { Gap }
-import ./spread { first_depth }
-import ./thinning
-import ./units { Unit }
 
 // How much a puff has grown since it was released.
 data Growth { width: F64 = 0.0, depth: F64 = 0.0 }

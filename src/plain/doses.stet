@@ -1,7 +1,7 @@
 // The plain simulation's sum: every puff at every point, many points at a time.
 import math { tau }
-import ./geo { Offset }
-import ./thinning { halved, reach_in_widths }
+import ../geo { Offset }
+import ../thinning { halved, reach_in_widths }
 
 // A row is two AVX-512 vectors, or four of AVX2's.
 pub const lanes = 32

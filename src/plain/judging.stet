@@ -1,9 +1,9 @@
 // Rates a start from the plain simulation's peaks. The command runs `search` in its place.
-import ./clock { Minute }
-import ./rating { Rating, Reading, tenths }
-import ./scenario { Scenario }
+import ../clock { Minute }
+import ../rating { Rating, Reading, tenths }
+import ../scenario { Scenario }
+import ../site { Nanograms, Site }
 import ./simulation
-import ./site { Nanograms, Site }
 
 spec fn is_within_every_limit(site: Site, peaks: [List<Nanograms>]) -> Bool {
   every wind in 0..site.shifts.size {

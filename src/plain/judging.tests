@@ -1,7 +1,7 @@
-import ./fixtures { home, hourly, meadow, west_wind }
-import ./forecast { Weather }
-import ./places { Place }
-import ./winds { Shift }
+import ../fixtures { home, hourly, meadow, west_wind }
+import ../forecast { Weather }
+import ../places { Place }
+import ../winds { Shift }
 
 fn two_places() -> Site {
   Site.new([meadow()], [home(1000, 0), Place { ..home(0, 1000), limit: 300 }], [0, -5, 5])

@@ -1,5 +1,5 @@
 import math { pi }
-import ./fixtures { meadow, west_wind }
+import ../fixtures { meadow, west_wind }
 
 // Returns the samples of the last minute.
 fn Plume.run(edit self, weather: Weather, minutes: Int) -> List<Sample> {

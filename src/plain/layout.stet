@@ -1,7 +1,7 @@
 // Lays out a site's points in each wind as blocks for the plain sum, and reads their smoke back.
+import ../geo { Offset }
+import ../site { Nanograms, Site, View }
 import ./doses { Block, Row, lanes }
-import ./geo { Offset }
-import ./site { Nanograms, Site, View }
 
 // In every view, the same lane of the same block is the same point in the same wind.
 pub fn blocks(site: Site, view: View) -> List<Block> {

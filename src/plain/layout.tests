@@ -1,9 +1,9 @@
+import ../fixtures { home, meadow, near_meadow }
+import ../places { Place }
+import ../spread
+import ../units { Unit }
 import ./averages { Averages }
 import ./doses { Sample }
-import ./fixtures { home, meadow, near_meadow }
-import ./places { Place }
-import ./spread
-import ./units { Unit }
 
 // Returns what each place reads in each wind, from one puff with 1,000 nanograms at its center.
 fn readings(site: Site, center: Offset, width: F64) -> List<List<Nanograms>> {

@@ -1,6 +1,6 @@
 // The highest running average of the smoke at each point.
+import ../scenario { Span }
 import ./doses { Row, lanes }
-import ./scenario { Span }
 
 pub type Averages {
   recent: List<List<Row>>,  // This is a ring of the last span's minutes.
