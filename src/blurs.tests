@@ -27,10 +27,10 @@ fn plain_smoke(
 ) -> List<F32> {
   var plain = Plume.new(unit, at.length()), minutes = List<F32>()
   for now in first..begins + quarter_minutes {
-    var added = List<doses.Sample>(), smoke = [[F32(0); doses.lanes]]
+    var added = List<doses.Sample>(), smoke = [[F32(0); doses.block_size]]
     plain.advance(hours[now / 60], edit added)
     if now < begins { continue }
-    doses.add(added, [doses.Block.new([at; doses.lanes])], edit smoke)
+    doses.add(added, [doses.Block.new([at; doses.block_size])], edit smoke)
     minutes.push(smoke[0][0])
   }
 

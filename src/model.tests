@@ -1,5 +1,6 @@
-// A slow, plain version of the smoke model, which shares no code with the real one. It takes one
-// puff, one place and one wind at a time, turns the wind and not the places, and skips nothing.
+// The independent model, which checks the plain simulation and shares no code with it or with the
+// command. It takes one puff, one place and one wind at a time, turns the wind and not the places,
+// and skips nothing.
 import math { pi }
 import ./forecast { Stability, Weather }
 import ./geo { Position }

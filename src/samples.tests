@@ -36,10 +36,10 @@ fn expect_same_smoke(whole: Unit, hours: [Weather; 2], start: Minute, quarter: M
 
   var plain = Plume.new(unit, at.length())
   for now in start..quarter + quarter_minutes {
-    var samples = List<doses.Sample>(), expected = [[F32(0); doses.lanes]]
+    var samples = List<doses.Sample>(), expected = [[F32(0); doses.block_size]]
     plain.advance(hours[now / 60], edit samples)
     if now < quarter { continue }
-    doses.add(samples, [doses.Block.new([at; doses.lanes])], edit expected)
+    doses.add(samples, [doses.Block.new([at; doses.block_size])], edit expected)
     expect smoke[now - quarter] == expected[0][0]
   }
 }

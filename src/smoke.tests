@@ -14,7 +14,7 @@ fn plain_minutes(scenario: Scenario, start: Minute, end: Minute) -> List<F32> {
   blocks = scenario.site.views.map(view => layout.blocks(scenario.site, view))
   var plumes = scenario.site.views.map(view => Plume.new(view.unit, view.radius))
   List.filled_by(end - start, minute => {
-    var smoke = [[F32(0); doses.lanes]]
+    var smoke = [[F32(0); doses.block_size]]
     for i in 0..plumes.size {
       var added = List<doses.Sample>()
       plumes[i].advance(

@@ -9,7 +9,7 @@ test "the highest average is the plain one's, bit for bit" (rows: List<[u32; lan
     var smoke = [F32(0); lanes]
     for k in 0..quarter_minutes {
       smoke[k] = F32(row[k]).powi(3) * 1e-20
-      plain.add_minute([[smoke[k]; doses.lanes]])
+      plain.add_minute([[smoke[k]; doses.block_size]])
     }
 
     suspect.learn(quarter, :summed, smoke)

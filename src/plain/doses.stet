@@ -3,9 +3,9 @@ import math { tau }
 import ../geo { Offset }
 import ../thinning { halved, reach_in_widths }
 
-// A row is two AVX-512 vectors, or four of AVX2's.
-pub const lanes = 32
-pub type Row = [F32; lanes]
+// A block's points fill two AVX-512 vectors, or four of AVX2's.
+pub const block_size = 32
+pub type Doses = [F32; block_size]
 
 // Neighboring samples are tested against a block together.
 const group_size = 8
@@ -45,16 +45,18 @@ inline fn Bounds.touches(self, other: Bounds) -> Bool {
 }
 
 // A point for each lane. The closer they are to each other, the more samples can be skipped.
-pub type Block { east: Row, north: Row, bounds: Bounds }
+pub type Block { east: [F32; block_size], north: [F32; block_size], bounds: Bounds }
 
 pub spec fn Block.has_lane(self, k: Int, point: Offset) -> Bool {
-  0 <= k < lanes and identical(@east[k], F32(point.east)) and identical(@north[k], F32(point.north))
+  0 <= k < block_size
+    and identical(@east[k], F32(point.east))
+    and identical(@north[k], F32(point.north))
 }
 
-pub fn Block.new(points: [Offset; lanes]) -> Block {
+pub fn Block.new(points: [Offset; block_size]) -> Block {
   claim every k, point in points { result.has_lane(k, point) }
 
-  var block = Block { east: [0.0; lanes], north: [0.0; lanes], bounds: Bounds {} }
+  var block = Block { east: [0.0; block_size], north: [0.0; block_size], bounds: Bounds {} }
   for k, point in points {
     block.east[k] = F32(point.east)
     block.north[k] = F32(point.north)
@@ -64,8 +66,8 @@ pub fn Block.new(points: [Offset; lanes]) -> Block {
   block
 }
 
-// Adds every sample to each block's row of doses.
-pub simd fn add(samples: [Sample], blocks: [Block], edit doses: [Row]) {
+// Adds every sample to each block's doses.
+pub simd fn add(samples: [Sample], blocks: [Block], edit doses: [Doses]) {
   require doses.size == blocks.size
 
   whole_plume = bounds_of(samples)
@@ -77,7 +79,7 @@ pub simd fn add(samples: [Sample], blocks: [Block], edit doses: [Row]) {
       if not bounds.touches(block.bounds) { continue }
       first = g * group_size
       for sample in samples[first..min(first + group_size, samples.size)] {
-        for k in 0..lanes {
+        for k in 0..block_size {
           east = block.east[k] - sample.east
           north = block.north[k] - sample.north
           halvings = east.mul_add(east, north * north) * sample.falloff

@@ -6,29 +6,32 @@ fn Puff.sample(self) -> Sample {
   Sample.new(Offset { east: F64(@east), north: F64(@north) }, F64(@width), F64(@amount))
 }
 
-// The plain version: a normal distribution in two dimensions.
-fn Puff.plain_dose(self, point: Offset) -> F64 {
+// This is the textbook's normal distribution in two dimensions.
+fn Puff.textbook_dose(self, point: Offset) -> F64 {
   distance = (point.east - F64(@east)).hypot(point.north - F64(@north))
   sigma = F64(@width)
   F64(@amount) * (-distance * distance / (2.0 * sigma * sigma)).exp() / (tau * sigma * sigma)
 }
 
-fn patch(east: Int, north: Int) -> [Offset; lanes] {
-  var points = [Offset { east: 0.0, north: 0.0 }; lanes]
-  for k in 0..lanes {
+fn patch(east: Int, north: Int) -> [Offset; block_size] {
+  var points = [Offset { east: 0.0, north: 0.0 }; block_size]
+  for k in 0..block_size {
     points[k] = Offset { east: F64(east + k % 8 * 20), north: F64(north + k / 8 * 30) }
   }
 
   points
 }
 
-fn doses_at(blocks: [Block], puffs: [Puff]) -> List<Row> {
-  var doses = List.filled(blocks.size, [F32(0); lanes])
+fn doses_at(blocks: [Block], puffs: [Puff]) -> List<Doses> {
+  var doses = List.filled(blocks.size, [F32(0); block_size])
   add(puffs.map(puff => puff.sample()), blocks, edit doses)
   doses
 }
 
-test "the vector sum matches a plain one" (puffs: List<Puff>, corners: [(Meters, Meters); 3]) {
+test "the vector sum matches the textbook's formula" (
+  puffs: List<Puff>,
+  corners: [(Meters, Meters); 3],
+) {
   patches = corners.map(((east, north)) => patch(east, north))
   doses = doses_at(patches.map(points => Block.new(points)), puffs)
 
@@ -37,7 +40,7 @@ test "the vector sum matches a plain one" (puffs: List<Puff>, corners: [(Meters,
   for b, points in patches {
     for k, point in points {
       var expected = 0.0
-      for puff in puffs { expected += puff.plain_dose(point) }
+      for puff in puffs { expected += puff.textbook_dose(point) }
       expect F64(doses[b][k]).is_near(expected, expected * 2e-5 + cut_off)
     }
   }
@@ -51,7 +54,7 @@ test "skipping distant samples changes no bit" (puffs: List<Puff>, east: Meters,
 }
 
 test "a sample counts out to its cutoff, on every side" {
-  block = Block.new([Offset { east: 0.0, north: 0.0 }; lanes])
+  block = Block.new([Offset { east: 0.0, north: 0.0 }; block_size])
   (east, north) = each((744, 0), (-744, 0), (0, 744), (0, -744))
   expect doses_at([block], [Puff { east, north, width: 100, amount: 1 }])[0][0] > 0.0
 }

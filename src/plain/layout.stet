@@ -1,41 +1,41 @@
 // Lays out a site's points in each wind as blocks for the plain sum, and reads their smoke back.
 import ../geo { Offset }
 import ../site { Nanograms, Site, View }
-import ./doses { Block, Row, lanes }
+import ./doses { Block, Doses, block_size }
 
 // In every view, the same lane of the same block is the same point in the same wind.
 pub fn blocks(site: Site, view: View) -> List<Block> {
   claim result.size == block_count(site)
   claim every wind, shift in site.shifts {
     every i, point in site.points {
-      result[block_of(site, wind, i)].has_lane(i % lanes, view.locate(point, shift))
+      result[block_of(site, wind, i)].has_lane(i % block_size, view.locate(point, shift))
     }
   }
 
-  per_wind = site.points.size.ceil_div(lanes)
+  per_wind = site.points.size.ceil_div(block_size)
   List.filled_by(block_count(site), b => block(site, view, b / per_wind, b % per_wind))
 }
 
 // The last block in a wind is filled with repeats.
 fn block(site: Site, view: View, wind: Size, index: Size) -> Block {
-  var turned = [Offset { east: 0.0, north: 0.0 }; lanes]
-  for k in 0..lanes {
+  var turned = [Offset { east: 0.0, north: 0.0 }; block_size]
+  for k in 0..block_size {
     turned[k] =
-      view.locate(site.points[min(index * lanes + k, site.points.size - 1)], site.shifts[wind])
+      view.locate(site.points[min(index * block_size + k, site.points.size - 1)], site.shifts[wind])
   }
 
   Block.new(turned)
 }
 
 fn block_of(site: Site, wind: Size, point: Size) -> Size {
-  wind * site.points.size.ceil_div(lanes) + point / lanes
+  wind * site.points.size.ceil_div(block_size) + point / block_size
 }
 
-pub fn block_count(site: Site) -> Size { site.shifts.size * site.points.size.ceil_div(lanes) }
+pub fn block_count(site: Site) -> Size { site.shifts.size * site.points.size.ceil_div(block_size) }
 
 // Takes the micrograms at each lane of each block. Returns, for each wind and then each place, the
 // smoke at that place's worst point, rounded up.
-pub fn worst_points(site: Site, micrograms: [[F64; lanes]]) -> List<List<Nanograms>> {
+pub fn worst_points(site: Site, micrograms: [[F64; block_size]]) -> List<List<Nanograms>> {
   claim result.size == site.shifts.size
   claim every in_wind in result { in_wind.size == site.places.size }
   claim every wind, in_wind in result {
@@ -60,7 +60,7 @@ pub fn worst_points(site: Site, micrograms: [[F64; lanes]]) -> List<List<Nanogra
 // Does each place have the highest smoke of its own points, among the first `count`?
 spec fn are_worst(
   site: Site,
-  micrograms: [[F64; lanes]],
+  micrograms: [[F64; block_size]],
   wind: Size,
   count: Int,
   worst: [Nanograms],
@@ -79,13 +79,16 @@ spec fn are_worst(
 }
 
 // Takes the micrograms at each lane of each block, and returns a point's highest in any wind.
-pub fn in_worst_wind(site: Site, micrograms: [Row], point: Size) -> F32 {
-  by_wind =
-    List.filled_by(site.shifts.size, wind => micrograms[block_of(site, wind, point)][point % lanes])
+pub fn in_worst_wind(site: Site, micrograms: [Doses], point: Size) -> F32 {
+  by_wind = List.filled_by(
+    site.shifts.size,
+    wind => micrograms[block_of(site, wind, point)][point % block_size],
+  )
   by_wind.max() else panic("a site has a wind")
 }
 
-fn smoke_at(site: Site, micrograms: [[F64; lanes]], wind: Size, point: Size) -> Nanograms {
-  row = micrograms[block_of(site, wind, point)]
-  (row[point % lanes] * 1000.0).ceil().to_int(0, 1 << 56) else panic("smoke is a finite amount")
+fn smoke_at(site: Site, micrograms: [[F64; block_size]], wind: Size, point: Size) -> Nanograms {
+  in_block = micrograms[block_of(site, wind, point)]
+  (in_block[point % block_size] * 1000.0).ceil().to_int(0, 1 << 56)
+    else panic("smoke is a finite amount")
 }

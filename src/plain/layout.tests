@@ -7,12 +7,12 @@ import ./doses { Sample }
 
 // Returns what each place reads in each wind, from one puff with 1,000 nanograms at its center.
 fn readings(site: Site, center: Offset, width: F64) -> List<List<Nanograms>> {
-  var rows = List.filled(block_count(site), [F32(0); lanes])
+  var smoke = List.filled(block_count(site), [F32(0); block_size])
   sample = Sample.new(center, width, 6.283 * width * width)
-  doses.add([sample], blocks(site, site.views[0]), edit rows)
+  doses.add([sample], blocks(site, site.views[0]), edit smoke)
 
   var one_minute = Averages.new(block_count(site), 1)
-  one_minute.add_minute(rows)
+  one_minute.add_minute(smoke)
   worst_points(site, one_minute.peaks())
 }
 

@@ -13,8 +13,8 @@ fn Plume.run(edit self, weather: Weather, minutes: Int) -> List<Sample> {
 }
 
 fn smoke_at(samples: [Sample], east: F64, north: F64) -> F64 {
-  var rows = [[F32(0); doses.lanes]]
-  doses.add(samples, [doses.Block.new([Offset { east, north }; doses.lanes])], edit rows)
+  var rows = [[F32(0); doses.block_size]]
+  doses.add(samples, [doses.Block.new([Offset { east, north }; doses.block_size])], edit rows)
   F64(rows[0][0])
 }
 

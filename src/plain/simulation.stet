@@ -9,7 +9,7 @@ import ../places { Limit }
 import ../scenario { Scenario }
 import ../site { Nanograms }
 import ./averages { Averages }
-import ./doses { Sample, lanes }
+import ./doses { Sample, block_size }
 import ./layout
 import ./plume { Plume }
 
@@ -39,7 +39,7 @@ pub fn run(scenario: Scenario, start: Minute) -> Outcome {
   var plumes = site.views.map(view => Plume.new(view.unit, view.radius))
   blocks = site.views.map(view => layout.blocks(site, view))
   var averages = Averages.new(layout.block_count(site), scenario.average_minutes)
-  var smoke = List.filled(layout.block_count(site), [F32(0); lanes])
+  var smoke = List.filled(layout.block_count(site), [F32(0); block_size])
   var samples = List<Sample>(), minutes: Size = 0
   loop {
     invariant every minute in start..start + minutes { scenario.forecast.covers(minute) }
@@ -47,7 +47,7 @@ pub fn run(scenario: Scenario, start: Minute) -> Outcome {
 
     now = start + minutes
     weather = scenario.forecast.at(now) else return :no_forecast(clock.start_of_hour(now))
-    smoke.fill([0.0; lanes])
+    smoke.fill([0.0; block_size])
     for i in 0..site.views.size {
       invariant every j, view in site.views {
         plumes[j].is_of(view.unit, if j < i { minutes + 1 } else { minutes })
@@ -87,7 +87,7 @@ pub fn smoky(scenario: Scenario, start: Minute, minutes: Size, notice: Limit) ->
   var by_minute = List<List<Bool>>()
   for now in start..start + minutes {
     weather = scenario.forecast.at(now) else panic("the smoke has been followed")
-    var smoke = List.filled(layout.block_count(site), [F32(0); lanes])
+    var smoke = List.filled(layout.block_count(site), [F32(0); block_size])
     for i, edit plume in plumes {
       var samples = List<Sample>()
       plume.advance(weather, edit samples)

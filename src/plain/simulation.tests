@@ -91,7 +91,7 @@ test "the largest and smallest fires can be followed, with a place in the middle
     > 1_000_000
 }
 
-// The sizes here are small, since the plain version is slow.
+// The sizes here are small, since the independent model is slow.
 type Nearby = Int where -1500 <= it <= 1500
 type Few = Int where 1 <= it <= 6
 type Degrees = Int where 0 <= it <= 360
@@ -122,7 +122,7 @@ fn AnyHour.weather(self) -> Weather {
   }
 }
 
-test "every peak matches the plain version's" (
+test "every peak matches the independent model's" (
   any_units: [AnyUnit; 2],
   first: AnyHour,
   second: AnyHour,
