@@ -2,7 +2,7 @@
 import csv
 import time
 import ./clock { Minute, OnTheHour }
-import ./sheet
+import ./csv_file
 
 // Pasquill's classes, from A for the most turbulent air to F for the most stable.
 pub type Stability = a | b | c | d | e | f
@@ -51,10 +51,10 @@ pub data Forecast { hours: Map<OnTheHour, Weather?> }
 
 pub fn read(text: Str) -> Forecast {
   var hours = Map<OnTheHour, Weather?>()
-  sheet.each_row<Row>(text, (row, line) => {
+  csv_file.each_row<Row>(text, (row, line) => {
     hour = clock.at(row.date, row.hour)
     if hours.has(hour) {
-      fail sheet.mistake_at(line, "{clock.text(hour)} is listed twice")
+      fail csv_file.mistake_at(line, "{clock.text(hour)} is listed twice")
     }
 
     hours[hour] = row.weather()

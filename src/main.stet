@@ -3,8 +3,8 @@ import cli
 import io
 import system
 import time
-import ./briefing
 import ./clock
+import ./csv_file
 import ./forecast
 import ./places
 import ./plan { Schedule }
@@ -42,9 +42,9 @@ const last_minute = time.TimeOfDay { ..midnight, hour: 23, minute: 59 }
 
 data BadInput { message: Text }
 
-fn load<T: Owned>(file: cli.File, parse: fn(Str) -> T fails sheet.Mistake) -> T {
+fn load<T: Owned>(file: cli.File, parse: fn(Str) -> T fails csv_file.Mistake) -> T {
   bytes = io.read(file.path()) catch e { fail BadInput { message: "{e.unquoted()}" } }
-  parse(sheet.text_of(bytes)) catch e { fail BadInput { message: "{file.text()}: {e.message}" } }
+  parse(csv_file.text_of(bytes)) catch e { fail BadInput { message: "{file.text()}: {e.message}" } }
 }
 
 fn run(options: Options) -> Text {
@@ -70,7 +70,7 @@ fn run(options: Options) -> Text {
   }
 
   // So has a sheet, which is for the user's own start and options.
-  claim before briefing.make(scenario, start, notice) {
+  claim before sheet.make(scenario, start, notice) {
     options.start is some(written)
       and clock.parse(written) == start
       and scenario.forecast.lists(start)
@@ -90,7 +90,7 @@ fn run(options: Options) -> Text {
     }
   }
 
-  claim before briefing.make(scenario, _, _) {
+  claim before sheet.make(scenario, _, _) {
     any forecast.read(_) returned given {
       identical(scenario.forecast, given.held_for(options.forecast_step))
     }
@@ -114,7 +114,10 @@ fn run(options: Options) -> Text {
       fail BadInput { message: "--start {written} isn't in the forecast's hours" }
     }
 
-    return report.sheet(scenario, briefing.make(scenario, start, options.notice else usual_notice))
+    return report.sheet_text(
+      scenario,
+      sheet.make(scenario, start, options.notice else usual_notice),
+    )
   }
 
   schedule = Schedule {

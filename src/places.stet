@@ -1,7 +1,7 @@
 // The homes, schools and roads that smoke should be kept from.
 import csv
+import ./csv_file { Name }
 import ./geo { Latitude, Longitude, Position }
-import ./sheet { Name }
 
 // This is in micrograms per cubic meter.
 pub type Limit = Int where 1 <= it <= 1_000_000, "must be from 1 to 1000000"
@@ -22,11 +22,11 @@ Row is csv.Csv
 
 pub fn read(text: Str) -> List<Place> {
   var places = List<Place>()
-  sheet.each_row<Row>(text, (row, line) => {
+  csv_file.each_row<Row>(text, (row, line) => {
     end: Position? = match (row.end_latitude, row.end_longitude) {
       (some(latitude), some(longitude)) => Position { latitude, longitude }
       (none, none) => none
-      else => fail sheet.mistake_at(line, "a road needs both end_latitude and end_longitude")
+      else => fail csv_file.mistake_at(line, "a road needs both end_latitude and end_longitude")
     }
 
     position = Position { latitude: row.latitude, longitude: row.longitude }

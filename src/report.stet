@@ -1,12 +1,12 @@
 // Words a plan, or the sheet for one start, for the burn leader.
 import time
 import unicode
-import ./briefing { Briefing, Outcome, Warning }
 import ./clock { Minute }
 import ./geo
 import ./plan { Plan, Ranked, Unrated }
 import ./rating { Reading }
 import ./scenario { Scenario }
+import ./sheet { Details, Sheet, Warning }
 import ./site { Nanograms, Site }
 import ./winds { Shift }
 
@@ -24,18 +24,18 @@ pub fn text(scenario: Scenario, plan: Plan) -> Text {
   sections.join("\n")
 }
 
-pub fn sheet(scenario: Scenario, outcome: Outcome) -> Text {
+pub fn sheet_text(scenario: Scenario, sheet: Sheet) -> Text {
   pairs = scenario.site.close_pairs()
   close: List<Text> = if pairs.is_empty() { [] } else { [close_places(scenario.site, pairs)] }
   var sections = List<Text>()
-  match outcome {
-    :rated(briefing) => {
-      followed = "with its smoke followed until {clock.text(briefing.end)}"
-      sections.push(summary(scenario, "Start:  {clock.text(briefing.start)}, {followed}"))
-      sections.push(verdicts(scenario, briefing))
+  match sheet {
+    :rated(details) => {
+      followed = "with its smoke followed until {clock.text(details.end)}"
+      sections.push(summary(scenario, "Start:  {clock.text(details.start)}, {followed}"))
+      sections.push(verdicts(scenario, details))
       sections.append(close)
-      sections.push(smoky_places(scenario.site, briefing))
-      if sheet_star(scenario, briefing) is some(gap) { sections.push(starred([gap])) }
+      sections.push(smoky_places(scenario.site, details))
+      if sheet_star(scenario, details) is some(gap) { sections.push(starred([gap])) }
     }
     :no_forecast(start, missing_hour) => {
       sections.push(summary(scenario, "Start:  {clock.text(start)}, not rated"))
@@ -111,11 +111,11 @@ fn row(scenario: Scenario, rank: Int, entry: Ranked) -> List<Text> {
   ["{rank}", clock.text(entry.start)] + rating_cells(scenario, entry)
 }
 
-fn verdicts(scenario: Scenario, briefing: Briefing) -> Text {
+fn verdicts(scenario: Scenario, details: Details) -> Text {
   var rows: List<List<Text>> = [["Burn"] + rating_heading]
-  whole = Ranked { start: briefing.start, worst: briefing.worst }
+  whole = Ranked { start: details.start, worst: details.worst }
   rows.push(["all units"] + rating_cells(scenario, whole))
-  for other in briefing.without {
+  for other in details.without {
     cells: List<Text> = match other.rating {
       :rated(worst) => rating_cells(other.scenario, Ranked { ..whole, worst })
       :no_forecast(_) => ["not rated"]
@@ -127,12 +127,12 @@ fn verdicts(scenario: Scenario, briefing: Briefing) -> Text {
   "Verdict for this start\n" + unicode.format_table(rows, [:left, :left, :right, :right, :right])
 }
 
-fn smoky_places(site: Site, briefing: Briefing) -> Text {
-  smoke = "a minute of smoke above {briefing.notice.with_commas()} µg/m³"
-  if briefing.reached.is_empty() { return "No place has {smoke} or its limit\n" }
+fn smoky_places(site: Site, details: Details) -> Text {
+  smoke = "a minute of smoke above {details.notice.with_commas()} µg/m³"
+  if details.reached.is_empty() { return "No place has {smoke} or its limit\n" }
 
   var rows: List<List<Text>> = [["Place", "Of limit", "Smoke", "Limit", "As forecast", "Wind"]]
-  for reached in briefing.reached {
+  for reached in details.reached {
     worst = reached.worst
     rows.push([
       site.places[worst.place].name,
@@ -147,7 +147,7 @@ fn smoky_places(site: Site, briefing: Briefing) -> Text {
   "Places with {smoke} or their limit, worst first\n"
     + unicode.format_table(rows, [:left, :right, :right, :right, :right])
     + "\n"
-    + when_to_expect(site, briefing.warnings)
+    + when_to_expect(site, details.warnings)
 }
 
 fn when_to_expect(site: Site, warnings: [Warning]) -> Text {
@@ -199,9 +199,9 @@ fn star(scenario: Scenario, entry: Ranked) -> Gap? {
 }
 
 // Any row's star has the same reason, which is the start's first missing hour.
-fn sheet_star(scenario: Scenario, briefing: Briefing) -> Gap? {
-  whole = Ranked { start: briefing.start, worst: briefing.worst }
-  for other in briefing.without {
+fn sheet_star(scenario: Scenario, details: Details) -> Gap? {
+  whole = Ranked { start: details.start, worst: details.worst }
+  for other in details.without {
     :rated(worst) = other.rating else continue
     if star(other.scenario, Ranked { ..whole, worst }) is some(gap) { return gap }
   }

@@ -1,6 +1,6 @@
-import ./briefing { Without }
 import ./fixtures { home, hourly, meadow, west_wind }
 import ./places { Place }
+import ./sheet { Without }
 import ./units { Unit }
 
 fn scenario() -> Scenario {
@@ -89,7 +89,7 @@ test "a sheet has the star's section if any row has a star, and a row may not be
     Without { name: "Strip", scenario: short, rating: :rated(Reading { ..worst, smoke: rest }) },
   ]
 
-  printed = sheet(short, :rated(Briefing {
+  printed = sheet_text(short, :rated(Details {
     start: 0,
     end: 300,
     worst,
@@ -108,7 +108,7 @@ test "a row's star is counted from its own last unit, so a sheet may have no sta
   late = Unit { ..meadow(), name: "Strip", lit_after_minutes: 1 }
   whole = Scenario { ..sooner, site: Site.new([meadow(), late], [home(1000, 0)], [0]) }
   within = Reading { place: 0, shift: 0, smoke: 35_000, limit: 35 }
-  briefing = Briefing {
+  details = Details {
     start: 0,
     end: 1500,
     worst: Reading { ..within, smoke: 35_001 },
@@ -118,6 +118,6 @@ test "a row's star is counted from its own last unit, so a sheet may have no sta
     warnings: [],
   }
 
-  printed = sheet(whole, :rated(briefing))
+  printed = sheet_text(whole, :rated(details))
   expect printed.contains("without Strip  favorable ") and not printed.contains("*")
 }

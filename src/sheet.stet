@@ -1,58 +1,209 @@
-// Reads the user's CSV files, and words what's wrong with them.
-import csv
+// Works out what goes on the sheet for one start.
+import parallel
+import ./clock { Minute }
+import ./csv_file { Name }
+import ./following
+import ./geo
+import ./places { Limit }
+import ./rating { Rating, Reading }
+import ./scenario { Scenario }
+import ./search
+import ./site { Nanograms, Site }
+import ./spells
+import ./survey
+import ./winds
 
-pub type Name = Text where not it.is_blank(), "can't be blank"
+pub type Sheet = rated(Details) | no_forecast(start: Minute, hour: Minute)
 
-// A mistake in a file. The message gives the line, if there is one.
-pub data Mistake { message: Text }
-
-pub fn mistake_at(line: Int, problem: Str) -> Mistake {
-  Mistake { message: "{problem}, on line {line}" }
+// A rated start, whose smoke was followed until `end`.
+pub data Details {
+  start: Minute,
+  end: Minute,
+  worst: Reading,
+  without: List<Without>,
+  notice: Limit,
+  reached: List<Reached>,   // These are worst first.
+  warnings: List<Warning>,  // These are in order of beginning, and then of the places.
 }
 
-// A spreadsheet may save an accent in another encoding, which isn't guessed at.
-pub fn text_of(bytes: [u8]) -> Str {
-  if bytes.utf8() is some(text) { return text }
-  line = bytes.split('\n').list().find_where(row => row.utf8() is none) else panic("one isn't text")
-  fail mistake_at(line + 1, "it isn't UTF-8 text")
-}
+// The burn with one name's units left out.
+pub data Without { name: Name, scenario: Scenario, rating: Rating }
 
-// Passes each row to `handle`, with its line number. There has to be at least one. Every column is
-// required, even if its cells may be empty, so that a misspelled heading can't go unnoticed. A row
-// has to be on one line, so that none can vanish into another's quotes.
-pub fn each_row<T: csv.Csv + Owned>(text: Str, handle: fn(T, Int) fails Mistake) {
-  options = csv.RecordOptions { trim_cells: true }
-  var reader = csv.named_reader(text, ',') catch e { fail malformed(text, e) }
-  heading_line = reader.line
-  refuse_line_breaks(reader.names, heading_line)
-  var is_empty = true
-  while (reader.next() catch e { fail malformed(text, e) }) {
-    refuse_line_breaks(reader.row, reader.line)
-    row = reader.decode<T>(options) catch e {
-      // A missing column comes to light at the first row, but it's the heading's mistake.
-      line = if reader.names.has(e.column) { e.line } else { heading_line }
-      fail Mistake { message: csv.RecordError { ..e, line }.text() }
-    }
+// A place with a smoky minute. `as_forecast` is its reading in the forecast's own wind.
+pub data Reached { worst: Reading, as_forecast: Nanograms }
 
-    handle(row, reader.line)
-    is_empty = false
+// A spell at a place, in the minutes `from..end`. `signs` are positions in the site's points.
+pub data Warning { place: Size, from: Minute, end: Minute, signs: (Size, Size) }
+
+// This is in tenths of a mile from a road's first end.
+pub data Stretch { from: Size, to: Size }
+
+pub fn make(scenario: Scenario, start: Minute, notice: Limit) -> Sheet {
+  claim match result {
+    :rated(details) => details.start == start
+      and details.notice == notice
+      and search.is_founded(scenario, start, :rated(details.worst))
+      and following.follow(scenario, start) is :followed(minutes)
+      and details.end == start + minutes
+    :no_forecast(asked, hour) => asked == start and scenario.forecast.is_first_gap(start, hour)
   }
 
-  if is_empty { fail Mistake { message: "there are no rows" } }
+  // Whatever the survey finds, in all the time that's followed, is on the sheet.
+  claim if result is :rated(details) {
+    smoky = survey.smoky(scenario, start, details.end - start, notice)
+    are_listed(details.reached, details.warnings) and every place in 0..scenario.site.places.size {
+      warn_of_all(details.warnings, scenario.site, place, start, smoky)
+    }
+  }
+
+  // This is the ranking's own search, so that the two agree.
+  worst = match search.rate_all(scenario, [start])[0] {
+    :rated(reading) => reading
+    :no_forecast(hour) => return :no_forecast(start, hour)
+  }
+
+  :followed(minutes) = following.follow(scenario, start) else panic("a rated start was followed")
+  warnings = warnings_of(scenario.site, start, survey.smoky(scenario, start, minutes, notice))
+  :rated(Details {
+    start,
+    end: start + minutes,
+    worst,
+    without: without_each(scenario, start),
+    notice,
+    reached: reached(scenario, start, minutes, warnings),
+    warnings,
+  })
 }
 
-fn refuse_line_breaks(cells: [Text], line: Int) {
-  if cells.any(cell => cell.has('\n') or cell.has('\r')) { fail line_break_at(line) }
+fn reached(scenario: Scenario, start: Minute, minutes: Size, warnings: [Warning]) -> List<Reached> {
+  claim are_listed(result, warnings)
+  claim every it in result { it.worst.is_at(scenario.site) }
+  claim every j in 0..result.size {
+    every i in 0..j { not comes_before(result[j].worst, result[i].worst) }
+  }
+
+  smoky = Set.of(warnings.map(warning => warning.place)).keys()
+  worst = search.read_each(scenario, start, minutes, smoky, scenario.site.shifts)
+  own = search.read_each(scenario, start, minutes, smoky, [0])
+  var all = List.filled_by(smoky.size, i => Reached { worst: worst[i], as_forecast: own[i].smoke })
+
+  // A tie goes as it does for the limiting place.
+  all.sort_by(it => {
+    Reading { place, shift, smoke, .. } = it.worst
+    (-it.worst.share(), -rating.tenths(smoke), shift.abs(), shift, place)
+  })
+
+  all
 }
 
-fn line_break_at(line: Int) -> Mistake {
-  hint = "a quote opens a cell, so it can't be a ditto mark"
-  Mistake { message: "a cell has a line break in it, on line {line} ({hint})" }
+// Are the places in the list just those that have a spell?
+spec fn are_listed(list: [Reached], warnings: [Warning]) -> Bool {
+  (every warning in warnings {
+    any it in list { it.worst.place == warning.place }
+  })
+    and every it in list {
+      any warning in warnings { it.worst.place == warning.place }
+    }
 }
 
-// If an earlier line left a quote open, that's the mistake, and the reader only tripped further on.
-fn malformed(text: Str, error: csv.ParseError) -> Mistake {
-  earlier = text.split('\n').list().first_items(error.line - 1)
-  if earlier.find_where(line => line.count(`"`) % 2 == 1) is some(i) { return line_break_at(i + 1) }
-  Mistake { message: "{error}" }
+spec fn comes_before(a: Reading, b: Reading) -> Bool {
+  if a.share() != b.share() { return a.share() > b.share() }
+  (mine, theirs) = (rating.tenths(a.smoke), rating.tenths(b.smoke))
+  if mine != theirs { return mine > theirs }
+  if a.shift != b.shift { winds.comes_before(a.shift, b.shift) } else { a.place < b.place }
+}
+
+fn warnings_of(site: Site, start: Minute, smoky: [List<Bool>]) -> List<Warning> {
+  claim every place in 0..site.places.size { warn_of_all(result, site, place, start, smoky) }
+  claim every j in 0..result.size {
+    every i in 0..j {
+      result[i].from < result[j].from
+        or (result[i].from == result[j].from and result[i].place <= result[j].place)
+    }
+  }
+
+  var all = List<Warning>()
+  for place, points in site.points_by_place() {
+    // No place is skipped.
+    invariant every done in 0..place { warn_of_all(all, site, done, start, smoky) }
+
+    all.append(warnings_at(place, points, start, smoky))
+  }
+
+  all.sort_by(warning => (warning.from, warning.place))
+  all
+}
+
+fn warnings_at(place: Size, points: [Size], start: Minute, smoky: [List<Bool>]) -> List<Warning> {
+  proved require points.is_sorted()
+  claim every minute in 0..smoky.size {
+    every point in points {
+      if spells.is_smoky(smoky, minute, point) {
+        any warning in result { warning.has(place, start + minute, point) }
+      }
+    }
+  }
+
+  spells.find(smoky, points).map(spell => {
+    (before, after) = spell.signs(points.size)
+    signs = (points[before], points[after])
+    Warning { place, from: start + spell.from, end: start + spell.end, signs }
+  })
+}
+
+// Is each smoky minute at each of the place's points in one of its spells, and between its signs?
+spec fn warn_of_all(
+  warnings: [Warning],
+  site: Site,
+  place: Int,
+  start: Minute,
+  smoky: [List<Bool>],
+) -> Bool {
+  every minute in 0..smoky.size {
+    every index, point in site.points {
+      if point.place == place and spells.is_smoky(smoky, minute, index) {
+        any warning in warnings { warning.has(place, start + minute, index) }
+      }
+    }
+  }
+}
+
+spec fn Warning.has(self, place: Int, minute: Int, point: Int) -> Bool {
+  @place == place and @from <= minute < @end and @signs.0 <= point <= @signs.1
+}
+
+// Only a road has a stretch.
+pub fn Warning.stretch(self, site: Site) -> Stretch? {
+  road = site.places[@place]
+  if road.end is none { return none }
+  from = road.position.meters_to(site.points[@signs.0].position) / geo.meters_per_mile
+  to = road.position.meters_to(site.points[@signs.1].position) / geo.meters_per_mile
+  Stretch {
+    from: (from * 10.0).floor().to_int(0, 1 << 56) else panic("it's on the earth"),
+    to: (to * 10.0).ceil().to_int(0, 1 << 56) else panic("it's on the earth"),
+  }
+}
+
+fn without_each(scenario: Scenario, start: Minute) -> List<Without> {
+  var names = List<Name>()
+  for view in scenario.site.views { names.push_unique(view.unit.name) }
+  if names.size == 1 { return [] }
+  parallel.map(names, name => without(scenario, start, name))
+}
+
+// The site is laid out afresh, since a road's points depend on the units.
+fn without(scenario: Scenario, start: Minute, name: Name) -> Without {
+  claim result.name == name
+  claim identical(result.scenario, Scenario { ..scenario, site: result.scenario.site })
+  claim identical(result.scenario.site.places, scenario.site.places)
+  claim result.scenario.site.shifts == scenario.site.shifts
+  claim result.scenario.site.has_all_points(
+    scenario.site.views.map(view => view.unit).filter(unit => unit.name != name)
+  )
+  claim search.is_founded(result.scenario, start, result.rating)
+
+  site = scenario.site
+  rest = site.views.map(view => view.unit).filter(unit => unit.name != name)
+  smaller = Scenario { ..scenario, site: Site.new(rest, site.places, site.shifts) }
+  Without { name, rating: search.rate_all(smaller, [start])[0], scenario: smaller }
 }

@@ -1,7 +1,7 @@
 // Burn units: how much smoke each one makes, and how that's divided among its puffs.
 import csv
+import ./csv_file { Name }
 import ./geo { Latitude, Longitude, Position }
-import ./sheet { Name }
 
 pub type Hundredths = Decimal(2)
 pub type Acres = Hundredths where 0.1 <= it <= 100_000, "must be from 0.1 to 100000"
@@ -33,7 +33,7 @@ pub Unit is csv.Csv
 
 pub fn read(text: Str) -> List<Unit> {
   var units = List<Unit>()
-  sheet.each_row<Unit>(text, (unit, _) => units.push(unit))
+  csv_file.each_row<Unit>(text, (unit, _) => units.push(unit))
   units
 }
 

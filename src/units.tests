@@ -2,9 +2,9 @@ const header = "name,acres,fuel_tons_per_acre,percent_burned,smoke_grams_per_kg,
   + "lit_after_minutes,burn_minutes,latitude,longitude,percent_lofted,plume_rise_feet\n"
 
 // These tests give only the first seven cells of each row.
-fn sheet_of(rows: [Str]) -> Text { header + rows.map(row => "{row},39.1,-96.6,0,0").join("\n") }
+fn file_of(rows: [Str]) -> Text { header + rows.map(row => "{row},39.1,-96.6,0,0").join("\n") }
 
-fn only_unit(row: Str) -> Unit { read(sheet_of([row]))[0] }
+fn only_unit(row: Str) -> Unit { read(file_of([row]))[0] }
 
 fn mistake_in(text: Str) -> Text {
   _ = read(text) catch e { return e.message }
@@ -26,13 +26,13 @@ test "the first puffs take the grams that are left over" {
 test "a mistake is reported with its line" {
   expect mistake_in(header) == "there are no rows"
   expect mistake_in("") == "there are no rows"
-  expect mistake_in(sheet_of(["North,0,3,90,10,0,60"]))
+  expect mistake_in(file_of(["North,0,3,90,10,0,60"]))
     == "acres: must be from 0.1 to 100000, on line 2"
-  expect mistake_in(sheet_of(["North,40,3,90,10,0,60", "South,40,,90,10,0,60"]))
+  expect mistake_in(file_of(["North,40,3,90,10,0,60", "South,40,,90,10,0,60"]))
     == "fuel_tons_per_acre: is empty, but must be a number with at most 2 decimal places, on line 3"
-  expect mistake_in(sheet_of(["North,40,3,90,10,0,0"]))
+  expect mistake_in(file_of(["North,40,3,90,10,0,0"]))
     == "burn_minutes: must be from 1 to 1440, on line 2"
-  expect mistake_in(sheet_of(["North,40"]))
+  expect mistake_in(file_of(["North,40"]))
     == "a row has a different number of cells than the header, on line 2"
   expect mistake_in("name\nNorth") == "latitude: there's no column with this name, on line 1"
 }
