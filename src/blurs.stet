@@ -104,9 +104,8 @@ fn line_variance(clump: Clump) -> F32 {
 }
 
 // Each lane has a minute's peak, whose low 16 bits are the high ones of its steepness. If the wind
-// carries the puffs far in a minute, there's a copy of the curve in each of several equal parts of
-// it.
-pub data Blur { packed: [u32; lanes], parts: u32 }
+// carries the puffs far in a minute, there are several copies of the curve, evenly spaced along it.
+pub data Blur { packed: [u32; lanes], copies: u32 }
 
 pub inline fn Blur.peak(self, k: Int) -> F32 { F32.from_bits(@packed[k]) }
 pub inline fn Blur.steepness(self, k: Int) -> F32 { F32.from_bits(@packed[k] <<% 16) }
@@ -125,7 +124,7 @@ inline fn pack(peak: F32, steepness: F32) -> u32 {
 // Adds the clump's blur for each unit.
 pub simd fn add_blurs(clump: Clump, breeze: Breeze, sources: [Source], edit blurs: List<Blur>) {
   (first, line) = (blurs.size, line_variance(clump))
-  blurs.grow_by(sources.size, Blur { packed: [0; lanes], parts: 0 })
+  blurs.grow_by(sources.size, Blur { packed: [0; lanes], copies: 0 })
   growth = breeze.widening.growth(clump.shape.width, clump.shape.traveled, 0.0, 0.0).low
 
   // A puff that's wider than a minute's travel is sampled just once, halfway through it. Otherwise
@@ -144,11 +143,11 @@ pub simd fn add_blurs(clump: Clump, breeze: Breeze, sources: [Source], edit blur
         high_shares = haze.high_shares(height)
       }
 
-      var parts = F32(1), amount = F32(1), way = F32(0)
+      var copies = F32(1), amount = F32(1), way = F32(0)
       if not is_once {
-        parts = (breeze.stirring / (F32(clumps.longest_in_widths) * variance.sqrt())).ceil()
-        amount = 1.043 / parts
-        way = (breeze.east * breeze.east + breeze.north * breeze.north) / (12.0 * parts * parts)
+        copies = (breeze.stirring / (F32(clumps.longest_in_widths) * variance.sqrt())).ceil()
+        amount = 1.043 / copies
+        way = (breeze.east * breeze.east + breeze.north * breeze.north) / (12.0 * copies * copies)
       }
 
       var packed = [u32(0); lanes]
@@ -157,7 +156,7 @@ pub simd fn add_blurs(clump: Clump, breeze: Breeze, sources: [Source], edit blur
         packed[k] = pack(curve.peak * amount, curve.steepness())
       }
 
-      blurs[first + unit] = Blur { packed, parts: u32(parts.to_int_clamped()) }
+      blurs[first + unit] = Blur { packed, copies: u32(copies.to_int_clamped()) }
     }
   }
 }

@@ -50,8 +50,8 @@ fn blurred(
   var blurs = List<Blur>(), total = F32(0)
   add_blurs(clump, breeze, [source], edit blurs)
   (blur, middle) = (blurs[0], F32(first + end - 1 - 2 * clump.first) / 2.0)
-  for part in 0..blur.parts {
-    time = F32(minute) + (F32(part) + 0.5) / F32(blur.parts)
+  for index in 0..blur.copies {
+    time = F32(minute) + (F32(index) + 0.5) / F32(blur.copies)
     east = clump.east + middle * clump.step_east + time * breeze.east
     north = clump.north + middle * clump.step_north + time * breeze.north
     gap = Box.at(F32(at.east), F32(at.north)).squared_gap_to(east, north)

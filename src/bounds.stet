@@ -99,17 +99,17 @@ pub simd fn Nearby.roughly(self, sky: Sky, smoke: Smoke, children: [Boxes]) -> R
   for near in @flames.all() {
     flame = smoke.flames[near.index]
     (row, inside) = (fresh[flame.row].samples, children[flame.unit])
-    each_lane(near.lanes, i => Curve.of(row, flame, i).add_in(inside, false, edit total))
+    each_lane(near.lanes, i => PlacedBell.of(row, flame, i).add_in(inside, false, edit total))
   }
 
   total
 }
 
 // A bell curve on the map.
-data Curve { east: F32, north: F32, steepness: F32, peak: F32 }
+data PlacedBell { east: F32, north: F32, steepness: F32, peak: F32 }
 
-inline fn Curve.of(row: Samples, flame: Flame, i: Int) -> Curve {
-  Curve {
+inline fn PlacedBell.of(row: Samples, flame: Flame, i: Int) -> PlacedBell {
+  PlacedBell {
     east: row.east[i],
     north: row.north[i],
     steepness: flame.streaks.steepness[i],
@@ -117,12 +117,12 @@ inline fn Curve.of(row: Samples, flame: Flame, i: Int) -> Curve {
   }
 }
 
-inline fn NearBlur.curve(self, i: Int) -> Curve {
-  Curve { east: @east[i], north: @north[i], steepness: @steepness[i], peak: @peak[i] }
+inline fn NearBlur.bell(self, i: Int) -> PlacedBell {
+  PlacedBell { east: @east[i], north: @north[i], steepness: @steepness[i], peak: @peak[i] }
 }
 
 // Adds at least what it adds in each box. Points need fewer instructions.
-inline fn Curve.add_in(self, inside: Boxes, are_points: Bool, edit total: Row) {
+inline fn PlacedBell.add_in(self, inside: Boxes, are_points: Bool, edit total: Row) {
   for k in 0..lanes {
     (across, up) = (inside.west[k] - @east, inside.south[k] - @north)
     gap = if are_points {
@@ -151,12 +151,12 @@ pub simd fn Nearby.by_minute(edit self, edit sky: Sky, smoke: Smoke, box: [Box])
     (inside, blurs) = (box[band.unit], quarter.groups[band.group].blurs[band.unit..])
     each_lane(near.lanes, i => {
       blur = blurs[i * box.size]
-      for piece in 0..blur.parts {
+      for index in 0..blur.copies {
         var center_east = band.east[i], center_north = band.north[i]
-        if blur.parts > 1 {
-          lead = (F32(piece) + 0.5) / F32(blur.parts) - 0.5
+        if blur.copies > 1 {
+          ahead = (F32(index) + 0.5) / F32(blur.copies) - 0.5  // This is from mid-minute.
           (center_east, center_north) =
-            (breeze.east.mul_add(lead, center_east), breeze.north.mul_add(lead, center_north))
+            (breeze.east.mul_add(ahead, center_east), breeze.north.mul_add(ahead, center_north))
         }
 
         var east = zeros, north = zeros, steepness = zeros, peak = zeros, added = zeros
@@ -221,7 +221,7 @@ inline fn Nearby.bound(
   var minutes = [zeros; lanes]
   for blur in @blurs {
     inside = children[blur.unit]
-    each_lane(blur.minutes & wanted, i => blur.curve(i).add_in(inside, are_points, edit minutes[i]))
+    each_lane(blur.minutes & wanted, i => blur.bell(i).add_in(inside, are_points, edit minutes[i]))
   }
 
   // A fresh sample adds the same in each of its minutes, so it's noted where they begin and end.
@@ -234,7 +234,7 @@ inline fn Nearby.bound(
     is_wanted = masks.bitmask_x16(k => (flame.from[k] < end) & (flame.to[k] > first))
     each_lane(near.lanes & is_wanted, i => {
       var added = zeros
-      Curve.of(row, flame, i).add_in(inside, are_points, edit added)
+      PlacedBell.of(row, flame, i).add_in(inside, are_points, edit added)
       add_row(edit changes[max(flame.from[i], first)], added, 1.0)
       add_row(edit changes[flame.to[i]], added, -1.0)
     })

@@ -177,9 +177,15 @@ fn Spread.beyond(self, oldest_curve: F64, youngest_curve: F64, margin: F64) -> R
 }
 
 // An hour's weather, to an F32's precision.
-pub data Breeze { east: F32, north: F32, stirring: F32, widening: Curve, deepening: Curve }
+pub data Breeze {
+  east: F32,
+  north: F32,
+  stirring: F32,
+  widening: GrowthCurve,
+  deepening: GrowthCurve,
+}
 
-pub data Curve { slope: F32, leveling: F32, squaring: F32 }
+pub data GrowthCurve { slope: F32, leveling: F32, squaring: F32 }
 
 pub fn Breeze.of(air: Air) -> Breeze {
   Curves { widening, deepening, leveling, squaring } = trail.curves(air.stability)
@@ -187,20 +193,24 @@ pub fn Breeze.of(air: Air) -> Breeze {
     east: F32(air.drift.east),
     north: F32(air.drift.north),
     stirring: F32(air.stirring),
-    widening: Curve { slope: F32(widening), leveling: F32(width_leveling), squaring: 0.0 },
-    deepening: Curve { slope: F32(deepening), leveling: F32(leveling), squaring: F32(squaring) },
+    widening: GrowthCurve { slope: F32(widening), leveling: F32(width_leveling), squaring: 0.0 },
+    deepening: GrowthCurve {
+      slope: F32(deepening),
+      leveling: F32(leveling),
+      squaring: F32(squaring),
+    },
   }
 }
 
 // Returns the least growth after `from` more meters, and the most after `to`.
-pub inline fn Curve.growth(self, extra: Range, traveled: Range, from: F32, to: F32) -> Range {
+pub inline fn GrowthCurve.growth(self, extra: Range, traveled: Range, from: F32, to: F32) -> Range {
   Range {
     low: most(@at(traveled.high + from, extra.low), 0.0),
     high: @at(traveled.low + to, extra.high),
   }
 }
 
-inline fn Curve.at(self, x: F32, extra: F32) -> F32 {
+inline fn GrowthCurve.at(self, x: F32, extra: F32) -> F32 {
   root = rough_inverse_root(x.mul_add(@leveling, 1.0))
   (@slope * x * root).mul_add(@squaring.mul_add(root, 1.0 - @squaring), extra)
 }

@@ -16,7 +16,7 @@ pub fn follow(scenario: Scenario, start: Minute) -> Following {
   }
 
   claim if result is :followed(minutes) { scenario.uses_forecast(start, start + minutes) }
-  claim if result is :no_forecast(hour) { scenario.forecast.is_first_gap(start, hour) }
+  claim if result is :no_forecast(hour) { scenario.forecast.is_first_missing_hour(start, hour) }
 
   // It only stops when no puff of any unit is left to pass the places.
   claim if result is :followed(minutes) { last find_straggler(now: start + minutes) returned none }

@@ -119,10 +119,10 @@ pub fn Forecast.at(self, minute: Minute) -> Weather? {
 }
 
 // Returns the first hour without a forecast that has any of the minutes `from..end`.
-pub fn Forecast.first_gap(self, from: Minute, end: Minute) -> Minute? {
+pub fn Forecast.first_missing_hour(self, from: Minute, end: Minute) -> Minute? {
   require from < end
   claim (result is none) == @covers_all(from, end)
-  claim if result is some(hour) { hour < end and @is_first_gap(from, hour) }
+  claim if result is some(hour) { hour < end and @is_first_missing_hour(from, hour) }
 
   var hour: Minute = clock.start_of_hour(from)
   while hour < end {
@@ -167,6 +167,6 @@ pub spec fn Forecast.covers_all(self, from: Int, end: Int) -> Bool {
 }
 
 // Is this the first hour without a forecast, counting from the one that has `from`?
-pub spec fn Forecast.is_first_gap(self, from: Int, hour: Int) -> Bool {
+pub spec fn Forecast.is_first_missing_hour(self, from: Int, hour: Int) -> Bool {
   hour % 60 == 0 and hour > from - 60 and not @covers(hour) and @covers_all(from, hour)
 }

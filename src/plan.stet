@@ -84,7 +84,7 @@ pub fn make(scenario: Scenario, starts: [Minute]) -> Plan {
   }
 
   claim every entry in result.unrated {
-    scenario.forecast.is_first_gap(entry.start, entry.missing_hour)
+    scenario.forecast.is_first_missing_hour(entry.start, entry.missing_hour)
   }
 
   claim has_each(result.ranked, result.unrated, starts)

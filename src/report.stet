@@ -35,7 +35,7 @@ pub fn sheet_text(scenario: Scenario, sheet: Sheet) -> Text {
       sections.push(verdicts(scenario, details))
       sections.append(close)
       sections.push(smoky_places(scenario.site, details))
-      if sheet_star(scenario, details) is some(gap) { sections.push(starred([gap])) }
+      if sheet_star(scenario, details) is some(missing) { sections.push(starred([missing])) }
     }
     :no_forecast(start, missing_hour) => {
       sections.push(summary(scenario, "Start:  {clock.text(start)}, not rated"))
@@ -159,7 +159,7 @@ fn when_to_expect(site: Site, warnings: [Warning]) -> Text {
       site.places[warning.place].name,
     ]
     if warning.stretch(site) is some(miles) {
-      cells.push("{tenths(miles.from)} to {tenths(miles.to)}")
+      cells.push("{with_one_decimal(miles.from)} to {with_one_decimal(miles.to)}")
     }
 
     rows.push(cells)
@@ -190,48 +190,51 @@ fn verdict(scenario: Scenario, entry: Ranked) -> Str {
 }
 
 // A start, and the first hour from then on that has no forecast.
-data Gap { start: Minute, hour: Minute }
+data MissingHour { start: Minute, hour: Minute }
 
 // Returns the reason for a star, if the start has one.
-fn star(scenario: Scenario, entry: Ranked) -> Gap? {
+fn star(scenario: Scenario, entry: Ranked) -> MissingHour? {
   if not entry.worst.is_within_limit() { return none }
-  Gap { start: entry.start, hour: try scenario.gap_within_day(entry.start) }
+  MissingHour { start: entry.start, hour: try scenario.missing_hour_within_day(entry.start) }
 }
 
 // Any row's star has the same reason, which is the start's first missing hour.
-fn sheet_star(scenario: Scenario, details: Details) -> Gap? {
+fn sheet_star(scenario: Scenario, details: Details) -> MissingHour? {
   whole = Ranked { start: details.start, worst: details.worst }
   for other in details.without {
     :rated(worst) = other.rating else continue
-    if star(other.scenario, Ranked { ..whole, worst }) is some(gap) { return gap }
+    if star(other.scenario, Ranked { ..whole, worst }) is some(missing) { return missing }
   }
 
   star(scenario, whole)
 }
 
-fn percent(reading: Reading) -> Text { "{tenths(reading.share())}%" }
+fn percent(reading: Reading) -> Text { "{with_one_decimal(reading.share())}%" }
 
-fn micrograms(smoke: Nanograms) -> Text { tenths(rating.tenths(smoke)) }
+fn micrograms(smoke: Nanograms) -> Text { with_one_decimal(rating.tenths(smoke)) }
 
-fn tenths(count: Size) -> Text { "{(count / 10).with_commas()}.{count % 10}" }
+fn with_one_decimal(tenths: Size) -> Text { "{(tenths / 10).with_commas()}.{tenths % 10}" }
 
 fn wind(shift: Shift) -> Text {
   if shift == 0 { return "as forecast" }
   if shift > 0 { "{shift}° clockwise" } else { "{-shift}° counterclockwise" }
 }
 
-fn starred(stars: [Gap]) -> Text {
+fn starred(stars: [MissingHour]) -> Text {
   "* Followed for less than a day after the fire, so smoke could still come back\n"
-    + table_of_gaps(stars.sorted_by(gap => gap.start))
+    + table_of_missing(stars.sorted_by(missing => missing.start))
 }
 
 fn unrated(starts: [Unrated]) -> Text {
-  gaps = starts.map(entry => Gap { start: entry.start, hour: entry.missing_hour })
-  "Not rated, since the smoke can't be followed to its end\n" + table_of_gaps(gaps)
+  hours = starts.map(entry => MissingHour { start: entry.start, hour: entry.missing_hour })
+  "Not rated, since the smoke can't be followed to its end\n" + table_of_missing(hours)
 }
 
-fn table_of_gaps(gaps: [Gap]) -> Text {
+fn table_of_missing(hours: [MissingHour]) -> Text {
   var rows: List<List<Text>> = [["Start", "No forecast for"]]
-  for gap in gaps { rows.push([clock.text(gap.start), clock.text(gap.hour)]) }
+  for missing in hours {
+    rows.push([clock.text(missing.start), clock.text(missing.hour)])
+  }
+
   unicode.format_table(rows, [])
 }

@@ -45,9 +45,9 @@ pub spec fn Scenario.covers_day_after(self, start: Int) -> Bool {
 }
 
 // Returns a start's first missing hour, if that begins less than a day after its last unit is out.
-pub fn Scenario.gap_within_day(self, start: Minute) -> Minute? {
+pub fn Scenario.missing_hour_within_day(self, start: Minute) -> Minute? {
   claim (result is none) == @covers_day_after(start)
-  claim if result is some(hour) { @forecast.is_first_gap(start, hour) }
+  claim if result is some(hour) { @forecast.is_first_missing_hour(start, hour) }
 
-  @forecast.first_gap(start, start + @site.fire_minutes() + clock.minutes_per_day)
+  @forecast.first_missing_hour(start, start + @site.fire_minutes() + clock.minutes_per_day)
 }

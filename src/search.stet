@@ -50,7 +50,7 @@ pub spec fn is_founded(scenario: Scenario, start: Minute, rated: Rating) -> Bool
       and following.follow(scenario, start) is :followed(minutes)
       and scenario.forecast.covers_all(start, start + minutes)
       and scenario.uses_forecast(start, start + minutes)
-    :no_forecast(hour) => scenario.forecast.is_first_gap(start, hour)
+    :no_forecast(hour) => scenario.forecast.is_first_missing_hour(start, hour)
   }
 }
 

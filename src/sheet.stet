@@ -45,7 +45,8 @@ pub fn make(scenario: Scenario, start: Minute, notice: Limit) -> Sheet {
       and search.is_founded(scenario, start, :rated(details.worst))
       and following.follow(scenario, start) is :followed(minutes)
       and details.end == start + minutes
-    :no_forecast(asked, hour) => asked == start and scenario.forecast.is_first_gap(start, hour)
+    :no_forecast(asked, hour) =>
+      asked == start and scenario.forecast.is_first_missing_hour(start, hour)
   }
 
   // Whatever the survey finds, in all the time that's followed, is on the sheet.

@@ -10,7 +10,7 @@ import ./wide { Row, each_lane, lanes, zeros }
 
 // A unit's puffs that are released in `first..end`, in the quarter that begins at `begins`. The
 // first `heavy` of them are heavy. With a `piece`, it has just that piece of them.
-data Puffs {
+data Batch {
   begins: Minute,
   first: Minute,
   end: Minute,
@@ -20,14 +20,14 @@ data Puffs {
 }
 
 // Returns a start's puffs from one unit, out of those that are released in `first..end`.
-inline fn Puffs.within(
+inline fn Batch.within(
   begins: Minute,
   first: Minute,
   end: Minute,
   unit: u32,
   source: Source,
   start: Minute,
-) -> Puffs {
+) -> Batch {
   claim result.begins == begins and result.unit == unit
   claim every released: Minute {
     (result.first <= released < result.end)
@@ -40,17 +40,17 @@ inline fn Puffs.within(
 
   (from, to) = (max(first, start + source.lit_after), min(end, start + source.out_after))
   heavy = u32((start + source.light_after).clamp(from, to) - from)
-  Puffs { begins, first: from, end: to, unit, heavy }
+  Batch { begins, first: from, end: to, unit, heavy }
 }
 
-inline fn Puffs.micrograms(self, source: Source, released: Minute) -> F64 {
+inline fn Batch.micrograms(self, source: Source, released: Minute) -> F64 {
   if released - @first < @heavy { source.heavy } else { source.light }
 }
 
 // The samples that have been worked out lately. A start's suspects are usually near each other, and
 // near the last start's, so they need many of the same ones.
 pub type Sums {
-  runs: Map<Puffs, Run> = Map(),
+  runs: Map<Batch, Run> = Map(),
   rows: List<Samples> = [],
   room: Size,
   piece_rows: Size = 0,  // This many of the rows are of pieces, which have room of their own.
@@ -91,8 +91,8 @@ pub simd fn Sums.at(
       (band, group) = (smoke.bands[b], quarter.groups[smoke.bands[b].group])
       each_lane(sift(band.added_in(group.sweeps, at), negligible, edit slack), i => {
         clump = group.clumps[i]
-        own = Puffs.within(quarter.begins, clump.first, clump.end, u32(unit), source, smoke.start)
-        run = @sample(sky, Puffs { ..own, piece: clump.piece })
+        own = Batch.within(quarter.begins, clump.first, clump.end, u32(unit), source, smoke.start)
+        run = @sample(sky, Batch { ..own, piece: clump.piece })
         for row in @rows[run.from..run.to] {
           for k in 0..lanes {
             total[k] = row.peak[k].mul_add(row.fraction_at(k, at.east, at.north), total[k])
@@ -127,31 +127,31 @@ pub simd fn Sums.at(
   Sum { minutes: total, left_out: wide.total(slack) }
 }
 
-// Returns where the puffs' rows are, and samples them if they're not there. That may drop others.
-fn Sums.sample(edit self, sky: Sky, puffs: Puffs) -> Run {
-  if @runs.get(puffs) is some(run) { return run }
-  if @rows.size + (puffs.end - puffs.first) > @room + min(@piece_rows, room_for_pieces) {
+// Returns where the batch's rows are, and samples them if they're not there. That may drop others.
+fn Sums.sample(edit self, sky: Sky, batch: Batch) -> Run {
+  if @runs.get(batch) is some(run) { return run }
+  if @rows.size + (batch.end - batch.first) > @room + min(@piece_rows, room_for_pieces) {
     @runs.clear()
     @rows.clear()
     @piece_rows = 0
   }
 
   (source, trail, from) =
-    (sky.sources[puffs.unit], sky.hour_of(puffs.begins).puffs, u32(@rows.size))
-  for released in puffs.first..puffs.end {
-    var micrograms = [puffs.micrograms(source, released); lanes]
-    var puff = trail.puff(released, puffs.begins)
-    if puffs.piece is some(piece) {
-      parts = trail.parts(released, piece, puffs.begins, source.first_width)
+    (sky.sources[batch.unit], sky.hour_of(batch.begins).puffs, u32(@rows.size))
+  for released in batch.first..batch.end {
+    var micrograms = [batch.micrograms(source, released); lanes]
+    var puff = trail.puff(released, batch.begins)
+    if batch.piece is some(piece) {
+      parts = trail.parts(released, piece, batch.begins, source.first_width)
       for k in 0..lanes { micrograms[k] *= parts[k] }
-      puff = trail.piece(released, piece, puffs.begins)
+      puff = trail.piece(released, piece, batch.begins)
     }
 
     source.sample(trail.air, puff, micrograms, edit @rows)
   }
 
   run = Run { from, to: u32(@rows.size) }
-  if puffs.piece is not none { @piece_rows += run.to - run.from }
-  @runs[puffs] = run
+  if batch.piece is not none { @piece_rows += run.to - run.from }
+  @runs[batch] = run
   run
 }

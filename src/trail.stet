@@ -37,7 +37,7 @@ pub inline fn Curves.depth(self, x: F64) -> F64 {
 
 // Puffs that were released in 16 consecutive minutes, as they are when the hour begins. One that's
 // released later has zeros.
-pub data Puffs {
+pub data PuffRow {
   east: Wide = [0.0; lanes],
   north: Wide = [0.0; lanes],
   traveled: Wide = [0.0; lanes],
@@ -53,7 +53,7 @@ pub data Past { air: Air, gap: Gap = Gap {} }
 
 // The first row begins with the puff that's released at `first`. `past` has the hours from that
 // puff's up to this one.
-pub data Trail { hour: Minute, air: Air, first: Minute, rows: List<Puffs>, past: List<Past> = [] }
+pub data Trail { hour: Minute, air: Air, first: Minute, rows: List<PuffRow>, past: List<Past> = [] }
 
 // Begins with the puffs that are released in the minutes `first..end`, none of them yet moved.
 pub fn Trail.new(hour: Minute, air: Air, first: Minute, end: Minute) -> Trail {
@@ -61,7 +61,7 @@ pub fn Trail.new(hour: Minute, air: Air, first: Minute, end: Minute) -> Trail {
     hour,
     air,
     first,
-    rows: List.filled((end - first).ceil_div(lanes), Puffs { lid: [air.lid; lanes] }),
+    rows: List.filled((end - first).ceil_div(lanes), PuffRow { lid: [air.lid; lanes] }),
   }
 }
 
@@ -74,7 +74,7 @@ pub fn Trail.next(self, air: Air, first: Minute, end: Minute) -> Trail {
   count = (end - next.first).ceil_div(lanes)
   next.rows.reserve(count)
   next.rows.extend(@rows[dropped..].first_items(count))
-  next.rows.grow_to(count, Puffs { lid: [0.0; lanes] })
+  next.rows.grow_to(count, PuffRow { lid: [0.0; lanes] })
   next.advance(air)
   next
 }

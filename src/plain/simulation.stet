@@ -25,7 +25,7 @@ pub fn run(scenario: Scenario, start: Minute) -> Outcome {
       and (every in_wind in peaks { in_wind.size == scenario.site.places.size })
   }
 
-  claim if result is :no_forecast(hour) { scenario.forecast.is_first_gap(start, hour) }
+  claim if result is :no_forecast(hour) { scenario.forecast.is_first_missing_hour(start, hour) }
 
   // It only stops once every gram of every unit is in the air, and has passed the places.
   claim if result is :followed(_, _) { last have_passed returned true }
