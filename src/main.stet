@@ -8,9 +8,10 @@ import ./csv_file
 import ./forecast
 import ./places
 import ./plan { Schedule }
-import ./report
+import ./ranking_report
 import ./scenario { Scenario }
 import ./sheet
+import ./sheet_report
 import ./site { Site }
 import ./units
 import ./winds
@@ -114,7 +115,7 @@ fn run(options: Options) -> Text {
       fail BadInput { message: "--start {written} isn't in the forecast's hours" }
     }
 
-    return report.sheet_text(
+    return sheet_report.text(
       scenario,
       sheet.make(scenario, start, options.notice else usual_notice),
     )
@@ -131,7 +132,7 @@ fn run(options: Options) -> Text {
     fail BadInput { message: "no starting time is in the forecast's hours" }
   }
 
-  report.text(scenario, plan.make(scenario, starts))
+  ranking_report.text(scenario, plan.make(scenario, starts))
 }
 
 fn main() -> u8 {

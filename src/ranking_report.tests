@@ -1,7 +1,8 @@
 import ./fixtures { home, hourly, meadow, west_wind }
 import ./places { Place }
-import ./sheet { Without }
-import ./units { Unit }
+import ./plan { Unrated }
+import ./rating { Reading }
+import ./site { Site }
 
 fn scenario() -> Scenario {
   school = Place { ..home(0, 3200), name: "School", limit: 1200 }
@@ -77,47 +78,4 @@ test "starred starts are listed in order of time, each with its own first missin
 
   expect text(Scenario { ..scenario(), forecast: hourly(hours) }, Plan { ranked, unrated: [] })
     .contains(expected)
-}
-
-test "a sheet has the star's section if any row has a star, and a row may not be rated" {
-  (whole, rest, has_star) =
-    each((35_001, 35_001, false), (35_001, 35_000, true), (35_000, 35_001, true))
-  short = Scenario { ..scenario(), forecast: hourly(List.filled(5, some(west_wind()))) }
-  worst = Reading { place: 0, shift: 0, smoke: whole, limit: 35 }
-  without: List<Without> = [
-    Without { name: "Draw", scenario: short, rating: :no_forecast(300) },
-    Without { name: "Strip", scenario: short, rating: :rated(Reading { ..worst, smoke: rest }) },
-  ]
-
-  printed = sheet_text(short, :rated(Details {
-    start: 0,
-    end: 300,
-    worst,
-    without,
-    notice: 10,
-    reached: [],
-    warnings: [],
-  }))
-
-  expect printed.contains("\nwithout Draw   not rated\n")
-  expect printed.count("00:00  Thu 1970-01-01 05:00\n") == Int(has_star)
-}
-
-test "a row's star is counted from its own last unit, so a sheet may have no star's section" {
-  sooner = Scenario { ..scenario(), forecast: hourly(List.filled(25, some(west_wind()))) }
-  late = Unit { ..meadow(), name: "Strip", lit_after_minutes: 1 }
-  whole = Scenario { ..sooner, site: Site.new([meadow(), late], [home(1000, 0)], [0]) }
-  within = Reading { place: 0, shift: 0, smoke: 35_000, limit: 35 }
-  details = Details {
-    start: 0,
-    end: 1500,
-    worst: Reading { ..within, smoke: 35_001 },
-    without: [Without { name: "Strip", scenario: sooner, rating: :rated(within) }],
-    notice: 10,
-    reached: [],
-    warnings: [],
-  }
-
-  printed = sheet_text(whole, :rated(details))
-  expect printed.contains("without Strip  favorable ") and not printed.contains("*")
 }
