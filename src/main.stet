@@ -48,52 +48,25 @@ fn load<T: Owned>(file: cli.File, parse: fn(Str) -> T fails csv_file.Mistake) ->
   parse(csv_file.text_of(bytes)) catch e { fail BadInput { message: "{file.text()}: {e.message}" } }
 }
 
-fn run(options: Options) -> Text {
-  // The plan is for the user's own options, and for all of their schedule's starts.
-  claim before plan.make(scenario, starts) {
-    wanted = Schedule {
-      earliest: options.earliest,
-      latest: options.latest,
-      every_minutes: options.interval,
-    }
-
-    starts == wanted.starts(scenario.forecast)
-      and scenario.site.shifts == winds.shifts(options.shift, options.shift_step)
-      and scenario.average_minutes == options.average
-      and scenario.follow_minutes == options.follow
-      and scenario.horizon_minutes == 1440
+fn load_scenario(options: Options) -> Scenario {
+  // It has the user's own options.
+  claim if succeeds {
+    result.site.shifts == winds.shifts(options.shift, options.shift_step)
+      and result.average_minutes == options.average
+      and result.follow_minutes == options.follow
+      and result.horizon_minutes == 1440
   }
 
   // It has every unit and every place that was read.
-  claim before plan.make(scenario, _) {
-    (any places.read(_) returned nearby { identical(scenario.site.places, nearby) })
-      and any units.read(_) returned burn { scenario.site.has_all_points(burn) }
+  claim if succeeds {
+    (any places.read(_) returned nearby { identical(result.site.places, nearby) })
+      and any units.read(_) returned burn { result.site.has_all_points(burn) }
   }
 
-  // So has a sheet, which is for the user's own start and options.
-  claim before sheet.make(scenario, start, notice) {
-    options.start is some(written)
-      and clock.parse(written) == start
-      and scenario.forecast.lists(start)
-      and notice == (options.notice else 10)
-      and scenario.site.shifts == winds.shifts(options.shift, options.shift_step)
-      and scenario.average_minutes == options.average
-      and scenario.follow_minutes == options.follow
-      and scenario.horizon_minutes == 1440
-      and (any places.read(_) returned nearby { identical(scenario.site.places, nearby) })
-      and any units.read(_) returned burn { scenario.site.has_all_points(burn) }
-  }
-
-  // Both have the forecast that was read, with its rows held for the user's own step.
-  claim before plan.make(scenario, _) {
+  // It has the forecast that was read, with its rows held for the user's own step.
+  claim if succeeds {
     any forecast.read(_) returned given {
-      identical(scenario.forecast, given.held_for(options.forecast_step))
-    }
-  }
-
-  claim before sheet.make(scenario, _, _) {
-    any forecast.read(_) returned given {
-      identical(scenario.forecast, given.held_for(options.forecast_step))
+      identical(result.forecast, given.held_for(options.forecast_step))
     }
   }
 
@@ -101,26 +74,15 @@ fn run(options: Options) -> Text {
   rows = load(options.forecast, text => forecast.read(text))
   nearby = load(options.places, text => places.read(text))
 
-  scenario = Scenario {
+  Scenario {
     site: Site.new(burn, nearby, winds.shifts(options.shift, options.shift_step)),
     forecast: rows.held_for(options.forecast_step),
     average_minutes: options.average,
     follow_minutes: options.follow,
   }
+}
 
-  if options.start is some(written) {
-    start = clock.parse(written)
-      else fail BadInput { message: `--start needs a date and a time, as in "2027-04-10 10:00"` }
-    if not scenario.forecast.has_row(start) {
-      fail BadInput { message: "--start {written} isn't in the forecast's hours" }
-    }
-
-    return sheet_report.text(
-      scenario,
-      sheet.make(scenario, start, options.notice else usual_notice),
-    )
-  }
-
+fn ranking_text(scenario: Scenario, options: Options) -> Text {
   schedule = Schedule {
     earliest: options.earliest,
     latest: options.latest,
@@ -133,6 +95,47 @@ fn run(options: Options) -> Text {
   }
 
   ranking_report.text(scenario, plan.make(scenario, starts))
+}
+
+fn sheet_text(scenario: Scenario, written: Str, notice: places.Limit) -> Text {
+  start = clock.parse(written)
+    else fail BadInput { message: `--start needs a date and a time, as in "2027-04-10 10:00"` }
+  if not scenario.forecast.has_row(start) {
+    fail BadInput { message: "--start {written} isn't in the forecast's hours" }
+  }
+
+  sheet_report.text(scenario, sheet.make(scenario, start, notice))
+}
+
+fn run(options: Options) -> Text {
+  claim before load_scenario(given) { identical(given, options) }
+
+  // A plan is for the scenario that was loaded, and for all the starts of the user's own schedule.
+  claim before plan.make(scenario, starts) {
+    wanted = Schedule {
+      earliest: options.earliest,
+      latest: options.latest,
+      every_minutes: options.interval,
+    }
+
+    starts == wanted.starts(scenario.forecast)
+      and any load_scenario(_) returned loaded { identical(scenario, loaded) }
+  }
+
+  // A sheet is for that scenario too, and for the user's own start and notice.
+  claim before sheet.make(scenario, start, notice) {
+    options.start is some(written)
+      and clock.parse(written) == start
+      and scenario.forecast.lists(start)
+      and notice == (options.notice else 10)
+      and any load_scenario(_) returned loaded { identical(scenario, loaded) }
+  }
+
+  scenario = load_scenario(options)
+  match options.start {
+    some(written) => sheet_text(scenario, written, options.notice else usual_notice)
+    none => ranking_text(scenario, options)
+  }
 }
 
 fn main() -> u8 {
