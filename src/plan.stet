@@ -6,6 +6,7 @@ import ./plain/judging
 import ./rating { Rating, Reading }
 import ./scenario { Scenario }
 import ./search
+import ./workers
 
 pub type Interval = Int where 1 <= it <= 1440
 
@@ -90,7 +91,7 @@ pub fn make(scenario: Scenario, starts: [Minute]) -> Plan {
   claim has_each(result.ranked, result.unrated, starts)
   claim is_best_first(result.ranked, starts)
 
-  rank(starts, search.rate_all(scenario, starts))
+  rank(starts, workers.rate_all(scenario, starts))
 }
 
 spec fn has_each(ranked: [Ranked], unrated: [Unrated], starts: [Minute]) -> Bool {

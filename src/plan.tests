@@ -4,6 +4,7 @@ import ./forecast { Weather }
 import ./plain/judging
 import ./site { Site }
 import ./units { Unit }
+import ./workers
 
 fn schedule(earliest: Str, latest: Str, every_minutes: Interval) -> Schedule {
   Schedule {
@@ -54,9 +55,9 @@ test "no longer time to follow would show more smoke than a start was rated by" 
   set_time_limit(120s)
   scenario = any_long_scenario()
   starts = [Int(start) % 60]
-  rated = search.rate_all(scenario, starts)[0]
+  rated = workers.rate_all(scenario, starts)[0]
   for follow_minutes in 0..600 by 20 {
-    longer = search.rate_all(Scenario { ..scenario, follow_minutes }, starts)[0]
+    longer = workers.rate_all(Scenario { ..scenario, follow_minutes }, starts)[0]
     expect longer == rated or longer is :no_forecast(_)
   }
 }

@@ -1,4 +1,4 @@
-// Finds each start's worst reading, without adding up the smoke where it can't be the worst.
+// Finds a start's worst reading, without adding up the smoke where it can't be the worst.
 //
 // A high average needs a minute that's at least as high. So the search bounds each quarter's smoke
 // in each node of the tree, and follows the lead with the highest bound, until none could match
@@ -10,9 +10,9 @@
 part coverage
 
 import masks
-import parallel
 import ./bounds { Nearby }
 import ./boxes { Box }
+import ./cache { Cache }
 import ./clock { Minute }
 import ./following
 import ./leads { Lead, Leads, tenths_above }
@@ -20,17 +20,10 @@ import ./rating { Rating, Reading, tenths }
 import ./samples { quarter_minutes }
 import ./scenario { Scenario }
 import ./site { Site }
-import ./sky { Sky }
 import ./smoke { Smoke }
-import ./sums { Sums }
 import ./suspect { Stage, Suspect, Window }
 import ./tree { Family, Node, Tree }
 import ./wide { Row, lanes }
-import ./winds { Shift }
-
-// Neighboring starts share much of their work, so a core takes a run of them at a time.
-const run_count = 24
-const shortest_run = 4
 
 // A search has room for this many suspects at once, each with all of its start's minutes. A long
 // average makes far more of them, which are slow to work out again, so it gets up to 8 times that.
@@ -52,81 +45,6 @@ pub spec fn is_founded(scenario: Scenario, start: Minute, rated: Rating) -> Bool
       and scenario.uses_forecast(start, start + minutes)
     :no_forecast(hour) => scenario.forecast.is_first_missing_hour(start, hour)
   }
-}
-
-// Returns each start's rating.
-pub fn rate_all(scenario: Scenario, starts: [Minute]) -> List<Rating> {
-  claim result.size == starts.size
-  claim every i, start in starts { is_founded(scenario, start, result[i]) }
-
-  tree = Tree.new(scenario.site)
-  length = max(starts.size.ceil_div(run_count), shortest_run)
-  runs = parallel.filled_by(starts.size.ceil_div(length), run => {
-    rate_run(scenario, tree, starts[run * length..min((run + 1) * length, starts.size)])
-  })
-
-  List.filled_by(starts.size, i => runs[i / length][i % length])
-}
-
-fn rate_run(scenario: Scenario, tree: Tree, starts: [Minute]) -> List<Rating> {
-  proved require tree.is_of(scenario.site)
-  claim result.size == starts.size
-  claim every i, start in starts { is_founded(scenario, start, result[i]) }
-  claim every i, start in starts {
-    any Search.rate(_, asked) returned rated { asked == start and rated == result[i] }
-  }
-
-  var search = Search.new(scenario, tree, starts.max() else panic("a run has a start"))
-  var ratings = List<Rating>()
-  for start in starts { ratings.push(search.rate(start)) }
-  ratings
-}
-
-// Returns the reading that each of these places would get as the limiting place, in these winds.
-// The start's smoke has been followed for `minutes`.
-pub fn read_each(
-  scenario: Scenario,
-  start: Minute,
-  minutes: Size,
-  places: [Size],
-  shifts: [Shift],
-) -> List<Reading> {
-  claim result.size == places.size
-  claim every i, place in places { result[i].is_of(scenario.site, place, shifts) }
-
-  length = max(places.size.ceil_div(run_count), shortest_run)
-  runs = parallel.filled_by(places.size.ceil_div(length), run => {
-    own = places[run * length..min((run + 1) * length, places.size)]
-    read_run(scenario, start, minutes, own, shifts)
-  })
-
-  List.filled_by(places.size, i => runs[i / length][i % length])
-}
-
-// Each place is searched as a site of its own. They have the same smoke, so each search hands its
-// sky and its samples on to the next.
-fn read_run(
-  scenario: Scenario,
-  start: Minute,
-  minutes: Size,
-  places: [Size],
-  shifts: [Shift],
-) -> List<Reading> {
-  claim result.size == places.size
-  claim every i, place in places { result[i].is_of(scenario.site, place, shifts) }
-
-  units = scenario.site.views.map(view => view.unit)
-  var alone = copy scenario, sky = Sky.new(scenario, start), sums = Sums.roomy()
-  var readings = List<Reading>()
-  for place in places {
-    alone.site = Site.new(units, [scenario.site.places[place]], copy shifts)
-    tree = Tree.new(alone.site)
-    var search = Search { ..Search.new(alone, tree, start), sky, sums }
-    readings.push(Reading { ..search.worst_reading(start, minutes), place })
-    (sky, sums) = (take search.sky, take search.sums)
-  }
-
-  readings
 }
 
 // The worst reading so far. Its average began in the quarter that begins at `begins`.
@@ -163,11 +81,10 @@ spec fn is_covered(found: Finding, lead: Lead) -> Bool {
     and found.tie >= lead.tie
 }
 
-type Search {
+pub type Search {
   scenario: read Scenario,
   tree: read Tree,
-  sky: Sky,
-  sums: Sums,
+  cache: Cache,
   doubt: F32,
   room: Room,
 
@@ -201,15 +118,14 @@ type Search {
 // Every spot under the node has been settled, with no more than this share.
 data Retired { node: Node, share: Size }
 
-fn Search.new(scenario: Scenario, tree: Tree, last_start: Minute) -> Search {
+pub fn Search.new(scenario: Scenario, tree: Tree, take cache: Cache) -> Search {
   proved require tree.is_of(scenario.site)
 
   views = scenario.site.views
   Search {
     scenario,
     tree,
-    sky: Sky.new(scenario, last_start),
-    sums: Sums.new(scenario.average_minutes),
+    cache,
     doubt: bounds.doubt(scenario.site),
     room: usual_room * min(scenario.average_minutes.ceil_div(60), 8),
     boxes: views.map(_ => Box.at(0.0, 0.0)),
@@ -217,7 +133,9 @@ fn Search.new(scenario: Scenario, tree: Tree, last_start: Minute) -> Search {
   }
 }
 
-fn Search.rate(edit self, start: Minute) -> Rating {
+pub fn Search.into_cache(take self) -> Cache { take @cache }
+
+pub fn Search.rate(edit self, start: Minute) -> Rating {
   claim is_founded(@scenario, start, result)
 
   // Every point in every wind has a bound or an exact reading that's no higher than the rating's.
@@ -230,7 +148,8 @@ fn Search.rate(edit self, start: Minute) -> Rating {
   }
 }
 
-fn Search.worst_reading(edit self, start: Minute, minutes: Size) -> Reading {
+// The start's smoke has been followed for `minutes`.
+pub fn Search.worst_reading(edit self, start: Minute, minutes: Size) -> Reading {
   claim result.is_at(@scenario.site)
   claim @settles_all(result.share())
 
@@ -239,7 +158,7 @@ fn Search.worst_reading(edit self, start: Minute, minutes: Size) -> Reading {
 
   // The spot where the last start was worst is usually bad again, and rules out much of the rest.
   if previous is some(last) {
-    quarter = (last.begins - @sky.quarters[0].begins) / quarter_minutes + 1
+    quarter = (last.begins - @cache.sky.quarters[0].begins) / quarter_minutes + 1
     lead = Lead {
       share: F32(last.reading.share()),
       tenths: tenths(last.reading.smoke),
@@ -266,8 +185,8 @@ fn Search.worst_reading(edit self, start: Minute, minutes: Size) -> Reading {
 }
 
 fn Search.begin(edit self, start: Minute, minutes: Size) {
-  @sky.cover(@scenario, start, start + minutes)
-  @smoke.begin(@sky, start, start + minutes)
+  @cache.sky.cover(@scenario, start, start + minutes)
+  @smoke.begin(@cache.sky, start, start + minutes)
   @forget()
 
   // Most of the day that's followed has no smoke in reach, which thins a long average.
@@ -443,11 +362,11 @@ simd fn Search.open(edit self, lead: Lead, quarter: u32) {
   // Smoke up to the bar can't match the worst so far, and may be left out. So no bound is lower.
   (node, bar) = (lead.node, F32(wide.most(@worst_share - 1.0, 0.0) * 0.999_999))
   @tree.load_boxes(node, edit @boxes)
-  @nearby.find(@sky, @smoke, quarter, @boxes, @negligible(lead, quarter, 1.0))
+  @nearby.find(@cache.sky, @smoke, quarter, @boxes, @negligible(lead, quarter, 1.0))
   var wanted: u16 = 0
   if node.level <= 2 {
     (minutes, scale) =
-      (@nearby.by_minute(edit @sky, @smoke, @boxes), @tree.weight(node) * @dilution)
+      (@nearby.by_minute(edit @cache.sky, @smoke, @boxes), @tree.weight(node) * @dilution)
     wanted = masks.bitmask_x16(k => minutes[k] * scale > bar)
     if wanted == 0 { return @add(Lead { ..lead, share: bar }) }
   }
@@ -455,9 +374,9 @@ simd fn Search.open(edit self, lead: Lead, quarter: u32) {
   if node.level == 1 { @tree.load_spots(node, edit @spots) }
   children = if node.level == 1 { @spots } else { @tree.children(node) }
   most = if node.level <= 2 {
-    @nearby.closely(@sky, @smoke, wanted, children.boxes, node.level == 1)
+    @nearby.closely(@cache.sky, @smoke, wanted, children.boxes, node.level == 1)
   } else {
-    @nearby.roughly(@sky, @smoke, children.boxes)
+    @nearby.roughly(@cache.sky, @smoke, children.boxes)
   }
 
   var shares = wide.zeros
@@ -506,8 +425,8 @@ fn Search.suspect(edit self, lead: Lead, middle: Int) {
     invariant every earlier in first..quarter { is_seen(@suspects, index, earlier) }
 
     if @suspects[index].stages[quarter] is not :unseen { continue }
-    @nearby.find(@sky, @smoke, quarter, @boxes, @negligible(lead, quarter, 0.2))
-    minutes = @nearby.by_minute(edit @sky, @smoke, @boxes)
+    @nearby.find(@cache.sky, @smoke, quarter, @boxes, @negligible(lead, quarter, 0.2))
+    minutes = @nearby.by_minute(edit @cache.sky, @smoke, @boxes)
     @suspects[index].learn(quarter, :bounded, @with_doubt(minutes, 0.0))
   }
 
@@ -564,7 +483,7 @@ fn Search.refine(edit self, lead: Lead, first: Int, end: Int, stage: Stage) {
 
     if Int(@suspects[index].stages[quarter]) >= Int(stage) { continue }
     negligible = if stage is :summed { F32(0) } else { @negligible(lead, quarter, 0.01) }
-    sum = @sums.at(@sky, @smoke, quarter, @suspects[index].position, negligible)
+    sum = @cache.sums.at(@cache.sky, @smoke, quarter, @suspects[index].position, negligible)
     minutes = if stage is :summed { sum.minutes } else { @with_doubt(sum.minutes, sum.left_out) }
     @suspects[index].learn(quarter, stage, minutes)
   }
@@ -594,7 +513,7 @@ fn Search.note(edit self, lead: Lead, window: Window) {
   if smoke == 0 { return }
   reading = Reading { place, shift: site.shifts[spot.wind], smoke, limit: site.places[place].limit }
   tie = tree.tie(spot.wind, u32(place), u32(site.places.size))
-  begins = @sky.quarters[window.first].begins
+  begins = @cache.sky.quarters[window.first].begins
   @keep_worse(Finding { reading, wind: spot.wind, tie, node: lead.node, begins })
 }
 

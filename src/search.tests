@@ -10,9 +10,10 @@ import ./scenario
 import ./site { Site }
 import ./units { Unit }
 import ./winds { Shift }
+import ./workers
 
 fn expect_plain_readings(scenario: Scenario, starts: [Minute]) {
-  expect rate_all(scenario, starts) == starts.map(start => judging.rate(scenario, start))
+  expect workers.rate_all(scenario, starts) == starts.map(start => judging.rate(scenario, start))
 }
 
 fn short_burn(places: List<Place>, weather: Weather, span: scenario.Span) -> Scenario {
@@ -32,7 +33,11 @@ test "the search finds the plain simulation's worst reading, to the nanogram" (g
 test "a search that keeps running out of room still finds the plain reading" (start: u8) {
   (scenario, first) = (any_scenario(), Int(start) % 100)
   spots = Tree.new(scenario.site)
-  var search = Search { ..Search.new(scenario, spots, first + 10), room: sim.one_of([1, 3, 20]) }
+  var search = Search {
+    ..Search.new(scenario, spots, Cache.for_starts(scenario, first + 10)),
+    room: sim.one_of([1, 3, 20]),
+  }
+
   for minute in [first, first + 10] { expect search.rate(minute) == judging.rate(scenario, minute) }
 }
 
@@ -59,7 +64,7 @@ fn limiting(shifts: [Shift], shift: Shift, home_count: Size, lowest: Size) -> (S
   homes[lowest] = Place { ..home(at.east.to_int_clamped(), at.north.to_int_clamped()), limit: 1 }
   site = Site.new([Unit { ..meadow(), burn_minutes: 1 }], homes, shifts)
   scenario = Scenario { ..short_burn(homes, west_wind(), 15), site }
-  :rated(worst) = rate_all(scenario, [0])[0] else panic("the puff has passed")
+  :rated(worst) = workers.rate_all(scenario, [0])[0] else panic("the puff has passed")
   (worst.place, worst.shift)
 }
 
@@ -155,7 +160,7 @@ fn last_in_ties(site: Site, share: Size, node: Node) -> Finding {
 fn expect_every_bound(scenario: Scenario, start: Minute) {
   :followed(minutes, peaks) = simulation.run(scenario, start) else return
   (site, spots) = (scenario.site, Tree.new(scenario.site))
-  var search = Search.new(scenario, spots, start)
+  var search = Search.new(scenario, spots, Cache.for_starts(scenario, start))
   var found = peaks.map(in_wind => in_wind.map(_ => Size(0)))
   var ranks = Map<u32, (Size, Size)>()
   search.begin(start, minutes)

@@ -12,6 +12,7 @@ import ./site { Nanograms, Site }
 import ./spells
 import ./survey
 import ./winds
+import ./workers
 
 pub type Sheet = rated(Details) | no_forecast(start: Minute, hour: Minute)
 
@@ -58,7 +59,7 @@ pub fn make(scenario: Scenario, start: Minute, notice: Limit) -> Sheet {
   }
 
   // This is the ranking's own search, so that the two agree.
-  worst = match search.rate_all(scenario, [start])[0] {
+  worst = match workers.rate_all(scenario, [start])[0] {
     :rated(reading) => reading
     :no_forecast(hour) => return :no_forecast(start, hour)
   }
@@ -84,8 +85,8 @@ fn reached(scenario: Scenario, start: Minute, minutes: Size, warnings: [Warning]
   }
 
   smoky = Set.of(warnings.map(warning => warning.place)).keys()
-  worst = search.read_each(scenario, start, minutes, smoky, scenario.site.shifts)
-  own = search.read_each(scenario, start, minutes, smoky, [0])
+  worst = workers.read_each(scenario, start, minutes, smoky, scenario.site.shifts)
+  own = workers.read_each(scenario, start, minutes, smoky, [0])
   var all = List.filled_by(smoky.size, i => Reached { worst: worst[i], as_forecast: own[i].smoke })
 
   // A tie goes as it does for the limiting place.
@@ -206,5 +207,5 @@ fn without(scenario: Scenario, start: Minute, name: Name) -> Without {
   site = scenario.site
   rest = site.views.map(view => view.unit).filter(unit => unit.name != name)
   smaller = Scenario { ..scenario, site: Site.new(rest, site.places, site.shifts) }
-  Without { name, rating: search.rate_all(smaller, [start])[0], scenario: smaller }
+  Without { name, rating: workers.rate_all(smaller, [start])[0], scenario: smaller }
 }

@@ -15,11 +15,11 @@ import /src/plain/judging
 import /src/plain/simulation { Outcome }
 import /src/rating { Rating }
 import /src/scenario { Scenario }
-import /src/search
 import /src/site { Site }
 import /src/survey
 import /src/units { Hundredths, Unit }
 import /src/winds
+import /src/workers
 
 pub const gate_count = 80
 pub const first_part = gate_count / 2
@@ -146,8 +146,8 @@ fn compare_sheet(scenario: Scenario, start: Int, outcome: Outcome, notice: Limit
 
   site = scenario.site
   all = List<Size>.filled_by(site.places.size, place => place)
-  own = search.read_each(scenario, start, minutes, all, [0])
-  for place, found in search.read_each(scenario, start, minutes, all, site.shifts) {
+  own = workers.read_each(scenario, start, minutes, all, [0])
+  for place, found in workers.read_each(scenario, start, minutes, all, site.shifts) {
     alone =
       peaks.map(in_wind => List.filled_by(all.size, i => if i == place { in_wind[i] } else { 0 }))
     plain = judging.worst_reading(site, alone)
@@ -176,7 +176,7 @@ fn compare(seed: Int) -> Tally {
   }
 
   for varied in variations(edit rng, scenario, outcomes) {
-    for i, found in search.rate_all(varied, starts) {
+    for i, found in workers.rate_all(varied, starts) {
       plain = plain_rating(varied.site, outcomes[i])
       if found != plain {
         differences.push("seed {seed}, start {starts[i]}: {found}, not {plain}")
