@@ -1,4 +1,5 @@
 // The leads that a search has yet to follow, strongest first.
+import ./severity
 import ./tree { Node }
 
 // With a quarter, no average that needs a minute of it has a larger share anywhere in the node.
@@ -19,7 +20,7 @@ pub spec fn Lead.comes_before(self, other: Lead) -> Bool {
 }
 
 // The bits of a positive float are in the same order as its value.
-inline fn Lead.strength(self) -> (u32, Size, u32) { (@share.bits(), @tenths, ~@tie) }
+inline fn Lead.strength(self) -> (u32, Size, u32) { severity.key(@share.bits(), @tenths, @tie) }
 
 inline fn is_stronger(a: Lead, b: Lead) -> Bool {
   claim if a.share > 0.0 and b.share > 0.0 { result == a.comes_before(b) } by {

@@ -19,7 +19,8 @@ import ./leads { Lead, Leads, tenths_above }
 import ./rating { Rating, Reading, tenths }
 import ./samples { quarter_minutes }
 import ./scenario { Scenario }
-import ./site { Site }
+import ./severity
+import ./site { Nanograms, Site }
 import ./smoke { Smoke }
 import ./suspect { Stage, Suspect, Window }
 import ./tree { Family, Node, Tree }
@@ -68,8 +69,9 @@ spec fn Finding.displaces(self, other: Finding) -> Bool {
   mine.smoke > theirs.smoke
 }
 
-fn Finding.badness(self) -> (Size, Size, u32, Size) {
-  (@reading.share(), tenths(@reading.smoke), ~@tie, @reading.smoke)
+// A road's points can tie in everything else, and then the smokier one counts.
+fn Finding.badness(self) -> ((Size, Size, u32), Nanograms) {
+  (severity.key(@reading.share(), tenths(@reading.smoke), @tie), @reading.smoke)
 }
 
 // Is there smoke, within the lead's share, its tenths and its tie? A float is exact only up to
@@ -272,10 +274,9 @@ inline fn Search.is_worth(self, lead: Lead) -> Bool {
     }
   }
 
-  F64(lead.share) > @worst_share
-    or (F64(lead.share) == @worst_share
-      and @worst is some(worst)
-      and (lead.tenths, ~lead.tie) >= (tenths(worst.reading.smoke), ~worst.tie))
+  worst = @worst else return F64(lead.share) > 0.0
+  severity.key(F64(lead.share), lead.tenths, lead.tie)
+    >= severity.key(@worst_share, tenths(worst.reading.smoke), worst.tie)
 }
 
 inline fn Search.add(edit self, lead: Lead) {
@@ -512,7 +513,7 @@ fn Search.note(edit self, lead: Lead, window: Window) {
 
   if smoke == 0 { return }
   reading = Reading { place, shift: site.shifts[spot.wind], smoke, limit: site.places[place].limit }
-  tie = tree.tie(spot.wind, u32(place), u32(site.places.size))
+  tie = severity.tie(spot.wind, u32(place), u32(site.places.size))
   begins = @cache.sky.quarters[window.first].begins
   @keep_worse(Finding { reading, wind: spot.wind, tie, node: lead.node, begins })
 }

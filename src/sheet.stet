@@ -8,6 +8,7 @@ import ./places { Limit }
 import ./rating { Rating, Reading }
 import ./scenario { Scenario }
 import ./search
+import ./severity
 import ./site { Nanograms, Site }
 import ./spells
 import ./survey
@@ -88,14 +89,27 @@ fn reached(scenario: Scenario, start: Minute, minutes: Size, warnings: [Warning]
   worst = workers.read_each(scenario, start, minutes, smoky, scenario.site.shifts)
   own = workers.read_each(scenario, start, minutes, smoky, [0])
   var all = List.filled_by(smoky.size, i => Reached { worst: worst[i], as_forecast: own[i].smoke })
+  all.sort_by(it => severity_of(it.worst, scenario.site))
+  prove every j in 0..all.size {
+    every i in 0..j { not comes_before(all[i].worst, all[j].worst) }
+  } by {
+    severity_keeps_order(all[i].worst, all[j].worst, scenario.site)
+  }
 
-  // A tie goes as it does for the limiting place.
-  all.sort_by(it => {
-    Reading { place, shift, smoke, .. } = it.worst
-    (-it.worst.share(), -rating.tenths(smoke), shift.abs(), shift, place)
-  })
+  all.reversed()
+}
 
-  all
+fn severity_of(reading: Reading, site: Site) -> (Size, Size, u32) {
+  tie = severity.tie(winds.position(reading.shift), u32(reading.place), u32(site.places.size))
+  severity.key(reading.share(), rating.tenths(reading.smoke), tie)
+}
+
+proof fn severity_keeps_order(a: Reading, b: Reading, site: Site) {
+  require a.is_at(site),
+    b.is_at(site),
+    severity_of(a, site) returns _,
+    severity_of(b, site) returns _
+  claim if comes_before(a, b) { severity_of(a, site) > severity_of(b, site) }
 }
 
 // Are the places in the list just those that have a spell?

@@ -9,6 +9,7 @@ import ./boxes { Box, Boxes }
 import ./geo { Frame, Offset }
 import ./grouping { Item }
 import ./places { Limit }
+import ./severity
 import ./site { Point, Site }
 import ./wide { Row, lanes, zeros }
 import ./winds { Shift }
@@ -41,11 +42,9 @@ pub fn Node.child(self, k: Int) -> Node {
 }
 
 // Sixteen nodes side by side, with a row of boxes for each unit. A weight turns micrograms into
-// thousandths of a node's lowest limit, and is 0 in a lane that has no node. Of two readings with
-// the same share, the one with the lower tie is named, and a node has its spots' lowest.
+// thousandths of a node's lowest limit, and is 0 in a lane that has no node. A node's tie is the
+// lowest `severity.tie` of its spots.
 pub data Family { boxes: List<Boxes>, weights: Row, ties: [u32; lanes] }
-
-pub inline fn tie(wind: u32, place: u32, place_count: u32) -> u32 { wind * place_count + place }
 
 pub fn Family.empty(unit_count: Size) -> Family {
   Family {
@@ -322,7 +321,7 @@ pub simd fn Tree.load_spots(self, node: Node, edit family: Family) {
     spot = @spot(min(first + k, @spots.size - 1))
     (points[k], sines[k], cosines[k]) =
       (spot.point, @turns[spot.wind].east, @turns[spot.wind].north)
-    family.ties[k] = tie(spot.wind, @places[spot.point], @place_count)
+    family.ties[k] = severity.tie(spot.wind, @places[spot.point], @place_count)
     family.weights[k] = if first + k < @spots.size { @weights[spot.point] } else { 0.0 }
   }
 

@@ -14,6 +14,11 @@ pub spec fn are_in_order(tested: [Shift]) -> Bool {
   }
 }
 
+// Returns where a shift comes among the winds, if every degree is tested.
+pub fn position(shift: Shift) -> u32 {
+  u32(if shift < 0 { -2 * shift - 1 } else { 2 * shift })
+}
+
 // Returns the forecast's own wind, and then each step either way, out to the widest shift.
 pub fn shifts(widest: Widest, step: Step) -> List<Shift> {
   claim result.has(0) and result.has(-widest) and result.has(widest)
@@ -36,3 +41,4 @@ expect shifts(0, 5) == [0]
 expect shifts(10, 5) == [0, -5, 5, -10, 10]
 expect shifts(12, 10) == [0, -10, 10, -12, 12]
 expect shifts(3, 5) == [0, -3, 3]
+expect shifts(180, 1).map(shift => Int(position(shift))) == List.filled_by(361, i => i)
