@@ -1,16 +1,31 @@
 // The leads that a search has yet to follow, strongest first.
 import ./severity
 import ./tree { Node }
+import ./wide
 
 // With a quarter, no average that needs a minute of it has a larger share anywhere in the node.
 // Without one, the node is a suspect, and that's the share of its highest average so far.
 // `tenths` does the same for the smoke, as it's printed.
 pub data Lead { share: F32, tenths: Size, tie: u32, node: Node, quarter: u32? }
 
+// Rounding to an F32 changes a number by up to 6 parts in 100 million. A lead has to stay on the
+// safe side of the exact reading, so these margins outweigh a few such roundings.
+const rounding_up = 1.000_000_2
+const rounding_down = 0.999_999
+
 // Rounds a bound on the smoke up, from micrograms to tenths. No reading is as high as the clamp.
 pub inline fn tenths_above(micrograms: F64) -> Size {
-  (micrograms * 10.000_002).ceil().to_int_clamped(0, 1 << 56)
+  (micrograms * (10.0 * rounding_up)).ceil().to_int_clamped(0, 1 << 56)
 }
+
+// Rounds it up to a share. Both the spot's weight and the result have been rounded to F32s.
+pub inline fn share_above(micrograms: F64, weight: F32) -> F32 {
+  F32((micrograms * F64(weight) * rounding_up).ceil())
+}
+
+// Returns a bar for smoke that can't match this whole share. Shares are rounded up, so it's 1 less.
+// Both the bar and the weighted smoke that's compared with it have been rounded to F32s.
+pub inline fn bar_below(share: F64) -> F32 { F32(wide.most(share - 1.0, 0.0) * rounding_down) }
 
 pub spec fn Lead.comes_before(self, other: Lead) -> Bool {
   (mine, theirs) = (F64(@share), F64(other.share))

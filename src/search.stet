@@ -338,16 +338,27 @@ inline fn Search.next_lead(edit self) -> Lead? {
   none
 }
 
+// Whatever a bound leaves out is added back as slack, so the numbers below change no reading. They
+// only trade the work of a bound against how close it is, and each stage needs a closer one.
+const slack_to_open: F32 = 1.0
+const slack_to_suspect: F32 = 0.2
+const slack_to_estimate: F32 = 0.01
+
+// The worst reading so far may be nothing, or far too low to go by. So the smoke that's in question
+// is never less than this part of a lead's bound, which is usually well above the real smoke.
+const least_part_of_bound: F32 = 1.0 / 32.0
+
 // Returns the smoke from one streak that can be left out, so that all of them come to at most this
 // part of the smoke that's in question. Most of them are far smaller.
 inline fn Search.negligible(self, lead: Lead, quarter: Int, part: F32) -> F32 {
-  share = wide.most(F32(@worst_share), lead.share * (1.0 / 32.0))
+  share = wide.most(F32(@worst_share), lead.share * least_part_of_bound)
   var smoke = share / @tree.weight(lead.node)
 
   // Under a high limit, the least share is a lot of smoke, and most ties are settled well below it.
   if share <= 1.0 {
-    to_beat = F32(tenths(@worst?.reading.smoke else 0))
-    smoke = wide.least(smoke, 0.1 * wide.most(to_beat, F32(lead.tenths) * (1.0 / 32.0)))
+    worst_tenths = F32(tenths(@worst?.reading.smoke else 0))
+    tenths_to_beat = wide.most(worst_tenths, F32(lead.tenths) * least_part_of_bound)
+    smoke = wide.least(smoke, 0.1 * tenths_to_beat)
   }
 
   smoke * part / F32(@smoke.parts[quarter].count + 1)
@@ -361,9 +372,9 @@ simd fn Search.open(edit self, lead: Lead, quarter: u32) {
   claim @watches_all_of(old self)
 
   // Smoke up to the bar can't match the worst so far, and may be left out. So no bound is lower.
-  (node, bar) = (lead.node, F32(wide.most(@worst_share - 1.0, 0.0) * 0.999_999))
+  (node, bar) = (lead.node, leads.bar_below(@worst_share))
   @tree.load_boxes(node, edit @boxes)
-  @nearby.find(@cache.sky, @smoke, quarter, @boxes, @negligible(lead, quarter, 1.0))
+  @nearby.find(@cache.sky, @smoke, quarter, @boxes, @negligible(lead, quarter, slack_to_open))
   var wanted: u16 = 0
   if node.level <= 2 {
     (minutes, scale) =
@@ -426,7 +437,7 @@ fn Search.suspect(edit self, lead: Lead, middle: Int) {
     invariant every earlier in first..quarter { is_seen(@suspects, index, earlier) }
 
     if @suspects[index].stages[quarter] is not :unseen { continue }
-    @nearby.find(@cache.sky, @smoke, quarter, @boxes, @negligible(lead, quarter, 0.2))
+    @nearby.find(@cache.sky, @smoke, quarter, @boxes, @negligible(lead, quarter, slack_to_suspect))
     minutes = @nearby.by_minute(edit @cache.sky, @smoke, @boxes)
     @suspects[index].learn(quarter, :bounded, @with_doubt(minutes, 0.0))
   }
@@ -447,8 +458,7 @@ fn Search.weigh(self, lead: Lead) -> (Lead, Window) {
 }
 
 inline fn share_of(tree: Tree, spot: u32, window: Window) -> F32 {
-  weight = tree.weight(Node { level: 0, index: spot })
-  F32((window.average * F64(weight) * 1.000_000_2).ceil())
+  leads.share_above(window.average, tree.weight(Node { level: 0, index: spot }))
 }
 
 // Takes a suspect's highest average one stage further, or notes its reading if that's exact.
@@ -483,7 +493,12 @@ fn Search.refine(edit self, lead: Lead, first: Int, end: Int, stage: Stage) {
     invariant differ_only_at(index, @suspects, old @suspects)
 
     if Int(@suspects[index].stages[quarter]) >= Int(stage) { continue }
-    negligible = if stage is :summed { F32(0) } else { @negligible(lead, quarter, 0.01) }
+    negligible = if stage is :summed {
+      F32(0)
+    } else {
+      @negligible(lead, quarter, slack_to_estimate)
+    }
+
     sum = @cache.sums.at(@cache.sky, @smoke, quarter, @suspects[index].position, negligible)
     minutes = if stage is :summed { sum.minutes } else { @with_doubt(sum.minutes, sum.left_out) }
     @suspects[index].learn(quarter, stage, minutes)

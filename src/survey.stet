@@ -154,12 +154,15 @@ fn Survey.visit_spot(edit self, node: Node, wanted: Minutes) {
   @cleared = proof_only(@cleared + [Cleared { node, minutes: ~above }])
 }
 
+// A bound may have this much slack. That changes no answer, only how many nodes are visited.
+const slack_of_level: F32 = 0.05
+
 // Returns the minutes whose bound is above the lowest level under the node.
 fn Survey.in_doubt(edit self, node: Node) -> Minutes {
   claim @keeps_all_of(old self) and @settles(node, ~result)
 
   level = wide.least(F32(@notice), 1000.0 / @tree.weight(node))
-  negligible = level * 0.05 / F32(@smoke.parts[@quarter].count + 1)
+  negligible = level * slack_of_level / F32(@smoke.parts[@quarter].count + 1)
   @tree.load_boxes(node, edit @boxes)
   @nearby.find(@sky, @smoke, @quarter, @boxes, negligible)
   most = @nearby.by_minute(edit @sky, @smoke, @boxes)
