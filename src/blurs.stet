@@ -110,9 +110,9 @@ pub data Blur { packed: [u32; lanes], copies: u32 }
 pub inline fn Blur.peak(self, k: Int) -> F32 { F32.from_bits(@packed[k]) }
 pub inline fn Blur.steepness(self, k: Int) -> F32 { F32.from_bits(@packed[k] <<% 16) }
 
-// Keeps just these parts of its smoke. Each is 0 or a power of 2, which changes only an exponent.
-pub inline fn Blur.keep(edit self, parts: wide.Wide) {
-  for k in 0..lanes { @packed[k] = (@peak(k) * F32(parts[k])).bits() }
+// Keeps just these fractions of its smoke. Each is 0 or a power of 2, so only an exponent changes.
+pub inline fn Blur.keep(edit self, fractions: wide.Wide) {
+  for k in 0..lanes { @packed[k] = (@peak(k) * F32(fractions[k])).bits() }
 }
 
 // This rounds both toward more smoke.

@@ -78,7 +78,7 @@ test "a clump's blur and its streak each cover any run of its puffs" (quarter: u
   away = Offset.toward(F64(bearing) * 1.4, width)
   at = puffs.position(first, begins + Sim.below(15)).0.plus(away, F64(Sim.below(70)) / 10.0)
 
-  // If its puffs are in pieces, each of those has a blur and a streak for its own part.
+  // If its puffs are in pieces, each of those has a blur and a streak for its own fraction.
   var pieces = List<Clump>(), by_blurs = zeros, by_streaks = zeros
   clump.add_to(edit pieces, puffs, begins, source.first_width)
   for one in pieces {
@@ -87,10 +87,10 @@ test "a clump's blur and its streak each cover any run of its puffs" (quarter: u
     row = streaks([one], breeze, [source])[0]
     gap = one.sweep(breeze).squared_gap_to(F32(at.east), F32(at.north))
     streak = boxes.most_added(row.peak[0] * F32(to - from), row.steepness[0], gap)
-    parts = one.piece.map(it => puffs.parts(from, it, begins, source.first_width)) else [1.0; lanes]
+    fractions = one.portion.fractions(puffs, from, begins, source.first_width)
     for k in 0..quarter_minutes {
-      by_blurs[k] += F32(parts[k]) * blurred(one, breeze, source, from, to, k, at)
-      by_streaks[k] += F32(parts[k]) * streak
+      by_blurs[k] += F32(fractions[k]) * blurred(one, breeze, source, from, to, k, at)
+      by_streaks[k] += F32(fractions[k]) * streak
     }
   }
 

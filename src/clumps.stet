@@ -6,7 +6,7 @@
 import ./air { Air }
 import ./boxes { Box }
 import ./clock { Minute }
-import ./pieces { Piece }
+import ./portions { Portion }
 import ./samples { quarter_minutes }
 import ./spread { first_depth }
 import ./thinning
@@ -30,8 +30,8 @@ pub data Clump {
   step_east: F32,
   step_north: F32,
   shape: Shape,
-  piece: Piece? = none,           // With this, it's just that piece of one puff.
-  minutes: u8 = quarter_minutes,  // A piece has no smoke after this many.
+  portion: Portion = :whole,      // It has this much of each puff,
+  minutes: u8 = quarter_minutes,  // and no smoke after this many minutes.
 }
 
 // `width` and `depth` are what the puffs have grown by, beyond what this hour's curves give.
@@ -120,26 +120,26 @@ fn margin_at(traveled: F64, air: Air) -> F64 {
 }
 
 // Adds the clump as it is, or its puffs' pieces if any is cut. They're cut as finely as they are
-// for puffs that begin `first_width` wide, and a unit with wider ones has fewer of the same pieces.
+// for puffs that begin `first_width` wide, which has to be the narrowest of any unit's.
 pub fn Clump.add_to(self, edit all: List<Clump>, puffs: Trail, begins: Minute, first_width: F64) {
   var released = @first
-  while released < @end and puffs.piece_count(released, begins, first_width) == 1 { released += 1 }
+  while released < @end and not portions.is_cut(puffs, released, begins, first_width) {
+    released += 1
+  }
+
   if released == @end { return all.push(self) }
 
   for one in @first..@end {
-    counts = puffs.piece_counts(one, begins, first_width)
-    for index in 0..counts[0] {
-      piece = Piece.of(index, counts[0])
-      minutes = counts[..quarter_minutes].count(count => count >= piece.count)
-      all.push(Clump { ..Clump.of_piece(puffs, one, piece, begins), minutes: u8(minutes) })
-    }
+    portions.each_piece(puffs, one, begins, first_width, (portion, minutes) => {
+      all.push(Clump { ..Clump.of_portion(puffs, one, portion, begins), minutes: u8(minutes) })
+    })
   }
 }
 
-fn Clump.of_piece(puffs: Trail, released: Minute, piece: Piece, begins: Minute) -> Clump {
-  claim result.first == released and result.end == released + 1 and result.piece == piece
+fn Clump.of_portion(puffs: Trail, released: Minute, portion: Portion, begins: Minute) -> Clump {
+  claim result.first == released and result.end == released + 1 and result.portion == portion
 
-  (puff, curves) = (puffs.piece(released, piece, begins), trail.curves(puffs.air.stability))
+  (puff, curves) = (portion.puff(puffs, released, begins), trail.curves(puffs.air.stability))
   traveled = puff.traveled + puffs.air.stirring * puff.minutes
   margin = margin_at(traveled, puffs.air)
   Clump {
@@ -155,7 +155,7 @@ fn Clump.of_piece(puffs: Trail, released: Minute, piece: Piece, begins: Minute) 
       depth: Spread.of(puff.extra_depth).beyond(0.0, 0.0, margin * curves.deepening),
       lid: F32(puff.lid),
     },
-    piece,
+    portion,
   }
 }
 

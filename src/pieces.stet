@@ -5,6 +5,8 @@
 // by side, and a puff that's narrow beside that gap is cut into equal pieces. Each is the smoke
 // that left the unit at one moment of the minute, and the first is where the whole puff would be.
 // Lengths are in meters.
+//
+// The plain simulation and the fast code share this rule. `portions` has what the fast code adds.
 import ./air { Air }
 import ./spread
 
@@ -59,18 +61,4 @@ pub inline fn Gap.piece_count(self, first_width: F64, growth: F64) -> Size {
   while count < many and @to_fill() > widths_apart * width * F64(count) { count *= 2 }
   while @to_fill() > widths_apart_of_many * width * F64(count) { count *= 2 }
   count
-}
-
-// The smoke that left `index / count` of a minute after its puff. That's in its lowest terms, so
-// it's one of the puff's pieces whenever there are at least `count`.
-pub data Piece { index: u16, count: u16 }
-
-pub fn Piece.of(index: Size, count: Size) -> Piece {
-  common = index.gcd(count)
-  Piece { index: u16(index / common), count: u16(count / common) }
-}
-
-// Returns its part of the puff's grams, while the puff is in this many pieces.
-pub inline fn Piece.part(self, count: Size) -> F64 {
-  if count >= @count { 1.0 / F64(count) } else { 0.0 }
 }

@@ -31,13 +31,3 @@ test "while the wind holds, even the narrowest puff is whole" (_seed: u8) {
 
   expect Gap.of(Air.of(first), Air.of(now)).piece_count(4.0, 0.0) == 1
 }
-
-test "however many of a puff's pieces are left, their parts add up to exactly all of it" {
-  most = 1 << each(0..12)
-  all = List.filled_by(most, index => Piece.of(index, most))
-  for halvings in 0..most.bit_width() {
-    var total = 0.0
-    for piece in all { total += piece.part(most >> halvings) }
-    expect total == 1.0
-  }
-}

@@ -4,9 +4,9 @@ import ./clock { Minute }
 import ./fixtures { meadow, west_wind }
 import ./forecast { Weather }
 import ./geo { Offset }
-import ./pieces { Piece }
 import ./plain/doses
 import ./plain/plume { Plume }
+import ./portions { Portion }
 import ./trail { Trail }
 
 // Compares the smoke at a point in each minute of a quarter in the second hour, from one puff.
@@ -15,17 +15,17 @@ fn expect_same_smoke(whole: Unit, hours: [Weather; 2], start: Minute, quarter: M
   puffs = Trail.new(0, Air.of(hours[0]), 0, 60).next(Air.of(hours[1]), 0, 120)
   source = Source.of(unit)
   var rows = List<Samples>(), smoke = [F32(0); lanes]
-  count = if start < 60 { puffs.piece_count(start, quarter, source.first_width) } else { 1 }
-  for index in 0..count {
-    piece = Piece.of(index, count)
-    var micrograms = [source.heavy; lanes]
-    if count > 1 {
-      for k, part in puffs.parts(start, piece, quarter, source.first_width) {
-        micrograms[k] *= part
-      }
-    }
+  var all = List<Portion>()
+  if start < 60 and portions.is_cut(puffs, start, quarter, source.first_width) {
+    portions.each_piece(puffs, start, quarter, source.first_width, (piece, _) => all.push(piece))
+  } else {
+    all.push(:whole)
+  }
 
-    source.sample(puffs.air, puffs.piece(start, piece, quarter), micrograms, edit rows)
+  for portion in all {
+    var micrograms = portion.fractions(puffs, start, quarter, source.first_width)
+    for k in 0..lanes { micrograms[k] *= source.heavy }
+    source.sample(puffs.air, portion.puff(puffs, start, quarter), micrograms, edit rows)
   }
 
   for row in rows {

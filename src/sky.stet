@@ -132,15 +132,13 @@ fn Sky.quarter(self, begins: Minute, start: Minute) -> Quarter {
   Quarter { begins, groups }
 }
 
-// A piece never has more of its puff than it does just before it's joined to another.
 fn Sky.streaks(self, group: [Clump], begins: Minute) -> List<Streaks> {
   Hour { puffs, breeze, .. } = @hour_of(begins)
   var streaks = blurs.streaks(group, breeze, @sources)
   for k, clump in group {
-    piece = clump.piece else continue
     for unit, source in @sources {
-      count = puffs.piece_count(clump.first, begins, source.first_width)
-      streaks[unit].peak[k] *= F32(piece.part(min(count, Int(piece.count))))
+      largest = clump.portion.largest_fraction(puffs, clump.first, begins, source.first_width)
+      streaks[unit].peak[k] *= F32(largest)
     }
   }
 
@@ -158,11 +156,9 @@ fn Sky.add_blurs(edit self, quarter: Int, index: Int) {
   all.reserve(lanes * @sources.size)
   for i, clump in @quarters[quarter].groups[index].clumps {
     blurs.add_blurs(clump, breeze, @sources, edit all)
-    piece = clump.piece else continue
     for unit, source in @sources {
-      all[i * @sources.size + unit].keep(
-        puffs.parts(clump.first, piece, begins, source.first_width)
-      )
+      fractions = clump.portion.fractions(puffs, clump.first, begins, source.first_width)
+      all[i * @sources.size + unit].keep(fractions)
     }
   }
 

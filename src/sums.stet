@@ -1,22 +1,22 @@
 // Adds up a start's samples at one point, a quarter of an hour at a time.
 import ./boxes { Box }
 import ./clock { Minute }
-import ./pieces { Piece }
+import ./portions { Portion }
 import ./samples { Samples, Source, quarter_minutes }
 import ./scenario { Span }
 import ./sky { Sky }
 import ./smoke { Run, Smoke, sift }
 import ./wide { Row, each_lane, lanes, zeros }
 
-// A unit's puffs that are released in `first..end`, in the quarter that begins at `begins`. The
-// first `heavy` of them are heavy. With a `piece`, it has just that piece of them.
+// A portion of each of a unit's puffs that are released in `first..end`, in the quarter that begins
+// at `begins`. The first `heavy` of them are heavy.
 data Batch {
   begins: Minute,
   first: Minute,
   end: Minute,
   unit: u32,
   heavy: u32,
-  piece: Piece? = none,
+  portion: Portion = :whole,
 }
 
 // Returns a start's puffs from one unit, out of those that are released in `first..end`.
@@ -92,7 +92,7 @@ pub simd fn Sums.at(
       each_lane(sift(band.added_in(group.sweeps, at), negligible, edit slack), i => {
         clump = group.clumps[i]
         own = Batch.within(quarter.begins, clump.first, clump.end, u32(unit), source, smoke.start)
-        run = @sample(sky, Batch { ..own, piece: clump.piece })
+        run = @sample(sky, Batch { ..own, portion: clump.portion })
         for row in @rows[run.from..run.to] {
           for k in 0..lanes {
             total[k] = row.peak[k].mul_add(row.fraction_at(k, at.east, at.north), total[k])
@@ -139,19 +139,14 @@ fn Sums.sample(edit self, sky: Sky, batch: Batch) -> Run {
   (source, trail, from) =
     (sky.sources[batch.unit], sky.hour_of(batch.begins).puffs, u32(@rows.size))
   for released in batch.first..batch.end {
-    var micrograms = [batch.micrograms(source, released); lanes]
-    var puff = trail.puff(released, batch.begins)
-    if batch.piece is some(piece) {
-      parts = trail.parts(released, piece, batch.begins, source.first_width)
-      for k in 0..lanes { micrograms[k] *= parts[k] }
-      puff = trail.piece(released, piece, batch.begins)
-    }
-
+    var micrograms = batch.portion.fractions(trail, released, batch.begins, source.first_width)
+    for k in 0..lanes { micrograms[k] *= batch.micrograms(source, released) }
+    puff = batch.portion.puff(trail, released, batch.begins)
     source.sample(trail.air, puff, micrograms, edit @rows)
   }
 
   run = Run { from, to: u32(@rows.size) }
-  if batch.piece is not none { @piece_rows += run.to - run.from }
+  if batch.portion is not :whole { @piece_rows += run.to - run.from }
   @runs[batch] = run
   run
 }

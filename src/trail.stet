@@ -6,7 +6,7 @@ import ./air { Air }
 import ./clock { Minute }
 import ./forecast { Stability }
 import ./geo { Offset }
-import ./pieces { Gap, Piece }
+import ./pieces { Gap }
 import ./spread
 import ./wide { Wide, inverse_root, lanes, least, most }
 
@@ -165,40 +165,14 @@ pub inline fn Trail.gap(self, released: Minute) -> Gap {
   if released < @hour { @since(released)[0].gap } else { Gap {} }
 }
 
-// Returns how many pieces an earlier hour's puff is in, during the minute `now`. Its last smoke
-// goes as the next minute's puff does, which the trail has to have.
-pub inline fn Trail.piece_count(self, released: Minute, now: Minute, first_width: F64) -> Size {
-  last = @puff(released + 1, now)
-  traveled = @air.stirring.mul_add(last.minutes, last.traveled)
-  growth = last.extra_width + curves(@air.stability).width(traveled)
-  @gap(released).piece_count(first_width, growth)
-}
-
-// Returns that for each minute from `now`.
-pub fn Trail.piece_counts(self, released: Minute, now: Minute, first_width: F64) -> [Size; lanes] {
-  var counts = [Size(1); lanes]
-  for k in 0..lanes {
-    counts[k] = @piece_count(released, now + k, first_width)
-    if counts[k] == 1 { break }  // A puff only widens.
-  }
-
-  counts
-}
-
-// Returns the part of its puff's grams that a piece has, in each minute from `now`.
-pub fn Trail.parts(self, released: Minute, piece: Piece, now: Minute, first_width: F64) -> Wide {
-  var parts = [0.0; lanes]
-  for k, count in @piece_counts(released, now, first_width) { parts[k] = piece.part(count) }
-  parts
-}
-
-// Returns a piece of an earlier hour's puff, by following it from when it left the unit.
-pub fn Trail.piece(self, released: Minute, piece: Piece, now: Minute) -> Puff {
+// Returns the smoke that left `lag` of a minute after an earlier hour's puff, by following it from
+// when it left the unit.
+pub fn Trail.behind(self, released: Minute, lag: F64, now: Minute) -> Puff {
   whole = @puff(released, now)
-  if piece.index == 0 { return whole }
+  if lag == 0.0 { return whole }
 
   var puff = Puff { lid: whole.lid, minutes: whole.minutes }
-  var minutes = F64(60 - released.floor_mod(60)) - F64(piece.index) / F64(piece.count)
+  var minutes = F64(60 - released.floor_mod(60)) - lag
   hours = @since(released)
   for i, hour in hours {
     puff.east = hour.air.drift.east.mul_add(minutes, puff.east)

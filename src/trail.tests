@@ -31,7 +31,7 @@ test "a piece is the smoke that left at its own moment, through any weather" (in
     puffs = puffs.next(Air.of(weather), min(released, puffs.hour), 300)
   }
 
-  piece = puffs.piece(released, Piece.of(index, 256), puffs.hour)
+  piece = puffs.behind(released, F64(index) / 256.0, puffs.hour)
   wisp = model.wisp_at(hours, F64(released) + F64(index) / 256.0, F64(puffs.hour))
   now = curves(puffs.air.stability)
   expect piece.east.is_near(wisp.x, 1e-6) and piece.north.is_near(wisp.y, 1e-6)
