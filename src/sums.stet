@@ -52,22 +52,24 @@ inline fn Batch.micrograms(self, source: Source, released: Minute) -> F64 {
 pub type Sums {
   runs: Map<Batch, Run> = Map(),
   rows: List<Samples> = [],
-  room: Size,
-  piece_rows: Size = 0,  // This many of the rows are of pieces, which have room of their own.
+  room: Size,  // It starts afresh when it would have more rows than this.
 }
 
 // This is enough for nearly any start's suspects, for each quarter that an average covers.
 const rows_per_quarter = 2000
 
-// The smallest unit's pieces can take this many for one sum, just after a gale has turned.
-const room_for_pieces = 100_000
+// Narrow puffs in a strong wind take far more rows, and nearby points need mostly the same ones. So
+// the room grows to several times what any one sum has needed, up to a whole day's. That's twice
+// what the smallest unit needs for one, just after a gale has turned.
+const sums_held = 8
+const rows_per_day = rows_per_quarter * (clock.minutes_per_day / quarter_minutes)
 
 pub fn Sums.new(span: Span) -> Sums {
   Sums { room: rows_per_quarter * span.ceil_div(quarter_minutes) }
 }
 
 // This has room for a whole day's, for work that comes back to them at many places.
-pub fn Sums.roomy() -> Sums { Sums.new(clock.minutes_per_day) }
+pub fn Sums.roomy() -> Sums { Sums { room: rows_per_day } }
 
 // `left_out` is the most that the negligible samples could add to any minute.
 pub data Sum { minutes: Row, left_out: F32 }
@@ -85,6 +87,7 @@ pub simd fn Sums.at(
   (part, quarter) = (smoke.parts[index], sky.quarters[index])
   hour = sky.hour_of(quarter.begins)
   var total = zeros, slack = zeros, b = part.bands.from, f = part.flames.from
+  var row_count = 0
   for unit, at in point {
     source = sky.sources[unit]
     while b < part.bands.to and smoke.bands[b].unit == unit {
@@ -93,6 +96,7 @@ pub simd fn Sums.at(
         clump = group.clumps[i]
         own = Batch.within(quarter.begins, clump.first, clump.end, u32(unit), source, smoke.start)
         run = @sample(sky, Batch { ..own, portion: clump.portion })
+        row_count += run.to - run.from
         for row in @rows[run.from..run.to] {
           for k in 0..lanes {
             total[k] = row.peak[k].mul_add(row.fraction_at(k, at.east, at.north), total[k])
@@ -124,16 +128,16 @@ pub simd fn Sums.at(
     total[k] = if i32(k) < part.minutes { total[k] } else { 0.0 }
   }
 
+  @room = max(@room, min(sums_held * row_count, rows_per_day))
   Sum { minutes: total, left_out: wide.total(slack) }
 }
 
 // Returns where the batch's rows are, and samples them if they're not there. That may drop others.
 fn Sums.sample(edit self, sky: Sky, batch: Batch) -> Run {
   if @runs.get(batch) is some(run) { return run }
-  if @rows.size + (batch.end - batch.first) > @room + min(@piece_rows, room_for_pieces) {
+  if @rows.size + (batch.end - batch.first) > @room {
     @runs.clear()
     @rows.clear()
-    @piece_rows = 0
   }
 
   (source, trail, from) =
@@ -146,7 +150,6 @@ fn Sums.sample(edit self, sky: Sky, batch: Batch) -> Run {
   }
 
   run = Run { from, to: u32(@rows.size) }
-  if batch.portion is not :whole { @piece_rows += run.to - run.from }
   @runs[batch] = run
   run
 }
