@@ -2,7 +2,10 @@
 import ./forecast { Forecast, Weather }
 import ./geo { Position }
 import ./places { Place }
-import ./units { Unit }
+import ./scenario { Follow, Scenario, Span }
+import ./site { Site }
+import ./units { BurnMinutes, Unit }
+import ./winds { Shift }
 
 // It makes 244,940 g of smoke in an hour, and all of it stays at the ground.
 pub fn meadow() -> Unit {
@@ -39,4 +42,23 @@ pub fn hourly(hours: [Weather?]) -> Forecast {
   var forecast = Forecast { hours: Map() }
   for hour, weather in hours { forecast.hours[hour * 60] = weather }
   forecast
+}
+
+// Unless it's given a time to follow, it needs a forecast only until its smoke has passed.
+pub fn scenario_of(
+  site: Site,
+  hours: [Weather?],
+  average_minutes: Span = 15,
+  follow_minutes: Follow = 0,
+) -> Scenario {
+  Scenario { site, forecast: hourly(hours), average_minutes, follow_minutes }
+}
+
+// The meadow's smoke is all released in this many minutes.
+pub fn meadow_site(
+  burn_minutes: BurnMinutes,
+  places: List<Place>,
+  shifts: List<Shift> = [0],
+) -> Site {
+  Site.new([Unit { ..meadow(), burn_minutes }], places, shifts)
 }

@@ -1,9 +1,8 @@
 import ./burns { any_scenario }
-import ./fixtures { home, hourly, meadow, west_wind }
+import ./fixtures { home, hourly, meadow, meadow_site, scenario_of, west_wind }
 import ./forecast { Weather }
 import ./plain/simulation
 import ./site { Site }
-import ./units { Unit }
 
 fn plain_follow(scenario: Scenario, start: Minute) -> Following {
   match simulation.run(scenario, start) {
@@ -18,12 +17,8 @@ test "smoke is followed for as long as the plain simulation follows it" (start: 
 }
 
 test "smoke that's gone as an hour ends needs no forecast for the next" {
-  scenario = Scenario {
-    site: Site.new([meadow()], [home(1000, 0)], [0]),
-    forecast: hourly([west_wind(), west_wind()]),
-    average_minutes: 15,
-    follow_minutes: 30,
-  }
+  site = meadow_site(60, [home(1000, 0)])
+  scenario = scenario_of(site, [west_wind(), west_wind()], follow_minutes: 30)
 
   expect follow(scenario, 30) == :followed(90)
   expect follow(scenario, 31) == :no_forecast(120)
@@ -62,12 +57,7 @@ test "smoke that the wind carries back and forth is followed until all of it has
   }))
 
   covered = 2 + burn_minutes / 60
-  scenario = Scenario {
-    site: Site.new([Unit { ..meadow(), burn_minutes }], [home(1000, 0)], [0]),
-    forecast: hourly(hours[..covered]),
-    average_minutes: 15,
-    follow_minutes: 0,
-  }
+  scenario = scenario_of(meadow_site(burn_minutes, [home(1000, 0)]), hours[..covered])
 
   expect plain_follow(scenario, 0) == :no_forecast(covered * 60)
   expect follow(scenario, 0) == :no_forecast(covered * 60)
@@ -76,12 +66,7 @@ test "smoke that the wind carries back and forth is followed until all of it has
 // The puff is well beyond the home when the wind drops, but the rest of its smoke lies over it.
 test "smoke hasn't passed while a piece of a puff is among the places" {
   gale = Weather { ..west_wind(), wind_mph: 60.0, stability: :f }
-  scenario = Scenario {
-    site: Site.new([Unit { ..meadow(), burn_minutes: 1 }], [home(500, 0)], [0]),
-    forecast: hourly([gale, Weather { ..gale, wind_mph: 0.0 }]),
-    average_minutes: 15,
-    follow_minutes: 0,
-  }
+  scenario = scenario_of(meadow_site(1, [home(500, 0)]), [gale, Weather { ..gale, wind_mph: 0.0 }])
 
   expect plain_follow(scenario, 59) == :no_forecast(120)
   expect follow(scenario, 59) == :no_forecast(120)

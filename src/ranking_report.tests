@@ -1,17 +1,12 @@
-import ./fixtures { home, hourly, meadow, west_wind }
+import ./fixtures { home, hourly, meadow_site, scenario_of, west_wind }
 import ./places { Place }
 import ./plan { Unrated }
 import ./rating { Reading }
-import ./site { Site }
 
 fn scenario() -> Scenario {
   school = Place { ..home(0, 3200), name: "School", limit: 1200 }
-  Scenario {
-    site: Site.new([meadow()], [home(1000, 0), school], [0, -5, 5]),
-    forecast: hourly(List.filled(60, some(west_wind()))),
-    average_minutes: 15,
-    follow_minutes: 0,
-  }
+  site = meadow_site(60, [home(1000, 0), school], [0, -5, 5])
+  scenario_of(site, List.filled(60, some(west_wind())))
 }
 
 test "a report compares the days, ranks the starts and lists those without a forecast" {

@@ -1,6 +1,6 @@
 import sim
 import ./burns { any_long_scenario, any_scenario }
-import ./fixtures { home, hourly, meadow, west_wind }
+import ./fixtures { home, hourly, meadow, meadow_site, scenario_of, west_wind }
 import ./forecast { Weather }
 import ./geo { Offset }
 import ./places { Place }
@@ -14,15 +14,6 @@ import ./workers
 
 fn expect_plain_readings(scenario: Scenario, starts: [Minute]) {
   expect workers.rate_all(scenario, starts) == starts.map(start => judging.rate(scenario, start))
-}
-
-fn short_burn(places: List<Place>, weather: Weather, span: scenario.Span) -> Scenario {
-  Scenario {
-    site: Site.new([Unit { ..meadow(), burn_minutes: 20 }], places, [0, -5, 5]),
-    forecast: hourly([weather, weather]),
-    average_minutes: span,
-    follow_minutes: 0,
-  }
 }
 
 test "the search finds the plain simulation's worst reading, to the nanogram" (gap: u8) {
@@ -44,13 +35,15 @@ test "a search that keeps running out of room still finds the plain reading" (st
 test "more homes at one address than there's room for have the plain reading" {
   var homes = List.filled(2 * usual_room, home(1000, 0))
   homes[each(0, usual_room + 5, 2 * usual_room - 1)].limit = 34
-  expect_plain_readings(short_burn(homes, west_wind(), 15), [0])
+  site = meadow_site(20, homes, [0, -5, 5])
+  expect_plain_readings(scenario_of(site, [west_wind(), west_wind()]), [0])
 }
 
 test "places that tie go by smoke, then by wind and then by place, however many there are" {
   limit = each(35, 1_000_000)
   homes = List.filled_by(40, i => Place { ..home(1000 + i % 3, i % 2 * 90), limit })
-  expect_plain_readings(short_burn(homes, west_wind(), 15), [0])
+  site = meadow_site(20, homes, [0, -5, 5])
+  expect_plain_readings(scenario_of(site, [west_wind(), west_wind()]), [0])
 }
 
 // Returns the place and the shift that limit a puff in a west wind. One of the homes has by far the
@@ -63,7 +56,7 @@ fn limiting(shifts: [Shift], shift: Shift, home_count: Size, lowest: Size) -> (S
   at = Offset.toward(90.0 + F64(shift), 2000.0)
   homes[lowest] = Place { ..home(at.east.to_int_clamped(), at.north.to_int_clamped()), limit: 1 }
   site = Site.new([Unit { ..meadow(), burn_minutes: 1 }], homes, shifts)
-  scenario = Scenario { ..short_burn(homes, west_wind(), 15), site }
+  scenario = scenario_of(site, [west_wind(), west_wind()])
   :rated(worst) = workers.rate_all(scenario, [0])[0] else panic("the puff has passed")
   (worst.place, worst.shift)
 }
@@ -90,7 +83,8 @@ test "the search finds the plain reading with a wind at every degree" (start: u8
 
 test "a place that's barely reached, or not at all, has the plain reading" {
   upwind = each(-250, -330, -345, -400, -5000)
-  expect_plain_readings(short_burn([home(-2000, 900), home(upwind, 0)], west_wind(), 15), [7])
+  site = meadow_site(20, [home(-2000, 900), home(upwind, 0)], [0, -5, 5])
+  expect_plain_readings(scenario_of(site, [west_wind(), west_wind()]), [7])
 }
 
 // A float that large is a whole number of nanograms, so any trace of earlier rounding shows.
@@ -98,7 +92,7 @@ test "very thick smoke is rounded up as the plain running total rounds it" {
   trapped = Weather { ..west_wind(), wind_mph: F64(each(2..8)), mixing_height_feet: 10.0 }
   unit = Unit { ..meadow(), fuel_tons_per_acre: 100, smoke_grams_per_kg: 100, burn_minutes: 20 }
   site = Site.new([unit, Unit { ..unit, lit_after_minutes: 45, acres: 11 }], [home(400, 0)], [0])
-  expect_plain_readings(Scenario { ..short_burn([home(0, 0)], trapped, each(1, 2, 4)), site }, [0])
+  expect_plain_readings(scenario_of(site, [trapped, trapped], average_minutes: each(1, 2, 4)), [0])
 }
 
 test "smoke that stays aloft, or only just comes down, has the plain reading" {
@@ -111,10 +105,7 @@ test "smoke that stays aloft, or only just comes down, has the plain reading" {
 
   homes = List.filled_by(40, i => home(2000 - i * 40, i % 5 * 100))
   stable = Weather { ..west_wind(), stability: :e }
-  expect_plain_readings(
-    Scenario { ..short_burn(homes, stable, 15), site: Site.new([unit], homes, [0, -5, 5]) },
-    [0, 10],
-  )
+  expect_plain_readings(scenario_of(Site.new([unit], homes, [0, -5, 5]), [stable, stable]), [0, 10])
 }
 
 // Opens every node that's worth it, and adds up no smoke. Returns each spot's highest lead.
@@ -207,14 +198,15 @@ test "rounding doesn't take a bound or an estimate below very thick smoke" {
   unit = Unit { ..meadow(), fuel_tons_per_acre: 100, smoke_grams_per_kg: 100, burn_minutes: 30 }
   homes = List.filled_by(60, i => Place { ..home(100 + i * 17, i % 7 * 10), limit: 1 })
   expect_every_bound(
-    Scenario { ..short_burn(homes, trapped, each(1, 15)), site: Site.new([unit], homes, [0]) },
+    scenario_of(Site.new([unit], homes, [0]), [trapped, trapped], average_minutes: each(1, 15)),
     0,
   )
 }
 
 test "no bound is below a long average that takes in smoke on its way out and on its way back" {
   east_wind = Weather { ..west_wind(), wind_from_degrees: 90.0 }
-  scenario = short_burn([home(1000, 0), home(-1000, 0)], west_wind(), each(100, 240, 1440))
+  site = meadow_site(20, [home(1000, 0), home(-1000, 0)], [0, -5, 5])
+  scenario = scenario_of(site, [west_wind(), west_wind()], average_minutes: each(100, 240, 1440))
   forecast = hourly([west_wind(), west_wind(), east_wind, east_wind, east_wind, east_wind])
   expect simulation.run(scenario, 0) is :followed(_, near) and near[0][1] == 0
   expect simulation.run(Scenario { ..scenario, forecast }, 0) is :followed(_, both)
@@ -226,9 +218,6 @@ test "no bound is below a long average that takes in smoke on its way out and on
 test "no bound is below the smoke at the very center of a still puff" {
   calm = Weather { ..west_wind(), wind_mph: 0.0, stability: :f, mixing_height_feet: 10.0 }
   site = Site.new([Unit { ..meadow(), acres: 160, burn_minutes: 1 }], [home(0, 0)], [0])
-  forecast = hourly([calm, west_wind(), west_wind()])
-  expect_every_bound(
-    Scenario { site, forecast, average_minutes: 1, follow_minutes: 0 },
-    each(0, 59),
-  )
+  scenario = scenario_of(site, [calm, west_wind(), west_wind()], average_minutes: 1)
+  expect_every_bound(scenario, each(0, 59))
 }

@@ -1,6 +1,6 @@
 import sim
 import ./burns { any_scenario }
-import ./fixtures { home, hourly, meadow, near_meadow, west_wind }
+import ./fixtures { home, meadow, meadow_site, near_meadow, scenario_of, west_wind }
 import ./forecast { Weather }
 import ./geo { Position }
 import ./model
@@ -61,12 +61,8 @@ test "the independent model has no smoke above the level outside a road's spells
 
   hours: List<Weather?> = [Weather { ..west_wind(), wind_mph: 5.0 }, back, back, back]
   burn = [Unit { ..meadow(), burn_minutes: 3 }]
-  scenario = Scenario {
-    site: Site.new(burn, [Place { ..home(0, 0), position: from, end: to }], [0, -10, 10]),
-    forecast: hourly(hours),
-    average_minutes: 15,
-    follow_minutes: 0,
-  }
+  site = Site.new(burn, [Place { ..home(0, 0), position: from, end: to }], [0, -10, 10])
+  scenario = scenario_of(site, hours)
 
   :rated(details) = make(scenario, 7, 10) else panic("the smoke has passed")
   expect details.warnings.size == 2
@@ -127,12 +123,8 @@ test "each smoky place has the plain simulation's readings, to the nanogram" (of
 test "places that tie are listed by their smoke, then by their wind, and then as in the file" {
   limit = each(35, 1_000_000)
   homes = List.filled_by(60, i => Place { ..home(2000, (i % 7 - 3) * 150), limit })
-  scenario = Scenario {
-    site: Site.new([Unit { ..meadow(), burn_minutes: 20 }], homes, winds.shifts(15, 5)),
-    forecast: hourly([west_wind()]),
-    average_minutes: each(15, 1440),
-    follow_minutes: 0,
-  }
+  site = meadow_site(20, homes, winds.shifts(15, 5))
+  scenario = scenario_of(site, [west_wind()], average_minutes: each(15, 1440))
 
   expect_plain_readings(scenario, 0, 1)
 }

@@ -1,4 +1,4 @@
-import ./fixtures { home, hourly, meadow, west_wind }
+import ./fixtures { home, meadow, meadow_site, scenario_of, west_wind }
 import ./places { Place }
 import ./rating { Reading }
 import ./sheet { Without }
@@ -6,12 +6,8 @@ import ./units { Unit }
 
 fn with_forecast_for(hours: Size) -> Scenario {
   school = Place { ..home(0, 3200), name: "School", limit: 1200 }
-  Scenario {
-    site: Site.new([meadow()], [home(1000, 0), school], [0, -5, 5]),
-    forecast: hourly(List.filled(hours, some(west_wind()))),
-    average_minutes: 15,
-    follow_minutes: 0,
-  }
+  site = meadow_site(60, [home(1000, 0), school], [0, -5, 5])
+  scenario_of(site, List.filled(hours, some(west_wind())))
 }
 
 test "a sheet has the star's section if any row has a star, and a row may not be rated" {

@@ -1,6 +1,5 @@
-import ./fixtures { home, hourly, meadow, west_wind }
+import ./fixtures { home, meadow, scenario_of, west_wind }
 import ./forecast { Weather }
-import ./scenario { Scenario }
 import ./site { Site }
 import ./units { Unit }
 
@@ -38,12 +37,8 @@ test "the smoke in the air weighs what has been released, minute by minute and i
 
   // If the wind drops to a calm, the puffs are cut into pieces, and later they're joined again.
   trapped = Weather { ..west_wind(), stability: :f, mixing_height_feet: 10.0 }
-  scenario = Scenario {
-    site: Site.new([unit], [home(15_000, 0)], [0]),
-    forecast: hourly([trapped, Weather { ..trapped, wind_mph: each(9.0, 0.0) }]),
-    average_minutes: 15,
-    follow_minutes: 0,
-  }
+  site = Site.new([unit], [home(15_000, 0)], [0])
+  scenario = scenario_of(site, [trapped, Weather { ..trapped, wind_mph: each(9.0, 0.0) }])
 
   start = each(45, 52)
   var sky = Sky.new(scenario, start), smoke = Smoke.new()

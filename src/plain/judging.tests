@@ -1,15 +1,8 @@
-import ../fixtures { home, hourly, meadow, west_wind }
-import ../forecast { Weather }
+import ../fixtures { home, meadow, meadow_site, scenario_of, west_wind }
 import ../places { Place }
-import ../winds { Shift }
 
 fn two_places() -> Site {
   Site.new([meadow()], [home(1000, 0), Place { ..home(0, 1000), limit: 300 }], [0, -5, 5])
-}
-
-fn burn_near(place: Place, shifts: List<Shift>, hours: [Weather?]) -> Scenario {
-  site = Site.new([meadow()], [place], shifts)
-  Scenario { site, forecast: hourly(hours), average_minutes: 15, follow_minutes: 30 }
 }
 
 test "a place at its limit is within it, and one a nanogram over isn't" {
@@ -31,15 +24,18 @@ test "a tie goes to more smoke as it's printed, and then to the forecast's own w
 
 test "a start that's clear in the forecast's wind isn't favorable if a shifted one hits" {
   (north, shift) = each((-1000, 30), (1000, -30))
-  school = home(1700, north)
-  expect rate(burn_near(school, [0], [west_wind(), west_wind()]), 0).is_favorable()
+  (school, hours) = (home(1700, north), List.filled(2, some(west_wind())))
+  unshifted = rate(scenario_of(meadow_site(60, [school]), hours, follow_minutes: 30), 0)
+  expect unshifted.is_favorable()
 
-  shifted = rate(burn_near(school, [0, -30, 30], [west_wind(), west_wind()]), 0)
+  site = meadow_site(60, [school], [0, -30, 30])
+  shifted = rate(scenario_of(site, hours, follow_minutes: 30), 0)
   expect not shifted.is_favorable()
   expect shifted is :rated(worst) and worst.shift == shift
 }
 
 test "a start that's clear so far isn't favorable if the forecast stops" {
-  rating = rate(burn_near(home(-2000, 0), [0], [west_wind(), none, west_wind()]), 0)
+  site = meadow_site(60, [home(-2000, 0)])
+  rating = rate(scenario_of(site, [west_wind(), none, west_wind()], follow_minutes: 30), 0)
   expect rating == :no_forecast(60) and not rating.is_favorable()
 }

@@ -1,5 +1,5 @@
 import sim
-import ../fixtures { home, hourly, meadow, near_meadow, west_wind }
+import ../fixtures { home, hourly, meadow, meadow_site, near_meadow, scenario_of, west_wind }
 import ../following
 import ../forecast { Stability, Weather }
 import ../geo
@@ -10,19 +10,14 @@ import ../site { Site }
 import ../units { Lofted, Unit }
 import ../winds { Shift }
 
-// The meadow burns for 10 minutes, and needs a forecast only until its smoke has passed.
-fn quick_burn(places: List<Place>, hours: [Weather?]) -> Scenario {
-  site = Site.new([Unit { ..meadow(), burn_minutes: 10 }], places, [0])
-  Scenario { site, forecast: hourly(hours), average_minutes: 5, follow_minutes: 0 }
-}
-
 fn first_peak(scenario: Scenario, start: Minute) -> Nanograms {
   :followed(_, peaks) = run(scenario, start) else panic("the forecast should be long enough")
   peaks[0][0]
 }
 
 test "a burn needs a forecast from its first minute to its last" {
-  scenario = quick_burn([home(1000, 0)], [none, west_wind(), none, west_wind()])
+  site = meadow_site(10, [home(1000, 0)])
+  scenario = scenario_of(site, [none, west_wind(), none, west_wind()], average_minutes: 5)
   expect run(scenario, 59) == :no_forecast(0)
   expect first_peak(scenario, 60) > 0
   expect run(scenario, 115) == :no_forecast(120)
@@ -30,25 +25,28 @@ test "a burn needs a forecast from its first minute to its last" {
 }
 
 test "the time to follow needs a forecast too" {
-  scenario = quick_burn([home(1000, 0)], [west_wind()])
+  scenario = scenario_of(meadow_site(10, [home(1000, 0)]), [west_wind()], average_minutes: 5)
   expect run(Scenario { ..scenario, follow_minutes: 50 }, 0) is :followed(60, _)
   expect run(Scenario { ..scenario, follow_minutes: 51 }, 0) == :no_forecast(60)
 }
 
 test "smoke that's still on its way when the fire is out is followed to the farthest place" {
   breeze = Weather { ..west_wind(), wind_mph: 3.0 }
-  expect run(quick_burn([home(6000, 0)], [breeze]), 0) == :no_forecast(60)
-  expect first_peak(quick_burn([home(6000, 0)], [breeze, breeze, breeze]), 0) > 50_000
+  site = meadow_site(10, [home(6000, 0)])
+  expect run(scenario_of(site, [breeze], average_minutes: 5), 0) == :no_forecast(60)
+  expect first_peak(scenario_of(site, [breeze, breeze, breeze], average_minutes: 5), 0) > 50_000
 }
 
 test "smoke that lingers in a calm is never taken as gone" {
   calm = Weather { ..west_wind(), wind_mph: 0.0, stability: :f }
-  expect run(quick_burn([home(5000, 0)], [calm, calm, calm]), 0) == :no_forecast(180)
+  scenario = scenario_of(meadow_site(10, [home(5000, 0)]), [calm, calm, calm], average_minutes: 5)
+  expect run(scenario, 0) == :no_forecast(180)
 }
 
 test "smoke that has passed every place is counted when the wind brings it back" {
   east_wind = Weather { ..west_wind(), wind_from_degrees: 90.0 }
-  scenario = quick_burn([home(-1000, 0)], [west_wind(), east_wind, east_wind])
+  site = meadow_site(10, [home(-1000, 0)])
+  scenario = scenario_of(site, [west_wind(), east_wind, east_wind], average_minutes: 5)
   expect first_peak(scenario, 30) > 5000
 
   // With no horizon, it has to be followed as far as the change of wind.
@@ -59,15 +57,15 @@ test "smoke that has passed every place is counted when the wind brings it back"
 
 test "smoke is followed to the forecast's first gap, or for a day after the fire" {
   (hours, minutes) = each((1, 60), (24, 1440), (25, 1450), (30, 1450))
-  scenario =
-    quick_burn([home(1000, 0)], List.filled(hours, some(west_wind())) + [none, west_wind()])
+  with_gap = List.filled(hours, some(west_wind())) + [none, west_wind()]
+  scenario = scenario_of(meadow_site(10, [home(1000, 0)]), with_gap, average_minutes: 5)
   expect run(scenario, 0) is :followed(followed, _) and followed == minutes
   expect following.follow(scenario, 0) == :followed(minutes)
 }
 
 test "units that burn together add up, and units that take turns don't" {
   first = Unit { ..meadow(), burn_minutes: 10 }
-  alone = quick_burn([home(1000, 0)], [west_wind()])
+  alone = scenario_of(meadow_site(10, [home(1000, 0)]), [west_wind()], average_minutes: 5)
   (delay, times) = each((0, 2.0), (25, 1.0))
   site = Site.new([first, Unit { ..first, lit_after_minutes: delay }], [home(1000, 0)], [0])
   both = Scenario { ..alone, site }
@@ -86,9 +84,8 @@ test "the largest and smallest fires can be followed, with a place in the middle
 
   trapped = Weather { ..west_wind(), wind_mph: each(0.0, 1e-200, 100.0), mixing_height_feet: 10.0 }
   gale = Weather { ..west_wind(), wind_mph: 100.0 }
-  scenario = quick_burn([home(0, 0)], [trapped, gale, gale])
-  expect first_peak(Scenario { ..scenario, site: Site.new([unit], [home(0, 0)], [0]) }, 0)
-    > 1_000_000
+  site = Site.new([unit], [home(0, 0)], [0])
+  expect first_peak(scenario_of(site, [trapped, gale, gale], average_minutes: 5), 0) > 1_000_000
 }
 
 // The sizes here are small, since the independent model is slow.
@@ -141,12 +138,8 @@ test "every peak matches the independent model's" (
   downwind = home(any_units[0].east + path.east.to_int_clamped(), path.north.to_int_clamped())
 
   homes: List<Place> = [downwind, home(anywhere.0, anywhere.1)]
-  scenario = Scenario {
-    site: Site.new(burn, homes, [0, shift]),
-    forecast: hourly(hours.map(weather => some(weather))),
-    average_minutes: span,
-    follow_minutes: 0,
-  }
+  site = Site.new(burn, homes, [0, shift])
+  scenario = scenario_of(site, hours.map(weather => some(weather)), average_minutes: span)
 
   :followed(minutes, peaks) = run(scenario, start) else panic("the forecast should be long enough")
   corners = homes.map(place => place.position)
@@ -179,8 +172,7 @@ test "smoke is followed for as long as the model says, or is left unrated at a m
   corners = [near_meadow(ends[0], ends[1]), near_meadow(ends[2] * 2, ends[3] * 2)]
   road = Place { ..home(ends[0], ends[1]), end: corners[1] }
   scenario = Scenario {
-    ..quick_burn([road], hours),
-    site: Site.new(burn, [road], [0]),
+    ..scenario_of(Site.new(burn, [road], [0]), hours, average_minutes: 5),
     follow_minutes,
     horizon_minutes: short_horizon else 1440,
   }
@@ -210,7 +202,7 @@ test "a road has the smoke of its worst point, and none between its points is 4%
   burn = [any_unit.unit()]
   hours: [Weather?] = [first.weather(), west_wind(), west_wind()]
   site = Site.new(burn, [home(0, 0), Place { ..home(0, 0), position: from, end: to }], [shift])
-  scenario = Scenario { site, forecast: hourly(hours), average_minutes: span, follow_minutes: 0 }
+  scenario = scenario_of(site, hours, average_minutes: span)
   :followed(_, peaks) = run(scenario, 48) else panic("the forecast should be long enough")
   found = F64(peaks[0][1]) / 1000.0
 
@@ -273,7 +265,7 @@ test "smoke that spreads back in a long calm is counted" {
   var hours: List<Weather?> = [breeze]
   hours.grow_by(10, Weather { ..breeze, wind_mph: 0.0 })
   hours.grow_by(3, west_wind())
-  scenario = quick_burn([home(-800, 0)], hours)
+  scenario = scenario_of(meadow_site(10, [home(-800, 0)]), hours, average_minutes: 5)
   expect first_peak(Scenario { ..scenario, follow_minutes: each(0, 40, 600) }, 25) > 5000
 }
 
@@ -296,12 +288,7 @@ test "a home that isn't listed as close reads what closer samples give" (
   at = geo.Offset.toward(F64(bearing), section.side_meters() * (1.0 + F64(beyond) / 200.0))
   place = home(at.east.to_int_clamped(), at.north.to_int_clamped())
   hours = [Weather { ..hour.weather(), wind_mph: F64(hour.mph + 6), mixing_height_feet: 2000.0 }; 2]
-  scenario = Scenario {
-    site: Site.new([section], [place], [0]),
-    forecast: hourly(hours.map(weather => some(weather))),
-    average_minutes: 15,
-    follow_minutes: 0,
-  }
+  scenario = scenario_of(Site.new([section], [place], [0]), hours.map(weather => some(weather)))
 
   if not scenario.site.close_pairs().is_empty() { return }
   expected = model.highest_average(model.unbroken_smoke(section, place.position, hours, 1.0), 15)
