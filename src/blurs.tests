@@ -2,11 +2,10 @@ import sim
 import ./air { Air }
 import ./boxes { Box }
 import ./burns { any_unit, any_weather }
-import ./fixtures { meadow, west_wind }
+import ./fixtures { hourly, meadow, west_wind }
 import ./forecast { Weather }
 import ./geo { Offset }
-import ./plain/doses
-import ./plain/plume { Plume }
+import ./plain/probe
 import ./samples { quarter_minutes }
 import ./trail { Trail }
 import ./units { Unit }
@@ -15,26 +14,6 @@ fn trail_through(hours: [Weather]) -> Trail {
   var puffs = Trail.new(0, Air.of(hours[0]), 0, 121)
   for weather in hours[1..] { puffs = puffs.next(Air.of(weather), 0, 121) }
   puffs
-}
-
-// Returns each minute's smoke from the puffs released in `first..end`, by the plain plume.
-fn plain_smoke(
-  unit: Unit,
-  hours: [Weather],
-  first: Minute,
-  begins: Minute,
-  at: Offset,
-) -> List<F32> {
-  var plain = Plume.new(unit, at.length()), minutes = List<F32>()
-  for now in first..begins + quarter_minutes {
-    var added = List<doses.Sample>(), smoke = [[F32(0); doses.block_size]]
-    plain.advance(hours[now / 60], edit added)
-    if now < begins { continue }
-    doses.add(added, [doses.Block.new([at; doses.block_size])], edit smoke)
-    minutes.push(smoke[0][0])
-  }
-
-  minutes
 }
 
 // Returns the blur's smoke at a point in one minute, from the puffs released in `first..end`.
@@ -94,7 +73,9 @@ test "a clump's blur and its streak each cover any run of its puffs" (quarter: u
     }
   }
 
-  for minute, smoke in plain_smoke(unit, hours, first, begins, at) {
+  forecast = hourly(hours.map(weather => some(weather)))
+  plain = probe.smoke([(unit, at)], forecast, first, begins + quarter_minutes)
+  for minute, smoke in plain[begins - first..] {
     expect by_blurs[minute] >= smoke and by_streaks[minute] >= smoke
   }
 }
@@ -124,6 +105,7 @@ test "on a still night, a few clumps cover an hour's puffs closely" {
     )
   }
 
+  plain = probe.smoke([(meadow(), at)], hourly(hours.map(weather => some(weather))), 0, 150)
   expect found.size <= 15
-  expect 1.0 <= total / plain_smoke(meadow(), hours, 0, 135, at)[7] <= 1.3
+  expect 1.0 <= total / plain[142] <= 1.3
 }

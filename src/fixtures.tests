@@ -1,4 +1,5 @@
-// Values that several modules' tests start from.
+// Values and helpers that several modules' tests share.
+import ./csv_file { Mistake }
 import ./forecast { Forecast, Weather }
 import ./geo { Position }
 import ./places { Place }
@@ -61,4 +62,10 @@ pub fn meadow_site(
   shifts: List<Shift> = [0],
 ) -> Site {
   Site.new([Unit { ..meadow(), burn_minutes }], places, shifts)
+}
+
+// Returns what a file's reader says is wrong with this text.
+pub fn mistake_in<T: Owned>(text: Str, parse: fn(Str) -> T fails Mistake) -> Text {
+  _ = parse(text) catch e { return e.message }
+  "no mistake"
 }

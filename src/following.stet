@@ -1,13 +1,11 @@
 // Decides how long a start's smoke has to be followed, without adding any of it up.
 import ./air { Air }
 import ./clock { Minute }
-import ./scenario { Scenario }
+import ./scenario { Following, Scenario }
 import ./site { View }
 import ./thinning
 import ./trail { Trail }
 import ./wide { Wide, lanes }
-
-pub type Following = followed(minutes: Size) | no_forecast(hour: Minute)
 
 // Ends as `simulation.run` does.
 pub fn follow(scenario: Scenario, start: Minute) -> Following {

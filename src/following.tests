@@ -4,16 +4,9 @@ import ./forecast { Weather }
 import ./plain/simulation
 import ./site { Site }
 
-fn plain_follow(scenario: Scenario, start: Minute) -> Following {
-  match simulation.run(scenario, start) {
-    :followed(minutes, _) => :followed(minutes)
-    :no_forecast(hour) => :no_forecast(hour)
-  }
-}
-
 test "smoke is followed for as long as the plain simulation follows it" (start: u8) {
   scenario = any_scenario()
-  expect follow(scenario, Int(start)) == plain_follow(scenario, Int(start))
+  expect follow(scenario, Int(start)) == simulation.run(scenario, Int(start)).following()
 }
 
 test "smoke that's gone as an hour ends needs no forecast for the next" {
@@ -40,7 +33,7 @@ test "a wind that's too slight to measure doesn't clear the air" {
     horizon_minutes: each(0, 1440),
   }
 
-  expect follow(scenario, 0) == plain_follow(scenario, 0)
+  expect follow(scenario, 0) == simulation.run(scenario, 0).following()
 }
 
 // The last puff that was found on its way passes the places, while younger ones still have to.
@@ -59,7 +52,7 @@ test "smoke that the wind carries back and forth is followed until all of it has
   covered = 2 + burn_minutes / 60
   scenario = scenario_of(meadow_site(burn_minutes, [home(1000, 0)]), hours[..covered])
 
-  expect plain_follow(scenario, 0) == :no_forecast(covered * 60)
+  expect simulation.run(scenario, 0).following() == :no_forecast(covered * 60)
   expect follow(scenario, 0) == :no_forecast(covered * 60)
 }
 
@@ -68,6 +61,6 @@ test "smoke hasn't passed while a piece of a puff is among the places" {
   gale = Weather { ..west_wind(), wind_mph: 60.0, stability: :f }
   scenario = scenario_of(meadow_site(1, [home(500, 0)]), [gale, Weather { ..gale, wind_mph: 0.0 }])
 
-  expect plain_follow(scenario, 59) == :no_forecast(120)
+  expect simulation.run(scenario, 59).following() == :no_forecast(120)
   expect follow(scenario, 59) == :no_forecast(120)
 }

@@ -1,11 +1,10 @@
 import sim
 import ./burns { any_unit, any_weather }
 import ./clock { Minute }
-import ./fixtures { meadow, west_wind }
+import ./fixtures { hourly, meadow, west_wind }
 import ./forecast { Weather }
 import ./geo { Offset }
-import ./plain/doses
-import ./plain/plume { Plume }
+import ./plain/probe
 import ./portions { Portion }
 import ./trail { Trail }
 
@@ -34,14 +33,8 @@ fn expect_same_smoke(whole: Unit, hours: [Weather; 2], start: Minute, quarter: M
     }
   }
 
-  var plain = Plume.new(unit, at.length())
-  for now in start..quarter + quarter_minutes {
-    var samples = List<doses.Sample>(), expected = [[F32(0); doses.block_size]]
-    plain.advance(hours[now / 60], edit samples)
-    if now < quarter { continue }
-    doses.add(samples, [doses.Block.new([at; doses.block_size])], edit expected)
-    expect smoke[now - quarter] == expected[0][0]
-  }
+  plain = probe.smoke([(unit, at)], hourly([hours[0], hours[1]]), start, quarter + quarter_minutes)
+  expect smoke[..quarter_minutes] == plain[quarter - start..]
 }
 
 test "each minute's smoke is the plain plume's, bit for bit" (early: u8, meters: u16) {

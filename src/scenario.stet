@@ -18,6 +18,9 @@ pub data Scenario {
   horizon_minutes: Follow = 24 * 60,
 }
 
+// A start's smoke is followed to its end in so many minutes, or else runs into a missing hour.
+pub type Following = followed(minutes: Size) | no_forecast(hour: Minute)
+
 // Is there a forecast from the start until every unit is out, and for the time to follow after it?
 pub spec fn Scenario.covers_burn(self, start: Int) -> Bool {
   every view in @site.views {

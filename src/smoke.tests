@@ -3,41 +3,15 @@ import ./bounds { Nearby }
 import ./boxes { Boxes }
 import ./burns { any_scenario }
 import ./following
-import ./plain/doses
-import ./plain/layout
-import ./plain/plume { Plume }
-import ./scenario { Scenario }
+import ./plain/probe
 import ./sums { Sums }
-
-// Returns each minute's smoke at the site's first point, in the forecast's own wind.
-fn plain_minutes(scenario: Scenario, start: Minute, end: Minute) -> List<F32> {
-  blocks = scenario.site.views.map(view => layout.blocks(scenario.site, view))
-  var plumes = scenario.site.views.map(view => Plume.new(view.unit, view.radius))
-  List.filled_by(end - start, minute => {
-    var smoke = [[F32(0); doses.block_size]]
-    for i in 0..plumes.size {
-      var added = List<doses.Sample>()
-      plumes[i].advance(
-        scenario.forecast.at(start + minute) else panic("it was followed"),
-        edit added,
-      )
-      doses.add(added, blocks[i][..1], edit smoke)
-    }
-
-    smoke[0][0]
-  })
-}
-
-fn first_point(scenario: Scenario) -> List<Box> {
-  scenario.site.views.map(view => {
-    at = view.locate(scenario.site.points[0], 0)
-    Box.at(F32(at.east), F32(at.north))
-  })
-}
 
 test "starts that share a sky each get the plain sums, and bounds that are never lower" (gap: u8) {
   scenario = any_scenario()
-  point = first_point(scenario)
+
+  // The smoke is compared at the site's first point, in the forecast's own wind.
+  burn = scenario.site.views.map(view => (view.unit, view.locate(scenario.site.points[0], 0)))
+  point = burn.map(((_, at)) => Box.at(F32(at.east), F32(at.north)))
   var children = point.map(_ => Boxes.empty())
   for unit, box in point { children[unit].set(3, box) }
 
@@ -49,7 +23,7 @@ test "starts that share a sky each get the plain sums, and bounds that are never
     sky.cover(scenario, start, start + minutes)
     smoke.begin(sky, start, start + minutes)
     negligible = sim.one_of([F32(0), F32(0.01), F32(100)])
-    for minute, expected in plain_minutes(scenario, start, start + minutes) {
+    for minute, expected in probe.smoke(burn, scenario.forecast, start, start + minutes) {
       (quarter, k) = ((start % 15 + minute) / 15, (start + minute) % 15)
       rough = sums.at(sky, smoke, quarter, point, negligible)
       expect rough.minutes[k] <= expected * 1.0001 <= (rough.minutes[k] + rough.left_out) * 1.0002

@@ -1,3 +1,5 @@
+import ./fixtures { mistake_in }
+
 const header = "name,acres,fuel_tons_per_acre,percent_burned,smoke_grams_per_kg,"
   + "lit_after_minutes,burn_minutes,latitude,longitude,percent_lofted,plume_rise_feet\n"
 
@@ -5,11 +7,6 @@ const header = "name,acres,fuel_tons_per_acre,percent_burned,smoke_grams_per_kg,
 fn file_of(rows: [Str]) -> Text { header + rows.map(row => "{row},39.1,-96.6,0,0").join("\n") }
 
 fn only_unit(row: Str) -> Unit { read(file_of([row]))[0] }
-
-fn mistake_in(text: Str) -> Text {
-  _ = read(text) catch e { return e.message }
-  "no mistake"
-}
 
 test "smoke is worked out from the fuel, and rounded up" {
   // 40 acres at 3 tons is 108,862.1688 kg, and 90% of that makes 10 g for each kg.
@@ -24,15 +21,15 @@ test "the first puffs take the grams that are left over" {
 }
 
 test "a mistake is reported with its line" {
-  expect mistake_in(header) == "there are no rows"
-  expect mistake_in("") == "there are no rows"
-  expect mistake_in(file_of(["North,0,3,90,10,0,60"]))
+  expect mistake_in(header, read) == "there are no rows"
+  expect mistake_in("", read) == "there are no rows"
+  expect mistake_in(file_of(["North,0,3,90,10,0,60"]), read)
     == "acres: must be from 0.1 to 100000, on line 2"
-  expect mistake_in(file_of(["North,40,3,90,10,0,60", "South,40,,90,10,0,60"]))
+  expect mistake_in(file_of(["North,40,3,90,10,0,60", "South,40,,90,10,0,60"]), read)
     == "fuel_tons_per_acre: is empty, but must be a number with at most 2 decimal places, on line 3"
-  expect mistake_in(file_of(["North,40,3,90,10,0,0"]))
+  expect mistake_in(file_of(["North,40,3,90,10,0,0"]), read)
     == "burn_minutes: must be from 1 to 1440, on line 2"
-  expect mistake_in(file_of(["North,40"]))
+  expect mistake_in(file_of(["North,40"]), read)
     == "a row has a different number of cells than the header, on line 2"
-  expect mistake_in("name\nNorth") == "latitude: there's no column with this name, on line 1"
+  expect mistake_in("name\nNorth", read) == "latitude: there's no column with this name, on line 1"
 }

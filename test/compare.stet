@@ -7,7 +7,7 @@
 // more with slow/compare.sh, which gives this a first seed and a count.
 import parallel
 import random { Rng }
-import /src/following { Following }
+import /src/following
 import /src/forecast { Forecast, Stability, Weather }
 import /src/geo { Position }
 import /src/places { Limit, Place }
@@ -128,13 +128,6 @@ fn plain_rating(site: Site, outcome: Outcome) -> Rating {
   }
 }
 
-fn plain_following(outcome: Outcome) -> Following {
-  match outcome {
-    :followed(minutes, _) => :followed(minutes)
-    :no_forecast(hour) => :no_forecast(hour)
-  }
-}
-
 // Returns what differs in the parts of a start's sheet.
 fn compare_sheet(scenario: Scenario, start: Int, outcome: Outcome, notice: Limit) -> List<Text> {
   :followed(minutes, peaks) = outcome else return []
@@ -169,7 +162,7 @@ fn compare(seed: Int) -> Tally {
 
   var differences = List<Text>()
   for i, start in starts {
-    (found, plain) = (following.follow(scenario, start), plain_following(outcomes[i]))
+    (found, plain) = (following.follow(scenario, start), outcomes[i].following())
     if found != plain {
       differences.push("seed {seed}, start {start}: {found}, not {plain}")
     }

@@ -6,7 +6,7 @@
 import ../clock { Minute }
 import ../forecast { Weather }
 import ../places { Limit }
-import ../scenario { Scenario }
+import ../scenario { Following, Scenario }
 import ../site { Nanograms }
 import ./averages { Averages }
 import ./doses { Sample, block_size }
@@ -15,6 +15,13 @@ import ./plume { Plume }
 
 // `peaks` has the highest average for each wind and then each place.
 pub type Outcome = followed(minutes: Size, peaks: List<List<Nanograms>>) | no_forecast(hour: Minute)
+
+pub fn Outcome.following(self) -> Following {
+  match self {
+    :followed(minutes, _) => :followed(minutes)
+    :no_forecast(hour) => :no_forecast(hour)
+  }
+}
 
 pub fn run(scenario: Scenario, start: Minute) -> Outcome {
   claim if result is :followed(minutes, _) { scenario.uses_forecast(start, start + minutes) }
